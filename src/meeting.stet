@@ -1,0 +1,45 @@
+// The facts about a meeting that don't change while it's moved.
+
+pub type PersonId = Size  // A position in Meeting.people.
+pub type RelayId = Size   // A position in Meeting.sites.
+pub type Kbps = u32
+
+// The relay that is to be emptied. Every other one is a possible destination.
+pub const source: RelayId = 0
+
+pub data Person {
+  name: Text,
+  kbps: Kbps,  // The rate of this person's stream.
+  watches: List<PersonId>,
+  watchers: List<PersonId>,
+  delays: Map<RelayId, Duration>,  // One way, to each relay that this person has a link to.
+}
+
+// A relay server. The bridge joins it to the source, and has its limit in each direction.
+pub data Site {
+  name: Text,
+  bridge_kbps: Kbps = 0,
+  bridge_delay: Duration = 0s,
+  capacity_kbps: Kbps? = none,  // The most that it can send to this meeting's clients.
+}
+
+pub data Meeting {
+  people: List<Person>,
+  sites: List<Site>,
+  playout_delay: Duration,  // A packet is played this long after it was captured, or never.
+  control_delay: Duration,  // One way, between the controller and any other node.
+  jitter: Duration,         // Any link may take up to this much longer than its delay.
+}
+
+pub fn Meeting.everyone(self) -> List<PersonId> { List.filled_by(@people.size, id => id) }
+
+pub fn Meeting.destinations(self) -> List<RelayId> { List.filled_by(@sites.size - 1, at => at + 1) }
+
+pub fn Meeting.link_delay(self, person: PersonId, relay: RelayId) -> Duration {
+  @people[person].delays.get(relay) else panic("nobody is put on a relay that they can't reach")
+}
+
+// What a relay has to send to this person.
+pub fn Meeting.demand_kbps(self, person: PersonId) -> Int {
+  @people[person].watches.sum(speaker => Int(@people[speaker].kbps))
+}

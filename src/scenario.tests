@@ -1,0 +1,50 @@
+const valid = `
+  {
+    "source": "old",
+    "destinations": [{"name": "new", "bridge_kbps": 900, "bridge_ms": 15}],
+    "participants": [
+      {"name": "ann", "kbps": 100, "delay_ms": {"old": 10, "new": 20}},
+      {"name": "bo", "kbps": 200, "watches": ["cy"], "delay_ms": {"old": 30}},
+      {"name": "cy", "kbps": 400, "watches": [], "delay_ms": {"old": 40}}
+    ]
+  }
+  `
+
+// Why the valid file is refused once one piece of it is replaced.
+fn refusal(piece: Str, replacement: Str) -> Text {
+  _ = parse(valid.replace(piece, replacement)) catch e { return e.message }
+  "accepted"
+}
+
+test "names become ids, and someone who lists nobody watches everyone else" {
+  meeting = parse(valid).meeting
+  expect meeting.sites.map(site => site.name) == ["old", "new"]
+  expect meeting.people.map(person => "{person.watches}") == ["[1, 2]", "[2]", "[]"]
+  expect meeting.people.map(person => "{person.watchers}") == ["[]", "[0]", "[0, 1]"]
+  expect meeting.link_delay(0, 1) == 20ms
+  expect meeting.demand_kbps(0) == 600
+}
+
+test "a meeting that makes no sense is refused" {
+  expect refusal(`"bo"`, `"ann"`) == `two participants are named "ann"`
+  expect refusal(`"name": "new"`, `"name": "old"`) == `two relays are named "old"`
+  expect refusal(`["cy"]`, `["di"]`) == `no participant is named "di"`
+  expect refusal(`["cy"]`, `["bo"]`) == "bo can't watch their own stream"
+  expect refusal(`["cy"]`, `["cy", "cy"]`) == "bo watches cy twice"
+  expect refusal(`"old": 30`, `"far": 30`) == `no relay is named "far"`
+  expect refusal(`"old": 30`, `"new": 30`) == "bo needs a delay to old"
+  expect refusal(`{"name": "new", "bridge_kbps": 900, "bridge_ms": 15}`, "")
+    == "there's no destination"
+}
+
+test "a bad field is named" {
+  expect refusal("200", "-1").contains("participants[1].kbps")
+  expect refusal(`"bo"`, `"b\u001b"`).contains("participants[1].name")
+  expect refusal("watches", "watchs").contains("watchs")
+}
+
+test "a damaged file is read or refused, and never panics" (position: u16, byte: u8) {
+  var contents = copy valid.bytes
+  contents[Int(position) % contents.size] = byte
+  _ = parse(contents) catch e { expect not e.message.is_empty() }
+}
