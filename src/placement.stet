@@ -1,0 +1,81 @@
+// Who is on which relay, and what that asks of the bridge.
+import ./meeting { Meeting, PersonId, RelayId, source }
+
+pub data Placement {
+  destination: RelayId,
+  moved: Set<PersonId> = Set(),  // Those whose home is the destination, in order of arrival.
+  mover: PersonId? = none,       // The one person who is on both relays.
+}
+
+// The relay that this person stays on if the move under way is called off.
+pub fn Placement.home(self, person: PersonId) -> RelayId {
+  if @moved.has(person) { @destination } else { source }
+}
+
+// The relay at the other end of the bridge.
+pub fn Placement.peer(self, relay: RelayId) -> RelayId {
+  if relay == source { @destination } else { source }
+}
+
+pub fn Placement.is_on(self, person: PersonId, relay: RelayId) -> Bool {
+  relay == @home(person) or (@mover == person and relay == @peer(@home(person)))
+}
+
+// A stream crosses the bridge once, however many people watch it on the other side.
+pub fn Placement.crosses(self, meeting: Meeting, speaker: PersonId, from: RelayId) -> Bool {
+  @is_on(speaker, from)
+    and meeting.people[speaker].watchers.any(watcher => @is_on(watcher, @peer(from)))
+}
+
+// The kbps that this relay sends over the bridge.
+pub fn Placement.bridge_load(self, meeting: Meeting, from: RelayId) -> Int {
+  claim result == @load(meeting, from)
+
+  var total = 0
+  for speaker in 0..meeting.people.size {
+    if @crosses(meeting, speaker, from) { total += meeting.people[speaker].kbps }
+  }
+
+  total
+}
+
+pub fn Placement.fits_bridge(self, meeting: Meeting) -> Bool {
+  claim result == @is_within_limit(meeting)
+
+  limit = meeting.sites[@destination].bridge_kbps
+  @bridge_load(meeting, source) <= limit and @bridge_load(meeting, @destination) <= limit
+}
+
+// For claims: the total rate of the streams that are sent to this relay and watched on the other.
+pub spec fn Placement.load(self, meeting: Meeting, from: RelayId) -> Int {
+  range_list(0, meeting.people.size).sum(speaker => @share(meeting, speaker, from))
+}
+
+spec fn Placement.share(self, meeting: Meeting, speaker: Int, from: RelayId) -> Int {
+  person = meeting.people.get(speaker) else return 0
+  is_wanted = any watcher in person.watchers { @is_on(watcher, @peer(from)) }
+  if @is_on(speaker, from) and is_wanted { person.kbps } else { 0 }
+}
+
+pub spec fn Placement.is_within_limit(self, meeting: Meeting) -> Bool {
+  meeting.sites.get(@destination) is some(site)
+    and @load(meeting, source) <= site.bridge_kbps
+    and @load(meeting, @destination) <= site.bridge_kbps
+}
+
+// Closing paths never adds to the bridge's load, so a move that fits can end either way.
+pub proof fn closing_paths_adds_no_load(
+  meeting: Meeting,
+  before: Placement,
+  after: Placement,
+  from: RelayId,
+) {
+  require after.destination == before.destination
+  require every person: PersonId {
+    every relay: RelayId {
+      if after.is_on(person, relay) { before.is_on(person, relay) }
+    }
+  }
+
+  claim after.load(meeting, from) <= before.load(meeting, from)
+}

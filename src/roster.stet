@@ -1,0 +1,87 @@
+// The controller's decisions so far. Only the controller changes a roster, and every signal carries
+// its sender's copy, so a node that missed some catches up from whoever it hears next.
+import ./meeting { Meeting, PersonId, RelayId, source }
+import ./placement { Placement, closing_paths_adds_no_load }
+
+// One attempt to move one person. Its id tells a late signal about an earlier attempt from news.
+pub data Move { id: Int, person: PersonId, from: RelayId, to: RelayId }
+
+pub type Roster {
+  pub readonly meeting: Frozen<Meeting>,
+  pub readonly version: Int = 0,
+  pub readonly placement: Placement,
+  pub readonly muted: Set<PersonId> = Set(),  // By the host.
+  moves_begun: Int = 0,
+}
+  // No roster overloads the bridge, so neither does a relay that follows an outdated one.
+  claim @placement.is_within_limit(@meeting.value)
+
+  // A mute survives every move.
+  claim every method except [set_muted] { identical(@muted, old @muted) }
+
+  // Every change makes a newer version.
+  claim every method { identical(self, old self) or @version > old @version }
+
+pub fn Roster.new(meeting: Frozen<Meeting>) -> Roster {
+  require meeting.sites.size > 1
+
+  Roster { meeting, placement: Placement { destination: 1 } }
+}
+
+pub fn Roster.move(self) -> Move? {
+  person = try @placement.mover
+  from = @placement.home(person)
+  Move { id: @moves_begun, person, from, to: @placement.peer(from) }
+}
+
+pub fn Roster.set_destination(edit self, destination: RelayId) {
+  require source < destination < @meeting.sites.size
+  require @placement.moved.is_empty() and @placement.mover is none
+
+  @placement = Placement { destination }
+  @version += 1
+}
+
+// Puts the person on both relays. Returns false if the bridge couldn't carry that.
+pub fn Roster.begin_move(edit self, person: PersonId) -> Bool {
+  require @placement.mover is none
+  claim result == Placement { ..old @placement, mover: person }.is_within_limit(@meeting.value)
+  claim if result { @placement.mover == person } else { identical(self, old self) }
+
+  during = Placement { ..@placement, mover: person }
+  if not during.fits_bridge(@meeting.value) { return false }
+  @placement = during
+  @moves_begun += 1
+  @version += 1
+  true
+}
+
+// Closes the mover's old path.
+pub fn Roster.finish_move(edit self) {
+  person = @placement.mover else panic("only a move that's under way is finished")
+  var moved = @placement.moved
+  if not moved.add(person) { moved.retain(other => other != person) }
+  settled = Placement { destination: @placement.destination, moved }
+  proof closing_paths_adds_no_load(@meeting.value, @placement, settled, source)
+  proof closing_paths_adds_no_load(@meeting.value, @placement, settled, settled.destination)
+  @placement = settled
+  @version += 1
+}
+
+// Closes the mover's new path, and leaves them at home.
+pub fn Roster.cancel_move(edit self) {
+  settled = Placement { ..@placement, mover: none }
+  proof closing_paths_adds_no_load(@meeting.value, @placement, settled, source)
+  proof closing_paths_adds_no_load(@meeting.value, @placement, settled, settled.destination)
+  @placement = settled
+  @version += 1
+}
+
+pub fn Roster.set_muted(edit self, person: PersonId, is_muted: Bool) {
+  claim every other: PersonId {
+    @muted.has(other) == if other == person { is_muted } else { (old @muted).has(other) }
+  }
+
+  if is_muted { @muted.add(person) } else { @muted.swap_remove(person) }
+  @version += 1
+}

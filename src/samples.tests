@@ -1,0 +1,49 @@
+// Meetings that the tests share.
+import random { Rng }
+import ./meeting { Kbps, Meeting, Person, PersonId, Site }
+
+// People with 100 kbps streams, who are 10 ms from the relays "old", "new" and "spare".
+pub fn meeting_of(
+  count: Size,
+  bridge_kbps: Kbps,
+  watches: fn(PersonId, PersonId) -> Bool,
+) -> Meeting {
+  everyone = List<PersonId>.filled_by(count, id => id)
+  Meeting {
+    people: everyone.map(id => Person {
+      name: "p{id}",
+      kbps: 100,
+      watches: everyone.filter(other => other != id and watches(id, other)),
+      watchers: everyone.filter(other => other != id and watches(other, id)),
+      delays: Map.of_pairs([(0, 10ms), (1, 10ms), (2, 10ms)]),
+    }),
+    sites: [
+      Site { name: "old" },
+      Site { name: "new", bridge_kbps, bridge_delay: 20ms },
+      Site { name: "spare", bridge_kbps, bridge_delay: 20ms },
+    ],
+    playout_delay: 400ms,
+    control_delay: 10ms,
+    jitter: 0s,
+  }
+}
+
+pub fn all_watch_all(count: Size, bridge_kbps: Kbps = 10_000) -> Meeting {
+  meeting_of(count, bridge_kbps, (_, _) => true)
+}
+
+// Uneven rates, delays and watching. No path is too slow, even over the bridge.
+pub fn random_meeting(edit rng: Rng, count: Size, bridge_kbps: Kbps) -> Meeting {
+  is_watching = List.filled_by(count * count, _ => rng.chance(0.45))
+  var meeting =
+    meeting_of(count, bridge_kbps, (watcher, speaker) => is_watching[watcher * count + speaker])
+  meeting.jitter = Duration.from_ms(rng.below(31))
+  meeting.control_delay = Duration.from_ms(rng.below(30))
+  for edit site in meeting.sites[1..] { site.bridge_delay = Duration.from_ms(rng.below(101)) }
+  for edit person in meeting.people {
+    person.kbps = Kbps(100 * rng.between(1, 5))
+    for relay in 0..3 { person.delays[relay] = Duration.from_ms(rng.below(101)) }
+  }
+
+  meeting
+}
