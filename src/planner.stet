@@ -1,0 +1,101 @@
+// Chooses a destination and an order of moves. A plan is only a proposal: the roster checks each
+// step against the bridge again as it begins.
+import ./meeting { Meeting, PersonId, RelayId }
+import ./split { BridgeLoad, Obstacle, Split }
+
+// How much the search may spend on dead ends, in people and subscriptions looked at. This is enough
+// to try every subset of 16 people who all watch each other.
+const search_budget = (1 << 16) * 16 * 16
+
+pub data Step { person: PersonId, load: BridgeLoad }
+
+pub data Plan {
+  destination: RelayId,
+  steps: List<Step>,
+  left_behind: Map<PersonId, Obstacle>,
+  is_cut_short: Bool,  // The search ran out of budget, so a longer order may exist.
+}
+
+// How many attempts to move each person have timed out. Those with more are put later.
+pub type Failures = Map<PersonId, Int>
+
+// The plan that moves the most people. In a tie, it's the one whose farthest mover is nearest.
+pub fn choose(
+  meeting: Frozen<Meeting>,
+  destinations: [RelayId],
+  failures: Failures = Map(),
+) -> Plan? {
+  plans = destinations.map(destination => plan_for(meeting, destination, [], failures))
+  plans.min_by(plan => {
+    delays = plan.steps.map(step => meeting.link_delay(step.person, plan.destination))
+    (-plan.steps.size, delays.max() else 0s)
+  })
+}
+
+// The longest order that can follow the moves that have been made.
+pub fn plan_for(
+  meeting: Frozen<Meeting>,
+  destination: RelayId,
+  moved: [PersonId],
+  failures: Failures = Map(),
+  budget: Int = search_budget,
+) -> Plan {
+  var split = Split(meeting, destination, moved)
+  var search = Search {
+    failures,
+    goal: split.remaining().count(person => split.obstacle(person) != :no_link),
+    budget,
+    dead_end_cost: meeting.people.sum(person => 1 + person.watches.size),
+  }
+
+  search.extend(split)
+
+  var steps = List<Step>()
+  for person in search.best {
+    steps.push(Step { person, load: split.load_during(person) })
+    split.move(person)
+  }
+
+  left_behind = Map.of(split.remaining(), person => {
+    (person, split.obstacle(person) else panic("the search only stops where no step is possible"))
+  })
+
+  Plan { destination, steps, left_behind, is_cut_short: search.budget < 0 }
+}
+
+// A depth-first search that tries the lightest step first. What's possible next depends on who has
+// moved and not on their order, so it visits each set of people once.
+type Search {
+  failures: Failures,
+  goal: Int,
+  budget: Int,
+  dead_end_cost: Int,
+  order: List<PersonId> = [],
+  best: List<PersonId> = [],
+  visited: Set<List<Bool>> = Set(),
+}
+
+fn Search.extend(edit self, split: Split) {
+  if not @visited.add(split.is_moved) { return }
+  if @order.size > @best.size { @best = @order }
+
+  for person in @candidates(split) {
+    var next = split
+    next.move(person)
+    @order.push(person)
+    @extend(next)
+    @order.pop()
+    if @best.size == @goal or @budget < 0 { return }
+  }
+
+  @budget -= @dead_end_cost
+}
+
+fn Search.candidates(self, split: Split) -> List<PersonId> {
+  ranked = split.remaining().filter(person => split.obstacle(person) is none).map(person => {
+    load = split.load_after(person)
+    (@failures.get(person) else 0, load.outbound + load.inbound, person)
+  })
+
+  ranked.sorted().map(((_, _, person)) => person)
+}

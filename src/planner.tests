@@ -1,0 +1,63 @@
+import random
+import ./placement { Placement }
+import ./samples { all_watch_all, meeting_of, random_meeting }
+
+fn Plan.order(self) -> List<PersonId> { @steps.map(step => step.person) }
+
+fn is_allowed(meeting: Meeting, moved: [PersonId], person: PersonId) -> Bool {
+  not moved.has(person)
+    and Placement { destination: 1, moved: Set.of(moved), mover: person }.fits_bridge(meeting)
+}
+
+// Tries every order.
+fn most_that_can_move(meeting: Meeting, moved: [PersonId]) -> Int {
+  next = meeting.everyone().filter(person => is_allowed(meeting, moved, person))
+  next.map(person => most_that_can_move(meeting, moved + [person])).max() else moved.size
+}
+
+test "a plan fits the bridge, and no order moves more people" (seed: u32) {
+  var rng = random.new(seed)
+  bridge_kbps = u32(100 * rng.below(12))
+  meeting = random_meeting(edit rng, 6, bridge_kbps)
+  plan = plan_for(Frozen.of(meeting), 1, [])
+  order = plan.order()
+  for at, person in order { expect is_allowed(meeting, order[..at], person) }
+  expect order.size == most_that_can_move(meeting, [])
+  expect (order + plan.left_behind.keys()).sorted() == meeting.everyone()
+  expect not plan.is_cut_short
+}
+
+test "breakout rooms move room by room, over a bridge that's only wide enough for one" {
+  rooms = Frozen.of(meeting_of(40, 300, (watcher, speaker) => watcher % 10 == speaker % 10))
+  order = plan_for(rooms, 1, [], budget: 0).order()
+  expect order.size == 40
+  expect order[..5] == [0, 10, 20, 30, 1]
+}
+
+test "a search that runs out of budget says so, and keeps the best order that it found" {
+  var meeting = all_watch_all(8)
+  meeting.sites[1].capacity_kbps = 2800
+  plan = plan_for(Frozen.of(meeting), 1, [], budget: 200)
+  expect plan.is_cut_short and plan.order() == [0, 1, 2, 3]
+  expect plan.left_behind.get(7) == :relay_full(3500)
+}
+
+test "a plan goes on from the moves so far, and puts off those whose moves failed" {
+  failures = Failures.of_pairs([(0, 2), (1, 1)])
+  expect plan_for(Frozen.of(all_watch_all(4)), 1, [2], failures).order() == [3, 1, 0]
+}
+
+test "the destination that takes the most people wins, then the nearest, then the first" {
+  var meeting = all_watch_all(3)
+  expect choose(Frozen.of(meeting), [1, 2])?.destination == 1
+  meeting.people[2].delays[1] = 11ms
+  expect choose(Frozen.of(meeting), [1, 2])?.destination == 2
+  meeting.people[0].delays.swap_remove(2)
+  expect choose(Frozen.of(meeting), [1, 2])?.destination == 1
+  expect choose(Frozen.of(meeting), []) is none
+}
+
+test "an empty meeting needs no steps" {
+  plan = plan_for(Frozen.of(all_watch_all(0)), 1, [])
+  expect plan.steps.is_empty() and plan.left_behind.is_empty()
+}
