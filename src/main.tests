@@ -1,0 +1,76 @@
+// These tests run the real main on a simulated machine.
+import server/scenarios { CommandResult, run_command, write_file }
+
+const examples = embed "../examples/"
+
+fn with_examples(scene: fn()) {
+  scenarios.run(main, autostart: false, () => {
+    for (name, contents) in examples { write_file(name, contents) }
+    scene()
+  })
+}
+
+const crowded = `
+  {
+    "source": "old",
+    "destinations": [{"name": "new", "bridge_kbps": 300, "bridge_ms": 20, "capacity_kbps": 700}],
+    "participants": [
+      {"name": "ann", "kbps": 100, "watches": [], "delay_ms": {"old": 10}},
+      {"name": "bo", "kbps": 100, "watches": ["ann"], "delay_ms": {"old": 10, "new": 10}},
+      {"name": "cy", "kbps": 100, "watches": ["ann"], "delay_ms": {"old": 10, "new": 390}},
+      {"name": "dee", "kbps": 900, "watches": [], "delay_ms": {"old": 10, "new": 10}},
+      {"name": "eli", "kbps": 100, "watches": ["dee"], "delay_ms": {"old": 10, "new": 10}}
+    ]
+  }
+  `
+
+test "plan passes over a bridge that's too narrow and a relay that's farther" with scenarios {
+  with_examples(() => {
+    expect run_command("plan standup.json") == CommandResult {
+      stdout: """
+        5 of 5 can move from frankfurt to paris.
+
+        Order, and the load on the bridge (limit 2600 kbps each way)
+          step  who   to paris  to frankfurt
+             1  dee  1800 kbps      800 kbps
+             2  eli  1800 kbps      800 kbps
+             3  cy   2100 kbps     1400 kbps
+             4  ann  2100 kbps     2100 kbps
+             5  bo    600 kbps     2100 kbps
+
+        """,
+    }
+  })
+}
+
+test "plan says why each person can't move, and exits with 1" with scenarios {
+  with_examples(() => {
+    expect run_command("plan -", input: crowded) == CommandResult {
+      exit_code: 1,
+      stdout: """
+        1 of 5 can move from old to new.
+
+        Order, and the load on the bridge (limit 300 kbps each way)
+          step  who    to new  to old
+             1  bo   100 kbps  0 kbps
+
+        Couldn't move
+          ann  has no link to new
+          cy   a stream could take 420ms, and is played after 400ms
+          dee  the bridge would need 900 kbps, and has 300
+          eli  new would have to send 1000 kbps, which is over its capacity
+
+        """,
+    }
+  })
+}
+
+test "bad input exits with 2" with scenarios {
+  with_examples(() => {
+    expect run_command("plan x")
+      == CommandResult { exit_code: 2, stderr: "movecall: \"x\": no such file or folder\n" }
+    expect run_command("plan -", input: crowded.replace(`["dee"]`, `["di"]`))
+      == CommandResult { exit_code: 2, stderr: "movecall: no participant is named \"di\"\n" }
+    expect run_command("fly").exit_code == 2
+  })
+}

@@ -1,0 +1,55 @@
+// Puts a plan into words.
+import unicode
+import ./meeting { Meeting, source }
+import ./planner { Plan }
+import ./split { Obstacle }
+
+pub fn render(meeting: Meeting, plan: Plan) -> Text {
+  from = meeting.sites[source].name
+  to = meeting.sites[plan.destination]
+  var text = "{plan.steps.size} of {meeting.people.size} can move from {from} to {to.name}.\n"
+
+  if not plan.steps.is_empty() {
+    var rows: List<List<Text>> = [["step", "who", "to {to.name}", "to {from}"]]
+    for at, step in plan.steps {
+      name = meeting.people[step.person].name
+      rows.push(["{at + 1}", name, "{step.load.outbound} kbps", "{step.load.inbound} kbps"])
+    }
+
+    title = "Order, and the load on the bridge (limit {to.bridge_kbps} kbps each way)"
+    text += section(title, rows, [:right, :left, :right, :right])
+  }
+
+  if not plan.left_behind.is_empty() {
+    var rows = List<List<Text>>()
+    for person, obstacle in plan.left_behind {
+      rows.push([meeting.people[person].name, describe_obstacle(meeting, plan, obstacle)])
+    }
+
+    text += section("Couldn't move", rows) + search_caveat(plan)
+  }
+
+  text
+}
+
+pub fn describe_obstacle(meeting: Meeting, plan: Plan, obstacle: Obstacle) -> Text {
+  site = meeting.sites[plan.destination]
+  match obstacle {
+    :no_link => "has no link to {site.name}"
+    :too_slow(delay) => "a stream could take {delay}, and is played after {meeting.playout_delay}"
+    :relay_full(kbps) => "{site.name} would have to send {kbps} kbps, which is over its capacity"
+    :bridge_full(kbps) => "the bridge would need {kbps} kbps, and has {site.bridge_kbps}"
+  }
+}
+
+pub fn search_caveat(plan: Plan) -> Str {
+  if plan.is_cut_short { "  Not every order was tried, so another might move more.\n" } else { "" }
+}
+
+// A blank line, a title and an indented table.
+pub fn section(title: Str, rows: [List<Text>], alignments: [unicode.Align] = []) -> Text {
+  var text = "\n{title}\n"
+  if rows.is_empty() { text += "  none\n" }
+  for line in unicode.format_table(rows, alignments).lines() { text += "  {line}\n" }
+  text
+}
