@@ -1,5 +1,5 @@
-// The controller's decisions so far. Only the controller changes a roster, and every signal carries
-// its sender's copy, so a node that missed some catches up from whoever it hears next.
+// The controller's decisions so far. Only the controller changes a roster, and the other nodes pass
+// their copies on, so one that missed some signals catches up from whoever it hears next.
 import ./meeting { Meeting, PersonId, RelayId, source }
 import ./placement { Placement, closing_paths_adds_no_load }
 

@@ -1,6 +1,7 @@
 // Meetings that the tests share.
 import random { Rng }
 import ./meeting { Kbps, Meeting, Person, PersonId, Site }
+import ./roster { Roster }
 
 // People with 100 kbps streams, who are 10 ms from the relays "old", "new" and "spare".
 pub fn meeting_of(
@@ -47,3 +48,16 @@ pub fn random_meeting(edit rng: Rng, count: Size, bridge_kbps: Kbps) -> Meeting 
 
   meeting
 }
+
+// The roster that the controller would publish after this change.
+pub fn changed(roster: Frozen<Roster>, change: fn(edit Roster)) -> Frozen<Roster> {
+  var next = roster.value
+  change(edit next)
+  Frozen.of(next)
+}
+
+pub fn moving(roster: Frozen<Roster>, person: PersonId) -> Frozen<Roster> {
+  changed(roster, next => { expect next.begin_move(person) })
+}
+
+pub fn roster_of_three() -> Frozen<Roster> { Frozen.of(Roster(Frozen.of(all_watch_all(3)))) }

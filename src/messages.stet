@@ -1,0 +1,29 @@
+// What the nodes send each other. Any signal may be lost, repeated or overtaken, so each one states
+// a fact that's safe to hear again, and its sender repeats it on every heartbeat.
+import ./meeting { PersonId, RelayId }
+import ./roster { Move, Roster }
+
+pub const heartbeat_interval = 100ms
+pub const packet_interval = 20ms
+
+// Packets are numbered by the meeting's clock, so a client that restarts never reuses a number.
+pub data Packet { speaker: PersonId, number: Int }
+
+pub type ToClient =
+  | update(Frozen<Roster>)            // From the controller.
+  | welcome(RelayId, Frozen<Roster>)  // This relay has a session for the client.
+
+pub type ToRelay =
+  | update(Frozen<Roster>)           // From the controller.
+  | hello(PersonId, Frozen<Roster>)  // This client wants a session.
+  | probe(Frozen<Roster>)            // From the source, over the bridge.
+
+pub type ToController =
+  | alive(RelayId)
+  | bridged(RelayId, Move?)  // A probe reached this relay, and both ends know of this move.
+  | confirmed(Move)          // The mover has been welcomed by their new relay.
+
+pub type Signal =
+  | to_client(PersonId, ToClient)
+  | to_relay(RelayId, ToRelay)
+  | to_controller(ToController)

@@ -1,0 +1,95 @@
+// The rules that a relay follows.
+import ./meeting { PersonId, RelayId, source }
+import ./messages { Signal, ToRelay }
+import ./roster { Roster }
+
+pub type Relay {
+  id: RelayId,
+  pub readonly roster: Frozen<Roster>,  // Kept on disk.
+  sessions: Set<PersonId> = Set(),
+}
+  claim every person in @sessions { @roster.placement.is_on(person, @id) }
+
+  // A late signal can't bring back an older roster, and with it an old path or a muted voice.
+  claim every method {
+    identical(@roster, old @roster) or @roster.version > (old @roster).version
+  }
+
+  // Short of a crash, a session ends only when the controller has closed that path.
+  claim every method except [restart] {
+    every person in old @sessions {
+      @sessions.has(person) or not @roster.placement.is_on(person, @id)
+    }
+  }
+
+pub type Origin = speaker | bridge
+
+// Where a packet goes next.
+pub data Forwarding { watchers: List<PersonId> = [], bridge_to: RelayId? = none }
+
+// A relay in a meeting that's already under way.
+pub fn Relay.new(id: RelayId, roster: Frozen<Roster>) -> Relay {
+  present = roster.meeting.everyone().filter(person => roster.placement.is_on(person, id))
+  Relay { id, roster, sessions: Set.of(present) }
+}
+
+pub fn Relay.restart(edit self) { @sessions.clear() }
+
+pub fn Relay.heartbeat(self) -> List<Signal> {
+  var signals: List<Signal> = [:to_controller(:alive(@id))]
+  if @id == source {
+    for relay in @roster.meeting.destinations() { signals.push(:to_relay(relay, :probe(@roster))) }
+  }
+
+  signals
+}
+
+pub fn Relay.receive(edit self, signal: ToRelay) -> Signal? {
+  // A client is only welcomed on a path that's open at this end.
+  claim if result is some(:to_client(person, _)) { @sessions.has(person) }
+
+  match signal {
+    :update(roster) => {
+      @adopt(roster)
+      none
+    }
+    :probe(roster) => {
+      @adopt(roster)
+      :to_controller(:bridged(@id, roster.move()))
+    }
+    :hello(person, roster) => {
+      @adopt(roster)
+      if not @roster.placement.is_on(person, @id) { return none }
+      @sessions.add(person)
+      :to_client(person, :welcome(@id, @roster))
+    }
+  }
+}
+
+fn Relay.adopt(edit self, roster: Frozen<Roster>) {
+  if roster.version <= @roster.version { return }
+  @sessions = @sessions.filter(person => roster.placement.is_on(person, @id))
+  @roster = roster
+}
+
+pub fn Relay.forward(self, speaker: PersonId, origin: Origin) -> Forwarding {
+  claim not result.watchers.has(speaker)
+  claim if @roster.muted.has(speaker) { result.watchers.is_empty() and result.bridge_to is none }
+
+  // Only streams that the roster has counted go on the bridge, and none comes back over it.
+  claim if result.bridge_to is not none {
+    origin == :speaker and @roster.placement.crosses(@roster.meeting.value, speaker, @id)
+  }
+
+  if @roster.muted.has(speaker) { return Forwarding {} }
+  if origin == :speaker and not @sessions.has(speaker) { return Forwarding {} }
+
+  meeting = @roster.meeting.value
+  crosses = origin == :speaker and @roster.placement.crosses(meeting, speaker, @id)
+  Forwarding {
+    watchers: meeting.people[speaker].watchers.filter(
+      watcher => watcher != speaker and @sessions.has(watcher)
+    ),
+    bridge_to: if crosses { @roster.placement.peer(@id) } else { none },
+  }
+}

@@ -1,0 +1,37 @@
+import ./samples { changed, moving, roster_of_three }
+
+test "the source bridges a stream once it's watched on the other side, and never back" {
+  var relay = Relay(source, roster_of_three())
+  expect relay.forward(1, :speaker) == Forwarding { watchers: [0, 2] }
+  expect relay.receive(:update(moving(roster_of_three(), 0))) is none
+  expect relay.forward(1, :speaker) == Forwarding { watchers: [0, 2], bridge_to: 1 }
+  expect relay.forward(0, :speaker) == Forwarding { watchers: [1, 2] }
+  expect relay.forward(1, :bridge) == Forwarding { watchers: [0, 2] }
+}
+
+test "the destination admits only the mover, and learns of a mute from their hello" {
+  roster = moving(changed(roster_of_three(), next => next.set_muted(0, true)), 0)
+  var relay = Relay(1, roster_of_three())
+  expect relay.receive(:hello(0, roster)) is some(:to_client(0, :welcome(1, _)))
+  expect relay.receive(:hello(1, roster)) is none
+  expect relay.forward(0, :speaker) == Forwarding {}
+  expect relay.forward(1, :speaker) == Forwarding {}
+  expect relay.forward(1, :bridge) == Forwarding { watchers: [0] }
+}
+
+test "a late hello can't reopen a closed path, even after a crash" {
+  during = moving(roster_of_three(), 0)
+  var relay = Relay(source, during)
+  _ = relay.receive(:update(changed(during, next => next.finish_move())))
+  expect relay.forward(1, :speaker).watchers == [2]
+  relay.restart()
+  expect relay.receive(:hello(0, during)) is none
+  expect relay.receive(:hello(1, during)) is not none
+}
+
+test "a probe vouches only for the move that the source knew of" {
+  during = moving(roster_of_three(), 0)
+  var relay = Relay(1, during)
+  expect relay.receive(:probe(roster_of_three())) is some(:to_controller(:bridged(1, none)))
+  expect relay.receive(:probe(during)) == :to_controller(:bridged(1, during.move()))
+}
