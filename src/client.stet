@@ -1,0 +1,126 @@
+// The rules that a participant's client follows.
+import ./meeting { PersonId, RelayId, source }
+import ./messages { Packet, Signal, ToClient }
+import ./roster { Roster }
+
+// `paths` and `waiting` are lost in a crash. The rest is kept on disk.
+pub type Client {
+  id: PersonId,
+  pub readonly roster: Frozen<Roster>,
+  is_self_muted: Bool = false,
+  next_number: Int = 0,                           // Packets with lower numbers have had their turn.
+  paths: Set<RelayId>,                            // The relays that have welcomed this client.
+  waiting: Map<Int, Set<PersonId>> = Map(),       // For each number, whose packets have arrived.
+  played: ProofOnly<List<Int>> = proof_only([]),  // Every number that has been played.
+}
+  claim every number in @played { number < @next_number }
+  claim every method except [play] { @played == old @played }
+
+  // Only the participant lifts their own mute, and only a newer roster lifts the host's.
+  claim every method except [set_self_muted] { @is_self_muted == old @is_self_muted }
+  claim every method {
+    identical(@roster, old @roster) or @roster.version > (old @roster).version
+  }
+
+  // Short of a crash, a path closes only when the one to the client's home is open.
+  claim every method except [restart] {
+    every relay in old @paths { @paths.has(relay) or @paths.has(@roster.placement.home(@id)) }
+  }
+
+// A client in a meeting that's already under way.
+pub fn Client.new(id: PersonId, roster: Frozen<Roster>) -> Client {
+  Client { id, roster, paths: Set.of([roster.placement.home(id)]) }
+}
+
+pub fn Client.restart(edit self) {
+  @paths.clear()
+  @waiting.clear()
+}
+
+pub fn Client.set_self_muted(edit self, is_muted: Bool) {
+  claim @is_self_muted == is_muted
+
+  @is_self_muted = is_muted
+}
+
+// Hellos go on for as long as a path is wanted, since its relay may have crashed and forgotten it.
+pub fn Client.heartbeat(self) -> List<Signal> {
+  wanted =
+    [source, @roster.placement.destination].filter(relay => @roster.placement.is_on(@id, relay))
+  wanted.map(relay => Signal.to_relay(relay, :hello(@id, @roster)))
+}
+
+pub fn Client.receive(edit self, signal: ToClient) -> Signal? {
+  // Only a relay's welcome opens a path to it.
+  claim every relay in @paths {
+    (old @paths).has(relay) or (signal is :welcome(sender, _) and sender == relay)
+  }
+
+  // A client confirms only its own move, when the new relay has welcomed it for that very attempt.
+  claim if result is some(:to_controller(:confirmed(move))) {
+    move.person == @id
+      and @paths.has(move.to)
+      and signal is :welcome(sender, roster)
+      and sender == move.to
+      and roster.move() == move
+  }
+
+  match signal {
+    :update(roster) => {
+      @adopt(roster)
+      @close_unwanted_paths()
+      none
+    }
+    :welcome(relay, roster) => {
+      @adopt(roster)
+      if @roster.placement.is_on(@id, relay) { @paths.add(relay) }
+      @close_unwanted_paths()
+
+      move = try @roster.move()
+      if move.person != @id or move.to != relay or roster.move() != move { return none }
+      :to_controller(:confirmed(move))
+    }
+  }
+}
+
+fn Client.adopt(edit self, roster: Frozen<Roster>) {
+  if roster.version > @roster.version { @roster = roster }
+}
+
+fn Client.close_unwanted_paths(edit self) {
+  placement = @roster.placement
+  if @paths.has(placement.home(@id)) {
+    @paths = @paths.filter(relay => placement.is_on(@id, relay))
+  }
+}
+
+// The relays that the client sends its next packet to.
+pub fn Client.uplinks(self) -> List<RelayId> {
+  claim if @is_self_muted or @roster.muted.has(@id) {
+    result.is_empty()
+  } else {
+    result == @paths.keys()
+  }
+
+  if @is_muted() { [] } else { @paths.keys() }
+}
+
+pub fn Client.is_muted(self) -> Bool { @is_self_muted or @roster.muted.has(@id) }
+
+// Keeps a packet until its turn. During a move, most arrive twice.
+pub fn Client.buffer(edit self, packet: Packet, from: RelayId) {
+  if @paths.has(from) and packet.number >= @next_number {
+    @waiting.get_or_insert(packet.number, Set()).add(packet.speaker)
+  }
+}
+
+// Returns the speakers whose packets with this number are played now.
+pub fn Client.play(edit self, number: Int) -> Set<PersonId> {
+  claim result.is_empty() or (not (old @played).has(number) and @played.has(number))
+  claim every earlier in old @played { @played.has(earlier) }
+
+  if number < @next_number { return Set() }
+  @next_number = number + 1
+  @played = proof_only(@played + [number])
+  @waiting.swap_remove(number) else Set()
+}
