@@ -16,10 +16,11 @@ pub data Plan {
   is_cut_short: Bool,  // The search ran out of budget, so a longer order may exist.
 }
 
-// How many attempts to move each person have timed out. Those with more are put later.
-pub type Failures = Map<PersonId, Int>
+// How many attempts to move a person to a relay have timed out. Those with more are put later.
+pub type Failures = Map<(PersonId, RelayId), Int>
 
-// The plan that moves the most people. In a tie, it's the one whose farthest mover is nearest.
+// The plan that moves the most people. In a tie, it's the one whose first step has failed least,
+// and then the one whose farthest mover is nearest.
 pub fn choose(
   meeting: Frozen<Meeting>,
   destinations: [RelayId],
@@ -28,7 +29,13 @@ pub fn choose(
   plans = destinations.map(destination => plan_for(meeting, destination, [], failures))
   plans.min_by(plan => {
     delays = plan.steps.map(step => meeting.link_delay(step.person, plan.destination))
-    (-plan.steps.size, delays.max() else 0s)
+    failed = if plan.steps is [first, ..] {
+      failures.get((first.person, plan.destination))
+    } else {
+      none
+    }
+
+    (-plan.steps.size, failed else 0, delays.max() else 0s)
   })
 }
 
@@ -94,7 +101,7 @@ fn Search.extend(edit self, split: Split) {
 fn Search.candidates(self, split: Split) -> List<PersonId> {
   ranked = split.remaining().filter(person => split.obstacle(person) is none).map(person => {
     load = split.load_after(person)
-    (@failures.get(person) else 0, load.outbound + load.inbound, person)
+    (@failures.get((person, split.destination)) else 0, load.outbound + load.inbound, person)
   })
 
   ranked.sorted().map(((_, _, person)) => person)

@@ -43,7 +43,7 @@ test "a search that runs out of budget says so, and keeps the best order that it
 }
 
 test "a plan goes on from the moves so far, and puts off those whose moves failed" {
-  failures = Failures.of_pairs([(0, 2), (1, 1)])
+  failures = Failures.of_pairs([((0, 1), 2), ((1, 1), 1), ((3, 2), 5)])
   expect plan_for(Frozen.of(all_watch_all(4)), 1, [2], failures).order() == [3, 1, 0]
 }
 
@@ -60,4 +60,12 @@ test "the destination that takes the most people wins, then the nearest, then th
 test "an empty meeting needs no steps" {
   plan = plan_for(Frozen.of(all_watch_all(0)), 1, [])
   expect plan.steps.is_empty() and plan.left_behind.is_empty()
+}
+
+test "a destination is passed over once every first step to it has failed" {
+  meeting = Frozen.of(all_watch_all(2))
+  var failures = Failures.of_pairs([((0, 1), 1)])
+  expect choose(meeting, [1, 2], failures)?.destination == 1
+  failures.increment((1, 1))
+  expect choose(meeting, [1, 2], failures)?.destination == 2
 }

@@ -14,7 +14,7 @@ pub type Obstacle =
 
 pub type Split {
   meeting: Frozen<Meeting>,
-  destination: RelayId,
+  pub readonly destination: RelayId,
   pub readonly is_moved: List<Bool>,
   moved_watchers: List<Int>,  // For each stream, how many of its watchers have moved.
   load: BridgeLoad = BridgeLoad {},
