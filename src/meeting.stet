@@ -43,3 +43,14 @@ pub fn Meeting.link_delay(self, person: PersonId, relay: RelayId) -> Duration {
 pub fn Meeting.demand_kbps(self, person: PersonId) -> Int {
   @people[person].watches.sum(speaker => Int(@people[speaker].kbps))
 }
+
+// The longest that any one link can take.
+pub fn Meeting.slowest_hop(self) -> Duration {
+  var slowest = @control_delay
+  for site in @sites { slowest = max(slowest, site.bridge_delay) }
+  for person in @people {
+    for _, delay in person.delays { slowest = max(slowest, delay) }
+  }
+
+  slowest + @jitter
+}

@@ -16,6 +16,8 @@ pub data Plan {
   is_cut_short: Bool,  // The search ran out of budget, so a longer order may exist.
 }
 
+pub fn Plan.order(self) -> List<PersonId> { @steps.map(step => step.person) }
+
 // How many attempts to move a person to a relay have timed out. Those with more are put later.
 pub type Failures = Map<(PersonId, RelayId), Int>
 

@@ -2,8 +2,6 @@ import random
 import ./placement { Placement }
 import ./samples { all_watch_all, meeting_of, random_meeting }
 
-fn Plan.order(self) -> List<PersonId> { @steps.map(step => step.person) }
-
 fn is_allowed(meeting: Meeting, moved: [PersonId], person: PersonId) -> Bool {
   not moved.has(person)
     and Placement { destination: 1, moved: Set.of(moved), mover: person }.fits_bridge(meeting)

@@ -1,0 +1,61 @@
+import ./samples { all_watch_all }
+
+// A controller that has just begun to move person 0 to relay 1. The overlap is 30 ms.
+fn started() -> Controller {
+  var controller = Controller(Frozen.of(all_watch_all(3)))
+  _ = controller.heartbeat(0s)
+  controller
+}
+
+fn Controller.move(self) -> Move { @roster.move() else panic("no move is under way") }
+
+fn Controller.moved(self) -> List<PersonId> { @roster.placement.moved.keys() }
+
+fn Controller.confirm(edit self, move: Move, now: Duration) {
+  @receive(:bridged(1, move), now)
+  @receive(:confirmed(move), now)
+}
+
+test "the old path stays open for the overlap, and closes on the next confirmation" {
+  var controller = started()
+  move = controller.move()
+  for now in [100ms, 129ms] { controller.confirm(move, now) }
+  _ = controller.heartbeat(130ms)
+  expect controller.moved() == []
+  controller.confirm(move, 130ms)
+  expect controller.moved() == [0]
+}
+
+test "a move isn't finished until its own bridge is confirmed" {
+  var controller = started()
+  move = controller.move()
+  controller.receive(:bridged(1, none), 0s)
+  controller.receive(:bridged(2, move), 0s)
+  for now in [1s, 2s] { controller.receive(:confirmed(move), now) }
+  expect controller.moved() == []
+}
+
+test "a move that times out is put last, and its late confirmations are ignored" {
+  var controller = started()
+  move = controller.move()
+  controller.receive(:bridged(1, move), 3s)
+  _ = controller.heartbeat(3s)
+  expect controller.move() == move
+  for now in [3.1s, 3.2s] { _ = controller.heartbeat(now) }
+  expect controller.order == [1, 2, 0]
+  for now in [3.3s, 3.4s] { controller.confirm(move, now) }
+  expect controller.moved() == []
+}
+
+test "after a crash, the move under way has to be confirmed afresh" {
+  var controller = started()
+  move = controller.move()
+  controller.confirm(move, 100ms)
+  controller.restart(10s)
+  _ = controller.heartbeat(10s)
+  controller.confirm(move, 10.1s)
+  expect controller.moved() == []
+  controller.confirm(move, 10.2s)
+  _ = controller.heartbeat(10.3s)
+  expect controller.moved() == [0] and controller.move().person == 1
+}
