@@ -3,18 +3,20 @@
 // 2. The mover confirms the new path, and the destination confirms the bridge.
 // 3. Both paths stay open until the packets that only took the old one have arrived. The mover's
 //    next confirmation then closes it.
-import ./meeting { Meeting, PersonId }
+import ./health { Health }
+import ./meeting { Meeting, PersonId, RelayId, source }
 import ./messages { Signal, ToController }
-import ./planner { Failures }
+import ./planner { Failures, Plan }
 import ./roster { Move, Roster }
 
 // Times are measured from the start of the simulation.
 pub type Controller {
   pub readonly roster: Roster,  // Kept on disk. The rest is lost in a crash.
   patience: Duration,
+  health: Health,
   attempt: Attempt,
   order: List<PersonId> = [],  // Those still to move, starting with any mover.
-  failures: Failures = Map(),
+  pub readonly failures: Failures = Map(),
 }
   claim every method except [set_muted] { identical(@roster.muted, (old @roster).muted) }
   claim every method {
@@ -31,21 +33,14 @@ pub type Controller {
 // How far the latest move has got.
 data Attempt { deadline: Duration, is_bridged: Bool = false, overlap_ends: Duration? = none }
 
-pub fn Controller.new(meeting: Frozen<Meeting>) -> Controller {
-  patience = patience_for(meeting.value)
-  Controller { roster: Roster(meeting), patience, attempt: Attempt { deadline: patience } }
+pub fn Controller.new(roster: Roster, now: Duration) -> Controller {
+  // This is time for the four hops of a confirmation, and for many of them to be lost.
+  patience = 3s + roster.meeting.slowest_hop() * 4
+  health = Health(roster.meeting.sites.size, patience, now)
+  Controller { roster, patience, health, attempt: Attempt { deadline: now + patience } }
 }
 
-// Time for the four hops of a confirmation, and for many of them to be lost.
-fn patience_for(meeting: Meeting) -> Duration { 3s + meeting.slowest_hop() * 4 }
-
-pub fn Controller.restart(edit self, now: Duration) {
-  self = Controller {
-    roster: @roster,
-    patience: @patience,
-    attempt: Attempt { deadline: now + @patience },
-  }
-}
+pub fn Controller.restart(edit self, now: Duration) { self = Controller(@roster, now) }
 
 pub fn Controller.set_muted(edit self, person: PersonId, is_muted: Bool) {
   claim every other: PersonId {
@@ -57,7 +52,14 @@ pub fn Controller.set_muted(edit self, person: PersonId, is_muted: Bool) {
 }
 
 pub fn Controller.heartbeat(edit self, now: Duration) -> List<Signal> {
-  if @roster.move() is some(move) { @review(move, now) } else { @begin_next_move(now) }
+  if @roster.move() is some(move) {
+    @review(move, now)
+  } else if @roster.placement.moved.is_empty() {
+    @choose_destination(now)
+    @advance(now)
+  } else if @target(now) is some(target) {
+    if target == source { @retreat(now) } else { @advance(now) }
+  }
 
   roster = Frozen.of(@roster)
   var signals =
@@ -74,11 +76,14 @@ pub fn Controller.receive(edit self, signal: ToController, now: Duration) {
   }
 
   match signal {
-    :alive(_) => {}
-    :bridged(relay, move) => if relay == @roster.placement.destination and move == @roster.move() {
-      @attempt.is_bridged = true
+    :alive(relay) => @health.note_alive(relay, now)
+    :bridged(relay, move) => {
+      @health.note_bridged(relay, now)
+      if relay == @roster.placement.destination and move == @roster.move() {
+        @attempt.is_bridged = true
+      }
     }
-    :confirmed(move) => if @roster.move() == move and @attempt.is_bridged {
+    :confirmed(move) => if @roster.move() == move and not @awaits_bridge(move, now) {
       overlap_ends = @attempt.overlap_ends else return @begin_overlap(move, now)
       if now < overlap_ends { return }
       @roster.finish_move()
@@ -96,35 +101,69 @@ fn Controller.begin_overlap(edit self, move: Move, now: Duration) {
   @attempt.deadline = now + @patience
 }
 
-fn Controller.review(edit self, move: Move, now: Duration) {
-  if now >= @attempt.deadline {
-    @roster.cancel_move()
-    @failures.increment((move.person, move.to))
-    @replan()
-  }
+// Someone who is leaving a dead relay or a broken bridge can't wait for that bridge to work.
+fn Controller.awaits_bridge(self, move: Move, now: Duration) -> Bool {
+  not @attempt.is_bridged and move.from == source and @health.is_alive(source, now)
 }
 
-fn Controller.begin_next_move(edit self, now: Duration) {
-  if @order.is_empty() { @replan() }
-  person = @order.first() else return
-  if not @roster.begin_move(person) {
-    panic("the planner proposed a step that overloads the bridge")
-  }
+// Where people should be going: to the destination, or back to the source if that has failed.
+pub fn Controller.target(self, now: Duration) -> RelayId? {
+  destination = @roster.placement.destination
+  needs_no_bridge = @roster.is_source_empty() and @health.is_alive(destination, now)
+  if needs_no_bridge or @health.is_usable(destination, now) { return destination }
+  if @health.is_alive(source, now) { source } else { none }
+}
 
-  @attempt = Attempt { deadline: now + @patience }
+// Calls the move off if it's going the wrong way or has taken too long.
+fn Controller.review(edit self, move: Move, now: Duration) {
+  if @target(now) != move.to {
+    @roster.cancel_move()
+  } else if now >= @attempt.deadline {
+    @roster.cancel_move()
+    @failures.increment((move.person, move.to))
+    if move.from == source { @reorder() }
+  }
 }
 
 // The destination can change for as long as nobody is on it.
-fn Controller.replan(edit self) {
-  meeting = @roster.meeting
+fn Controller.choose_destination(edit self, now: Duration) {
+  @order.clear()
+  usable = @roster.meeting.destinations().filter(relay => @health.is_usable(relay, now))
+  plan = planner.choose(@roster.meeting, usable, @failures) else return
+  if plan.destination != @roster.placement.destination { @roster.set_destination(plan.destination) }
+  @order = plan.order()
+}
+
+pub fn Controller.remaining_plan(self) -> Plan {
   placement = @roster.placement
-  if placement.moved.is_empty() {
-    plan = planner.choose(meeting, meeting.destinations(), @failures) else return
-    if plan.destination != placement.destination { @roster.set_destination(plan.destination) }
-    @order = plan.order()
-  } else {
-    // A search that was cut short may not match the order that's already known.
-    plan = planner.plan_for(meeting, placement.destination, placement.moved.keys(), @failures)
-    if plan.steps.size >= @order.size { @order = plan.order() }
+  planner.plan_for(@roster.meeting, placement.destination, placement.moved.keys(), @failures)
+}
+
+fn Controller.reorder(edit self) {
+  order = @remaining_plan().order()
+
+  // A search that was cut short may do worse than the order that's already known.
+  if order.size >= @order.size { @order = order }
+}
+
+fn Controller.advance(edit self, now: Duration) {
+  if @order.is_empty() { @reorder() }
+  person = @order.first() else return
+  if not @begin_move(person, now) {
+    panic("the planner proposed a step that overloads the bridge")
   }
+}
+
+// Undoing the latest move first retraces steps that are known to fit the bridge.
+fn Controller.retreat(edit self, now: Duration) {
+  @order.clear()
+  latest_first = @roster.placement.moved.keys().reversed()
+  for person in latest_first.sorted_by(id => @failures.get((id, source)) else 0) {
+    if @begin_move(person, now) { return }
+  }
+}
+
+fn Controller.begin_move(edit self, person: PersonId, now: Duration) -> Bool {
+  @attempt = Attempt { deadline: now + @patience }
+  @roster.begin_move(person)
 }

@@ -1,8 +1,8 @@
-import ./samples { all_watch_all }
+import ./samples { roster_of_three }
 
 // A controller that has just begun to move person 0 to relay 1. The overlap is 30 ms.
 fn started() -> Controller {
-  var controller = Controller(Frozen.of(all_watch_all(3)))
+  var controller = Controller(roster_of_three().value, 0s)
   _ = controller.heartbeat(0s)
   controller
 }
@@ -14,6 +14,16 @@ fn Controller.moved(self) -> List<PersonId> { @roster.placement.moved.keys() }
 fn Controller.confirm(edit self, move: Move, now: Duration) {
   @receive(:bridged(1, move), now)
   @receive(:confirmed(move), now)
+}
+
+// A heartbeat, just after good news of these relays and their bridges.
+fn Controller.beat_hearing(edit self, relays: [RelayId], now: Duration) {
+  for relay in relays {
+    @receive(:alive(relay), now)
+    @receive(:bridged(relay, @roster.move()), now)
+  }
+
+  _ = @heartbeat(now)
 }
 
 test "the old path stays open for the overlap, and closes on the next confirmation" {
@@ -38,8 +48,7 @@ test "a move isn't finished until its own bridge is confirmed" {
 test "a move that times out is put last, and its late confirmations are ignored" {
   var controller = started()
   move = controller.move()
-  controller.receive(:bridged(1, move), 3s)
-  _ = controller.heartbeat(3s)
+  controller.beat_hearing([0, 1, 2], 3s)
   expect controller.move() == move
   for now in [3.1s, 3.2s] { _ = controller.heartbeat(now) }
   expect controller.order == [1, 2, 0]
@@ -58,4 +67,20 @@ test "after a crash, the move under way has to be confirmed afresh" {
   controller.confirm(move, 10.2s)
   _ = controller.heartbeat(10.3s)
   expect controller.moved() == [0] and controller.move().person == 1
+}
+
+test "when the destination falls silent, people go back and then on to another" {
+  var controller = started()
+  first = controller.move()
+  for now in [100ms, 200ms] { controller.confirm(first, now) }
+  controller.beat_hearing([0, 2], 2s)
+  expect controller.move() is Move { person: 1, to: 1, .. }
+
+  for now in [4s, 4.1s] { controller.beat_hearing([0, 2], now) }
+  back = controller.move()
+  expect back is Move { person: 0, to: 0, .. }
+
+  for now in [4.2s, 4.3s] { controller.receive(:confirmed(back), now) }
+  controller.beat_hearing([0, 2], 4.4s)
+  expect controller.move() is Move { person: 0, to: 2, .. }
 }

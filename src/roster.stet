@@ -34,6 +34,8 @@ pub fn Roster.move(self) -> Move? {
   Move { id: @moves_begun, person, from, to: @placement.peer(from) }
 }
 
+pub fn Roster.is_source_empty(self) -> Bool { @placement.moved.size == @meeting.people.size }
+
 pub fn Roster.set_destination(edit self, destination: RelayId) {
   require source < destination < @meeting.sites.size
   require @placement.moved.is_empty() and @placement.mover is none
