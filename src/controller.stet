@@ -33,7 +33,7 @@ pub type Controller {
 // How far the latest move has got.
 data Attempt { deadline: Duration, is_bridged: Bool = false, overlap_ends: Duration? = none }
 
-pub fn Controller.new(roster: Roster, now: Duration) -> Controller {
+pub fn Controller.new(take roster: Roster, now: Duration) -> Controller {
   // This is time for the four hops of a confirmation, and for many of them to be lost.
   patience = 3s + roster.meeting.slowest_hop() * 4
   health = Health(roster.meeting.sites.size, patience, now)
