@@ -3,6 +3,7 @@
 pub type PersonId = Size  // A position in Meeting.people.
 pub type RelayId = Size   // A position in Meeting.sites.
 pub type Kbps = u32
+pub type Node = controller | relay(RelayId) | client(PersonId)
 
 // The relay that is to be emptied. Every other one is a possible destination.
 pub const source: RelayId = 0
@@ -37,6 +38,32 @@ pub fn Meeting.destinations(self) -> List<RelayId> { List.filled_by(@sites.size 
 
 pub fn Meeting.link_delay(self, person: PersonId, relay: RelayId) -> Duration {
   @people[person].delays.get(relay) else panic("nobody is put on a relay that they can't reach")
+}
+
+// The one-way delay between two nodes, or none if no link joins them.
+pub fn Meeting.delay_between(self, a: Node, b: Node) -> Duration? {
+  if a == b { return none }
+  match (a, b) {
+    (:controller, _) | (_, :controller) => @control_delay
+    (:client(person), :relay(relay)) | (:relay(relay), :client(person)) =>
+      @people[person].delays.get(relay)
+    (:relay(one), :relay(other)) if min(one, other) == source =>
+      @sites[max(one, other)].bridge_delay
+    (:relay(_), :relay(_)) | (:client(_), :client(_)) => none
+  }
+}
+
+pub fn Meeting.name_of(self, node: Node) -> Str {
+  match node {
+    :controller => "controller"
+    :relay(relay) => @sites[relay].name
+    :client(person) => @people[person].name
+  }
+}
+
+pub fn Meeting.nodes(self) -> List<Node> {
+  relays = List.filled_by(@sites.size, relay => Node.relay(relay))
+  [Node.controller] + relays + @everyone().map(person => Node.client(person))
 }
 
 // What a relay has to send to this person.

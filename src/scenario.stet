@@ -1,12 +1,22 @@
 // Reads a scenario file, checks it, and turns its names into ids.
 import json { Json }
+import ./incidents { Condition, Incident, MutedBy }
 import ./meeting { Kbps, Meeting, Person, PersonId, RelayId, Site, source }
 
-pub data Scenario { meeting: Frozen<Meeting> }
+pub data Scenario {
+  meeting: Frozen<Meeting>,
+  duration: Duration,
+  faults: Faults = Faults {},
+  incidents: List<Incident> = [],
+}
+
+// The chance of each, from 0 to 1, on every link that a message crosses.
+pub data Faults { signal_loss: F64 = 0.0, signal_repeat: F64 = 0.0, packet_loss: F64 = 0.0 }
 
 pub data Invalid { message: Text }
 
 type Millis = u32
+type Percent = F64 where 0.0 <= it <= 100.0, "must be from 0 to 100"
 type Name = Text where is_name(it), "must be a name with no control characters"
 
 fn is_name(text: Str) -> Bool {
@@ -18,7 +28,11 @@ data ScenarioFile is Json {
   destinations: List<DestinationEntry>,
   participants: List<ParticipantEntry>,
   playout_ms: Millis = 400,
+  duration_ms: Millis = 30_000,
   network: NetworkEntry = NetworkEntry {},
+  mutes: List<MuteEntry> = [],
+  crashes: List<CrashEntry> = [],
+  cuts: List<CutEntry> = [],
 }
 
 data DestinationEntry { name: Name, bridge_kbps: Kbps, bridge_ms: Millis, capacity_kbps: Kbps? }
@@ -30,12 +44,23 @@ data ParticipantEntry {
   delay_ms: Map<Text, Millis>,
 }
 
-data NetworkEntry { control_ms: Millis = 20, jitter_ms: Millis = 0 }
+data NetworkEntry {
+  control_ms: Millis = 20,
+  jitter_ms: Millis = 0,
+  signal_loss_percent: Percent = 0.0,
+  signal_repeat_percent: Percent = 0.0,
+  packet_loss_percent: Percent = 0.0,
+}
+
+// Without for_ms, an incident lasts to the end.
+data MuteEntry { who: Text, muted_by: MutedBy, at_ms: Millis, for_ms: Millis? }
+data CrashEntry { node: Text, at_ms: Millis, for_ms: Millis? }
+data CutEntry { between: (Text, Text), at_ms: Millis, for_ms: Millis? }
 
 // The names of one kind of thing, numbered in the order that they were listed.
 type Names { kind: Text, listed: Set<Text> }
 
-fn Names.new(kind: Str, names: [Name]) -> Names {
+fn Names.new(kind: Str, names: [Text]) -> Names {
   var listed = Set<Text>()
   for name in names {
     if not listed.add(name) { fail Invalid { message: "two {kind}s are named \"{name}\"" } }
@@ -62,7 +87,47 @@ pub fn parse(contents: [u8]) -> Scenario {
     jitter: Duration.from_ms(file.network.jitter_ms),
   }
 
-  Scenario { meeting: Frozen.of(meeting) }
+  Scenario {
+    incidents: read_incidents(file, meeting),
+    meeting: Frozen.of(meeting),
+    duration: Duration.from_ms(file.duration_ms),
+    faults: Faults {
+      signal_loss: file.network.signal_loss_percent / 100.0,
+      signal_repeat: file.network.signal_repeat_percent / 100.0,
+      packet_loss: file.network.packet_loss_percent / 100.0,
+    },
+  }
+}
+
+fn read_incidents(file: ScenarioFile, meeting: Meeting) -> List<Incident> {
+  nodes = meeting.nodes()
+  names = Names("node", nodes.map(node => copy meeting.name_of(node)))
+  var incidents = List<Incident>()
+  for mute in file.mutes {
+    :client(person) = nodes[names.id(mute.who)]
+      else fail Invalid { message: "{mute.who} has no stream to mute" }
+    incidents.push(incident(:muted(person, mute.muted_by), mute.at_ms, mute.for_ms))
+  }
+
+  for crash in file.crashes {
+    incidents.push(incident(:down(nodes[names.id(crash.node)]), crash.at_ms, crash.for_ms))
+  }
+
+  for cut in file.cuts {
+    (a, b) = (nodes[names.id(cut.between.0)], nodes[names.id(cut.between.1)])
+    if meeting.delay_between(a, b) is none {
+      fail Invalid { message: "there's no link to cut between {cut.between.0} and {cut.between.1}" }
+    }
+
+    incidents.push(incident(:cut(a, b), cut.at_ms, cut.for_ms))
+  }
+
+  incidents
+}
+
+fn incident(condition: Condition, at_ms: Millis, for_ms: Millis?) -> Incident {
+  start = Duration.from_ms(at_ms)
+  Incident { condition, start, end: for_ms.map(length => start + Duration.from_ms(length)) }
 }
 
 fn read_site(entry: DestinationEntry) -> Site {

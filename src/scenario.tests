@@ -6,7 +6,11 @@ const valid = `
       {"name": "ann", "kbps": 100, "delay_ms": {"old": 10, "new": 20}},
       {"name": "bo", "kbps": 200, "watches": ["cy"], "delay_ms": {"old": 30}},
       {"name": "cy", "kbps": 400, "watches": [], "delay_ms": {"old": 40}}
-    ]
+    ],
+    "network": {"signal_loss_percent": 25},
+    "mutes": [{"who": "cy", "muted_by": "host", "at_ms": 0}],
+    "crashes": [{"node": "controller", "at_ms": 500, "for_ms": 250}],
+    "cuts": [{"between": ["ann", "new"], "at_ms": 1000}]
   }
   `
 
@@ -37,7 +41,26 @@ test "a meeting that makes no sense is refused" {
     == "there's no destination"
 }
 
+test "incidents and faults are read" {
+  scenario = parse(valid)
+  expect scenario.faults == Faults { signal_loss: 0.25 }
+  expect scenario.incidents == [
+    Incident { condition: :muted(2, :host), start: 0s },
+    Incident { condition: :down(:controller), start: 500ms, end: 750ms },
+    Incident { condition: :cut(:client(0), :relay(1)), start: 1s },
+  ]
+}
+
+test "an incident that makes no sense is refused" {
+  expect refusal(`"bo"`, `"controller"`) == `two nodes are named "controller"`
+  expect refusal(`"controller"`, `"boss"`) == `no node is named "boss"`
+  expect refusal(`"who": "cy"`, `"who": "old"`) == "old has no stream to mute"
+  expect refusal(`["ann", "new"]`, `["bo", "new"]`) == "there's no link to cut between bo and new"
+  expect refusal(`["ann", "new"]`, `["old", "old"]`) == "there's no link to cut between old and old"
+}
+
 test "a bad field is named" {
+  expect refusal("25}", "101}").contains("must be from 0 to 100")
   expect refusal("200", "-1").contains("participants[1].kbps")
   expect refusal(`"bo"`, `"b\u001b"`).contains("participants[1].name")
   expect refusal("watches", "watchs").contains("watchs")
