@@ -23,7 +23,7 @@ pub type Client {
   }
 
   // Short of a crash, a path closes only when the one to the client's home is open.
-  claim every method except [restart] {
+  claim every method except [crash] {
     every relay in old @paths { @paths.has(relay) or @paths.has(@roster.placement.home(@id)) }
   }
 
@@ -32,7 +32,7 @@ pub fn Client.new(id: PersonId, roster: Frozen<Roster>) -> Client {
   Client { id, roster, paths: Set.of([roster.placement.home(id)]) }
 }
 
-pub fn Client.restart(edit self) {
+pub fn Client.crash(edit self) {
   @paths.clear()
   @waiting.clear()
 }

@@ -25,7 +25,7 @@ test "a client that crashed during its move keeps the old path until it's welcom
   during = moving(roster_of_three(), 0)
   finished = changed(during, next => next.finish_move())
   var client = Client(0, during)
-  client.restart()
+  client.crash()
   _ = client.receive(:welcome(source, during))
   _ = client.receive(:update(finished))
   expect client.uplinks() == [source]
@@ -38,7 +38,7 @@ test "either mute outlasts a crash and a move, and lifting the other doesn't lif
   during = moving(changed(roster_of_three(), next => next.set_muted(0, is_by_host)), 0)
   var client = Client(0, during)
   client.set_self_muted(not is_by_host)
-  client.restart()
+  client.crash()
   _ = client.receive(:welcome(source, roster_of_three()))
   _ = client.receive(:welcome(1, changed(during, next => next.finish_move())))
   expect client.uplinks() == []

@@ -1,6 +1,6 @@
 // What the nodes send each other. Any signal may be lost, repeated or overtaken, so each one states
 // a fact that's safe to hear again, and its sender repeats it on every heartbeat.
-import ./meeting { PersonId, RelayId }
+import ./meeting { Node, PersonId, RelayId }
 import ./roster { Move, Roster }
 
 pub const heartbeat_interval = 100ms
@@ -27,3 +27,11 @@ pub type Signal =
   | to_client(PersonId, ToClient)
   | to_relay(RelayId, ToRelay)
   | to_controller(ToController)
+
+pub fn Signal.recipient(self) -> Node {
+  match self {
+    :to_client(person, _) => :client(person)
+    :to_relay(relay, _) => :relay(relay)
+    :to_controller(_) => :controller
+  }
+}

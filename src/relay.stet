@@ -16,7 +16,7 @@ pub type Relay {
   }
 
   // Short of a crash, a session ends only when the controller has closed that path.
-  claim every method except [restart] {
+  claim every method except [crash] {
     every person in old @sessions {
       @sessions.has(person) or not @roster.placement.is_on(person, @id)
     }
@@ -33,7 +33,7 @@ pub fn Relay.new(id: RelayId, roster: Frozen<Roster>) -> Relay {
   Relay { id, roster, sessions: Set.of(present) }
 }
 
-pub fn Relay.restart(edit self) { @sessions.clear() }
+pub fn Relay.crash(edit self) { @sessions.clear() }
 
 pub fn Relay.heartbeat(self) -> List<Signal> {
   var signals: List<Signal> = [:to_controller(:alive(@id))]

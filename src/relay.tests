@@ -24,7 +24,7 @@ test "a late hello can't reopen a closed path, even after a crash" {
   var relay = Relay(source, during)
   _ = relay.receive(:update(changed(during, next => next.finish_move())))
   expect relay.forward(1, :speaker).watchers == [2]
-  relay.restart()
+  relay.crash()
   expect relay.receive(:hello(0, during)) is none
   expect relay.receive(:hello(1, during)) is not none
 }

@@ -1,0 +1,209 @@
+// Runs every node on the simulated network, and tells an observer what happens.
+import ./agenda { Agenda }
+import ./client { Client }
+import ./controller { Controller }
+import ./incidents { Condition, Conditions }
+import ./meeting { Node, PersonId, RelayId }
+import ./messages { Packet, Signal, heartbeat_interval, packet_interval }
+import ./network { Network }
+import ./relay { Origin, Relay }
+import ./roster { Roster }
+import ./scenario { Scenario }
+
+pub type Observation =
+  | began(Condition)
+  | ended(Condition)
+  | published(Frozen<Roster>)  // The controller has changed the roster.
+  | signaled(Signal)           // A signal has reached a running node.
+  | sent(Packet)
+  | withheld(Packet)  // A mute covers this packet, so nobody misses it.
+  | bridged(Packet, from: RelayId, Frozen<Roster>)  // With the roster that the relay followed.
+  | received(PersonId, Packet)
+  | played(PersonId, number: Int, speakers: Set<PersonId>)  // For every number, even with nothing.
+
+type Event =
+  | begin(Condition)
+  | end(Condition)
+  | heartbeat
+  | signal(Signal)
+  | capture(number: Int)
+  | to_relay(RelayId, Packet, Origin)
+  | to_client(PersonId, Packet, from: RelayId)
+  | play(number: Int)
+
+type World {
+  controller: Controller,
+  relays: List<Relay>,
+  clients: List<Client>,
+  network: Network,
+  conditions: Conditions,
+  agenda: Agenda<Event>,
+  now: Duration = 0s,
+  observations: List<Observation> = [],
+}
+
+// Returns the controller as it stands at the end. The same seed gives the same run.
+pub fn run<E>(
+  scenario: Scenario,
+  seed: Int,
+  observe: fn(Duration, Observation) fails E,
+) -> Controller {
+  var world = World(scenario, seed)
+  while world.step(until: scenario.duration) {
+    for observation in world.observations { observe(world.now, observation) }
+    world.observations.clear()
+  }
+
+  world.controller
+}
+
+fn World.new(scenario: Scenario, seed: Int) -> World {
+  meeting = scenario.meeting
+  var agenda = Agenda<Event>()
+
+  // Beginnings are added first, so that there's no break between two incidents that touch.
+  for incident in scenario.incidents { agenda.add(incident.start, :begin(incident.condition)) }
+  for incident in scenario.incidents {
+    agenda.add(incident.end else continue, :end(incident.condition))
+  }
+
+  agenda.add(0s, :heartbeat)
+  agenda.add(0s, :capture(0))
+
+  // Every other time is a whole millisecond, so a packet that arrives just as it's due is played.
+  agenda.add(meeting.playout_delay + 1us, :play(0))
+
+  roster = Frozen.of(Roster(meeting))
+  World {
+    controller: Controller(roster.value, 0s),
+    relays: List.filled_by(meeting.sites.size, id => Relay(id, roster)),
+    clients: List.filled_by(meeting.people.size, id => Client(id, roster)),
+    network: Network(meeting, scenario.faults, seed),
+    conditions: Conditions(),
+    agenda,
+  }
+}
+
+// Handles the next event. Returns false when the time is up.
+fn World.step(edit self, until: Duration) -> Bool {
+  (time, event) = @agenda.pop() else panic("there's always another heartbeat")
+  if time >= until { return false }
+  @now = time
+  version = @controller.roster.version
+  match event {
+    :begin(condition) => if @conditions.begin(condition) { @set_condition(condition, true) }
+    :end(condition) => if @conditions.end(condition) { @set_condition(condition, false) }
+    :heartbeat => @heartbeat()
+    :signal(signal) => if @is_up(signal.recipient()) { @deliver(signal) }
+    :capture(number) => @capture(number)
+    :to_relay(relay, packet, origin) => if @is_up(:relay(relay)) { @forward(relay, packet, origin) }
+    :to_client(person, packet, from) => if @is_up(:client(person)) {
+      @observations.push(:received(person, packet))
+      @clients[person].buffer(packet, from)
+    }
+    :play(number) => @play(number)
+  }
+
+  if @controller.roster.version != version {
+    @observations.push(:published(Frozen.of(@controller.roster)))
+  }
+
+  true
+}
+
+fn World.is_up(self, node: Node) -> Bool { not @conditions.has(:down(node)) }
+
+fn World.set_condition(edit self, condition: Condition, holds: Bool) {
+  @observations.push(if holds { :began(condition) } else { :ended(condition) })
+  match condition {
+    :down(:client(person)) => if holds { @clients[person].crash() }
+    :down(:relay(relay)) => if holds { @relays[relay].crash() }
+    :down(:controller) => if not holds {
+      @controller.restart(@now)
+      for person in 0..@clients.size { @pass_on_host_mute(person) }
+    }
+    :muted(person, :participant) => @clients[person].set_self_muted(holds)
+    :muted(person, :host) => if @is_up(:controller) { @pass_on_host_mute(person) }
+    :cut(_, _) => {}
+  }
+}
+
+// The host asks the controller, and asks again after a restart.
+fn World.pass_on_host_mute(edit self, person: PersonId) {
+  is_muted = @conditions.has(:muted(person, :host))
+  if @controller.roster.muted.has(person) != is_muted { @controller.set_muted(person, is_muted) }
+}
+
+fn World.heartbeat(edit self) {
+  @agenda.add(@now + heartbeat_interval, :heartbeat)
+  for node in @controller.roster.meeting.nodes() {
+    if not @is_up(node) { continue }
+    signals = match node {
+      :controller => @controller.heartbeat(@now)
+      :relay(relay) => @relays[relay].heartbeat()
+      :client(person) => @clients[person].heartbeat()
+    }
+
+    for signal in signals { @send_signal(node, signal) }
+  }
+}
+
+fn World.deliver(edit self, signal: Signal) {
+  @observations.push(:signaled(signal))
+  reply = match signal {
+    :to_client(person, content) => @clients[person].receive(content)
+    :to_relay(relay, content) => @relays[relay].receive(content)
+    :to_controller(content) => return @controller.receive(content, @now)
+  }
+
+  @send_signal(signal.recipient(), reply else return)
+}
+
+fn World.capture(edit self, number: Int) {
+  @agenda.add(@now + packet_interval, :capture(number + 1))
+  for speaker in 0..@clients.size {
+    packet = Packet { speaker, number }
+    if @clients[speaker].is_muted() or @conditions.has(:muted(speaker, :host)) {
+      @observations.push(:withheld(packet))
+    }
+
+    for relay in @clients[speaker].uplinks() {
+      @observations.push(:sent(packet))
+      @send_packet(:client(speaker), :relay(relay), :to_relay(relay, packet, :speaker))
+    }
+  }
+}
+
+fn World.forward(edit self, relay: RelayId, packet: Packet, origin: Origin) {
+  roster = @relays[relay].roster
+  if roster.muted.has(packet.speaker) { @observations.push(:withheld(packet)) }
+
+  forwarding = @relays[relay].forward(packet.speaker, origin)
+  for watcher in forwarding.watchers {
+    @send_packet(:relay(relay), :client(watcher), :to_client(watcher, packet, relay))
+  }
+
+  if forwarding.bridge_to is some(peer) {
+    @observations.push(:bridged(packet, relay, roster))
+    @send_packet(:relay(relay), :relay(peer), :to_relay(peer, packet, :bridge))
+  }
+}
+
+fn World.play(edit self, number: Int) {
+  @agenda.add(@now + packet_interval, :play(number + 1))
+  for person in 0..@clients.size {
+    @observations.push(:played(person, number, @clients[person].play(number)))
+  }
+}
+
+fn World.send_signal(edit self, from: Node, signal: Signal) {
+  if @conditions.is_cut(from, signal.recipient()) { return }
+  for delay in @network.signal_delays(from, signal.recipient()) {
+    @agenda.add(@now + delay, :signal(signal))
+  }
+}
+
+fn World.send_packet(edit self, from: Node, to: Node, take arrival: Event) {
+  if @conditions.is_cut(from, to) { return }
+  if @network.packet_delay(from, to) is some(delay) { @agenda.add(@now + delay, arrival) }
+}
