@@ -1,0 +1,94 @@
+// Watches a run from outside, and fails if the nodes together break a rule. It goes by what was
+// sent and played, and not by what any node believes.
+import ./incidents { Condition }
+import ./meeting { PersonId }
+import ./messages { Packet, ToClient }
+import ./roster { Move, Roster }
+import ./simulation { Observation }
+import ./traffic { Traffic }
+
+pub table Violation | message: Str {
+  played_twice      | "a packet was played twice, or out of order"
+  own_stream        | "someone received their own stream"
+  mute_lost         | "a mute was lost"
+  bridge_overloaded | "the bridge was overloaded"
+  closed_early      | "an old path closed before the new one was confirmed"
+}
+
+pub type Audit {
+  pub readonly traffic: Traffic,
+  roster: Frozen<Roster>,
+  people: List<Record>,
+  welcomed: Move? = none,  // The latest move whose mover has heard from their new relay.
+}
+
+data Record {
+  is_self_muted: Bool = false,
+  host_muted_from: Int? = none,  // The first version of the roster that has to carry the mute.
+  latest_version: Int = 0,       // Of the rosters that have reached this client.
+  last_played: Int = -1,
+}
+
+pub fn Audit.new(roster: Frozen<Roster>) -> Audit {
+  Audit { traffic: Traffic(), people: List.filled(roster.meeting.people.size, Record {}), roster }
+}
+
+pub fn Audit.observe(edit self, observation: Observation) {
+  match observation {
+    :began(condition) => @note_mute(condition, true)
+    :ended(condition) => @note_mute(condition, false)
+    :published(roster) => @check_roster(roster)
+    :signaled(:to_client(person, signal)) => @note_signal(person, signal)
+    :sent(packet) => @check_unmuted(packet)
+    :bridged(packet, from, roster) => {
+      @traffic.record(packet, from, roster.value)
+      if @traffic.is_overloaded() { fail Violation.bridge_overloaded }
+    }
+    :received(person, packet) => if packet.speaker == person { fail Violation.own_stream }
+    :played(person, number, _) => {
+      if number <= @people[person].last_played { fail Violation.played_twice }
+      @people[person].last_played = number
+    }
+    :signaled(_) | :withheld(_) => {}
+  }
+}
+
+fn Audit.note_mute(edit self, condition: Condition, holds: Bool) {
+  :muted(person, muted_by) = condition else return
+  match muted_by {
+    :participant => @people[person].is_self_muted = holds
+    :host => @people[person].host_muted_from = if holds { @roster.version + 1 } else { none }
+  }
+}
+
+fn Audit.note_signal(edit self, person: PersonId, signal: ToClient) {
+  version = match signal {
+    :update(roster) | :welcome(_, roster) => roster.version
+  }
+
+  @people[person].latest_version = max(@people[person].latest_version, version)
+
+  :welcome(relay, theirs) = signal else return
+  move = @roster.move() else return
+  if move.person == person and move.to == relay and theirs.move() == move { @welcomed = move }
+}
+
+fn Audit.check_unmuted(self, packet: Packet) {
+  record = @people[packet.speaker]
+  knows_of_host_mute = record.host_muted_from is some(version) and record.latest_version >= version
+  if record.is_self_muted or knows_of_host_mute { fail Violation.mute_lost }
+}
+
+fn Audit.check_roster(edit self, roster: Frozen<Roster>) {
+  for person, record in @people {
+    if record.host_muted_from is not none and not roster.muted.has(person) {
+      fail Violation.mute_lost
+    }
+
+    has_left = not roster.placement.is_on(person, @roster.placement.home(person))
+    may_leave = @roster.placement.mover == person and @welcomed == @roster.move()
+    if has_left and not may_leave { fail Violation.closed_early }
+  }
+
+  @roster = roster
+}

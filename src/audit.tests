@@ -1,0 +1,51 @@
+import ./samples { all_watch_all, changed, meeting_of, moving, roster_of_three }
+import ./traffic { Direction }
+
+const packet = Packet { speaker: 0, number: 7 }
+
+fn audited(observations: [Observation]) -> Audit {
+  var audit = Audit(roster_of_three())
+  for observation in observations { audit.observe(observation) }
+  audit
+}
+
+test "it catches a repeated packet and an echo" {
+  play = Observation.played(1, 7, Set.of([0]))
+  _ = audited([:received(1, packet), play])
+  expect audited([play, play]) fails :played_twice
+  expect audited([:received(0, packet)]) fails :own_stream
+}
+
+test "it catches a mute that the client or the controller has lost" {
+  expect audited([:began(:muted(0, :participant)), :sent(packet)]) fails :mute_lost
+
+  mute = Observation.began(:muted(0, :host))
+  told = Observation.signaled(
+    :to_client(0, :update(changed(roster_of_three(), next => next.set_muted(0, true))))
+  )
+  _ = audited([mute, :sent(packet)])
+  expect audited([mute, told, :sent(packet)]) fails :mute_lost
+  expect audited([mute, :published(moving(roster_of_three(), 0))]) fails :mute_lost
+}
+
+test "it catches a move that finishes without the new relay's welcome" {
+  during = moving(roster_of_three(), 0)
+  finished = Observation.published(changed(during, next => next.finish_move()))
+  _ = audited([:published(during), :signaled(:to_client(0, :welcome(1, during))), finished])
+  expect audited([
+    :published(during),
+    :signaled(:to_client(0, :welcome(0, during))),
+    finished,
+  ]) fails :closed_early
+}
+
+test "it measures the bridge, and catches one stream too many" {
+  first = Frozen.of(Roster(Frozen.of(all_watch_all(3, bridge_kbps: 100))))
+  second = changed(first, next => next.set_muted(2, true))
+  other = Packet { speaker: 1, number: 8 }
+  expect audited([:bridged(packet, 0, first), :bridged(other, 0, first)]) fails :bridge_overloaded
+
+  traffic = audited([:bridged(packet, 0, first), :bridged(other, 0, second)]).traffic
+  meter = traffic.meters.get(Direction { from: 0, to: 1 }) else panic("nothing was measured")
+  expect (meter.packets, meter.bits, meter.peak_kbps) == (2, 4000, 100)
+}

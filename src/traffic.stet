@@ -1,0 +1,42 @@
+// Measures the bridge from the packets that are put on it, without asking the roster what it
+// expects.
+import ./meeting { PersonId, RelayId }
+import ./messages { Packet, packet_interval }
+import ./roster { Roster }
+
+pub data Direction { from: RelayId, to: RelayId }
+
+// Streams have steady rates and only start or stop when the relay gets a new roster. So its rate is
+// the total of the streams that it has bridged under its present one.
+pub type Meter {
+  pub readonly packets: Int = 0,
+  pub readonly bits: Int = 0,
+  pub readonly peak_kbps: Int = 0,
+  pub readonly limit_kbps: Int,
+  version: Int,
+  streams: Set<PersonId> = Set(),
+}
+
+pub type Traffic { pub readonly meters: Map<Direction, Meter> }
+
+pub fn Traffic.new() -> Traffic { Traffic { meters: Map() } }
+
+pub fn Traffic.record(edit self, packet: Packet, from: RelayId, roster: Roster) {
+  people = roster.meeting.people
+  limit_kbps = roster.meeting.sites[roster.placement.destination].bridge_kbps
+  direction = Direction { from, to: roster.placement.peer(from) }
+  edit meter = @meters.get_or_insert(direction, Meter { limit_kbps, version: roster.version })
+  meter.packets += 1
+  meter.bits += people[packet.speaker].kbps * packet_interval.ms()
+
+  if meter.version != roster.version { meter.streams.clear() }
+  meter.version = roster.version
+  if meter.streams.add(packet.speaker) {
+    meter.peak_kbps =
+      max(meter.peak_kbps, meter.streams.keys().sum(speaker => Int(people[speaker].kbps)))
+  }
+}
+
+pub fn Traffic.is_overloaded(self) -> Bool {
+  @meters.any((_, meter) => meter.peak_kbps > meter.limit_kbps)
+}
