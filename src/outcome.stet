@@ -1,0 +1,69 @@
+// Runs a scenario under audit, and gathers what the report needs.
+import ./audit { Audit }
+import ./gaps { GapFinder, Reception }
+import ./incidents { Condition }
+import ./planner { Plan }
+import ./roster { Move, Roster }
+import ./scenario { Scenario }
+import ./simulation
+import ./traffic { Traffic }
+
+pub type Milestone =
+  | began(Condition)
+  | ended(Condition)
+  | move_began(Move)
+  | move_finished(Move)
+  | move_canceled(Move)
+
+pub data Outcome {
+  timeline: List<(Duration, Milestone)>,
+  receptions: List<Reception>,  // One for each participant.
+  traffic: Traffic,
+  roster: Roster,  // This and the rest are as they stood at the end.
+  remaining_plan: Plan,
+  is_destination_usable: Bool,
+}
+
+// Fails with a Violation if the nodes break a rule.
+pub fn simulate_move(scenario: Scenario, seed: Int) -> Outcome {
+  var roster = Frozen.of(Roster(scenario.meeting))
+  var audit = Audit(roster), gaps = GapFinder(scenario.meeting)
+  var timeline = List<(Duration, Milestone)>()
+  controller = simulation.run(scenario, seed, (time, observation) => {
+    audit.observe(observation)
+    match observation {
+      :began(condition) => timeline.push((time, :began(condition)))
+      :ended(condition) => timeline.push((time, :ended(condition)))
+      :published(next) => {
+        if progress(roster.value, next.value) is some(milestone) {
+          timeline.push((time, milestone))
+        }
+
+        roster = next
+      }
+      :withheld(packet) => gaps.note_withheld(packet)
+      :played(person, number, speakers) => gaps.note_played(person, number, speakers)
+      :signaled(_) | :sent(_) | :bridged(_, _, _) | :received(_, _) => {}
+    }
+  })
+
+  Outcome {
+    timeline,
+    receptions: gaps.receptions,
+    traffic: audit.traffic,
+    roster: controller.roster,
+    remaining_plan: controller.remaining_plan(),
+    is_destination_usable: controller.target(scenario.duration) == roster.placement.destination,
+  }
+}
+
+// The controller never ends one move and begins another in the same step.
+fn progress(before: Roster, after: Roster) -> Milestone? {
+  move = before.move() else return :move_began(try after.move())
+  if after.move() == move { return none }
+  if after.placement.home(move.person) == move.to {
+    :move_finished(move)
+  } else {
+    :move_canceled(move)
+  }
+}

@@ -1,0 +1,145 @@
+// Whole runs. The audit fails any of them that breaks a rule.
+import random { Rng }
+import ./incidents { Incident, MutedBy }
+import ./meeting { Meeting, Node, RelayId, source }
+import ./planner
+import ./samples { all_watch_all, random_meeting }
+import ./scenario { Faults }
+
+fn Outcome.missed(self) -> Int { @receptions.sum(reception => reception.missed) }
+
+fn Outcome.homes(self) -> List<RelayId> {
+  @roster.meeting.everyone().map(person => @roster.placement.home(person))
+}
+
+// Undisturbed, these three move to relay 1 in order, and each takes 300 ms.
+fn three_people(incidents: [Incident]) -> Outcome {
+  simulate_move(Scenario { meeting: Frozen.of(all_watch_all(3)), duration: 10s, incidents }, 1)
+}
+
+test "someone who can't reach the destination stays connected, and the rest move" {
+  outcome = three_people([Incident { condition: :cut(:client(0), :relay(1)), start: 0s }])
+  expect outcome.homes() == [source, 1, 1] and outcome.missed() == 0
+}
+
+test "a destination that can't work is passed over without a gap" {
+  conditions: List<Condition> = match each(0..3) {
+    0 => [:down(:relay(1))]
+    1 => [:cut(:relay(source), :relay(1))]
+    else => List.filled_by(3, person => Condition.cut(:client(person), :relay(1)))
+  }
+
+  outcome = simulate_move(
+    Scenario {
+      meeting: Frozen.of(all_watch_all(3)),
+      duration: 12s,
+      incidents: conditions.map(condition => Incident { condition, start: 0s }),
+    },
+    1,
+  )
+
+  expect outcome.homes() == [2, 2, 2] and outcome.missed() == 0
+}
+
+test "if the destination or its bridge fails midway, everyone ends up on the spare" {
+  condition = each(Condition.down(:relay(1)), Condition.cut(:relay(source), :relay(1)))
+  outcome = three_people([Incident { condition, start: 250ms }])
+  expect outcome.homes() == [2, 2, 2]
+  for reception in outcome.receptions {
+    expect reception.longest is some(gap) and gap.packets < 200
+  }
+}
+
+test "if the source dies midway, everyone still reaches the destination" {
+  outcome = three_people([Incident { condition: :down(:relay(source)), start: 250ms }])
+  expect outcome.homes() == [1, 1, 1]
+  for reception in outcome.receptions {
+    expect reception.longest is some(gap) and gap.packets < 200
+  }
+}
+
+test "once the source is empty, it or the bridge can go without anyone noticing" {
+  condition = each(Condition.down(:relay(source)), Condition.cut(:relay(source), :relay(1)))
+  outcome = three_people([Incident { condition, start: 1s }])
+  expect outcome.homes() == [1, 1, 1] and outcome.missed() == 0
+}
+
+test "a mute outlasts a crash of any node at any stage of the move" {
+  node = each(Node.controller, Node.relay(source), Node.relay(1), Node.client(0))
+  start = 25ms * each(0..14)
+  incidents = [
+    Incident { condition: :muted(0, each(MutedBy.all)), start: 0s },
+    Incident { condition: :down(node), start: start + 1ms, end: start + 60ms },
+  ]
+
+  outcome =
+    simulate_move(Scenario { meeting: Frozen.of(all_watch_all(2)), duration: 2s, incidents }, 1)
+  expect outcome.homes() == [1, 1]
+  expect outcome.receptions[1].played == 0 and outcome.receptions[1].missed == 0
+}
+
+// Within the first eight seconds.
+fn brief(edit rng: Rng, condition: Condition) -> Incident {
+  start = Duration.from_ms(rng.below(3000))
+  longest = if rng.chance(0.5) { 300 } else { 5000 }
+  Incident { condition, start, end: start + Duration.from_ms(rng.below(longest)) }
+}
+
+fn random_mutes(edit rng: Rng, meeting: Meeting) -> List<Incident> {
+  List.filled_by(3, _ => {
+    mute = Condition.muted(rng.below(meeting.people.size), MutedBy.all[rng.below(2)])
+    brief(edit rng, mute)
+  })
+}
+
+fn random_breakages(edit rng: Rng, meeting: Meeting) -> List<Incident> {
+  List.filled_by(6, _ => {
+    nodes = rng.sample(meeting.nodes(), 2)
+    is_crash = rng.chance(0.5)
+    brief(edit rng, if is_crash { :down(nodes[0]) } else { :cut(nodes[0], nodes[1]) })
+  })
+}
+
+test "lost signals and a crashing controller cost no packets, and the plan is carried out" (
+  seed: u32,
+) {
+  set_time_limit(120s)
+  var rng = random.new(seed)
+  bridge_kbps = u32(100 * rng.between(3, 15))
+  meeting = Frozen.of(random_meeting(edit rng, 4, bridge_kbps))
+  incidents = random_mutes(edit rng, meeting.value) + [brief(edit rng, :down(:controller))]
+  faults = Faults { signal_loss: 0.3 * rng.float(), signal_repeat: 0.2 }
+
+  outcome = simulate_move(Scenario { meeting, duration: 20s, faults, incidents }, seed)
+  expect outcome.missed() == 0
+  expect outcome.roster.placement.moved.size == planner.choose(meeting, [1, 2])?.steps.size
+}
+
+test "whatever breaks for a while, everyone moves in the end and the gaps stop" (seed: u32) {
+  set_time_limit(120s)
+  var rng = random.new(seed)
+  meeting = Frozen.of(random_meeting(edit rng, 4, 2000))
+  incidents = random_mutes(edit rng, meeting.value) + random_breakages(edit rng, meeting.value)
+  scenario = Scenario {
+    meeting,
+    duration: 20s,
+    faults: Faults { signal_loss: 0.2, signal_repeat: 0.2 },
+    incidents,
+  }
+
+  outcome = simulate_move(scenario, seed)
+  expect outcome.roster.is_source_empty()
+  expect outcome.missed() == simulate_move(Scenario { ..scenario, duration: 10s }, seed).missed()
+}
+
+test "no rule is broken on a terrible network with a narrow bridge" (seed: u32) {
+  set_time_limit(120s)
+  var rng = random.new(seed)
+  bridge_kbps = u32(100 * rng.between(5, 12))
+  meeting = Frozen.of(random_meeting(edit rng, 5, bridge_kbps))
+  incidents = random_mutes(edit rng, meeting.value) + random_breakages(edit rng, meeting.value)
+  faults = Faults { signal_loss: 0.8 * rng.float(), signal_repeat: rng.float(), packet_loss: 0.2 }
+
+  outcome = simulate_move(Scenario { meeting, duration: 12s, faults, incidents }, seed)
+  expect outcome.traffic.meters.all((_, meter) => meter.peak_kbps <= bridge_kbps)
+}
