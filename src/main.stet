@@ -1,22 +1,33 @@
 // movecall plan FILE
+// movecall run FILE [--seed N]
 import cli
 import io
 import system
+import ./audit
+import ./outcome { simulate_move }
 import ./plan_report
 import ./planner
+import ./run_report
 import ./scenario { Scenario }
 
 // Moves a simulated meeting off its relay, one participant at a time.
 type Command =
-  | plan(file: cli.FileOrDash)  // show the destination and the order of moves
+  | plan(file: cli.FileOrDash)             // show the destination and the order of moves
+  | run(file: cli.FileOrDash, RunOptions)  // simulate the move, and report on it
+
+data RunOptions {
+  seed: Int = 1,  // decides which messages are lost and how late they are
+}
 
 Command is cli.Cli
+RunOptions is cli.Cli
 
 table Exit    | code: u8 {
   emptied     | 0
   not_emptied | 1
   bad_input   | 2
   output_lost | 3
+  rule_broken | 4
 }
 
 fn main() -> u8 {
@@ -25,6 +36,7 @@ fn main() -> u8 {
     match e {
       io.Error(error) => stop(:bad_input, "{error}")
       scenario.Invalid(invalid) => stop(:bad_input, invalid.message)
+      audit.Violation(violation) => stop(:rule_broken, "this is a bug: {violation.message}")
     }
   }
 }
@@ -36,6 +48,10 @@ fn execute(command: Command) -> u8 {
       plan =
         planner.choose(meeting, meeting.destinations()) else panic("a scenario has a destination")
       print(plan_report.render(meeting.value, plan), is_emptied: plan.left_behind.is_empty())
+    }
+    :run(file, options) => {
+      report = simulate_move(load(file), options.seed)
+      print(run_report.render(report), is_emptied: report.is_emptied())
     }
   }
 }

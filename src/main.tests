@@ -2,6 +2,7 @@
 import server/scenarios { CommandResult, run_command, write_file }
 
 const examples = embed "../examples/"
+const rough_report: [u8] = embed "../test/golden/rough.txt"
 
 fn with_examples(scene: fn()) {
   scenarios.run(main, autostart: false, () => {
@@ -72,5 +73,40 @@ test "bad input exits with 2" with scenarios {
     expect run_command("plan -", input: crowded.replace(`["dee"]`, `["di"]`))
       == CommandResult { exit_code: 2, stderr: "movecall: no participant is named \"di\"\n" }
     expect run_command("fly").exit_code == 2
+  })
+}
+
+test "run reports gaps, bridge traffic and who couldn't move, as the seed decides" with scenarios {
+  with_examples(() => {
+    expected = CommandResult { exit_code: 1, stdout: rough_report.utf8_lossy() }
+    expect run_command("run rough.json") == expected
+    expect run_command("run rough.json --seed 2").stdout != expected.stdout
+  })
+}
+
+test "run exits with 0 once the source is empty" with scenarios {
+  with_examples(() => {
+    // There are 11 subscriptions, and 29.6 seconds' worth of packets are due in 30 seconds.
+    smooth = run_command("run standup.json")
+    expect smooth.exit_code == 0 and smooth.stdout.contains("(16,280 packets played, 0 missed)")
+
+    fallback = run_command("run fallback.json")
+    expect fallback.exit_code == 0
+    expect fallback.stdout.starts_with("5 of 5 moved from frankfurt to virginia.\n")
+  })
+}
+
+fn run_crowded_with(field: Str) -> Text {
+  run_command("run -", input: crowded.replace(`"source"`, "{field}, \"source\"")).stdout
+}
+
+test "run says why each person is left" with scenarios {
+  with_examples(() => {
+    hurried = run_crowded_with(`"duration_ms": 0`)
+    expect hurried.contains("ann  has no link to new\n  bo   ran out of time\n")
+
+    dead = run_crowded_with(`"crashes": [{"node": "new", "at_ms": 0}]`)
+    expect dead.contains("At the end, new or its bridge wasn't answering.\n")
+    expect dead.contains("bo   had no working destination\n")
   })
 }

@@ -2,6 +2,7 @@
 import ./audit { Audit }
 import ./gaps { GapFinder, Reception }
 import ./incidents { Condition }
+import ./meeting { PersonId }
 import ./planner { Plan }
 import ./roster { Move, Roster }
 import ./scenario { Scenario }
@@ -22,6 +23,12 @@ pub data Outcome {
   roster: Roster,  // This and the rest are as they stood at the end.
   remaining_plan: Plan,
   is_destination_usable: Bool,
+}
+
+pub fn Outcome.is_emptied(self) -> Bool { @roster.is_source_empty() and @is_destination_usable }
+
+pub fn Outcome.canceled_moves(self, person: PersonId) -> Int {
+  @timeline.count(((_, milestone)) => milestone is :move_canceled(move) and move.person == person)
 }
 
 // Fails with a Violation if the nodes break a rule.
