@@ -14,6 +14,7 @@ pub type Controller {
   pub readonly roster: Roster,  // Kept on disk. The rest is lost in a crash.
   patience: Duration,
   health: Health,
+  sufficient: List<RelayId>,  // The destinations that could take everyone.
   attempt: Attempt,
   order: List<PersonId> = [],  // Those still to move, starting with any mover.
   pub readonly failures: Failures = Map(),
@@ -37,7 +38,11 @@ pub fn Controller.new(take roster: Roster, now: Duration) -> Controller {
   // This is time for the four hops of a confirmation, and for many of them to be lost.
   patience = 3s + roster.meeting.slowest_hop() * 4
   health = Health(roster.meeting.sites.size, patience, now)
-  Controller { roster, patience, health, attempt: Attempt { deadline: now + patience } }
+  sufficient = roster.meeting.destinations().filter(relay => {
+    planner.plan_for(roster.meeting, relay, []).left_behind.is_empty()
+  })
+
+  Controller { roster, patience, health, sufficient, attempt: Attempt { deadline: now + patience } }
 }
 
 pub fn Controller.restart(edit self, now: Duration) { self = Controller(@roster, now) }
@@ -103,15 +108,36 @@ fn Controller.begin_overlap(edit self, move: Move, now: Duration) {
 
 // Someone who is leaving a dead relay or a broken bridge can't wait for that bridge to work.
 fn Controller.awaits_bridge(self, move: Move, now: Duration) -> Bool {
-  not @attempt.is_bridged and move.from == source and @health.is_alive(source, now)
+  if @attempt.is_bridged { return false }
+  if move.from == source {
+    @health.is_alive(source, now)
+  } else {
+    @health.is_usable(move.from, now)
+  }
 }
 
-// Where people should be going: to the destination, or back to the source if that has failed.
-pub fn Controller.target(self, now: Duration) -> RelayId? {
+// Where people should be going: to the destination, or back to the source if that has failed, or
+// was only chosen because a better one was down.
+fn Controller.target(self, now: Duration) -> RelayId? {
   destination = @roster.placement.destination
-  needs_no_bridge = @roster.is_source_empty() and @health.is_alive(destination, now)
-  if needs_no_bridge or @health.is_usable(destination, now) { return destination }
-  if @health.is_alive(source, now) { source } else { none }
+  is_usable = @is_destination_usable(now)
+  is_outdone = not @roster.is_source_empty() and not @candidates(now).has(destination)
+  if (is_outdone or not is_usable) and @health.is_alive(source, now) { return source }
+  if is_usable { destination } else { none }
+}
+
+// The working destinations that could take everyone, or all working ones if none could.
+fn Controller.candidates(self, now: Duration) -> List<RelayId> {
+  usable = @roster.meeting.destinations().filter(relay => @health.is_usable(relay, now))
+  best = usable.filter(relay => @sufficient.has(relay))
+  if best.is_empty() { usable } else { best }
+}
+
+// Once the source is empty, the bridge no longer matters.
+pub fn Controller.is_destination_usable(self, now: Duration) -> Bool {
+  destination = @roster.placement.destination
+  @health.is_usable(destination, now)
+    or (@roster.is_source_empty() and @health.is_alive(destination, now))
 }
 
 // Calls the move off if it's going the wrong way or has taken too long.
@@ -128,8 +154,7 @@ fn Controller.review(edit self, move: Move, now: Duration) {
 // The destination can change for as long as nobody is on it.
 fn Controller.choose_destination(edit self, now: Duration) {
   @order.clear()
-  usable = @roster.meeting.destinations().filter(relay => @health.is_usable(relay, now))
-  plan = planner.choose(@roster.meeting, usable, @failures) else return
+  plan = planner.choose(@roster.meeting, @candidates(now), @failures) else return
   if plan.destination != @roster.placement.destination { @roster.set_destination(plan.destination) }
   @order = plan.order()
 }

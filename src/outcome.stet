@@ -60,7 +60,7 @@ pub fn simulate_move(scenario: Scenario, seed: Int) -> Outcome {
     traffic: audit.traffic,
     roster: controller.roster,
     remaining_plan: controller.remaining_plan(),
-    is_destination_usable: controller.target(scenario.duration) == roster.placement.destination,
+    is_destination_usable: controller.is_destination_usable(scenario.duration),
   }
 }
 

@@ -50,6 +50,17 @@ test "if the destination or its bridge fails midway, everyone ends up on the spa
   }
 }
 
+test "a destination that's too small is left without a gap once a better one is back" {
+  var meeting = all_watch_all(3)
+  meeting.sites[2].capacity_kbps = 400
+  incidents = [Incident { condition: :down(:relay(1)), start: 0s, end: 5s }]
+  scenario = Scenario { meeting: Frozen.of(meeting), duration: 5s, incidents }
+  expect simulate_move(scenario, 1).homes() == [2, 2, source]
+
+  outcome = simulate_move(Scenario { ..scenario, duration: 8s }, 1)
+  expect outcome.homes() == [1, 1, 1] and outcome.missed() == 0
+}
+
 test "if the source dies midway, everyone still reaches the destination" {
   outcome = three_people([Incident { condition: :down(:relay(source)), start: 250ms }])
   expect outcome.homes() == [1, 1, 1]
