@@ -1,4 +1,4 @@
-import ./samples { roster_of_three }
+import ./samples { all_watch_all, changed, moving, roster_of_three }
 
 // A controller that has just begun to move person 0 to relay 1. The overlap is 30 ms.
 fn started() -> Controller {
@@ -43,6 +43,24 @@ test "a move isn't finished until its own bridge is confirmed" {
   controller.receive(:bridged(2, move), 0s)
   for now in [1s, 2s] { controller.receive(:confirmed(move), now) }
   expect controller.moved() == []
+}
+
+test "going back from a working destination waits for the bridge too" {
+  going_back = moving(changed(moving(roster_of_three(), 0), next => next.finish_move()), 0)
+  var controller = Controller(going_back.value, 0s)
+  move = controller.move()
+  for now in [1s, 2s] { controller.receive(:confirmed(move), now) }
+  expect controller.moved() == [0]
+}
+
+test "the overlap allows for jitter on the bridge and on the old link" {
+  var controller = Controller(Roster(Frozen.of(Meeting { ..all_watch_all(3), jitter: 50ms })), 0s)
+  _ = controller.heartbeat(0s)
+  move = controller.move()
+  for now in [100ms, 229ms] { controller.confirm(move, now) }
+  expect controller.moved() == []
+  controller.confirm(move, 230ms)
+  expect controller.moved() == [0]
 }
 
 test "a move that times out is put last, and its late confirmations are ignored" {

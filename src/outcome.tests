@@ -61,6 +61,12 @@ test "a destination that's too small is left without a gap once a better one is 
   expect outcome.homes() == [1, 1, 1] and outcome.missed() == 0
 }
 
+test "a crashed client doesn't strand the others on a dead destination" {
+  crashes =
+    [Node.relay(1), Node.client(2)].map(node => Incident { condition: :down(node), start: 1s })
+  expect three_people(crashes).homes() == [source, source, 1]
+}
+
 test "if the source dies midway, everyone still reaches the destination" {
   outcome = three_people([Incident { condition: :down(:relay(source)), start: 250ms }])
   expect outcome.homes() == [1, 1, 1]

@@ -1,0 +1,40 @@
+#!/bin/sh
+# Runs the built program, $PROGRAM, on meetings that are too large for the other tests.
+set -eu
+
+# Prints a meeting of $1 people in breakout rooms of $2, with these fields ($3) for the destination.
+meeting() {
+  awk -v people="$1" -v room="$2" -v destination="$3" 'BEGIN {
+    print "{\"source\": \"old\", \"duration_ms\": 150000,"
+    print "\"destinations\": [{\"name\": \"new\", \"bridge_ms\": 30, " destination "}],"
+    print "\"network\": {\"jitter_ms\": 10, \"signal_loss_percent\": 10},"
+    print "\"crashes\": [{\"node\": \"controller\", \"at_ms\": 5000, \"for_ms\": 2000}],"
+    print "\"participants\": ["
+    rooms = people / room
+    for (i = 0; i < people; i++) {
+      watches = ""
+      for (j = i % rooms; j < people; j += rooms)
+        if (j != i) watches = watches (watches == "" ? "" : ", ") "\"p" j "\""
+      printf "%s{\"name\": \"p%d\", \"kbps\": 100, \"watches\": [%s],", (i ? "," : ""), i, watches
+      printf "\"delay_ms\": {\"old\": %d, \"new\": %d}}\n", i % 50, i % 37
+    }
+    print "]}"
+  }'
+}
+
+expect_text() {
+  grep -qF -- "$1" out || { echo "expected '$1', but got: $(cat out)"; exit 1; }
+}
+
+# 200 people cross a bridge that's only wide enough for one room, and miss nothing.
+meeting 200 4 '"bridge_kbps": 300' > rooms.json
+"$PROGRAM" run rooms.json > out
+expect_text '200 of 200 moved from old to new.'
+expect_text '(4,488,000 packets played, 0 missed)'
+
+# The largest search that's promised to be complete: all but one of 16 people fit.
+code=0
+meeting 16 16 '"bridge_kbps": 1500, "capacity_kbps": 22500' | "$PROGRAM" plan - > out || code=$?
+[ "$code" = 1 ]
+expect_text '15 of 16 can move from old to new.'
+if grep -F 'Not every order was tried' out; then exit 1; fi
