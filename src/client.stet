@@ -51,6 +51,9 @@ pub fn Client.heartbeat(self) -> List<Signal> {
 }
 
 pub fn Client.receive(edit self, signal: ToClient) -> Signal? {
+  // A newer roster is never passed over, and so nor is a mute.
+  claim if signal is :update(roster) | :welcome(_, roster) { @roster.version >= roster.version }
+
   // Only a relay's welcome opens a path to it.
   claim every relay in @paths {
     (old @paths).has(relay) or (signal is :welcome(sender, _) and sender == relay)

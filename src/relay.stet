@@ -48,6 +48,9 @@ pub fn Relay.receive(edit self, signal: ToRelay) -> Signal? {
   // A client is only welcomed on a path that's open at this end.
   claim if result is some(:to_client(person, _)) { @sessions.has(person) }
 
+  // A relay that a client has reached is at least as up to date as that client, mutes included.
+  claim if signal is :hello(_, roster) { @roster.version >= roster.version }
+
   match signal {
     :update(roster) => {
       @adopt(roster)
