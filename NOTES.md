@@ -1,8 +1,8 @@
 # Notes
 
 ## Open questions
-- **Should anyone move if not everyone can?** As many as possible do, and the bridge stays up for the rest. Nobody is dropped to empty the relay, even a client that has crashed for good.
-- **Whose mute is meant?** Both a participant's own and the host's. They're separate, and neither lifts the other.
+- **Should anyone move if not everyone can?** As many as possible do, and the bridge stays up for the rest. Nobody is dropped to empty the relay, even a client that has crashed for good. Someone also stays if moving them first would leave no room on the bridge for a person whose move keeps failing.
+- **Whose mute is meant?** Both a participant's own and the host's. They're separate, and neither lifts the other. One's own takes effect at once. The host's goes through the controller, so it takes a heartbeat or more, and waits while the controller is down.
 - **Which bandwidth limits are meant?** The bridge's, which applies to each direction separately, and what a destination can send to its clients. A client's own link is taken to carry two paths while it moves.
 
 ## Rules that must always hold
@@ -12,3 +12,16 @@
 4. A step that would overload the bridge is never started.
 5. The old path closes only after the new one is confirmed.
 6. People move one at a time, and a move costs nobody a packet, even if signals are lost or the controller crashes.
+
+## Other rules
+- The destination is the one that takes the most people. Ties go to the one whose first step has timed out least, then the one whose farthest mover is nearest, then the first listed.
+- Nobody is moved if that could make a stream too late to play, unless it was too late already.
+- A stream crosses the bridge once in each direction that needs it, however many watch it. A muted stream keeps its share, since it may be unmuted at any time.
+- The controller gives up on a move, or on a silent relay or bridge, after 3 seconds plus four times the slowest link. It retries a move until the run ends, after the others if the bridge allows.
+- If the destination or its bridge fails, people go back to the source one at a time, and then on to another destination. They do the same if theirs can't take everyone and one that can comes back. The destination only changes while nobody is on it.
+- Someone who is leaving a relay or a bridge that seems dead doesn't wait for the bridge to be confirmed. So rule 6 may not hold if so many signals are lost that a working relay seems dead.
+- The source keeps running once it's empty, unless the scenario crashes it.
+- In a crash every node keeps its roster, and a client also keeps its own mute and how far it has played. Sessions, buffered packets and the plan are lost.
+- Each stream has a packet every 20 ms. A gap is a run of watched packets that weren't played, for any reason but a mute, including a crash of the speaker or the watcher. Its time is when its first packet was captured.
+- A cut link loses what's sent in either direction while it's cut. A repeated signal arrives up to 5 seconds late.
+- Relays and participants all need different names, and none may be called `controller`. A scenario in which someone watches themselves is refused.
