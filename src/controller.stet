@@ -17,7 +17,7 @@ pub type Controller {
   sufficient: List<RelayId>,  // The destinations that could take everyone.
   attempt: Attempt,
   order: List<PersonId> = [],  // Those still to move, starting with any mover.
-  pub readonly failures: Failures = Map(),
+  failures: Failures = Map(),
 }
   claim every method except [set_muted] { identical(@roster.muted, (old @roster).muted) }
   claim every method {
