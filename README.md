@@ -63,4 +63,4 @@ Each node's rules are in `src/controller.stet`, `src/relay.stet` and `src/client
 
 ## Size
 
-The planner's search is complete for up to 16 people. Beyond that it may stop early, and the report then says so. Simulating takes about half a second for each million packets played, so 40 seconds of 100 people who all watch each other take about 10. Planning for 1,000 people takes under a second, and for 10,000 about 6 seconds and 1.4 GB.
+The planner's search is complete for up to 16 people. Beyond that it may stop early, and the report then says so. Simulating takes about half a second for each million packets played, so 40 seconds of 100 people who all watch each other take about 10. Planning a webinar with three speakers takes under a second for 1,000 people, and for 10,000 about 6 seconds and 1.4 GB.
