@@ -1,10 +1,5 @@
 # Notes
 
-## Open questions
-- **Should anyone move if not everyone can?** As many as possible do, and the bridge stays up for the rest. Nobody is dropped to empty the relay, even a client that has crashed for good. Someone also stays if moving them first would leave no room on the bridge for a person whose move keeps failing.
-- **Whose mute is meant?** Both a participant's own and the host's. They're separate, and neither lifts the other. One's own takes effect at once. The host's goes through the controller, so it takes a heartbeat or more, and waits while the controller is down.
-- **Which bandwidth limits are meant?** The bridge's, which applies to each direction separately, and what a destination can send to its clients. A client's own link is taken to carry two paths while it moves.
-
 ## Rules that must always hold
 1. Nobody plays the same numbered packet twice.
 2. Nobody receives their own stream.
@@ -14,6 +9,9 @@
 6. People move one at a time, and a move costs nobody a packet, even if signals are lost or the controller crashes.
 
 ## Other rules
+- If not everyone can move, as many as possible do, and the bridge stays up for the rest. Nobody is dropped to empty the relay, even a client that has crashed for good. Someone also stays if moving them first would leave no room on the bridge for a person whose move keeps failing.
+- A participant's own mute and the host's both count. They're separate, and neither lifts the other. One's own takes effect at once. The host's goes through the controller, so it takes a heartbeat or more, and waits while the controller is down.
+- The bandwidth limits are the bridge's, which applies to each direction separately, and what a destination can send to its clients. A client's own link is taken to carry two paths while it moves.
 - The destination is the one that takes the most people. Ties go to the one whose first step has timed out least, then the one whose farthest mover is nearest, then the first listed.
 - Nobody is moved if that could make a stream too late to play, unless it was too late already.
 - A stream crosses the bridge once in each direction that needs it, however many watch it. A muted stream keeps its share, since it may be unmuted at any time.
