@@ -110,3 +110,185 @@ test "run says why each person is left" with scenarios {
     expect dead.contains("bo   had no working destination\n")
   })
 }
+
+// Ann and bo watch each other. Each has a delay in ms to old, and then one to new.
+fn ann_and_bo(fields: Str, ann: (Int, Int) = (20, 20), bo: (Int, Int) = (20, 20)) -> Text {
+  """
+    \{
+      "source": "old",
+      "destinations": [\{"name": "new", "bridge_kbps": 2000, "bridge_ms": 10}],
+      "participants": [
+        \{"name": "ann", "kbps": 800, "delay_ms": \{"old": {ann.0}, "new": {ann.1}}},
+        \{"name": "bo", "kbps": 800, "delay_ms": \{"old": {bo.0}, "new": {bo.1}}}
+      ],
+      {fields}
+    }
+    """
+}
+
+test "a finished move is a success, even if the controller then crashes" with scenarios {
+  with_examples(() => {
+    input = ann_and_bo(`"crashes": [{"node": "controller", "at_ms": 1000}]`)
+    expect run_command("run -", input: input) == CommandResult {
+      exit_code: 0,
+      stdout: """
+        2 of 2 moved from old to new.
+        At the end, the controller was down.
+
+        Timeline
+          0.000s  ann starts moving to new
+          0.260s  ann is confirmed, and leaves old
+          0.300s  bo starts moving to new
+          0.560s  bo is confirmed, and leaves old
+          1.000s  controller crashes
+
+        Gaps (2,960 packets played, 0 missed)
+          none
+
+        Bridge traffic
+          direction   packets  total      peak      limit
+          old to new       30  60 kB  800 kbps  2000 kbps
+          new to old       23  46 kB  800 kbps  2000 kbps
+
+        Couldn't move
+          none
+
+        """,
+    }
+  })
+}
+
+test "a move that a crashed controller left unfinished is put down to it" with scenarios {
+  with_examples(() => {
+    input = ann_and_bo(`"crashes": [{"node": "controller", "at_ms": 400}]`)
+    expect run_command("run -", input: input) == CommandResult {
+      exit_code: 1,
+      stdout: """
+        1 of 2 moved from old to new.
+        At the end, the controller was down.
+
+        Timeline
+          0.000s  ann starts moving to new
+          0.260s  ann is confirmed, and leaves old
+          0.300s  bo starts moving to new
+          0.400s  controller crashes
+
+        Gaps (2,960 packets played, 0 missed)
+          none
+
+        Bridge traffic
+          direction   packets     total      peak      limit
+          old to new    1,499  2,998 kB  800 kbps  2000 kbps
+          new to old    1,492  2,984 kB  800 kbps  2000 kbps
+
+        Couldn't move
+          bo  had no working controller
+
+        """,
+    }
+  })
+}
+
+test "a destination that crashed too late to be noticed fails the run" with scenarios {
+  with_examples(() => {
+    input = ann_and_bo(`"crashes": [{"node": "new", "at_ms": 27500}]`)
+    expect run_command("run -", input: input) == CommandResult {
+      exit_code: 1,
+      stdout: """
+        2 of 2 moved from old to new.
+        At the end, new or its bridge wasn't answering.
+
+        Timeline
+           0.000s  ann starts moving to new
+           0.260s  ann is confirmed, and leaves old
+           0.300s  bo starts moving to new
+           0.560s  bo is confirmed, and leaves old
+          27.500s  new crashes
+
+        Gaps (2,748 packets played, 212 missed)
+          watcher  gaps  missed  longest
+          ann         1     106  2.12s of bo, from 27.480s
+          bo          1     106  2.12s of ann, from 27.480s
+
+        Bridge traffic
+          direction   packets  total      peak      limit
+          old to new       30  60 kB  800 kbps  2000 kbps
+          new to old       23  46 kB  800 kbps  2000 kbps
+
+        Couldn't move
+          none
+
+        """,
+    }
+  })
+}
+
+test "a crashed controller and a cut bridge are both reported" with scenarios {
+  with_examples(() => {
+    crashes = `"crashes": [{"node": "controller", "at_ms": 400}]`
+    cuts = `"cuts": [{"between": ["old", "new"], "at_ms": 29000}]`
+    input = ann_and_bo("{crashes}, {cuts}")
+    expect run_command("run -", input: input) == CommandResult {
+      exit_code: 1,
+      stdout: """
+        1 of 2 moved from old to new.
+        At the end, the controller was down.
+        At the end, new or its bridge wasn't answering.
+
+        Timeline
+           0.000s  ann starts moving to new
+           0.260s  ann is confirmed, and leaves old
+           0.300s  bo starts moving to new
+           0.400s  controller crashes
+          29.000s  the link between old and new is cut
+
+        Gaps (2,960 packets played, 0 missed)
+          none
+
+        Bridge traffic
+          direction   packets     total      peak      limit
+          old to new    1,499  2,998 kB  800 kbps  2000 kbps
+          new to old    1,492  2,984 kB  800 kbps  2000 kbps
+
+        Couldn't move
+          bo  had no working destination
+
+        """,
+    }
+  })
+}
+
+test "a cut bridge doesn't matter once everyone has moved" with scenarios {
+  with_examples(() => {
+    crashes = `"crashes": [{"node": "controller", "at_ms": 1000}]`
+    cuts = `"cuts": [{"between": ["old", "new"], "at_ms": 2000}]`
+    input = ann_and_bo("{crashes}, {cuts}")
+    expect run_command("run -", input: input) == CommandResult {
+      exit_code: 0,
+      stdout: """
+        2 of 2 moved from old to new.
+        At the end, the controller was down.
+
+        Timeline
+          0.000s  ann starts moving to new
+          0.260s  ann is confirmed, and leaves old
+          0.300s  bo starts moving to new
+          0.560s  bo is confirmed, and leaves old
+          1.000s  controller crashes
+          2.000s  the link between old and new is cut
+
+        Gaps (2,960 packets played, 0 missed)
+          none
+
+        Bridge traffic
+          direction   packets  total      peak      limit
+          old to new       30  60 kB  800 kbps  2000 kbps
+          new to old       23  46 kB  800 kbps  2000 kbps
+
+        Couldn't move
+          none
+
+        """,
+    }
+  })
+}
