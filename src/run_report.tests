@@ -1,0 +1,82 @@
+import random { Rng }
+import ./incidents { Incident }
+import ./meeting { Node }
+import ./outcome { simulate_move }
+import ./samples { all_watch_all }
+import ./scenario { Scenario }
+import ./simulation
+
+// Many of these last for good, overlap, or begin or end just as the run does.
+fn random_outages(edit rng: Rng, duration: Duration) -> List<Incident> {
+  times = [0s, 100ms, 400ms, 1s, duration - 1ms, duration]
+  count = rng.between(1, 4)
+  List.filled_by(count, _ => {
+    relay = Node.relay(rng.between(1, 2))
+    condition: Condition = match rng.below(9) {
+      0 | 1 => :down(:controller)
+      2 | 3 => :down(relay)
+      4 => :down(:relay(source))
+      5 => :cut(:relay(source), relay)
+      6 => :cut(relay, :relay(source))
+      7 => :cut(:controller, relay)
+      else => :cut(:client(0), relay)
+    }
+
+    span = rng.sample(times, 2).sorted()
+    Incident { condition, start: span[0], end: if rng.chance(0.5) { span[1] } else { none } }
+  })
+}
+
+// Nothing happens at the moment that the run ends.
+fn holds_at_end(scenario: Scenario, condition: Condition) -> Bool {
+  scenario.incidents.any(incident => {
+    is_over = incident.end is some(end) and end < scenario.duration
+    incident.condition == condition and incident.start < scenario.duration and not is_over
+  })
+}
+
+fn expect_true_verdict(scenario: Scenario) {
+  controller = simulation.run(scenario, 1, (_, _) => {})
+  placement = controller.roster.placement
+  to = Node.relay(placement.destination)
+  left = scenario.meeting.everyone().filter(person => not placement.moved.has(person))
+  is_controller_down = holds_at_end(scenario, :down(:controller))
+  is_bridge_cut = holds_at_end(scenario, :cut(:relay(source), to))
+    or holds_at_end(scenario, :cut(to, :relay(source)))
+  is_silent = holds_at_end(scenario, :down(to))
+    or (is_bridge_cut and not left.is_empty())
+    or (not is_controller_down and not controller.is_destination_usable(scenario.duration))
+
+  var warnings = List<Text>()
+  if is_controller_down { warnings.push("At the end, the controller was down.") }
+  if is_silent {
+    warnings.push("At the end, {scenario.meeting.name_of(to)} or its bridge wasn't answering.")
+  }
+
+  outcome = simulate_move(scenario, 1)
+  expect summary(outcome).lines()[1..].join("\n") == warnings.join("\n")
+  expect outcome.is_emptied() == (left.is_empty() and not is_silent)
+  for person in left {
+    reason = why_left(outcome, person)
+    if outcome.remaining_plan.left_behind.has(person) {
+      expect reason.ends_with("which is over its capacity")
+    } else {
+      expect (reason == "had no working destination") == is_silent
+      expect (reason == "had no working controller") == (is_controller_down and not is_silent)
+    }
+  }
+}
+
+test "the verdict and the reasons go by how the timeline leaves things" (seed: u32) {
+  set_time_limit(120s)
+  var rng = random.new(seed)
+  for duration in [500ms, 2s, 5s] {
+    var meeting = all_watch_all(2)
+    for edit site in meeting.sites[1..] {
+      if rng.chance(0.3) { site.capacity_kbps = 100 }
+    }
+
+    incidents = random_outages(edit rng, duration)
+    expect_true_verdict(Scenario { meeting: Frozen.of(meeting), duration, incidents })
+  }
+}
