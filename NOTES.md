@@ -7,6 +7,8 @@
 4. A step that would overload the bridge is never started.
 5. The old path closes only after the new one is confirmed.
 6. People move one at a time, and a move costs nobody a packet, even if signals are lost or the controller crashes.
+7. The report never blames a destination just because the controller crashed.
+8. A run never exits with 0 when its destination is crashed at the end.
 
 ## Other rules
 - If not everyone can move, as many as possible do, and the bridge stays up for the rest. Nobody is dropped to empty the relay, even a client that has crashed for good. Someone also stays if moving them first would leave no room on the bridge for a person whose move keeps failing.
@@ -18,6 +20,9 @@
 - The controller gives up on a move, or on a silent relay or bridge, after 3 seconds plus four times the slowest link. It retries a move until the run ends, after the others if the bridge allows.
 - If the destination or its bridge fails, people go back to the source one at a time, and then on to another destination. They do the same if theirs can't take everyone and one that can comes back. The destination only changes while nobody is on it.
 - Someone who is leaving a relay or a bridge that seems dead doesn't wait for the bridge to be confirmed. So rule 6 may not hold if so many signals are lost that a working relay seems dead.
+- "At the end" means as the timeline leaves things, so what's due at exactly `duration_ms` hasn't happened. The destination isn't answering at the end exactly when it's crashed, or its link to the source is cut and someone hasn't moved, or the controller is running and has given up on it or its bridge.
+- After its first line, the report says if the controller is down at the end, and then if the destination isn't answering.
+- Someone who hasn't moved gets the first reason that applies: an obstacle in the plan, no working destination, no working controller, their own unconfirmed attempts, and then waiting for someone else or running out of time.
 - The source keeps running once it's empty, unless the scenario crashes it.
 - In a crash every node keeps its roster, and a client also keeps its own mute and how far it has played. Sessions, buffered packets and the plan are lost.
 - Each stream has a packet every 20 ms. A gap is a run of watched packets that weren't played, for any reason but a mute, including a crash of the speaker or the watcher. Its time is when its first packet was captured.

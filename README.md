@@ -10,7 +10,7 @@ Simulates emptying a media relay without ending its meeting. A controller picks 
 
 `run` prints a timeline, the gaps, the bridge's traffic and who couldn't move, as in [this report](test/golden/rough.txt). The same seed gives the same run. A file named `-` is standard input.
 
-The exit code is 0 if the relay is emptied, 1 if it isn't, 2 for bad input, 3 if output was lost, and 4 if the simulated nodes broke a rule, which would be a bug.
+`plan` exits with 0 if everyone can move, and `run` if everyone has moved and the destination is answering at the end. Otherwise the exit code is 1. It's 2 for bad input, 3 if output was lost, and 4 if the simulated nodes broke a rule, which would be a bug.
 
 ## A scenario
 

@@ -2,11 +2,11 @@
 import ./audit { Audit }
 import ./gaps { GapFinder, Reception }
 import ./incidents { Condition }
-import ./meeting { PersonId }
+import ./meeting { Node, PersonId, source }
 import ./planner { Plan }
 import ./roster { Move, Roster }
 import ./scenario { Scenario }
-import ./simulation
+import ./simulation { Ending }
 import ./traffic { Traffic }
 
 pub type Milestone =
@@ -22,10 +22,11 @@ pub data Outcome {
   traffic: Traffic,
   roster: Roster,  // This and the rest are as they stood at the end.
   remaining_plan: Plan,
-  is_destination_usable: Bool,
+  is_controller_down: Bool,
+  is_destination_answering: Bool,
 }
 
-pub fn Outcome.is_emptied(self) -> Bool { @roster.is_source_empty() and @is_destination_usable }
+pub fn Outcome.is_emptied(self) -> Bool { @roster.is_source_empty() and @is_destination_answering }
 
 pub fn Outcome.canceled_moves(self, person: PersonId) -> Int {
   @timeline.count(((_, milestone)) => milestone is :move_canceled(move) and move.person == person)
@@ -36,7 +37,7 @@ pub fn simulate_move(scenario: Scenario, seed: Int) -> Outcome {
   var roster = Frozen.of(Roster(scenario.meeting))
   var audit = Audit(roster), gaps = GapFinder(scenario.meeting)
   var timeline = List<(Duration, Milestone)>()
-  controller = simulation.run(scenario, seed, (time, observation) => {
+  ending = simulation.run(scenario, seed, (time, observation) => {
     audit.observe(observation)
     match observation {
       :began(condition) => timeline.push((time, :began(condition)))
@@ -58,10 +59,23 @@ pub fn simulate_move(scenario: Scenario, seed: Int) -> Outcome {
     timeline,
     receptions: gaps.receptions,
     traffic: audit.traffic,
-    roster: controller.roster,
-    remaining_plan: controller.remaining_plan(),
-    is_destination_usable: controller.is_destination_usable(scenario.duration),
+    roster: ending.controller.roster,
+    remaining_plan: ending.controller.remaining_plan(),
+    is_controller_down: ending.conditions.has(:down(:controller)),
+    is_destination_answering: is_destination_answering(ending, scenario.duration),
   }
+}
+
+fn is_destination_answering(ending: Ending, now: Duration) -> Bool {
+  Ending { controller, conditions } = ending
+  destination = Node.relay(controller.roster.placement.destination)
+  if conditions.has(:down(destination)) { return false }
+
+  needs_bridge = not controller.roster.is_source_empty()
+  if needs_bridge and conditions.is_cut(:relay(source), destination) { return false }
+
+  // A crashed controller hears from nobody, so its view says nothing about the destination.
+  conditions.has(:down(:controller)) or controller.is_destination_usable(now)
 }
 
 // The controller never ends one move and begins another in the same step.

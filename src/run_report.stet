@@ -18,7 +18,8 @@ fn summary(outcome: Outcome) -> Text {
   placement = outcome.roster.placement
   (from, to) = (meeting.sites[source].name, meeting.sites[placement.destination].name)
   var text = "{placement.moved.size} of {meeting.people.size} moved from {from} to {to}.\n"
-  if not outcome.is_destination_usable {
+  if outcome.is_controller_down { text += "At the end, the controller was down.\n" }
+  if not outcome.is_destination_answering {
     text += "At the end, {to} or its bridge wasn't answering.\n"
   }
 
@@ -126,7 +127,8 @@ fn why_left(outcome: Outcome, person: PersonId) -> Text {
     return describe_obstacle(outcome.roster.meeting.value, plan, obstacle)
   }
 
-  if not outcome.is_destination_usable { return "had no working destination" }
+  if not outcome.is_destination_answering { return "had no working destination" }
+  if outcome.is_controller_down { return "had no working controller" }
   attempts = outcome.canceled_moves(person)
   if attempts > 0 {
     return "wasn't confirmed in {attempts.with_noun("attempt", "attempts")}"

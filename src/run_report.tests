@@ -36,7 +36,7 @@ fn holds_at_end(scenario: Scenario, condition: Condition) -> Bool {
 }
 
 fn expect_true_verdict(scenario: Scenario) {
-  controller = simulation.run(scenario, 1, (_, _) => {})
+  controller = simulation.run(scenario, 1, (_, _) => {}).controller
   placement = controller.roster.placement
   to = Node.relay(placement.destination)
   left = scenario.meeting.everyone().filter(person => not placement.moved.has(person))

@@ -42,19 +42,18 @@ type World {
   observations: List<Observation> = [],
 }
 
-// Returns the controller as it stands at the end. The same seed gives the same run.
-pub fn run<E>(
-  scenario: Scenario,
-  seed: Int,
-  observe: fn(Duration, Observation) fails E,
-) -> Controller {
+// How a run leaves things. A controller that's down is as it was when it crashed.
+pub data Ending { controller: Controller, conditions: Conditions }
+
+// The same seed gives the same run.
+pub fn run<E>(scenario: Scenario, seed: Int, observe: fn(Duration, Observation) fails E) -> Ending {
   var world = World(scenario, seed)
   while world.step(until: scenario.duration) {
     for observation in world.observations { observe(world.now, observation) }
     world.observations.clear()
   }
 
-  world.controller
+  Ending { controller: world.controller, conditions: world.conditions }
 }
 
 fn World.new(scenario: Scenario, seed: Int) -> World {

@@ -9,11 +9,11 @@ fn three_people(incidents: [Incident] = []) -> Scenario {
 // The numbers of person 0's packets that person 2 plays while everyone moves.
 fn numbers_heard(scenario: Scenario) -> List<Int> {
   var heard = List<Int>()
-  controller = run(scenario, 1, (_, observation) => {
+  ending = run(scenario, 1, (_, observation) => {
     if observation is :played(2, number, speakers) and speakers.has(0) { heard.push(number) }
   })
 
-  expect controller.roster.is_source_empty()
+  expect ending.controller.roster.is_source_empty()
   heard
 }
 
