@@ -292,3 +292,57 @@ test "a cut bridge doesn't matter once everyone has moved" with scenarios {
     }
   })
 }
+
+const jittery = `"playout_ms": 200, "network": {"jitter_ms": 30}`
+
+test "a meeting whose packets are only sometimes late isn't silenced by a move" with scenarios {
+  with_examples(() => {
+    input = ann_and_bo(jittery, ann: (72, 110), bo: (72, 110))
+    reasons = """
+      Couldn't move
+        ann  a stream could take 282ms, and is played after 200ms
+        bo   a stream could take 282ms, and is played after 200ms
+
+      """
+    expect run_command("plan -", input: input)
+      == CommandResult { exit_code: 1, stdout: "0 of 2 can move from old to new.\n\n{reasons}" }
+
+    run = run_command("run -", input: input)
+    expect run.exit_code == 1 and run.stdout.ends_with(reasons)
+    expect run.stdout.contains("(2,940 packets played, 20 missed)")
+  })
+}
+
+test "a step may leave a stream's worst delay as it was on the source" with scenarios {
+  with_examples(() => {
+    input = ann_and_bo(jittery, ann: (72, 112), bo: (72, 32))
+    expect run_command("plan -", input: input) == CommandResult {
+      stdout: """
+        2 of 2 can move from old to new.
+
+        Order, and the load on the bridge (limit 2000 kbps each way)
+          step  who    to new    to old
+             1  bo   800 kbps  800 kbps
+             2  ann  800 kbps  800 kbps
+
+        """,
+    }
+  })
+}
+
+test "a stream that's too late even without jitter keeps nobody from moving" with scenarios {
+  with_examples(() => {
+    input = ann_and_bo(jittery, ann: (100, 150), bo: (101, 150))
+    expect run_command("plan -", input: input) == CommandResult {
+      stdout: """
+        2 of 2 can move from old to new.
+
+        Order, and the load on the bridge (limit 2000 kbps each way)
+          step  who    to new    to old
+             1  ann  800 kbps  800 kbps
+             2  bo   800 kbps  800 kbps
+
+        """,
+    }
+  })
+}
