@@ -3,6 +3,7 @@
 pub type PersonId = Size  // A position in Meeting.people.
 pub type RelayId = Size   // A position in Meeting.sites.
 pub type Kbps = u32
+pub type Delay = Duration where 0s <= it <= 4_294_967_295ms  // A scenario gives a u32 of ms.
 pub type Node = controller | relay(RelayId) | client(PersonId)
 
 // The relay that is to be emptied. Every other one is a possible destination.
@@ -13,23 +14,23 @@ pub data Person {
   kbps: Kbps,  // The rate of this person's stream.
   watches: List<PersonId>,
   watchers: List<PersonId>,
-  delays: Map<RelayId, Duration>,  // One way, to each relay that this person has a link to.
+  delays: Map<RelayId, Delay>,  // One way, to each relay that this person has a link to.
 }
 
 // A relay server. The bridge joins it to the source, and has its limit in each direction.
 pub data Site {
   name: Text,
   bridge_kbps: Kbps = 0,
-  bridge_delay: Duration = 0s,
+  bridge_delay: Delay = 0s,
   capacity_kbps: Kbps? = none,  // The most that it can send to this meeting's clients.
 }
 
 pub data Meeting {
   people: List<Person>,
   sites: List<Site>,
-  playout_delay: Duration,  // A packet is played this long after it was captured, or never.
-  control_delay: Duration,  // One way, between the controller and any other node.
-  jitter: Duration,         // Any link may take up to this much longer than its delay.
+  playout_delay: Delay,  // A packet is played this long after it was captured, or never.
+  control_delay: Delay,  // One way, between the controller and any other node.
+  jitter: Delay,         // Any link may take up to this much longer than its delay.
 }
 
 pub fn Meeting.everyone(self) -> List<PersonId> { List.filled_by(@people.size, id => id) }

@@ -1,10 +1,15 @@
 import random
 import ./placement { Placement }
-import ./samples { all_watch_all, meeting_of, random_meeting }
+import ./samples { all_watch_all, borderline_meeting, is_too_slow, meeting_of, random_meeting }
 
 fn is_allowed(meeting: Meeting, moved: [PersonId], person: PersonId) -> Bool {
   not moved.has(person)
     and Placement { destination: 1, moved: Set.of(moved), mover: person }.fits_bridge(meeting)
+    and not is_too_slow(
+      meeting,
+      Placement { destination: 1, moved: Set.of(moved + [person]) },
+      person,
+    )
 }
 
 // Tries every order.
@@ -13,16 +18,24 @@ fn most_that_can_move(meeting: Meeting, moved: [PersonId]) -> Int {
   next.map(person => most_that_can_move(meeting, moved + [person])).max() else moved.size
 }
 
-test "a plan fits the bridge, and no order moves more people" (seed: u32) {
-  var rng = random.new(seed)
-  bridge_kbps = u32(100 * rng.below(12))
-  meeting = random_meeting(edit rng, 6, bridge_kbps)
+fn expect_longest_allowed_order(meeting: Meeting) {
   plan = plan_for(Frozen.of(meeting), 1, [])
   order = plan.order()
   for at, person in order { expect is_allowed(meeting, order[..at], person) }
   expect order.size == most_that_can_move(meeting, [])
   expect (order + plan.left_behind.keys()).sorted() == meeting.everyone()
   expect not plan.is_cut_short
+}
+
+test "a plan fits the bridge, and no order moves more people" (seed: u32) {
+  var rng = random.new(seed)
+  bridge_kbps = u32(100 * rng.below(12))
+  expect_longest_allowed_order(random_meeting(edit rng, 6, bridge_kbps))
+}
+
+test "a plan makes no stream too slow, and no order moves more people" (seed: u32) {
+  var rng = random.new(seed)
+  expect_longest_allowed_order(borderline_meeting(edit rng, 4))
 }
 
 test "breakout rooms move room by room, over a bridge that's only wide enough for one" {

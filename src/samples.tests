@@ -1,6 +1,7 @@
 // Meetings that the tests share.
 import random { Rng }
-import ./meeting { Kbps, Meeting, Person, PersonId, Site }
+import ./meeting { Kbps, Meeting, Person, PersonId, Site, source }
+import ./placement { Placement }
 import ./roster { Roster }
 
 // People with 100 kbps streams, who are 10 ms from the relays "old", "new" and "spare".
@@ -47,6 +48,35 @@ pub fn random_meeting(edit rng: Rng, count: Size, bridge_kbps: Kbps) -> Meeting 
   }
 
   meeting
+}
+
+// Paths take about as long as the playout delay, in steps of 10 ms so that there are many ties.
+pub fn borderline_meeting(edit rng: Rng, count: Size) -> Meeting {
+  var meeting = random_meeting(edit rng, count, 10_000)
+  meeting.playout_delay = 10ms * rng.between(6, 16)
+  meeting.jitter = 10ms * rng.below(4)
+  for edit site in meeting.sites[1..] { site.bridge_delay = 10ms * rng.below(3) }
+  for edit person in meeting.people {
+    for relay in 0..3 { person.delays[relay] = 10ms * rng.below(9) }
+  }
+
+  meeting
+}
+
+// A slow model of the rule on delay: whether the step that left this person here is to be refused.
+pub fn is_too_slow(meeting: Meeting, after: Placement, person: PersonId) -> Bool {
+  mover = meeting.people[person]
+  (mover.watches + mover.watchers).any(other => {
+    on_source = [person, other].map(id => meeting.link_delay(id, source).ms())
+    var links = [person, other].map(id => meeting.link_delay(id, after.home(id)).ms())
+    if after.home(person) != after.home(other) {
+      links.push(meeting.sites[after.destination].bridge_delay.ms())
+    }
+
+    (playout, jitter) = (meeting.playout_delay.ms(), meeting.jitter.ms())
+    worst = links.sum(link => link + jitter)
+    on_source.sum() <= playout and worst > playout and worst > on_source.sum(link => link + jitter)
+  })
 }
 
 // The roster that the controller would publish after this change.

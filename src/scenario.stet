@@ -1,7 +1,7 @@
 // Reads a scenario file, checks it, and turns its names into ids.
 import json { Json }
 import ./incidents { Condition, Incident, MutedBy }
-import ./meeting { Kbps, Meeting, Person, PersonId, RelayId, Site, source }
+import ./meeting { Delay, Kbps, Meeting, Person, PersonId, RelayId, Site, source }
 
 pub data Scenario {
   meeting: Frozen<Meeting>,
@@ -173,8 +173,8 @@ fn read_watches(entry: ParticipantEntry, people: Names) -> Set<PersonId> {
   speakers
 }
 
-fn read_delays(entry: ParticipantEntry, relays: Names) -> Map<RelayId, Duration> {
-  var delays = Map<RelayId, Duration>()
+fn read_delays(entry: ParticipantEntry, relays: Names) -> Map<RelayId, Delay> {
+  var delays = Map<RelayId, Delay>()
   for relay, millis in entry.delay_ms { delays[relays.id(relay)] = Duration.from_ms(millis) }
   if not delays.has(source) {
     fail Invalid { message: "{entry.name} needs a delay to {relays.listed.key_at(source)}" }

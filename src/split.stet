@@ -46,6 +46,20 @@ pub fn Split.move(edit self, person: PersonId) {
 }
 
 pub fn Split.obstacle(self, person: PersonId) -> Obstacle? {
+  // No step that's allowed silences a stream that could be played on the source.
+  claim if result is none {
+    every other in @meeting.people[person].watches + @meeting.people[person].watchers {
+      if @can_be_on_time(person, source, other, source) {
+        @can_be_on_time(
+          person,
+          @destination,
+          other,
+          if @is_moved[other] { @destination } else { source },
+        )
+      }
+    }
+  }
+
   if not @meeting.people[person].delays.has(@destination) { return :no_link }
   if @late_path(person) is some(delay) { return :too_slow(delay) }
 
@@ -108,4 +122,17 @@ fn Split.late_path(self, person: PersonId) -> Duration? {
 
 fn Split.hop(self, person: PersonId, relay: RelayId) -> Duration {
   @meeting.link_delay(person, relay) + @meeting.jitter
+}
+
+// For claims: whether a packet that meets no jitter is played, between people on these relays.
+spec fn Split.can_be_on_time(
+  self,
+  a: PersonId,
+  a_relay: RelayId,
+  b: PersonId,
+  b_relay: RelayId,
+) -> Bool {
+  bridge = if a_relay == b_relay { 0s } else { @meeting.sites[@destination].bridge_delay }
+  @meeting.link_delay(a, a_relay) + bridge + @meeting.link_delay(b, b_relay)
+    <= @meeting.playout_delay
 }
