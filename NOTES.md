@@ -9,13 +9,15 @@
 6. People move one at a time, and a move costs nobody a packet, even if signals are lost or the controller crashes.
 7. The report never blames a destination just because the controller crashed.
 8. A run never exits with 0 when its destination is crashed at the end.
+9. Nobody is moved to a destination where a stream that could be played on the source is always too late.
 
 ## Other rules
 - If not everyone can move, as many as possible do, and the bridge stays up for the rest. Nobody is dropped to empty the relay, even a client that has crashed for good. Someone also stays if moving them first would leave no room on the bridge for a person whose move keeps failing.
 - A participant's own mute and the host's both count. They're separate, and neither lifts the other. One's own takes effect at once. The host's goes through the controller, so it takes a heartbeat or more, and waits while the controller is down.
 - The bandwidth limits are the bridge's, which applies to each direction separately, and what a destination can send to its clients. A client's own link is taken to carry two paths while it moves.
 - The destination is the one that takes the most people. Ties go to the one whose first step has timed out least, then the one whose farthest mover is nearest, then the first listed.
-- Nobody is moved if that could make a stream too late to play, unless it was too late already.
+- A step is refused if the worst delay after it, of a stream to or from the mover, would be over both `playout_ms` and that stream's worst delay with both people on the source. A worst delay is the sum of the links' delays, plus `jitter_ms` for each link. Equal isn't over.
+- A stream that's too late already keeps nobody from moving. That means that its delay through the source, with no jitter at all, is over `playout_ms`.
 - A stream crosses the bridge once in each direction that needs it, however many watch it. A muted stream keeps its share, since it may be unmuted at any time.
 - The controller gives up on a move, or on a silent relay or bridge, after 3 seconds plus four times the slowest link. It retries a move until the run ends, after the others if the bridge allows.
 - If the destination or its bridge fails, people go back to the source one at a time, and then on to another destination. They do the same if theirs can't take everyone and one that can comes back. The destination only changes while nobody is on it.

@@ -309,7 +309,7 @@ test "a meeting whose packets are only sometimes late isn't silenced by a move" 
 
     run = run_command("run -", input: input)
     expect run.exit_code == 1 and run.stdout.ends_with(reasons)
-    expect run.stdout.contains("(2,940 packets played, 20 missed)")
+    expect run.stdout.contains("(2,960 packets played, 20 missed)")
   })
 }
 

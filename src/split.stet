@@ -47,18 +47,7 @@ pub fn Split.move(edit self, person: PersonId) {
 
 pub fn Split.obstacle(self, person: PersonId) -> Obstacle? {
   // No step that's allowed silences a stream that could be played on the source.
-  claim if result is none {
-    every other in @meeting.people[person].watches + @meeting.people[person].watchers {
-      if @can_be_on_time(person, source, other, source) {
-        @can_be_on_time(
-          person,
-          @destination,
-          other,
-          if @is_moved[other] { @destination } else { source },
-        )
-      }
-    }
-  }
+  claim if result is none { @silences_nobody(person, @destination) }
 
   if not @meeting.people[person].delays.has(@destination) { return :no_link }
   if @late_path(person) is some(delay) { return :too_slow(delay) }
@@ -108,13 +97,19 @@ fn Split.late_path(self, person: PersonId) -> Duration? {
   mover = @meeting.people[person]
   to_destination = @hop(person, @destination)
   bridge = @site().bridge_delay + @meeting.jitter
-  for other in mover.watches + mover.watchers {
+  others = mover.watches + mover.watchers
+  for at, other in others {
+    invariant every earlier in others[..at] { @stays_playable(person, @destination, earlier) }
+
     onward = if @is_moved[other] { @hop(other, @destination) } else { bridge + @hop(other, source) }
     delay = to_destination + onward
     if delay <= @meeting.playout_delay { continue }
 
-    // A stream that was too late already is no reason to stay.
-    if @hop(person, source) + @hop(other, source) <= @meeting.playout_delay { return delay }
+    // A stream that was always too late on the source is no reason to stay.
+    least_on_source = @meeting.link_delay(person, source) + @meeting.link_delay(other, source)
+    if least_on_source > @meeting.playout_delay { continue }
+
+    if delay > @hop(person, source) + @hop(other, source) { return delay }
   }
 
   none
@@ -124,15 +119,25 @@ fn Split.hop(self, person: PersonId, relay: RelayId) -> Duration {
   @meeting.link_delay(person, relay) + @meeting.jitter
 }
 
-// For claims: whether a packet that meets no jitter is played, between people on these relays.
-spec fn Split.can_be_on_time(
-  self,
-  a: PersonId,
-  a_relay: RelayId,
-  b: PersonId,
-  b_relay: RelayId,
-) -> Bool {
-  bridge = if a_relay == b_relay { 0s } else { @meeting.sites[@destination].bridge_delay }
-  @meeting.link_delay(a, a_relay) + bridge + @meeting.link_delay(b, b_relay)
-    <= @meeting.playout_delay
+// For claims: with this person on that relay, each stream to or from them that could be played on
+// the source still can be.
+spec fn Split.silences_nobody(self, person: PersonId, relay: RelayId) -> Bool {
+  mover = @meeting.people.get(person) else return false
+  every other in mover.watches + mover.watchers { @stays_playable(person, relay, other) }
+}
+
+spec fn Split.stays_playable(self, person: PersonId, relay: RelayId, other: PersonId) -> Bool {
+  home = if @is_moved.get(other) == true { @destination } else { source }
+  if @can_be_on_time((person, source), (other, source)) {
+    @can_be_on_time((person, relay), (other, home))
+  }
+}
+
+// Whether a packet that meets no jitter is played, between two people on these relays.
+spec fn Split.can_be_on_time(self, a: (PersonId, RelayId), b: (PersonId, RelayId)) -> Bool {
+  up = @meeting.people.get(a.0)?.delays.get(a.1) else return false
+  down = @meeting.people.get(b.0)?.delays.get(b.1) else return false
+  site = @meeting.sites.get(@destination) else return false
+  bridge = if a.1 == b.1 { 0s } else { site.bridge_delay }
+  up + bridge + down <= @meeting.playout_delay
 }
