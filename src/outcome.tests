@@ -61,6 +61,32 @@ test "a destination that's too small is left without a gap once a better one is 
   expect outcome.homes() == [1, 1, 1] and outcome.missed() == 0
 }
 
+// Persons 1 and 0 move to relay 2 while relay 1 is down, and then 0 can't get back for a while.
+// Their streams are on time if both are on one relay, and too late if only 0 is on relay 2.
+fn stuck_on_the_spare(duration: Duration, others: [Incident] = []) -> Outcome {
+  var meeting = all_watch_all(3)
+  meeting.people[0].delays[2] = 300ms
+  meeting.people[1].delays[source] = 100ms
+  meeting.people[2].delays.swap_remove(2)
+  incidents = others + [
+    Incident { condition: :down(:relay(1)), start: 0s, end: 7s },
+    Incident { condition: :cut(:client(0), :relay(source)), start: 7s, end: 14s },
+  ]
+
+  simulate_move(Scenario { meeting: Frozen.of(meeting), duration, incidents }, 1)
+}
+
+test "nobody goes back from a working destination if that would silence someone who's stuck there" {
+  expect stuck_on_the_spare(14s).homes() == [2, 2, source]
+  outcome = stuck_on_the_spare(18s)
+  expect outcome.homes() == [1, 1, 1] and outcome.missed() == 0
+}
+
+test "a slow stream keeps nobody on a destination that has failed" {
+  condition = each(Condition.down(:relay(2)), Condition.cut(:relay(source), :relay(2)))
+  expect stuck_on_the_spare(14s, [Incident { condition, start: 7s }]).homes() == [2, source, source]
+}
+
 test "a crashed client doesn't strand the others on a dead destination" {
   crashes =
     [Node.relay(1), Node.client(2)].map(node => Incident { condition: :down(node), start: 1s })
