@@ -2,8 +2,9 @@
 import random { Rng }
 import ./incidents { Incident, MutedBy }
 import ./meeting { Meeting, Node, RelayId, source }
+import ./placement { Placement }
 import ./planner
-import ./samples { all_watch_all, random_meeting }
+import ./samples { all_watch_all, borderline_meeting, is_too_slow, random_meeting }
 import ./scenario { Faults }
 
 fn Outcome.missed(self) -> Int { @receptions.sum(reception => reception.missed) }
@@ -185,4 +186,28 @@ test "no rule is broken on a terrible network with a narrow bridge" (seed: u32) 
 
   outcome = simulate_move(Scenario { meeting, duration: 12s, faults, incidents }, seed)
   expect outcome.traffic.meters.all((_, meter) => meter.peak_kbps <= bridge_kbps)
+}
+
+test "no step between working relays makes a stream too slow, whichever way it goes" (seed: u32) {
+  set_time_limit(120s)
+  var rng = random.new(seed)
+  var meeting = borderline_meeting(edit rng, 5)
+
+  // Relay 2 can't take everyone, so people leave it once relay 1 is back, but one of them is stuck.
+  meeting.people[4].delays.swap_remove(2)
+  meeting.sites[1].bridge_delay = 0s
+  for edit person in meeting.people { person.delays[1] = 0s }
+  incidents = [
+    Incident { condition: :down(:relay(1)), start: 0s, end: 6s },
+    Incident { condition: :cut(:client(rng.below(4)), :relay(source)), start: 6s },
+  ]
+
+  outcome = simulate_move(Scenario { meeting: Frozen.of(meeting), duration: 12s, incidents }, seed)
+  var moved = Set<PersonId>()
+  for (_, milestone) in outcome.timeline {
+    :move_finished(move) = milestone else continue
+    if move.to == source { moved.swap_remove(move.person) } else { moved.add(move.person) }
+    after = Placement { destination: max(move.from, move.to), moved }
+    expect not is_too_slow(meeting, after, move.person)
+  }
 }
