@@ -17,6 +17,7 @@
 - The bandwidth limits are the bridge's, which applies to each direction separately, and what a destination can send to its clients. A client's own link is taken to carry two paths while it moves.
 - The destination is the one that takes the most people. Ties go to the one whose first step has timed out least, then the one whose farthest mover is nearest, then the first listed.
 - A step is refused if the worst delay after it, of a stream to or from the mover, would be over both `playout_ms` and that stream's worst delay with both people on the source. A worst delay is the sum of the links' delays, plus `jitter_ms` for each link. Equal isn't over.
+- That goes for a step back to the source too, unless the destination or its bridge seems dead.
 - A stream that's too late already keeps nobody from moving. That means that its delay through the source, with no jitter at all, is over `playout_ms`.
 - A stream crosses the bridge once in each direction that needs it, however many watch it. A muted stream keeps its share, since it may be unmuted at any time.
 - The controller gives up on a move, or on a silent relay or bridge, after 3 seconds plus four times the slowest link. It retries a move until the run ends, after the others if the bridge allows.

@@ -8,6 +8,7 @@ import ./meeting { Meeting, PersonId, RelayId, source }
 import ./messages { Signal, ToController }
 import ./planner { Failures, Plan }
 import ./roster { Move, Roster }
+import ./split { Split }
 
 // Times are measured from the start of the simulation.
 pub type Controller {
@@ -179,11 +180,15 @@ fn Controller.advance(edit self, now: Duration) {
   }
 }
 
-// Undoing the latest move first retraces steps that are known to fit the bridge.
+// Undoing the latest move first retraces steps that are known to fit the bridge and to be fast
+// enough. Going ahead of someone whose move back has failed may be neither.
 fn Controller.retreat(edit self, now: Duration) {
   @order.clear()
   latest_first = @roster.placement.moved.keys().reversed()
+  split = Split(@roster.meeting, @roster.placement.destination, latest_first)
   for person in latest_first.sorted_by(id => @failures.get((id, source)) else 0) {
+    // A slow stream is no reason to stay on a destination that has failed.
+    if @is_destination_usable(now) and split.late_path(person, source) is not none { continue }
     if @begin_move(person, now) { return }
   }
 }

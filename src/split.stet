@@ -50,7 +50,7 @@ pub fn Split.obstacle(self, person: PersonId) -> Obstacle? {
   claim if result is none { @silences_nobody(person, @destination) }
 
   if not @meeting.people[person].delays.has(@destination) { return :no_link }
-  if @late_path(person) is some(delay) { return :too_slow(delay) }
+  if @late_path(person, @destination) is some(delay) { return :too_slow(delay) }
 
   demand = @demand_kbps + @meeting.demand_kbps(person)
   if @site().capacity_kbps is some(capacity) and demand > capacity { return :relay_full(demand) }
@@ -92,17 +92,20 @@ fn Split.watchers_left(self, speaker: PersonId) -> Int {
   @meeting.people[speaker].watchers.size - @moved_watchers[speaker]
 }
 
-// The delay of a stream to or from this person that their move could make too late to play.
-fn Split.late_path(self, person: PersonId) -> Duration? {
+// The worst delay of a stream to or from this person, if their move to that relay would put it over
+// both the playout delay and its worst on the source.
+pub fn Split.late_path(self, person: PersonId, to: RelayId) -> Duration? {
+  claim if result is none { @silences_nobody(person, to) }
+
   mover = @meeting.people[person]
-  to_destination = @hop(person, @destination)
+  own_hop = @hop(person, to)
   bridge = @site().bridge_delay + @meeting.jitter
   others = mover.watches + mover.watchers
   for at, other in others {
-    invariant every earlier in others[..at] { @stays_playable(person, @destination, earlier) }
+    invariant every earlier in others[..at] { @stays_playable(person, to, earlier) }
 
-    onward = if @is_moved[other] { @hop(other, @destination) } else { bridge + @hop(other, source) }
-    delay = to_destination + onward
+    home = if @is_moved[other] { @destination } else { source }
+    delay = own_hop + @hop(other, home) + if home == to { 0s } else { bridge }
     if delay <= @meeting.playout_delay { continue }
 
     // A stream that was always too late on the source is no reason to stay.
