@@ -57,9 +57,11 @@ Each node's rules are in `src/controller.stet`, `src/relay.stet` and `src/client
 - No roster asks more of the bridge than its limit, and a relay only bridges the streams that its roster counted.
 - The controller takes someone off their relay only on a confirmation of that very attempt, which a client gives only when the new relay has welcomed it. Short of a crash, a relay ends a session only when its roster says so, and a client closes a path only when the relay that it's staying on has welcomed it.
 
+**Proved** of the check on a step's delay: it never passes a step after which a stream to or from the mover is always too late, if that stream could be played on the source. Exactly which steps it refuses, and that plans and runs obey it, are only tested.
+
 **Checked on every run:** `src/audit.stet` watches the same five rules from outside the nodes, and measures the bridge from the packets put on it. That covers the simulator's wiring, which isn't proved.
 
-**Only tested:** that packets are delivered and moves finish at all; that lost signals and controller crashes cause no gaps; recovery from other crashes and cuts; the planner, against a search of every order; reading scenarios; and the report's numbers.
+**Only tested:** that packets are delivered and moves finish at all; that lost signals and controller crashes cause no gaps; recovery from other crashes and cuts; the planner, against a search of every order; reading scenarios; the report's numbers; and its verdict, its reasons and the exit code, against random crashes and cuts.
 
 ## Size
 
