@@ -52,7 +52,9 @@ pub fn Client.heartbeat(self) -> List<Signal> {
 
 pub fn Client.receive(edit self, signal: ToClient) -> Signal? {
   // A newer roster is never passed over, and so nor is a mute.
-  claim if signal is :update(roster) | :welcome(_, roster) { @roster.version >= roster.version }
+  claim if signal is :update(roster) | :welcome(_, roster) {
+    identical(@roster, if roster.version > (old @roster).version { roster } else { old @roster })
+  }
 
   // Only a relay's welcome opens a path to it.
   claim every relay in @paths {

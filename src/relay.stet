@@ -48,8 +48,23 @@ pub fn Relay.receive(edit self, signal: ToRelay) -> Signal? {
   // A client is only welcomed on a path that's open at this end.
   claim if result is some(:to_client(person, _)) { @sessions.has(person) }
 
-  // A relay that a client has reached is at least as up to date as that client, mutes included.
-  claim if signal is :hello(_, roster) { @roster.version >= roster.version }
+  // Whichever signal brings a newer roster, the relay takes it up whole, mutes included.
+  claim if signal is :update(roster) | :probe(roster) | :hello(_, roster) {
+    identical(@roster, if roster.version > (old @roster).version { roster } else { old @roster })
+  }
+
+  // Everyone who belongs here is welcomed, and the welcome passes the relay's roster on.
+  claim if signal is :hello(person, _) and @roster.placement.is_on(person, @id) {
+    result is some(:to_client(welcomed, :welcome(sender, roster)))
+      and welcomed == person
+      and sender == @id
+      and identical(roster, @roster)
+  }
+
+  // Only a probe shows that the bridge works, and only for the move that the source knew of.
+  claim if result is some(:to_controller(report)) {
+    signal is :probe(roster) and report == :bridged(@id, roster.move())
+  }
 
   match signal {
     :update(roster) => {

@@ -19,6 +19,14 @@ test "the destination admits only the mover, and learns of a mute from their hel
   expect relay.forward(1, :bridge) == Forwarding { watchers: [0] }
 }
 
+test "a relay learns of a mute from any signal, and no late signal lifts it" {
+  (before, muted) = (roster_of_three(), changed(roster_of_three(), next => next.set_muted(0, true)))
+  var relay = Relay(source, before)
+  _ = relay.receive(each(ToRelay.update(muted), ToRelay.probe(muted), ToRelay.hello(1, muted)))
+  _ = relay.receive(each(ToRelay.update(before), ToRelay.probe(before), ToRelay.hello(1, before)))
+  expect relay.roster.muted.has(0)
+}
+
 test "a late hello can't reopen a closed path, even after a crash" {
   during = moving(roster_of_three(), 0)
   var relay = Relay(source, during)
