@@ -176,7 +176,7 @@ fn Controller.advance(edit self, now: Duration) {
   if @order.is_empty() { @reorder() }
   person = @order.first() else return
   if not @begin_move(person, now) {
-    panic("the planner proposed a step that overloads the bridge")
+    panic("the planner proposed a step that overloads the bridge or the destination")
   }
 }
 

@@ -69,7 +69,19 @@ pub fn Meeting.nodes(self) -> List<Node> {
 
 // What a relay has to send to this person.
 pub fn Meeting.demand_kbps(self, person: PersonId) -> Int {
-  @people[person].watches.sum(speaker => Int(@people[speaker].kbps))
+  claim result == @watched_kbps(person)
+
+  var total = 0
+  for speaker in @people[person].watches { total += @people[speaker].kbps }
+  total
+}
+
+// For claims: the total rate of the streams that this person watches.
+pub spec fn Meeting.watched_kbps(self, person: Int) -> Int {
+  claim result >= 0
+
+  watcher = @people.get(person) else return 0
+  watcher.watches.sum(speaker => Int(@people.get(speaker)?.kbps else 0))
 }
 
 // The longest that any one link can take.

@@ -1,4 +1,4 @@
-// Who is on which relay, and what that asks of the bridge.
+// Who is on which relay, and what that asks of the bridge and the destination.
 import ./meeting { Meeting, PersonId, RelayId, source }
 
 pub data Placement {
@@ -46,6 +46,18 @@ pub fn Placement.fits_bridge(self, meeting: Meeting) -> Bool {
   @bridge_load(meeting, source) <= limit and @bridge_load(meeting, @destination) <= limit
 }
 
+pub fn Placement.fits_destination(self, meeting: Meeting) -> Bool {
+  claim result == @is_within_capacity(meeting)
+
+  capacity = meeting.sites[@destination].capacity_kbps else return true
+  var total = 0
+  for person in 0..meeting.people.size {
+    if @is_on(person, @destination) { total += meeting.demand_kbps(person) }
+  }
+
+  total <= capacity
+}
+
 // For claims: the total rate of the streams that are sent to this relay and watched on the other.
 pub spec fn Placement.load(self, meeting: Meeting, from: RelayId) -> Int {
   range_list(0, meeting.people.size).sum(speaker => @share(meeting, speaker, from))
@@ -63,13 +75,22 @@ pub spec fn Placement.is_within_limit(self, meeting: Meeting) -> Bool {
     and @load(meeting, @destination) <= site.bridge_kbps
 }
 
-// Closing paths never adds to the bridge's load, so a move that fits can end either way.
-pub proof fn closing_paths_adds_no_load(
-  meeting: Meeting,
-  before: Placement,
-  after: Placement,
-  from: RelayId,
-) {
+// For claims: what's watched by everyone who is on the destination, including a mover.
+spec fn Placement.demand(self, meeting: Meeting) -> Int {
+  range_list(0, meeting.people.size).sum(person => {
+    if @is_on(person, @destination) { meeting.watched_kbps(person) } else { 0 }
+  })
+}
+
+pub spec fn Placement.is_within_capacity(self, meeting: Meeting) -> Bool {
+  if meeting.sites.get(@destination)?.capacity_kbps is some(capacity) {
+    @demand(meeting) <= capacity
+  }
+}
+
+// Closing paths adds nothing to the bridge or the destination, so a move that fits can end either
+// way.
+pub proof fn closing_paths_adds_no_load(meeting: Meeting, before: Placement, after: Placement) {
   require after.destination == before.destination
   require every person: PersonId {
     every relay: RelayId {
@@ -77,5 +98,7 @@ pub proof fn closing_paths_adds_no_load(
     }
   }
 
-  claim after.load(meeting, from) <= before.load(meeting, from)
+  claim after.load(meeting, source) <= before.load(meeting, source)
+  claim after.load(meeting, after.destination) <= before.load(meeting, after.destination)
+  claim after.demand(meeting) <= before.demand(meeting)
 }

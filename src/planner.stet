@@ -1,5 +1,5 @@
 // Chooses a destination and an order of moves. A plan is only a proposal: the roster checks each
-// step against the bridge again as it begins.
+// step against the limits again as it begins.
 import ./meeting { Meeting, PersonId, RelayId }
 import ./split { BridgeLoad, Obstacle, Split }
 

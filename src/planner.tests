@@ -3,8 +3,11 @@ import ./placement { Placement }
 import ./samples { all_watch_all, borderline_meeting, is_too_slow, meeting_of, random_meeting }
 
 fn is_allowed(meeting: Meeting, moved: [PersonId], person: PersonId) -> Bool {
+  during = Placement { destination: 1, moved: Set.of(moved), mover: person }
   not moved.has(person)
-    and Placement { destination: 1, moved: Set.of(moved), mover: person }.fits_bridge(meeting)
+    and meeting.people[person].delays.has(1)
+    and during.fits_bridge(meeting)
+    and during.fits_destination(meeting)
     and not is_too_slow(
       meeting,
       Placement { destination: 1, moved: Set.of(moved + [person]) },
@@ -36,6 +39,16 @@ test "a plan fits the bridge, and no order moves more people" (seed: u32) {
 test "a plan makes no stream too slow, and no order moves more people" (seed: u32) {
   var rng = random.new(seed)
   expect_longest_allowed_order(borderline_meeting(edit rng, 4))
+}
+
+test "a plan keeps to every limit at once, and no order moves more people" (seed: u32) {
+  var rng = random.new(seed)
+  var meeting = borderline_meeting(edit rng, 5)
+  meeting.playout_delay += 50ms
+  meeting.sites[1].bridge_kbps = u32(100 * rng.between(5, 15))
+  meeting.sites[1].capacity_kbps = u32(100 * rng.below(30))
+  if rng.chance(0.3) { meeting.people[0].delays.swap_remove(1) }
+  expect_longest_allowed_order(meeting)
 }
 
 test "breakout rooms move room by room, over a bridge that's only wide enough for one" {

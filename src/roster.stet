@@ -16,6 +16,9 @@ pub type Roster {
   // No roster overloads the bridge, so neither does a relay that follows an outdated one.
   claim @placement.is_within_limit(@meeting.value)
 
+  // Nor does one put more on the destination than it can serve.
+  claim @placement.is_within_capacity(@meeting.value)
+
   // A mute survives every move.
   claim every method except [set_muted] { identical(@muted, old @muted) }
 
@@ -44,14 +47,20 @@ pub fn Roster.set_destination(edit self, destination: RelayId) {
   @version += 1
 }
 
-// Puts the person on both relays. Returns false if the bridge couldn't carry that.
+// Puts the person on both relays. Returns false if the bridge or the destination couldn't carry
+// that.
 pub fn Roster.begin_move(edit self, person: PersonId) -> Bool {
   require @placement.mover is none
-  claim result == Placement { ..old @placement, mover: person }.is_within_limit(@meeting.value)
+  spec wanted = Placement { ..old @placement, mover: person }
+  claim result
+    == (wanted.is_within_limit(@meeting.value) and wanted.is_within_capacity(@meeting.value))
   claim if result { @placement.mover == person } else { identical(self, old self) }
 
   during = Placement { ..@placement, mover: person }
-  if not during.fits_bridge(@meeting.value) { return false }
+  if not (during.fits_bridge(@meeting.value) and during.fits_destination(@meeting.value)) {
+    return false
+  }
+
   @placement = during
   @moves_begun += 1
   @version += 1
@@ -64,8 +73,7 @@ pub fn Roster.finish_move(edit self) {
   var moved = @placement.moved
   if not moved.add(person) { moved.retain(other => other != person) }
   settled = Placement { destination: @placement.destination, moved }
-  proof closing_paths_adds_no_load(@meeting.value, @placement, settled, source)
-  proof closing_paths_adds_no_load(@meeting.value, @placement, settled, settled.destination)
+  proof closing_paths_adds_no_load(@meeting.value, @placement, settled)
   @placement = settled
   @version += 1
 }
@@ -73,8 +81,7 @@ pub fn Roster.finish_move(edit self) {
 // Closes the mover's new path, and leaves them at home.
 pub fn Roster.cancel_move(edit self) {
   settled = Placement { ..@placement, mover: none }
-  proof closing_paths_adds_no_load(@meeting.value, @placement, settled, source)
-  proof closing_paths_adds_no_load(@meeting.value, @placement, settled, settled.destination)
+  proof closing_paths_adds_no_load(@meeting.value, @placement, settled)
   @placement = settled
   @version += 1
 }

@@ -29,6 +29,19 @@ test "a step may fill the bridge exactly, in either direction, but no more" {
   expect roster.begin_move(3) == (limit == 300)
 }
 
+test "a step may fill the destination exactly, and a full one still lets people leave" {
+  var meeting = all_watch_all(3)
+  capacity: u32 = each(399, 400)
+  meeting.sites[1].capacity_kbps = capacity
+  var roster = Roster(Frozen.of(meeting))
+  expect roster.begin_move(0)
+  roster.finish_move()
+  expect roster.begin_move(1) == (capacity == 400)
+  if capacity == 400 { roster.finish_move() }
+  expect not roster.begin_move(2)
+  expect roster.begin_move(0)
+}
+
 test "each attempt has its own id, and someone who has moved goes back" {
   var roster = Roster(Frozen.of(all_watch_all(2)))
   expect roster.begin_move(1)
