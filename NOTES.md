@@ -10,11 +10,13 @@
 7. The report never blames a destination just because the controller crashed.
 8. A run never exits with 0 when its destination is crashed at the end.
 9. Nobody is moved to a destination where a stream that could be played on the source is always too late.
+10. A destination never sends its clients more than its capacity.
 
 ## Other rules
 - If not everyone can move, as many as possible do, and the bridge stays up for the rest. Nobody is dropped to empty the relay, even a client that has crashed for good. Someone also stays if moving them first would leave no room on the bridge for a person whose move keeps failing.
 - A participant's own mute and the host's both count. They're separate, and neither lifts the other. One's own takes effect at once. The host's goes through the controller, so it takes a heartbeat or more, and waits while the controller is down.
 - The bandwidth limits are the bridge's, which applies to each direction separately, and what a destination can send to its clients. A client's own link is taken to carry two paths while it moves.
+- A destination's capacity counts each stream once for each of its watchers there, including a mover. A mover's packets reach it by two paths, so a destination with a capacity sends on only the first copy, and none that it can tell is too late to be played. One without a capacity sends both.
 - The destination is the one that takes the most people. Ties go to the one whose first step has timed out least, then the one whose farthest mover is nearest, then the first listed.
 - A step is refused if the worst delay after it, of a stream to or from the mover, would be over both `playout_ms` and that stream's worst delay with both people on the source. A worst delay is the sum of the links' delays, plus `jitter_ms` for each link. Equal isn't over.
 - That goes for a step back to the source too, unless the destination or its bridge seems dead.

@@ -1,5 +1,6 @@
 // Watches a run from outside, and fails if the nodes together break a rule. It goes by what was
 // sent and played, and not by what any node believes.
+import ./capacity { CapacityMeter }
 import ./incidents { Condition }
 import ./meeting { PersonId }
 import ./messages { Packet, ToClient }
@@ -12,6 +13,7 @@ pub table Violation | message: Str {
   own_stream        | "someone received their own stream"
   mute_lost         | "a mute was lost"
   bridge_overloaded | "the bridge was overloaded"
+  relay_overloaded  | "a destination sent more than its capacity"
   closed_early      | "an old path closed before the new one was confirmed"
 }
 
@@ -19,6 +21,7 @@ pub type Audit {
   pub readonly traffic: Traffic,
   roster: Frozen<Roster>,
   people: List<Record>,
+  relays: List<CapacityMeter>,
   welcomed: Move? = none,  // The latest move whose mover has heard from their new relay.
 }
 
@@ -30,7 +33,9 @@ data Record {
 }
 
 pub fn Audit.new(roster: Frozen<Roster>) -> Audit {
-  Audit { traffic: Traffic(), people: List.filled(roster.meeting.people.size, Record {}), roster }
+  people = List.filled(roster.meeting.people.size, Record {})
+  relays = List.filled_by(roster.meeting.sites.size, relay => CapacityMeter(relay, roster))
+  Audit { traffic: Traffic(), people, relays, roster }
 }
 
 pub fn Audit.observe(edit self, observation: Observation) {
@@ -43,6 +48,9 @@ pub fn Audit.observe(edit self, observation: Observation) {
     :bridged(packet, from, roster) => {
       @traffic.record(packet, from, roster.value)
       if @traffic.is_overloaded() { fail Violation.bridge_overloaded }
+    }
+    :served(packet, copies, from, roster) => {
+      if not @relays[from].record(packet, copies, roster) { fail Violation.relay_overloaded }
     }
     :received(person, packet) => if packet.speaker == person { fail Violation.own_stream }
     :played(person, number, _) => {

@@ -3,8 +3,8 @@ import ./traffic { Direction }
 
 const packet = Packet { speaker: 0, number: 7 }
 
-fn audited(observations: [Observation]) -> Audit {
-  var audit = Audit(roster_of_three())
+fn audited(observations: [Observation], first: Frozen<Roster> = roster_of_three()) -> Audit {
+  var audit = Audit(first)
   for observation in observations { audit.observe(observation) }
   audit
 }
@@ -48,4 +48,21 @@ test "it measures the bridge, and catches one stream too many" {
   traffic = audited([:bridged(packet, 0, first), :bridged(other, 0, second)]).traffic
   meter = traffic.meters.get(Direction { from: 0, to: 1 }) else panic("nothing was measured")
   expect (meter.packets, meter.bits, meter.peak_kbps) == (2, 4000, 100)
+}
+
+test "it catches a destination that sends too much, unless someone has made room by leaving" {
+  var meeting = all_watch_all(3)
+  meeting.sites[1].capacity_kbps = 200
+  first = moving(Frozen.of(Roster(Frozen.of(meeting))), 0)
+  full = Observation.served(packet, 2, 1, first)
+  _ = audited([full, :served(Packet { ..packet, number: 8 }, 2, 1, first)], first)
+
+  finished = changed(first, next => next.finish_move())
+  expect audited(
+    [full, :served(packet, 1, 1, each(first, finished))],
+    first,
+  ) fails :relay_overloaded
+
+  replaced = moving(changed(first, next => next.cancel_move()), 1)
+  _ = audited([full, :served(Packet { ..packet, speaker: 2 }, 1, 1, replaced)], first)
 }

@@ -51,7 +51,7 @@ pub fn simulate_move(scenario: Scenario, seed: Int) -> Outcome {
       }
       :withheld(packet) => gaps.note_withheld(packet)
       :played(person, number, speakers) => gaps.note_played(person, number, speakers)
-      :signaled(_) | :sent(_) | :bridged(_, _, _) | :received(_, _) => {}
+      :signaled(_) | :sent(_) | :bridged(_, _, _) | :served(_, _, _, _) | :received(_, _) => {}
     }
   })
 

@@ -62,6 +62,13 @@ test "a destination that's too small is left without a gap once a better one is 
   expect outcome.homes() == [1, 1, 1] and outcome.missed() == 0
 }
 
+test "a destination with no room to spare takes everyone, without a gap or a packet too many" {
+  var meeting = all_watch_all(3)
+  meeting.sites[1].capacity_kbps = 600
+  outcome = simulate_move(Scenario { meeting: Frozen.of(meeting), duration: 2s }, 1)
+  expect outcome.homes() == [1, 1, 1] and outcome.missed() == 0
+}
+
 // Persons 1 and 0 move to relay 2 while relay 1 is down, and then 0 can't get back for a while.
 // Their streams are on time if both are on one relay, and too late if only 0 is on relay 2.
 fn stuck_on_the_spare(duration: Duration, others: [Incident] = []) -> Outcome {
@@ -186,6 +193,38 @@ test "no rule is broken on a terrible network with a narrow bridge" (seed: u32) 
 
   outcome = simulate_move(Scenario { meeting, duration: 12s, faults, incidents }, seed)
   expect outcome.traffic.meters.all((_, meter) => meter.peak_kbps <= bridge_kbps)
+}
+
+// Each destination has room for just what some of the people watch, and often for everyone.
+fn with_tight_capacities(edit rng: Rng, take meeting: Meeting) -> Frozen<Meeting> {
+  for relay in meeting.destinations() {
+    people = meeting.everyone().filter(_ => rng.chance(0.8))
+    meeting.sites[relay].capacity_kbps = u32(people.sum(person => meeting.demand_kbps(person)))
+  }
+
+  Frozen.of(meeting)
+}
+
+test "keeping to a tight capacity costs no packets, and the plan is carried out" (seed: u32) {
+  set_time_limit(120s)
+  var rng = random.new(seed)
+  roomy = random_meeting(edit rng, 4, 2000)
+  meeting = with_tight_capacities(edit rng, roomy)
+  faults = Faults { signal_loss: 0.2, signal_repeat: 0.2 }
+
+  outcome = simulate_move(Scenario { meeting, duration: 12s, faults }, seed)
+  expect outcome.missed() == 0
+  expect outcome.roster.placement.moved.size == planner.choose(meeting, [1, 2])?.steps.size
+}
+
+test "no destination goes over its capacity, whatever breaks" (seed: u32) {
+  set_time_limit(120s)
+  var rng = random.new(seed)
+  roomy = random_meeting(edit rng, 4, 2000)
+  meeting = with_tight_capacities(edit rng, roomy)
+  incidents = random_mutes(edit rng, meeting.value) + random_breakages(edit rng, meeting.value)
+  faults = Faults { signal_loss: 0.6 * rng.float(), signal_repeat: rng.float() }
+  expect simulate_move(Scenario { meeting, duration: 12s, faults, incidents }, seed) succeeds
 }
 
 test "no step between working relays makes a stream too slow, whichever way it goes" (seed: u32) {

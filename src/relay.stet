@@ -1,12 +1,14 @@
 // The rules that a relay follows.
 import ./meeting { PersonId, RelayId, source }
-import ./messages { Signal, ToRelay }
+import ./messages { Packet, Signal, ToRelay }
+import ./repeats { RepeatFilter }
 import ./roster { Roster }
 
 pub type Relay {
   id: RelayId,
   pub readonly roster: Frozen<Roster>,  // Kept on disk.
   sessions: Set<PersonId> = Set(),
+  repeats: RepeatFilter,  // Of what has gone to clients, if this relay has a capacity.
 }
   claim every person in @sessions { @roster.placement.is_on(person, @id) }
 
@@ -22,6 +24,11 @@ pub type Relay {
     }
   }
 
+  // Nothing makes it forget that a packet has gone to clients.
+  claim every method {
+    every packet: Packet { (old @repeats).is_new(packet) or not @repeats.is_new(packet) }
+  }
+
 pub type Origin = speaker | bridge
 
 // Where a packet goes next.
@@ -30,7 +37,12 @@ pub data Forwarding { watchers: List<PersonId> = [], bridge_to: RelayId? = none 
 // A relay in a meeting that's already under way.
 pub fn Relay.new(id: RelayId, roster: Frozen<Roster>) -> Relay {
   present = roster.meeting.everyone().filter(person => roster.placement.is_on(person, id))
-  Relay { id, roster, sessions: Set.of(present) }
+  Relay {
+    id,
+    roster,
+    sessions: Set.of(present),
+    repeats: RepeatFilter(roster.meeting.playout_delay),
+  }
 }
 
 pub fn Relay.crash(edit self) { @sessions.clear() }
@@ -90,24 +102,36 @@ fn Relay.adopt(edit self, roster: Frozen<Roster>) {
   @roster = roster
 }
 
-pub fn Relay.forward(self, speaker: PersonId, origin: Origin) -> Forwarding {
-  claim not result.watchers.has(speaker)
-  claim if @roster.muted.has(speaker) { result.watchers.is_empty() and result.bridge_to is none }
+pub fn Relay.forward(edit self, packet: Packet, origin: Origin) -> Forwarding {
+  claim not result.watchers.has(packet.speaker)
+  claim if @roster.muted.has(packet.speaker) {
+    result.watchers.is_empty() and result.bridge_to is none
+  }
 
   // Only streams that the roster has counted go on the bridge, and none comes back over it.
   claim if result.bridge_to is not none {
-    origin == :speaker and @roster.placement.crosses(@roster.meeting.value, speaker, @id)
+    origin == :speaker and @roster.placement.crosses(@roster.meeting.value, packet.speaker, @id)
   }
 
+  // A relay with a capacity sends a packet to its clients only once.
+  claim if @has_capacity() and not result.watchers.is_empty() {
+    (old @repeats).is_new(packet) and not @repeats.is_new(packet)
+  }
+
+  speaker = packet.speaker
   if @roster.muted.has(speaker) { return Forwarding {} }
   if origin == :speaker and not @sessions.has(speaker) { return Forwarding {} }
 
   meeting = @roster.meeting.value
+  var watchers = meeting.people[speaker].watchers.filter(
+    watcher => watcher != speaker and @sessions.has(watcher)
+  )
+
+  // A mover's packets arrive both directly and over the bridge, and a capacity counts them once.
+  if @has_capacity() and not watchers.is_empty() and not @repeats.pass(packet) { watchers.clear() }
+
   crosses = origin == :speaker and @roster.placement.crosses(meeting, speaker, @id)
-  Forwarding {
-    watchers: meeting.people[speaker].watchers.filter(
-      watcher => watcher != speaker and @sessions.has(watcher)
-    ),
-    bridge_to: if crosses { @roster.placement.peer(@id) } else { none },
-  }
+  Forwarding { watchers, bridge_to: if crosses { @roster.placement.peer(@id) } else { none } }
 }
+
+fn Relay.has_capacity(self) -> Bool { @roster.meeting.sites.get(@id)?.capacity_kbps is not none }

@@ -1,12 +1,14 @@
-import ./samples { changed, moving, roster_of_three }
+import ./samples { all_watch_all, changed, moving, roster_of_three }
+
+fn packet_of(speaker: PersonId) -> Packet { Packet { speaker, number: 7 } }
 
 test "the source bridges a stream once it's watched on the other side, and never back" {
   var relay = Relay(source, roster_of_three())
-  expect relay.forward(1, :speaker) == Forwarding { watchers: [0, 2] }
+  expect relay.forward(packet_of(1), :speaker) == Forwarding { watchers: [0, 2] }
   expect relay.receive(:update(moving(roster_of_three(), 0))) is none
-  expect relay.forward(1, :speaker) == Forwarding { watchers: [0, 2], bridge_to: 1 }
-  expect relay.forward(0, :speaker) == Forwarding { watchers: [1, 2] }
-  expect relay.forward(1, :bridge) == Forwarding { watchers: [0, 2] }
+  expect relay.forward(packet_of(1), :speaker) == Forwarding { watchers: [0, 2], bridge_to: 1 }
+  expect relay.forward(packet_of(0), :speaker) == Forwarding { watchers: [1, 2] }
+  expect relay.forward(packet_of(1), :bridge) == Forwarding { watchers: [0, 2] }
 }
 
 test "the destination admits only the mover, and learns of a mute from their hello" {
@@ -14,9 +16,9 @@ test "the destination admits only the mover, and learns of a mute from their hel
   var relay = Relay(1, roster_of_three())
   expect relay.receive(:hello(0, roster)) is some(:to_client(0, :welcome(1, _)))
   expect relay.receive(:hello(1, roster)) is none
-  expect relay.forward(0, :speaker) == Forwarding {}
-  expect relay.forward(1, :speaker) == Forwarding {}
-  expect relay.forward(1, :bridge) == Forwarding { watchers: [0] }
+  expect relay.forward(packet_of(0), :speaker) == Forwarding {}
+  expect relay.forward(packet_of(1), :speaker) == Forwarding {}
+  expect relay.forward(packet_of(1), :bridge) == Forwarding { watchers: [0] }
 }
 
 test "a relay learns of a mute from any signal, and no late signal lifts it" {
@@ -31,7 +33,7 @@ test "a late hello can't reopen a closed path, even after a crash" {
   during = moving(roster_of_three(), 0)
   var relay = Relay(source, during)
   _ = relay.receive(:update(changed(during, next => next.finish_move())))
-  expect relay.forward(1, :speaker).watchers == [2]
+  expect relay.forward(packet_of(1), :speaker).watchers == [2]
   relay.crash()
   expect relay.receive(:hello(0, during)) is none
   expect relay.receive(:hello(1, during)) is not none
@@ -42,4 +44,16 @@ test "a probe vouches only for the move that the source knew of" {
   var relay = Relay(1, during)
   expect relay.receive(:probe(roster_of_three())) is some(:to_controller(:bridged(1, none)))
   expect relay.receive(:probe(during)) == :to_controller(:bridged(1, during.move()))
+}
+
+test "a relay with a capacity serves one copy of a mover's packet, and still bridges the other" {
+  var meeting = all_watch_all(3)
+  has_capacity = each(false, true)
+  if has_capacity { meeting.sites[1].capacity_kbps = 400 }
+  first_moved =
+    changed(moving(Frozen.of(Roster(Frozen.of(meeting))), 0), next => next.finish_move())
+  var relay = Relay(1, moving(first_moved, 1))
+  expect relay.forward(packet_of(1), :bridge) == Forwarding { watchers: [0] }
+  second = relay.forward(packet_of(1), :speaker)
+  expect second.watchers.is_empty() == has_capacity and second.bridge_to == source
 }

@@ -18,6 +18,7 @@ pub type Observation =
   | sent(Packet)
   | withheld(Packet)  // A mute covers this packet, so nobody misses it.
   | bridged(Packet, from: RelayId, Frozen<Roster>)  // With the roster that the relay followed.
+  | served(Packet, copies: Int, from: RelayId, Frozen<Roster>)  // Sent on to that many clients.
   | received(PersonId, Packet)
   | played(PersonId, number: Int, speakers: Set<PersonId>)  // For every number, even with nothing.
 
@@ -177,7 +178,11 @@ fn World.forward(edit self, relay: RelayId, packet: Packet, origin: Origin) {
   roster = @relays[relay].roster
   if roster.muted.has(packet.speaker) { @observations.push(:withheld(packet)) }
 
-  forwarding = @relays[relay].forward(packet.speaker, origin)
+  forwarding = @relays[relay].forward(packet, origin)
+  if not forwarding.watchers.is_empty() {
+    @observations.push(:served(packet, forwarding.watchers.size, relay, roster))
+  }
+
   for watcher in forwarding.watchers {
     @send_packet(:relay(relay), :client(watcher), :to_client(watcher, packet, relay))
   }
