@@ -3,7 +3,7 @@
 ## Rules that must always hold
 1. Nobody plays the same numbered packet twice.
 2. Nobody receives their own stream.
-3. A mute survives every move.
+3. A mute survives every move. Once it has stopped a stream for a watcher, they don't hear that stream again until it's lifted.
 4. A step that would overload the bridge is never started.
 5. The old path closes only after the new one is confirmed.
 6. People move one at a time, and a move costs nobody a packet, even if signals are lost or the controller crashes.
@@ -15,6 +15,7 @@
 ## Other rules
 - If not everyone can move, as many as possible do, and the bridge stays up for the rest. Nobody is dropped to empty the relay, even a client that has crashed for good. Someone also stays if moving them first would leave no room on the bridge for a person whose move keeps failing.
 - A participant's own mute and the host's both count. They're separate, and neither lifts the other. One's own takes effect at once. The host's goes through the controller, so it takes a heartbeat or more, and waits while the controller is down.
+- A relay that knows of the host's mute sends a blank in each packet's place, by the same links. A watcher who gets a blank and no packet plays nothing more of that speaker that only older rosters let through. Blanks take no bandwidth, and can be lost like packets. A lost one stops nothing, so until the mute reaches them, a watcher may still hear a speaker again after a gap.
 - The bandwidth limits are the bridge's, which applies to each direction separately, and what a destination can send to its clients. A client's own link is taken to carry two paths while it moves.
 - A destination's capacity counts each stream once for each of its watchers there, including a mover. A mover's packets reach it by two paths, so a destination with a capacity sends on only the first copy, and none that it can tell is too late to be played. One without a capacity sends both.
 - The destination is the one that takes the most people. Ties go to the one whose first step has timed out least, then the one whose farthest mover is nearest, then the first listed.

@@ -52,7 +52,7 @@ pub fn Audit.observe(edit self, observation: Observation) {
     :served(packet, copies, from, roster) => {
       if not @relays[from].record(packet, copies, roster) { fail Violation.relay_overloaded }
     }
-    :received(person, packet) => if packet.speaker == person { fail Violation.own_stream }
+    :received(person, frame) => if frame.packet.speaker == person { fail Violation.own_stream }
     :played(person, number, _) => {
       if number <= @people[person].last_played { fail Violation.played_twice }
       @people[person].last_played = number

@@ -1,7 +1,9 @@
+import ./messages { Frame }
 import ./samples { all_watch_all, changed, meeting_of, moving, roster_of_three }
 import ./traffic { Direction }
 
 const packet = Packet { speaker: 0, number: 7 }
+const frame = Frame { packet, version: 0 }
 
 fn audited(observations: [Observation], first: Frozen<Roster> = roster_of_three()) -> Audit {
   var audit = Audit(first)
@@ -11,9 +13,9 @@ fn audited(observations: [Observation], first: Frozen<Roster> = roster_of_three(
 
 test "it catches a repeated packet and an echo" {
   play = Observation.played(1, 7, Set.of([0]))
-  _ = audited([:received(1, packet), play])
+  _ = audited([:received(1, frame), play])
   expect audited([play, play]) fails :played_twice
-  expect audited([:received(0, packet)]) fails :own_stream
+  expect audited([:received(0, frame)]) fails :own_stream
 }
 
 test "it catches a mute that the client or the controller has lost" {

@@ -1,16 +1,26 @@
 // The rules that a participant's client follows.
 import ./meeting { PersonId, RelayId, source }
-import ./messages { Packet, Signal, ToClient }
+import ./messages { Frame, Packet, Signal, ToClient }
 import ./roster { Roster }
+
+// For each speaker, the version of a roster.
+type Versions = Map<PersonId, Int>
+
+// What has arrived under one number.
+data Turn { packets: Versions = Map(), blanks: Versions = Map() }
+
+// Whose packets are played in one turn, and whose came but are covered by a mute.
+pub data Playback { speakers: Set<PersonId> = Set(), withheld: List<PersonId> = [] }
 
 // `paths` and `waiting` are lost in a crash. The rest is kept on disk.
 pub type Client {
   id: PersonId,
   pub readonly roster: Frozen<Roster>,
   is_self_muted: Bool = false,
-  next_number: Int = 0,                           // Packets with lower numbers have had their turn.
-  paths: Set<RelayId>,                            // The relays that have welcomed this client.
-  waiting: Map<Int, Set<PersonId>> = Map(),       // For each number, whose packets have arrived.
+  next_number: Int = 0,  // Packets with lower numbers have had their turn.
+  paths: Set<RelayId>,  // The relays that have welcomed this client.
+  waiting: Map<Int, Turn> = Map(),  // By number.
+  stopped_by: Versions = Map(),  // The newest mute that has stopped each speaker's stream here.
   played: ProofOnly<List<Int>> = proof_only([]),  // Every number that has been played.
 }
   claim every number in @played { number < @next_number }
@@ -113,19 +123,43 @@ pub fn Client.uplinks(self) -> List<RelayId> {
 pub fn Client.is_muted(self) -> Bool { @is_self_muted or @roster.muted.has(@id) }
 
 // Keeps a packet until its turn. During a move, most arrive twice.
-pub fn Client.buffer(edit self, packet: Packet, from: RelayId) {
-  if @paths.has(from) and packet.number >= @next_number {
-    @waiting.get_or_insert(packet.number, Set()).add(packet.speaker)
+pub fn Client.buffer(edit self, frame: Frame, from: RelayId) {
+  Packet { speaker, number } = frame.packet
+  if number < @next_number { return }
+  if frame.is_blank {
+    raise(edit @waiting.get_or_insert(number, Turn {}).blanks, speaker, frame.version)
+  } else if @paths.has(from) {
+    raise(edit @waiting.get_or_insert(number, Turn {}).packets, speaker, frame.version)
   }
 }
 
-// Returns the speakers whose packets with this number are played now.
-pub fn Client.play(edit self, number: Int) -> Set<PersonId> {
-  claim result.is_empty() or (not (old @played).has(number) and @played.has(number))
+// Plays the packets with this number.
+pub fn Client.play(edit self, number: Int) -> Playback {
+  claim result.speakers.is_empty() or (not (old @played).has(number) and @played.has(number))
   claim every earlier in old @played { @played.has(earlier) }
 
-  if number < @next_number { return Set() }
+  if number < @next_number { return Playback {} }
   @next_number = number + 1
   @played = proof_only(@played + [number])
-  @waiting.swap_remove(number) else Set()
+  turn = @waiting.swap_remove(number) else return Playback {}
+
+  var playback = Playback {}
+  for speaker, version in turn.packets {
+    if @stopped_by.get(speaker) is some(mute) and version <= mute {
+      playback.withheld.push(speaker)
+    } else {
+      playback.speakers.add(speaker)
+    }
+  }
+
+  for speaker, mute in turn.blanks {
+    if not playback.speakers.has(speaker) { raise(edit @stopped_by, speaker, mute) }
+  }
+
+  playback
+}
+
+fn raise(edit versions: Versions, speaker: PersonId, version: Int) {
+  edit newest = versions.get_or_insert(speaker, version)
+  newest = max(newest, version)
 }

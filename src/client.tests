@@ -1,5 +1,9 @@
 import ./samples { changed, moving, roster_of_three }
 
+fn frame_of(number: Int, version: Int = 0, is_blank: Bool = false) -> Frame {
+  Frame { packet: Packet { speaker: 2, number }, version, is_blank }
+}
+
 test "a client uses both paths from its welcome until the move is finished" {
   during = moving(roster_of_three(), 0)
   var client = Client(0, roster_of_three())
@@ -46,10 +50,27 @@ test "either mute outlasts a crash and a move, and lifting the other doesn't lif
 
 test "packets that are repeated, reordered or late are played at most once" {
   var client = Client(0, roster_of_three())
-  for number in [1, 0, 1, 0] { client.buffer(Packet { speaker: 2, number }, source) }
-  expect client.play(0).keys() == [2]
-  client.buffer(Packet { speaker: 2, number: 0 }, source)
-  expect client.play(0).is_empty()
-  expect client.play(1).keys() == [2]
+  for number in [1, 0, 1, 0] { client.buffer(frame_of(number), source) }
+  expect client.play(0).speakers.keys() == [2]
+  client.buffer(frame_of(0), source)
+  expect client.play(0).speakers.is_empty()
+  expect client.play(1).speakers.keys() == [2]
   expect client.waiting.is_empty()
+}
+
+test "once a blank has stopped a stream, only a newer roster starts it again, even after a crash" {
+  var client = Client(0, roster_of_three())
+  for frame in [frame_of(0, 4), frame_of(2, 4), frame_of(1, 5, is_blank: true)] {
+    client.buffer(frame, source)
+  }
+
+  expect client.play(0).speakers.keys() == [2]
+  expect client.play(1) == Playback {}
+  expect client.play(2) == Playback { withheld: [2] }
+
+  client.crash()
+  _ = client.receive(:welcome(source, roster_of_three()))
+  for frame in [frame_of(3, 4), frame_of(4, 6), frame_of(4, 4)] { client.buffer(frame, source) }
+  expect client.play(3) == Playback { withheld: [2] }
+  expect client.play(4).speakers.keys() == [2]
 }

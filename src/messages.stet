@@ -9,6 +9,15 @@ pub const packet_interval = 20ms
 // Packets are numbered by the meeting's clock, so a client that restarts never reuses a number.
 pub data Packet { speaker: PersonId, number: Int }
 
+// One copy of a packet on its way. A relay that knows of a mute sends a blank in the packet's
+// place, which has no sound or picture. That's how a watcher knows not to play what other relays,
+// which haven't heard yet, are still sending.
+pub data Frame {
+  packet: Packet,
+  version: Int,  // Of the roster that blanked it, or else of the newest that let it through.
+  is_blank: Bool = false,
+}
+
 pub type ToClient =
   | update(Frozen<Roster>)            // From the controller.
   | welcome(RelayId, Frozen<Roster>)  // This relay has a session for the client.

@@ -1,6 +1,6 @@
 // The rules that a relay follows.
 import ./meeting { PersonId, RelayId, source }
-import ./messages { Packet, Signal, ToRelay }
+import ./messages { Frame, Packet, Signal, ToRelay }
 import ./repeats { RepeatFilter }
 import ./roster { Roster }
 
@@ -31,8 +31,8 @@ pub type Relay {
 
 pub type Origin = speaker | bridge
 
-// Where a packet goes next.
-pub data Forwarding { watchers: List<PersonId> = [], bridge_to: RelayId? = none }
+// What goes on, and where.
+pub data Forwarding { frame: Frame, watchers: List<PersonId> = [], bridge_to: RelayId? = none }
 
 // A relay in a meeting that's already under way.
 pub fn Relay.new(id: RelayId, roster: Frozen<Roster>) -> Relay {
@@ -102,36 +102,57 @@ fn Relay.adopt(edit self, roster: Frozen<Roster>) {
   @roster = roster
 }
 
-pub fn Relay.forward(edit self, packet: Packet, origin: Origin) -> Forwarding {
-  claim not result.watchers.has(packet.speaker)
-  claim if @roster.muted.has(packet.speaker) {
-    result.watchers.is_empty() and result.bridge_to is none
+pub fn Relay.forward(edit self, frame: Frame, origin: Origin) -> Forwarding {
+  claim not result.watchers.has(frame.packet.speaker)
+
+  // Nothing of a muted stream goes on but a blank, and nothing else is blanked.
+  claim result.frame.packet == frame.packet
+  claim result.frame.is_blank == (frame.is_blank or @roster.muted.has(frame.packet.speaker))
+  claim result.frame.version == match (frame.is_blank, result.frame.is_blank) {
+    (true, _) => frame.version
+    (false, true) => @roster.version
+    (false, false) => max(frame.version, @roster.version)
   }
 
   // Only streams that the roster has counted go on the bridge, and none comes back over it.
   claim if result.bridge_to is not none {
-    origin == :speaker and @roster.placement.crosses(@roster.meeting.value, packet.speaker, @id)
+    origin == :speaker
+      and @roster.placement.crosses(@roster.meeting.value, frame.packet.speaker, @id)
   }
 
   // A relay with a capacity sends a packet to its clients only once.
-  claim if @has_capacity() and not result.watchers.is_empty() {
-    (old @repeats).is_new(packet) and not @repeats.is_new(packet)
+  claim if @serves_once(result.frame) and not result.watchers.is_empty() {
+    (old @repeats).is_new(frame.packet) and not @repeats.is_new(frame.packet)
   }
 
-  speaker = packet.speaker
-  if @roster.muted.has(speaker) { return Forwarding {} }
-  if origin == :speaker and not @sessions.has(speaker) { return Forwarding {} }
+  speaker = frame.packet.speaker
+  screened = @screen(frame)
+  if origin == :speaker and not @sessions.has(speaker) { return Forwarding { frame: screened } }
 
   meeting = @roster.meeting.value
   var watchers = meeting.people[speaker].watchers.filter(
     watcher => watcher != speaker and @sessions.has(watcher)
   )
 
-  // A mover's packets arrive both directly and over the bridge, and a capacity counts them once.
-  if @has_capacity() and not watchers.is_empty() and not @repeats.pass(packet) { watchers.clear() }
+  if @serves_once(screened) and not watchers.is_empty() and not @repeats.pass(frame.packet) {
+    watchers.clear()
+  }
 
   crosses = origin == :speaker and @roster.placement.crosses(meeting, speaker, @id)
-  Forwarding { watchers, bridge_to: if crosses { @roster.placement.peer(@id) } else { none } }
+  bridge_to = if crosses { @roster.placement.peer(@id) } else { none }
+  Forwarding { frame: screened, watchers, bridge_to }
 }
 
-fn Relay.has_capacity(self) -> Bool { @roster.meeting.sites.get(@id)?.capacity_kbps is not none }
+fn Relay.screen(self, frame: Frame) -> Frame {
+  if frame.is_blank { return frame }
+  if @roster.muted.has(frame.packet.speaker) {
+    Frame { ..frame, version: @roster.version, is_blank: true }
+  } else {
+    Frame { ..frame, version: max(frame.version, @roster.version) }
+  }
+}
+
+// A mover's packets arrive both directly and over the bridge, and a capacity counts them once.
+fn Relay.serves_once(self, frame: Frame) -> Bool {
+  not frame.is_blank and @roster.meeting.sites.get(@id)?.capacity_kbps is not none
+}

@@ -1,14 +1,24 @@
 import ./samples { all_watch_all, changed, moving, roster_of_three }
 
-fn packet_of(speaker: PersonId) -> Packet { Packet { speaker, number: 7 } }
+fn frame_of(speaker: PersonId) -> Frame {
+  Frame { packet: Packet { speaker, number: 7 }, version: 0 }
+}
+
+data Route { watchers: List<PersonId> = [], bridge_to: RelayId? = none }
+
+// Where this speaker's packet goes, leaving out blanks.
+fn Relay.route(edit self, speaker: PersonId, origin: Origin) -> Route {
+  Forwarding { frame, watchers, bridge_to } = @forward(frame_of(speaker), origin)
+  if frame.is_blank { Route {} } else { Route { watchers, bridge_to } }
+}
 
 test "the source bridges a stream once it's watched on the other side, and never back" {
   var relay = Relay(source, roster_of_three())
-  expect relay.forward(packet_of(1), :speaker) == Forwarding { watchers: [0, 2] }
+  expect relay.route(1, :speaker) == Route { watchers: [0, 2] }
   expect relay.receive(:update(moving(roster_of_three(), 0))) is none
-  expect relay.forward(packet_of(1), :speaker) == Forwarding { watchers: [0, 2], bridge_to: 1 }
-  expect relay.forward(packet_of(0), :speaker) == Forwarding { watchers: [1, 2] }
-  expect relay.forward(packet_of(1), :bridge) == Forwarding { watchers: [0, 2] }
+  expect relay.route(1, :speaker) == Route { watchers: [0, 2], bridge_to: 1 }
+  expect relay.route(0, :speaker) == Route { watchers: [1, 2] }
+  expect relay.route(1, :bridge) == Route { watchers: [0, 2] }
 }
 
 test "the destination admits only the mover, and learns of a mute from their hello" {
@@ -16,9 +26,9 @@ test "the destination admits only the mover, and learns of a mute from their hel
   var relay = Relay(1, roster_of_three())
   expect relay.receive(:hello(0, roster)) is some(:to_client(0, :welcome(1, _)))
   expect relay.receive(:hello(1, roster)) is none
-  expect relay.forward(packet_of(0), :speaker) == Forwarding {}
-  expect relay.forward(packet_of(1), :speaker) == Forwarding {}
-  expect relay.forward(packet_of(1), :bridge) == Forwarding { watchers: [0] }
+  expect relay.route(0, :speaker) == Route {}
+  expect relay.route(1, :speaker) == Route {}
+  expect relay.route(1, :bridge) == Route { watchers: [0] }
 }
 
 test "a relay learns of a mute from any signal, and no late signal lifts it" {
@@ -33,7 +43,7 @@ test "a late hello can't reopen a closed path, even after a crash" {
   during = moving(roster_of_three(), 0)
   var relay = Relay(source, during)
   _ = relay.receive(:update(changed(during, next => next.finish_move())))
-  expect relay.forward(packet_of(1), :speaker).watchers == [2]
+  expect relay.route(1, :speaker).watchers == [2]
   relay.crash()
   expect relay.receive(:hello(0, during)) is none
   expect relay.receive(:hello(1, during)) is not none
@@ -53,7 +63,17 @@ test "a relay with a capacity serves one copy of a mover's packet, and still bri
   first_moved =
     changed(moving(Frozen.of(Roster(Frozen.of(meeting))), 0), next => next.finish_move())
   var relay = Relay(1, moving(first_moved, 1))
-  expect relay.forward(packet_of(1), :bridge) == Forwarding { watchers: [0] }
-  second = relay.forward(packet_of(1), :speaker)
+  expect relay.route(1, :bridge) == Route { watchers: [0] }
+  second = relay.route(1, :speaker)
   expect second.watchers.is_empty() == has_capacity and second.bridge_to == source
+}
+
+test "a muted packet goes on as a blank, which a relay that hasn't heard leaves as it is" {
+  during = moving(roster_of_three(), 0)
+  muted = changed(during, next => next.set_muted(1, true))
+  blank = Frame { ..frame_of(1), version: muted.version, is_blank: true }
+  var near = Relay(source, muted), far = Relay(1, during)
+  expect near.forward(frame_of(1), :speaker)
+    == Forwarding { frame: blank, watchers: [0, 2], bridge_to: 1 }
+  expect far.forward(blank, :bridge) == Forwarding { frame: blank, watchers: [0] }
 }

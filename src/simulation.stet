@@ -1,12 +1,12 @@
 // Runs every node on the simulated network, and tells an observer what happens.
 import ./agenda { Agenda }
-import ./client { Client }
+import ./client { Client, Playback }
 import ./controller { Controller }
 import ./incidents { Condition, Conditions }
 import ./meeting { Node, PersonId, RelayId }
-import ./messages { Packet, Signal, heartbeat_interval, packet_interval }
+import ./messages { Frame, Packet, Signal, heartbeat_interval, packet_interval }
 import ./network { Network }
-import ./relay { Origin, Relay }
+import ./relay { Forwarding, Origin, Relay }
 import ./roster { Roster }
 import ./scenario { Scenario }
 
@@ -19,7 +19,7 @@ pub type Observation =
   | withheld(Packet)  // A mute covers this packet, so nobody misses it.
   | bridged(Packet, from: RelayId, Frozen<Roster>)  // With the roster that the relay followed.
   | served(Packet, copies: Int, from: RelayId, Frozen<Roster>)  // Sent on to that many clients.
-  | received(PersonId, Packet)
+  | received(PersonId, Frame)
   | played(PersonId, number: Int, speakers: Set<PersonId>)  // For every number, even with nothing.
 
 type Event =
@@ -28,8 +28,8 @@ type Event =
   | heartbeat
   | signal(Signal)
   | capture(number: Int)
-  | to_relay(RelayId, Packet, Origin)
-  | to_client(PersonId, Packet, from: RelayId)
+  | to_relay(RelayId, Frame, Origin)
+  | to_client(PersonId, Frame, from: RelayId)
   | play(number: Int)
 
 type World {
@@ -37,6 +37,8 @@ type World {
   relays: List<Relay>,
   clients: List<Client>,
   network: Network,
+  // The same links with other dice, so blanks don't change the rest of a run.
+  blank_network: Network,
   conditions: Conditions,
   agenda: Agenda<Event>,
   now: Duration = 0s,
@@ -79,6 +81,7 @@ fn World.new(scenario: Scenario, seed: Int) -> World {
     relays: List.filled_by(meeting.sites.size, id => Relay(id, roster)),
     clients: List.filled_by(meeting.people.size, id => Client(id, roster)),
     network: Network(meeting, scenario.faults, seed),
+    blank_network: Network(meeting, scenario.faults, ~seed),
     conditions: Conditions(),
     agenda,
   }
@@ -96,10 +99,10 @@ fn World.step(edit self, until: Duration) -> Bool {
     :heartbeat => @heartbeat()
     :signal(signal) => if @is_up(signal.recipient()) { @deliver(signal) }
     :capture(number) => @capture(number)
-    :to_relay(relay, packet, origin) => if @is_up(:relay(relay)) { @forward(relay, packet, origin) }
-    :to_client(person, packet, from) => if @is_up(:client(person)) {
-      @observations.push(:received(person, packet))
-      @clients[person].buffer(packet, from)
+    :to_relay(relay, frame, origin) => if @is_up(:relay(relay)) { @forward(relay, frame, origin) }
+    :to_client(person, frame, from) => if @is_up(:client(person)) {
+      @observations.push(:received(person, frame))
+      @clients[person].buffer(frame, from)
     }
     :play(number) => @play(number)
   }
@@ -167,36 +170,39 @@ fn World.capture(edit self, number: Int) {
       @observations.push(:withheld(packet))
     }
 
+    frame = Frame { packet, version: @clients[speaker].roster.version }
     for relay in @clients[speaker].uplinks() {
       @observations.push(:sent(packet))
-      @send_packet(:client(speaker), :relay(relay), :to_relay(relay, packet, :speaker))
+      @send_frame(frame, :client(speaker), :relay(relay), :to_relay(relay, frame, :speaker))
     }
   }
 }
 
-fn World.forward(edit self, relay: RelayId, packet: Packet, origin: Origin) {
+fn World.forward(edit self, relay: RelayId, arrived: Frame, origin: Origin) {
   roster = @relays[relay].roster
-  if roster.muted.has(packet.speaker) { @observations.push(:withheld(packet)) }
-
-  forwarding = @relays[relay].forward(packet, origin)
-  if not forwarding.watchers.is_empty() {
-    @observations.push(:served(packet, forwarding.watchers.size, relay, roster))
+  Forwarding { frame, watchers, bridge_to } = @relays[relay].forward(arrived, origin)
+  if frame.is_blank {
+    @observations.push(:withheld(frame.packet))
+  } else {
+    @observations.push(:served(frame.packet, watchers.size, relay, roster))
+    if bridge_to is not none { @observations.push(:bridged(frame.packet, relay, roster)) }
   }
 
-  for watcher in forwarding.watchers {
-    @send_packet(:relay(relay), :client(watcher), :to_client(watcher, packet, relay))
+  for watcher in watchers {
+    @send_frame(frame, :relay(relay), :client(watcher), :to_client(watcher, frame, relay))
   }
 
-  if forwarding.bridge_to is some(peer) {
-    @observations.push(:bridged(packet, relay, roster))
-    @send_packet(:relay(relay), :relay(peer), :to_relay(peer, packet, :bridge))
+  if bridge_to is some(peer) {
+    @send_frame(frame, :relay(relay), :relay(peer), :to_relay(peer, frame, :bridge))
   }
 }
 
 fn World.play(edit self, number: Int) {
   @agenda.add(@now + packet_interval, :play(number + 1))
   for person in 0..@clients.size {
-    @observations.push(:played(person, number, @clients[person].play(number)))
+    Playback { speakers, withheld } = take @clients[person].play(number)
+    for speaker in withheld { @observations.push(:withheld(Packet { speaker, number })) }
+    @observations.push(:played(person, number, speakers))
   }
 }
 
@@ -207,7 +213,8 @@ fn World.send_signal(edit self, from: Node, signal: Signal) {
   }
 }
 
-fn World.send_packet(edit self, from: Node, to: Node, take arrival: Event) {
+fn World.send_frame(edit self, frame: Frame, from: Node, to: Node, take arrival: Event) {
   if @conditions.is_cut(from, to) { return }
-  if @network.packet_delay(from, to) is some(delay) { @agenda.add(@now + delay, arrival) }
+  edit network = if frame.is_blank { @blank_network } else { @network }
+  if network.packet_delay(from, to) is some(delay) { @agenda.add(@now + delay, arrival) }
 }

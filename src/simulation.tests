@@ -1,6 +1,8 @@
+import random
 import ./incidents { Incident }
 import ./meeting { Meeting }
-import ./samples { all_watch_all }
+import ./samples { all_watch_all, random_meeting }
+import ./scenario { Faults }
 
 fn three_people(incidents: [Incident] = []) -> Scenario {
   Scenario { meeting: Frozen.of(all_watch_all(3)), duration: 3.4s, incidents }
@@ -42,4 +44,50 @@ test "the host's mute waits for a crashed controller" {
   crash = Incident { condition: :down(:controller), start: 50ms, end: 1s }
   mute = Incident { condition: :muted(0, :host), start: 500ms }
   expect numbers_heard(three_people([crash, mute])) == numbers(0, 50)
+}
+
+// In these runs no packet is lost or late, and no mute is lifted. So only a mute can stop a stream,
+// and it has to stay stopped.
+fn expect_no_stream_resumes(scenario: Scenario, seed: Int) {
+  people = scenario.meeting.people
+  var stopped = Set<(PersonId, PersonId)>()
+  _ = run(scenario, seed, (_, observation) => {
+    if observation is :played(watcher, _, speakers) {
+      for speaker in people[watcher].watches {
+        if not speakers.has(speaker) { stopped.add((watcher, speaker)) }
+        expect speakers.has(speaker) != stopped.has((watcher, speaker))
+      }
+    }
+  })
+
+  for incident in scenario.incidents {
+    :muted(speaker, _) = incident.condition else continue
+    expect people[speaker].watchers.all(watcher => stopped.has((watcher, speaker)))
+  }
+}
+
+test "a voice that the host has stopped doesn't come back, however late the relays hear of it" (
+  seed: u32,
+) {
+  set_time_limit(120s)
+  var rng = random.new(seed)
+  meeting = Frozen.of(random_meeting(edit rng, 4, 2000))
+  incidents = meeting.everyone().map(person => {
+    Incident { condition: :muted(person, :host), start: Duration.from_ms(rng.below(1500)) }
+  })
+
+  faults = Faults { signal_loss: 0.5 * rng.float(), signal_repeat: 0.2 }
+  expect_no_stream_resumes(Scenario { meeting, duration: 4s, faults, incidents }, seed)
+}
+
+test "a muted voice doesn't come back over a new path whose relay hasn't heard of the mute" {
+  var meeting = all_watch_all(2)
+  meeting.sites[1].bridge_delay = 10ms * each(0..15)
+  meeting.people[0].delays[1] = 20ms * each(0..5)
+  incidents = [
+    Incident { condition: :muted(each(0, 1), :host), start: 100ms * each(0..8) + 1ms },
+    Incident { condition: :cut(:controller, :relay(each(0, 1))), start: 1ms },
+  ]
+
+  expect_no_stream_resumes(Scenario { meeting: Frozen.of(meeting), duration: 2s, incidents }, 1)
 }
