@@ -3,7 +3,7 @@
 import ./capacity { CapacityMeter }
 import ./incidents { Condition }
 import ./meeting { PersonId }
-import ./messages { Packet, ToClient }
+import ./messages { Frame, Packet, ToClient }
 import ./roster { Move, Roster }
 import ./simulation { Observation }
 import ./traffic { Traffic }
@@ -30,6 +30,8 @@ data Record {
   host_muted_from: Int? = none,  // The first version of the roster that has to carry the mute.
   latest_version: Int = 0,       // Of the rosters that have reached this client.
   last_played: Int = -1,
+  blanks: Set<Packet> = Set(),     // Those that have come in time, of the host's present mutes.
+  stopped: Set<PersonId> = Set(),  // The speakers that such a blank has silenced for this client.
 }
 
 pub fn Audit.new(roster: Frozen<Roster>) -> Audit {
@@ -40,6 +42,7 @@ pub fn Audit.new(roster: Frozen<Roster>) -> Audit {
 
 pub fn Audit.observe(edit self, observation: Observation) {
   match observation {
+    :began(:down(:client(person))) => @people[person].blanks.clear()
     :began(condition) => @note_mute(condition, true)
     :ended(condition) => @note_mute(condition, false)
     :published(roster) => @check_roster(roster)
@@ -52,11 +55,11 @@ pub fn Audit.observe(edit self, observation: Observation) {
     :served(packet, copies, from, roster) => {
       if not @relays[from].record(packet, copies, roster) { fail Violation.relay_overloaded }
     }
-    :received(person, frame) => if frame.packet.speaker == person { fail Violation.own_stream }
-    :played(person, number, _) => {
-      if number <= @people[person].last_played { fail Violation.played_twice }
-      @people[person].last_played = number
+    :received(person, frame) => {
+      if frame.packet.speaker == person { fail Violation.own_stream }
+      if frame.is_blank { @note_blank(person, frame) }
     }
+    :played(person, number, speakers) => @people[person].check_played(number, speakers)
     :signaled(_) | :withheld(_) => {}
   }
 }
@@ -65,8 +68,36 @@ fn Audit.note_mute(edit self, condition: Condition, holds: Bool) {
   :muted(person, muted_by) = condition else return
   match muted_by {
     :participant => @people[person].is_self_muted = holds
-    :host => @people[person].host_muted_from = if holds { @roster.version + 1 } else { none }
+    :host if holds => @people[person].host_muted_from = @roster.version + 1
+    :host => {
+      @people[person].host_muted_from = none
+      for edit record in @people {
+        record.blanks.retain(packet => packet.speaker != person)
+        record.stopped.swap_remove(person)
+      }
+    }
   }
+}
+
+fn Audit.note_blank(edit self, watcher: PersonId, blank: Frame) {
+  muted_from = @people[blank.packet.speaker].host_muted_from else return
+  edit record = @people[watcher]
+  if blank.version >= muted_from and blank.packet.number > record.last_played {
+    record.blanks.add(blank.packet)
+  }
+}
+
+// Whichever relay it comes through, a voice that a mute has stopped stays stopped.
+fn Record.check_played(edit self, number: Int, speakers: Set<PersonId>) {
+  if number <= @last_played { fail Violation.played_twice }
+  @last_played = number
+
+  if @stopped.any(speaker => speakers.has(speaker)) { fail Violation.mute_lost }
+  for blank in @blanks {
+    if blank.number == number and not speakers.has(blank.speaker) { @stopped.add(blank.speaker) }
+  }
+
+  @blanks.retain(blank => blank.number > number)
 }
 
 fn Audit.note_signal(edit self, person: PersonId, signal: ToClient) {

@@ -30,6 +30,18 @@ test "it catches a mute that the client or the controller has lost" {
   expect audited([mute, :published(moving(roster_of_three(), 0))]) fails :mute_lost
 }
 
+test "it catches a voice that comes back to a watcher while the host's mute lasts" {
+  mute = Condition.muted(0, :host)
+  blank = Observation.received(1, Frame { packet, version: 1, is_blank: true })
+  (silence, voice) = (Observation.played(1, 7, Set()), Observation.played(1, 8, Set.of([0])))
+  expect audited([:began(mute), blank, silence, voice]) fails :mute_lost
+
+  _ = audited([:began(mute), blank, silence, :ended(mute), voice])
+  _ = audited([:began(mute), blank, :played(1, 7, Set.of([0])), voice])
+  _ = audited([:began(mute), silence, blank, voice])
+  _ = audited([:began(mute), blank, :began(:down(:client(1))), silence, voice])
+}
+
 test "it catches a move that finishes without the new relay's welcome" {
   during = moving(roster_of_three(), 0)
   finished = Observation.published(changed(during, next => next.finish_move()))

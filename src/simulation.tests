@@ -1,5 +1,5 @@
 import random
-import ./incidents { Incident }
+import ./incidents { Incident, MutedBy }
 import ./meeting { Meeting }
 import ./samples { all_watch_all, random_meeting }
 import ./scenario { Faults }
@@ -90,4 +90,51 @@ test "a muted voice doesn't come back over a new path whose relay hasn't heard o
   ]
 
   expect_no_stream_resumes(Scenario { meeting: Frozen.of(meeting), duration: 2s, incidents }, 1)
+}
+
+// The gaps in a report leave out whatever the nodes say that a mute covers. This goes by the
+// scenario instead, so a stream that never came back after its mute would show.
+test "a watcher plays just the streams that they watch, and misses only what's near a mute" (
+  seed: u32,
+) {
+  set_time_limit(120s)
+  var rng = random.new(seed)
+  meeting = Frozen.of(random_meeting(edit rng, 4, 2000))
+  incidents = List.filled_by(3, _ => {
+    start = Duration.from_ms(rng.below(1500))
+    condition = Condition.muted(rng.below(4), MutedBy.all[rng.below(2)])
+    Incident { condition, start, end: start + Duration.from_ms(rng.below(1000)) }
+  })
+
+  scenario = Scenario { meeting, duration: 4s, faults: Faults { signal_repeat: 0.5 }, incidents }
+  _ = run(scenario, seed, (_, observation) => {
+    if observation is :played(watcher, number, speakers) {
+      for speaker in meeting.everyone() {
+        if expects_to_hear(scenario, watcher, speaker, packet_interval * number) is some(is_heard) {
+          expect speakers.has(speaker) == is_heard
+        }
+      }
+    }
+  })
+}
+
+// None if the host's mute may still be on its way, or may catch a packet that's on its own.
+fn expects_to_hear(
+  scenario: Scenario,
+  watcher: PersonId,
+  speaker: PersonId,
+  captured: Duration,
+) -> Bool? {
+  if not scenario.meeting.people[watcher].watches.has(speaker) { return false }
+  if is_muted(scenario, :muted(speaker, :participant), captured, 0s) { return false }
+  if is_muted(scenario, :muted(speaker, :host), captured, -200ms) { return false }
+  if is_muted(scenario, :muted(speaker, :host), captured, 500ms) { none } else { true }
+}
+
+// Whether such a mute holds at this time, if it's stretched by the margin at both ends.
+fn is_muted(scenario: Scenario, mute: Condition, time: Duration, margin: Duration) -> Bool {
+  scenario.incidents.any(incident => {
+    is_over = incident.end is some(end) and time >= end + margin
+    incident.condition == mute and time >= incident.start - margin and not is_over
+  })
 }
