@@ -23,6 +23,8 @@ pub fn Placement.is_on(self, person: PersonId, relay: RelayId) -> Bool {
 
 // A stream crosses the bridge once, however many people watch it on the other side.
 pub fn Placement.crosses(self, meeting: Meeting, speaker: PersonId, from: RelayId) -> Bool {
+  claim result == @is_bridged(meeting, speaker, from)
+
   @is_on(speaker, from)
     and meeting.people[speaker].watchers.any(watcher => @is_on(watcher, @peer(from)))
 }
@@ -65,8 +67,13 @@ pub spec fn Placement.load(self, meeting: Meeting, from: RelayId) -> Int {
 
 spec fn Placement.share(self, meeting: Meeting, speaker: Int, from: RelayId) -> Int {
   person = meeting.people.get(speaker) else return 0
+  if @is_bridged(meeting, speaker, from) { person.kbps } else { 0 }
+}
+
+pub spec fn Placement.is_bridged(self, meeting: Meeting, speaker: Int, from: RelayId) -> Bool {
+  person = meeting.people.get(speaker) else return false
   is_wanted = any watcher in person.watchers { @is_on(watcher, @peer(from)) }
-  if @is_on(speaker, from) and is_wanted { person.kbps } else { 0 }
+  @is_on(speaker, from) and is_wanted
 }
 
 pub spec fn Placement.is_within_limit(self, meeting: Meeting) -> Bool {

@@ -114,16 +114,34 @@ pub fn Relay.forward(edit self, frame: Frame, origin: Origin) -> Forwarding {
     (false, false) => max(frame.version, @roster.version)
   }
 
-  // Only streams that the roster has counted go on the bridge, and none comes back over it.
-  claim if result.bridge_to is not none {
-    origin == :speaker
-      and @roster.placement.crosses(@roster.meeting.value, frame.packet.speaker, @id)
+  // It goes to exactly those here who watch the speaker.
+  claim every person: PersonId {
+    result.watchers.has(person)
+      == (@admits(frame, origin)
+        and @serves(person, frame.packet.speaker)
+        and (not @serves_once(result.frame) or (old @repeats).is_new(frame.packet)))
   }
+
+  // Exactly the streams that the roster has counted go on the bridge, and none comes back over it.
+  claim (result.bridge_to is not none)
+    == (origin == :speaker
+      and @admits(frame, origin)
+      and @roster.placement.is_bridged(@roster.meeting.value, frame.packet.speaker, @id))
+  claim if result.bridge_to is some(peer) { peer == @roster.placement.peer(@id) }
 
   // A relay with a capacity sends a packet to its clients only once.
   claim if @serves_once(result.frame) and not result.watchers.is_empty() {
     (old @repeats).is_new(frame.packet) and not @repeats.is_new(frame.packet)
   }
+
+  // Forwarding one packet shuts out no other, unless it shows that the other is too late.
+  claim every other: Packet {
+    if other != frame.packet and not @repeats.is_outdated(other, frame.packet) {
+      @repeats.is_new(other) == (old @repeats).is_new(other)
+    }
+  }
+
+  claim identical(@sessions, old @sessions) and identical(@roster, old @roster)
 
   speaker = frame.packet.speaker
   screened = @screen(frame)
@@ -155,4 +173,14 @@ fn Relay.screen(self, frame: Frame) -> Frame {
 // A mover's packets arrive both directly and over the bridge, and a capacity counts them once.
 fn Relay.serves_once(self, frame: Frame) -> Bool {
   not frame.is_blank and @roster.meeting.sites.get(@id)?.capacity_kbps is not none
+}
+
+// For claims: a packet comes over the bridge, or from a speaker who has a session here.
+spec fn Relay.admits(self, frame: Frame, origin: Origin) -> Bool {
+  origin == :bridge or @sessions.has(frame.packet.speaker)
+}
+
+spec fn Relay.serves(self, person: PersonId, speaker: PersonId) -> Bool {
+  stream = @roster.meeting.people.get(speaker) else return false
+  person != speaker and stream.watchers.has(person) and @sessions.has(person)
 }

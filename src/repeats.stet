@@ -20,7 +20,7 @@ pub fn RepeatFilter.pass(edit self, packet: Packet) -> Bool {
 
   // No other packet is shut out, unless this one shows that it's too late.
   claim every other: Packet {
-    if other != packet and other.number >= packet.number - @window {
+    if other != packet and not @is_outdated(other, packet) {
       @is_new(other) == (old self).is_new(other)
     }
   }
@@ -44,6 +44,10 @@ pub fn RepeatFilter.pass(edit self, packet: Packet) -> Bool {
 pub spec fn RepeatFilter.is_new(self, packet: Packet) -> Bool {
   packet.number >= @oldest
     and not (@recent.get(packet.number) is some(speakers) and speakers.has(packet.speaker))
+}
+
+pub spec fn RepeatFilter.is_outdated(self, packet: Packet, newer: Packet) -> Bool {
+  packet.number < newer.number - @window
 }
 
 test "a packet passes once, in any order, for as long as it could be played" {

@@ -74,6 +74,8 @@ fn Names.id(self, name: Str) -> Size {
 }
 
 pub fn parse(contents: [u8]) -> Scenario {
+  claim if succeeds { is_watching_mirrored(result.meeting.people) }
+
   file = json.decode_strict<ScenarioFile>(contents) catch e { fail Invalid { message: "{e}" } }
   if file.destinations.is_empty() { fail Invalid { message: "there's no destination" } }
 
@@ -140,6 +142,9 @@ fn read_site(entry: DestinationEntry) -> Site {
 }
 
 fn read_people(entries: [ParticipantEntry], names: Names, relays: Names) -> List<Person> {
+  // Relays go by a stream's watchers, and the planner and the report by whom each person watches.
+  claim if succeeds { is_watching_mirrored(result) }
+
   var people = entries.map(entry => Person {
     name: entry.name,
     kbps: entry.kbps,
@@ -149,13 +154,25 @@ fn read_people(entries: [ParticipantEntry], names: Names, relays: Names) -> List
   })
 
   for watcher, entry in entries {
+    invariant is_watching_mirrored(people)
+
     for speaker in read_watches(entry, names) {
+      invariant is_watching_mirrored(people)
+
       people[watcher].watches.push(speaker)
       people[speaker].watchers.push(watcher)
     }
   }
 
   people
+}
+
+spec fn is_watching_mirrored(people: [Person]) -> Bool {
+  every watcher in 0..people.size {
+    every speaker in 0..people.size {
+      people[watcher].watches.has(speaker) == people[speaker].watchers.has(watcher)
+    }
+  }
 }
 
 fn read_watches(entry: ParticipantEntry, people: Names) -> Set<PersonId> {
