@@ -24,7 +24,13 @@ pub type Client {
   played: ProofOnly<List<Int>> = proof_only([]),  // Every number that has been played.
 }
   claim every number in @played { number < @next_number }
-  claim every method except [play] { @played == old @played }
+  claim every method except [play] { @played == old @played and @next_number == old @next_number }
+
+  // Packets only come in through `buffer`, and only their turn or a crash takes them out.
+  claim every method except [buffer, play, crash] { identical(@waiting, old @waiting) }
+
+  // No signal or crash makes a client forget that a mute has stopped a stream.
+  claim every method except [play] { identical(@stopped_by, old @stopped_by) }
 
   // Only the participant lifts their own mute, and only a newer roster lifts the host's.
   claim every method except [set_self_muted] { @is_self_muted == old @is_self_muted }
@@ -39,10 +45,14 @@ pub type Client {
 
 // A client in a meeting that's already under way.
 pub fn Client.new(id: PersonId, roster: Frozen<Roster>) -> Client {
+  claim result.waiting.is_empty() and result.stopped_by.is_empty()
+
   Client { id, roster, paths: Set.of([roster.placement.home(id)]) }
 }
 
 pub fn Client.crash(edit self) {
+  claim @waiting.is_empty()
+
   @paths.clear()
   @waiting.clear()
 }
@@ -124,6 +134,20 @@ pub fn Client.is_muted(self) -> Bool { @is_self_muted or @roster.muted.has(@id) 
 
 // Keeps a packet until its turn. During a move, most arrive twice.
 pub fn Client.buffer(edit self, frame: Frame, from: RelayId) {
+  // What comes in time is kept under its own number and speaker, and nothing else changes.
+  claim every packet: Packet {
+    arrived = if packet == frame.packet and packet.number >= @next_number {
+      frame.version
+    } else {
+      none
+    }
+
+    sound = if not frame.is_blank and @paths.has(from) { arrived } else { none }
+    blank = if frame.is_blank { arrived } else { none }
+    @packet_version(packet) == newest((old self).packet_version(packet), sound)
+      and @blank_version(packet) == newest((old self).blank_version(packet), blank)
+  }
+
   Packet { speaker, number } = frame.packet
   if number < @next_number { return }
   if frame.is_blank {
@@ -137,6 +161,32 @@ pub fn Client.buffer(edit self, frame: Frame, from: RelayId) {
 pub fn Client.play(edit self, number: Int) -> Playback {
   claim result.speakers.is_empty() or (not (old @played).has(number) and @played.has(number))
   claim every earlier in old @played { @played.has(earlier) }
+
+  // Exactly what arrived under this number is played, but for what a mute has since stopped.
+  claim every speaker: PersonId {
+    result.speakers.has(speaker)
+      == (number >= old @next_number
+        and (old self).packet_version(Packet { speaker, number }) is some(version)
+        and not (old self).is_stopped(speaker, version))
+  }
+
+  claim every speaker in result.withheld {
+    (old self).packet_version(Packet { speaker, number }) is some(version)
+      and (old self).is_stopped(speaker, version)
+  }
+
+  // A blank that's left in a packet's place stops the stream, and nothing else does.
+  claim every speaker: PersonId {
+    is_missed = number >= old @next_number and not result.speakers.has(speaker)
+    blank = if is_missed { (old self).blank_version(Packet { speaker, number }) } else { none }
+    @stopped_by.get(speaker) == newest((old @stopped_by).get(speaker), blank)
+  }
+
+  // Later numbers still get their turn.
+  claim @next_number == max(old @next_number, number + 1)
+  claim every later: Int {
+    if later != number { identical(@waiting.get(later), (old @waiting).get(later)) }
+  }
 
   if number < @next_number { return Playback {} }
   @next_number = number + 1
@@ -160,6 +210,23 @@ pub fn Client.play(edit self, number: Int) -> Playback {
 }
 
 fn raise(edit versions: Versions, speaker: PersonId, version: Int) {
-  edit newest = versions.get_or_insert(speaker, version)
-  newest = max(newest, version)
+  edit kept = versions.get_or_insert(speaker, version)
+  kept = max(kept, version)
+}
+
+// For claims: the newest version among the copies of this packet that are waiting, if any are.
+spec fn Client.packet_version(self, packet: Packet) -> Int? {
+  @waiting.get(packet.number)?.packets.get(packet.speaker)
+}
+
+spec fn Client.blank_version(self, packet: Packet) -> Int? {
+  @waiting.get(packet.number)?.blanks.get(packet.speaker)
+}
+
+spec fn Client.is_stopped(self, speaker: PersonId, version: Int) -> Bool {
+  @stopped_by.get(speaker) is some(mute) and version <= mute
+}
+
+spec fn newest(a: Int?, b: Int?) -> Int? {
+  if (a, b) is (some(one), some(other)) { max(one, other) } else { a else b }
 }
