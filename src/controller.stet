@@ -8,7 +8,6 @@ import ./meeting { Meeting, PersonId, RelayId, source }
 import ./messages { Signal, ToController }
 import ./planner { Failures, Plan }
 import ./roster { Move, Roster }
-import ./split { Split }
 
 // Times are measured from the start of the simulation.
 pub type Controller {
@@ -30,6 +29,11 @@ pub type Controller {
     every person: PersonId {
       @roster.placement.home(person) == (old @roster).placement.home(person)
     }
+  }
+
+  // Steps only begin on a heartbeat.
+  claim every method except [heartbeat, advance, retreat, begin_move] {
+    @roster.move() is none or @roster.move() == (old @roster).move()
   }
 
 // How far the latest move has got.
@@ -58,6 +62,12 @@ pub fn Controller.set_muted(edit self, person: PersonId, is_muted: Bool) {
 }
 
 pub fn Controller.heartbeat(edit self, now: Duration) -> List<Signal> {
+  // A step only breaks the rule on delay if it's begun when the destination has failed. The
+  // roster's own claim says that it's then a step back.
+  claim if @is_destination_usable(now) returns true {
+    if @roster.move() != (old @roster).move() { @roster.is_step_fast_enough() }
+  }
+
   if @roster.move() is some(move) {
     @review(move, now)
   } else if @roster.placement.moved.is_empty() {
@@ -173,27 +183,36 @@ fn Controller.reorder(edit self) {
 }
 
 fn Controller.advance(edit self, now: Duration) {
+  require @roster.placement.mover is none
+  claim if @is_destination_usable(now) returns true { @roster.is_step_fast_enough() }
+
   if @order.is_empty() { @reorder() }
   person = @order.first() else return
-  if not @begin_move(person, now) {
-    panic("the planner proposed a step that overloads the bridge or the destination")
-  }
+  if not @begin_move(person, now) { panic("the planner proposed a step that the roster refuses") }
 }
 
 // Undoing the latest move first retraces steps that are known to fit the bridge and to be fast
 // enough. Going ahead of someone whose move back has failed may be neither.
 fn Controller.retreat(edit self, now: Duration) {
+  require @roster.placement.mover is none
+  claim if @is_destination_usable(now) returns true { @roster.is_step_fast_enough() }
+
   @order.clear()
   latest_first = @roster.placement.moved.keys().reversed()
-  split = Split(@roster.meeting, @roster.placement.destination, latest_first)
   for person in latest_first.sorted_by(id => @failures.get((id, source)) else 0) {
-    // A slow stream is no reason to stay on a destination that has failed.
-    if @is_destination_usable(now) and split.late_path(person, source) is not none { continue }
     if @begin_move(person, now) { return }
   }
 }
 
 fn Controller.begin_move(edit self, person: PersonId, now: Duration) -> Bool {
+  require @roster.placement.mover is none
+  claim if @is_destination_usable(now) returns true { @roster.is_step_fast_enough() }
+
+  // A slow stream is no reason to stay on a destination that has failed.
+  if @roster.placement.moved.has(person) and @is_destination_usable(now) {
+    if not @roster.placement.has_fast_path(@roster.meeting.value, person) { return false }
+  }
+
   @attempt = Attempt { deadline: now + @patience }
   @roster.begin_move(person)
 }

@@ -1,4 +1,5 @@
 // Who is on which relay, and what that asks of the bridge and the destination.
+import ./delay { Transfer }
 import ./meeting { Meeting, PersonId, RelayId, source }
 
 pub data Placement {
@@ -58,6 +59,31 @@ pub fn Placement.fits_destination(self, meeting: Meeting) -> Bool {
   }
 
   total <= capacity
+}
+
+// Whether this person has a link to the relay at the other end, and the rule on delay lets them go.
+pub fn Placement.has_fast_path(self, meeting: Meeting, person: PersonId) -> Bool {
+  claim result == @keeps_rule_on_delay(meeting, person)
+  claim if result { @silences_nobody(meeting, person) }
+
+  step = @step(person)
+  meeting.people[person].delays.has(step.to)
+    and delay.late_path(meeting, step, other => @moved.has(other)) is none
+}
+
+fn Placement.step(self, person: PersonId) -> Transfer {
+  Transfer { person, to: @peer(@home(person)), destination: @destination }
+}
+
+// For claims: these two are about the step that takes this person to the other relay.
+pub spec fn Placement.keeps_rule_on_delay(self, meeting: Meeting, person: PersonId) -> Bool {
+  meeting.people.get(person) is some(mover)
+    and mover.delays.has(@step(person).to)
+    and delay.is_fast_enough(meeting, @step(person), other => @moved.has(other))
+}
+
+pub spec fn Placement.silences_nobody(self, meeting: Meeting, person: PersonId) -> Bool {
+  delay.silences_nobody(meeting, @step(person), other => @moved.has(other))
 }
 
 // For claims: the total rate of the streams that are sent to this relay and watched on the other.

@@ -19,6 +19,12 @@ pub type Roster {
   // Nor does one put more on the destination than it can serve.
   claim @placement.is_within_capacity(@meeting.value)
 
+  // Nobody is on their way to a destination where a stream of theirs would be too late.
+  claim if @placement.mover is some(person) and not @placement.moved.has(person) {
+    @placement.keeps_rule_on_delay(@meeting.value, person)
+      and @placement.silences_nobody(@meeting.value, person)
+  }
+
   // A mute survives every move.
   claim every method except [set_muted] { identical(@muted, old @muted) }
 
@@ -48,15 +54,18 @@ pub fn Roster.set_destination(edit self, destination: RelayId) {
 }
 
 // Puts the person on both relays. Returns false if the bridge or the destination couldn't carry
-// that.
+// that, or the destination would be too slow. Whether a step back may be slow is up to the caller.
 pub fn Roster.begin_move(edit self, person: PersonId) -> Bool {
   require @placement.mover is none
   spec wanted = Placement { ..old @placement, mover: person }
   claim result
-    == (wanted.is_within_limit(@meeting.value) and wanted.is_within_capacity(@meeting.value))
+    == (wanted.is_within_limit(@meeting.value)
+      and wanted.is_within_capacity(@meeting.value)
+      and (wanted.moved.has(person) or wanted.keeps_rule_on_delay(@meeting.value, person)))
   claim if result { @placement.mover == person } else { identical(self, old self) }
 
   during = Placement { ..@placement, mover: person }
+  if not (during.moved.has(person) or during.has_fast_path(@meeting.value, person)) { return false }
   if not (during.fits_bridge(@meeting.value) and during.fits_destination(@meeting.value)) {
     return false
   }
@@ -93,4 +102,12 @@ pub fn Roster.set_muted(edit self, person: PersonId, is_muted: Bool) {
 
   if is_muted { @muted.add(person) } else { @muted.swap_remove(person) }
   @version += 1
+}
+
+// For claims: any step that's under way keeps the rule on delay, and silences no stream.
+pub spec fn Roster.is_step_fast_enough(self) -> Bool {
+  if @placement.mover is some(person) {
+    @placement.keeps_rule_on_delay(@meeting.value, person)
+      and @placement.silences_nobody(@meeting.value, person)
+  }
 }

@@ -42,6 +42,18 @@ test "a step may fill the destination exactly, and a full one still lets people 
   expect roster.begin_move(0)
 }
 
+test "nobody is put on a destination that's too slow or out of reach, but anyone may leave one" {
+  var meeting = all_watch_all(4)
+  meeting.people[0].delays[1] = 370ms
+  meeting.people[1].delays[1] = 371ms
+  meeting.people[2].delays.swap_remove(1)
+  var roster = Roster(Frozen.of(meeting))
+  expect not roster.begin_move(1) and not roster.begin_move(2)
+  expect roster.begin_move(0)
+  roster.finish_move()
+  expect roster.begin_move(0)
+}
+
 test "each attempt has its own id, and someone who has moved goes back" {
   var roster = Roster(Frozen.of(all_watch_all(2)))
   expect roster.begin_move(1)

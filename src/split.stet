@@ -1,6 +1,7 @@
 // A meeting partway through its move, as the planner sees it. It keeps running totals, so trying a
 // step only looks at the mover's own streams.
-import ./meeting { Meeting, PersonId, RelayId, Site, source }
+import ./delay { Transfer, late_path, silences_nobody }
+import ./meeting { Meeting, PersonId, RelayId, Site }
 
 // In kbps. Outbound is from the source to the destination.
 pub data BridgeLoad { outbound: Int = 0, inbound: Int = 0 }
@@ -47,10 +48,13 @@ pub fn Split.move(edit self, person: PersonId) {
 
 pub fn Split.obstacle(self, person: PersonId) -> Obstacle? {
   // No step that's allowed silences a stream that could be played on the source.
-  claim if result is none { @silences_nobody(person, @destination) }
+  claim if result is none {
+    silences_nobody(@meeting.value, @step(person), other => @is_moved.get(other) == true)
+  }
 
   if not @meeting.people[person].delays.has(@destination) { return :no_link }
-  if @late_path(person, @destination) is some(delay) { return :too_slow(delay) }
+  late = late_path(@meeting.value, @step(person), other => @is_moved.get(other) == true)
+  if late is some(delay) { return :too_slow(delay) }
 
   demand = @demand_kbps + @meeting.demand_kbps(person)
   if @site().capacity_kbps is some(capacity) and demand > capacity { return :relay_full(demand) }
@@ -86,61 +90,12 @@ pub fn Split.load_after(self, person: PersonId) -> BridgeLoad {
   load
 }
 
+fn Split.step(self, person: PersonId) -> Transfer {
+  Transfer { person, to: @destination, destination: @destination }
+}
+
 fn Split.site(self) -> read Site { @meeting.sites[@destination] }
 
 fn Split.watchers_left(self, speaker: PersonId) -> Int {
   @meeting.people[speaker].watchers.size - @moved_watchers[speaker]
-}
-
-// The worst delay of a stream to or from this person, if their move to that relay would put it over
-// both the playout delay and its worst on the source.
-pub fn Split.late_path(self, person: PersonId, to: RelayId) -> Duration? {
-  claim if result is none { @silences_nobody(person, to) }
-
-  mover = @meeting.people[person]
-  own_hop = @hop(person, to)
-  bridge = @site().bridge_delay + @meeting.jitter
-  others = mover.watches + mover.watchers
-  for at, other in others {
-    invariant every earlier in others[..at] { @stays_playable(person, to, earlier) }
-
-    home = if @is_moved[other] { @destination } else { source }
-    delay = own_hop + @hop(other, home) + if home == to { 0s } else { bridge }
-    if delay <= @meeting.playout_delay { continue }
-
-    // A stream that was always too late on the source is no reason to stay.
-    least_on_source = @meeting.link_delay(person, source) + @meeting.link_delay(other, source)
-    if least_on_source > @meeting.playout_delay { continue }
-
-    if delay > @hop(person, source) + @hop(other, source) { return delay }
-  }
-
-  none
-}
-
-fn Split.hop(self, person: PersonId, relay: RelayId) -> Duration {
-  @meeting.link_delay(person, relay) + @meeting.jitter
-}
-
-// For claims: with this person on that relay, each stream to or from them that could be played on
-// the source still can be.
-spec fn Split.silences_nobody(self, person: PersonId, relay: RelayId) -> Bool {
-  mover = @meeting.people.get(person) else return false
-  every other in mover.watches + mover.watchers { @stays_playable(person, relay, other) }
-}
-
-spec fn Split.stays_playable(self, person: PersonId, relay: RelayId, other: PersonId) -> Bool {
-  home = if @is_moved.get(other) == true { @destination } else { source }
-  if @can_be_on_time((person, source), (other, source)) {
-    @can_be_on_time((person, relay), (other, home))
-  }
-}
-
-// Whether a packet that meets no jitter is played, between two people on these relays.
-spec fn Split.can_be_on_time(self, a: (PersonId, RelayId), b: (PersonId, RelayId)) -> Bool {
-  up = @meeting.people.get(a.0)?.delays.get(a.1) else return false
-  down = @meeting.people.get(b.0)?.delays.get(b.1) else return false
-  site = @meeting.sites.get(@destination) else return false
-  bridge = if a.1 == b.1 { 0s } else { site.bridge_delay }
-  up + bridge + down <= @meeting.playout_delay
 }

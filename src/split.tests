@@ -1,4 +1,5 @@
 import random
+import ./meeting { source }
 import ./placement { Placement }
 import ./samples { all_watch_all, random_meeting }
 
