@@ -40,7 +40,7 @@ pub fn Audit.new(roster: Frozen<Roster>) -> Audit {
   Audit { traffic: Traffic(), people, relays, roster }
 }
 
-pub fn Audit.observe(edit self, observation: Observation) {
+pub fn Audit.observe(edit self, observation: Observation, now: Duration) {
   match observation {
     :began(:down(:client(person))) => @people[person].blanks.clear()
     :began(condition) => @note_mute(condition, true)
@@ -49,7 +49,7 @@ pub fn Audit.observe(edit self, observation: Observation) {
     :signaled(:to_client(person, signal)) => @note_signal(person, signal)
     :sent(packet) => @check_unmuted(packet)
     :bridged(packet, from, roster) => {
-      @traffic.record(packet, from, roster.value)
+      @traffic.record(packet, from, roster.value, now)
       if @traffic.is_overloaded() { fail Violation.bridge_overloaded }
     }
     :served(packet, copies, from, roster) => {

@@ -7,7 +7,7 @@ const frame = Frame { packet, version: 0 }
 
 fn audited(observations: [Observation], first: Frozen<Roster> = roster_of_three()) -> Audit {
   var audit = Audit(first)
-  for observation in observations { audit.observe(observation) }
+  for observation in observations { audit.observe(observation, 0s) }
   audit
 }
 
@@ -58,10 +58,14 @@ test "it measures the bridge, and catches one stream too many" {
   second = changed(first, next => next.set_muted(2, true))
   other = Packet { speaker: 1, number: 8 }
   expect audited([:bridged(packet, 0, first), :bridged(other, 0, first)]) fails :bridge_overloaded
+  expect audited([:bridged(packet, 0, first), :bridged(other, 0, second)]) fails :bridge_overloaded
 
-  traffic = audited([:bridged(packet, 0, first), :bridged(other, 0, second)]).traffic
-  meter = traffic.meters.get(Direction { from: 0, to: 1 }) else panic("nothing was measured")
+  // One stream may take over from another, but not under the same roster.
+  var audit = audited([:bridged(packet, 0, first)])
+  audit.observe(:bridged(other, 0, second), 20ms)
+  meter = audit.traffic.meters.get(Direction { from: 0, to: 1 }) else panic("nothing was measured")
   expect (meter.packets, meter.bits, meter.peak_kbps) == (2, 4000, 100)
+  expect audit.observe(:bridged(packet, 0, second), 1s) fails :bridge_overloaded
 }
 
 test "it catches a destination that sends too much, unless someone has made room by leaving" {

@@ -38,7 +38,7 @@ pub fn simulate_move(scenario: Scenario, seed: Int) -> Outcome {
   var audit = Audit(roster), gaps = GapFinder(scenario.meeting)
   var timeline = List<(Duration, Milestone)>()
   ending = simulation.run(scenario, seed, (time, observation) => {
-    audit.observe(observation)
+    audit.observe(observation, time)
     match observation {
       :began(condition) => timeline.push((time, :began(condition)))
       :ended(condition) => timeline.push((time, :ended(condition)))

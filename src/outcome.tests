@@ -4,7 +4,7 @@ import ./incidents { Incident, MutedBy }
 import ./meeting { Meeting, Node, RelayId, source }
 import ./placement { Placement }
 import ./planner
-import ./samples { all_watch_all, borderline_meeting, is_too_slow, random_meeting }
+import ./samples { all_watch_all, borderline_meeting, is_too_slow, meeting_of, random_meeting }
 import ./scenario { Faults }
 
 fn Outcome.missed(self) -> Int { @receptions.sum(reception => reception.missed) }
@@ -193,6 +193,23 @@ test "no rule is broken on a terrible network with a narrow bridge" (seed: u32) 
 
   outcome = simulate_move(Scenario { meeting, duration: 12s, faults, incidents }, seed)
   expect outcome.traffic.meters.all((_, meter) => meter.peak_kbps <= bridge_kbps)
+}
+
+test "a bridge that's always full isn't overloaded as one room takes over from another" (
+  seed: u32,
+) {
+  set_time_limit(120s)
+  var rng = random.new(seed)
+  var meeting = meeting_of(6, 100, (watcher, speaker) => watcher / 2 == speaker / 2)
+  meeting.jitter = Duration.from_ms(rng.below(3))
+  for edit person in meeting.people {
+    for relay in 0..3 { person.delays[relay] = Duration.from_ms(rng.below(60)) }
+  }
+
+  faults = Faults { signal_loss: 0.1 * rng.float() }
+  outcome = simulate_move(Scenario { meeting: Frozen.of(meeting), duration: 8s, faults }, seed)
+  expect outcome.roster.is_source_empty() and outcome.missed() == 0
+  expect outcome.traffic.meters.all((_, meter) => meter.peak_kbps == 100)
 }
 
 // Each destination has room for just what some of the people watch, and often for everyone.

@@ -1,5 +1,6 @@
 // Measures the bridge from the packets that are put on it, without asking the roster what it
 // expects.
+import ./backlog { Backlog }
 import ./meeting { PersonId, RelayId }
 import ./messages { Packet, packet_interval }
 import ./roster { Roster }
@@ -7,7 +8,8 @@ import ./roster { Roster }
 pub data Direction { from: RelayId, to: RelayId }
 
 // Streams have steady rates and only start or stop when the relay gets a new roster. So its rate is
-// the total of the streams that it has bridged under its present one.
+// the total of the streams that it has bridged under its present one. The backlog covers what
+// happens across a change.
 pub type Meter {
   pub readonly packets: Int = 0,
   pub readonly bits: Int = 0,
@@ -15,17 +17,22 @@ pub type Meter {
   pub readonly limit_kbps: Int,
   version: Int,
   streams: Set<PersonId> = Set(),
+  backlog: Backlog,
 }
 
 pub type Traffic { pub readonly meters: Map<Direction, Meter> }
 
 pub fn Traffic.new() -> Traffic { Traffic { meters: Map() } }
 
-pub fn Traffic.record(edit self, packet: Packet, from: RelayId, roster: Roster) {
+pub fn Traffic.record(edit self, packet: Packet, from: RelayId, roster: Roster, now: Duration) {
   people = roster.meeting.people
   limit_kbps = roster.meeting.sites[roster.placement.destination].bridge_kbps
   direction = Direction { from, to: roster.placement.peer(from) }
-  edit meter = @meters.get_or_insert(direction, Meter { limit_kbps, version: roster.version })
+  edit meter = @meters.get_or_insert_by(direction, () => {
+    Meter { limit_kbps, version: roster.version, backlog: Backlog(roster) }
+  })
+
+  meter.backlog.add(packet.speaker, roster, now)
   meter.packets += 1
   meter.bits += people[packet.speaker].kbps * packet_interval.ms()
 
@@ -38,5 +45,5 @@ pub fn Traffic.record(edit self, packet: Packet, from: RelayId, roster: Roster) 
 }
 
 pub fn Traffic.is_overloaded(self) -> Bool {
-  @meters.any((_, meter) => meter.peak_kbps > meter.limit_kbps)
+  @meters.any((_, meter) => meter.peak_kbps > meter.limit_kbps or meter.backlog.is_too_long())
 }
