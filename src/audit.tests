@@ -39,6 +39,7 @@ test "it catches a voice that comes back to a watcher while the host's mute last
   _ = audited([:began(mute), blank, silence, :ended(mute), voice])
   _ = audited([:began(mute), blank, :played(1, 7, Set.of([0])), voice])
   _ = audited([:began(mute), silence, blank, voice])
+  _ = audited([:began(mute), :received(1, Frame { ..frame, is_blank: true }), silence, voice])
   _ = audited([:began(mute), blank, :began(:down(:client(1))), silence, voice])
 }
 
@@ -51,6 +52,21 @@ test "it catches a move that finishes without the new relay's welcome" {
     :signaled(:to_client(0, :welcome(0, during))),
     finished,
   ]) fails :closed_early
+}
+
+test "a welcome only counts for its own attempt, and its own mover" {
+  first = moving(roster_of_three(), 1)
+  second = moving(changed(first, next => next.cancel_move()), each(1, 2))
+  welcome = Observation.signaled(:to_client(1, :welcome(1, first)))
+  finished = Observation.published(changed(second, next => next.finish_move()))
+  expect audited([
+    :published(first),
+    welcome,
+    :published(second),
+    welcome,
+    finished,
+  ]) fails :closed_early
+  expect audited([finished]) fails :closed_early
 }
 
 test "it measures the bridge, and catches one stream too many" {

@@ -102,3 +102,23 @@ test "when the destination falls silent, people go back and then on to another" 
   controller.beat_hearing([0, 2], 4.4s)
   expect controller.move() is Move { person: 0, to: 2, .. }
 }
+
+test "while both relays are silent, the move is called off and no other begins" {
+  var controller = started()
+  first = controller.move()
+  for now in [100ms, 200ms] { controller.confirm(first, now) }
+  controller.beat_hearing([2], 2s)
+  expect controller.move().person == 1
+  for now in [4s, 4.1s] { controller.beat_hearing([2], now) }
+  expect controller.roster.move() is none and controller.moved() == [0]
+}
+
+test "a move that's confirmed at the last moment still gets its overlap" {
+  var controller = started()
+  move = controller.move()
+  controller.beat_hearing([0, 1, 2], 3s)
+  controller.confirm(move, 3.03s)
+  controller.beat_hearing([0, 1, 2], 3.1s)
+  controller.confirm(move, 3.13s)
+  expect controller.moved() == [0]
+}

@@ -129,6 +129,28 @@ test "a mute outlasts a crash of any node at any stage of the move" {
   expect outcome.receptions[1].played == 0 and outcome.receptions[1].missed == 0
 }
 
+test "a host's mute makes no gap, whenever it comes and whichever relay hears of it late" {
+  var meeting = all_watch_all(2)
+  meeting.sites[1].bridge_delay = 90ms
+  for relay in [source, 1] { meeting.people[1].delays[relay] = 150ms }
+  incidents = [
+    Incident { condition: :muted(each(0, 1), :host), start: 20ms * each(0..60) },
+    Incident { condition: :cut(:controller, :relay(each(source, 1))), start: 1ms },
+  ]
+
+  outcome = simulate_move(Scenario { meeting: Frozen.of(meeting), duration: 2s, incidents }, 1)
+  expect outcome.missed() == 0
+}
+
+test "a run fails if its nodes break a rule" {
+  // No scenario file gives this: relays serve a watcher whom the plan knows nothing of.
+  var meeting = all_watch_all(2)
+  meeting.people[0].watches.clear()
+  meeting.sites[1].capacity_kbps = 100
+  scenario = Scenario { meeting: Frozen.of(meeting), duration: 2s }
+  expect simulate_move(scenario, 1) fails :relay_overloaded
+}
+
 // Within the first eight seconds.
 fn brief(edit rng: Rng, condition: Condition) -> Incident {
   start = Duration.from_ms(rng.below(3000))

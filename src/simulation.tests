@@ -46,6 +46,40 @@ test "the host's mute waits for a crashed controller" {
   expect numbers_heard(three_people([crash, mute])) == numbers(0, 50)
 }
 
+test "a crashed client loses what it had buffered, and hears nothing until it's welcomed again" {
+  crash = Incident { condition: :down(:client(2)), start: 2s, end: 2.45s }
+  expect numbers_heard(three_people([crash])) == numbers(0, 80) + numbers(125, 150)
+}
+
+// The audit can only catch what it's shown.
+test "the observer sees every packet that's sent, served and received, and every blank" {
+  mutes = [
+    Incident { condition: :muted(0, :host), start: 450ms },
+    Incident { condition: :muted(1, :participant), start: 2s },
+    Incident { condition: :muted(2, :participant), start: 2s },
+  ]
+
+  var sent = Set<Packet>(), received = Set<(PersonId, Packet)>(), in_flight = 0, blanks = 0
+  _ = run(three_people(mutes), 1, (_, observation) => {
+    if observation is :sent(packet) { sent.add(packet) }
+    if observation is :served(packet, copies, _, _) {
+      expect sent.has(packet)
+      in_flight += copies
+    }
+
+    if observation is :received(person, frame) {
+      if frame.is_blank { blanks += 1 } else { in_flight -= 1 }
+      received.add((person, frame.packet))
+    }
+
+    if observation is :played(person, number, speakers) {
+      expect speakers.all(speaker => received.has((person, Packet { speaker, number })))
+    }
+  })
+
+  expect in_flight == 0 and blanks > 0 and received.size == 2 * sent.size
+}
+
 // In these runs no packet is lost or late, and no mute is lifted. So only a mute can stop a stream,
 // and it has to stay stopped.
 fn expect_no_stream_resumes(scenario: Scenario, seed: Int) {

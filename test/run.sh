@@ -38,3 +38,9 @@ meeting 16 16 '"bridge_kbps": 1500, "capacity_kbps": 22500' | "$PROGRAM" plan - 
 [ "$code" = 1 ]
 expect_text '15 of 16 can move from old to new.'
 if grep -F 'Not every order was tried' out; then exit 1; fi
+
+# A report that can't be written isn't a success.
+code=0
+meeting 2 2 '"bridge_kbps": 100' | "$PROGRAM" plan - > /dev/full 2> out || code=$?
+[ "$code" = 3 ]
+expect_text 'output was lost'
