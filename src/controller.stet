@@ -91,6 +91,11 @@ pub fn Controller.receive(edit self, signal: ToController, now: Duration) {
       or (signal is :confirmed(move) and (old @roster).move() == move and move.person == person)
   }
 
+  // And only once the overlap that an earlier confirmation began is over.
+  claim if @roster.version != (old @roster).version {
+    (old @attempt).overlap_ends is some(ends) and ends <= now
+  }
+
   match signal {
     :alive(relay) => @health.note_alive(relay, now)
     :bridged(relay, move) => {

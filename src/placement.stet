@@ -19,6 +19,14 @@ pub fn Placement.peer(self, relay: RelayId) -> RelayId {
 }
 
 pub fn Placement.is_on(self, person: PersonId, relay: RelayId) -> Bool {
+  // Everyone is on their home relay, the mover is on both ends of the bridge, and that's all.
+  claim result
+    == if @mover == person {
+      relay == source or relay == @destination
+    } else {
+      relay == if @moved.has(person) { @destination } else { source }
+    }
+
   relay == @home(person) or (@mover == person and relay == @peer(@home(person)))
 }
 

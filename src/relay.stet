@@ -119,7 +119,7 @@ pub fn Relay.forward(edit self, frame: Frame, origin: Origin) -> Forwarding {
     result.watchers.has(person)
       == (@admits(frame, origin)
         and @serves(person, frame.packet.speaker)
-        and (not @serves_once(result.frame) or (old @repeats).is_new(frame.packet)))
+        and (not @uses_capacity(result.frame) or (old @repeats).is_new(frame.packet)))
   }
 
   // Exactly the streams that the roster has counted go on the bridge, and none comes back over it.
@@ -130,7 +130,7 @@ pub fn Relay.forward(edit self, frame: Frame, origin: Origin) -> Forwarding {
   claim if result.bridge_to is some(peer) { peer == @roster.placement.peer(@id) }
 
   // A relay with a capacity sends a packet to its clients only once.
-  claim if @serves_once(result.frame) and not result.watchers.is_empty() {
+  claim if @uses_capacity(result.frame) and not result.watchers.is_empty() {
     (old @repeats).is_new(frame.packet) and not @repeats.is_new(frame.packet)
   }
 
@@ -139,6 +139,11 @@ pub fn Relay.forward(edit self, frame: Frame, origin: Origin) -> Forwarding {
     if other != frame.packet and not @repeats.is_outdated(other, frame.packet) {
       @repeats.is_new(other) == (old @repeats).is_new(other)
     }
+  }
+
+  // Nor does a blank, or a copy that went to nobody, use up the packet's one turn.
+  claim if result.frame.is_blank or result.watchers.is_empty() {
+    @repeats.is_new(frame.packet) == (old @repeats).is_new(frame.packet)
   }
 
   claim identical(@sessions, old @sessions) and identical(@roster, old @roster)
@@ -183,4 +188,9 @@ spec fn Relay.admits(self, frame: Frame, origin: Origin) -> Bool {
 spec fn Relay.serves(self, person: PersonId, speaker: PersonId) -> Bool {
   stream = @roster.meeting.people.get(speaker) else return false
   person != speaker and stream.watchers.has(person) and @sessions.has(person)
+}
+
+spec fn Relay.uses_capacity(self, frame: Frame) -> Bool {
+  site = @roster.meeting.sites.get(@id) else return false
+  site.capacity_kbps is not none and not frame.is_blank
 }

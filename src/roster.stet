@@ -78,6 +78,13 @@ pub fn Roster.begin_move(edit self, person: PersonId) -> Bool {
 
 // Closes the mover's old path.
 pub fn Roster.finish_move(edit self) {
+  // The mover changes sides, and nobody else does.
+  claim @placement.mover is none and @placement.destination == (old @placement).destination
+  claim every other: PersonId {
+    @placement.moved.has(other)
+      == ((old @placement).moved.has(other) != ((old @placement).mover == other))
+  }
+
   person = @placement.mover else panic("only a move that's under way is finished")
   var moved = @placement.moved
   if not moved.add(person) { moved.retain(other => other != person) }
