@@ -1,20 +1,27 @@
 // Events in order of time. Those with the same time keep the order in which they were added.
 
-pub type Agenda<T> { entries: Heap<Entry<T>>, added: Int = 0 }
+// Many events share each time, so only the times go through the heap.
+pub type Agenda<T> { times: Heap<Duration>, events: Map<Duration, Deque<T>> }
 
-type Entry<T> { time: Duration, serial: Int, event: T }
-
-fn is_earlier<T>(a: Entry<T>, b: Entry<T>) -> Bool { (a.time, a.serial) < (b.time, b.serial) }
-
-pub fn Agenda.new<T>() -> Agenda<T> { Agenda { entries: Heap<Entry<T>>() } }
+pub fn Agenda.new<T>() -> Agenda<T> {
+  Agenda { times: Heap<Duration>(), events: Map<Duration, Deque<T>>() }
+}
 
 pub fn Agenda.add(edit self, time: Duration, take event: T) {
-  @entries.push(Entry { time, serial: @added, event }, (a, b) => is_earlier(a, b))
-  @added += 1
+  edit due = @events.get_or_insert(time, Deque<T>())
+  if due.is_empty() { @times.push(time, (a, b) => a < b) }
+  due.push_back(event)
 }
 
 pub fn Agenda.pop(edit self) -> (Duration, T)? {
-  Entry { time, event, .. } = try @entries.pop((a, b) => is_earlier(a, b))
+  time = try @times.peek()
+  edit due = @events.get(time) else panic("every listed time has its events")
+  event = due.pop_front() else panic("a time is only listed while it has an event")
+  if due.is_empty() {
+    _ = @events.swap_remove(time)
+    @times.pop((a, b) => a < b)
+  }
+
   (time, event)
 }
 
@@ -23,5 +30,16 @@ test "an agenda is a stable sort by time" (times: List<u8>) {
   var agenda = Agenda<Int>()
   for (time, event) in events { agenda.add(time, event) }
   for expected in events.sorted_by(((time, _)) => time) { expect agenda.pop() == expected }
+  expect agenda.pop() is none
+}
+
+test "events can be added while others are taken, even for a time that's been emptied" {
+  var agenda = Agenda<Int>()
+  agenda.add(2s, 0)
+  agenda.add(1s, 1)
+  expect agenda.pop() == (1s, 1)
+  agenda.add(2s, 2)
+  agenda.add(1s, 3)
+  for expected in [(1s, 3), (2s, 0), (2s, 2)] { expect agenda.pop() == expected }
   expect agenda.pop() is none
 }
