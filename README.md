@@ -40,9 +40,9 @@ Simulates emptying a media relay without ending its meeting. A controller picks 
 
 ## How a move works
 
-The controller keeps a versioned *roster* of who is where and who is muted. Nodes repeat their signals every 100 ms and pass their newest roster on.
+The controller keeps a versioned *roster* of who is where and who is muted. Nodes repeat their signals every 100 ms and pass their newest roster on. A relay that knows of a mute sends a *blank* in each packet's place, so that watchers can refuse what a relay that hasn't heard is still sending.
 
-1. The roster puts one person on both relays, if the bridge can carry all that either path needs.
+1. The roster puts one person on both relays, if the bridge can carry all that either path needs, the destination has room, and no stream would be too slow.
 2. The client says hello to the new relay, and once it's welcomed, sends and receives on both. It confirms that to the controller, and the destination confirms that the bridge works.
 3. The controller waits for the packets that only took the old path. The client's next confirmation closes that path. A move that isn't confirmed in time is called off, and tried again later.
 
@@ -51,17 +51,26 @@ Each node's rules are in `src/controller.stet`, `src/relay.stet` and `src/client
 ## What's proved, checked and tested
 
 **Proved** of each node, whatever signals it gets and in whatever order:
-- A client never plays a packet number twice, even after a crash.
-- A relay never forwards a stream to its own speaker.
-- No move, timeout or crash changes a mute, and no node goes back to an older roster. A client sends nothing while it has muted itself or its roster says that the host has, and a relay forwards nothing that its roster says is muted.
-- No roster asks more of the bridge than its limit, and a relay only bridges the streams that its roster counted.
+- A client never plays a packet number twice, even after a crash. It plays exactly the packets that came in time under that number on an open path, but for those that a mute has stopped.
+- A relay forwards a packet to exactly its own clients who watch the speaker, and never to the speaker. One with a capacity leaves out repeats, and packets that are far behind the newest.
+- No move, timeout or crash changes a mute. A client or a relay takes up a newer roster from any signal that carries one, and no node goes back to an older one.
+- A client sends nothing while it has muted itself or its roster says that the host has, and a relay forwards only blanks for a stream that its roster says is muted. Once a blank has stopped a stream for a client, it plays none of it that only older rosters let through, even after a crash.
+- A relay bridges exactly the streams that its roster counted, if their speaker has a session there.
 - The controller takes someone off their relay only on a confirmation of that very attempt, which a client gives only when the new relay has welcomed it. Short of a crash, a relay ends a session only when its roster says so, and a client closes a path only when the relay that it's staying on has welcomed it.
 
-**Proved** of the check on a step's delay: it never passes a step after which a stream to or from the mover is always too late, if that stream could be played on the source. Exactly which steps it refuses, and that plans and runs obey it, are only tested.
+**Checked as each step begins,** by checks that are proved to be exact and never to be skipped:
+- No roster asks more of the bridge than its limit, or more of the destination than its capacity.
+- Every step keeps the rule on delay, unless it's a step back from a destination that seems dead. A step that keeps it leaves no stream to or from the mover always too late, if that stream could be played on the source.
 
-**Checked on every run:** `src/audit.stet` watches the same five rules from outside the nodes, and measures the bridge from the packets put on it. That covers the simulator's wiring, which isn't proved.
+That the planner only proposes steps that pass is tested. If one didn't, the run would stop with a panic.
 
-**Only tested:** that packets are delivered and moves finish at all; that lost signals and controller crashes cause no gaps; recovery from other crashes and cuts; the planner, against a search of every order; reading scenarios; the report's numbers; and its verdict, its reasons and the exit code, against random crashes and cuts.
+**Checked on every run:** the proofs stop at each node's edge, so `src/audit.stet` watches the nodes together, from what they send and play. It checks that:
+- nobody plays a number twice or receives their own stream, and no old path closes before the new relay's welcome;
+- no mute is dropped, and a watcher who has had a blank in a packet's place doesn't hear that speaker again, through any relay, while the host's mute lasts;
+- the streams on the bridge fit its limit under each roster, and across changes of roster they never run ahead of it by more than the short bursts that NOTES.md allows;
+- what a destination sends to its clients under each packet number fits its capacity. That count starts again when someone leaves it.
+
+**Only tested:** that packets and blanks are delivered and moves finish at all; that a stream comes back when its mute is lifted; that lost signals and controller crashes cause no gaps; recovery from other crashes and cuts; which relays seem dead; how far behind a packet has to be for a relay to drop it; the planner, against a search of every order; the audit, and that it's shown everything; reading scenarios, though it's proved that the lists of who watches whom agree in both directions; the report's numbers; and its verdict, its reasons and the exit code, against random crashes and cuts.
 
 ## Size
 
