@@ -52,7 +52,7 @@ Each node's rules are in `src/controller.stet`, `src/relay.stet` and `src/client
 
 **Proved** of each node, whatever signals it gets and in whatever order:
 - A client never plays a packet number twice, even after a crash. It plays exactly the packets that came in time under that number on an open path, but for those that a mute has stopped.
-- A relay forwards a packet to exactly its own clients who watch the speaker, and never to the speaker. One with a capacity leaves out repeats, and packets that are far behind the newest.
+- A relay forwards a packet from the bridge, or from a speaker who has a session there, to exactly its own clients who watch the speaker, and never to the speaker. One with a capacity leaves out repeats, and packets that are far behind the newest.
 - No move, timeout or crash changes a mute. A client or a relay takes up a newer roster from any signal that carries one, and no node goes back to an older one.
 - A client sends nothing while it has muted itself or its roster says that the host has, and a relay forwards only blanks for a stream that its roster says is muted. Once a blank has stopped a stream for a client, it plays none of it that only older rosters let through, even after a crash.
 - A relay bridges exactly the streams that its roster counted, if their speaker has a session there.
