@@ -68,6 +68,22 @@ pub fn Controller.heartbeat(edit self, now: Duration) -> List<Signal> {
     if @roster.move() != (old @roster).move() { @roster.is_step_fast_enough() }
   }
 
+  // Nobody starts moving to a destination while the controller has given up on it or its bridge.
+  claim if @roster.move() is some(move) and (old @roster).move() != move and move.to != source {
+    (old @health).is_usable(move.to, now)
+  }
+
+  // When everyone is on the source and any destination works, a working one is chosen at once, and
+  // someone starts moving there unless the plan has no step.
+  spec before = (old @roster).placement
+  claim if before.mover is none
+      and before.moved.is_empty()
+      and (old self).candidates(now) returns working
+      and not working.is_empty() {
+    working.has(@roster.placement.destination)
+      and (@roster.placement.mover is not none or @remaining_plan().steps.is_empty())
+  }
+
   if @roster.move() is some(move) {
     @review(move, now)
   } else if @roster.placement.moved.is_empty() {
@@ -144,6 +160,10 @@ fn Controller.target(self, now: Duration) -> RelayId? {
 
 // The working destinations that could take everyone, or all working ones if none could.
 fn Controller.candidates(self, now: Duration) -> List<RelayId> {
+  claim result.all(relay => @health.is_usable(relay, now))
+  claim result.is_empty()
+    != @roster.meeting.destinations().any(relay => @health.is_usable(relay, now))
+
   usable = @roster.meeting.destinations().filter(relay => @health.is_usable(relay, now))
   best = usable.filter(relay => @sufficient.has(relay))
   if best.is_empty() { usable } else { best }
@@ -169,6 +189,10 @@ fn Controller.review(edit self, move: Move, now: Duration) {
 
 // The destination can change for as long as nobody is on it.
 fn Controller.choose_destination(edit self, now: Duration) {
+  claim if (old self).candidates(now) returns working and not working.is_empty() {
+    working.has(@roster.placement.destination)
+  }
+
   @order.clear()
   plan = planner.choose(@roster.meeting, @candidates(now), @failures) else return
   if plan.destination != @roster.placement.destination { @roster.set_destination(plan.destination) }
@@ -201,10 +225,13 @@ fn Controller.advance(edit self, now: Duration) {
 fn Controller.retreat(edit self, now: Duration) {
   require @roster.placement.mover is none
   claim if @is_destination_usable(now) returns true { @roster.is_step_fast_enough() }
+  claim if @roster.move() is some(move) { move.to == source }
 
   @order.clear()
   latest_first = @roster.placement.moved.keys().reversed()
   for person in latest_first.sorted_by(id => @failures.get((id, source)) else 0) {
+    invariant identical(@roster, old @roster)
+
     if @begin_move(person, now) { return }
   }
 }

@@ -35,7 +35,11 @@ pub data Meeting {
 
 pub fn Meeting.everyone(self) -> List<PersonId> { List.filled_by(@people.size, id => id) }
 
-pub fn Meeting.destinations(self) -> List<RelayId> { List.filled_by(@sites.size - 1, at => at + 1) }
+pub fn Meeting.destinations(self) -> List<RelayId> {
+  claim result == range_list(source + 1, @sites.size)
+
+  List.filled_by(@sites.size - 1, at => at + 1)
+}
 
 pub fn Meeting.link_delay(self, person: PersonId, relay: RelayId) -> Duration {
   @people[person].delays.get(relay) else panic("nobody is put on a relay that they can't reach")

@@ -2,6 +2,7 @@
 import random { Rng }
 import ./incidents { Incident, MutedBy }
 import ./meeting { Meeting, Node, RelayId, source }
+import ./messages { heartbeat_interval }
 import ./placement { Placement }
 import ./planner
 import ./samples { all_watch_all, borderline_meeting, is_too_slow, meeting_of, random_meeting }
@@ -287,5 +288,95 @@ test "no step between working relays makes a stream too slow, whichever way it g
     if move.to == source { moved.swap_remove(move.person) } else { moved.add(move.person) }
     after = Placement { destination: max(move.from, move.to), moved }
     expect not is_too_slow(meeting, after, move.person)
+  }
+}
+
+// These begin and end on heartbeats, and often leave no destination working for a while.
+fn random_outages(edit rng: Rng) -> List<Incident> {
+  List.filled_by(5, _ => {
+    relay = Node.relay(rng.between(1, 2))
+    condition: Condition = match rng.below(7) {
+      0 | 1 => :down(relay)
+      2 | 3 => :cut(:relay(source), relay)
+      4 => :cut(:controller, relay)
+      5 => :cut(:client(0), relay)
+      else => :down(:controller)
+    }
+
+    start = heartbeat_interval * rng.below(if rng.chance(0.6) { 6 } else { 60 })
+    Incident { condition, start, end: start + heartbeat_interval * rng.between(1, 120) }
+  })
+}
+
+fn Scenario.holds(self, condition: Condition, time: Duration) -> Bool {
+  @incidents.any(incident => {
+    is_over = incident.end is some(end) and end <= time
+    incident.condition == condition and incident.start <= time and not is_over
+  })
+}
+
+// How long it is since the controller started, or since the last heartbeat whose news reached it
+// because none of the obstacles held.
+fn Scenario.silence(self, obstacles: [Condition], now: Duration) -> Duration {
+  var time = now
+  while time > 0s and not @holds(:down(:controller), time - heartbeat_interval) {
+    time -= heartbeat_interval
+    if not obstacles.any(condition => @holds(condition, time)) { break }
+  }
+
+  now - time
+}
+
+// A model of what the controller knows in `all_watch_all`, where it gives up after 3.08 seconds. A
+// relay's news takes 10 ms, and a bridge's 30 ms. A bridge is judged as of the source's latest
+// news, which is 90 ms old at a heartbeat.
+fn Scenario.seems_to_work(self, destination: RelayId, now: Duration) -> Bool {
+  relay = Node.relay(destination)
+  obstacles: List<Condition> = [:down(relay), :cut(:controller, relay)]
+  @silence(obstacles, now) - 10ms < 3.08s
+    and @silence(obstacles + [:cut(:relay(source), relay)], now) - 30ms - 90ms < 3.08s
+}
+
+test "a move to a destination begins at just those heartbeats at which one seems to work" (
+  seed: u32,
+) {
+  set_time_limit(120s)
+  var rng = random.new(seed)
+  meeting = Frozen.of(all_watch_all(2))
+  scenario = Scenario { meeting, duration: 15s, incidents: random_outages(edit rng) }
+  timeline = simulate_move(scenario, seed).timeline
+
+  var moved = Map<PersonId, RelayId>(), is_moving = false
+  for beat in 0..150 {
+    now = heartbeat_interval * beat
+
+    // The destination only changes while nobody is on it.
+    choices = if moved.is_empty() { meeting.destinations() } else { moved.values() }
+    working = choices.filter(relay => scenario.seems_to_work(relay, now))
+    is_ready = not is_moving and moved.size < 2 and not scenario.holds(:down(:controller), now)
+
+    var has_begun = false
+    for (time, milestone) in timeline {
+      if time < now or time >= now + heartbeat_interval { continue }
+      match milestone {
+        :move_began(move) => {
+          is_moving = true
+          has_begun = move.to != source
+          expect move.to == source or working.has(move.to)
+        }
+        :move_finished(move) => {
+          is_moving = false
+          if move.to == source {
+            _ = moved.swap_remove(move.person)
+          } else {
+            moved[move.person] = move.to
+          }
+        }
+        :move_canceled(_) => is_moving = false
+        :began(_) | :ended(_) => {}
+      }
+    }
+
+    expect has_begun == (is_ready and not working.is_empty())
   }
 }

@@ -28,6 +28,12 @@ pub fn choose(
   destinations: [RelayId],
   failures: Failures = Map(),
 ) -> Plan? {
+  claim if result is some(plan) {
+    destinations.has(plan.destination)
+  } else {
+    destinations.is_empty()
+  }
+
   plans = destinations.map(destination => plan_for(meeting, destination, [], failures))
   plans.min_by(plan => {
     delays = plan.steps.map(step => meeting.link_delay(step.person, plan.destination))
@@ -49,6 +55,8 @@ pub fn plan_for(
   failures: Failures = Map(),
   budget: Int = search_budget,
 ) -> Plan {
+  claim result.destination == destination
+
   var split = Split(meeting, destination, moved)
   var search = Search {
     failures,
