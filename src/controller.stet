@@ -215,6 +215,9 @@ fn Controller.advance(edit self, now: Duration) {
   require @roster.placement.mover is none
   claim if @is_destination_usable(now) returns true { @roster.is_step_fast_enough() }
 
+  // When no destination works, the roster still names the last one that was chosen.
+  if not @health.is_usable(@roster.placement.destination, now) { return }
+
   if @order.is_empty() { @reorder() }
   person = @order.first() else return
   if not @begin_move(person, now) { panic("the planner proposed a step that the roster refuses") }
