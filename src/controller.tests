@@ -113,6 +113,21 @@ test "while both relays are silent, the move is called off and no other begins" 
   expect controller.roster.move() is none and controller.moved() == [0]
 }
 
+test "moving resumes when a destination is back, even if the source is silent" {
+  var controller = started()
+  if each(false, true) {
+    first = controller.move()
+    for now in [100ms, 200ms] { controller.confirm(first, now) }
+  }
+
+  for now in [4s, 4.1s] { controller.beat_hearing([], now) }
+  expect controller.roster.move() is none
+
+  controller.receive(:alive(1), 4.15s)
+  _ = controller.heartbeat(4.2s)
+  expect controller.move().to == 1
+}
+
 test "a move that's confirmed at the last moment still gets its overlap" {
   var controller = started()
   move = controller.move()
