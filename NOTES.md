@@ -1,8 +1,5 @@
 # Notes
 
-## Open question
-- Does a burst at a change of step count as overloading the bridge? When one step ends and the next begins, the first packet of a stream that starts can come right behind the last of one that stops. On a full bridge, that would wait for about 20 ms plus the jitter. It's allowed for now, since ruling it out means a pause between steps, which would slow every move.
-
 ## Rules that must always hold
 1. Nobody plays the same numbered packet twice.
 2. Nobody receives their own stream.
@@ -26,7 +23,7 @@
 - That goes for a step back to the source too, unless the destination or its bridge seems dead.
 - A stream that's too late already keeps nobody from moving. That means that its delay through the source, with no jitter at all, is over `playout_ms`.
 - A stream crosses the bridge once in each direction that needs it, however many watch it. A muted stream keeps its share, since it may be unmuted at any time.
-- The bridge's limit is on the rates of the streams that cross it at one time. Packets may bunch up by 20 ms plus `jitter_ms`, and by that much again for a stream that a step starts just as another stops. The report's peak leaves such bursts out.
+- The bridge's limit is on the rates of the streams that cross it at one time. Packets may bunch up by 20 ms plus `jitter_ms`, and by that much again for a stream that a step starts just as another stops. Such a burst isn't an overload, and the report's peak leaves it out.
 - The controller gives up on a move, or on a silent relay or bridge, after 3 seconds plus four times the slowest link. It retries a move until the run ends, after the others if the bridge allows.
 - If the destination or its bridge fails, people go back to the source one at a time, and then on to another destination. They do the same if theirs can't take everyone and one that can comes back. The destination only changes while nobody is on it.
 - Someone who is leaving a relay or a bridge that seems dead doesn't wait for the bridge to be confirmed. So rule 6 may not hold if so many signals are lost that a working relay seems dead.
