@@ -1,5 +1,8 @@
 # Notes
 
+## Open question
+- Should the others go on to a working destination while someone is stuck on a failed one, because their client or the source is down or out of reach? For now they wait until that person is back on the source or the failed destination works again. Going on would spread the meeting over three relays, and a roster has only two.
+
 ## Rules that must always hold
 1. Nobody plays the same numbered packet twice.
 2. Nobody receives their own stream.
@@ -11,6 +14,8 @@
 8. A run never exits with 0 when its destination is crashed at the end.
 9. Nobody is moved to a destination where a stream that could be played on the source is always too late.
 10. A destination never sends its clients more than its capacity.
+11. Nobody starts moving to a destination while the controller has given up on it or its bridge.
+12. When a destination works again, moving resumes by itself.
 
 ## Other rules
 - If not everyone can move, as many as possible do, and the bridge stays up for the rest. Nobody is dropped to empty the relay, even a client that has crashed for good. Someone also stays if moving them first would leave no room on the bridge for a person whose move keeps failing.
@@ -24,7 +29,10 @@
 - A stream that's too late already keeps nobody from moving. That means that its delay through the source, with no jitter at all, is over `playout_ms`.
 - A stream crosses the bridge once in each direction that needs it, however many watch it. A muted stream keeps its share, since it may be unmuted at any time.
 - The bridge's limit is on the rates of the streams that cross it at one time. Packets may bunch up by 20 ms plus `jitter_ms`, and by that much again for a stream that a step starts just as another stops. Such a burst isn't an overload, and the report's peak leaves it out.
-- The controller gives up on a move, or on a silent relay or bridge, after 3 seconds plus four times the slowest link. It retries a move until the run ends, after the others if the bridge allows.
+- The controller gives up on a move, or on a silent relay or bridge, after 3 seconds plus four times the slowest link. It retries a move for as long as its destination works, after the others if the bridge allows.
+- While no destination works, those on the source stay there. Moves begin again at the first heartbeat at which the controller knows of a working one.
+- The controller takes a relay or a bridge to be working again as soon as it hears from it, even by a signal that's repeated late. When it starts or restarts, it takes every relay to be working, so it may try a dead one until it gives up again.
+- No bridge counts as failed while the source seems dead, so people can still leave it. When the source is heard from again, every bridge gets its full time to answer.
 - If the destination or its bridge fails, people go back to the source one at a time, and then on to another destination. They do the same if theirs can't take everyone and one that can comes back. The destination only changes while nobody is on it.
 - Someone who is leaving a relay or a bridge that seems dead doesn't wait for the bridge to be confirmed. So rule 6 may not hold if so many signals are lost that a working relay seems dead.
 - "At the end" means as the timeline leaves things, so what's due at exactly `duration_ms` hasn't happened. The destination isn't answering at the end exactly when it's crashed, or its link to the source is cut and someone hasn't moved, or the controller is running and has given up on it or its bridge.
