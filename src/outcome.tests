@@ -102,6 +102,20 @@ test "a crashed client doesn't strand the others on a dead destination" {
   expect three_people(crashes).homes() == [source, source, 1]
 }
 
+// They arrive in the order 0, 3, 1, 2. If 1 went back ahead of 2, no other step would ever fit.
+test "a client that's down for a while leaves nobody on a dead destination for good" {
+  pairs = [(1, 2), (2, 1), (3, 0), (3, 2)]
+  var meeting = meeting_of(4, 500, (watcher, speaker) => pairs.has((watcher, speaker)))
+  for person, kbps in [400, 500, 200, 400] { meeting.people[person].kbps = u32(kbps) }
+  incidents = [
+    Incident { condition: :down(:relay(1)), start: 2s },
+    Incident { condition: :down(:client(2)), start: 4s, end: 9s },
+  ]
+
+  outcome = simulate_move(Scenario { meeting: Frozen.of(meeting), duration: 20s, incidents }, 1)
+  expect outcome.homes() == [2, 2, 2, 2]
+}
+
 test "if the source dies midway, everyone still reaches the destination" {
   outcome = three_people([Incident { condition: :down(:relay(source)), start: 250ms }])
   expect outcome.homes() == [1, 1, 1]
