@@ -1,4 +1,5 @@
-import ./samples { all_watch_all, changed, moving, roster_of_three }
+import random
+import ./samples { all_watch_all, borderline_meeting, changed, moving, roster_of_three }
 
 // A controller that has just begun to move person 0 to relay 1. The overlap is 30 ms.
 fn started() -> Controller {
@@ -136,4 +137,50 @@ test "a move that's confirmed at the last moment still gets its overlap" {
   controller.beat_hearing([0, 1, 2], 3.1s)
   controller.confirm(move, 3.13s)
   expect controller.moved() == [0]
+}
+
+// Relay 1 has a narrow bridge and can't take person 0. Relay 2 can take everyone.
+fn on_a_narrow_destination(edit rng: random.Rng) -> Roster {
+  var meeting = borderline_meeting(edit rng, 7)
+  meeting.playout_delay += 80ms
+  meeting.people[0].delays.swap_remove(1)
+  meeting.sites[1].bridge_kbps = u32(100 * rng.between(6, 14))
+  meeting.sites[2].bridge_delay = 0s
+  for edit person in meeting.people { person.delays[2] = 0s }
+
+  var roster = Roster(Frozen.of(meeting))
+  for person in planner.plan_for(roster.meeting, 1, []).order() {
+    expect roster.begin_move(person)
+    roster.finish_move()
+  }
+
+  roster
+}
+
+test "everyone gets back from a dead or second-best destination, whichever attempts fail first" (
+  seed: u32,
+) {
+  set_time_limit(120s)
+  var rng = random.new(seed)
+  for _ in 0..20 {
+    var controller = Controller(on_a_narrow_destination(edit rng), 0s)
+    working: List<RelayId> = if rng.chance(0.5) { [0, 2] } else { [0, 1, 2] }
+    for round in 1..=12 {
+      now = 20s * round
+      controller.beat_hearing(working, now)
+      if controller.moved().is_empty() { break }
+
+      expect controller.roster.move()?.to == source
+      if round > 6 or rng.chance(0.4) {
+        move = controller.move()
+        for time in [now, now + 1s] { controller.confirm(move, time) }
+      } else {
+        controller.beat_hearing(working, now + 5s)
+      }
+
+      if rng.chance(0.1) { controller.restart(now + 6s) }
+    }
+
+    expect controller.moved().is_empty()
+  }
 }
