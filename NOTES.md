@@ -34,6 +34,7 @@
 - The controller takes a relay or a bridge to be working again as soon as it hears from it, even by a signal that's repeated late. When it starts or restarts, it takes every relay to be working, so it may try a dead one until it gives up again.
 - No bridge counts as failed while the source seems dead, so people can still leave it. When the source is heard from again, every bridge gets its full time to answer.
 - If the destination or its bridge fails, people go back to the source one at a time, and then on to another destination. They do the same if theirs can't take everyone and one that can comes back. The destination only changes while nobody is on it.
+- The last to arrive goes back first. If their move fails, another goes ahead of them, but only if everyone who is left could still follow in some order.
 - Someone who is leaving a relay or a bridge that seems dead doesn't wait for the bridge to be confirmed. So rule 6 may not hold if so many signals are lost that a working relay seems dead.
 - "At the end" means as the timeline leaves things, so what's due at exactly `duration_ms` hasn't happened. The destination isn't answering at the end exactly when it's crashed, or its link to the source is cut and someone hasn't moved, or the controller is running and has given up on it or its bridge.
 - After its first line, the report says if the controller is down at the end, and then if the destination isn't answering.

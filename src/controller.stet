@@ -6,8 +6,10 @@
 import ./health { Health }
 import ./meeting { Meeting, PersonId, RelayId, source }
 import ./messages { Signal, ToController }
+import ./placement { Placement }
 import ./planner { Failures, Plan }
 import ./roster { Move, Roster }
+import ./way_back { lets_the_rest_follow }
 
 // Times are measured from the start of the simulation.
 pub type Controller {
@@ -224,7 +226,7 @@ fn Controller.advance(edit self, now: Duration) {
 }
 
 // Undoing the latest move first retraces steps that are known to fit the bridge and to be fast
-// enough. Going ahead of someone whose move back has failed may be neither.
+// enough. Going ahead of someone whose move back has failed may be neither, or may strand the rest.
 fn Controller.retreat(edit self, now: Duration) {
   require @roster.placement.mover is none
   claim if @is_destination_usable(now) returns true { @roster.is_step_fast_enough() }
@@ -243,11 +245,22 @@ fn Controller.begin_move(edit self, person: PersonId, now: Duration) -> Bool {
   require @roster.placement.mover is none
   claim if @is_destination_usable(now) returns true { @roster.is_step_fast_enough() }
 
-  // A slow stream is no reason to stay on a destination that has failed.
-  if @roster.placement.moved.has(person) and @is_destination_usable(now) {
-    if not @roster.placement.has_fast_path(@roster.meeting.value, person) { return false }
-  }
+  if @roster.placement.moved.has(person) and not @may_go_back(person, now) { return false }
 
   @attempt = Attempt { deadline: now + @patience }
   @roster.begin_move(person)
+}
+
+fn Controller.may_go_back(self, person: PersonId, now: Duration) -> Bool {
+  meeting = @roster.meeting
+  during = Placement { ..@roster.placement, mover: person }
+  if not during.fits_bridge(meeting.value) { return false }
+
+  // This goes for a working destination too, since it may fail before the next step.
+  if not lets_the_rest_follow(meeting, during, person, :bridge) { return false }
+
+  // A slow stream is no reason to stay on a destination that has failed.
+  if not @is_destination_usable(now) { return true }
+  during.has_fast_path(meeting.value, person)
+    and lets_the_rest_follow(meeting, during, person, :bridge_and_delay)
 }

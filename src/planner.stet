@@ -5,7 +5,11 @@ import ./split { BridgeLoad, Obstacle, Split }
 
 // How much the search may spend on dead ends, in people and subscriptions looked at. This is enough
 // to try every subset of 16 people who all watch each other.
-const search_budget = (1 << 16) * 16 * 16
+pub const search_budget = (1 << 16) * 16 * 16
+
+pub fn dead_end_cost(meeting: Meeting) -> Int {
+  meeting.people.sum(person => 1 + person.watches.size)
+}
 
 pub data Step { person: PersonId, load: BridgeLoad }
 
@@ -62,7 +66,7 @@ pub fn plan_for(
     failures,
     goal: split.remaining().count(person => split.obstacle(person) != :no_link),
     budget,
-    dead_end_cost: meeting.people.sum(person => 1 + person.watches.size),
+    dead_end_cost: dead_end_cost(meeting.value),
   }
 
   search.extend(split)

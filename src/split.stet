@@ -6,6 +6,8 @@ import ./meeting { Meeting, PersonId, RelayId, Site }
 // In kbps. Outbound is from the source to the destination.
 pub data BridgeLoad { outbound: Int = 0, inbound: Int = 0 }
 
+pub fn BridgeLoad.peak(self) -> Int { max(@outbound, @inbound) }
+
 // Why someone can't move next. A value is what the step would need.
 pub type Obstacle =
   | no_link
@@ -59,8 +61,7 @@ pub fn Split.obstacle(self, person: PersonId) -> Obstacle? {
   demand = @demand_kbps + @meeting.demand_kbps(person)
   if @site().capacity_kbps is some(capacity) and demand > capacity { return :relay_full(demand) }
 
-  load = @load_during(person)
-  peak = max(load.outbound, load.inbound)
+  peak = @load_during(person).peak()
   if peak > @site().bridge_kbps { :bridge_full(peak) } else { none }
 }
 
