@@ -189,6 +189,16 @@ test "a move that a crashed controller left unfinished is put down to it" with s
   })
 }
 
+test "a controller that never ran isn't taken to have chosen the first destination" with scenarios {
+  with_examples(() => {
+    fallback = scenarios.read_file("fallback.json") else panic("it's one of the examples")
+    input = fallback.replace(`"paris", "at_ms": 1000`, `"controller", "at_ms": 0`)
+    report = run_command("run -", input: input).stdout
+    expect report.starts_with("0 of 5 moved from frankfurt to paris.\n")
+    expect report.count("had no working controller") == 5
+  })
+}
+
 test "a destination that crashed too late to be noticed fails the run" with scenarios {
   with_examples(() => {
     input = ann_and_bo(`"crashes": [{"node": "new", "at_ms": 27500}]`)
