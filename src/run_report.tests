@@ -2,7 +2,8 @@ import random { Rng }
 import ./incidents { Incident }
 import ./meeting { Node }
 import ./outcome { simulate_move }
-import ./samples { all_watch_all }
+import ./planner
+import ./samples { all_watch_all, random_meeting }
 import ./scenario { Scenario }
 import ./simulation
 
@@ -78,5 +79,25 @@ test "the verdict and the reasons go by how the timeline leaves things" (seed: u
 
     incidents = random_outages(edit rng, duration)
     expect_true_verdict(Scenario { meeting: Frozen.of(meeting), duration, incidents })
+  }
+}
+
+test "a crash of the controller alone never changes the destination, or who has an obstacle" (
+  seed: u32,
+) {
+  set_time_limit(120s)
+  var rng = random.new(seed)
+  var uneven = random_meeting(edit rng, 4, 0)
+  for edit site in uneven.sites[1..] { site.bridge_kbps = u32(100 * rng.below(12)) }
+  meeting = Frozen.of(uneven)
+  plan = planner.choose(meeting, [1, 2]) else panic("there are destinations")
+
+  for start in [0s, 1ms, Duration.from_ms(rng.below(1000))] {
+    end = if rng.chance(0.5) { 999ms } else { none }
+    incidents = [Incident { condition: :down(:controller), start, end }]
+    outcome = simulate_move(Scenario { meeting, duration: 1s, incidents }, seed)
+    expect summary(outcome).contains("to {meeting.sites[plan.destination].name}.")
+    expect outcome.is_destination_answering
+    expect outcome.remaining_plan.left_behind == plan.left_behind
   }
 }
