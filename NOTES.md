@@ -37,6 +37,7 @@
 - The last to arrive goes back first. If their move fails, another goes ahead of them, but only if everyone who is left could still follow in some order.
 - Someone who is leaving a relay or a bridge that seems dead doesn't wait for the bridge to be confirmed. So rule 6 may not hold if so many signals are lost that a working relay seems dead.
 - "At the end" means as the timeline leaves things, so what's due at exactly `duration_ms` hasn't happened. The destination isn't answering at the end exactly when it's crashed, or its link to the source is cut and someone hasn't moved, or the controller is running and has given up on it or its bridge.
+- The report names the destination that the controller chose last, or the one that `plan` gives if it never chose.
 - After its first line, the report says if the controller is down at the end, and then if the destination isn't answering.
 - Someone who hasn't moved gets the first reason that applies: an obstacle in the plan, no working destination, no working controller, their own unconfirmed attempts, and then waiting for someone else or running out of time.
 - The source keeps running once it's empty, unless the scenario crashes it.

@@ -45,8 +45,7 @@ fn execute(command: Command) -> u8 {
   match command {
     :plan(file) => {
       meeting = load(file).meeting
-      plan =
-        planner.choose(meeting, meeting.destinations()) else panic("a scenario has a destination")
+      plan = planner.first_plan(meeting)
       print(plan_report.render(meeting.value, plan), is_emptied: plan.left_behind.is_empty())
     }
     :run(file, options) => {

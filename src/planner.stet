@@ -51,6 +51,11 @@ pub fn choose(
   })
 }
 
+// The plan while nothing has failed.
+pub fn first_plan(meeting: Frozen<Meeting>) -> Plan {
+  choose(meeting, meeting.destinations()) else panic("a scenario has a destination")
+}
+
 // The longest order that can follow the moves that have been made.
 pub fn plan_for(
   meeting: Frozen<Meeting>,

@@ -90,7 +90,7 @@ test "a crash of the controller alone never changes the destination, or who has 
   var uneven = random_meeting(edit rng, 4, 0)
   for edit site in uneven.sites[1..] { site.bridge_kbps = u32(100 * rng.below(12)) }
   meeting = Frozen.of(uneven)
-  plan = planner.choose(meeting, [1, 2]) else panic("there are destinations")
+  plan = planner.first_plan(meeting)
 
   for start in [0s, 1ms, Duration.from_ms(rng.below(1000))] {
     end = if rng.chance(0.5) { 999ms } else { none }

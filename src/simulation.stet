@@ -3,9 +3,10 @@ import ./agenda { Agenda }
 import ./client { Client, Playback }
 import ./controller { Controller }
 import ./incidents { Condition, Conditions }
-import ./meeting { Node, PersonId, RelayId }
+import ./meeting { Meeting, Node, PersonId, RelayId }
 import ./messages { Frame, Packet, Signal, heartbeat_interval, packet_interval }
 import ./network { Network }
+import ./planner
 import ./relay { Forwarding, Origin, Relay }
 import ./roster { Roster }
 import ./scenario { Scenario }
@@ -13,7 +14,7 @@ import ./scenario { Scenario }
 pub type Observation =
   | began(Condition)
   | ended(Condition)
-  | published(Frozen<Roster>)  // The controller has changed the roster.
+  | published(Frozen<Roster>)  // The first roster, or one that the controller has changed.
   | signaled(Signal)           // A signal has reached a running node.
   | sent(Packet)
   | withheld(Packet)  // A mute covers this packet, so nobody misses it.
@@ -75,7 +76,7 @@ fn World.new(scenario: Scenario, seed: Int) -> World {
   // Every other time is a whole millisecond, so a packet that arrives just as it's due is played.
   agenda.add(meeting.playout_delay + 1us, :play(0))
 
-  roster = Frozen.of(Roster(meeting))
+  roster = first_roster(meeting)
   World {
     controller: Controller(roster.value, 0s),
     relays: List.filled_by(meeting.sites.size, id => Relay(id, roster)),
@@ -84,7 +85,15 @@ fn World.new(scenario: Scenario, seed: Int) -> World {
     blank_network: Network(meeting, scenario.faults, ~seed),
     conditions: Conditions(),
     agenda,
+    observations: [:published(roster)],
   }
+}
+
+// This names the planned destination, so that a report does even if the controller never runs.
+fn first_roster(meeting: Frozen<Meeting>) -> Frozen<Roster> {
+  var roster = Roster(meeting)
+  roster.set_destination(planner.first_plan(meeting).destination)
+  Frozen.of(roster)
 }
 
 // Handles the next event. Returns false when the time is up.
