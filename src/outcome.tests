@@ -305,6 +305,20 @@ test "no step between working relays makes a stream too slow, whichever way it g
   }
 }
 
+test "a late repeat from a crashed destination sends nobody to it again" {
+  var meeting = all_watch_all(2)
+  meeting.sites[2].bridge_kbps = 0
+  scenario = Scenario {
+    meeting: Frozen.of(meeting),
+    duration: 12s,
+    faults: Faults { signal_repeat: 0.05 },
+    incidents: [Incident { condition: :down(:relay(1)), start: 5s }],
+  }
+
+  timeline = simulate_move(scenario, each(0..40)).timeline
+  expect timeline.count(((_, milestone)) => milestone is :move_began(move) and move.to == 1) == 2
+}
+
 // These begin and end on heartbeats, and often leave no destination working for a while.
 fn random_outages(edit rng: Rng) -> List<Incident> {
   List.filled_by(5, _ => {
