@@ -408,3 +408,21 @@ test "a move to a destination begins at just those heartbeats at which one seems
     expect has_begun == (is_ready and not working.is_empty())
   }
 }
+
+test "repeated signals never change whether a destination seems to work" (seed: u32) {
+  set_time_limit(120s)
+  var rng = random.new(seed)
+
+  // Nobody can move, so the bridge matters to the end.
+  meeting = Frozen.of(all_watch_all(2, bridge_kbps: 0))
+  faults = Faults { signal_repeat: rng.float() }
+  incidents = random_outages(edit rng)
+  for _ in 0..5 {
+    duration = heartbeat_interval * rng.between(30, 120)
+    scenario = Scenario { meeting, duration, faults, incidents }
+    Ending { controller, conditions } = simulation.run(scenario, seed, (_, _) => {})
+    if conditions.has(:down(:controller)) { continue }
+    expect controller.is_destination_usable(duration)
+      == scenario.seems_to_work(controller.roster.placement.destination, duration)
+  }
+}
