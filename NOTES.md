@@ -31,7 +31,7 @@
 - The bridge's limit is on the rates of the streams that cross it at one time. Packets may bunch up by 20 ms plus `jitter_ms`, and by that much again for a stream that a step starts just as another stops. Such a burst isn't an overload, and the report's peak leaves it out.
 - The controller gives up on a move, or on a silent relay or bridge, after 3 seconds plus four times the slowest link. It retries a move for as long as its destination works, after the others if the bridge allows.
 - While no destination works, those on the source stay there. Moves begin again at the first heartbeat at which the controller knows of a working one.
-- The controller takes a relay or a bridge to be working again as soon as it hears from it, even by a signal that's repeated late. When it starts or restarts, it takes every relay to be working, so it may try a dead one until it gives up again.
+- The controller takes a relay or a bridge to be working again as soon as it hears from it. A repeat that comes later than the links' delays and jitter allow doesn't count as hearing from it. When it starts or restarts, it takes every relay to be working, so it may try a dead one until it gives up again.
 - No bridge counts as failed while the source seems dead, so people can still leave it. When the source is heard from again, every bridge gets its full time to answer.
 - If the destination or its bridge fails, people go back to the source one at a time, and then on to another destination. They do the same if theirs can't take everyone and one that can comes back. The destination only changes while nobody is on it.
 - The last to arrive goes back first. If their move fails, another goes ahead of them, but only if everyone who is left could still follow in some order.

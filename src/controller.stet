@@ -115,9 +115,10 @@ pub fn Controller.receive(edit self, signal: ToController, now: Duration) {
   }
 
   match signal {
-    :alive(relay) => @health.note_alive(relay, now)
-    :bridged(relay, move) => {
-      @health.note_bridged(relay, now)
+    :alive(relay, beat) => if @is_fresh(beat, now) { @health.note_alive(relay, now) }
+    :bridged(relay, move, beat) => {
+      crossing = @roster.meeting.sites[relay].bridge_delay + @roster.meeting.jitter
+      if @is_fresh(beat + crossing, now) { @health.note_bridged(relay, now) }
       if relay == @roster.placement.destination and move == @roster.move() {
         @attempt.is_bridged = true
       }
@@ -129,6 +130,11 @@ pub fn Controller.receive(edit self, signal: ToController, now: Duration) {
       @order.retain(person => person != move.person)
     }
   }
+}
+
+// A signal that's later than its link could make it is a repeat, and no sign of life.
+fn Controller.is_fresh(self, sent_by: Duration, now: Duration) -> Bool {
+  now <= sent_by + @roster.meeting.control_delay + @roster.meeting.jitter
 }
 
 // The last packet that only takes the old path has the bridge and the mover's old link to cross.

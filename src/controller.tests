@@ -13,15 +13,15 @@ fn Controller.move(self) -> Move { @roster.move() else panic("no move is under w
 fn Controller.moved(self) -> List<PersonId> { @roster.placement.moved.keys() }
 
 fn Controller.confirm(edit self, move: Move, now: Duration) {
-  @receive(:bridged(1, move), now)
+  @receive(:bridged(1, move, now), now)
   @receive(:confirmed(move), now)
 }
 
 // A heartbeat, just after good news of these relays and their bridges.
 fn Controller.beat_hearing(edit self, relays: [RelayId], now: Duration) {
   for relay in relays {
-    @receive(:alive(relay), now)
-    @receive(:bridged(relay, @roster.move()), now)
+    @receive(:alive(relay, now), now)
+    @receive(:bridged(relay, @roster.move(), now), now)
   }
 
   _ = @heartbeat(now)
@@ -40,8 +40,8 @@ test "the old path stays open for the overlap, and closes on the next confirmati
 test "a move isn't finished until its own bridge is confirmed" {
   var controller = started()
   move = controller.move()
-  controller.receive(:bridged(1, none), 0s)
-  controller.receive(:bridged(2, move), 0s)
+  controller.receive(:bridged(1, none, 0s), 0s)
+  controller.receive(:bridged(2, move, 0s), 0s)
   for now in [1s, 2s] { controller.receive(:confirmed(move), now) }
   expect controller.moved() == []
 }
@@ -124,7 +124,7 @@ test "moving resumes when a destination is back, even if the source is silent" {
   for now in [4s, 4.1s] { controller.beat_hearing([], now) }
   expect controller.roster.move() is none
 
-  controller.receive(:alive(1), 4.15s)
+  controller.receive(:alive(1, 4.15s), 4.15s)
   _ = controller.heartbeat(4.2s)
   expect controller.move().to == 1
 }
@@ -183,4 +183,13 @@ test "everyone gets back from a dead or second-best destination, whichever attem
 
     expect controller.moved().is_empty()
   }
+}
+
+test "a sign of life counts for as long as its links and their jitter could take, and no longer" {
+  var controller = Controller(Roster(Frozen.of(Meeting { ..all_watch_all(3), jitter: 50ms })), 0s)
+  (relay_delay, bridge_delay) = (each(60ms, 61ms), each(130ms, 131ms))
+  for now in [3s, 6s] { controller.receive(:alive(source, now), now) }
+  controller.receive(:alive(1, 6s), 6s + relay_delay)
+  controller.receive(:bridged(1, none, 6s), 6s + bridge_delay)
+  expect controller.is_destination_usable(7s) == (relay_delay == 60ms and bridge_delay == 130ms)
 }

@@ -1,5 +1,6 @@
 // What the nodes send each other. Any signal may be lost, repeated or overtaken, so each one states
-// a fact that's safe to hear again, and its sender repeats it on every heartbeat.
+// a fact that's safe to hear again, and its sender repeats it on every heartbeat. A sign of life
+// has the time of the heartbeat that it stems from, since it says nothing of any later one.
 import ./meeting { Node, PersonId, RelayId }
 import ./roster { Move, Roster }
 
@@ -23,14 +24,14 @@ pub type ToClient =
   | welcome(RelayId, Frozen<Roster>)  // This relay has a session for the client.
 
 pub type ToRelay =
-  | update(Frozen<Roster>)           // From the controller.
-  | hello(PersonId, Frozen<Roster>)  // This client wants a session.
-  | probe(Frozen<Roster>)            // From the source, over the bridge.
+  | update(Frozen<Roster>)                 // From the controller.
+  | hello(PersonId, Frozen<Roster>)        // This client wants a session.
+  | probe(Frozen<Roster>, beat: Duration)  // From the source, over the bridge.
 
 pub type ToController =
-  | alive(RelayId)
-  | bridged(RelayId, Move?)  // A probe reached this relay, and both ends know of this move.
-  | confirmed(Move)          // The mover has been welcomed by their new relay.
+  | alive(RelayId, beat: Duration)
+  | bridged(RelayId, Move?, beat: Duration)  // A probe got here, and both ends know of this move.
+  | confirmed(Move)                          // The mover has been welcomed by their new relay.
 
 pub type Signal =
   | to_client(PersonId, ToClient)

@@ -47,10 +47,12 @@ pub fn Relay.new(id: RelayId, roster: Frozen<Roster>) -> Relay {
 
 pub fn Relay.crash(edit self) { @sessions.clear() }
 
-pub fn Relay.heartbeat(self) -> List<Signal> {
-  var signals: List<Signal> = [:to_controller(:alive(@id))]
+pub fn Relay.heartbeat(self, now: Duration) -> List<Signal> {
+  var signals: List<Signal> = [:to_controller(:alive(@id, now))]
   if @id == source {
-    for relay in @roster.meeting.destinations() { signals.push(:to_relay(relay, :probe(@roster))) }
+    for relay in @roster.meeting.destinations() {
+      signals.push(:to_relay(relay, :probe(@roster, now)))
+    }
   }
 
   signals
@@ -61,7 +63,7 @@ pub fn Relay.receive(edit self, signal: ToRelay) -> Signal? {
   claim if result is some(:to_client(person, _)) { @sessions.has(person) }
 
   // Whichever signal brings a newer roster, the relay takes it up whole, mutes included.
-  claim if signal is :update(roster) | :probe(roster) | :hello(_, roster) {
+  claim if signal is :update(roster) | :probe(roster, _) | :hello(_, roster) {
     identical(@roster, if roster.version > (old @roster).version { roster } else { old @roster })
   }
 
@@ -75,7 +77,7 @@ pub fn Relay.receive(edit self, signal: ToRelay) -> Signal? {
 
   // Only a probe shows that the bridge works, and only for the move that the source knew of.
   claim if result is some(:to_controller(report)) {
-    signal is :probe(roster) and report == :bridged(@id, roster.move())
+    signal is :probe(roster, beat) and report == :bridged(@id, roster.move(), beat)
   }
 
   match signal {
@@ -83,9 +85,9 @@ pub fn Relay.receive(edit self, signal: ToRelay) -> Signal? {
       @adopt(roster)
       none
     }
-    :probe(roster) => {
+    :probe(roster, beat) => {
       @adopt(roster)
-      :to_controller(:bridged(@id, roster.move()))
+      :to_controller(:bridged(@id, roster.move(), beat))
     }
     :hello(person, roster) => {
       @adopt(roster)

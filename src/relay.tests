@@ -34,8 +34,10 @@ test "the destination admits only the mover, and learns of a mute from their hel
 test "a relay learns of a mute from any signal, and no late signal lifts it" {
   (before, muted) = (roster_of_three(), changed(roster_of_three(), next => next.set_muted(0, true)))
   var relay = Relay(source, before)
-  _ = relay.receive(each(ToRelay.update(muted), ToRelay.probe(muted), ToRelay.hello(1, muted)))
-  _ = relay.receive(each(ToRelay.update(before), ToRelay.probe(before), ToRelay.hello(1, before)))
+  _ = relay.receive(each(ToRelay.update(muted), ToRelay.probe(muted, 1s), ToRelay.hello(1, muted)))
+  _ = relay.receive(
+    each(ToRelay.update(before), ToRelay.probe(before, 1s), ToRelay.hello(1, before))
+  )
   expect relay.roster.muted.has(0)
 }
 
@@ -52,8 +54,8 @@ test "a late hello can't reopen a closed path, even after a crash" {
 test "a probe vouches only for the move that the source knew of" {
   during = moving(roster_of_three(), 0)
   var relay = Relay(1, during)
-  expect relay.receive(:probe(roster_of_three())) is some(:to_controller(:bridged(1, none)))
-  expect relay.receive(:probe(during)) == :to_controller(:bridged(1, during.move()))
+  expect relay.receive(:probe(roster_of_three(), 1s)) is some(:to_controller(:bridged(1, none, _)))
+  expect relay.receive(:probe(during, 1s)) == :to_controller(:bridged(1, during.move(), 1s))
 }
 
 test "a relay with a capacity serves one copy of a mover's packet, and still bridges the other" {

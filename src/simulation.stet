@@ -152,7 +152,7 @@ fn World.heartbeat(edit self) {
     if not @is_up(node) { continue }
     signals = match node {
       :controller => @controller.heartbeat(@now)
-      :relay(relay) => @relays[relay].heartbeat()
+      :relay(relay) => @relays[relay].heartbeat(@now)
       :client(person) => @clients[person].heartbeat()
     }
 
