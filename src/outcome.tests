@@ -24,6 +24,22 @@ test "someone who can't reach the destination stays connected, and the rest move
   expect outcome.homes() == [source, 1, 1] and outcome.missed() == 0
 }
 
+// Five people who can only cross in a few orders, and too many pairs for a complete search.
+test "a first move that times out doesn't lead a large meeting into a dead end" {
+  set_time_limit(120s)
+  pairs = [(0, 1), (0, 4), (1, 0), (1, 3), (2, 0), (3, 0), (4, 2), (4, 3)]
+  var meeting = meeting_of(33, 1100, (watcher, speaker) => {
+    pairs.has((watcher, speaker)) or (watcher > 4 and (watcher + 1) / 2 == (speaker + 1) / 2)
+  })
+
+  for edit person in meeting.people { person.kbps = 550 }
+  for person, kbps in [400, 400, 400, 500, 400] { meeting.people[person].kbps = u32(kbps) }
+  meeting.sites[2].bridge_kbps = 0
+  incidents = [Incident { condition: :cut(:client(2), :relay(1)), start: 0s, end: 4s }]
+  outcome = simulate_move(Scenario { meeting: Frozen.of(meeting), duration: 20s, incidents }, 1)
+  expect outcome.roster.placement.moved.size == 33
+}
+
 test "a destination that can't work is passed over without a gap" {
   conditions: List<Condition> = match each(0..3) {
     0 => [:down(:relay(1))]
