@@ -71,6 +71,29 @@ test "a plan goes on from the moves so far, and puts off those whose moves faile
   expect plan_for(Frozen.of(all_watch_all(4)), 1, [2], failures).order() == [3, 1, 0]
 }
 
+test "failed attempts never make a plan move fewer people, however small the budget" (seed: u32) {
+  var rng = random.new(seed)
+  bridge_kbps = u32(100 * rng.between(6, 16))
+  var uneven = random_meeting(edit rng, 7, bridge_kbps)
+  if rng.chance(0.5) { uneven.sites[1].capacity_kbps = u32(100 * rng.below(50)) }
+  meeting = Frozen.of(uneven)
+  budget = rng.below(100)
+  failures = Map.of(rng.sample(meeting.everyone(), 2), id => ((id, RelayId(1)), 1 + rng.below(2)))
+
+  order = plan_for(meeting, 1, [], failures, budget).order()
+  for at, person in order { expect is_allowed(meeting.value, order[..at], person) }
+  expect order.size >= plan_for(meeting, 1, [], budget: budget).steps.size
+}
+
+test "nobody waits behind a failing move on a wide bridge, however small the budget" (seed: u32) {
+  var rng = random.new(seed)
+  var meeting = random_meeting(edit rng, 7, 10_000)
+  meeting.sites[1].capacity_kbps = u32(100 * rng.below(50))
+  failures = Failures.of_pairs([((0, 1), 1)])
+  order = plan_for(Frozen.of(meeting), 1, [], failures, rng.below(100)).order()
+  expect not order.has(0) or order.last() == 0
+}
+
 test "the destination that takes the most people wins, then the nearest, then the first" {
   var meeting = all_watch_all(3)
   expect choose(Frozen.of(meeting), [1, 2])?.destination == 1
