@@ -67,17 +67,21 @@ pub fn plan_for(
   claim result.destination == destination
 
   var split = Split(meeting, destination, moved)
-  var search = Search {
-    failures,
-    goal: split.remaining().count(person => split.obstacle(person) != :no_link),
-    budget,
-    dead_end_cost: dead_end_cost(meeting.value),
-  }
-
+  goal = split.remaining().count(person => split.obstacle(person) != :no_link)
+  var usual = Search { goal, budget, dead_end_cost: dead_end_cost(meeting.value) }
+  var search = Search { ..usual, failures }
   search.extend(split)
 
+  // A search that puts people off, and is cut short, may miss an order that the usual one finds.
+  if search.budget < 0 and not failures.is_empty() { usual.extend(split) }
+  order = if usual.best.size > search.best.size {
+    put_off_failures(split, usual.best, failures)
+  } else {
+    search.best
+  }
+
   var steps = List<Step>()
-  for person in search.best {
+  for person in order {
     steps.push(Step { person, load: split.load_during(person) })
     split.move(person)
   }
@@ -86,13 +90,37 @@ pub fn plan_for(
     (person, split.obstacle(person) else panic("the search only stops where no step is possible"))
   })
 
-  Plan { destination, steps, left_behind, is_cut_short: search.budget < 0 }
+  Plan { destination, steps, left_behind, is_cut_short: search.budget < 0 and order.size < goal }
+}
+
+// Puts each person whose move has failed as late in the order as the limits allow.
+fn put_off_failures(start: Split, order: [PersonId], failures: Failures) -> List<PersonId> {
+  failed = order.filter_map(person => (try failures.get((person, start.destination)), person))
+  var current = copy order
+  for (_, person) in failed.sorted() {
+    others = current.filter(other => other != person)
+    for at in reverse 0..=others.size {
+      current = others[..at] + [person] + others[at..]
+      if is_possible(copy start, current) { break }
+    }
+  }
+
+  current
+}
+
+fn is_possible(take split: Split, order: [PersonId]) -> Bool {
+  for person in order {
+    if split.obstacle(person) is not none { return false }
+    split.move(person)
+  }
+
+  true
 }
 
 // A depth-first search that tries the lightest step first. What's possible next depends on who has
 // moved and not on their order, so it visits each set of people once.
 type Search {
-  failures: Failures,
+  failures: Failures = Map(),
   goal: Int,
   budget: Int,
   dead_end_cost: Int,
