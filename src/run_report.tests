@@ -101,3 +101,13 @@ test "a crash of the controller alone never changes the destination, or who has 
     expect outcome.remaining_plan.left_behind == plan.left_behind
   }
 }
+
+test "a run that followed a plan to its end still says that the search was cut short" {
+  set_time_limit(120s)
+  var meeting = all_watch_all(24)
+  meeting.sites[1].capacity_kbps = 23_000
+  meeting.sites[2].bridge_kbps = 0
+  outcome = simulate_move(Scenario { meeting: Frozen.of(meeting), duration: 3s }, 1)
+  expect outcome.remaining_plan.steps.is_empty()
+  expect left_behind(outcome).ends_with("Not every order was tried, so another might move more.\n")
+}
