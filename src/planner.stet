@@ -31,6 +31,7 @@ pub fn choose(
   meeting: Frozen<Meeting>,
   destinations: [RelayId],
   failures: Failures = Map(),
+  budget: Int = search_budget,
 ) -> Plan? {
   claim if result is some(plan) {
     destinations.has(plan.destination)
@@ -38,7 +39,7 @@ pub fn choose(
     destinations.is_empty()
   }
 
-  plans = destinations.map(destination => plan_for(meeting, destination, [], failures))
+  plans = destinations.map(destination => plan_for(meeting, destination, [], failures, budget))
   plans.min_by(plan => {
     delays = plan.steps.map(step => meeting.link_delay(step.person, plan.destination))
     failed = if plan.steps is [first, ..] {

@@ -94,6 +94,29 @@ test "nobody waits behind a failing move on a wide bridge, however small the bud
   expect not order.has(0) or order.last() == 0
 }
 
+// Relay 1 takes a search, and relay 2 simply takes those who have a link to it.
+fn with_two_tight_destinations(edit rng: random.Rng) -> Frozen<Meeting> {
+  bridge_kbps = u32(100 * rng.between(6, 16))
+  var meeting = random_meeting(edit rng, 7, bridge_kbps)
+  meeting.sites[1].capacity_kbps = u32(100 * rng.below(50))
+  meeting.sites[2].bridge_kbps = 10_000
+  for edit person in meeting.people {
+    if rng.chance(0.4) { person.delays.swap_remove(2) }
+  }
+
+  Frozen.of(meeting)
+}
+
+test "a choice that moves too few people says that a search was cut short" (seed: u32) {
+  var rng = random.new(seed)
+  for budget in 0..100 by 10 {
+    meeting = with_two_tight_destinations(edit rng)
+    plan = choose(meeting, [1, 2], budget: budget) else panic("there are destinations")
+    expect plan.is_cut_short or plan.steps.size == first_plan(meeting).steps.size
+    expect not (plan.is_cut_short and plan.left_behind.is_empty())
+  }
+}
+
 test "the destination that takes the most people wins, then the nearest, then the first" {
   var meeting = all_watch_all(3)
   expect choose(Frozen.of(meeting), [1, 2])?.destination == 1
