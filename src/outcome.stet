@@ -22,6 +22,7 @@ pub data Outcome {
   traffic: Traffic,
   roster: Roster,  // This and the rest are as they stood at the end.
   remaining_plan: Plan,
+  might_move_more: Bool,
   is_controller_down: Bool,
   is_destination_answering: Bool,
 }
@@ -55,12 +56,15 @@ pub fn simulate_move(scenario: Scenario, seed: Int) -> Outcome {
     }
   })
 
+  remaining_plan = ending.controller.remaining_plan()
+  might_move_more = planner.might_move_more(scenario.meeting, remaining_plan)
   Outcome {
     timeline,
     receptions: gaps.receptions,
     traffic: audit.traffic,
     roster: ending.controller.roster,
-    remaining_plan: ending.controller.remaining_plan(),
+    remaining_plan,
+    might_move_more,
     is_controller_down: ending.conditions.has(:down(:controller)),
     is_destination_answering: is_destination_answering(ending, scenario.duration),
   }

@@ -26,7 +26,7 @@ pub fn render(meeting: Meeting, plan: Plan) -> Text {
       rows.push([meeting.people[person].name, describe_obstacle(meeting, plan, obstacle)])
     }
 
-    text += section("Couldn't move", rows) + search_caveat(plan)
+    text += section("Couldn't move", rows) + search_caveat(plan.is_cut_short)
   }
 
   text
@@ -42,8 +42,8 @@ pub fn describe_obstacle(meeting: Meeting, plan: Plan, obstacle: Obstacle) -> Te
   }
 }
 
-pub fn search_caveat(plan: Plan) -> Str {
-  if plan.is_cut_short { "  Not every order was tried, so another might move more.\n" } else { "" }
+pub fn search_caveat(might_move_more: Bool) -> Str {
+  if might_move_more { "  Not every order was tried, so another might move more.\n" } else { "" }
 }
 
 // A blank line, a title and an indented table.

@@ -40,7 +40,7 @@ pub fn choose(
   }
 
   plans = destinations.map(destination => plan_for(meeting, destination, [], failures, budget))
-  plans.min_by(plan => {
+  best = try plans.min_by(plan => {
     delays = plan.steps.map(step => meeting.link_delay(step.person, plan.destination))
     failed = if plan.steps is [first, ..] {
       failures.get((first.person, plan.destination))
@@ -49,6 +49,23 @@ pub fn choose(
     }
 
     (-plan.steps.size, failed else 0, delays.max() else 0s)
+  })
+
+  Plan { ..best, is_cut_short: might_be_beaten(best, plans) }
+}
+
+// Whether some order from the start might leave fewer people behind than this plan does. A search
+// that goes on from the moves of a run can't tell, since it takes those as given.
+pub fn might_move_more(meeting: Frozen<Meeting>, plan: Plan, budget: Int = search_budget) -> Bool {
+  if plan.left_behind.is_empty() { return false }
+  plans = meeting.destinations().map(relay => plan_for(meeting, relay, [], budget: budget))
+  might_be_beaten(plan, plans)
+}
+
+fn might_be_beaten(plan: Plan, from_the_start: [Plan]) -> Bool {
+  left = plan.left_behind.size
+  left > 0 and from_the_start.any(other => {
+    other.is_cut_short or (other.destination == plan.destination and other.left_behind.size < left)
   })
 }
 

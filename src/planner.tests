@@ -117,6 +117,20 @@ test "a choice that moves too few people says that a search was cut short" (seed
   }
 }
 
+test "after any moves, a plan is only beyond doubt if no order leaves fewer behind" (seed: u32) {
+  var rng = random.new(seed)
+  meeting = with_two_tight_destinations(edit rng)
+  var moved = List<PersonId>()
+  for person in rng.sample(meeting.everyone(), 6) {
+    if is_allowed(meeting.value, moved, person) { moved.push(person) }
+  }
+
+  plan = plan_for(meeting, 1, moved)
+  is_best = plan.left_behind.size == plan_for(meeting, 1, []).left_behind.size
+  expect might_move_more(meeting, plan) != is_best
+  expect might_move_more(meeting, plan, rng.below(100)) or is_best
+}
+
 test "the destination that takes the most people wins, then the nearest, then the first" {
   var meeting = all_watch_all(3)
   expect choose(Frozen.of(meeting), [1, 2])?.destination == 1

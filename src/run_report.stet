@@ -118,7 +118,7 @@ fn left_behind(outcome: Outcome) -> Text {
     }
   }
 
-  section("Couldn't move", rows) + search_caveat(outcome.remaining_plan)
+  section("Couldn't move", rows) + search_caveat(outcome.might_move_more)
 }
 
 fn why_left(outcome: Outcome, person: PersonId) -> Text {
