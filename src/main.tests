@@ -444,6 +444,17 @@ test "a failing move is retried, and counted, only while its destination works" 
   })
 }
 
+test "a failed move back to the source isn't counted as an attempt to leave it" with scenarios {
+  with_examples(() => {
+    crashes = `"crashes": [{"node": "new", "at_ms": 1000, "for_ms": 12000}]`
+    cuts = `"cuts": [{"between": ["bo", "old"], "at_ms": 1000, "for_ms": 11000}]`
+    input = ann_and_bo("{crashes}, {cuts}, \"duration_ms\": 13200")
+    report = run_command("run -", input: input).stdout
+    expect report.count("bo isn't confirmed, and stays on new") == 2
+    expect report.ends_with("  ann  ran out of time\n  bo   ran out of time\n")
+  })
+}
+
 test "moves begin again as soon as the destination is back" with scenarios {
   with_examples(() => {
     input = ann_and_bo(`"crashes": [{"node": "new", "at_ms": 0, "for_ms": 20000}]`)
