@@ -82,6 +82,38 @@ test "the verdict and the reasons go by how the timeline leaves things" (seed: u
   }
 }
 
+test "the reasons count just those attempts that the timeline shows to leave the source" (
+  seed: u32,
+) {
+  set_time_limit(120s)
+  var rng = random.new(seed)
+  var meeting = all_watch_all(2)
+  meeting.sites[2].bridge_kbps = 0
+
+  // The destination is back just before the end, and moves in either direction may have failed.
+  var incidents: List<Incident> = [
+    Incident { condition: :down(:relay(1)), start: 100ms * rng.below(8), end: 9s },
+  ]
+  for person in meeting.everyone() {
+    cut = Condition.cut(:client(person), :relay(rng.below(2)))
+    incidents.push(Incident { condition: cut, start: 200ms, end: 1s * rng.between(1, 8) })
+  }
+
+  outcome = simulate_move(Scenario { meeting: Frozen.of(meeting), duration: 9.2s, incidents }, 1)
+  counts = meeting.people.map(person => {
+    timeline(outcome).count("{person.name} isn't confirmed, and stays on old")
+  })
+
+  order = outcome.remaining_plan.order()
+  for person in order {
+    expect why_left(outcome, person).starts_with(match (counts[person], counts[order[0]]) {
+      (0, 0) => "ran out of time"
+      (0, _) => "is waiting for p{order[0]} "
+      (count, _) => "wasn't confirmed in {count} attempt"
+    })
+  }
+}
+
 test "a crash of the controller alone never changes the destination, or who has an obstacle" (
   seed: u32,
 ) {
