@@ -39,7 +39,7 @@
 - "At the end" means as the timeline leaves things, so what's due at exactly `duration_ms` hasn't happened. The destination isn't answering at the end exactly when it's crashed, or its link to the source is cut and someone hasn't moved, or the controller is running and has given up on it or its bridge.
 - The report names the destination that the controller chose last, or the one that `plan` gives if it never chose.
 - After its first line, the report says if the controller is down at the end, and then if the destination isn't answering.
-- Someone who hasn't moved gets the first reason that applies: an obstacle in the plan, no working destination, no working controller, their own unconfirmed attempts, and then waiting for someone else or running out of time.
+- Someone who hasn't moved gets the first reason that applies: an obstacle in the plan, no working destination, no working controller, their own unconfirmed attempts to leave the source, and then waiting for someone else or running out of time.
 - The source keeps running once it's empty, unless the scenario crashes it.
 - In a crash every node keeps its roster, and a client also keeps its own mute and how far it has played. Sessions, buffered packets and the plan are lost.
 - Each stream has a packet every 20 ms. A gap is a run of watched packets that weren't played, for any reason but a mute, including a crash of the speaker or the watcher. Its time is when its first packet was captured.

@@ -29,8 +29,10 @@ pub data Outcome {
 
 pub fn Outcome.is_emptied(self) -> Bool { @roster.is_source_empty() and @is_destination_answering }
 
-pub fn Outcome.canceled_moves(self, person: PersonId) -> Int {
-  @timeline.count(((_, milestone)) => milestone is :move_canceled(move) and move.person == person)
+pub fn Outcome.failed_departures(self, person: PersonId) -> Int {
+  @timeline.count(((_, milestone)) => {
+    milestone is :move_canceled(move) and move.person == person and move.from == source
+  })
 }
 
 // Fails with a Violation if the nodes break a rule.

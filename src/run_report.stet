@@ -129,12 +129,12 @@ fn why_left(outcome: Outcome, person: PersonId) -> Text {
 
   if not outcome.is_destination_answering { return "had no working destination" }
   if outcome.is_controller_down { return "had no working controller" }
-  attempts = outcome.canceled_moves(person)
+  attempts = outcome.failed_departures(person)
   if attempts > 0 {
     return "wasn't confirmed in {attempts.with_noun("attempt", "attempts")}"
   }
 
   next = plan.steps[0].person
-  if outcome.canceled_moves(next) == 0 { return "ran out of time" }
+  if outcome.failed_departures(next) == 0 { return "ran out of time" }
   "is waiting for {outcome.roster.meeting.people[next].name} to move first"
 }
