@@ -173,6 +173,16 @@ test "a host's mute makes no gap, whenever it comes and whichever relay hears of
   expect outcome.missed() == 0
 }
 
+test "a host's mute that's waiting for a crashed controller hides no gap" {
+  outcome = three_people([
+    Incident { condition: :down(:controller), start: 1s },
+    Incident { condition: :muted(0, :host), start: 2s },
+    Incident { condition: :down(:relay(1)), start: 5s, end: 7s },
+  ])
+
+  expect outcome.receptions.map(reception => reception.gaps) == [2, 2, 2]
+}
+
 test "a run fails if its nodes break a rule" {
   // No scenario file gives this: relays serve a watcher whom the plan knows nothing of.
   var meeting = all_watch_all(2)
