@@ -246,6 +246,20 @@ test "whatever breaks for a while, everyone moves in the end and the gaps stop" 
   expect outcome.missed() == simulate_move(Scenario { ..scenario, duration: 10s }, seed).missed()
 }
 
+test "mutes that never reach the controller leave the gaps as they are without them" (seed: u32) {
+  set_time_limit(120s)
+  var rng = random.new(seed)
+  meeting = Frozen.of(random_meeting(edit rng, 4, 2000))
+  crash = Incident { condition: :down(:controller), start: Duration.from_ms(rng.below(1500)) }
+  incidents = random_breakages(edit rng, meeting.value) + [crash]
+  mutes = meeting.everyone().map(person => brief(edit rng, :muted(person, :host)))
+  unheard = mutes.filter(mute => mute.start > crash.start)
+
+  scenario = Scenario { meeting, duration: 5s, faults: Faults { packet_loss: 0.1 }, incidents }
+  expect simulate_move(Scenario { ..scenario, incidents: incidents + unheard }, seed).receptions
+    == simulate_move(scenario, seed).receptions
+}
+
 test "no rule is broken on a terrible network with a narrow bridge" (seed: u32) {
   set_time_limit(120s)
   var rng = random.new(seed)
