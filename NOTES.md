@@ -42,6 +42,6 @@
 - Someone who hasn't moved gets the first reason that applies: an obstacle in the plan, no working destination, no working controller, their own unconfirmed attempts to leave the source, and then waiting for someone else or running out of time.
 - The source keeps running once it's empty, unless the scenario crashes it.
 - In a crash every node keeps its roster, and a client also keeps its own mute and how far it has played. Sessions, buffered packets and the plan are lost.
-- Each stream has a packet every 20 ms. A gap is a run of watched packets that weren't played, for any reason but a mute, including a crash of the speaker or the watcher. Its time is when its first packet was captured.
+- Each stream has a packet every 20 ms. A gap is a run of watched packets that weren't played, for any reason but a mute, including a crash of the speaker or the watcher. Its time is when its first packet was captured. The host's mute counts as a reason from when the controller takes it.
 - A cut link loses what's sent in either direction while it's cut. A repeated signal arrives up to 5 seconds late.
 - Relays and participants all need different names, and none may be called `controller`. A scenario in which someone watches themselves is refused.

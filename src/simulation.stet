@@ -175,9 +175,9 @@ fn World.capture(edit self, number: Int) {
   @agenda.add(@now + packet_interval, :capture(number + 1))
   for speaker in 0..@clients.size {
     packet = Packet { speaker, number }
-    if @clients[speaker].is_muted() or @conditions.has(:muted(speaker, :host)) {
-      @observations.push(:withheld(packet))
-    }
+    is_host_muted =
+      @conditions.has(:muted(speaker, :host)) and @controller.roster.muted.has(speaker)
+    if @clients[speaker].is_muted() or is_host_muted { @observations.push(:withheld(packet)) }
 
     frame = Frame { packet, version: @clients[speaker].roster.version }
     for relay in @clients[speaker].uplinks() {
