@@ -90,6 +90,13 @@ pub fn Client.receive(edit self, signal: ToClient) -> Signal? {
       and roster.move() == move
   }
 
+  // And it answers every such welcome.
+  claim if signal is :welcome(sender, roster) and @roster.move() is some(move) {
+    if move.person == @id and move.to == sender and roster.move() == move {
+      result is some(:to_controller(:confirmed(confirmed))) and confirmed == move
+    }
+  }
+
   match signal {
     :update(roster) => {
       @adopt(roster)

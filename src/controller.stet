@@ -75,6 +75,9 @@ pub fn Controller.heartbeat(edit self, now: Duration) -> List<Signal> {
     (old @health).is_usable(move.to, now)
   }
 
+  // Nothing that was confirmed of an earlier attempt counts for a new one.
+  claim if @roster.move() != (old @roster).move() { @is_unconfirmed() }
+
   // When everyone is on the source and any destination works, a working one is chosen at once, and
   // someone starts moving there unless the plan has no step.
   spec before = (old @roster).placement
@@ -112,6 +115,29 @@ pub fn Controller.receive(edit self, signal: ToController, now: Duration) {
   // And only once the overlap that an earlier confirmation began is over.
   claim if @roster.version != (old @roster).version {
     (old @attempt).overlap_ends is some(ends) and ends <= now
+  }
+
+  // And only if the bridge was confirmed too, unless what they're leaving seems dead.
+  claim if (old @roster).move() is some(move) and @roster.move() != move {
+    (old @attempt).is_bridged
+      or not (old @health).is_alive(move.from, now)
+      or (move.from != source and not (old @health).is_usable(move.from, now))
+  }
+
+  // Only the destination confirms the bridge, and only for the attempt that's under way.
+  claim if @attempt.is_bridged and not (old @attempt).is_bridged {
+    signal is :bridged(relay, move, _)
+      and relay == @roster.placement.destination
+      and move == @roster.move()
+  }
+
+  // Once all of that holds, a confirmation does finish the move.
+  claim if signal is :confirmed(move)
+      and (old @roster).move() == move
+      and (old @attempt).is_bridged
+      and (old @attempt).overlap_ends is some(ends)
+      and ends <= now {
+    @roster.placement.mover is none and @roster.placement.home(move.person) == move.to
   }
 
   match signal {
@@ -222,6 +248,7 @@ fn Controller.reorder(edit self) {
 fn Controller.advance(edit self, now: Duration) {
   require @roster.placement.mover is none
   claim if @is_destination_usable(now) returns true { @roster.is_step_fast_enough() }
+  claim @is_unconfirmed()
 
   // When no destination works, the roster still names the last one that was chosen.
   if not @health.is_usable(@roster.placement.destination, now) { return }
@@ -236,6 +263,7 @@ fn Controller.advance(edit self, now: Duration) {
 fn Controller.retreat(edit self, now: Duration) {
   require @roster.placement.mover is none
   claim if @is_destination_usable(now) returns true { @roster.is_step_fast_enough() }
+  claim @is_unconfirmed()
   claim if @roster.move() is some(move) { move.to == source }
 
   @order.clear()
@@ -250,6 +278,7 @@ fn Controller.retreat(edit self, now: Duration) {
 fn Controller.begin_move(edit self, person: PersonId, now: Duration) -> Bool {
   require @roster.placement.mover is none
   claim if @is_destination_usable(now) returns true { @roster.is_step_fast_enough() }
+  claim @is_unconfirmed()
 
   if @roster.placement.moved.has(person) and not @may_go_back(person, now) { return false }
 
@@ -269,4 +298,9 @@ fn Controller.may_go_back(self, person: PersonId, now: Duration) -> Bool {
   if not @is_destination_usable(now) { return true }
   during.has_fast_path(meeting.value, person)
     and lets_the_rest_follow(meeting, during, person, :bridge_and_delay)
+}
+
+// For claims: nothing has been confirmed of any move that's under way.
+spec fn Controller.is_unconfirmed(self) -> Bool {
+  @roster.placement.mover is none or (not @attempt.is_bridged and @attempt.overlap_ends is none)
 }
