@@ -1,7 +1,12 @@
 # Notes
 
-## Open question
+## Open questions
 - Should the others go on to a working destination while someone is stuck on a failed one, because their client or the source is down or out of reach? For now they wait until that person is back on the source or the failed destination works again. Going on would spread the meeting over three relays, and a roster has only two.
+- Should the bridge's limit hold people on a relay that seems dead? For now it does, since the relay may only be out of the controller's reach. So if a narrow bridge has no room for their step, or their step would leave no way back for a client that's down, they stay and hear nothing. Moving them with no bridge would rescue them, but would split the meeting if the relay is alive.
+- If no destination can take everyone, should people leave theirs when one that takes more comes back? For now they stay, so `run` can move fewer than `plan` says. Changing would move each of them twice more.
+- Should someone who loses their link to the destination after their move be taken back? For now nobody notices: it shows as gaps, and `run` still exits with 0. Clients would have to report to the controller.
+- Should a move wait longer when the relay that it leaves seems dead? For now it doesn't, so if only that relay's link to the controller is cut, a mover 400 ms from it can miss a few packets, against rule 6. A longer overlap would slow the rescue after a real crash.
+- Should rule 3 hold when a blank is lost or late? For now the watcher can't tell that from a lost packet, and may hear a few more packets by another path. Closing that would take holding a stream back after every lost packet.
 
 ## Rules that must always hold
 1. Nobody plays the same numbered packet twice.
@@ -41,7 +46,7 @@
 - After its first line, the report says if the controller is down at the end, and then if the destination isn't answering.
 - Someone who hasn't moved gets the first reason that applies: an obstacle in the plan, no working destination, no working controller, their own unconfirmed attempts to leave the source, and then waiting for someone else or running out of time.
 - The source keeps running once it's empty, unless the scenario crashes it.
-- In a crash every node keeps its roster, and a client also keeps its own mute and how far it has played. Sessions, buffered packets and the plan are lost.
+- In a crash every node keeps its roster, a client also keeps its own mute, how far it has played and which streams a mute has stopped, and a relay with a capacity keeps which packets it has sent. Sessions, buffered packets and the plan are lost.
 - Each stream has a packet every 20 ms. A gap is a run of watched packets that weren't played, for any reason but a mute, including a crash of the speaker or the watcher. Its time is when its first packet was captured. The host's mute counts as a reason from when the controller takes it.
 - A cut link loses what's sent in either direction while it's cut. A repeated signal arrives up to 5 seconds late.
 - Relays and participants all need different names, and none may be called `controller`. A scenario in which someone watches themselves is refused.

@@ -59,7 +59,8 @@ Each node's rules are in `src/controller.stet`, `src/relay.stet` and `src/client
 - A client sends nothing while it has muted itself or its roster says that the host has, and a relay forwards only blanks for a stream that its roster says is muted. Once a blank has stopped a stream for a client, it plays none of it that only older rosters let through, even after a crash.
 - A relay bridges exactly the streams that its roster counted, if their speaker has a session there.
 - The controller begins no move to a destination while it has given up on that destination or its bridge. If everyone is on the source, nobody is moving and any destination seems to work, its next heartbeat chooses one that does, and begins a move if the plan for it has a step. When it gives up is only tested.
-- The controller takes someone off their relay only on a confirmation of that very attempt, which a client gives only when the new relay has welcomed it. Short of a crash, a relay ends a session only when its roster says so, and a client closes a path only when the relay that it's staying on has welcomed it.
+- The controller takes someone off their relay only on a confirmation of that very attempt, which a client gives exactly when the new relay welcomes it. The bridge has to be confirmed for that attempt too, unless the relay that they're leaving seems dead, or is a destination whose bridge does. With the bridge confirmed and the wait over, the client's next confirmation does finish the move. How long it waits is only tested.
+- Short of a crash, a relay ends a session only when its roster says so, and a client closes a path only when the relay that it's staying on has welcomed it.
 
 **Checked as each step begins,** by checks that are proved to be exact and never to be skipped:
 - No roster asks more of the bridge than its limit, or more of the destination than its capacity.
@@ -73,8 +74,8 @@ That the planner only proposes steps that pass is tested. If one didn't, the run
 - the streams on the bridge fit its limit under each roster, and across changes of roster they never run ahead of it by more than the short bursts that NOTES.md allows;
 - what a destination sends to its clients under each packet number fits its capacity. That count starts again when someone leaves it.
 
-**Only tested:** that packets and blanks are delivered and moves finish at all; that a stream comes back when its mute is lifted; that lost signals and controller crashes cause no gaps; recovery from other crashes and cuts; which relays seem dead, and that moving resumes once some people have moved, against random outages; how far behind a packet has to be for a relay to drop it; the planner, against a search of every order; the audit, and that it's shown everything; reading scenarios, though it's proved that the lists of who watches whom agree in both directions; the report's numbers; and its verdict, its reasons and the exit code, against random crashes and cuts.
+**Only tested:** that packets and blanks are delivered and moves finish at all; that a stream comes back when its mute is lifted; that lost signals and controller crashes cause no gaps; recovery from other crashes and cuts; which relays seem dead, and that moving resumes once some people have moved, against random outages and repeated signals; that no step back leaves the others without a way back; how far behind a packet has to be for a relay to drop it; the planner, against a search of every order; the audit, and that it's shown everything; reading scenarios, though it's proved that the lists of who watches whom agree in both directions; the report's numbers; and its verdict, its reasons and the exit code, against random crashes and cuts.
 
 ## Size
 
-The planner's search is complete for up to 16 people. Beyond that it may stop early, and the report then says so. Simulating takes about half a second for each million packets played, so 40 seconds of 100 people who all watch each other take about 10. Planning a webinar with three speakers takes under a second for 1,000 people, and for 10,000 about 6 seconds and 1.4 GB.
+The planner's search is complete for up to 16 people. Beyond that it may stop early, and either report then says so if someone is left behind. Simulating takes about half a second for each million packets played, so 40 seconds of 100 people who all watch each other take about 10. Planning a webinar with three speakers takes under a second for 1,000 people, and for 10,000 about 6 seconds and 1.4 GB.
