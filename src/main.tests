@@ -626,3 +626,162 @@ test "a stream that's too late even without jitter keeps nobody from moving" wit
     }
   })
 }
+
+test "people leave a dead destination by a source that only its bridges show to work"
+    with scenarios {
+  with_examples(() => {
+    input = `
+      {
+        "source": "old",
+        "destinations": [
+          {"name": "new", "bridge_kbps": 10000, "bridge_ms": 10},
+          {"name": "spare", "bridge_kbps": 10000, "bridge_ms": 10}
+        ],
+        "participants": [
+          {"name": "ann", "kbps": 800, "delay_ms": {"old": 20, "new": 20, "spare": 20}},
+          {"name": "bo", "kbps": 800, "delay_ms": {"old": 20, "new": 20, "spare": 20}}
+        ],
+        "cuts": [{"between": ["controller", "old"], "at_ms": 0}],
+        "crashes": [{"node": "new", "at_ms": 5000}]
+      }
+      `
+    expect run_command("run -", input: input) == CommandResult {
+      exit_code: 0,
+      stdout: """
+        2 of 2 moved from old to spare.
+
+        Timeline
+          0.000s  the link between controller and old is cut
+          0.000s  ann starts moving to new
+          0.360s  ann is confirmed, and leaves old
+          0.400s  bo starts moving to new
+          0.760s  bo is confirmed, and leaves old
+          5.000s  new crashes
+          8.000s  bo starts moving to old
+          8.260s  bo is confirmed, and leaves new
+          8.300s  ann starts moving to old
+          8.560s  ann is confirmed, and leaves new
+          8.600s  ann starts moving to spare
+          8.960s  ann is confirmed, and leaves old
+          9.000s  bo starts moving to spare
+          9.360s  bo is confirmed, and leaves old
+
+        Gaps (2,616 packets played, 344 missed)
+          watcher  gaps  missed  longest
+          ann         1     171  3.42s of bo, from 4.980s
+          bo          1     173  3.46s of ann, from 4.980s
+
+        Bridge traffic
+          direction     packets   total      peak       limit
+          old to new         65  130 kB  800 kbps  10000 kbps
+          new to old         33   66 kB  800 kbps  10000 kbps
+          old to spare       37   74 kB  800 kbps  10000 kbps
+          spare to old       33   66 kB  800 kbps  10000 kbps
+
+        Couldn't move
+          none
+
+        """,
+    }
+  })
+}
+
+test "a move waits for the bridge, even if the controller can't reach the source" with scenarios {
+  with_examples(() => {
+    input = `
+      {
+        "source": "old",
+        "destinations": [{"name": "new", "bridge_kbps": 10000, "bridge_ms": 10}],
+        "participants": [
+          {"name": "ann", "kbps": 800, "delay_ms": {"old": 20, "new": 20}},
+          {"name": "bo", "kbps": 800, "delay_ms": {"old": 250, "new": 20}}
+        ],
+        "cuts": [
+          {"between": ["controller", "old"], "at_ms": 0},
+          {"between": ["ann", "new"], "at_ms": 0, "for_ms": 6000}
+        ]
+      }
+      `
+    expect run_command("run -", input: input) == CommandResult {
+      exit_code: 0,
+      stdout: """
+        2 of 2 moved from old to new.
+
+        Timeline
+          0.000s  the link between controller and old is cut
+          0.000s  the link between ann and new is cut
+          0.000s  ann starts moving to new
+          4.000s  ann isn't confirmed, and stays on old
+          4.100s  bo starts moving to new
+          4.860s  bo is confirmed, and leaves old
+          4.900s  ann starts moving to new
+          6.000s  the link between ann and new is back
+          6.160s  ann is confirmed, and leaves old
+
+        Gaps (2,960 packets played, 0 missed)
+          none
+
+        Bridge traffic
+          direction   packets   total      peak       limit
+          old to new      300  600 kB  800 kbps  10000 kbps
+          new to old       98  196 kB  800 kbps  10000 kbps
+
+        Couldn't move
+          none
+
+        """,
+    }
+  })
+}
+
+test "a cut bridge is passed over, even if the controller can't reach the source" with scenarios {
+  with_examples(() => {
+    input = `
+      {
+        "source": "old",
+        "destinations": [
+          {"name": "new", "bridge_kbps": 10000, "bridge_ms": 10},
+          {"name": "spare", "bridge_kbps": 10000, "bridge_ms": 10}
+        ],
+        "participants": [
+          {"name": "ann", "kbps": 800, "delay_ms": {"old": 20, "new": 20, "spare": 20}},
+          {"name": "bo", "kbps": 800, "delay_ms": {"old": 20, "new": 20, "spare": 20}}
+        ],
+        "cuts": [
+          {"between": ["controller", "old"], "at_ms": 0},
+          {"between": ["old", "new"], "at_ms": 0}
+        ]
+      }
+      `
+    expect run_command("run -", input: input) == CommandResult {
+      exit_code: 0,
+      stdout: """
+        2 of 2 moved from old to spare.
+
+        Timeline
+          0.000s  the link between controller and old is cut
+          0.000s  the link between old and new is cut
+          0.000s  ann starts moving to new
+          3.100s  ann isn't confirmed, and stays on old
+          3.200s  ann starts moving to spare
+          3.560s  ann is confirmed, and leaves old
+          3.600s  bo starts moving to spare
+          3.960s  bo is confirmed, and leaves old
+
+        Gaps (2,960 packets played, 0 missed)
+          none
+
+        Bridge traffic
+          direction     packets   total      peak       limit
+          old to new        160  320 kB  800 kbps  10000 kbps
+          new to old        148  296 kB  800 kbps  10000 kbps
+          old to spare       37   74 kB  800 kbps  10000 kbps
+          spare to old       33   66 kB  800 kbps  10000 kbps
+
+        Couldn't move
+          none
+
+        """,
+    }
+  })
+}
