@@ -33,6 +33,9 @@ pub type Controller {
     }
   }
 
+  // Only a signal or a restart changes what the controller has heard.
+  claim every method except [receive, restart] { identical(@health, old @health) }
+
   // Steps only begin on a heartbeat.
   claim every method except [heartbeat, advance, retreat, begin_move] {
     @roster.move() is none or @roster.move() == (old @roster).move()
@@ -138,6 +141,17 @@ pub fn Controller.receive(edit self, signal: ToController, now: Duration) {
       and (old @attempt).overlap_ends is some(ends)
       and ends <= now {
     @roster.placement.mover is none and @roster.placement.home(move.person) == move.to
+  }
+
+  // The source seems to work for the full time after each sign of life from it or over any bridge.
+  // No other signal changes how long it does.
+  claim every time: Duration {
+    @health.is_alive(source, time)
+      == if (old self).shows_source_works(signal, now) {
+        time < now + (old @health).patience
+      } else {
+        (old @health).is_alive(source, time)
+      }
   }
 
   match signal {
@@ -303,4 +317,16 @@ fn Controller.may_go_back(self, person: PersonId, now: Duration) -> Bool {
 // For claims: nothing has been confirmed of any move that's under way.
 spec fn Controller.is_unconfirmed(self) -> Bool {
   @roster.placement.mover is none or (not @attempt.is_bridged and @attempt.overlap_ends is none)
+}
+
+// For claims: the signal stems from the source's heartbeat, and is no later than its links allow.
+spec fn Controller.shows_source_works(self, signal: ToController, now: Duration) -> Bool {
+  meeting = @roster.meeting
+  last_hop = meeting.control_delay + meeting.jitter
+  match signal {
+    :alive(relay, beat) => relay == source and now <= beat + last_hop
+    :bridged(relay, _, beat) => meeting.sites.get(relay) is some(site)
+      and now <= beat + site.bridge_delay + meeting.jitter + last_hop
+    :confirmed(_) => false
+  }
 }

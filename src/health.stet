@@ -1,7 +1,11 @@
 // What the controller believes about the relays, going by when it last heard of each.
 import ./meeting { RelayId, source }
 
-pub type Health { patience: Duration, heard_at: List<Duration>, bridged_at: List<Duration> }
+pub type Health {
+  pub readonly patience: Duration,
+  heard_at: List<Duration>,
+  bridged_at: List<Duration>,
+}
 
 // Every relay starts with the benefit of the doubt.
 pub fn Health.new(relay_count: Size, patience: Duration, now: Duration) -> Health {

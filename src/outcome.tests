@@ -229,6 +229,59 @@ test "lost signals and a crashing controller cost no packets, and the plan is ca
   expect outcome.roster.placement.moved.size == planner.choose(meeting, [1, 2])?.steps.size
 }
 
+// It begins in the first two seconds, and lasts for good or for longer than the controller waits.
+fn source_out_of_reach(edit rng: Rng) -> Incident {
+  start = Duration.from_ms(rng.below(2000))
+  end = if rng.chance(0.3) { start + Duration.from_ms(rng.between(5000, 8000)) } else { none }
+  Incident { condition: :cut(:controller, :relay(source)), start, end }
+}
+
+test "a source that the controller can't reach is emptied without a gap" (seed: u32) {
+  set_time_limit(120s)
+  var rng = random.new(seed)
+
+  // In small rooms on slow links, streams still join the bridge after the controller's wait is
+  // over.
+  room_size = rng.between(2, 3)
+  var slow = meeting_of(12, 2000, (watcher, speaker) => watcher / room_size == speaker / room_size)
+  slow.playout_delay = 1.5s
+  slow.jitter = Duration.from_ms(rng.below(31))
+  for edit site in slow.sites[1..] { site.bridge_delay = Duration.from_ms(rng.below(100)) }
+  for edit person in slow.people {
+    for relay in 0..3 {
+      person.delays[relay] = Duration.from_ms(rng.below(if relay == source { 600 } else { 40 }))
+    }
+  }
+
+  meeting = Frozen.of(slow)
+  incidents = [source_out_of_reach(edit rng)]
+  faults = Faults { signal_repeat: 0.2 }
+  outcome = simulate_move(Scenario { meeting, duration: 25s, faults, incidents }, seed)
+  expect outcome.missed() == 0 and outcome.is_emptied()
+}
+
+test "a source that the controller can't reach still takes people to a working destination" (
+  seed: u32,
+) {
+  set_time_limit(120s)
+  var rng = random.new(seed)
+  meeting = Frozen.of(random_meeting(edit rng, 3, 2000))
+  failing = planner.first_plan(meeting).destination
+  spare = 3 - failing
+
+  // A bridge only matters until everyone has moved.
+  failure = if rng.chance(0.5) {
+    Incident { condition: :down(:relay(failing)), start: Duration.from_ms(rng.below(5000)) }
+  } else {
+    Incident { condition: :cut(:relay(source), :relay(failing)), start: 100ms * rng.below(3) }
+  }
+
+  incidents = [source_out_of_reach(edit rng), failure]
+  faults = Faults { signal_repeat: 0.2 }
+  outcome = simulate_move(Scenario { meeting, duration: 15s, faults, incidents }, seed)
+  expect outcome.homes() == [spare, spare, spare]
+}
+
 test "whatever breaks for a while, everyone moves in the end and the gaps stop" (seed: u32) {
   set_time_limit(120s)
   var rng = random.new(seed)
