@@ -5,7 +5,6 @@
 - Should the bridge's limit hold people on a relay that seems dead? For now it does, since the relay may only be out of the controller's reach. So if a narrow bridge has no room for their step, or their step would leave no way back for a client that's down, they stay and hear nothing. Moving them with no bridge would rescue them, but would split the meeting if the relay is alive.
 - If no destination can take everyone, should people leave theirs when one that takes more comes back? For now they stay, so `run` can move fewer than `plan` says. Changing would move each of them twice more.
 - Should someone who loses their link to the destination after their move be taken back? For now nobody notices: it shows as gaps, and `run` still exits with 0. Clients would have to report to the controller.
-- Should a move wait longer when the relay that it leaves seems dead? For now it doesn't, so if only that relay's link to the controller is cut, a mover 400 ms from it can miss a few packets, against rule 6. A longer overlap would slow the rescue after a real crash.
 - Should rule 3 hold when a blank is lost or late? For now the watcher can't tell that from a lost packet, and may hear a few more packets by another path. Closing that would take holding a stream back after every lost packet.
 
 ## Rules that must always hold
@@ -21,6 +20,8 @@
 10. A destination never sends its clients more than its capacity.
 11. Nobody starts moving to a destination while the controller has given up on it or its bridge.
 12. When a destination works again, moving resumes by itself.
+13. The controller never takes the source for dead while one of its bridges answers.
+14. A move costs nobody a packet when all that's broken is the controller's link to the source.
 
 ## Other rules
 - If not everyone can move, as many as possible do, and the bridge stays up for the rest. Nobody is dropped to empty the relay, even a client that has crashed for good. Someone also stays if moving them first would leave no room on the bridge for a person whose move keeps failing.
@@ -37,7 +38,7 @@
 - The controller gives up on a move, or on a silent relay or bridge, after 3 seconds plus four times the slowest link. It retries a move for as long as its destination works, after the others if the bridge allows.
 - While no destination works, those on the source stay there. Moves begin again at the first heartbeat at which the controller knows of a working one.
 - The controller takes a relay or a bridge to be working again as soon as it hears from it. A repeat that comes later than the links' delays and jitter allow doesn't count as hearing from it. When it starts or restarts, it takes every relay to be working, so it may try a dead one until it gives up again.
-- No bridge counts as failed while the source seems dead, so people can still leave it. When the source is heard from again, every bridge gets its full time to answer.
+- No bridge counts as failed while the source seems dead, so people can still leave it. When the source is heard from again, directly or over a bridge, every bridge gets its full time to answer.
 - If the destination or its bridge fails, people go back to the source one at a time, and then on to another destination. They do the same if theirs can't take everyone and one that can comes back. The destination only changes while nobody is on it.
 - The last to arrive goes back first. If their move fails, another goes ahead of them, but only if everyone who is left could still follow in some order.
 - Someone who is leaving a relay or a bridge that seems dead doesn't wait for the bridge to be confirmed. So rule 6 may not hold if so many signals are lost that a working relay seems dead.

@@ -46,7 +46,7 @@ The controller keeps a versioned *roster* of who is where and who is muted. Node
 2. The client says hello to the new relay, and once it's welcomed, sends and receives on both. It confirms that to the controller, and the destination confirms that the bridge works.
 3. The controller waits for the packets that only took the old path. The client's next confirmation closes that path. A move that isn't confirmed in time is called off, and tried again later.
 
-The controller gives up on a destination if it or its bridge is silent for 3 seconds plus four times the slowest link. People there go back to the source, and everyone waits on it until a destination works.
+The controller gives up on a destination if it or its bridge is silent for 3 seconds plus four times the slowest link. People there go back to the source, and everyone waits on it until a destination works. It gives up on the source only when neither the source nor any of its bridges has been heard from for that long.
 
 Each node's rules are in `src/controller.stet`, `src/relay.stet` and `src/client.stet`, and `src/simulation.stet` runs them together.
 
@@ -58,7 +58,8 @@ Each node's rules are in `src/controller.stet`, `src/relay.stet` and `src/client
 - No move, timeout or crash changes a mute. A client or a relay takes up a newer roster from any signal that carries one, and no node goes back to an older one.
 - A client sends nothing while it has muted itself or its roster says that the host has, and a relay forwards only blanks for a stream that its roster says is muted. Once a blank has stopped a stream for a client, it plays none of it that only older rosters let through, even after a crash.
 - A relay bridges exactly the streams that its roster counted, if their speaker has a session there.
-- The controller begins no move to a destination while it has given up on that destination or its bridge. If everyone is on the source, nobody is moving and any destination seems to work, its next heartbeat chooses one that does, and begins a move if the plan for it has a step. When it gives up is only tested.
+- The controller begins no move to a destination while it has given up on that destination or its bridge. If everyone is on the source, nobody is moving and any destination seems to work, its next heartbeat chooses one that does, and begins a move if the plan for it has a step. When it gives up on a destination is only tested.
+- The source seems to work for the controller's full wait after each sign of life, from the source itself or over any bridge. A late repeat changes nothing, and nor does anything else but a restart. The length of the wait, and that the signs are sent, are only tested.
 - The controller takes someone off their relay only on a confirmation of that very attempt, which a client gives exactly when the new relay welcomes it. The bridge has to be confirmed for that attempt too, unless the relay that they're leaving seems dead, or is a destination whose bridge does. With the bridge confirmed and the wait over, the client's next confirmation does finish the move. How long it waits is only tested.
 - Short of a crash, a relay ends a session only when its roster says so, and a client closes a path only when the relay that it's staying on has welcomed it.
 
@@ -74,7 +75,7 @@ That the planner only proposes steps that pass is tested. If one didn't, the run
 - the streams on the bridge fit its limit under each roster, and across changes of roster they never run ahead of it by more than the short bursts that NOTES.md allows;
 - what a destination sends to its clients under each packet number fits its capacity. That count starts again when someone leaves it.
 
-**Only tested:** that packets and blanks are delivered and moves finish at all; that a stream comes back when its mute is lifted; that lost signals and controller crashes cause no gaps; recovery from other crashes and cuts; which relays seem dead, and that moving resumes once some people have moved, against random outages and repeated signals; that no step back leaves the others without a way back; how far behind a packet has to be for a relay to drop it; the planner, against a search of every order; the audit, and that it's shown everything; reading scenarios, though it's proved that the lists of who watches whom agree in both directions; the report's numbers; and its verdict, its reasons and the exit code, against random crashes and cuts.
+**Only tested:** that packets and blanks are delivered and moves finish at all; that a stream comes back when its mute is lifted; that lost signals, controller crashes and a cut between the controller and the source cause no gaps; recovery from other crashes and cuts; which destinations seem dead, and that moving resumes once some people have moved, against random outages and repeated signals; that no step back leaves the others without a way back; how far behind a packet has to be for a relay to drop it; the planner, against a search of every order; the audit, and that it's shown everything; reading scenarios, though it's proved that the lists of who watches whom agree in both directions; the report's numbers; and its verdict, its reasons and the exit code, against random crashes and cuts.
 
 ## Size
 

@@ -158,7 +158,7 @@ pub fn Controller.receive(edit self, signal: ToController, now: Duration) {
     :alive(relay, beat) => if @is_fresh(beat, now) { @health.note_alive(relay, now) }
     :bridged(relay, move, beat) => {
       crossing = @roster.meeting.sites[relay].bridge_delay + @roster.meeting.jitter
-      if @is_fresh(beat + crossing, now) { @health.note_bridged(relay, now) }
+      if @is_fresh(beat + crossing, now) { @health.note_bridged(relay, beat, now) }
       if relay == @roster.placement.destination and move == @roster.move() {
         @attempt.is_bridged = true
       }

@@ -104,14 +104,27 @@ test "when the destination falls silent, people go back and then on to another" 
   expect controller.move() is Move { person: 0, to: 2, .. }
 }
 
-test "while both relays are silent, the move is called off and no other begins" {
+test "while both relays and every bridge are silent, the move is called off and no other begins" {
+  var controller = started()
+  first = controller.move()
+  for now in [100ms, 200ms] { controller.confirm(first, now) }
+  for now in [2s, 4s, 4.1s] {
+    controller.receive(:alive(2, now), now)
+    _ = controller.heartbeat(now)
+    expect controller.roster.move()?.person == if now == 2s { 1 } else { none }
+  }
+
+  expect controller.moved() == [0]
+}
+
+test "while both relays are silent but another bridge answers, people go back to the source" {
   var controller = started()
   first = controller.move()
   for now in [100ms, 200ms] { controller.confirm(first, now) }
   controller.beat_hearing([2], 2s)
   expect controller.move().person == 1
   for now in [4s, 4.1s] { controller.beat_hearing([2], now) }
-  expect controller.roster.move() is none and controller.moved() == [0]
+  expect controller.move() is Move { person: 0, to: 0, .. }
 }
 
 test "moving resumes when a destination is back, even if the source is silent" {
