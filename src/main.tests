@@ -785,3 +785,192 @@ test "a cut bridge is passed over, even if the controller can't reach the source
     }
   })
 }
+
+test "those who can't go on to a working destination are told who is stuck on a dead one"
+    with scenarios {
+  with_examples(() => {
+    input = `
+      {
+        "source": "old",
+        "destinations": [
+          {"name": "new", "bridge_kbps": 10000, "bridge_ms": 10},
+          {"name": "spare", "bridge_kbps": 10000, "bridge_ms": 10}
+        ],
+        "participants": [
+          {"name": "ann", "kbps": 800, "delay_ms": {"old": 20, "new": 20, "spare": 20}},
+          {"name": "bo", "kbps": 800, "delay_ms": {"old": 20, "new": 20, "spare": 20}},
+          {"name": "cy", "kbps": 800, "delay_ms": {"old": 20, "new": 20, "spare": 20}}
+        ],
+        "crashes": [{"node": "ann", "at_ms": 1500}, {"node": "new", "at_ms": 2000}],
+        "duration_ms": 15000
+      }
+      `
+    expect run_command("run -", input: input) == CommandResult {
+      exit_code: 1,
+      stdout: """
+        1 of 3 moved from old to new.
+        At the end, new or its bridge wasn't answering.
+
+        Timeline
+           0.000s  ann starts moving to new
+           0.260s  ann is confirmed, and leaves old
+           0.300s  bo starts moving to new
+           0.560s  bo is confirmed, and leaves old
+           0.600s  cy starts moving to new
+           0.860s  cy is confirmed, and leaves old
+           1.500s  ann crashes
+           2.000s  new crashes
+           5.000s  cy starts moving to old
+           5.260s  cy is confirmed, and leaves new
+           5.300s  bo starts moving to old
+           5.560s  bo is confirmed, and leaves new
+           5.600s  ann starts moving to old
+           8.700s  ann isn't confirmed, and stays on new
+           8.800s  ann starts moving to old
+          11.900s  ann isn't confirmed, and stays on new
+          12.000s  ann starts moving to old
+
+        Gaps (1,376 packets played, 3,004 missed)
+          watcher  gaps  missed  longest
+          ann         2   1,350  13.5s of bo, from 1.100s
+          bo          2     826  13.1s of ann, from 1.500s
+          cy          2     828  13.1s of ann, from 1.500s
+
+        Bridge traffic
+          direction   packets     total       peak       limit
+          old to new    1,044  2,088 kB  1600 kbps  10000 kbps
+          new to old       61    122 kB  1600 kbps  10000 kbps
+
+        Couldn't move
+          bo  is waiting for ann to leave new
+          cy  is waiting for ann to leave new
+
+        """,
+    }
+  })
+}
+
+test "those whom a better destination would take are told who is stuck on a worse one"
+    with scenarios {
+  with_examples(() => {
+    input = `
+      {
+        "source": "old",
+        "destinations": [
+          {"name": "new", "bridge_kbps": 10000, "bridge_ms": 10},
+          {"name": "spare", "bridge_kbps": 10000, "bridge_ms": 10}
+        ],
+        "participants": [
+          {"name": "ann", "kbps": 800, "delay_ms": {"old": 20, "new": 20, "spare": 20}},
+          {"name": "bo", "kbps": 800, "delay_ms": {"old": 20, "new": 20, "spare": 20}},
+          {"name": "cy", "kbps": 800, "delay_ms": {"old": 20, "new": 20}}
+        ],
+        "crashes": [{"node": "new", "at_ms": 0, "for_ms": 9000}, {"node": "ann", "at_ms": 8000}],
+        "duration_ms": 20000
+      }
+      `
+    expect run_command("run -", input: input) == CommandResult {
+      exit_code: 1,
+      stdout: """
+        1 of 3 moved from old to spare.
+
+        Timeline
+           0.000s  new crashes
+           0.000s  ann starts moving to new
+           3.100s  ann isn't confirmed, and stays on old
+           3.200s  ann starts moving to spare
+           3.460s  ann is confirmed, and leaves old
+           3.500s  bo starts moving to spare
+           3.760s  bo is confirmed, and leaves old
+           8.000s  ann crashes
+           9.000s  new restarts
+           9.100s  bo starts moving to old
+           9.360s  bo is confirmed, and leaves spare
+           9.400s  ann starts moving to old
+          12.500s  ann isn't confirmed, and stays on spare
+          12.600s  ann starts moving to old
+          15.700s  ann isn't confirmed, and stays on spare
+          15.800s  ann starts moving to old
+          18.900s  ann isn't confirmed, and stays on spare
+          19.000s  ann starts moving to old
+
+        Gaps (3,520 packets played, 2,360 missed)
+          watcher  gaps  missed  longest
+          ann         2   1,200  12s of bo, from 7.600s
+          bo          1     580  11.6s of ann, from 8.000s
+          cy          1     580  11.6s of ann, from 8.000s
+
+        Bridge traffic
+          direction     packets     total       peak       limit
+          old to new        310    620 kB  1600 kbps  10000 kbps
+          old to spare    1,406  2,812 kB  1600 kbps  10000 kbps
+          spare to old      521  1,042 kB  1600 kbps  10000 kbps
+
+        Couldn't move
+          bo  is waiting for ann to leave spare
+          cy  is waiting for ann to leave spare
+
+        """,
+    }
+  })
+}
+
+test "nobody is said to wait for someone who's stuck if no other destination works" with scenarios {
+  with_examples(() => {
+    input = `
+      {
+        "source": "old",
+        "destinations": [{"name": "new", "bridge_kbps": 10000, "bridge_ms": 10}],
+        "participants": [
+          {"name": "ann", "kbps": 800, "delay_ms": {"old": 20, "new": 20}},
+          {"name": "bo", "kbps": 800, "delay_ms": {"old": 20, "new": 20}},
+          {"name": "cy", "kbps": 800, "delay_ms": {"old": 20, "new": 20}}
+        ],
+        "crashes": [{"node": "ann", "at_ms": 1500}, {"node": "new", "at_ms": 2000}],
+        "duration_ms": 15000
+      }
+      `
+    expect run_command("run -", input: input) == CommandResult {
+      exit_code: 1,
+      stdout: """
+        1 of 3 moved from old to new.
+        At the end, new or its bridge wasn't answering.
+
+        Timeline
+           0.000s  ann starts moving to new
+           0.260s  ann is confirmed, and leaves old
+           0.300s  bo starts moving to new
+           0.560s  bo is confirmed, and leaves old
+           0.600s  cy starts moving to new
+           0.860s  cy is confirmed, and leaves old
+           1.500s  ann crashes
+           2.000s  new crashes
+           5.000s  cy starts moving to old
+           5.260s  cy is confirmed, and leaves new
+           5.300s  bo starts moving to old
+           5.560s  bo is confirmed, and leaves new
+           5.600s  ann starts moving to old
+           8.700s  ann isn't confirmed, and stays on new
+           8.800s  ann starts moving to old
+          11.900s  ann isn't confirmed, and stays on new
+          12.000s  ann starts moving to old
+
+        Gaps (1,376 packets played, 3,004 missed)
+          watcher  gaps  missed  longest
+          ann         2   1,350  13.5s of bo, from 1.100s
+          bo          2     826  13.1s of ann, from 1.500s
+          cy          2     828  13.1s of ann, from 1.500s
+
+        Bridge traffic
+          direction   packets     total       peak       limit
+          old to new    1,044  2,088 kB  1600 kbps  10000 kbps
+          new to old       61    122 kB  1600 kbps  10000 kbps
+
+        Couldn't move
+          bo  had no working destination
+          cy  had no working destination
+
+        """,
+    }
+  })
+}
