@@ -1,6 +1,6 @@
 import random { Rng }
 import ./incidents { Incident }
-import ./meeting { Node }
+import ./meeting { Node, Site }
 import ./outcome { simulate_move }
 import ./planner
 import ./samples { all_watch_all, random_meeting }
@@ -142,4 +142,77 @@ test "a run that followed a plan to its end still says that the search was cut s
   outcome = simulate_move(Scenario { meeting: Frozen.of(meeting), duration: 3s }, 1)
   expect outcome.remaining_plan.steps.is_empty()
   expect left_behind(outcome).ends_with("Not every order was tried, so another might move more.\n")
+}
+
+// People go to relay 2 while relays 1 and 3 are down, and then some can't get back. Any of the
+// three may work at the end, and the controller has had time to learn which.
+fn stuck_on_the_spare(edit rng: Rng) -> Scenario {
+  var meeting = all_watch_all(4)
+  meeting.sites.push(Site { ..meeting.sites[1], name: "third" })
+
+  // Whoever can reach the smaller of relays 1 and 3 can reach the larger too.
+  var reach = meeting.everyone()
+  rng.shuffle(edit reach)
+  var incidents = List<Incident>()
+  for relay in [1, 3] {
+    for person in reach { meeting.people[person].delays[relay] = 10ms }
+    for person in reach[rng.between(2, 4)..] { meeting.people[person].delays.swap_remove(relay) }
+    end = if rng.chance(0.7) { 7s } else { none }
+    incidents.push(Incident { condition: :down(:relay(relay)), start: 0s, end })
+  }
+
+  for person in meeting.everyone() {
+    if rng.chance(0.2) { meeting.people[person].delays.swap_remove(2) }
+    if rng.chance(0.4) {
+      incidents.push(Incident { condition: :down(:client(person)), start: 6s })
+    }
+  }
+
+  if rng.chance(0.5) {
+    incidents.push(Incident { condition: :down(:relay(2)), start: 6s })
+  }
+
+  if rng.chance(0.4) {
+    end = if rng.chance(0.7) { 14s } else { none }
+    incidents.push(Incident { condition: :down(:controller), start: 13s, end })
+  }
+
+  Scenario { meeting: Frozen.of(meeting), duration: 100ms * rng.between(180, 260), incidents }
+}
+
+// Those who could go on to a working destination, if everyone would only leave relay 2.
+fn held_up_by_the_spare(scenario: Scenario) -> List<PersonId> {
+  meeting = scenario.meeting
+  linked = List.filled_by(4, relay => {
+    meeting.everyone().filter(person => meeting.people[person].delays.has(relay))
+  })
+
+  working = [1, 3].filter(relay => not holds_at_end(scenario, :down(:relay(relay))))
+  next = working.max_by(relay => linked[relay].size) else return []
+  is_outdone = linked[next].size == 4 and linked[2].size < 4
+  is_to_be_left = is_outdone or holds_at_end(scenario, :down(:relay(2)))
+  if is_to_be_left and not holds_at_end(scenario, :down(:controller)) { linked[next] } else { [] }
+}
+
+test "just those who are kept from a working destination are told who keeps them" (seed: u32) {
+  set_time_limit(120s)
+  var rng = random.new(seed)
+  for _ in 0..5 {
+    scenario = stuck_on_the_spare(edit rng)
+    outcome = simulate_move(scenario, 1)
+    placement = outcome.roster.placement
+    everyone = scenario.meeting.everyone()
+    ranked = everyone.filter(person => placement.home(person) == 2).sorted_by(person => {
+      -timeline(outcome).count("p{person} isn't confirmed, and stays on spare")
+    })
+
+    for person in everyone.filter(id => placement.home(id) == source) {
+      reason = why_left(outcome, person)
+      if ranked is [stuck, ..] and held_up_by_the_spare(scenario).has(person) {
+        expect reason == "is waiting for p{stuck} to leave spare"
+      } else {
+        expect not reason.contains("to leave")
+      }
+    }
+  }
 }
