@@ -22,6 +22,7 @@
 12. When a destination works again, moving resumes by itself.
 13. The controller never takes the source for dead while one of its bridges answers.
 14. A move costs nobody a packet when all that's broken is the controller's link to the source.
+15. While the controller runs, the report names whoever keeps others from a working destination.
 
 ## Other rules
 - If not everyone can move, as many as possible do, and the bridge stays up for the rest. Nobody is dropped to empty the relay, even a client that has crashed for good. Someone also stays if moving them first would leave no room on the bridge for a person whose move keeps failing.
@@ -45,7 +46,9 @@
 - "At the end" means as the timeline leaves things, so what's due at exactly `duration_ms` hasn't happened. The destination isn't answering at the end exactly when it's crashed, or its link to the source is cut and someone hasn't moved, or the controller is running and has given up on it or its bridge.
 - The report names the destination that the controller chose last, or the one that `plan` gives if it never chose.
 - After its first line, the report says if the controller is down at the end, and then if the destination isn't answering.
-- Someone who hasn't moved gets the first reason that applies: an obstacle in the plan, no working destination, no working controller, their own unconfirmed attempts to leave the source, and then waiting for someone else or running out of time.
+- Someone who hasn't moved gets the first reason that applies: waiting for someone to leave the destination, an obstacle in the plan, no working destination, no working controller, their own unconfirmed attempts to leave the source, and then waiting for someone else or running out of time.
+- "Is waiting for ann to leave new" applies if, at the end, the controller is running, someone is still on a destination that it has given up on or wants to leave for one that takes everyone, and another destination seems to work. It goes to each person on the source whom the plan for the next destination would move. Of those still on the destination, it names the one whose moves back were called off most often in the whole timeline, or the first listed in a tie.
+- While the source seems dead, the controller doesn't want to leave a working destination, since the only way to another is through the source. So nobody is said to be waiting for those who are on it.
 - The source keeps running once it's empty, unless the scenario crashes it.
 - In a crash every node keeps its roster, a client also keeps its own mute, how far it has played and which streams a mute has stopped, and a relay with a capacity keeps which packets it has sent. Sessions, buffered packets and the plan are lost.
 - Each stream has a packet every 20 ms. A gap is a run of watched packets that weren't played, for any reason but a mute, including a crash of the speaker or the watcher. Its time is when its first packet was captured. The host's mute counts as a reason from when the controller takes it.

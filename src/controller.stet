@@ -252,6 +252,13 @@ pub fn Controller.remaining_plan(self) -> Plan {
   planner.plan_for(@roster.meeting, placement.destination, placement.moved.keys(), @failures)
 }
 
+// The plan for another destination, if that's only waiting for people to leave this one.
+pub fn Controller.next_plan(self, now: Duration) -> Plan? {
+  placement = @roster.placement
+  if placement.moved.is_empty() or @target(now) == placement.destination { return none }
+  planner.choose(@roster.meeting, @candidates(now), @failures)
+}
+
 fn Controller.reorder(edit self) {
   order = @remaining_plan().order()
 

@@ -16,12 +16,16 @@ pub type Milestone =
   | move_finished(Move)
   | move_canceled(Move)
 
+// Someone who is still on the destination, and those whom the next destination would take.
+pub data Holdup { stuck: PersonId, waiting: Set<PersonId> }
+
 pub data Outcome {
   timeline: List<(Duration, Milestone)>,
   receptions: List<Reception>,  // One for each participant.
   traffic: Traffic,
   roster: Roster,  // This and the rest are as they stood at the end.
   remaining_plan: Plan,
+  holdup: Holdup?,
   might_move_more: Bool,
   is_controller_down: Bool,
   is_destination_answering: Bool,
@@ -60,12 +64,14 @@ pub fn simulate_move(scenario: Scenario, seed: Int) -> Outcome {
 
   remaining_plan = ending.controller.remaining_plan()
   might_move_more = planner.might_move_more(scenario.meeting, remaining_plan)
+  holdup = find_holdup(ending, timeline, scenario.duration)
   Outcome {
     timeline,
     receptions: gaps.receptions,
     traffic: audit.traffic,
     roster: ending.controller.roster,
     remaining_plan,
+    holdup,
     might_move_more,
     is_controller_down: ending.conditions.has(:down(:controller)),
     is_destination_answering: is_destination_answering(ending, scenario.duration),
@@ -82,6 +88,24 @@ fn is_destination_answering(ending: Ending, now: Duration) -> Bool {
 
   // A crashed controller hears from nobody, so its view says nothing about the destination.
   conditions.has(:down(:controller)) or controller.is_destination_usable(now)
+}
+
+// Of those on the destination, this names the one whose moves back were called off most often, or
+// the first listed in a tie.
+fn find_holdup(ending: Ending, timeline: [(Duration, Milestone)], now: Duration) -> Holdup? {
+  Ending { controller, conditions } = ending
+  if conditions.has(:down(:controller)) { return none }
+  plan = try controller.next_plan(now)
+
+  var called_off = Map<PersonId, Int>()
+  for (_, milestone) in timeline {
+    if milestone is :move_canceled(move) and move.to == source { called_off.increment(move.person) }
+  }
+
+  on_destination = controller.roster.placement.moved.keys()
+  stuck = on_destination.min_by(person => (-(called_off.get(person) else 0), person))
+    else panic("a next plan only waits while someone is on the destination")
+  Holdup { stuck, waiting: Set.of(plan.order()) }
 }
 
 // The controller never ends one move and begins another in the same step.

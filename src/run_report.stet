@@ -122,9 +122,15 @@ fn left_behind(outcome: Outcome) -> Text {
 }
 
 fn why_left(outcome: Outcome, person: PersonId) -> Text {
+  meeting = outcome.roster.meeting
+  if outcome.holdup is some(holdup) and holdup.waiting.has(person) {
+    destination = meeting.sites[outcome.roster.placement.destination]
+    return "is waiting for {meeting.people[holdup.stuck].name} to leave {destination.name}"
+  }
+
   plan = outcome.remaining_plan
   if plan.left_behind.get(person) is some(obstacle) {
-    return describe_obstacle(outcome.roster.meeting.value, plan, obstacle)
+    return describe_obstacle(meeting.value, plan, obstacle)
   }
 
   if not outcome.is_destination_answering { return "had no working destination" }
@@ -136,5 +142,5 @@ fn why_left(outcome: Outcome, person: PersonId) -> Text {
 
   next = plan.steps[0].person
   if outcome.failed_departures(next) == 0 { return "ran out of time" }
-  "is waiting for {outcome.roster.meeting.people[next].name} to move first"
+  "is waiting for {meeting.people[next].name} to move first"
 }

@@ -216,3 +216,20 @@ test "just those who are kept from a working destination are told who keeps them
     }
   }
 }
+
+// Persons 0 and 1 are on relay 2 when relay 1 comes back. Person 2 can only reach relay 1.
+fn reason_once_a_better_one_is_back(crashed: [Node]) -> Text {
+  var meeting = all_watch_all(3)
+  meeting.people[2].delays.swap_remove(2)
+  incidents = [Incident { condition: :down(:relay(1)), start: 0s, end: 9s }]
+    + crashed.map(node => Incident { condition: :down(node), start: 5s })
+  why_left(simulate_move(Scenario { meeting: Frozen.of(meeting), duration: 10s, incidents }, 1), 2)
+}
+
+test "while the source seems dead, people are only waited for on a destination that has failed" {
+  expect reason_once_a_better_one_is_back([:relay(source)]) == "has no link to spare"
+
+  // The source is last heard of over a bridge, a little after the spare, so one move back is begun.
+  expect reason_once_a_better_one_is_back([:relay(source), :relay(2)])
+    == "is waiting for p1 to leave spare"
+}
