@@ -974,3 +974,48 @@ test "nobody is said to wait for someone who's stuck if no other destination wor
     }
   })
 }
+
+test "a host's mute holds while the speaker's new relay hasn't heard of it" with scenarios {
+  with_examples(() => {
+    input = `
+      {
+        "source": "old",
+        "destinations": [{"name": "new", "bridge_kbps": 10000, "bridge_ms": 300}],
+        "participants": [
+          {"name": "ann", "kbps": 800, "delay_ms": {"old": 20, "new": 20}},
+          {"name": "bo", "kbps": 800, "delay_ms": {"old": 0, "new": 150}}
+        ],
+        "duration_ms": 4000,
+        "playout_ms": 1000,
+        "mutes": [{"who": "ann", "muted_by": "host", "at_ms": 1400}],
+        "cuts": [{"between": ["controller", "new"], "at_ms": 1400}]
+      }
+      `
+    expect run_command("run -", input: input) == CommandResult {
+      exit_code: 0,
+      stdout: """
+        2 of 2 moved from old to new.
+
+        Timeline
+          0.000s  ann starts moving to new
+          0.860s  ann is confirmed, and leaves old
+          0.900s  bo starts moving to new
+          1.400s  the host mutes ann
+          1.400s  the link between controller and new is cut
+          1.620s  bo is confirmed, and leaves old
+
+        Gaps (206 packets played, 0 missed)
+          none
+
+        Bridge traffic
+          direction   packets   total      peak       limit
+          old to new       85  170 kB  800 kbps  10000 kbps
+          new to old       75  150 kB  800 kbps  10000 kbps
+
+        Couldn't move
+          none
+
+        """,
+    }
+  })
+}

@@ -172,3 +172,24 @@ fn is_muted(scenario: Scenario, mute: Condition, time: Duration, margin: Duratio
     incident.condition == mute and time >= incident.start - margin and not is_over
   })
 }
+
+// Watchers take a packet's version as proof that any earlier mute has been lifted.
+test "no packet reaches a watcher with the version of a roster that mutes its speaker" (seed: u32) {
+  set_time_limit(120s)
+  var rng = random.new(seed)
+  meeting = Frozen.of(random_meeting(edit rng, 4, 2000))
+  incidents = meeting.everyone().map(person => {
+    start = Duration.from_ms(rng.below(1500))
+    end = start + Duration.from_ms(rng.below(1000))
+    Incident { condition: :muted(person, :host), start, end }
+  })
+
+  faults = Faults { signal_loss: 0.5 * rng.float(), signal_repeat: 0.2 }
+  var muted_in = Map<Int, Set<PersonId>>()
+  _ = run(Scenario { meeting, duration: 3s, faults, incidents }, seed, (_, observation) => {
+    if observation is :published(roster) { muted_in[roster.version] = roster.muted }
+    if observation is :received(_, frame) and not frame.is_blank {
+      expect muted_in.get(frame.version) is some(muted) and not muted.has(frame.packet.speaker)
+    }
+  })
+}
