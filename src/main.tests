@@ -1019,3 +1019,47 @@ test "a host's mute holds while the speaker's new relay hasn't heard of it" with
     }
   })
 }
+
+test "packets that a client refuses because of a mute are no gap" with scenarios {
+  with_examples(() => {
+    input = `
+      {
+        "source": "old",
+        "destinations": [{"name": "new", "bridge_kbps": 10000, "bridge_ms": 10}],
+        "participants": [
+          {"name": "ann", "kbps": 800, "delay_ms": {"old": 20, "new": 20}},
+          {"name": "bo", "kbps": 800, "delay_ms": {"old": 300, "new": 20}}
+        ],
+        "duration_ms": 4000,
+        "playout_ms": 1000,
+        "mutes": [{"who": "bo", "muted_by": "host", "at_ms": 700, "for_ms": 200}]
+      }
+      `
+    expect run_command("run -", input: input) == CommandResult {
+      exit_code: 0,
+      stdout: """
+        2 of 2 moved from old to new.
+
+        Timeline
+          0.000s  ann starts moving to new
+          0.260s  ann is confirmed, and leaves old
+          0.300s  bo starts moving to new
+          0.700s  the host mutes bo
+          0.860s  bo is confirmed, and leaves old
+          0.900s  the host unmutes bo
+
+        Gaps (274 packets played, 0 missed)
+          none
+
+        Bridge traffic
+          direction   packets  total      peak       limit
+          new to old       38  76 kB  800 kbps  10000 kbps
+          old to new       22  44 kB  800 kbps  10000 kbps
+
+        Couldn't move
+          none
+
+        """,
+    }
+  })
+}

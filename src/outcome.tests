@@ -173,6 +173,28 @@ test "a host's mute makes no gap, whenever it comes and whichever relay hears of
   expect outcome.missed() == 0
 }
 
+// On a slow path, a packet from before a mute can outlast it, and only its watcher refuses it.
+test "brief mutes make no gap while people move between near and far relays" (seed: u32) {
+  set_time_limit(120s)
+  var rng = random.new(seed)
+  for _ in 0..5 {
+    var meeting = all_watch_all(3)
+    meeting.playout_delay = 1.5s
+    for edit person in meeting.people {
+      person.delays[rng.below(2)] = Duration.from_ms(rng.between(200, 500))
+    }
+
+    incidents = List.filled_by(12, _ => {
+      start = Duration.from_ms(rng.below(3000))
+      end = start + Duration.from_ms(rng.below(250))
+      Incident { condition: :muted(rng.below(3), :host), start, end }
+    })
+
+    scenario = Scenario { meeting: Frozen.of(meeting), duration: 5s, incidents }
+    expect simulate_move(scenario, seed).missed() == 0
+  }
+}
+
 test "a host's mute that's waiting for a crashed controller hides no gap" {
   outcome = three_people([
     Incident { condition: :down(:controller), start: 1s },
