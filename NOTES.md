@@ -1,11 +1,8 @@
 # Notes
 
 ## Open questions
-- Should the others go on to a working destination while someone is stuck on a failed one, because their client or the source is down or out of reach? For now they wait until that person is back on the source or the failed destination works again. Going on would spread the meeting over three relays, and a roster has only two.
-- Should the bridge's limit hold people on a relay that seems dead? For now it does, since the relay may only be out of the controller's reach. So if a narrow bridge has no room for their step, or their step would leave no way back for a client that's down, they stay and hear nothing. Moving them with no bridge would rescue them, but would split the meeting if the relay is alive.
+- If the source seems dead, and the destination works but another would take everyone, should those left be told that they're waiting for someone to leave it? For now they keep their other reason, since the way to another destination is through the source, and the controller isn't asking anyone to leave.
 - If no destination can take everyone, should people leave theirs when one that takes more comes back? For now they stay, so `run` can move fewer than `plan` says. Changing would move each of them twice more.
-- Should someone who loses their link to the destination after their move be taken back? For now nobody notices: it shows as gaps, and `run` still exits with 0. Clients would have to report to the controller.
-- Should rule 3 hold when a blank is lost or late? For now the watcher can't tell that from a lost packet, and may hear a few more packets by another path. Closing that would take holding a stream back after every lost packet.
 
 ## Rules that must always hold
 1. Nobody plays the same numbered packet twice.
@@ -48,7 +45,6 @@
 - After its first line, the report says if the controller is down at the end, and then if the destination isn't answering.
 - Someone who hasn't moved gets the first reason that applies: waiting for someone to leave the destination, an obstacle in the plan, no working destination, no working controller, their own unconfirmed attempts to leave the source, and then waiting for someone else or running out of time.
 - "Is waiting for ann to leave new" applies if, at the end, the controller is running, someone is still on a destination that it has given up on or wants to leave for one that takes everyone, and another destination seems to work. It goes to each person on the source whom the plan for the next destination would move. Of those still on the destination, it names the one whose moves back were called off most often in the whole timeline, or the first listed in a tie.
-- While the source seems dead, the controller doesn't want to leave a working destination, since the only way to another is through the source. So nobody is said to be waiting for those who are on it.
 - The source keeps running once it's empty, unless the scenario crashes it.
 - In a crash every node keeps its roster, a client also keeps its own mute, how far it has played and which streams a mute has stopped, and a relay with a capacity keeps which packets it has sent. Sessions, buffered packets and the plan are lost.
 - Each stream has a packet every 20 ms. A gap is a run of watched packets that weren't played, for any reason but a mute, including a crash of the speaker or the watcher. Its time is when its first packet was captured. The host's mute counts as a reason from when the controller takes it.

@@ -50,6 +50,14 @@ The controller gives up on a destination if it or its bridge is silent for 3 sec
 
 Each node's rules are in `src/controller.stet`, `src/relay.stet` and `src/client.stet`, and `src/simulation.stet` runs them together.
 
+## Limits
+
+- A meeting is on two relays at most, so the others wait for someone who's stuck on a destination, and the report names that person.
+- The bridge's limit holds even for people on a relay that seems dead, so they stay there if it has no room for their step.
+- If no destination takes everyone, people don't leave a working one for a better one, so `run` can move fewer than `plan` says.
+- Someone who loses their link after their move isn't taken back, which shows in the gaps and not in the exit code.
+- After a lost or late blank, a muted speaker may be heard briefly.
+
 ## What's proved, checked and tested
 
 **Proved** of each node, whatever signals it gets and in whatever order:
@@ -59,7 +67,7 @@ Each node's rules are in `src/controller.stet`, `src/relay.stet` and `src/client
 - A client sends nothing while it has muted itself or its roster says that the host has, and a relay forwards only blanks for a stream that its roster says is muted. Once a blank has stopped a stream for a client, it plays none of it that only older rosters let through, even after a crash.
 - A relay bridges exactly the streams that its roster counted, if their speaker has a session there.
 - The controller begins no move to a destination while it has given up on that destination or its bridge. If everyone is on the source, nobody is moving and any destination seems to work, its next heartbeat chooses one that does, and begins a move if the plan for it has a step. When it gives up on a destination is only tested.
-- The source seems to work for the controller's full wait after each sign of life, from the source itself or over any bridge. A late repeat changes nothing, and nor does anything else but a restart. The length of the wait, and that the signs are sent, are only tested.
+- The source seems to work for the controller's full wait after each sign of life, from the source itself or over any bridge. Nothing else but a restart changes how long it seems to work, so a late repeat doesn't. The length of the wait, and that the signs are sent, are only tested.
 - The controller takes someone off their relay only on a confirmation of that very attempt, which a client gives exactly when the new relay welcomes it. The bridge has to be confirmed for that attempt too, unless the relay that they're leaving seems dead, or is a destination whose bridge does. With the bridge confirmed and the wait over, the client's next confirmation does finish the move. How long it waits is only tested.
 - Short of a crash, a relay ends a session only when its roster says so, and a client closes a path only when the relay that it's staying on has welcomed it.
 
