@@ -2,7 +2,6 @@
 
 ## Open questions
 - If the source seems dead, and the destination works but another would take everyone, should those left be told that they're waiting for someone to leave it? For now they keep their other reason, since the way to another destination is through the source, and the controller isn't asking anyone to leave.
-- If no destination can take everyone, should people leave theirs when one that takes more comes back? For now they stay, so `run` can move fewer than `plan` says. Changing would move each of them twice more.
 
 ## Rules that must always hold
 1. Nobody plays the same numbered packet twice.
