@@ -1,7 +1,11 @@
 # Notes
 
 ## Open questions
-- If the source seems dead, and the destination works but another would take everyone, should those left be told that they're waiting for someone to leave it? For now they keep their other reason, since the way to another destination is through the source, and the controller isn't asking anyone to leave.
+All are about scenarios with `meetings`.
+- Is "the slowest link" in the controller's wait a meeting's own? For now it's the slowest in the whole scenario, so that every meeting gives up on a relay at the same moment.
+- Should the count of a meeting's called-off moves outlast a crash of the controller? For now it's lost, as the count of timeouts is.
+- Is a meeting with the name of a relay or a participant "a name used twice"? For now it is, and is refused.
+- Should a meeting whose share is 0 kbps be named as the one to free the bridge? For now it is if it's the first listed holder, though it frees nothing.
 
 ## Rules that must always hold
 1. Nobody plays the same numbered packet twice.
@@ -9,7 +13,7 @@
 3. A mute survives every move. Once it has stopped a stream for a watcher, they don't hear that stream again until it's lifted.
 4. A step that would overload the bridge is never started.
 5. The old path closes only after the new one is confirmed.
-6. People move one at a time, and a move costs nobody a packet, even if signals are lost or the controller crashes.
+6. The people of a meeting move one at a time, and a move costs nobody a packet, even if signals are lost or the controller crashes.
 7. The report never blames a destination just because the controller crashed.
 8. A run never exits with 0 when its destination is crashed at the end.
 9. Nobody is moved to a destination where a stream that could be played on the source is always too late.
@@ -19,6 +23,9 @@
 13. The controller never takes the source for dead while one of its bridges answers.
 14. A move costs nobody a packet when all that's broken is the controller's link to the source.
 15. While the controller runs, the report names whoever keeps others from a working destination.
+16. All the meetings together never overload a bridge or a destination, even when signals are lost or the controller restarts.
+17. Once a meeting is split, no other takes the bridge or the room that it needs to finish or go back.
+18. Nobody receives a stream from another meeting.
 
 ## Other rules
 - If not everyone can move, as many as possible do, and the bridge stays up for the rest. Nobody is dropped to empty the relay, even a client that has crashed for good. Someone also stays if moving them first would leave no room on the bridge for a person whose move keeps failing.
@@ -43,9 +50,30 @@
 - The report names the destination that the controller chose last, or the one that `plan` gives if it never chose.
 - After its first line, the report says if the controller is down at the end, and then if the destination isn't answering.
 - Someone who hasn't moved gets the first reason that applies: waiting for someone to leave the destination, an obstacle in the plan, no working destination, no working controller, their own unconfirmed attempts to leave the source, and then waiting for someone else or running out of time.
-- "Is waiting for ann to leave new" applies if, at the end, the controller is running, someone is still on a destination that it has given up on or wants to leave for one that takes everyone, and another destination seems to work. It goes to each person on the source whom the plan for the next destination would move. Of those still on the destination, it names the one whose moves back were called off most often in the whole timeline, or the first listed in a tie.
+- "Is waiting for ann to leave new" applies if, at the end, the controller is running, someone is still on a destination that it has given up on or wants to leave for one that takes everyone, and another destination seems to work. It goes to each person on the source whom the plan for the next destination would move. Of those still on the destination, it names the one whose moves back were called off most often in the whole timeline, or the first listed in a tie. While the source seems dead, the controller doesn't want to leave a working destination, so people keep their other reason.
 - The source keeps running once it's empty, unless the scenario crashes it.
 - In a crash every node keeps its roster, a client also keeps its own mute, how far it has played and which streams a mute has stopped, and a relay with a capacity keeps which packets it has sent. Sessions, buffered packets and the plan are lost.
 - Each stream has a packet every 20 ms. A gap is a run of watched packets that weren't played, for any reason but a mute, including a crash of the speaker or the watcher. Its time is when its first packet was captured. The host's mute counts as a reason from when the controller takes it.
 - A cut link loses what's sent in either direction while it's cut. A repeated signal arrives up to 5 seconds late.
 - Relays and participants all need different names, and none may be called `controller`. A scenario in which someone watches themselves is refused.
+
+## Other rules, with `meetings`
+The rules above hold within each meeting, with its share as the bridge's limit, but for what follows.
+- A meeting is assigned one destination that could take all of it if it were alone, or stays whole on the source. Its *room* is what that destination would send its people, and the rooms together fit the capacity.
+- The assignment is the one that moves most people. In a tie, the first listed meeting gets its best choice, then the second, and so on. Each ranks destinations as a lone meeting does, with staying last.
+- A meeting's *share* of a bridge is the highest load, in either direction, of its lone plan for that destination. Meetings move side by side while their shares together fit the bridge. Going back needs the share too.
+- Each heartbeat tries those waiting, by fewest moves called off and then as listed, and passes over any that doesn't fit. Every move that the timeline shows as not confirmed counts, in either direction.
+- From its first step, a meeting holds its share until it's all on one relay with nobody moving, and its room until it's likewise all on the source. What a heartbeat frees is free at the next.
+- At each heartbeat, the meetings that hold nothing are assigned afresh, among the working destinations and the room that isn't held.
+- A report's first line counts all people, and names no destination. The `Meetings` table has those that move in `plan`, which leaves it out if none does. In `run` it has those with anyone on a destination, which a first mover who isn't confirmed yet is not.
+- `run` has a "wasn't answering" line for each destination, as listed, that isn't answering a meeting in that table. It exits with 0 only if everyone has moved and there's no such line.
+- Moves of the same instant are listed in the meetings' order. Bridge traffic adds up the meetings, and its peak is the most that crossed at one time.
+- Someone in a meeting that holds nothing gets the first reason that applies:
+  1. No destination could take it whole. Those whom its lone plan leaves behind get their obstacle, and the rest "stays with gus", the first listed of those.
+  2. "Had no working destination", if none that could take it is answering.
+  3. "No destination has room for sales", if it's left out of an assignment made at the end, among the destinations that are answering.
+  4. "Had no working controller".
+  5. "Is waiting for standup to free the bridge", if its share doesn't fit. That names the first listed holder of that bridge.
+  6. Their own unconfirmed attempts, and then waiting for someone else or running out of time.
+- In a meeting that holds something, "is waiting for ann to leave new" needs another working destination that could take all of it, whether or not that has room now.
+- Watching someone in another meeting, an empty meeting, a name used twice, and giving both `meetings` and `participants` are refused. An empty list of meetings isn't.
