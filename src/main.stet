@@ -56,7 +56,12 @@ fn execute(command: Command) -> u8 {
 }
 
 fn load(file: cli.FileOrDash) -> Scenario {
-  scenario.parse(io.reader_or_stdin(file.path()).read_all())
+  loaded = scenario.parse(io.reader_or_stdin(file.path()).read_all())
+  if loaded.groups is not none {
+    fail scenario.Invalid { message: "meetings can't be moved yet" }
+  }
+
+  loaded
 }
 
 fn print(text: Str, is_emptied: Bool) -> u8 {

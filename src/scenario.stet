@@ -1,14 +1,18 @@
 // Reads a scenario file, checks it, and turns its names into ids.
 import json { Json }
+import ./directory { Directory, Group }
 import ./incidents { Condition, Incident, MutedBy }
 import ./meeting { Delay, Kbps, Meeting, Person, PersonId, RelayId, Site, source }
 
 pub data Scenario {
-  meeting: Frozen<Meeting>,
+  meeting: Frozen<Meeting>,     // Everyone on the source, whichever meeting they're in.
+  groups: List<Group>? = none,  // How they're divided, if the file gave `meetings`.
   duration: Duration,
   faults: Faults = Faults {},
   incidents: List<Incident> = [],
 }
+
+pub fn Scenario.directory(self) -> Directory { Directory(@meeting, @groups) }
 
 // The chance of each, from 0 to 1, on every link that a message crosses.
 pub data Faults { signal_loss: F64 = 0.0, signal_repeat: F64 = 0.0, packet_loss: F64 = 0.0 }
@@ -26,7 +30,8 @@ fn is_name(text: Str) -> Bool {
 data ScenarioFile is Json {
   source: Name,
   destinations: List<DestinationEntry>,
-  participants: List<ParticipantEntry>,
+  participants: List<ParticipantEntry>?,
+  meetings: List<MeetingEntry>?,
   playout_ms: Millis = 400,
   duration_ms: Millis = 30_000,
   network: NetworkEntry = NetworkEntry {},
@@ -37,10 +42,12 @@ data ScenarioFile is Json {
 
 data DestinationEntry { name: Name, bridge_kbps: Kbps, bridge_ms: Millis, capacity_kbps: Kbps? }
 
+data MeetingEntry { name: Name, participants: List<ParticipantEntry> }
+
 data ParticipantEntry {
   name: Name,
   kbps: Kbps,
-  watches: List<Text>?,  // Everyone else, if it's left out.
+  watches: List<Text>?,  // Everyone else in their meeting, if it's left out.
   delay_ms: Map<Text, Millis>,
 }
 
@@ -77,12 +84,12 @@ pub fn parse(contents: [u8]) -> Scenario {
   claim if succeeds { is_watching_mirrored(result.meeting.people) }
 
   file = json.decode_strict<ScenarioFile>(contents) catch e { fail Invalid { message: "{e}" } }
+  lists = participant_lists(file)
   if file.destinations.is_empty() { fail Invalid { message: "there's no destination" } }
 
   relays = Names("relay", [file.source] + file.destinations.map(entry => entry.name))
-  people = Names("participant", file.participants.map(entry => entry.name))
   meeting = Meeting {
-    people: read_people(file.participants, people, relays),
+    people: read_people(lists, relays),
     sites: [Site { name: file.source }] + file.destinations.map(read_site),
     playout_delay: Duration.from_ms(file.playout_ms),
     control_delay: Duration.from_ms(file.network.control_ms),
@@ -91,6 +98,7 @@ pub fn parse(contents: [u8]) -> Scenario {
 
   Scenario {
     incidents: read_incidents(file, meeting),
+    groups: file.meetings.map(entries => read_groups(entries, meeting)),
     meeting: Frozen.of(meeting),
     duration: Duration.from_ms(file.duration_ms),
     faults: Faults {
@@ -99,6 +107,32 @@ pub fn parse(contents: [u8]) -> Scenario {
       packet_loss: file.network.packet_loss_percent / 100.0,
     },
   }
+}
+
+// The people of each meeting.
+fn participant_lists(file: ScenarioFile) -> List<List<ParticipantEntry>> {
+  match (file.participants, file.meetings) {
+    (some(participants), none) => [participants]
+    (none, some(meetings)) => meetings.map(entry => entry.participants)
+    (none, none) => fail Invalid { message: `"participants": is needed` }
+    (some(_), some(_)) => fail Invalid { message: `give "participants" or "meetings", not both` }
+  }
+}
+
+fn read_groups(entries: [MeetingEntry], everyone: Meeting) -> List<Group> {
+  names = Names("meeting", entries.map(entry => entry.name))
+  for node in everyone.nodes() {
+    name = everyone.name_of(node)
+    if names.listed.has(name) {
+      fail Invalid { message: "a meeting and a node are both named \"{name}\"" }
+    }
+  }
+
+  if entries.first_where(entry => entry.participants.is_empty()) is some(empty) {
+    fail Invalid { message: "the meeting \"{empty.name}\" is empty" }
+  }
+
+  entries.map(entry => Group { name: entry.name, size: entry.participants.size })
 }
 
 fn read_incidents(file: ScenarioFile, meeting: Meeting) -> List<Incident> {
@@ -141,9 +175,14 @@ fn read_site(entry: DestinationEntry) -> Site {
   }
 }
 
-fn read_people(entries: [ParticipantEntry], names: Names, relays: Names) -> List<Person> {
+fn read_people(lists: [List<ParticipantEntry>], relays: Names) -> List<Person> {
   // Relays go by a stream's watchers, and the planner and the report by whom each person watches.
   claim if succeeds { is_watching_mirrored(result) }
+
+  entries = lists.join([])
+  names = Names("participant", entries.map(entry => entry.name))
+  meetings = lists.map(list => Set<Text>.of(list.map(entry => entry.name)))
+  meeting_of = List.filled_by(lists.size, id => List.filled(lists[id].size, id)).join([])
 
   var people = entries.map(entry => Person {
     name: entry.name,
@@ -156,7 +195,7 @@ fn read_people(entries: [ParticipantEntry], names: Names, relays: Names) -> List
   for watcher, entry in entries {
     invariant is_watching_mirrored(people)
 
-    for speaker in read_watches(entry, names) {
+    for speaker in read_watches(entry, meetings[meeting_of[watcher]], names) {
       invariant is_watching_mirrored(people)
 
       people[watcher].watches.push(speaker)
@@ -175,15 +214,19 @@ spec fn is_watching_mirrored(people: [Person]) -> Bool {
   }
 }
 
-fn read_watches(entry: ParticipantEntry, people: Names) -> Set<PersonId> {
+fn read_watches(entry: ParticipantEntry, meeting: Set<Text>, people: Names) -> Set<PersonId> {
   var speakers = Set<PersonId>()
-  for name in entry.watches else people.listed.keys().filter(other => other != entry.name) {
+  for name in entry.watches else meeting.keys().filter(other => other != entry.name) {
     if name == entry.name {
       fail Invalid { message: "{name} can't watch their own stream" }
     }
 
     if not speakers.add(people.id(name)) {
       fail Invalid { message: "{entry.name} watches {name} twice" }
+    }
+
+    if not meeting.has(name) {
+      fail Invalid { message: "{entry.name} can't watch {name}, who is in another meeting" }
     }
   }
 

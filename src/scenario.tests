@@ -14,9 +14,25 @@ const valid = `
   }
   `
 
-// Why the valid file is refused once one piece of it is replaced.
-fn refusal(piece: Str, replacement: Str) -> Text {
-  _ = parse(valid.replace(piece, replacement)) catch e { return e.message }
+const two_meetings = `
+  {
+    "source": "old",
+    "destinations": [{"name": "new", "bridge_kbps": 900, "bridge_ms": 15}],
+    "meetings": [
+      {"name": "solo", "participants": [{"name": "ann", "kbps": 100, "delay_ms": {"old": 10}}]},
+      {"name": "sales", "participants": [
+        {"name": "bo", "kbps": 200, "watches": ["cy"], "delay_ms": {"old": 30}},
+        {"name": "cy", "kbps": 400, "delay_ms": {"old": 40}},
+        {"name": "dee", "kbps": 400, "delay_ms": {"old": 40}}
+      ]}
+    ],
+    "mutes": [{"who": "cy", "muted_by": "host", "at_ms": 0}]
+  }
+  `
+
+// Why a valid file is refused once one piece of it is replaced.
+fn refusal(piece: Str, replacement: Str, file: Str = valid) -> Text {
+  _ = parse(file.replace(piece, replacement)) catch e { return e.message }
   "accepted"
 }
 
@@ -39,6 +55,33 @@ test "a meeting that makes no sense is refused" {
   expect refusal(`"old": 30`, `"new": 30`) == "bo needs a delay to old"
   expect refusal(`{"name": "new", "bridge_kbps": 900, "bridge_ms": 15}`, "")
     == "there's no destination"
+}
+
+test "someone who lists nobody watches the rest of their own meeting" {
+  scenario = parse(two_meetings)
+  expect scenario.groups == [Group { name: "solo", size: 1 }, Group { name: "sales", size: 3 }]
+  expect scenario.meeting.people.map(person => "{person.watches}")
+    == ["[]", "[2]", "[1, 3]", "[1, 2]"]
+  expect scenario.incidents == [Incident { condition: :muted(2, :host), start: 0s }]
+}
+
+test "meetings that make no sense are refused" {
+  ann = `{"name": "ann", "kbps": 100, "delay_ms": {"old": 10}}`
+  for (piece, replacement, message) in [
+    (`["cy"]`, `["ann"]`, "bo can't watch ann, who is in another meeting"),
+    (`["cy"]`, `["di"]`, `no participant is named "di"`),
+    (ann, "", `the meeting "solo" is empty`),
+    (`"solo"`, `"sales"`, `two meetings are named "sales"`),
+    (`"ann"`, `"dee"`, `two participants are named "dee"`),
+    (`"solo"`, `"dee"`, `a meeting and a node are both named "dee"`),
+    (`"mutes"`, `"participants": [], "mutes"`, `give "participants" or "meetings", not both`),
+  ] {
+    expect refusal(piece, replacement, two_meetings) == message
+  }
+
+  expect parse(`{"source": "old", "destinations": []}`) fails Invalid {
+    message: `"participants": is needed`,
+  }
 }
 
 test "incidents and faults are read" {
@@ -67,7 +110,8 @@ test "a bad field is named" {
 }
 
 test "a damaged file is read or refused, and never panics" (position: u16, byte: u8) {
-  var contents = copy valid.bytes
+  file = each(valid, two_meetings)
+  var contents = copy file.bytes
   contents[Int(position) % contents.size] = byte
   _ = parse(contents) catch e { expect not e.message.is_empty() }
 }
