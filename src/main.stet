@@ -4,6 +4,7 @@ import cli
 import io
 import system
 import ./audit
+import ./joint_plan { JointPlan }
 import ./outcome { simulate_move }
 import ./plan_report
 import ./planner
@@ -43,25 +44,31 @@ fn main() -> u8 {
 
 fn execute(command: Command) -> u8 {
   match command {
-    :plan(file) => {
-      meeting = load(file).meeting
-      plan = planner.first_plan(meeting)
-      print(plan_report.render(meeting.value, plan), is_emptied: plan.left_behind.is_empty())
-    }
+    :plan(file) => print_plan(load(file))
     :run(file, options) => {
-      report = simulate_move(load(file), options.seed)
+      loaded = load(file)
+      if loaded.groups is not none {
+        fail scenario.Invalid { message: "meetings can't be run yet" }
+      }
+
+      report = simulate_move(loaded, options.seed)
       print(run_report.render(report), is_emptied: report.is_emptied())
     }
   }
 }
 
-fn load(file: cli.FileOrDash) -> Scenario {
-  loaded = scenario.parse(io.reader_or_stdin(file.path()).read_all())
-  if loaded.groups is not none {
-    fail scenario.Invalid { message: "meetings can't be moved yet" }
+fn print_plan(loaded: Scenario) -> u8 {
+  if loaded.groups is none {
+    plan = planner.first_plan(loaded.meeting)
+    print(plan_report.render(loaded.meeting.value, plan), is_emptied: plan.left_behind.is_empty())
+  } else {
+    joint = JointPlan(loaded.directory())
+    print(plan_report.render_joint(joint), is_emptied: joint.moves_everyone())
   }
+}
 
-  loaded
+fn load(file: cli.FileOrDash) -> Scenario {
+  scenario.parse(io.reader_or_stdin(file.path()).read_all())
 }
 
 fn print(text: Str, is_emptied: Bool) -> u8 {

@@ -1063,3 +1063,131 @@ test "packets that a client refuses because of a mute are no gap" with scenarios
     }
   })
 }
+
+test "plan gives meetings their second choices if more people then move" with scenarios {
+  with_examples(() => {
+    input = `
+      {
+        "source": "old",
+        "destinations": [
+          {"name": "a", "bridge_kbps": 4000, "bridge_ms": 10, "capacity_kbps": 5600},
+          {"name": "b", "bridge_kbps": 4000, "bridge_ms": 10, "capacity_kbps": 4000}
+        ],
+        "meetings": [
+          {"name": "standup", "participants": [
+            {"name": "ann", "kbps": 800, "delay_ms": {"old": 15, "a": 15, "b": 18}},
+            {"name": "bo", "kbps": 800, "delay_ms": {"old": 15, "a": 15, "b": 18}}
+          ]},
+          {"name": "sales", "participants": [
+            {"name": "cy", "kbps": 400, "delay_ms": {"old": 15, "a": 15, "b": 18}},
+            {"name": "dee", "kbps": 400, "delay_ms": {"old": 15, "a": 15, "b": 18}},
+            {"name": "eli", "kbps": 400, "delay_ms": {"old": 15, "a": 15, "b": 18}}
+          ]},
+          {"name": "board", "participants": [
+            {"name": "fay", "kbps": 800, "delay_ms": {"old": 15, "a": 15, "b": 18}},
+            {"name": "gus", "kbps": 800, "delay_ms": {"old": 15, "a": 15, "b": 18}},
+            {"name": "hal", "kbps": 800, "delay_ms": {"old": 15, "a": 15, "b": 18}}
+          ]},
+          {"name": "chat", "participants": [
+            {"name": "ivy", "kbps": 400, "delay_ms": {"old": 15, "a": 15, "b": 18}},
+            {"name": "jo", "kbps": 400, "delay_ms": {"old": 15, "a": 15, "b": 18}}
+          ]}
+        ]
+      }
+      `
+    expect run_command("plan -", input: input) == CommandResult {
+      exit_code: 0,
+      stdout: """
+        10 of 10 can move from old.
+
+        Meetings
+          meeting  to      share  order
+          standup  b    800 kbps  ann, bo
+          sales    b    800 kbps  cy, dee, eli
+          board    a   1600 kbps  fay, gus, hal
+          chat     a    400 kbps  ivy, jo
+
+        """,
+    }
+  })
+}
+
+test "plan says why each meeting stays whole on the source" with scenarios {
+  with_examples(() => {
+    input = `
+      {
+        "source": "old",
+        "destinations": [
+          {"name": "a", "bridge_kbps": 2000, "bridge_ms": 10, "capacity_kbps": 3000}
+        ],
+        "meetings": [
+          {"name": "standup", "participants": [
+            {"name": "ann", "kbps": 800, "delay_ms": {"old": 15, "a": 15}},
+            {"name": "bo", "kbps": 800, "delay_ms": {"old": 15, "a": 15}}
+          ]},
+          {"name": "sales", "participants": [
+            {"name": "cy", "kbps": 400, "delay_ms": {"old": 15, "a": 15}},
+            {"name": "dee", "kbps": 400, "delay_ms": {"old": 15, "a": 15}},
+            {"name": "eli", "kbps": 400, "delay_ms": {"old": 15, "a": 15}}
+          ]},
+          {"name": "board", "participants": [
+            {"name": "fay", "kbps": 400, "delay_ms": {"old": 15, "a": 15}},
+            {"name": "gus", "kbps": 400, "delay_ms": {"old": 15}},
+            {"name": "hal", "kbps": 400, "delay_ms": {"old": 15, "a": 15}}
+          ]},
+          {"name": "demo", "participants": [
+            {"name": "ivy", "kbps": 2400, "delay_ms": {"old": 15, "a": 15}},
+            {"name": "jo", "kbps": 2400, "delay_ms": {"old": 15, "a": 15}}
+          ]}
+        ]
+      }
+      `
+    expect run_command("plan -", input: input) == CommandResult {
+      exit_code: 1,
+      stdout: """
+        3 of 10 can move from old.
+
+        Meetings
+          meeting  to     share  order
+          sales    a   800 kbps  cy, dee, eli
+
+        Couldn't move
+          ann  no destination has room for standup
+          bo   no destination has room for standup
+          fay  stays with gus
+          gus  has no link to a
+          hal  stays with gus
+          ivy  the bridge would need 2400 kbps, and has 2000
+          jo   the bridge would need 2400 kbps, and has 2000
+
+        """,
+    }
+  })
+}
+
+test "watching someone in another meeting is bad input" with scenarios {
+  with_examples(() => {
+    input = `
+      {
+        "source": "old",
+        "destinations": [
+          {"name": "a", "bridge_kbps": 1000, "bridge_ms": 10}
+        ],
+        "meetings": [
+          {"name": "standup", "participants": [
+            {"name": "ann", "kbps": 800, "delay_ms": {"old": 15, "a": 15}, "watches": ["bo", "dee"]},
+            {"name": "bo", "kbps": 800, "delay_ms": {"old": 15, "a": 15}}
+          ]},
+          {"name": "sales", "participants": [
+            {"name": "cy", "kbps": 800, "delay_ms": {"old": 15, "a": 15}},
+            {"name": "dee", "kbps": 800, "delay_ms": {"old": 15, "a": 15}}
+          ]}
+        ]
+      }
+      `
+    expect run_command("run -", input: input) == CommandResult {
+      exit_code: 2,
+      stderr: "movecall: ann can't watch dee, who is in another meeting\n",
+    }
+  })
+}

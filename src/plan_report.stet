@@ -1,5 +1,7 @@
 // Puts a plan into words.
 import unicode
+import ./directory { Directory, MeetingId }
+import ./joint_plan { JointPlan }
 import ./meeting { Meeting, source }
 import ./planner { Plan }
 import ./split { Obstacle }
@@ -30,6 +32,55 @@ pub fn render(meeting: Meeting, plan: Plan) -> Text {
   }
 
   text
+}
+
+pub fn render_joint(joint: JointPlan) -> Text {
+  directory = joint.directory
+  everyone = directory.everyone
+  var moving = List<List<Text>>(), staying = List<List<Text>>()
+  for id, needs in joint.needs {
+    people = needs.meeting.people
+    if joint.assignment.destinations[id] is some(relay) {
+      order = planner.plan_for(needs.meeting, relay, []).order().map(person => people[person].name)
+      share = "{needs.share_kbps(relay)} kbps"
+      moving.push([directory.name(id), everyone.sites[relay].name, share, order.join(", ")])
+    } else {
+      reasons = if needs.choices.is_empty() {
+        why_not_whole(directory.meetings[id])
+      } else {
+        List.filled(people.size, no_room(directory, id))
+      }
+
+      for at, person in people { staying.push([person.name, reasons[at]]) }
+    }
+  }
+
+  count = everyone.people.size
+  var text = "{count - staying.size} of {count} can move from {everyone.sites[source].name}.\n"
+  if not moving.is_empty() {
+    moving.insert(0, ["meeting", "to", "share", "order"])
+    text += section("Meetings", moving, [:left, :left, :right])
+  }
+
+  if not staying.is_empty() {
+    text += section("Couldn't move", staying) + search_caveat(joint.is_cut_short())
+  }
+
+  text
+}
+
+// A reason for each person in a meeting that no destination could take whole.
+pub fn why_not_whole(meeting: Frozen<Meeting>) -> List<Text> {
+  plan = planner.first_plan(meeting)
+  first = plan.left_behind.keys().min() else panic("the lone plan leaves someone behind")
+  meeting.everyone().map(person => match plan.left_behind.get(person) {
+    some(obstacle) => describe_obstacle(meeting.value, plan, obstacle)
+    none => "stays with {meeting.people[first].name}"
+  })
+}
+
+pub fn no_room(directory: Directory, meeting: MeetingId) -> Text {
+  "no destination has room for {directory.name(meeting)}"
 }
 
 pub fn describe_obstacle(meeting: Meeting, plan: Plan, obstacle: Obstacle) -> Text {

@@ -40,18 +40,24 @@ pub fn choose(
   }
 
   plans = destinations.map(destination => plan_for(meeting, destination, [], failures, budget))
-  best = try plans.min_by(plan => {
-    delays = plan.steps.map(step => meeting.link_delay(step.person, plan.destination))
-    failed = if plan.steps is [first, ..] {
-      failures.get((first.person, plan.destination))
-    } else {
-      none
-    }
-
-    (-plan.steps.size, failed else 0, delays.max() else 0s)
-  })
-
+  best = try plans.min_by(plan => drawbacks(meeting.value, plan, failures))
   Plan { ..best, is_cut_short: might_be_beaten(best, plans) }
+}
+
+// The destinations of these plans, in the order that `choose` prefers them.
+pub fn rank(meeting: Meeting, plans: [Plan], failures: Failures = Map()) -> List<RelayId> {
+  plans.sorted_by(plan => drawbacks(meeting, plan, failures)).map(plan => plan.destination)
+}
+
+fn drawbacks(meeting: Meeting, plan: Plan, failures: Failures) -> (Int, Int, Duration) {
+  delays = plan.steps.map(step => meeting.link_delay(step.person, plan.destination))
+  failed = if plan.steps is [first, ..] {
+    failures.get((first.person, plan.destination))
+  } else {
+    none
+  }
+
+  (-plan.steps.size, failed else 0, delays.max() else 0s)
 }
 
 // Whether some order from the start might leave fewer people behind than this plan does. A search

@@ -1,0 +1,19 @@
+// Where several meetings go while nothing has failed.
+import ./assignment { Assignment, assign }
+import ./directory { Directory }
+import ./needs { Needs, all_room }
+
+pub data JointPlan { directory: Directory, needs: List<Needs>, assignment: Assignment }
+
+pub fn JointPlan.new(directory: Directory) -> JointPlan {
+  needs = directory.meetings.map(meeting => Needs(meeting))
+  requests = needs.map(one => one.request(_ => true))
+  JointPlan { directory, needs, assignment: assign(requests, all_room(directory.everyone.value)) }
+}
+
+pub fn JointPlan.moves_everyone(self) -> Bool { not @assignment.destinations.has(none) }
+
+// Whether a search gave up, and someone is left who might otherwise have moved.
+pub fn JointPlan.is_cut_short(self) -> Bool {
+  not @moves_everyone() and (@assignment.is_cut_short or @needs.any(one => one.is_cut_short))
+}

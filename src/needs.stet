@@ -1,0 +1,57 @@
+// What a meeting needs of the bridges and destinations that it shares with others.
+import ./assignment { FreeRoom, Request }
+import ./meeting { Kbps, Meeting, Person, RelayId, Site, source }
+import ./planner { Failures }
+
+pub type Needs {
+  // The meeting with its shares and its room as the limits, and with no links to the destinations
+  // that couldn't take all of it. It can then be moved by the rules for a lone meeting.
+  pub readonly meeting: Frozen<Meeting>,
+  pub readonly choices: List<RelayId>,  // The destinations that could, best first.
+  pub readonly is_cut_short: Bool,      // A search gave up, so there may be others.
+  room_kbps: Int,
+}
+
+pub fn Needs.new(alone: Frozen<Meeting>) -> Needs {
+  plans = alone.destinations().map(relay => planner.plan_for(alone, relay, []))
+  whole = plans.filter(plan => plan.left_behind.is_empty())
+  choices = planner.rank(alone.value, whole)
+  room_kbps = alone.everyone().sum(person => alone.demand_kbps(person))
+
+  var sites = alone.sites.map(site => Site { name: site.name, bridge_delay: site.bridge_delay })
+  for plan in whole {
+    edit site = sites[plan.destination]
+    site.bridge_kbps = Kbps(plan.steps.map(step => step.load.peak()).max() else 0)
+    site.capacity_kbps = alone.sites[plan.destination].capacity_kbps.map(_ => Kbps(room_kbps))
+  }
+
+  people = alone.people.map(person => Person {
+    ..person,
+    delays: person.delays.filter((relay, _) => relay == source or choices.has(relay)),
+  })
+
+  Needs {
+    meeting: Frozen.of(Meeting { ..alone.value, people, sites }),
+    choices,
+    is_cut_short: plans.any(plan => plan.is_cut_short),
+    room_kbps,
+  }
+}
+
+pub fn Needs.share_kbps(self, relay: RelayId) -> Int { @meeting.sites[relay].bridge_kbps }
+
+// Puts the choices in order again, as moves that time out change which is best.
+pub fn Needs.rank(edit self, failures: Failures) {
+  plans = @choices.sorted().map(relay => planner.plan_for(@meeting, relay, [], failures))
+  @choices = planner.rank(@meeting.value, plans, failures)
+}
+
+pub fn Needs.request(self, is_open: fn(RelayId) -> Bool) -> Request {
+  Request { people: @meeting.people.size, room_kbps: @room_kbps, choices: @choices.filter(is_open) }
+}
+
+// The room that's free while every meeting is on the source.
+pub fn all_room(everyone: Meeting) -> FreeRoom {
+  Map.of_pairs(everyone.destinations()
+    .filter_map(relay => { (relay, Int(try everyone.sites[relay].capacity_kbps)) }))
+}
