@@ -80,6 +80,13 @@ pub fn Meeting.demand_kbps(self, person: PersonId) -> Int {
   total
 }
 
+// What a relay has to send if everyone is on it.
+pub fn Meeting.room_kbps(self) -> Int {
+  var total = 0
+  for person in 0..@people.size { total += @demand_kbps(person) }
+  total
+}
+
 // For claims: the total rate of the streams that this person watches.
 pub spec fn Meeting.watched_kbps(self, person: Int) -> Int {
   claim result >= 0

@@ -4,8 +4,8 @@ import ./meeting { Kbps, Meeting, Person, RelayId, Site, source }
 import ./planner { Failures }
 
 pub type Needs {
-  // The meeting with its shares and its room as the limits, and with no links to the destinations
-  // that couldn't take all of it. It can then be moved by the rules for a lone meeting.
+  // The meeting with its shares as the bridges' limits, and with no links to the destinations that
+  // couldn't take all of it. It can then be moved by the rules for a lone meeting.
   pub readonly meeting: Frozen<Meeting>,
   pub readonly choices: List<RelayId>,  // The destinations that could, best first.
   pub readonly is_cut_short: Bool,      // A search gave up, so there may be others.
@@ -16,13 +16,11 @@ pub fn Needs.new(alone: Frozen<Meeting>) -> Needs {
   plans = alone.destinations().map(relay => planner.plan_for(alone, relay, []))
   whole = plans.filter(plan => plan.left_behind.is_empty())
   choices = planner.rank(alone.value, whole)
-  room_kbps = alone.everyone().sum(person => alone.demand_kbps(person))
 
-  var sites = alone.sites.map(site => Site { name: site.name, bridge_delay: site.bridge_delay })
+  var sites = alone.sites.map(site => Site { ..site, bridge_kbps: 0 })
   for plan in whole {
-    edit site = sites[plan.destination]
-    site.bridge_kbps = Kbps(plan.steps.map(step => step.load.peak()).max() else 0)
-    site.capacity_kbps = alone.sites[plan.destination].capacity_kbps.map(_ => Kbps(room_kbps))
+    sites[plan.destination].bridge_kbps =
+      Kbps(plan.steps.map(step => step.load.peak()).max() else 0)
   }
 
   people = alone.people.map(person => Person {
@@ -34,7 +32,7 @@ pub fn Needs.new(alone: Frozen<Meeting>) -> Needs {
     meeting: Frozen.of(Meeting { ..alone.value, people, sites }),
     choices,
     is_cut_short: plans.any(plan => plan.is_cut_short),
-    room_kbps,
+    room_kbps: alone.room_kbps(),
   }
 }
 

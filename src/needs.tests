@@ -35,7 +35,6 @@ test "the room is what everyone watches, and a destination needs all of it" {
   choices: List<RelayId> = if capacity == 599 { [2] } else { [1, 2] }
   expect needs.request(_ => true) == Request { people: 3, room_kbps: 600, choices }
   expect needs.request(relay => relay != 2).choices == choices.filter(relay => relay != 2)
-  expect needs.meeting.sites[1].capacity_kbps == if capacity == 599 { none } else { 600 }
 }
 
 test "the nearest destination is best, until every first step to it has failed" {

@@ -45,6 +45,32 @@ pub fn Roster.move(self) -> Move? {
 
 pub fn Roster.is_source_empty(self) -> Bool { @placement.moved.size == @meeting.people.size }
 
+// A meeting holds its room until it's all on the source with nobody moving.
+pub fn Roster.holds_room(self) -> Bool {
+  @placement.mover is not none or not @placement.moved.is_empty()
+}
+
+// And its share until it's all on one relay with nobody moving.
+pub fn Roster.holds_share(self) -> Bool {
+  @placement.mover is not none or (not @placement.moved.is_empty() and not @is_source_empty())
+}
+
+// In kbps. A meeting's share is the limit that its own roster keeps to.
+pub fn Roster.held_share(self, relay: RelayId) -> Int {
+  if @placement.destination == relay and @holds_share() {
+    @meeting.sites[relay].bridge_kbps
+  } else {
+    0
+  }
+}
+
+// In kbps. A lone meeting may move in part, and then holds all that there is.
+pub fn Roster.held_room(self, relay: RelayId) -> Int {
+  if @placement.destination != relay or not @holds_room() { return 0 }
+  room = @meeting.room_kbps()
+  if @meeting.sites[relay].capacity_kbps is some(capacity) { min(room, capacity) } else { room }
+}
+
 pub fn Roster.set_destination(edit self, destination: RelayId) {
   require source < destination < @meeting.sites.size
   require @placement.moved.is_empty() and @placement.mover is none

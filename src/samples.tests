@@ -1,6 +1,9 @@
 // Meetings that the tests share.
 import random { Rng }
+import ./bulletin { Bulletin }
+import ./directory { Directory, Group }
 import ./meeting { Kbps, Meeting, Person, PersonId, Site, source }
+import ./needs { Needs }
 import ./placement { Placement }
 import ./roster { Roster }
 
@@ -32,6 +35,16 @@ pub fn meeting_of(
 
 pub fn all_watch_all(count: Size, bridge_kbps: Kbps = 10_000) -> Meeting {
   meeting_of(count, bridge_kbps, (_, _) => true)
+}
+
+// Everyone in meetings of these sizes. Each watches all of their own.
+pub fn side_by_side(sizes: [Size], bridge_kbps: Kbps) -> Meeting {
+  ids = List.filled_by(sizes.size, id => List.filled(sizes[id], id)).join([])
+  meeting_of(ids.size, bridge_kbps, (watcher, speaker) => ids[watcher] == ids[speaker])
+}
+
+pub fn in_groups(sizes: [Size]) -> List<Group> {
+  List.filled_by(sizes.size, id => Group { name: "m{id}", size: sizes[id] })
 }
 
 // Uneven rates, delays and watching. No path is too slow, even over the bridge.
@@ -91,3 +104,12 @@ pub fn moving(roster: Frozen<Roster>, person: PersonId) -> Frozen<Roster> {
 }
 
 pub fn roster_of_three() -> Frozen<Roster> { Frozen.of(Roster(Frozen.of(all_watch_all(3)))) }
+
+// Everyone is on the source, and bound for relay 1.
+pub fn first_bulletin(directory: Directory) -> Frozen<Bulletin> {
+  rosters = directory.meetings.map(meeting => {
+    Roster(if directory.is_lone() { meeting } else { Needs(meeting).meeting })
+  })
+
+  Frozen.of(Bulletin(Frozen.of(directory), rosters))
+}
