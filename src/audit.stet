@@ -1,10 +1,11 @@
 // Watches a run from outside, and fails if the nodes together break a rule. It goes by what was
 // sent and played, and not by what any node believes.
+import ./bulletin { Bulletin }
 import ./capacity { CapacityMeter }
 import ./incidents { Condition }
 import ./meeting { PersonId }
 import ./messages { Frame, Packet, ToClient }
-import ./roster { Move, Roster }
+import ./roster { Move }
 import ./simulation { Observation }
 import ./traffic { Traffic }
 
@@ -19,25 +20,25 @@ pub table Violation | message: Str {
 
 pub type Audit {
   pub readonly traffic: Traffic,
-  roster: Frozen<Roster>,
+  bulletin: Frozen<Bulletin>,
   people: List<Record>,
   relays: List<CapacityMeter>,
-  welcomed: Move? = none,  // The latest move whose mover has heard from their new relay.
 }
 
 data Record {
   is_self_muted: Bool = false,
-  host_muted_from: Int? = none,  // The first version of the roster that has to carry the mute.
-  latest_version: Int = 0,       // Of the rosters that have reached this client.
+  host_muted_from: Int? = none,  // The first version of the bulletin that has to carry the mute.
+  latest_version: Int = 0,       // Of the bulletins that have reached this client.
+  welcomed: Move? = none,        // Their latest move in which they heard from the new relay.
   last_played: Int = -1,
   blanks: Set<Packet> = Set(),     // Those that have come in time, of the host's present mutes.
   stopped: Set<PersonId> = Set(),  // The speakers that such a blank has silenced for this client.
 }
 
-pub fn Audit.new(roster: Frozen<Roster>) -> Audit {
-  people = List.filled(roster.meeting.people.size, Record {})
-  relays = List.filled_by(roster.meeting.sites.size, relay => CapacityMeter(relay, roster))
-  Audit { traffic: Traffic(), people, relays, roster }
+pub fn Audit.new(bulletin: Frozen<Bulletin>) -> Audit {
+  people = List.filled(bulletin.meeting().people.size, Record {})
+  relays = List.filled_by(bulletin.meeting().sites.size, relay => CapacityMeter(relay, bulletin))
+  Audit { traffic: Traffic(), people, relays, bulletin }
 }
 
 pub fn Audit.observe(edit self, observation: Observation, now: Duration) {
@@ -45,15 +46,15 @@ pub fn Audit.observe(edit self, observation: Observation, now: Duration) {
     :began(:down(:client(person))) => @people[person].blanks.clear()
     :began(condition) => @note_mute(condition, true)
     :ended(condition) => @note_mute(condition, false)
-    :published(roster) => @check_roster(roster)
+    :published(bulletin) => @check_roster(bulletin)
     :signaled(:to_client(person, signal)) => @note_signal(person, signal)
     :sent(packet) => @check_unmuted(packet)
-    :bridged(packet, from, roster) => {
-      @traffic.record(packet, from, roster.value, now)
+    :bridged(packet, from, bulletin) => {
+      @traffic.record(packet, from, bulletin, now)
       if @traffic.is_overloaded() { fail Violation.bridge_overloaded }
     }
-    :served(packet, copies, from, roster) => {
-      if not @relays[from].record(packet, copies, roster) { fail Violation.relay_overloaded }
+    :served(packet, copies, from, bulletin) => {
+      if not @relays[from].record(packet, copies, bulletin) { fail Violation.relay_overloaded }
     }
     :received(person, frame) => {
       if frame.packet.speaker == person { fail Violation.own_stream }
@@ -68,7 +69,7 @@ fn Audit.note_mute(edit self, condition: Condition, holds: Bool) {
   :muted(person, muted_by) = condition else return
   match muted_by {
     :participant => @people[person].is_self_muted = holds
-    :host if holds => @people[person].host_muted_from = @roster.version + 1
+    :host if holds => @people[person].host_muted_from = @bulletin.version + 1
     :host => {
       @people[person].host_muted_from = none
       for edit record in @people {
@@ -102,14 +103,14 @@ fn Record.check_played(edit self, number: Int, speakers: Set<PersonId>) {
 
 fn Audit.note_signal(edit self, person: PersonId, signal: ToClient) {
   version = match signal {
-    :update(roster) | :welcome(_, roster) => roster.version
+    :update(bulletin) | :welcome(_, bulletin) => bulletin.version
   }
 
   @people[person].latest_version = max(@people[person].latest_version, version)
 
   :welcome(relay, theirs) = signal else return
-  move = @roster.move() else return
-  if move.person == person and move.to == relay and theirs.move() == move { @welcomed = move }
+  move = @bulletin.move_of(person) else return
+  if move.to == relay and theirs.move_of(person) == move { @people[person].welcomed = move }
 }
 
 fn Audit.check_unmuted(self, packet: Packet) {
@@ -118,16 +119,16 @@ fn Audit.check_unmuted(self, packet: Packet) {
   if record.is_self_muted or knows_of_host_mute { fail Violation.mute_lost }
 }
 
-fn Audit.check_roster(edit self, roster: Frozen<Roster>) {
+fn Audit.check_roster(edit self, bulletin: Frozen<Bulletin>) {
   for person, record in @people {
-    if record.host_muted_from is not none and not roster.muted.has(person) {
+    if record.host_muted_from is not none and not bulletin.is_muted(person) {
       fail Violation.mute_lost
     }
 
-    has_left = not roster.placement.is_on(person, @roster.placement.home(person))
-    may_leave = @roster.placement.mover == person and @welcomed == @roster.move()
+    has_left = not bulletin.is_on(person, @bulletin.home(person))
+    may_leave = @bulletin.move_of(person) is some(move) and record.welcomed == move
     if has_left and not may_leave { fail Violation.closed_early }
   }
 
-  @roster = roster
+  @bulletin = bulletin
 }

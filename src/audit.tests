@@ -1,11 +1,11 @@
 import ./messages { Frame }
-import ./samples { all_watch_all, changed, meeting_of, moving, roster_of_three }
+import ./samples { all_watch_all, bulletin_of, bulletin_of_three, changed, meeting_of, moving }
 import ./traffic { Direction }
 
 const packet = Packet { speaker: 0, number: 7 }
 const frame = Frame { packet, version: 0 }
 
-fn audited(observations: [Observation], first: Frozen<Roster> = roster_of_three()) -> Audit {
+fn audited(observations: [Observation], first: Frozen<Bulletin> = bulletin_of_three()) -> Audit {
   var audit = Audit(first)
   for observation in observations { audit.observe(observation, 0s) }
   audit
@@ -23,11 +23,11 @@ test "it catches a mute that the client or the controller has lost" {
 
   mute = Observation.began(:muted(0, :host))
   told = Observation.signaled(
-    :to_client(0, :update(changed(roster_of_three(), next => next.set_muted(0, true))))
+    :to_client(0, :update(changed(bulletin_of_three(), next => next.set_muted(0, true))))
   )
   _ = audited([mute, :sent(packet)])
   expect audited([mute, told, :sent(packet)]) fails :mute_lost
-  expect audited([mute, :published(moving(roster_of_three(), 0))]) fails :mute_lost
+  expect audited([mute, :published(moving(bulletin_of_three(), 0))]) fails :mute_lost
 }
 
 test "it catches a voice that comes back to a watcher while the host's mute lasts" {
@@ -44,7 +44,7 @@ test "it catches a voice that comes back to a watcher while the host's mute last
 }
 
 test "it catches a move that finishes without the new relay's welcome" {
-  during = moving(roster_of_three(), 0)
+  during = moving(bulletin_of_three(), 0)
   finished = Observation.published(changed(during, next => next.finish_move()))
   _ = audited([:published(during), :signaled(:to_client(0, :welcome(1, during))), finished])
   expect audited([
@@ -55,7 +55,7 @@ test "it catches a move that finishes without the new relay's welcome" {
 }
 
 test "a welcome only counts for its own attempt, and its own mover" {
-  first = moving(roster_of_three(), 1)
+  first = moving(bulletin_of_three(), 1)
   second = moving(changed(first, next => next.cancel_move()), each(1, 2))
   welcome = Observation.signaled(:to_client(1, :welcome(1, first)))
   finished = Observation.published(changed(second, next => next.finish_move()))
@@ -70,7 +70,7 @@ test "a welcome only counts for its own attempt, and its own mover" {
 }
 
 test "it measures the bridge, and catches one stream too many" {
-  first = Frozen.of(Roster(Frozen.of(all_watch_all(3, bridge_kbps: 100))))
+  first = bulletin_of(all_watch_all(3, bridge_kbps: 100))
   second = changed(first, next => next.set_muted(2, true))
   other = Packet { speaker: 1, number: 8 }
   expect audited([:bridged(packet, 0, first), :bridged(other, 0, first)]) fails :bridge_overloaded
@@ -87,7 +87,7 @@ test "it measures the bridge, and catches one stream too many" {
 test "it catches a destination that sends too much, unless someone has made room by leaving" {
   var meeting = all_watch_all(3)
   meeting.sites[1].capacity_kbps = 200
-  first = moving(Frozen.of(Roster(Frozen.of(meeting))), 0)
+  first = moving(bulletin_of(meeting), 0)
   full = Observation.served(packet, 2, 1, first)
   _ = audited([full, :served(Packet { ..packet, number: 8 }, 2, 1, first)], first)
 

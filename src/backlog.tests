@@ -1,16 +1,16 @@
 import ./meeting { Delay, Meeting }
-import ./samples { all_watch_all, changed, moving }
+import ./samples { all_watch_all, bulletin_of, changed, moving }
 
 // The bridge has room for one stream.
-fn first_move(jitter: Delay = 0s) -> Frozen<Roster> {
-  moving(Frozen.of(Roster(Frozen.of(Meeting { ..all_watch_all(2, bridge_kbps: 100), jitter }))), 0)
+fn first_move(jitter: Delay = 0s) -> Frozen<Bulletin> {
+  moving(bulletin_of(Meeting { ..all_watch_all(2, bridge_kbps: 100), jitter }), 0)
 }
 
 // When the backlog first gets too long. Each packet is a time in ms, a speaker and a roster.
-fn overloaded_at(packets: [(Int, PersonId, Frozen<Roster>)]) -> Int? {
-  var backlog = Backlog(packets[0].2.value)
-  for (ms, speaker, roster) in packets {
-    backlog.add(speaker, roster.value, Duration.from_ms(ms))
+fn overloaded_at(packets: [(Int, PersonId, Frozen<Bulletin>)]) -> Int? {
+  var backlog = Backlog(packets[0].2, 1)
+  for (ms, speaker, bulletin) in packets {
+    backlog.add(speaker, bulletin, Duration.from_ms(ms))
     if backlog.is_too_long() { return ms }
   }
 
@@ -18,21 +18,21 @@ fn overloaded_at(packets: [(Int, PersonId, Frozen<Roster>)]) -> Int? {
 }
 
 test "a stream may fill the bridge, and run ahead by no more than the jitter" {
-  roster = first_move(jitter: 5ms)
-  expect overloaded_at([5, 20, 40, 60].map(ms => (ms, 0, roster))) is none
-  expect overloaded_at([5, 20, 40, 59].map(ms => (ms, 0, roster))) == 59
+  bulletin = first_move(jitter: 5ms)
+  expect overloaded_at([5, 20, 40, 60].map(ms => (ms, 0, bulletin))) is none
+  expect overloaded_at([5, 20, 40, 59].map(ms => (ms, 0, bulletin))) == 59
 }
 
 test "a quiet spell earns no room for later, and a repeated packet counts twice" {
-  roster = first_move()
-  expect overloaded_at([0, 1000, 1000].map(ms => (ms, 0, roster))) == 1000
+  bulletin = first_move()
+  expect overloaded_at([0, 1000, 1000].map(ms => (ms, 0, bulletin))) == 1000
 }
 
 test "one stream too many shows, even if each packet goes under a new roster" {
-  var roster = first_move(), packets = List<(Int, PersonId, Frozen<Roster>)>()
+  var bulletin = first_move(), packets = List<(Int, PersonId, Frozen<Bulletin>)>()
   for at in 0..6 {
-    roster = changed(roster, next => next.set_muted(1, false))
-    packets.push((10 * at, at % 2, roster))
+    bulletin = changed(bulletin, next => next.set_muted(1, false))
+    packets.push((10 * at, at % 2, bulletin))
   }
 
   expect overloaded_at(packets) == 10
@@ -49,6 +49,6 @@ test "at a step, one stream may follow right behind another, but both can't go o
 
 test "the widest bridge and the longest jitter don't overflow" {
   meeting = Meeting { ..all_watch_all(2, u32.max_value()), jitter: 4_294_967_295ms }
-  roster = moving(Frozen.of(Roster(Frozen.of(Meeting { ..meeting, playout_delay: 0s }))), 0)
-  expect overloaded_at([(4_294_967_295, 0, roster)]) is none
+  bulletin = moving(bulletin_of(Meeting { ..meeting, playout_delay: 0s }), 0)
+  expect overloaded_at([(4_294_967_295, 0, bulletin)]) is none
 }

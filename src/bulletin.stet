@@ -42,7 +42,12 @@ pub fn held_room(rosters: [Frozen<Roster>], relay: RelayId) -> Int {
   rosters.sum(roster => roster.held_room(relay))
 }
 
-pub fn Bulletin.everyone(self) -> read Meeting { @directory.everyone.value }
+// Everyone, as though they were in one meeting.
+pub fn Bulletin.meeting(self) -> read Meeting { @directory.everyone.value }
+
+pub fn Bulletin.places_alike(self, other: Bulletin) -> Bool {
+  @directory.ids().all(id => @rosters[id].placement == other.rosters[id].placement)
+}
 
 // From here on, people are numbered as they are among everyone, even in a Move.
 
@@ -83,4 +88,11 @@ pub fn Bulletin.crosses(self, speaker: PersonId, from: RelayId) -> Bool {
 pub fn Bulletin.is_muted(self, person: PersonId) -> Bool {
   seat = @directory.seats[person]
   @rosters[seat.meeting].muted.has(seat.person)
+}
+
+// For claims: this stream is sent to this relay, and watched at the other end of its bridge.
+pub spec fn Bulletin.is_bridged(self, speaker: PersonId, from: RelayId) -> Bool {
+  seat = @directory.seats.get(speaker) else return false
+  roster = @rosters.get(seat.meeting) else return false
+  roster.placement.is_bridged(roster.meeting.value, seat.person, from)
 }

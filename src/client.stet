@@ -1,9 +1,9 @@
 // The rules that a participant's client follows.
+import ./bulletin { Bulletin }
 import ./meeting { PersonId, RelayId, source }
 import ./messages { Frame, Packet, Signal, ToClient }
-import ./roster { Roster }
 
-// For each speaker, the version of a roster.
+// For each speaker, the version of a bulletin.
 type Versions = Map<PersonId, Int>
 
 // What has arrived under one number.
@@ -15,7 +15,7 @@ pub data Playback { speakers: Set<PersonId> = Set(), withheld: List<PersonId> = 
 // `paths` and `waiting` are lost in a crash. The rest is kept on disk.
 pub type Client {
   id: PersonId,
-  pub readonly roster: Frozen<Roster>,
+  pub readonly bulletin: Frozen<Bulletin>,
   is_self_muted: Bool = false,
   next_number: Int = 0,  // Packets with lower numbers have had their turn.
   paths: Set<RelayId>,  // The relays that have welcomed this client.
@@ -32,22 +32,22 @@ pub type Client {
   // No signal or crash makes a client forget that a mute has stopped a stream.
   claim every method except [play] { identical(@stopped_by, old @stopped_by) }
 
-  // Only the participant lifts their own mute, and only a newer roster lifts the host's.
+  // Only the participant lifts their own mute, and only a newer bulletin lifts the host's.
   claim every method except [set_self_muted] { @is_self_muted == old @is_self_muted }
   claim every method {
-    identical(@roster, old @roster) or @roster.version > (old @roster).version
+    identical(@bulletin, old @bulletin) or @bulletin.version > (old @bulletin).version
   }
 
   // Short of a crash, a path closes only when the one to the client's home is open.
   claim every method except [crash] {
-    every relay in old @paths { @paths.has(relay) or @paths.has(@roster.placement.home(@id)) }
+    every relay in old @paths { @paths.has(relay) or @paths.has(@bulletin.home(@id)) }
   }
 
 // A client in a meeting that's already under way.
-pub fn Client.new(id: PersonId, roster: Frozen<Roster>) -> Client {
+pub fn Client.new(id: PersonId, bulletin: Frozen<Bulletin>) -> Client {
   claim result.waiting.is_empty() and result.stopped_by.is_empty()
 
-  Client { id, roster, paths: Set.of([roster.placement.home(id)]) }
+  Client { id, bulletin, paths: Set.of([bulletin.home(id)]) }
 }
 
 pub fn Client.crash(edit self) {
@@ -65,15 +65,17 @@ pub fn Client.set_self_muted(edit self, is_muted: Bool) {
 
 // Hellos go on for as long as a path is wanted, since its relay may have crashed and forgotten it.
 pub fn Client.heartbeat(self) -> List<Signal> {
-  wanted =
-    [source, @roster.placement.destination].filter(relay => @roster.placement.is_on(@id, relay))
-  wanted.map(relay => Signal.to_relay(relay, :hello(@id, @roster)))
+  wanted = [source, @bulletin.peer(@id, source)].filter(relay => @bulletin.is_on(@id, relay))
+  wanted.map(relay => Signal.to_relay(relay, :hello(@id, @bulletin)))
 }
 
 pub fn Client.receive(edit self, signal: ToClient) -> Signal? {
-  // A newer roster is never passed over, and so nor is a mute.
-  claim if signal is :update(roster) | :welcome(_, roster) {
-    identical(@roster, if roster.version > (old @roster).version { roster } else { old @roster })
+  // A newer bulletin is never passed over, and so nor is a mute.
+  claim if signal is :update(bulletin) | :welcome(_, bulletin) {
+    identical(
+      @bulletin,
+      if bulletin.version > (old @bulletin).version { bulletin } else { old @bulletin },
+    )
   }
 
   // Only a relay's welcome opens a path to it.
@@ -85,50 +87,49 @@ pub fn Client.receive(edit self, signal: ToClient) -> Signal? {
   claim if result is some(:to_controller(:confirmed(move))) {
     move.person == @id
       and @paths.has(move.to)
-      and signal is :welcome(sender, roster)
+      and signal is :welcome(sender, bulletin)
       and sender == move.to
-      and roster.move() == move
+      and bulletin.move_of(@id) == move
   }
 
   // And it answers every such welcome.
-  claim if signal is :welcome(sender, roster) and @roster.move() is some(move) {
-    if move.person == @id and move.to == sender and roster.move() == move {
+  claim if signal is :welcome(sender, bulletin) and @bulletin.move_of(@id) is some(move) {
+    if move.person == @id and move.to == sender and bulletin.move_of(@id) == move {
       result is some(:to_controller(:confirmed(confirmed))) and confirmed == move
     }
   }
 
   match signal {
-    :update(roster) => {
-      @adopt(roster)
+    :update(bulletin) => {
+      @adopt(bulletin)
       @close_unwanted_paths()
       none
     }
-    :welcome(relay, roster) => {
-      @adopt(roster)
-      if @roster.placement.is_on(@id, relay) { @paths.add(relay) }
+    :welcome(relay, bulletin) => {
+      @adopt(bulletin)
+      if @bulletin.is_on(@id, relay) { @paths.add(relay) }
       @close_unwanted_paths()
 
-      move = try @roster.move()
-      if move.person != @id or move.to != relay or roster.move() != move { return none }
+      move = try @bulletin.move_of(@id)
+      if move.to != relay or bulletin.move_of(@id) != move { return none }
       :to_controller(:confirmed(move))
     }
   }
 }
 
-fn Client.adopt(edit self, roster: Frozen<Roster>) {
-  if roster.version > @roster.version { @roster = roster }
+fn Client.adopt(edit self, bulletin: Frozen<Bulletin>) {
+  if bulletin.version > @bulletin.version { @bulletin = bulletin }
 }
 
 fn Client.close_unwanted_paths(edit self) {
-  placement = @roster.placement
-  if @paths.has(placement.home(@id)) {
-    @paths = @paths.filter(relay => placement.is_on(@id, relay))
+  if @paths.has(@bulletin.home(@id)) {
+    @paths = @paths.filter(relay => @bulletin.is_on(@id, relay))
   }
 }
 
 // The relays that the client sends its next packet to.
 pub fn Client.uplinks(self) -> List<RelayId> {
-  claim if @is_self_muted or @roster.muted.has(@id) {
+  claim if @is_self_muted or @bulletin.is_muted(@id) {
     result.is_empty()
   } else {
     result == @paths.keys()
@@ -137,7 +138,7 @@ pub fn Client.uplinks(self) -> List<RelayId> {
   if @is_muted() { [] } else { @paths.keys() }
 }
 
-pub fn Client.is_muted(self) -> Bool { @is_self_muted or @roster.muted.has(@id) }
+pub fn Client.is_muted(self) -> Bool { @is_self_muted or @bulletin.is_muted(@id) }
 
 // Keeps a packet until its turn. During a move, most arrive twice.
 pub fn Client.buffer(edit self, frame: Frame, from: RelayId) {

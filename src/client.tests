@@ -1,12 +1,12 @@
-import ./samples { changed, moving, roster_of_three }
+import ./samples { bulletin_of_three, changed, moving }
 
 fn frame_of(number: Int, version: Int = 0, is_blank: Bool = false) -> Frame {
   Frame { packet: Packet { speaker: 2, number }, version, is_blank }
 }
 
 test "a client uses both paths from its welcome until the move is finished" {
-  during = moving(roster_of_three(), 0)
-  var client = Client(0, roster_of_three())
+  during = moving(bulletin_of_three(), 0)
+  var client = Client(0, bulletin_of_three())
   expect client.receive(:update(during)) is none
   expect client.heartbeat() is [:to_relay(0, :hello(0, _)), :to_relay(1, :hello(0, _))]
   expect client.uplinks() == [source]
@@ -19,14 +19,14 @@ test "a client uses both paths from its welcome until the move is finished" {
 }
 
 test "a welcome from an earlier attempt confirms nothing" {
-  first = moving(roster_of_three(), 0)
+  first = moving(bulletin_of_three(), 0)
   second = moving(changed(first, next => next.cancel_move()), 0)
   var client = Client(0, second)
   expect client.receive(:welcome(1, first)) is none
 }
 
 test "a client that crashed during its move keeps the old path until it's welcomed again" {
-  during = moving(roster_of_three(), 0)
+  during = moving(bulletin_of_three(), 0)
   finished = changed(during, next => next.finish_move())
   var client = Client(0, during)
   client.crash()
@@ -39,17 +39,17 @@ test "a client that crashed during its move keeps the old path until it's welcom
 
 test "either mute outlasts a crash and a move, and lifting the other doesn't lift it" {
   is_by_host = each(false, true)
-  during = moving(changed(roster_of_three(), next => next.set_muted(0, is_by_host)), 0)
+  during = moving(changed(bulletin_of_three(), next => next.set_muted(0, is_by_host)), 0)
   var client = Client(0, during)
   client.set_self_muted(not is_by_host)
   client.crash()
-  _ = client.receive(:welcome(source, roster_of_three()))
+  _ = client.receive(:welcome(source, bulletin_of_three()))
   _ = client.receive(:welcome(1, changed(during, next => next.finish_move())))
   expect client.uplinks() == []
 }
 
 test "packets that are repeated, reordered or late are played at most once" {
-  var client = Client(0, roster_of_three())
+  var client = Client(0, bulletin_of_three())
   for number in [1, 0, 1, 0] { client.buffer(frame_of(number), source) }
   expect client.play(0).speakers.keys() == [2]
   client.buffer(frame_of(0), source)
@@ -59,7 +59,7 @@ test "packets that are repeated, reordered or late are played at most once" {
 }
 
 test "once a blank has stopped a stream, only a newer roster starts it again, even after a crash" {
-  var client = Client(0, roster_of_three())
+  var client = Client(0, bulletin_of_three())
   for frame in [frame_of(0, 4), frame_of(2, 4), frame_of(1, 5, is_blank: true)] {
     client.buffer(frame, source)
   }
@@ -69,7 +69,7 @@ test "once a blank has stopped a stream, only a newer roster starts it again, ev
   expect client.play(2) == Playback { withheld: [2] }
 
   client.crash()
-  _ = client.receive(:welcome(source, roster_of_three()))
+  _ = client.receive(:welcome(source, bulletin_of_three()))
   for frame in [frame_of(3, 4), frame_of(4, 6), frame_of(4, 4)] { client.buffer(frame, source) }
   expect client.play(3) == Playback { withheld: [2] }
   expect client.play(4).speakers.keys() == [2]

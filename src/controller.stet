@@ -1,11 +1,10 @@
-// The rules that the controller follows. A move has three stages:
+// The rules that the controller follows for one meeting. A move has three stages:
 // 1. The roster puts the mover on both relays, and the bridge carries what either path needs.
 // 2. The mover confirms the new path, and the destination confirms the bridge.
 // 3. Both paths stay open until the packets that only took the old one have arrived. The mover's
 //    next confirmation then closes it.
 import ./health { Health }
 import ./meeting { Meeting, PersonId, RelayId, source }
-import ./messages { Signal, ToController }
 import ./placement { Placement }
 import ./planner { Failures, Plan }
 import ./roster { Move, Roster }
@@ -41,6 +40,12 @@ pub type Controller {
     @roster.move() is none or @roster.move() == (old @roster).move()
   }
 
+// What a signal to the controller says, as far as it concerns this meeting.
+pub type News =
+  | alive(RelayId, beat: Duration)
+  | bridged(RelayId, Move?, beat: Duration)  // A probe got there, and both ends know of this move.
+  | confirmed(Move)
+
 // How far the latest move has got.
 data Attempt { deadline: Duration, is_bridged: Bool = false, overlap_ends: Duration? = none }
 
@@ -66,7 +71,7 @@ pub fn Controller.set_muted(edit self, person: PersonId, is_muted: Bool) {
   @roster.set_muted(person, is_muted)
 }
 
-pub fn Controller.heartbeat(edit self, now: Duration) -> List<Signal> {
+pub fn Controller.heartbeat(edit self, now: Duration) {
   // A step only breaks the rule on delay if it's begun when the destination has failed. The
   // roster's own claim says that it's then a step back.
   claim if @is_destination_usable(now) returns true {
@@ -100,15 +105,9 @@ pub fn Controller.heartbeat(edit self, now: Duration) -> List<Signal> {
   } else if @target(now) is some(target) {
     if target == source { @retreat(now) } else { @advance(now) }
   }
-
-  roster = Frozen.of(@roster)
-  var signals =
-    List.filled_by(roster.meeting.sites.size, relay => Signal.to_relay(relay, :update(roster)))
-  if roster.placement.mover is some(mover) { signals.push(:to_client(mover, :update(roster))) }
-  signals
 }
 
-pub fn Controller.receive(edit self, signal: ToController, now: Duration) {
+pub fn Controller.receive(edit self, signal: News, now: Duration) {
   // Someone leaves their old relay only on a confirmation of the very attempt that's under way.
   claim every person: PersonId {
     @roster.placement.home(person) == (old @roster).placement.home(person)
@@ -327,7 +326,7 @@ spec fn Controller.is_unconfirmed(self) -> Bool {
 }
 
 // For claims: the signal stems from the source's heartbeat, and is no later than its links allow.
-spec fn Controller.shows_source_works(self, signal: ToController, now: Duration) -> Bool {
+spec fn Controller.shows_source_works(self, signal: News, now: Duration) -> Bool {
   meeting = @roster.meeting
   last_hop = meeting.control_delay + meeting.jitter
   match signal {

@@ -1,10 +1,10 @@
 import random
-import ./samples { all_watch_all, borderline_meeting, changed, moving, roster_of_three }
+import ./samples { all_watch_all, borderline_meeting, bulletin_of_three, changed, moving }
 
 // A controller that has just begun to move person 0 to relay 1. The overlap is 30 ms.
 fn started() -> Controller {
-  var controller = Controller(roster_of_three().value, 0s)
-  _ = controller.heartbeat(0s)
+  var controller = Controller(bulletin_of_three().rosters[0].value, 0s)
+  controller.heartbeat(0s)
   controller
 }
 
@@ -24,14 +24,14 @@ fn Controller.beat_hearing(edit self, relays: [RelayId], now: Duration) {
     @receive(:bridged(relay, @roster.move(), now), now)
   }
 
-  _ = @heartbeat(now)
+  @heartbeat(now)
 }
 
 test "the old path stays open for the overlap, and closes on the next confirmation" {
   var controller = started()
   move = controller.move()
   for now in [100ms, 129ms] { controller.confirm(move, now) }
-  _ = controller.heartbeat(130ms)
+  controller.heartbeat(130ms)
   expect controller.moved() == []
   controller.confirm(move, 130ms)
   expect controller.moved() == [0]
@@ -47,8 +47,8 @@ test "a move isn't finished until its own bridge is confirmed" {
 }
 
 test "going back from a working destination waits for the bridge too" {
-  going_back = moving(changed(moving(roster_of_three(), 0), next => next.finish_move()), 0)
-  var controller = Controller(going_back.value, 0s)
+  going_back = moving(changed(moving(bulletin_of_three(), 0), next => next.finish_move()), 0)
+  var controller = Controller(going_back.rosters[0].value, 0s)
   move = controller.move()
   for now in [1s, 2s] { controller.receive(:confirmed(move), now) }
   expect controller.moved() == [0]
@@ -56,7 +56,7 @@ test "going back from a working destination waits for the bridge too" {
 
 test "the overlap allows for jitter on the bridge and on the old link" {
   var controller = Controller(Roster(Frozen.of(Meeting { ..all_watch_all(3), jitter: 50ms })), 0s)
-  _ = controller.heartbeat(0s)
+  controller.heartbeat(0s)
   move = controller.move()
   for now in [100ms, 229ms] { controller.confirm(move, now) }
   expect controller.moved() == []
@@ -69,7 +69,7 @@ test "a move that times out is put last, and its late confirmations are ignored"
   move = controller.move()
   controller.beat_hearing([0, 1, 2], 3s)
   expect controller.move() == move
-  for now in [3.1s, 3.2s] { _ = controller.heartbeat(now) }
+  for now in [3.1s, 3.2s] { controller.heartbeat(now) }
   expect controller.order == [1, 2, 0]
   for now in [3.3s, 3.4s] { controller.confirm(move, now) }
   expect controller.moved() == []
@@ -80,11 +80,11 @@ test "after a crash, the move under way has to be confirmed afresh" {
   move = controller.move()
   controller.confirm(move, 100ms)
   controller.restart(10s)
-  _ = controller.heartbeat(10s)
+  controller.heartbeat(10s)
   controller.confirm(move, 10.1s)
   expect controller.moved() == []
   controller.confirm(move, 10.2s)
-  _ = controller.heartbeat(10.3s)
+  controller.heartbeat(10.3s)
   expect controller.moved() == [0] and controller.move().person == 1
 }
 
@@ -110,7 +110,7 @@ test "while both relays and every bridge are silent, the move is called off and 
   for now in [100ms, 200ms] { controller.confirm(first, now) }
   for now in [2s, 4s, 4.1s] {
     controller.receive(:alive(2, now), now)
-    _ = controller.heartbeat(now)
+    controller.heartbeat(now)
     expect controller.roster.move()?.person == if now == 2s { 1 } else { none }
   }
 
@@ -138,7 +138,7 @@ test "moving resumes when a destination is back, even if the source is silent" {
   expect controller.roster.move() is none
 
   controller.receive(:alive(1, 4.15s), 4.15s)
-  _ = controller.heartbeat(4.2s)
+  controller.heartbeat(4.2s)
   expect controller.move().to == 1
 }
 

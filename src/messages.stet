@@ -1,8 +1,9 @@
 // What the nodes send each other. Any signal may be lost, repeated or overtaken, so each one states
 // a fact that's safe to hear again, and its sender repeats it on every heartbeat. A sign of life
 // has the time of the heartbeat that it stems from, since it says nothing of any later one.
+import ./bulletin { Bulletin }
 import ./meeting { Node, PersonId, RelayId }
-import ./roster { Move, Roster }
+import ./roster { Move }
 
 pub const heartbeat_interval = 100ms
 pub const packet_interval = 20ms
@@ -15,23 +16,23 @@ pub data Packet { speaker: PersonId, number: Int }
 // which haven't heard yet, are still sending.
 pub data Frame {
   packet: Packet,
-  version: Int,  // Of the roster that blanked it, or else of the newest that let it through.
+  version: Int,  // Of the bulletin that blanked it, or else of the newest that let it through.
   is_blank: Bool = false,
 }
 
 pub type ToClient =
-  | update(Frozen<Roster>)            // From the controller.
-  | welcome(RelayId, Frozen<Roster>)  // This relay has a session for the client.
+  | update(Frozen<Bulletin>)            // From the controller.
+  | welcome(RelayId, Frozen<Bulletin>)  // This relay has a session for the client.
 
 pub type ToRelay =
-  | update(Frozen<Roster>)                 // From the controller.
-  | hello(PersonId, Frozen<Roster>)        // This client wants a session.
-  | probe(Frozen<Roster>, beat: Duration)  // From the source, over the bridge.
+  | update(Frozen<Bulletin>)                 // From the controller.
+  | hello(PersonId, Frozen<Bulletin>)        // This client wants a session.
+  | probe(Frozen<Bulletin>, beat: Duration)  // From the source, over the bridge.
 
 pub type ToController =
   | alive(RelayId, beat: Duration)
-  | bridged(RelayId, Move?, beat: Duration)  // A probe got here, and both ends know of this move.
-  | confirmed(Move)                          // The mover has been welcomed by their new relay.
+  | bridged(RelayId, Frozen<Bulletin>, beat: Duration)  // A probe got here, with this bulletin.
+  | confirmed(Move)  // The mover has been welcomed by their new relay.
 
 pub type Signal =
   | to_client(PersonId, ToClient)

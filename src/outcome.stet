@@ -1,5 +1,7 @@
 // Runs a scenario under audit, and gathers what the report needs.
 import ./audit { Audit }
+import ./bulletin { Bulletin }
+import ./directory { MeetingId }
 import ./gaps { GapFinder, Reception }
 import ./incidents { Condition }
 import ./meeting { Node, PersonId, source }
@@ -41,8 +43,10 @@ pub fn Outcome.failed_departures(self, person: PersonId) -> Int {
 
 // Fails with a Violation if the nodes break a rule.
 pub fn simulate_move(scenario: Scenario, seed: Int) -> Outcome {
-  var roster = Frozen.of(Roster(scenario.meeting))
-  var audit = Audit(roster), gaps = GapFinder(scenario.meeting)
+  directory = scenario.directory()
+  var bulletin =
+    Frozen.of(Bulletin(Frozen.of(directory), directory.meetings.map(one => Roster(one))))
+  var audit = Audit(bulletin), gaps = GapFinder(scenario.meeting)
   var timeline = List<(Duration, Milestone)>()
   ending = simulation.run(scenario, seed, (time, observation) => {
     audit.observe(observation, time)
@@ -50,11 +54,11 @@ pub fn simulate_move(scenario: Scenario, seed: Int) -> Outcome {
       :began(condition) => timeline.push((time, :began(condition)))
       :ended(condition) => timeline.push((time, :ended(condition)))
       :published(next) => {
-        if progress(roster.value, next.value) is some(milestone) {
-          timeline.push((time, milestone))
+        for meeting in 0..next.rosters.size {
+          timeline.push((time, progress(bulletin.value, next.value, meeting) else continue))
         }
 
-        roster = next
+        bulletin = next
       }
       :withheld(packet) => gaps.note_withheld(packet)
       :played(person, number, speakers) => gaps.note_played(person, number, speakers)
@@ -62,14 +66,14 @@ pub fn simulate_move(scenario: Scenario, seed: Int) -> Outcome {
     }
   })
 
-  remaining_plan = ending.controller.remaining_plan()
+  remaining_plan = ending.dispatcher.controllers[0].remaining_plan()
   might_move_more = planner.might_move_more(scenario.meeting, remaining_plan)
   holdup = find_holdup(ending, timeline, scenario.duration)
   Outcome {
     timeline,
     receptions: gaps.receptions,
     traffic: audit.traffic,
-    roster: ending.controller.roster,
+    roster: ending.dispatcher.controllers[0].roster,
     remaining_plan,
     holdup,
     might_move_more,
@@ -79,7 +83,7 @@ pub fn simulate_move(scenario: Scenario, seed: Int) -> Outcome {
 }
 
 fn is_destination_answering(ending: Ending, now: Duration) -> Bool {
-  Ending { controller, conditions } = ending
+  (controller, conditions) = (ending.dispatcher.controllers[0], ending.conditions)
   destination = Node.relay(controller.roster.placement.destination)
   if conditions.has(:down(destination)) { return false }
 
@@ -93,7 +97,7 @@ fn is_destination_answering(ending: Ending, now: Duration) -> Bool {
 // Of those on the destination, this names the one whose moves back were called off most often, or
 // the first listed in a tie.
 fn find_holdup(ending: Ending, timeline: [(Duration, Milestone)], now: Duration) -> Holdup? {
-  Ending { controller, conditions } = ending
+  (controller, conditions) = (ending.dispatcher.controllers[0], ending.conditions)
   if conditions.has(:down(:controller)) { return none }
   plan = try controller.next_plan(now)
 
@@ -108,13 +112,9 @@ fn find_holdup(ending: Ending, timeline: [(Duration, Milestone)], now: Duration)
   Holdup { stuck, waiting: Set.of(plan.order()) }
 }
 
-// The controller never ends one move and begins another in the same step.
-fn progress(before: Roster, after: Roster) -> Milestone? {
-  move = before.move() else return :move_began(try after.move())
-  if after.move() == move { return none }
-  if after.placement.home(move.person) == move.to {
-    :move_finished(move)
-  } else {
-    :move_canceled(move)
-  }
+// The controller never ends one of a meeting's moves and begins another in the same step.
+fn progress(before: Bulletin, after: Bulletin, meeting: MeetingId) -> Milestone? {
+  move = before.move_in(meeting) else return :move_began(try after.move_in(meeting))
+  if after.move_in(meeting) == move { return none }
+  if after.home(move.person) == move.to { :move_finished(move) } else { :move_canceled(move) }
 }

@@ -535,7 +535,8 @@ test "repeated signals never change whether a destination seems to work" (seed: 
   for _ in 0..5 {
     duration = heartbeat_interval * rng.between(30, 120)
     scenario = Scenario { meeting, duration, faults, incidents }
-    Ending { controller, conditions } = simulation.run(scenario, seed, (_, _) => {})
+    Ending { dispatcher, conditions } = simulation.run(scenario, seed, (_, _) => {})
+    controller = dispatcher.controllers[0]
     if conditions.has(:down(:controller)) { continue }
     expect controller.is_destination_usable(duration)
       == scenario.seems_to_work(controller.roster.placement.destination, duration)

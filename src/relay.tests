@@ -1,4 +1,4 @@
-import ./samples { all_watch_all, changed, moving, roster_of_three }
+import ./samples { all_watch_all, bulletin_of, bulletin_of_three, changed, moving }
 
 fn frame_of(speaker: PersonId) -> Frame {
   Frame { packet: Packet { speaker, number: 7 }, version: 0 }
@@ -13,36 +13,37 @@ fn Relay.route(edit self, speaker: PersonId, origin: Origin) -> Route {
 }
 
 test "the source bridges a stream once it's watched on the other side, and never back" {
-  var relay = Relay(source, roster_of_three())
+  var relay = Relay(source, bulletin_of_three())
   expect relay.route(1, :speaker) == Route { watchers: [0, 2] }
-  expect relay.receive(:update(moving(roster_of_three(), 0))) is none
+  expect relay.receive(:update(moving(bulletin_of_three(), 0))) is none
   expect relay.route(1, :speaker) == Route { watchers: [0, 2], bridge_to: 1 }
   expect relay.route(0, :speaker) == Route { watchers: [1, 2] }
   expect relay.route(1, :bridge) == Route { watchers: [0, 2] }
 }
 
 test "the destination admits only the mover, and learns of a mute from their hello" {
-  roster = moving(changed(roster_of_three(), next => next.set_muted(0, true)), 0)
-  var relay = Relay(1, roster_of_three())
-  expect relay.receive(:hello(0, roster)) is some(:to_client(0, :welcome(1, _)))
-  expect relay.receive(:hello(1, roster)) is none
+  bulletin = moving(changed(bulletin_of_three(), next => next.set_muted(0, true)), 0)
+  var relay = Relay(1, bulletin_of_three())
+  expect relay.receive(:hello(0, bulletin)) is some(:to_client(0, :welcome(1, _)))
+  expect relay.receive(:hello(1, bulletin)) is none
   expect relay.route(0, :speaker) == Route {}
   expect relay.route(1, :speaker) == Route {}
   expect relay.route(1, :bridge) == Route { watchers: [0] }
 }
 
 test "a relay learns of a mute from any signal, and no late signal lifts it" {
-  (before, muted) = (roster_of_three(), changed(roster_of_three(), next => next.set_muted(0, true)))
+  (before, muted) =
+    (bulletin_of_three(), changed(bulletin_of_three(), next => next.set_muted(0, true)))
   var relay = Relay(source, before)
   _ = relay.receive(each(ToRelay.update(muted), ToRelay.probe(muted, 1s), ToRelay.hello(1, muted)))
   _ = relay.receive(
     each(ToRelay.update(before), ToRelay.probe(before, 1s), ToRelay.hello(1, before))
   )
-  expect relay.roster.muted.has(0)
+  expect relay.bulletin.is_muted(0)
 }
 
 test "a late hello can't reopen a closed path, even after a crash" {
-  during = moving(roster_of_three(), 0)
+  during = moving(bulletin_of_three(), 0)
   var relay = Relay(source, during)
   _ = relay.receive(:update(changed(during, next => next.finish_move())))
   expect relay.route(1, :speaker).watchers == [2]
@@ -52,18 +53,18 @@ test "a late hello can't reopen a closed path, even after a crash" {
 }
 
 test "a probe vouches only for the move that the source knew of" {
-  during = moving(roster_of_three(), 0)
+  during = moving(bulletin_of_three(), 0)
   var relay = Relay(1, during)
-  expect relay.receive(:probe(roster_of_three(), 1s)) is some(:to_controller(:bridged(1, none, _)))
-  expect relay.receive(:probe(during, 1s)) == :to_controller(:bridged(1, during.move(), 1s))
+  for known in [bulletin_of_three(), during] {
+    expect relay.receive(:probe(known, 1s)) == :to_controller(:bridged(1, known, 1s))
+  }
 }
 
 test "a relay with a capacity serves one copy of a mover's packet, and still bridges the other" {
   var meeting = all_watch_all(3)
   has_capacity = each(false, true)
   if has_capacity { meeting.sites[1].capacity_kbps = 400 }
-  first_moved =
-    changed(moving(Frozen.of(Roster(Frozen.of(meeting))), 0), next => next.finish_move())
+  first_moved = changed(moving(bulletin_of(meeting), 0), next => next.finish_move())
   var relay = Relay(1, moving(first_moved, 1))
   expect relay.route(1, :bridge) == Route { watchers: [0] }
   second = relay.route(1, :speaker)
@@ -71,7 +72,7 @@ test "a relay with a capacity serves one copy of a mover's packet, and still bri
 }
 
 test "a muted packet goes on as a blank, which a relay that hasn't heard leaves as it is" {
-  during = moving(roster_of_three(), 0)
+  during = moving(bulletin_of_three(), 0)
   muted = changed(during, next => next.set_muted(1, true))
   blank = Frame { ..frame_of(1), version: muted.version, is_blank: true }
   var near = Relay(source, muted), far = Relay(1, during)

@@ -37,7 +37,7 @@ fn holds_at_end(scenario: Scenario, condition: Condition) -> Bool {
 }
 
 fn expect_true_verdict(scenario: Scenario) {
-  controller = simulation.run(scenario, 1, (_, _) => {}).controller
+  controller = simulation.run(scenario, 1, (_, _) => {}).dispatcher.controllers[0]
   placement = controller.roster.placement
   to = Node.relay(placement.destination)
   left = scenario.meeting.everyone().filter(person => not placement.moved.has(person))

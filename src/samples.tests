@@ -1,7 +1,7 @@
 // Meetings that the tests share.
 import random { Rng }
 import ./bulletin { Bulletin }
-import ./directory { Directory, Group }
+import ./directory { Directory, Group, MeetingId }
 import ./meeting { Kbps, Meeting, Person, PersonId, Site, source }
 import ./needs { Needs }
 import ./placement { Placement }
@@ -92,18 +92,28 @@ pub fn is_too_slow(meeting: Meeting, after: Placement, person: PersonId) -> Bool
   })
 }
 
-// The roster that the controller would publish after this change.
-pub fn changed(roster: Frozen<Roster>, change: fn(edit Roster)) -> Frozen<Roster> {
-  var next = roster.value
-  change(edit next)
+// The bulletin that the controller would publish after this change to a meeting's roster.
+pub fn changed(
+  bulletin: Frozen<Bulletin>,
+  change: fn(edit Roster),
+  meeting: MeetingId = 0,
+) -> Frozen<Bulletin> {
+  var roster = bulletin.rosters[meeting].value, next = bulletin.value
+  change(edit roster)
+  expect next.revise(meeting, Frozen.of(roster))
   Frozen.of(next)
 }
 
-pub fn moving(roster: Frozen<Roster>, person: PersonId) -> Frozen<Roster> {
-  changed(roster, next => { expect next.begin_move(person) })
+pub fn moving(bulletin: Frozen<Bulletin>, person: PersonId) -> Frozen<Bulletin> {
+  seat = bulletin.directory.seats[person]
+  changed(bulletin, next => { expect next.begin_move(seat.person) }, seat.meeting)
 }
 
-pub fn roster_of_three() -> Frozen<Roster> { Frozen.of(Roster(Frozen.of(all_watch_all(3)))) }
+pub fn bulletin_of(meeting: Meeting) -> Frozen<Bulletin> {
+  first_bulletin(Directory(Frozen.of(meeting)))
+}
+
+pub fn bulletin_of_three() -> Frozen<Bulletin> { bulletin_of(all_watch_all(3)) }
 
 // Everyone is on the source, and bound for relay 1.
 pub fn first_bulletin(directory: Directory) -> Frozen<Bulletin> {

@@ -1,25 +1,24 @@
 // Runs every node on the simulated network, and tells an observer what happens.
 import ./agenda { Agenda }
+import ./bulletin { Bulletin }
 import ./client { Client, Playback }
-import ./controller { Controller }
+import ./dispatcher { Dispatcher }
 import ./incidents { Condition, Conditions }
 import ./meeting { Meeting, Node, PersonId, RelayId }
 import ./messages { Frame, Packet, Signal, heartbeat_interval, packet_interval }
 import ./network { Network }
-import ./planner
 import ./relay { Forwarding, Origin, Relay }
-import ./roster { Roster }
 import ./scenario { Scenario }
 
 pub type Observation =
   | began(Condition)
   | ended(Condition)
-  | published(Frozen<Roster>)  // The first roster, or one that the controller has changed.
-  | signaled(Signal)           // A signal has reached a running node.
+  | published(Frozen<Bulletin>)  // The first bulletin, or one that the controller has changed.
+  | signaled(Signal)             // A signal has reached a running node.
   | sent(Packet)
   | withheld(Packet)  // A mute covers this packet, so nobody misses it.
-  | bridged(Packet, from: RelayId, Frozen<Roster>)  // With the roster that the relay followed.
-  | served(Packet, copies: Int, from: RelayId, Frozen<Roster>)  // Sent on to that many clients.
+  | bridged(Packet, from: RelayId, Frozen<Bulletin>)  // With the bulletin that the relay followed.
+  | served(Packet, copies: Int, from: RelayId, Frozen<Bulletin>)  // Sent on to that many clients.
   | received(PersonId, Frame)
   | played(PersonId, number: Int, speakers: Set<PersonId>)  // For every number, even with nothing.
 
@@ -34,7 +33,7 @@ type Event =
   | play(number: Int)
 
 type World {
-  controller: Controller,
+  dispatcher: Dispatcher,
   relays: List<Relay>,
   clients: List<Client>,
   network: Network,
@@ -47,7 +46,7 @@ type World {
 }
 
 // How a run leaves things. A controller that's down is as it was when it crashed.
-pub data Ending { controller: Controller, conditions: Conditions }
+pub data Ending { dispatcher: Dispatcher, conditions: Conditions }
 
 // The same seed gives the same run.
 pub fn run<E>(scenario: Scenario, seed: Int, observe: fn(Duration, Observation) fails E) -> Ending {
@@ -57,7 +56,7 @@ pub fn run<E>(scenario: Scenario, seed: Int, observe: fn(Duration, Observation) 
     world.observations.clear()
   }
 
-  Ending { controller: world.controller, conditions: world.conditions }
+  Ending { dispatcher: world.dispatcher, conditions: world.conditions }
 }
 
 fn World.new(scenario: Scenario, seed: Int) -> World {
@@ -76,24 +75,18 @@ fn World.new(scenario: Scenario, seed: Int) -> World {
   // Every other time is a whole millisecond, so a packet that arrives just as it's due is played.
   agenda.add(meeting.playout_delay + 1us, :play(0))
 
-  roster = first_roster(meeting)
+  dispatcher = Dispatcher(Frozen.of(scenario.directory()))
+  bulletin = Frozen.of(dispatcher.bulletin)
   World {
-    controller: Controller(roster.value, 0s),
-    relays: List.filled_by(meeting.sites.size, id => Relay(id, roster)),
-    clients: List.filled_by(meeting.people.size, id => Client(id, roster)),
+    dispatcher,
+    relays: List.filled_by(meeting.sites.size, id => Relay(id, bulletin)),
+    clients: List.filled_by(meeting.people.size, id => Client(id, bulletin)),
     network: Network(meeting, scenario.faults, seed),
     blank_network: Network(meeting, scenario.faults, ~seed),
     conditions: Conditions(),
     agenda,
-    observations: [:published(roster)],
+    observations: [:published(bulletin)],
   }
-}
-
-// This names the planned destination, so that a report does even if the controller never runs.
-fn first_roster(meeting: Frozen<Meeting>) -> Frozen<Roster> {
-  var roster = Roster(meeting)
-  roster.set_destination(planner.first_plan(meeting).destination)
-  Frozen.of(roster)
 }
 
 // Handles the next event. Returns false when the time is up.
@@ -101,7 +94,7 @@ fn World.step(edit self, until: Duration) -> Bool {
   (time, event) = @agenda.pop() else panic("there's always another heartbeat")
   if time >= until { return false }
   @now = time
-  version = @controller.roster.version
+  version = @dispatcher.bulletin.version
   match event {
     :begin(condition) => if @conditions.begin(condition) { @set_condition(condition, true) }
     :end(condition) => if @conditions.end(condition) { @set_condition(condition, false) }
@@ -116,8 +109,8 @@ fn World.step(edit self, until: Duration) -> Bool {
     :play(number) => @play(number)
   }
 
-  if @controller.roster.version != version {
-    @observations.push(:published(Frozen.of(@controller.roster)))
+  if @dispatcher.bulletin.version != version {
+    @observations.push(:published(Frozen.of(@dispatcher.bulletin)))
   }
 
   true
@@ -131,7 +124,7 @@ fn World.set_condition(edit self, condition: Condition, holds: Bool) {
     :down(:client(person)) => if holds { @clients[person].crash() }
     :down(:relay(relay)) => if holds { @relays[relay].crash() }
     :down(:controller) => if not holds {
-      @controller.restart(@now)
+      @dispatcher.restart(@now)
       for person in 0..@clients.size { @pass_on_host_mute(person) }
     }
     :muted(person, :participant) => @clients[person].set_self_muted(holds)
@@ -143,15 +136,15 @@ fn World.set_condition(edit self, condition: Condition, holds: Bool) {
 // The host asks the controller, and asks again after a restart.
 fn World.pass_on_host_mute(edit self, person: PersonId) {
   is_muted = @conditions.has(:muted(person, :host))
-  if @controller.roster.muted.has(person) != is_muted { @controller.set_muted(person, is_muted) }
+  if @dispatcher.bulletin.is_muted(person) != is_muted { @dispatcher.set_muted(person, is_muted) }
 }
 
 fn World.heartbeat(edit self) {
   @agenda.add(@now + heartbeat_interval, :heartbeat)
-  for node in @controller.roster.meeting.nodes() {
+  for node in @dispatcher.bulletin.meeting().nodes() {
     if not @is_up(node) { continue }
     signals = match node {
-      :controller => @controller.heartbeat(@now)
+      :controller => @dispatcher.heartbeat(@now)
       :relay(relay) => @relays[relay].heartbeat(@now)
       :client(person) => @clients[person].heartbeat()
     }
@@ -165,7 +158,7 @@ fn World.deliver(edit self, signal: Signal) {
   reply = match signal {
     :to_client(person, content) => @clients[person].receive(content)
     :to_relay(relay, content) => @relays[relay].receive(content)
-    :to_controller(content) => return @controller.receive(content, @now)
+    :to_controller(content) => return @dispatcher.receive(content, @now)
   }
 
   @send_signal(signal.recipient(), reply else return)
@@ -176,10 +169,10 @@ fn World.capture(edit self, number: Int) {
   for speaker in 0..@clients.size {
     packet = Packet { speaker, number }
     is_host_muted =
-      @conditions.has(:muted(speaker, :host)) and @controller.roster.muted.has(speaker)
+      @conditions.has(:muted(speaker, :host)) and @dispatcher.bulletin.is_muted(speaker)
     if @clients[speaker].is_muted() or is_host_muted { @observations.push(:withheld(packet)) }
 
-    frame = Frame { packet, version: @clients[speaker].roster.version }
+    frame = Frame { packet, version: @clients[speaker].bulletin.version }
     for relay in @clients[speaker].uplinks() {
       @observations.push(:sent(packet))
       @send_frame(frame, :client(speaker), :relay(relay), :to_relay(relay, frame, :speaker))
@@ -188,13 +181,13 @@ fn World.capture(edit self, number: Int) {
 }
 
 fn World.forward(edit self, relay: RelayId, arrived: Frame, origin: Origin) {
-  roster = @relays[relay].roster
+  bulletin = @relays[relay].bulletin
   Forwarding { frame, watchers, bridge_to } = @relays[relay].forward(arrived, origin)
   if frame.is_blank {
     @observations.push(:withheld(frame.packet))
   } else {
-    @observations.push(:served(frame.packet, watchers.size, relay, roster))
-    if bridge_to is not none { @observations.push(:bridged(frame.packet, relay, roster)) }
+    @observations.push(:served(frame.packet, watchers.size, relay, bulletin))
+    if bridge_to is not none { @observations.push(:bridged(frame.packet, relay, bulletin)) }
   }
 
   for watcher in watchers {

@@ -15,7 +15,7 @@ fn numbers_heard(scenario: Scenario) -> List<Int> {
     if observation is :played(2, number, speakers) and speakers.has(0) { heard.push(number) }
   })
 
-  expect ending.controller.roster.is_source_empty()
+  expect ending.dispatcher.bulletin.rosters[0].is_source_empty()
   heard
 }
 
@@ -187,7 +187,7 @@ test "no packet reaches a watcher with the version of a roster that mutes its sp
   faults = Faults { signal_loss: 0.5 * rng.float(), signal_repeat: 0.2 }
   var muted_in = Map<Int, Set<PersonId>>()
   _ = run(Scenario { meeting, duration: 3s, faults, incidents }, seed, (_, observation) => {
-    if observation is :published(roster) { muted_in[roster.version] = roster.muted }
+    if observation is :published(next) { muted_in[next.version] = next.rosters[0].muted }
     if observation is :received(_, frame) and not frame.is_blank {
       expect muted_in.get(frame.version) is some(muted) and not muted.has(frame.packet.speaker)
     }
