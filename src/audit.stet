@@ -12,6 +12,7 @@ import ./traffic { Traffic }
 pub table Violation | message: Str {
   played_twice      | "a packet was played twice, or out of order"
   own_stream        | "someone received their own stream"
+  foreign_stream    | "someone received a stream from another meeting"
   mute_lost         | "a mute was lost"
   bridge_overloaded | "the bridge was overloaded"
   relay_overloaded  | "a destination sent more than its capacity"
@@ -58,6 +59,11 @@ pub fn Audit.observe(edit self, observation: Observation, now: Duration) {
     }
     :received(person, frame) => {
       if frame.packet.speaker == person { fail Violation.own_stream }
+      seats = @bulletin.directory.seats
+      if seats[frame.packet.speaker].meeting != seats[person].meeting {
+        fail Violation.foreign_stream
+      }
+
       if frame.is_blank { @note_blank(person, frame) }
     }
     :played(person, number, speakers) => @people[person].check_played(number, speakers)

@@ -1,5 +1,9 @@
+import ./directory { Directory }
 import ./messages { Frame }
-import ./samples { all_watch_all, bulletin_of, bulletin_of_three, changed, meeting_of, moving }
+import ./samples {
+  all_watch_all, bulletin_of, bulletin_of_three, changed, first_bulletin, in_groups, moving,
+  side_by_side,
+}
 import ./traffic { Direction }
 
 const packet = Packet { speaker: 0, number: 7 }
@@ -99,4 +103,28 @@ test "it catches a destination that sends too much, unless someone has made room
 
   replaced = moving(changed(first, next => next.cancel_move()), 1)
   _ = audited([full, :served(Packet { ..packet, speaker: 2 }, 1, 1, replaced)], first)
+}
+
+// Persons 0 and 1 are one meeting, and 2 and 3 another. There's bridge and room for either alone.
+fn two_pairs() -> Frozen<Bulletin> {
+  var everyone = side_by_side([2, 2], 100)
+  everyone.sites[1].capacity_kbps = 200
+  first_bulletin(Directory(Frozen.of(everyone), in_groups([2, 2])))
+}
+
+test "it catches a stream from another meeting" {
+  _ = audited([:received(1, frame)], two_pairs())
+  expect audited([:received(2, frame)], two_pairs()) fails :foreign_stream
+}
+
+test "it adds up the meetings on a bridge and on a destination" {
+  (first, other) = (two_pairs(), Packet { ..packet, speaker: 2 })
+  expect audited(
+    [:bridged(packet, 0, first), :bridged(other, 0, first)],
+    first,
+  ) fails :bridge_overloaded
+  expect audited(
+    [:served(packet, 2, 1, first), :served(other, 1, 1, first)],
+    first,
+  ) fails :relay_overloaded
 }

@@ -42,6 +42,11 @@ pub fn held_room(rosters: [Frozen<Roster>], relay: RelayId) -> Int {
   rosters.sum(roster => roster.held_room(relay))
 }
 
+// The kbps of this destination's bridge that no meeting holds.
+pub fn Bulletin.free_share(self, relay: RelayId) -> Int {
+  @meeting().sites[relay].bridge_kbps - held_share(@rosters, relay)
+}
+
 // Everyone, as though they were in one meeting.
 pub fn Bulletin.meeting(self) -> read Meeting { @directory.everyone.value }
 

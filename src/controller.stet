@@ -18,7 +18,7 @@ pub type Controller {
   sufficient: List<RelayId>,  // The destinations that could take everyone.
   attempt: Attempt,
   order: List<PersonId> = [],  // Those still to move, starting with any mover.
-  failures: Failures = Map(),
+  pub readonly failures: Failures = Map(),
 }
   claim every method except [set_muted] { identical(@roster.muted, (old @roster).muted) }
   claim every method {
@@ -49,9 +49,10 @@ pub type News =
 // How far the latest move has got.
 data Attempt { deadline: Duration, is_bridged: Bool = false, overlap_ends: Duration? = none }
 
-pub fn Controller.new(take roster: Roster, now: Duration) -> Controller {
-  // This is time for the four hops of a confirmation, and for many of them to be lost.
-  patience = 3s + roster.meeting.slowest_hop() * 4
+// This is time for the four hops of a confirmation, and for many of them to be lost.
+pub fn patience_for(everyone: Meeting) -> Duration { 3s + everyone.slowest_hop() * 4 }
+
+pub fn Controller.new(take roster: Roster, patience: Duration, now: Duration) -> Controller {
   health = Health(roster.meeting.sites.size, patience, now)
   sufficient = roster.meeting.destinations().filter(relay => {
     planner.plan_for(roster.meeting, relay, []).left_behind.is_empty()
@@ -60,7 +61,7 @@ pub fn Controller.new(take roster: Roster, now: Duration) -> Controller {
   Controller { roster, patience, health, sufficient, attempt: Attempt { deadline: now + patience } }
 }
 
-pub fn Controller.restart(edit self, now: Duration) { self = Controller(@roster, now) }
+pub fn Controller.restart(edit self, now: Duration) { self = Controller(@roster, @patience, now) }
 
 pub fn Controller.set_muted(edit self, person: PersonId, is_muted: Bool) {
   claim every other: PersonId {
@@ -71,7 +72,8 @@ pub fn Controller.set_muted(edit self, person: PersonId, is_muted: Bool) {
   @roster.set_muted(person, is_muted)
 }
 
-pub fn Controller.heartbeat(edit self, now: Duration) {
+// A meeting that shares the relays with others is assigned its destination. A lone one chooses.
+pub fn Controller.heartbeat(edit self, now: Duration, assigned: RelayId? = none) {
   // A step only breaks the rule on delay if it's begun when the destination has failed. The
   // roster's own claim says that it's then a step back.
   claim if @is_destination_usable(now) returns true {
@@ -91,7 +93,7 @@ pub fn Controller.heartbeat(edit self, now: Duration) {
   spec before = (old @roster).placement
   claim if before.mover is none
       and before.moved.is_empty()
-      and (old self).candidates(now) returns working
+      and (old self).offers(now, assigned) returns working
       and not working.is_empty() {
     working.has(@roster.placement.destination)
       and (@roster.placement.mover is not none or @remaining_plan().steps.is_empty())
@@ -100,7 +102,7 @@ pub fn Controller.heartbeat(edit self, now: Duration) {
   if @roster.move() is some(move) {
     @review(move, now)
   } else if @roster.placement.moved.is_empty() {
-    @choose_destination(now)
+    @choose_destination(now, assigned)
     @advance(now)
   } else if @target(now) is some(target) {
     if target == source { @retreat(now) } else { @advance(now) }
@@ -216,6 +218,15 @@ fn Controller.candidates(self, now: Duration) -> List<RelayId> {
   if best.is_empty() { usable } else { best }
 }
 
+fn Controller.offers(self, now: Duration, assigned: RelayId?) -> List<RelayId> {
+  if assigned is some(relay) { [relay] } else { @candidates(now) }
+}
+
+// Whether this destination and its bridge seem to work.
+pub fn Controller.is_usable(self, relay: RelayId, now: Duration) -> Bool {
+  @health.is_usable(relay, now)
+}
+
 // Once the source is empty, the bridge no longer matters.
 pub fn Controller.is_destination_usable(self, now: Duration) -> Bool {
   destination = @roster.placement.destination
@@ -235,13 +246,13 @@ fn Controller.review(edit self, move: Move, now: Duration) {
 }
 
 // The destination can change for as long as nobody is on it.
-fn Controller.choose_destination(edit self, now: Duration) {
-  claim if (old self).candidates(now) returns working and not working.is_empty() {
+fn Controller.choose_destination(edit self, now: Duration, assigned: RelayId?) {
+  claim if (old self).offers(now, assigned) returns working and not working.is_empty() {
     working.has(@roster.placement.destination)
   }
 
   @order.clear()
-  plan = planner.choose(@roster.meeting, @candidates(now), @failures) else return
+  plan = planner.choose(@roster.meeting, @offers(now, assigned), @failures) else return
   if plan.destination != @roster.placement.destination { @roster.set_destination(plan.destination) }
   @order = plan.order()
 }

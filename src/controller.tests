@@ -1,9 +1,13 @@
 import random
 import ./samples { all_watch_all, borderline_meeting, bulletin_of_three, changed, moving }
 
+fn controller_of(roster: Roster) -> Controller {
+  Controller(roster, patience_for(roster.meeting.value), 0s)
+}
+
 // A controller that has just begun to move person 0 to relay 1. The overlap is 30 ms.
 fn started() -> Controller {
-  var controller = Controller(bulletin_of_three().rosters[0].value, 0s)
+  var controller = controller_of(bulletin_of_three().rosters[0].value)
   controller.heartbeat(0s)
   controller
 }
@@ -48,14 +52,14 @@ test "a move isn't finished until its own bridge is confirmed" {
 
 test "going back from a working destination waits for the bridge too" {
   going_back = moving(changed(moving(bulletin_of_three(), 0), next => next.finish_move()), 0)
-  var controller = Controller(going_back.rosters[0].value, 0s)
+  var controller = controller_of(going_back.rosters[0].value)
   move = controller.move()
   for now in [1s, 2s] { controller.receive(:confirmed(move), now) }
   expect controller.moved() == [0]
 }
 
 test "the overlap allows for jitter on the bridge and on the old link" {
-  var controller = Controller(Roster(Frozen.of(Meeting { ..all_watch_all(3), jitter: 50ms })), 0s)
+  var controller = controller_of(Roster(Frozen.of(Meeting { ..all_watch_all(3), jitter: 50ms })))
   controller.heartbeat(0s)
   move = controller.move()
   for now in [100ms, 229ms] { controller.confirm(move, now) }
@@ -176,7 +180,7 @@ test "everyone gets back from a dead or second-best destination, whichever attem
   set_time_limit(120s)
   var rng = random.new(seed)
   for _ in 0..20 {
-    var controller = Controller(on_a_narrow_destination(edit rng), 0s)
+    var controller = controller_of(on_a_narrow_destination(edit rng))
     working: List<RelayId> = if rng.chance(0.5) { [0, 2] } else { [0, 1, 2] }
     for round in 1..=12 {
       now = 20s * round
@@ -199,7 +203,7 @@ test "everyone gets back from a dead or second-best destination, whichever attem
 }
 
 test "a sign of life counts for as long as its links and their jitter could take, and no longer" {
-  var controller = Controller(Roster(Frozen.of(Meeting { ..all_watch_all(3), jitter: 50ms })), 0s)
+  var controller = controller_of(Roster(Frozen.of(Meeting { ..all_watch_all(3), jitter: 50ms })))
   (relay_delay, bridge_delay) = (each(60ms, 61ms), each(130ms, 131ms))
   for now in [3s, 6s] { controller.receive(:alive(source, now), now) }
   controller.receive(:alive(1, 6s), 6s + relay_delay)
