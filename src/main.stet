@@ -11,7 +11,7 @@ import ./planner
 import ./run_report
 import ./scenario { Scenario }
 
-// Moves a simulated meeting off its relay, one participant at a time.
+// Moves simulated meetings off their relay, one participant at a time.
 type Command =
   | plan(file: cli.FileOrDash)             // show the destination and the order of moves
   | run(file: cli.FileOrDash, RunOptions)  // simulate the move, and report on it
@@ -46,12 +46,7 @@ fn execute(command: Command) -> u8 {
   match command {
     :plan(file) => print_plan(load(file))
     :run(file, options) => {
-      loaded = load(file)
-      if loaded.groups is not none {
-        fail scenario.Invalid { message: "meetings can't be run yet" }
-      }
-
-      report = simulate_move(loaded, options.seed)
+      report = simulate_move(load(file), options.seed)
       print(run_report.render(report), is_emptied: report.is_emptied())
     }
   }

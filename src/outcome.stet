@@ -1,14 +1,14 @@
 // Runs a scenario under audit, and gathers what the report needs.
 import ./audit { Audit }
 import ./bulletin { Bulletin }
-import ./directory { MeetingId }
+import ./directory { Directory, MeetingId, Seat }
 import ./gaps { GapFinder, Reception }
 import ./incidents { Condition }
-import ./meeting { Node, PersonId, source }
-import ./planner { Plan }
+import ./meeting { PersonId, source }
 import ./roster { Move, Roster }
 import ./scenario { Scenario }
-import ./simulation { Ending }
+import ./simulation
+import ./standing { Standing }
 import ./traffic { Traffic }
 
 pub type Milestone =
@@ -18,22 +18,19 @@ pub type Milestone =
   | move_finished(Move)
   | move_canceled(Move)
 
-// Someone who is still on the destination, and those whom the next destination would take.
-pub data Holdup { stuck: PersonId, waiting: Set<PersonId> }
-
 pub data Outcome {
+  directory: Frozen<Directory>,
   timeline: List<(Duration, Milestone)>,
   receptions: List<Reception>,  // One for each participant.
   traffic: Traffic,
-  roster: Roster,  // This and the rest are as they stood at the end.
-  remaining_plan: Plan,
-  holdup: Holdup?,
+  meetings: List<Standing>,  // This and the rest are as they stood at the end.
   might_move_more: Bool,
   is_controller_down: Bool,
-  is_destination_answering: Bool,
 }
 
-pub fn Outcome.is_emptied(self) -> Bool { @roster.is_source_empty() and @is_destination_answering }
+pub fn Outcome.is_emptied(self) -> Bool {
+  @meetings.all(meeting => meeting.roster.is_source_empty() and meeting.is_destination_answering)
+}
 
 pub fn Outcome.failed_departures(self, person: PersonId) -> Int {
   @timeline.count(((_, milestone)) => {
@@ -43,9 +40,8 @@ pub fn Outcome.failed_departures(self, person: PersonId) -> Int {
 
 // Fails with a Violation if the nodes break a rule.
 pub fn simulate_move(scenario: Scenario, seed: Int) -> Outcome {
-  directory = scenario.directory()
-  var bulletin =
-    Frozen.of(Bulletin(Frozen.of(directory), directory.meetings.map(one => Roster(one))))
+  directory = Frozen.of(scenario.directory())
+  var bulletin = Frozen.of(Bulletin(directory, directory.meetings.map(one => Roster(one))))
   var audit = Audit(bulletin), gaps = GapFinder(scenario.meeting)
   var timeline = List<(Duration, Milestone)>()
   ending = simulation.run(scenario, seed, (time, observation) => {
@@ -66,50 +62,33 @@ pub fn simulate_move(scenario: Scenario, seed: Int) -> Outcome {
     }
   })
 
-  remaining_plan = ending.dispatcher.controllers[0].remaining_plan()
-  might_move_more = planner.might_move_more(scenario.meeting, remaining_plan)
-  holdup = find_holdup(ending, timeline, scenario.duration)
+  timeline.sort_by(((time, milestone)) => (time, place_in_instant(directory.value, milestone)))
+  var failed_returns = Map<Seat, Int>()
+  for (_, milestone) in timeline {
+    if milestone is :move_canceled(move) and move.to == source {
+      failed_returns.increment(directory.seats[move.person])
+    }
+  }
+
+  (meetings, might_move_more) = standing.find_all(ending, failed_returns, scenario.duration)
   Outcome {
+    directory,
     timeline,
     receptions: gaps.receptions,
     traffic: audit.traffic,
-    roster: ending.dispatcher.controllers[0].roster,
-    remaining_plan,
-    holdup,
+    meetings,
     might_move_more,
     is_controller_down: ending.conditions.has(:down(:controller)),
-    is_destination_answering: is_destination_answering(ending, scenario.duration),
   }
 }
 
-fn is_destination_answering(ending: Ending, now: Duration) -> Bool {
-  (controller, conditions) = (ending.dispatcher.controllers[0], ending.conditions)
-  destination = Node.relay(controller.roster.placement.destination)
-  if conditions.has(:down(destination)) { return false }
-
-  needs_bridge = not controller.roster.is_source_empty()
-  if needs_bridge and conditions.is_cut(:relay(source), destination) { return false }
-
-  // A crashed controller hears from nobody, so its view says nothing about the destination.
-  conditions.has(:down(:controller)) or controller.is_destination_usable(now)
-}
-
-// Of those on the destination, this names the one whose moves back were called off most often, or
-// the first listed in a tie.
-fn find_holdup(ending: Ending, timeline: [(Duration, Milestone)], now: Duration) -> Holdup? {
-  (controller, conditions) = (ending.dispatcher.controllers[0], ending.conditions)
-  if conditions.has(:down(:controller)) { return none }
-  plan = try controller.next_plan(now)
-
-  var called_off = Map<PersonId, Int>()
-  for (_, milestone) in timeline {
-    if milestone is :move_canceled(move) and move.to == source { called_off.increment(move.person) }
+// What the scenario does comes first, and then moves in their meetings' order.
+fn place_in_instant(directory: Directory, milestone: Milestone) -> Int {
+  match milestone {
+    :began(_) | :ended(_) => -1
+    :move_began(move) | :move_finished(move) | :move_canceled(move) =>
+      directory.seats[move.person].meeting
   }
-
-  on_destination = controller.roster.placement.moved.keys()
-  stuck = on_destination.min_by(person => (-(called_off.get(person) else 0), person))
-    else panic("a next plan only waits while someone is on the destination")
-  Holdup { stuck, waiting: Set.of(plan.order()) }
 }
 
 // The controller never ends one of a meeting's moves and begins another in the same step.

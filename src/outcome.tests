@@ -7,11 +7,12 @@ import ./placement { Placement }
 import ./planner
 import ./samples { all_watch_all, borderline_meeting, is_too_slow, meeting_of, random_meeting }
 import ./scenario { Faults }
+import ./simulation { Ending }
 
 fn Outcome.missed(self) -> Int { @receptions.sum(reception => reception.missed) }
 
 fn Outcome.homes(self) -> List<RelayId> {
-  @roster.meeting.everyone().map(person => @roster.placement.home(person))
+  @directory.seats.map(seat => @meetings[seat.meeting].roster.placement.home(seat.person))
 }
 
 // Undisturbed, these three move to relay 1 in order, and each takes 300 ms.
@@ -37,7 +38,7 @@ test "a first move that times out doesn't lead a large meeting into a dead end" 
   meeting.sites[2].bridge_kbps = 0
   incidents = [Incident { condition: :cut(:client(2), :relay(1)), start: 0s, end: 4s }]
   outcome = simulate_move(Scenario { meeting: Frozen.of(meeting), duration: 20s, incidents }, 1)
-  expect outcome.roster.placement.moved.size == 33
+  expect outcome.meetings[0].roster.placement.moved.size == 33
 }
 
 test "a destination that can't work is passed over without a gap" {
@@ -248,7 +249,8 @@ test "lost signals and a crashing controller cost no packets, and the plan is ca
 
   outcome = simulate_move(Scenario { meeting, duration: 20s, faults, incidents }, seed)
   expect outcome.missed() == 0
-  expect outcome.roster.placement.moved.size == planner.choose(meeting, [1, 2])?.steps.size
+  expect outcome.meetings[0].roster.placement.moved.size
+    == planner.choose(meeting, [1, 2])?.steps.size
 }
 
 // It begins in the first two seconds, and lasts for good or for longer than the controller waits.
@@ -317,7 +319,7 @@ test "whatever breaks for a while, everyone moves in the end and the gaps stop" 
   }
 
   outcome = simulate_move(scenario, seed)
-  expect outcome.roster.is_source_empty()
+  expect outcome.meetings[0].roster.is_source_empty()
   expect outcome.missed() == simulate_move(Scenario { ..scenario, duration: 10s }, seed).missed()
 }
 
@@ -360,7 +362,7 @@ test "a bridge that's always full isn't overloaded as one room takes over from a
 
   faults = Faults { signal_loss: 0.1 * rng.float() }
   outcome = simulate_move(Scenario { meeting: Frozen.of(meeting), duration: 8s, faults }, seed)
-  expect outcome.roster.is_source_empty() and outcome.missed() == 0
+  expect outcome.meetings[0].roster.is_source_empty() and outcome.missed() == 0
   expect outcome.traffic.meters.all((_, meter) => meter.peak_kbps == 100)
 }
 
@@ -383,7 +385,8 @@ test "keeping to a tight capacity costs no packets, and the plan is carried out"
 
   outcome = simulate_move(Scenario { meeting, duration: 12s, faults }, seed)
   expect outcome.missed() == 0
-  expect outcome.roster.placement.moved.size == planner.choose(meeting, [1, 2])?.steps.size
+  expect outcome.meetings[0].roster.placement.moved.size
+    == planner.choose(meeting, [1, 2])?.steps.size
 }
 
 test "no destination goes over its capacity, whatever breaks" (seed: u32) {

@@ -2,7 +2,7 @@
 import unicode
 import ./directory { Directory, MeetingId }
 import ./joint_plan { JointPlan }
-import ./meeting { Meeting, source }
+import ./meeting { Meeting, PersonId, source }
 import ./planner { Plan }
 import ./split { Obstacle }
 
@@ -46,7 +46,9 @@ pub fn render_joint(joint: JointPlan) -> Text {
       moving.push([directory.name(id), everyone.sites[relay].name, share, order.join(", ")])
     } else {
       reasons = if needs.choices.is_empty() {
-        why_not_whole(directory.meetings[id])
+        alone = directory.meetings[id]
+        lone_plan = planner.first_plan(alone)
+        alone.everyone().map(person => why_not_whole(alone.value, lone_plan, person))
       } else {
         List.filled(people.size, no_room(directory, id))
       }
@@ -69,14 +71,12 @@ pub fn render_joint(joint: JointPlan) -> Text {
   text
 }
 
-// A reason for each person in a meeting that no destination could take whole.
-pub fn why_not_whole(meeting: Frozen<Meeting>) -> List<Text> {
-  plan = planner.first_plan(meeting)
-  first = plan.left_behind.keys().min() else panic("the lone plan leaves someone behind")
-  meeting.everyone().map(person => match plan.left_behind.get(person) {
-    some(obstacle) => describe_obstacle(meeting.value, plan, obstacle)
-    none => "stays with {meeting.people[first].name}"
-  })
+// This person's reason, in a meeting that no destination could take whole.
+pub fn why_not_whole(meeting: Meeting, lone_plan: Plan, person: PersonId) -> Text {
+  match lone_plan.left_behind.get(person) {
+    some(obstacle) => describe_obstacle(meeting, lone_plan, obstacle)
+    none => "stays with {meeting.people[lone_plan.left_behind.key_at(0)].name}"
+  }
 }
 
 pub fn no_room(directory: Directory, meeting: MeetingId) -> Text {

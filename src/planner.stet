@@ -16,7 +16,7 @@ pub data Step { person: PersonId, load: BridgeLoad }
 pub data Plan {
   destination: RelayId,
   steps: List<Step>,
-  left_behind: Map<PersonId, Obstacle>,
+  left_behind: Map<PersonId, Obstacle>,  // In the order listed.
   is_cut_short: Bool,  // The search ran out of budget, so a longer order may exist.
 }
 

@@ -1,12 +1,14 @@
 // Puts the outcome of a run into words.
+import ./directory { Seat }
 import ./incidents { Condition }
 import ./meeting { Meeting, PersonId, source }
 import ./messages { packet_interval }
 import ./outcome { Milestone, Outcome }
-import ./plan_report { describe_obstacle, search_caveat, section }
+import ./plan_report { describe_obstacle, no_room, search_caveat, section, why_not_whole }
 
 pub fn render(outcome: Outcome) -> Text {
   summary(outcome)
+    + meetings(outcome)
     + timeline(outcome)
     + gaps(outcome)
     + bridge_traffic(outcome)
@@ -14,22 +16,51 @@ pub fn render(outcome: Outcome) -> Text {
 }
 
 fn summary(outcome: Outcome) -> Text {
-  meeting = outcome.roster.meeting
-  placement = outcome.roster.placement
-  (from, to) = (meeting.sites[source].name, meeting.sites[placement.destination].name)
-  var text = "{placement.moved.size} of {meeting.people.size} moved from {from} to {to}.\n"
+  everyone = outcome.directory.everyone
+  moved = outcome.meetings.sum(meeting => meeting.roster.placement.moved.size)
+  var text = "{moved} of {everyone.people.size} moved from {everyone.sites[source].name}"
+  if outcome.directory.is_lone() {
+    text += " to {everyone.sites[outcome.meetings[0].roster.placement.destination].name}"
+  }
+
+  text += ".\n"
   if outcome.is_controller_down { text += "At the end, the controller was down.\n" }
-  if not outcome.is_destination_answering {
-    text += "At the end, {to} or its bridge wasn't answering.\n"
+  for relay, site in everyone.sites {
+    is_silent = outcome.meetings.any(meeting => {
+      (outcome.directory.is_lone() or not meeting.roster.placement.moved.is_empty())
+        and meeting.roster.placement.destination == relay
+        and not meeting.is_destination_answering
+    })
+
+    if is_silent {
+      text += "At the end, {site.name} or its bridge wasn't answering.\n"
+    }
   }
 
   text
 }
 
+fn meetings(outcome: Outcome) -> Text {
+  if outcome.directory.is_lone() { return "" }
+  var rows = List<List<Text>>()
+  for id, standing in outcome.meetings {
+    (meeting, placement) = (standing.roster.meeting, standing.roster.placement)
+    if placement.moved.is_empty() { continue }
+    rows.push([
+      outcome.directory.name(id),
+      meeting.sites[placement.destination].name,
+      "{placement.moved.size} of {meeting.people.size}",
+    ])
+  }
+
+  if not rows.is_empty() { rows.insert(0, ["meeting", "to", "moved"]) }
+  section("Meetings", rows, [:left, :left, :right])
+}
+
 fn timeline(outcome: Outcome) -> Text {
   var rows = List<List<Text>>()
   for (time, milestone) in outcome.timeline {
-    rows.push([timestamp(time), describe_milestone(outcome.roster.meeting.value, milestone)])
+    rows.push([timestamp(time), describe_milestone(outcome.directory.everyone.value, milestone)])
   }
 
   section("Timeline", rows, [:right])
@@ -70,7 +101,7 @@ fn describe_condition(meeting: Meeting, condition: Condition) -> (Text, Text) {
 }
 
 fn gaps(outcome: Outcome) -> Text {
-  people = outcome.roster.meeting.people
+  people = outcome.directory.everyone.people
   var rows = List<List<Text>>()
   for watcher, reception in outcome.receptions {
     gap = reception.longest else continue
@@ -91,7 +122,7 @@ fn gaps(outcome: Outcome) -> Text {
 }
 
 fn bridge_traffic(outcome: Outcome) -> Text {
-  sites = outcome.roster.meeting.sites
+  sites = outcome.directory.everyone.sites
   var rows = List<List<Text>>()
   for direction, meter in outcome.traffic.meters {
     rows.push([
@@ -112,9 +143,9 @@ fn bridge_traffic(outcome: Outcome) -> Text {
 
 fn left_behind(outcome: Outcome) -> Text {
   var rows = List<List<Text>>()
-  for id, person in outcome.roster.meeting.people {
-    if not outcome.roster.placement.moved.has(id) {
-      rows.push([person.name, why_left(outcome, id)])
+  for id, seat in outcome.directory.seats {
+    if not outcome.meetings[seat.meeting].roster.placement.moved.has(seat.person) {
+      rows.push([outcome.directory.everyone.people[id].name, why_left(outcome, id)])
     }
   }
 
@@ -122,25 +153,38 @@ fn left_behind(outcome: Outcome) -> Text {
 }
 
 fn why_left(outcome: Outcome, person: PersonId) -> Text {
-  meeting = outcome.roster.meeting
-  if outcome.holdup is some(holdup) and holdup.waiting.has(person) {
-    destination = meeting.sites[outcome.roster.placement.destination]
+  directory = outcome.directory
+  seat = directory.seats[person]
+  standing = outcome.meetings[seat.meeting]
+  match standing.hindrance {
+    some(:not_whole(plan)) =>
+      return why_not_whole(directory.meetings[seat.meeting].value, plan, seat.person)
+    some(:no_destination) => return "had no working destination"
+    some(:no_room) => return no_room(directory.value, seat.meeting)
+    some(:bridge_held(holder)) if not outcome.is_controller_down =>
+      return "is waiting for {directory.name(holder)} to free the bridge"
+    some(:bridge_held(_)) | none => {}
+  }
+
+  meeting = standing.roster.meeting
+  if standing.holdup is some(holdup) and holdup.waiting.has(seat.person) {
+    destination = meeting.sites[standing.roster.placement.destination]
     return "is waiting for {meeting.people[holdup.stuck].name} to leave {destination.name}"
   }
 
-  plan = outcome.remaining_plan
-  if plan.left_behind.get(person) is some(obstacle) {
+  plan = standing.remaining_plan
+  if plan.left_behind.get(seat.person) is some(obstacle) {
     return describe_obstacle(meeting.value, plan, obstacle)
   }
 
-  if not outcome.is_destination_answering { return "had no working destination" }
+  if not standing.is_destination_answering { return "had no working destination" }
   if outcome.is_controller_down { return "had no working controller" }
   attempts = outcome.failed_departures(person)
   if attempts > 0 {
     return "wasn't confirmed in {attempts.with_noun("attempt", "attempts")}"
   }
 
-  next = plan.steps[0].person
+  next = directory.person_at(Seat { ..seat, person: plan.steps[0].person })
   if outcome.failed_departures(next) == 0 { return "ran out of time" }
-  "is waiting for {meeting.people[next].name} to move first"
+  "is waiting for {directory.everyone.people[next].name} to move first"
 }

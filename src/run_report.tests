@@ -59,7 +59,7 @@ fn expect_true_verdict(scenario: Scenario) {
   expect outcome.is_emptied() == (left.is_empty() and not is_silent)
   for person in left {
     reason = why_left(outcome, person)
-    if outcome.remaining_plan.left_behind.has(person) {
+    if outcome.meetings[0].remaining_plan.left_behind.has(person) {
       expect reason.ends_with("which is over its capacity")
     } else {
       expect (reason == "had no working destination") == is_silent
@@ -104,7 +104,7 @@ test "the reasons count just those attempts that the timeline shows to leave the
     timeline(outcome).count("{person.name} isn't confirmed, and stays on old")
   })
 
-  order = outcome.remaining_plan.order()
+  order = outcome.meetings[0].remaining_plan.order()
   for person in order {
     expect why_left(outcome, person).starts_with(match (counts[person], counts[order[0]]) {
       (0, 0) => "ran out of time"
@@ -129,8 +129,8 @@ test "a crash of the controller alone never changes the destination, or who has 
     incidents = [Incident { condition: :down(:controller), start, end }]
     outcome = simulate_move(Scenario { meeting, duration: 1s, incidents }, seed)
     expect summary(outcome).contains("to {meeting.sites[plan.destination].name}.")
-    expect outcome.is_destination_answering
-    expect outcome.remaining_plan.left_behind == plan.left_behind
+    expect outcome.meetings[0].is_destination_answering
+    expect outcome.meetings[0].remaining_plan.left_behind == plan.left_behind
   }
 }
 
@@ -140,7 +140,7 @@ test "a run that followed a plan to its end still says that the search was cut s
   meeting.sites[1].capacity_kbps = 23_000
   meeting.sites[2].bridge_kbps = 0
   outcome = simulate_move(Scenario { meeting: Frozen.of(meeting), duration: 3s }, 1)
-  expect outcome.remaining_plan.steps.is_empty()
+  expect outcome.meetings[0].remaining_plan.steps.is_empty()
   expect left_behind(outcome).ends_with("Not every order was tried, so another might move more.\n")
 }
 
@@ -200,7 +200,7 @@ test "just those who are kept from a working destination are told who keeps them
   for _ in 0..5 {
     scenario = stuck_on_the_spare(edit rng)
     outcome = simulate_move(scenario, 1)
-    placement = outcome.roster.placement
+    placement = outcome.meetings[0].roster.placement
     everyone = scenario.meeting.everyone()
     ranked = everyone.filter(person => placement.home(person) == 2).sorted_by(person => {
       -timeline(outcome).count("p{person} isn't confirmed, and stays on spare")
