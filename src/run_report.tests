@@ -3,7 +3,7 @@ import ./incidents { Incident }
 import ./meeting { Node, Site }
 import ./outcome { simulate_move }
 import ./planner
-import ./samples { all_watch_all, random_meeting }
+import ./samples { all_watch_all, in_groups, random_meeting, side_by_side }
 import ./scenario { Scenario }
 import ./simulation
 
@@ -232,4 +232,112 @@ test "while the source seems dead, people are only waited for on a destination t
   // The source is last heard of over a bridge, a little after the spare, so one move back is begun.
   expect reason_once_a_better_one_is_back([:relay(source), :relay(2)])
     == "is waiting for p1 to leave spare"
+}
+
+fn run_meetings(
+  sizes: [Size],
+  everyone: Meeting,
+  duration: Duration,
+  incidents: [Incident] = [],
+) -> Outcome {
+  groups = in_groups(sizes)
+  simulate_move(Scenario { meeting: Frozen.of(everyone), groups, duration, incidents }, 1)
+}
+
+fn down_from(node: Node, start: Duration) -> Incident { Incident { condition: :down(node), start } }
+
+// Five pairs. The first is moving to relay 1, whose bridge the second needs too, and which has no
+// room for the third. The fourth can't go anywhere whole, and the fifth only to relay 2.
+fn reasons_of_five_pairs(incidents: [Incident]) -> List<Text> {
+  sizes = List<Size>.filled(5, 2)
+  var everyone = side_by_side(sizes, 100)
+  everyone.sites[1].capacity_kbps = 400
+  for person in 0..8 { everyone.people[person].delays.swap_remove(2) }
+  for person in 7..10 { everyone.people[person].delays.swap_remove(1) }
+  outcome = run_meetings(sizes, everyone, 100ms, incidents)
+  [0, 2, 4, 6, 7, 8].map(person => why_left(outcome, person))
+}
+
+test "a meeting that holds nothing gets the first reason that applies" {
+  (late, no_room) = ("ran out of time", "no destination has room for m2")
+  (stays, no_link) = ("stays with p7", "has no link to new")
+  expect reasons_of_five_pairs([])
+    == [late, "is waiting for m0 to free the bridge", no_room, stays, no_link, late]
+
+  no_controller = "had no working controller"
+  crash = down_from(:controller, each(0s, 50ms))
+  expect reasons_of_five_pairs([crash])
+    == [no_controller, no_controller, no_room, stays, no_link, no_controller]
+
+  nowhere = "had no working destination"
+  failure = each(down_from(:relay(1), 50ms), Incident {
+    condition: :cut(:relay(source), :relay(1)),
+    start: 0s,
+  })
+
+  expect reasons_of_five_pairs([crash, failure])
+    == [nowhere, nowhere, nowhere, stays, no_link, no_controller]
+}
+
+test "a meeting that's about to try again is told of its attempts" {
+  cuts = [0, 1].map(person => Incident { condition: :cut(:client(person), :relay(1)), start: 0s })
+  outcome = run_meetings([2], side_by_side([2], 100), 3.15s, cuts)
+  expect [0, 1].map(person => why_left(outcome, person))
+    == ["wasn't confirmed in 1 attempt", "ran out of time"]
+}
+
+test "each silent destination is named once, as listed, if a meeting has someone on it" {
+  var everyone = side_by_side([2, 2, 2], 200)
+  for person in 0..2 { everyone.people[person].delays.swap_remove(1) }
+  crashes = [2, 1].map(relay => down_from(:relay(relay), 1s))
+  outcome = run_meetings([2, 2, 2], everyone, 2s, crashes)
+  expect not outcome.is_emptied() and summary(outcome) == """
+    6 of 6 moved from old.
+    At the end, new or its bridge wasn't answering.
+    At the end, spare or its bridge wasn't answering.
+
+    """
+
+  // A cut bridge only matters to a meeting that isn't all across.
+  cut = Incident { condition: :cut(:relay(source), :relay(1)), start: 1s }
+  expect run_meetings([2, 2, 2], everyone, 2s, [cut]).is_emptied()
+
+  unreached =
+    run_meetings([2, 2, 2], everyone, 2s, [1, 2].map(relay => down_from(:relay(relay), 0s)))
+  expect summary(unreached) + meetings(unreached) == "0 of 6 moved from old.\n\nMeetings\n  none\n"
+}
+
+test "someone who's stuck is only waited for if another destination could take the whole meeting" {
+  var everyone = side_by_side([1, 3], 200)
+  is_whole = each(false, true)
+  if not is_whole { everyone.people[1].delays.swap_remove(2) }
+  outcome =
+    run_meetings([1, 3], everyone, 8s, [down_from(:relay(1), 250ms), down_from(:client(1), 250ms)])
+  expect why_left(outcome, 2)
+    == if is_whole { "is waiting for p1 to leave new" } else { "had no working destination" }
+}
+
+test "moves of one instant are listed in their meetings' order, whichever was confirmed first" {
+  var everyone = side_by_side([1, 1], 0)
+  everyone.people[0].delays[1] = 20ms
+  everyone.people[0].delays.swap_remove(2)
+  everyone.people[1].delays[1] = 70ms
+  everyone.people[1].delays.swap_remove(2)
+  cut = Incident { condition: :cut(:client(0), :relay(1)), start: 0s, end: 150ms }
+  expect timeline(run_meetings([1, 1], everyone, 1s, [cut])).ends_with("""
+      0.350s  p0 is confirmed, and leaves old
+      0.350s  p1 is confirmed, and leaves old
+
+    """)
+}
+
+test "a run says that a search was cut short, even if the last assignment was exact" {
+  count = each(10, 11)
+  sizes = List<Size>.filled(count, 2)
+  var everyone = side_by_side(sizes, 2000)
+  everyone.sites[1].capacity_kbps = 1800
+  everyone.sites[2].bridge_kbps = 0
+  outcome = run_meetings(sizes, everyone, 1s)
+  expect summary(outcome).starts_with("18 of ")
+  expect left_behind(outcome).contains("Not every order was tried") == (count == 11)
 }
