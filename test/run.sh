@@ -22,6 +22,27 @@ meeting() {
   }'
 }
 
+# Prints $1 meetings of five, for two destinations with these fields ($2).
+meetings() {
+  awk -v count="$1" -v destination="$2" 'BEGIN {
+    print "{\"source\": \"old\", \"destinations\": ["
+    print "{\"name\": \"a\", \"bridge_ms\": 10, " destination "},"
+    print "{\"name\": \"b\", \"bridge_ms\": 20, " destination "}],"
+    print "\"network\": {\"jitter_ms\": 5, \"signal_loss_percent\": 5},"
+    print "\"crashes\": [{\"node\": \"controller\", \"at_ms\": 5000, \"for_ms\": 1000}],"
+    print "\"meetings\": ["
+    for (m = 0; m < count; m++) {
+      printf "%s{\"name\": \"m%d\", \"participants\": [", (m ? "," : ""), m
+      for (i = 0; i < 5; i++) {
+        printf "%s{\"name\": \"p%d\", \"kbps\": %d,", (i ? "," : ""), 5 * m + i, 100 + m % 4 * 100
+        print "\"delay_ms\": {\"old\": 15, \"a\": 15, \"b\": 18}}"
+      }
+      print "]}"
+    }
+    print "]}"
+  }'
+}
+
 expect_text() {
   grep -qF -- "$1" out || { echo "expected '$1', but got: $(cat out)"; exit 1; }
 }
@@ -38,6 +59,22 @@ meeting 16 16 '"bridge_kbps": 1500, "capacity_kbps": 22500' | "$PROGRAM" plan - 
 [ "$code" = 1 ]
 expect_text '15 of 16 can move from old to new.'
 if grep -F 'Not every order was tried' out; then exit 1; fi
+
+# A hundred meetings need both destinations, take turns on the bridges, and miss nothing.
+meetings 100 '"bridge_kbps": 10000, "capacity_kbps": 250000' > meetings.json
+"$PROGRAM" run meetings.json > out
+expect_text '500 of 500 moved from old.'
+expect_text '(2,960,000 packets played, 0 missed)'
+
+# With too little room for them, both reports say that the search stopped early.
+meetings 100 '"bridge_kbps": 10000, "capacity_kbps": 150000' > meetings.json
+for command in plan run; do
+  code=0
+  "$PROGRAM" "$command" meetings.json > out || code=$?
+  [ "$code" = 1 ]
+  expect_text '375 of 500 '
+  expect_text 'Not every order was tried'
+done
 
 # A report that can't be written isn't a success.
 code=0
