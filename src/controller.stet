@@ -88,14 +88,15 @@ pub fn Controller.heartbeat(edit self, now: Duration, assigned: RelayId? = none)
   // Nothing that was confirmed of an earlier attempt counts for a new one.
   claim if @roster.move() != (old @roster).move() { @is_unconfirmed() }
 
-  // When everyone is on the source and any destination works, a working one is chosen at once, and
-  // someone starts moving there unless the plan has no step.
+  // When everyone is on the source and any destination that they may go to works, such a one is
+  // chosen at once, and someone starts moving there unless the plan has no step.
   spec before = (old @roster).placement
   claim if before.mover is none
       and before.moved.is_empty()
-      and (old self).offers(now, assigned) returns working
-      and not working.is_empty() {
+      and (old self).candidates(now) returns working
+      and working.any(relay => permits(assigned, relay)) {
     working.has(@roster.placement.destination)
+      and permits(assigned, @roster.placement.destination)
       and (@roster.placement.mover is not none or @remaining_plan().steps.is_empty())
   }
 
@@ -218,10 +219,6 @@ fn Controller.candidates(self, now: Duration) -> List<RelayId> {
   if best.is_empty() { usable } else { best }
 }
 
-fn Controller.offers(self, now: Duration, assigned: RelayId?) -> List<RelayId> {
-  if assigned is some(relay) { [relay] } else { @candidates(now) }
-}
-
 // Whether this destination and its bridge seem to work.
 pub fn Controller.is_usable(self, relay: RelayId, now: Duration) -> Bool {
   @health.is_usable(relay, now)
@@ -247,15 +244,19 @@ fn Controller.review(edit self, move: Move, now: Duration) {
 
 // The destination can change for as long as nobody is on it.
 fn Controller.choose_destination(edit self, now: Duration, assigned: RelayId?) {
-  claim if (old self).offers(now, assigned) returns working and not working.is_empty() {
-    working.has(@roster.placement.destination)
+  claim if (old self).candidates(now) returns working
+      and working.any(relay => permits(assigned, relay)) {
+    working.has(@roster.placement.destination) and permits(assigned, @roster.placement.destination)
   }
 
   @order.clear()
-  plan = planner.choose(@roster.meeting, @offers(now, assigned), @failures) else return
+  choices = @candidates(now).filter(relay => permits(assigned, relay))
+  plan = planner.choose(@roster.meeting, choices, @failures) else return
   if plan.destination != @roster.placement.destination { @roster.set_destination(plan.destination) }
   @order = plan.order()
 }
+
+fn permits(assigned: RelayId?, relay: RelayId) -> Bool { assigned is none or assigned == relay }
 
 pub fn Controller.remaining_plan(self) -> Plan {
   placement = @roster.placement

@@ -18,6 +18,10 @@ pub type Dispatcher {
   assignment: Assignment = Assignment {},
   pub readonly was_cut_short: Bool = false,  // For the report: some assignment's search gave up.
 }
+  // Nodes tell bulletins apart by their versions, even across a restart.
+  claim every method {
+    identical(@bulletin, old @bulletin) or @bulletin.version > (old @bulletin).version
+  }
 
 pub fn Dispatcher.new(directory: Frozen<Directory>) -> Dispatcher {
   needs = if directory.is_lone() { [] } else { directory.meetings.map(meeting => Needs(meeting)) }

@@ -82,6 +82,8 @@ pub fn Meeting.demand_kbps(self, person: PersonId) -> Int {
 
 // What a relay has to send if everyone is on it.
 pub fn Meeting.room_kbps(self) -> Int {
+  claim result == @all_watched_kbps()
+
   var total = 0
   for person in 0..@people.size { total += @demand_kbps(person) }
   total
@@ -93,6 +95,17 @@ pub spec fn Meeting.watched_kbps(self, person: Int) -> Int {
 
   watcher = @people.get(person) else return 0
   watcher.watches.sum(speaker => Int(@people.get(speaker)?.kbps else 0))
+}
+
+pub spec fn Meeting.all_watched_kbps(self) -> Int {
+  range_list(0, @people.size).sum(person => @watched_kbps(person))
+}
+
+// For claims: every stream's watchers are people of this meeting.
+pub spec fn Meeting.is_watched_from_within(self) -> Bool {
+  every person in @people {
+    every watcher in person.watchers { watcher < @people.size }
+  }
 }
 
 // The longest that any one link can take.

@@ -117,7 +117,7 @@ pub spec fn Placement.is_within_limit(self, meeting: Meeting) -> Bool {
 }
 
 // For claims: what's watched by everyone who is on the destination, including a mover.
-spec fn Placement.demand(self, meeting: Meeting) -> Int {
+pub spec fn Placement.demand(self, meeting: Meeting) -> Int {
   range_list(0, meeting.people.size).sum(person => {
     if @is_on(person, @destination) { meeting.watched_kbps(person) } else { 0 }
   })
@@ -142,4 +142,14 @@ pub proof fn closing_paths_adds_no_load(meeting: Meeting, before: Placement, aft
   claim after.load(meeting, source) <= before.load(meeting, source)
   claim after.load(meeting, after.destination) <= before.load(meeting, after.destination)
   claim after.demand(meeting) <= before.demand(meeting)
+}
+
+pub proof fn one_relay_needs_no_bridge(meeting: Meeting, placement: Placement, from: RelayId) {
+  require meeting.is_watched_from_within()
+  require placement.mover is none and placement.destination != source
+  require placement.moved.is_empty()
+    or every person in 0..meeting.people.size { placement.moved.has(person) }
+  claim placement.load(meeting, from) == 0
+
+  prove every speaker in 0..meeting.people.size { not placement.is_bridged(meeting, speaker, from) }
 }

@@ -10,7 +10,7 @@ pub type Relay {
   sessions: Set<PersonId> = Set(),
   repeats: RepeatFilter,  // Of what has gone to clients, if this relay has a capacity.
 }
-  claim every person in @sessions { @bulletin.is_on(person, @id) }
+  claim every person in @sessions { @bulletin.is_placed_on(person, @id) }
 
   // A late signal can't bring back an older bulletin, and with it an old path or a muted voice.
   claim every method {
@@ -19,7 +19,9 @@ pub type Relay {
 
   // Short of a crash, a session ends only when the controller has closed that path.
   claim every method except [crash] {
-    every person in old @sessions { @sessions.has(person) or not @bulletin.is_on(person, @id) }
+    every person in old @sessions {
+      @sessions.has(person) or not @bulletin.is_placed_on(person, @id)
+    }
   }
 
   // Nothing makes it forget that a packet has gone to clients.
@@ -69,7 +71,7 @@ pub fn Relay.receive(edit self, signal: ToRelay) -> Signal? {
   }
 
   // Everyone who belongs here is welcomed, and the welcome passes the relay's bulletin on.
-  claim if signal is :hello(person, _) and @bulletin.is_on(person, @id) {
+  claim if signal is :hello(person, _) and @bulletin.is_placed_on(person, @id) {
     result is some(:to_client(welcomed, :welcome(sender, bulletin)))
       and welcomed == person
       and sender == @id

@@ -1,7 +1,7 @@
 // The controller's decisions so far. Only the controller changes a roster, and the other nodes pass
 // their copies on, so one that missed some signals catches up from whoever it hears next.
 import ./meeting { Meeting, PersonId, RelayId, source }
-import ./placement { Placement, closing_paths_adds_no_load }
+import ./placement { Placement, closing_paths_adds_no_load, one_relay_needs_no_bridge }
 
 // One attempt to move one person. Its id tells a late signal about an earlier attempt from news.
 pub data Move { id: Int, person: PersonId, from: RelayId, to: RelayId }
@@ -24,6 +24,10 @@ pub type Roster {
     @placement.keeps_rule_on_delay(@meeting.value, person)
       and @placement.silences_nobody(@meeting.value, person)
   }
+
+  // Only the meeting's own people move, and never with the source as their destination.
+  claim @placement.destination != source
+  claim every person in @placement.moved { person < @meeting.people.size }
 
   // A mute survives every move.
   claim every method except [set_muted] { identical(@muted, old @muted) }
@@ -57,6 +61,8 @@ pub fn Roster.holds_share(self) -> Bool {
 
 // In kbps. A meeting's share is the limit that its own roster keeps to.
 pub fn Roster.held_share(self, relay: RelayId) -> Int {
+  claim result == @share_of(relay)
+
   if @placement.destination == relay and @holds_share() {
     @meeting.sites[relay].bridge_kbps
   } else {
@@ -66,6 +72,8 @@ pub fn Roster.held_share(self, relay: RelayId) -> Int {
 
 // In kbps. A lone meeting may move in part, and then holds all that there is.
 pub fn Roster.held_room(self, relay: RelayId) -> Int {
+  claim result == @room_on(relay)
+
   if @placement.destination != relay or not @holds_room() { return 0 }
   room = @meeting.room_kbps()
   if @meeting.sites[relay].capacity_kbps is some(capacity) { min(room, capacity) } else { room }
@@ -142,5 +150,49 @@ pub spec fn Roster.is_step_fast_enough(self) -> Bool {
   if @placement.mover is some(person) {
     @placement.keeps_rule_on_delay(@meeting.value, person)
       and @placement.silences_nobody(@meeting.value, person)
+  }
+}
+
+// For claims: nobody is moving, and this many people have arrived.
+spec fn Roster.rests_with(self, arrivals: Int) -> Bool {
+  @placement.mover is none and @placement.moved.size == arrivals
+}
+
+pub spec fn Roster.share_of(self, relay: Int) -> Int {
+  site = @meeting.sites.get(relay) else return 0
+  is_on_one_relay = @rests_with(0) or @rests_with(@meeting.people.size)
+  if relay != @placement.destination or is_on_one_relay { 0 } else { site.bridge_kbps }
+}
+
+pub spec fn Roster.room_on(self, relay: Int) -> Int {
+  if relay != @placement.destination or @rests_with(0) { return 0 }
+  room = @meeting.all_watched_kbps()
+  if @meeting.sites.get(relay)?.capacity_kbps is some(capacity) and capacity < room {
+    capacity
+  } else {
+    room
+  }
+}
+
+// For claims: what this meeting sends from one end of this destination's bridge.
+pub spec fn Roster.load_on(self, relay: RelayId, from: RelayId) -> Int {
+  if relay == @placement.destination { @placement.load(@meeting.value, from) } else { 0 }
+}
+
+// For claims: what this destination sends to this meeting's people.
+pub spec fn Roster.demand_on(self, relay: RelayId) -> Int {
+  if relay == @placement.destination { @placement.demand(@meeting.value) } else { 0 }
+}
+
+pub proof fn uses_only_what_it_holds(roster: Roster, relay: RelayId, from: RelayId) {
+  require roster.meeting.is_watched_from_within() and (from == source or from == relay)
+  claim roster.load_on(relay, from) <= roster.share_of(relay)
+  claim roster.demand_on(relay) <= roster.room_on(relay)
+
+  spec placement = roster.placement
+  spec count = roster.meeting.people.size
+  if relay == placement.destination and (roster.rests_with(0) or roster.rests_with(count)) {
+    pigeonhole_in_range(placement.moved.keys(), person => person, 0, count)
+    one_relay_needs_no_bridge(roster.meeting.value, placement, from)
   }
 }
