@@ -67,7 +67,7 @@ The rules above hold within each meeting, with its share as the bridge's limit, 
 - At each heartbeat, the meetings that hold nothing are assigned afresh, among the working destinations and the room that isn't held.
 - A report's first line counts all people, and names no destination. The `Meetings` table has those that move in `plan`, which leaves it out if none does. In `run` it has those with anyone on a destination, which a first mover who isn't confirmed yet is not.
 - `run` has a "wasn't answering" line for each destination, as listed, that isn't answering a meeting in that table. It exits with 0 only if everyone has moved and there's no such line.
-- Moves of the same instant are listed in the meetings' order. Bridge traffic adds up the meetings, and its peak is the most that crossed at one time.
+- Moves of the same instant are listed in the meetings' order. Bridge traffic adds up the meetings, and its peak is the most that crossed at one time. As for a lone meeting, streams count together if they crossed with no change of any roster between them.
 - Someone in a meeting that holds nothing gets the first reason that applies:
   1. No destination could take it whole. Those whom its lone plan leaves behind get their obstacle, and the rest "stays with gus", the first listed of those.
   2. "Had no working destination", if none that could take it is answering.
@@ -76,4 +76,5 @@ The rules above hold within each meeting, with its share as the bridge's limit, 
   5. "Is waiting for standup to free the bridge", if its share doesn't fit. That names the first listed holder of that bridge.
   6. Their own unconfirmed attempts, and then waiting for someone else or running out of time.
 - In a meeting that holds something, "is waiting for ann to leave new" needs another working destination that could take all of it, whether or not that has room now.
+- Beyond ten meetings, an assignment may not be the best. A report then has the caveat on orders if a meeting is left without room, as it does if a lone plan's search stopped early and a meeting stays for want of room or of a destination that takes it whole.
 - Watching someone in another meeting, an empty meeting, a name used twice, and giving both `meetings` and `participants` are refused. An empty list of meetings isn't.

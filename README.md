@@ -1,16 +1,17 @@
 # movecall
 
-Simulates emptying a media relay without ending its meeting. A controller picks a destination and an order of moves that the bridge between the two relays can carry. Each client connects to the new relay before it leaves the old one, on a network that loses signals and crashes nodes.
+Simulates emptying a media relay without ending its meetings. A controller picks a destination and an order of moves that the bridge between the two relays can carry. Each client connects to the new relay before it leaves the old one, on a network that loses signals and crashes nodes.
 
     stet build
     tmp/main plan examples/standup.json           # the destination and the order of moves
     tmp/main run examples/standup.json            # a move with no gaps
     tmp/main run examples/rough.json --seed 7     # lost signals, crashes, a mute and a cut link
     tmp/main run examples/fallback.json           # the destination dies halfway
+    tmp/main run examples/shared.json             # three meetings share two destinations
 
 `run` prints a timeline, the gaps, the bridge's traffic and who couldn't move, as in [this report](test/golden/rough.txt). The same seed gives the same run. A file named `-` is standard input.
 
-`plan` exits with 0 if everyone can move, and `run` if everyone has moved and the destination is answering at the end. Otherwise the exit code is 1. It's 2 for bad input, 3 if output was lost, and 4 if the simulated nodes broke a rule, which would be a bug.
+`plan` exits with 0 if everyone can move, and `run` if everyone has moved and their destinations are answering at the end. Otherwise the exit code is 1. It's 2 for bad input, 3 if output was lost, and 4 if the simulated nodes broke a rule, which would be a bug.
 
 ## A scenario
 
@@ -32,15 +33,16 @@ Simulates emptying a media relay without ending its meeting. A controller picks 
 }
 ```
 
-- Only `source`, `destinations` and `participants` are required. `duration_ms`, `playout_ms` and `network` are shown with their defaults.
+- Only `source`, `destinations` and one of `participants` and `meetings` are required. `duration_ms`, `playout_ms` and `network` are shown with their defaults.
+- For several meetings, give `"meetings": [{"name": "standup", "participants": […]}, …]` in place of `participants`. Everything else is shared.
 - `bridge_kbps` limits each direction of the bridge. The optional `capacity_kbps` limits what a destination sends to its clients.
-- Without `watches`, a participant watches everyone else. They can only reach the relays in their `delay_ms`.
+- Without `watches`, a participant watches everyone else in their meeting. They can only reach the relays in their `delay_ms`.
 - Delays are one way, and `control_ms` is the controller's to every node. A packet is played `playout_ms` after it was captured, or not at all.
 - `muted_by` is `host` or `participant`. A node is a participant, a relay or `controller`. Without `for_ms`, a mute, crash or cut lasts to the end.
 
 ## How a move works
 
-The controller keeps a versioned *roster* of who is where and who is muted. Nodes repeat their signals every 100 ms and pass their newest roster on. A relay that knows of a mute sends a *blank* in each packet's place, so that watchers can refuse what a relay that hasn't heard is still sending.
+The controller keeps a *roster* of who is where and who is muted in each meeting, and publishes them together as a versioned *bulletin*. Nodes repeat their signals every 100 ms and pass their newest bulletin on. A relay that knows of a mute sends a *blank* in each packet's place, so that watchers can refuse what a relay that hasn't heard is still sending.
 
 1. The roster puts one person on both relays, if the bridge can carry all that either path needs, the destination has room, and no stream would be too slow.
 2. The client says hello to the new relay, and once it's welcomed, sends and receives on both. It confirms that to the controller, and the destination confirms that the bridge works.
@@ -50,11 +52,21 @@ The controller gives up on a destination if it or its bridge is silent for 3 sec
 
 Each node's rules are in `src/controller.stet`, `src/relay.stet` and `src/client.stet`, and `src/simulation.stet` runs them together.
 
+## Several meetings
+
+Each meeting goes whole to one destination, or stays on the source. The controller picks the assignment that moves most people, such that the meetings' *rooms* fit each capacity. A room is what the destination would send the meeting's people.
+
+A meeting's *share* of a bridge is the highest load of the plan that it would have alone. Meetings move side by side while their shares fit, and the rest wait their turn. A meeting holds its share for as long as it's split, and its room until it's all back on the source. What it holds follows from its roster, so a restart forgets none of it. And since rosters only travel together, no relay starts one meeting's streams without stopping those that made way for them.
+
+`src/dispatcher.stet` has these rules, and NOTES.md gives them in full, with the reports' reasons.
+
 ## Limits
 
 - A meeting is on two relays at most, so the others wait for someone who's stuck on a destination, and the report names that person.
+- A meeting that's stuck halfway keeps its share, so others may wait for as long as it's stuck, even to leave a dead destination.
+- With `meetings`, a share is the meeting's limit even while the rest of the bridge is idle, and a meeting that has arrived isn't moved again to make room for another.
 - The bridge's limit holds even for people on a relay that seems dead, so they stay there if it has no room for their step.
-- If no destination takes everyone, people don't leave a working one for a better one, so `run` can move fewer than `plan` says.
+- With `participants`, if no destination takes everyone, people don't leave a working one for a better one, so `run` can move fewer than `plan` says.
 - Someone who loses their link after their move isn't taken back, which shows in the gaps and not in the exit code.
 - After a lost or late blank, a muted speaker may be heard briefly.
 
@@ -63,28 +75,31 @@ Each node's rules are in `src/controller.stet`, `src/relay.stet` and `src/client
 **Proved** of each node, whatever signals it gets and in whatever order:
 - A client never plays a packet number twice, even after a crash. It plays exactly the packets that came in time under that number on an open path, but for those that a mute has stopped.
 - A relay forwards a packet from the bridge, or from a speaker who has a session there, to exactly its own clients who watch the speaker, and never to the speaker. One with a capacity leaves out repeats, and packets that are far behind the newest.
-- No move, timeout or crash changes a mute. A client or a relay takes up a newer roster from any signal that carries one, and no node goes back to an older one.
-- A client sends nothing while it has muted itself or its roster says that the host has, and a relay forwards only blanks for a stream that its roster says is muted. Once a blank has stopped a stream for a client, it plays none of it that only older rosters let through, even after a crash.
+- No move, timeout or crash changes a mute. A client or a relay takes up a newer bulletin from any signal that carries one, and no node goes back to an older one.
+- A client sends nothing while it has muted itself or its roster says that the host has, and a relay forwards only blanks for a stream that its roster says is muted. Once a blank has stopped a stream for a client, it plays none of it that only older bulletins let through, even after a crash.
 - A relay bridges exactly the streams that its roster counted, if their speaker has a session there.
-- The controller begins no move to a destination while it has given up on that destination or its bridge. If everyone is on the source, nobody is moving and any destination seems to work, its next heartbeat chooses one that does, and begins a move if the plan for it has a step. When it gives up on a destination is only tested.
+- The controller begins no move to a destination while it has given up on that destination or its bridge. If a lone meeting is all on the source, nobody is moving and any destination seems to work, its next heartbeat chooses one that does, and begins a move if the plan for it has a step. One of several does the same with its assigned destination, once it's given its turn. When it gives up on a destination is only tested.
 - The source seems to work for the controller's full wait after each sign of life, from the source itself or over any bridge. Nothing else but a restart changes how long it seems to work, so a late repeat doesn't. The length of the wait, and that the signs are sent, are only tested.
 - The controller takes someone off their relay only on a confirmation of that very attempt, which a client gives exactly when the new relay welcomes it. The bridge has to be confirmed for that attempt too, unless the relay that they're leaving seems dead, or is a destination whose bridge does. With the bridge confirmed and the wait over, the client's next confirmation does finish the move. How long it waits is only tested.
 - Short of a crash, a relay ends a session only when its roster says so, and a client closes a path only when the relay that it's staying on has welcomed it.
 
+What's said there of the controller is proved for each meeting. Passing signals and mutes to the right meeting, publishing its roster, and finding a person in a bulletin are only tested.
+
 **Checked as each step begins,** by checks that are proved to be exact and never to be skipped:
-- No roster asks more of the bridge than its limit, or more of the destination than its capacity.
+- No roster asks more of the bridge than its limit, which for one of several meetings is its share, or more of the destination than its capacity.
+- In every bulletin, the shares that are held fit each bridge, and the rooms each capacity. It's proved from this that all the meetings' streams together fit too, given that people watch only their own meeting.
 - Every step keeps the rule on delay, unless it's a step back from a destination that seems dead. A step that keeps it leaves no stream to or from the mover always too late, if that stream could be played on the source.
 
-That the planner only proposes steps that pass is tested. If one didn't, the run would stop with a panic.
+That the planner and the turn-taking only propose steps that pass is tested. If one didn't, the run would stop with a panic.
 
 **Checked on every run:** the proofs stop at each node's edge, so `src/audit.stet` watches the nodes together, from what they send and play. It checks that:
-- nobody plays a number twice or receives their own stream, and no old path closes before the new relay's welcome;
+- nobody plays a number twice or receives their own stream or another meeting's, and no old path closes before the new relay's welcome;
 - no mute is dropped, and a watcher who has had a blank in a packet's place doesn't hear that speaker again, through any relay, while the host's mute lasts;
-- the streams on the bridge fit its limit under each roster, and across changes of roster they never run ahead of it by more than the short bursts that NOTES.md allows;
+- all the meetings' streams on a bridge fit its limit under each bulletin, and across changes of bulletin they never run ahead of it by more than the short bursts that NOTES.md allows;
 - what a destination sends to its clients under each packet number fits its capacity. That count starts again when someone leaves it.
 
-**Only tested:** that packets and blanks are delivered and moves finish at all; that a stream comes back when its mute is lifted; that lost signals, controller crashes and a cut between the controller and the source cause no gaps; recovery from other crashes and cuts; which destinations seem dead, and that moving resumes once some people have moved, against random outages and repeated signals; that no step back leaves the others without a way back; how far behind a packet has to be for a relay to drop it; the planner, against a search of every order; the audit, and that it's shown everything; reading scenarios, though it's proved that the lists of who watches whom agree in both directions; the report's numbers; and its verdict, its reasons and the exit code, against random crashes and cuts.
+**Only tested:** that packets and blanks are delivered and moves finish at all; that a stream comes back when its mute is lifted; that lost signals, controller crashes and a cut between the controller and the source cause no gaps; recovery from other crashes and cuts; which destinations seem dead, and that moving resumes once some people have moved, against random outages and repeated signals; that no step back leaves the others without a way back; how far behind a packet has to be for a relay to drop it; the planner, against a search of every order; the assignment, against a search of every one; the size of each share; whose turn it is, against a model of the queue; that a split meeting finishes or goes back once faults stop; the audit, and that it's shown everything; reading scenarios, though it's proved that the lists of who watches whom agree in both directions; the report's numbers; and its verdict, its reasons and the exit code, against random crashes and cuts.
 
 ## Size
 
-The planner's search is complete for up to 16 people. Beyond that it may stop early, and either report then says so if someone is left behind. Simulating takes about half a second for each million packets played, so 40 seconds of 100 people who all watch each other take about 10. Planning a webinar with three speakers takes under a second for 1,000 people, and for 10,000 about 6 seconds and 1.4 GB.
+The planner's search is complete for up to 16 people. Beyond that it may stop early, and either report then says so if someone is left behind. The assignment is exact for up to ten meetings. Beyond that it may be the best of a few quick tries, and the reports say the same if a meeting is left without room. A run of a hundred meetings of five takes about 2 seconds, and of a thousand about 30. Simulating takes about half a second for each million packets played, so 40 seconds of 100 people who all watch each other take about 10. Planning a webinar with three speakers takes under a second for 1,000 people, and for 10,000 about 6 seconds and 1.4 GB.

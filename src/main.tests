@@ -93,6 +93,9 @@ test "run exits with 0 once the source is empty" with scenarios {
     fallback = run_command("run fallback.json")
     expect fallback.exit_code == 0
     expect fallback.stdout.starts_with("5 of 5 moved from frankfurt to virginia.\n")
+
+    several = run_command("run shared.json")
+    expect several.exit_code == 0 and several.stdout.starts_with("8 of 8 moved from old.\n")
   })
 }
 
