@@ -1,11 +1,7 @@
 # Notes
 
 ## Open questions
-All are about scenarios with `meetings`.
-- Is "the slowest link" in the controller's wait a meeting's own? For now it's the slowest in the whole scenario, so that every meeting gives up on a relay at the same moment.
-- Should the count of a meeting's called-off moves outlast a crash of the controller? For now it's lost, as the count of timeouts is.
-- Is a meeting with the name of a relay or a participant "a name used twice"? For now it is, and is refused.
-- Should a meeting whose share is 0 kbps be named as the one to free the bridge? For now it is if it's the first listed holder, though it frees nothing.
+- Is someone in the audience if the host mutes them at 0 ms, and lifts that mute before the end? For now they aren't, and keep their full rate throughout. Counted as 0 kbps, they could overload a bridge or a destination once they speak, against rules 4, 10 and 16. That goes even if the move would have been over by then, since a fault can hold it up. The other way would be to keep them muted until there's room, which may be never.
 
 ## Rules that must always hold
 1. Nobody plays the same numbered packet twice.
@@ -26,6 +22,7 @@ All are about scenarios with `meetings`.
 16. All the meetings together never overload a bridge or a destination, even when signals are lost or the controller restarts.
 17. Once a meeting is split, no other takes the bridge or the room that it needs to finish or go back.
 18. Nobody receives a stream from another meeting.
+19. The audience is moved like anyone else, and misses no packet for it.
 
 ## Other rules
 - If not everyone can move, as many as possible do, and the bridge stays up for the rest. Nobody is dropped to empty the relay, even a client that has crashed for good. Someone also stays if moving them first would leave no room on the bridge for a person whose move keeps failing.
@@ -37,7 +34,8 @@ All are about scenarios with `meetings`.
 - A step is refused if the worst delay after it, of a stream to or from the mover, would be over both `playout_ms` and that stream's worst delay with both people on the source. A worst delay is the sum of the links' delays, plus `jitter_ms` for each link. Equal isn't over.
 - That goes for a step back to the source too, unless the destination or its bridge seems dead.
 - A stream that's too late already keeps nobody from moving. That means that its delay through the source, with no jitter at all, is over `playout_ms`.
-- A stream crosses the bridge once in each direction that needs it, however many watch it. A muted stream keeps its share, since it may be unmuted at any time.
+- A stream crosses the bridge once in each direction that needs it, however many watch it. A muted stream keeps its share, since it may be unmuted at any time, unless its speaker is in the audience.
+- The *audience* is those whom the host mutes at 0 ms and doesn't unmute before `duration_ms`, in `plan` as in `run`. Host's mutes that overlap or touch count as one. The audience's streams count as 0 kbps in every load, capacity, share and room. What they watch still counts, and so do their links and the rule on delay.
 - The bridge's limit is on the rates of the streams that cross it at one time. Packets may bunch up by 20 ms plus `jitter_ms`, and by that much again for a stream that a step starts just as another stops. Such a burst isn't an overload, and the report's peak leaves it out.
 - The controller gives up on a move, or on a silent relay or bridge, after 3 seconds plus four times the slowest link. It retries a move for as long as its destination works, after the others if the bridge allows.
 - While no destination works, those on the source stay there. Moves begin again at the first heartbeat at which the controller knows of a working one.
@@ -59,10 +57,11 @@ All are about scenarios with `meetings`.
 
 ## Other rules, with `meetings`
 The rules above hold within each meeting, with its share as the bridge's limit, but for what follows.
+- The slowest link in the controller's wait is the slowest of the whole scenario.
 - A meeting is assigned one destination that could take all of it if it were alone, or stays whole on the source. Its *room* is what that destination would send its people, and the rooms together fit the capacity.
 - The assignment is the one that moves most people. In a tie, the first listed meeting gets its best choice, then the second, and so on. Each ranks destinations as a lone meeting does, with staying last.
 - A meeting's *share* of a bridge is the highest load, in either direction, of its lone plan for that destination. Meetings move side by side while their shares together fit the bridge. Going back needs the share too.
-- Each heartbeat tries those waiting, by fewest moves called off and then as listed, and passes over any that doesn't fit. Every move that the timeline shows as not confirmed counts, in either direction.
+- Each heartbeat tries those waiting, by fewest moves called off and then as listed, and passes over any that doesn't fit. Every move that the timeline shows as not confirmed counts, in either direction. The counts are lost when the controller crashes.
 - From its first step, a meeting holds its share until it's all on one relay with nobody moving, and its room until it's likewise all on the source. What a heartbeat frees is free at the next.
 - At each heartbeat, the meetings that hold nothing are assigned afresh, among the working destinations and the room that isn't held.
 - A report's first line counts all people, and names no destination. The `Meetings` table has those that move in `plan`, which leaves it out if none does. In `run` it has those with anyone on a destination, which a first mover who isn't confirmed yet is not.
@@ -73,8 +72,8 @@ The rules above hold within each meeting, with its share as the bridge's limit, 
   2. "Had no working destination", if none that could take it is answering.
   3. "No destination has room for sales", if it's left out of an assignment made at the end, among the destinations that are answering.
   4. "Had no working controller".
-  5. "Is waiting for standup to free the bridge", if its share doesn't fit. That names the first listed holder of that bridge.
+  5. "Is waiting for standup to free the bridge", if its share doesn't fit. That names the first listed holder of that bridge whose share is over 0 kbps.
   6. Their own unconfirmed attempts, and then waiting for someone else or running out of time.
 - In a meeting that holds something, "is waiting for ann to leave new" needs another working destination that could take all of it, whether or not that has room now.
 - Beyond ten meetings, an assignment may not be the best. A report then has the caveat on orders if a meeting is left without room, as it does if a lone plan's search stopped early and a meeting stays for want of room or of a destination that takes it whole.
-- Watching someone in another meeting, an empty meeting, a name used twice, and giving both `meetings` and `participants` are refused. An empty list of meetings isn't.
+- Watching someone in another meeting, an empty meeting, a name used twice (even for a meeting and a relay or a participant), and giving both `meetings` and `participants` are refused. An empty list of meetings isn't.
