@@ -1556,3 +1556,67 @@ test "meetings leave a dead destination in turn, and are assigned afresh" with s
     }
   })
 }
+
+test "a meeting whose share is 0 kbps isn't named as the one to free the bridge" with scenarios {
+  with_examples(() => {
+    input = `
+      {
+        "source": "old",
+        "destinations": [{"name": "new", "bridge_kbps": 800, "bridge_ms": 10}],
+        "meetings": [
+          {"name": "lobby", "participants": [
+            {"name": "ann", "kbps": 800, "delay_ms": {"old": 15, "new": 15}}
+          ]},
+          {"name": "standup", "participants": [
+            {"name": "bo", "kbps": 800, "delay_ms": {"old": 15, "new": 15}},
+            {"name": "cy", "kbps": 800, "delay_ms": {"old": 15, "new": 15}}
+          ]},
+          {"name": "sales", "participants": [
+            {"name": "dee", "kbps": 800, "delay_ms": {"old": 15, "new": 15}},
+            {"name": "eli", "kbps": 800, "delay_ms": {"old": 15, "new": 15}}
+          ]}
+        ],
+        "crashes": [{"node": "ann", "at_ms": 0}, {"node": "cy", "at_ms": 0}],
+        "duration_ms": 5000
+      }
+      `
+    expect run_command("run -", input: input) == CommandResult {
+      exit_code: 1,
+      stdout: """
+        1 of 5 moved from old.
+
+        Meetings
+          meeting  to    moved
+          standup  new  1 of 2
+
+        Timeline
+          0.000s  ann crashes
+          0.000s  cy crashes
+          0.000s  ann starts moving to new
+          0.000s  bo starts moving to new
+          0.250s  bo is confirmed, and leaves old
+          0.300s  cy starts moving to new
+          3.100s  ann isn't confirmed, and stays on old
+          3.200s  ann starts moving to new
+          3.400s  cy isn't confirmed, and stays on old
+          3.500s  cy starts moving to new
+
+        Gaps (460 packets played, 460 missed)
+          watcher  gaps  missed  longest
+          bo          1     230  4.6s of cy, from 0.000s
+          cy          1     230  4.6s of bo, from 0.000s
+
+        Bridge traffic
+          direction   packets   total      peak     limit
+          new to old      243  486 kB  800 kbps  800 kbps
+
+        Couldn't move
+          ann  wasn't confirmed in 1 attempt
+          cy   wasn't confirmed in 1 attempt
+          dee  is waiting for standup to free the bridge
+          eli  is waiting for standup to free the bridge
+
+        """,
+    }
+  })
+}

@@ -85,9 +85,8 @@ fn find_hindrance(
   relay = assigned else return :no_room
   if needs.share_kbps(relay) <= bulletin.free_share(relay) { return none }
 
-  holder = bulletin.rosters.find_where(
-    roster => roster.holds_share() and roster.placement.destination == relay
-  ) else panic("a share fits a bridge that nobody holds")
+  holder = bulletin.rosters.find_where(roster => roster.held_share(relay) > 0)
+    else panic("a share fits a bridge that nobody holds")
   :bridge_held(holder)
 }
 
