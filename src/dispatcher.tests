@@ -5,7 +5,7 @@ import ./joint_plan { JointPlan }
 import ./meeting { Node, source }
 import ./outcome { Outcome, simulate_move }
 import ./run_report
-import ./samples { in_groups, random_meeting, side_by_side }
+import ./samples { draw_audience, in_groups, random_meeting, side_by_side }
 import ./scenario { Faults, Scenario }
 
 // Each step takes 300 ms. A meeting's share is 100 kbps for each of its people but one.
@@ -93,7 +93,7 @@ test "the controller waits as long for every meeting, going by the slowest link 
 
 // Four meetings with uneven rates, delays and watching. Each bridge and destination has just enough
 // for some of them, so one often takes over all that another gives up.
-fn crowded(edit rng: Rng, duration: Duration) -> Scenario {
+fn crowded(edit rng: Rng, duration: Duration, has_audience: Bool) -> Scenario {
   sizes = List<Size>.filled_by(4, _ => rng.between(1, 3))
   var everyone = random_meeting(edit rng, sizes.sum(), 10_000)
   seats = Directory(Frozen.of(side_by_side(sizes, 0)), in_groups(sizes)).seats
@@ -103,6 +103,7 @@ fn crowded(edit rng: Rng, duration: Duration) -> Scenario {
   }
 
   if rng.chance(0.5) { everyone.jitter = 0s }
+  incidents = if has_audience { draw_audience(edit rng, edit everyone) } else { [] }
   needs = JointPlan(Directory(Frozen.of(everyone), in_groups(sizes))).needs
   for relay in [1, 2] {
     shares = needs.map(one => one.share_kbps(relay)).sorted()
@@ -111,7 +112,7 @@ fn crowded(edit rng: Rng, duration: Duration) -> Scenario {
     if rng.chance(0.7) { everyone.sites[relay].capacity_kbps = u32(rooms) }
   }
 
-  Scenario { meeting: Frozen.of(everyone), groups: in_groups(sizes), duration }
+  Scenario { meeting: Frozen.of(everyone), groups: in_groups(sizes), duration, incidents }
 }
 
 // It's over within nine seconds.
@@ -158,9 +159,9 @@ test "lost signals and a crashing controller cost no packets, and the plan is ca
 ) {
   set_time_limit(120s)
   var rng = random.new(seed)
-  var scenario = crowded(edit rng, 25s)
+  var scenario = crowded(edit rng, 25s, has_audience: each(false, true))
   scenario.faults = Faults { signal_loss: 0.2 * rng.float(), signal_repeat: 0.2 }
-  scenario.incidents = List.filled_by(2, _ => brief(edit rng, :down(:controller)))
+  scenario.incidents += List.filled_by(2, _ => brief(edit rng, :down(:controller)))
   for person in rng.sample(scenario.meeting.everyone(), 2) {
     scenario.incidents.push(brief(edit rng, :muted(person, :host)))
   }
@@ -177,9 +178,9 @@ test "whatever breaks, nothing is overloaded or overbooked, and no meeting stays
 ) {
   set_time_limit(120s)
   var rng = random.new(seed)
-  var scenario = crowded(edit rng, 15s)
+  var scenario = crowded(edit rng, 15s, has_audience: each(false, true))
   nodes = scenario.meeting.nodes()
-  scenario.incidents = List.filled_by(8, _ => {
+  scenario.incidents += List.filled_by(8, _ => {
     relay = Node.relay(rng.below(3))
     other = nodes[rng.below(nodes.size)]
     condition: Condition = match rng.below(5) {

@@ -15,6 +15,12 @@ pub data Person {
   watches: List<PersonId>,
   watchers: List<PersonId>,
   delays: Map<RelayId, Delay>,  // One way, to each relay that this person has a link to.
+  is_audience: Bool = false,    // The host keeps them muted from start to end.
+}
+
+// The bandwidth that's set aside for this person's stream. The audit goes by its real rate.
+pub fn Person.reserved_kbps(self) -> Kbps {
+  if @is_audience { 0 } else { @kbps }
 }
 
 // A relay server. The bridge joins it to the source, and has its limit in each direction.
@@ -76,7 +82,7 @@ pub fn Meeting.demand_kbps(self, person: PersonId) -> Int {
   claim result == @watched_kbps(person)
 
   var total = 0
-  for speaker in @people[person].watches { total += @people[speaker].kbps }
+  for speaker in @people[person].watches { total += @people[speaker].reserved_kbps() }
   total
 }
 
@@ -89,12 +95,17 @@ pub fn Meeting.room_kbps(self) -> Int {
   total
 }
 
+// For claims: the rate of this person's stream, or 0 if they're in the audience.
+pub spec fn Meeting.counted_kbps(self, speaker: Int) -> Int {
+  if @people.get(speaker) is some(person) and not person.is_audience { person.kbps } else { 0 }
+}
+
 // For claims: the total rate of the streams that this person watches.
 pub spec fn Meeting.watched_kbps(self, person: Int) -> Int {
   claim result >= 0
 
   watcher = @people.get(person) else return 0
-  watcher.watches.sum(speaker => Int(@people.get(speaker)?.kbps else 0))
+  watcher.watches.sum(speaker => @counted_kbps(speaker))
 }
 
 pub spec fn Meeting.all_watched_kbps(self) -> Int {

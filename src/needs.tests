@@ -1,6 +1,6 @@
 import random
 import ./placement { Placement }
-import ./samples { all_watch_all, random_meeting }
+import ./samples { all_watch_all, draw_audience, random_meeting }
 
 test "the share is the lone plan's highest load, and the plan is the same within it" (seed: u32) {
   var rng = random.new(seed)
@@ -46,4 +46,25 @@ test "the nearest destination is best, until every first step to it has failed" 
   expect needs.choices == [2, 1]
   needs.rank(Failures.of_pairs([((0, 2), 1), ((1, 2), 1)]))
   expect needs.choices == [1, 2]
+}
+
+test "an audience is planned for as if its rates had been edited to 0" (seed: u32) {
+  var rng = random.new(seed)
+  bridge_kbps = u32(100 * rng.below(10))
+  var meeting = random_meeting(edit rng, 6, bridge_kbps)
+  meeting.playout_delay = 10ms * rng.between(20, 40)
+  meeting.sites[1].capacity_kbps = u32(100 * rng.below(30))
+  var edited = meeting
+  _ = draw_audience(edit rng, edit meeting)
+  for id, person in meeting.people {
+    if person.is_audience { edited.people[id].kbps = 0 }
+  }
+
+  (actual, expected) = (Needs(Frozen.of(meeting)), Needs(Frozen.of(edited)))
+  expect actual.request(_ => true) == expected.request(_ => true)
+  for relay in [1, 2] {
+    expect actual.share_kbps(relay) == expected.share_kbps(relay)
+    expect planner.plan_for(Frozen.of(meeting), relay, [])
+      == planner.plan_for(Frozen.of(edited), relay, [])
+  }
 }

@@ -5,7 +5,9 @@ import ./meeting { Meeting, Node, RelayId, source }
 import ./messages { heartbeat_interval }
 import ./placement { Placement }
 import ./planner
-import ./samples { all_watch_all, borderline_meeting, is_too_slow, meeting_of, random_meeting }
+import ./samples {
+  all_watch_all, borderline_meeting, draw_audience, is_too_slow, meeting_of, random_meeting,
+}
 import ./scenario { Faults }
 import ./simulation { Ending }
 
@@ -397,6 +399,66 @@ test "no destination goes over its capacity, whatever breaks" (seed: u32) {
   incidents = random_mutes(edit rng, meeting.value) + random_breakages(edit rng, meeting.value)
   faults = Faults { signal_loss: 0.6 * rng.float(), signal_repeat: rng.float() }
   expect simulate_move(Scenario { meeting, duration: 12s, faults, incidents }, seed) succeeds
+}
+
+// There's little to spare on the bridges and destinations, so the audience's streams seldom fit.
+fn all_hands(edit rng: Rng) -> Scenario {
+  bridge_kbps = u32(100 * rng.between(3, 8))
+  var meeting = random_meeting(edit rng, 5, bridge_kbps)
+  incidents = draw_audience(edit rng, edit meeting) + random_mutes(edit rng, meeting)
+  Scenario { meeting: with_tight_capacities(edit rng, meeting), duration: 20s, incidents }
+}
+
+test "an audience moves as planned and misses nothing, even if the controller starts late" (
+  seed: u32,
+) {
+  set_time_limit(120s)
+  var rng = random.new(seed)
+  var scenario = all_hands(edit rng)
+  scenario.faults = Faults { signal_loss: 0.2, signal_repeat: 0.2 }
+  crash = brief(edit rng, :down(:controller))
+  scenario.incidents.push(if rng.chance(0.5) { Incident { ..crash, start: 0s } } else { crash })
+
+  outcome = simulate_move(scenario, seed)
+  expect outcome.missed() == 0
+  expect outcome.meetings[0].roster.placement.moved.size
+    == planner.first_plan(scenario.meeting).steps.size
+}
+
+test "no packet of the audience is put on a bridge or sent by a destination, whatever breaks" (
+  seed: u32,
+) {
+  set_time_limit(120s)
+  var rng = random.new(seed)
+  var scenario = all_hands(edit rng)
+  meeting = scenario.meeting
+  scenario.duration = 10s
+  scenario.faults = Faults { signal_loss: 0.8 * rng.float(), signal_repeat: rng.float() }
+  scenario.incidents += random_breakages(edit rng, meeting.value)
+
+  // These are there from the start, so some nodes hear of the mutes late or never.
+  for breakage in random_breakages(edit rng, meeting.value) {
+    scenario.incidents.insert(0, Incident { ..breakage, start: 0s })
+  }
+
+  expect simulate_move(scenario, seed) succeeds
+  _ = simulation.run(scenario, seed, (_, observation) => {
+    if observation is :bridged(packet, _, _) {
+      expect not meeting.people[packet.speaker].is_audience
+    }
+
+    if observation is :served(packet, copies, relay, _) and relay != source and copies > 0 {
+      expect not meeting.people[packet.speaker].is_audience
+    }
+  })
+}
+
+test "an audience that isn't muted is caught by the audit, which goes by real rates" {
+  // No scenario file gives this.
+  var meeting = all_watch_all(2, bridge_kbps: 99)
+  for edit person in meeting.people { person.is_audience = true }
+  scenario = Scenario { meeting: Frozen.of(meeting), duration: 2s }
+  expect simulate_move(scenario, 1) fails :bridge_overloaded
 }
 
 test "no step between working relays makes a stream too slow, whichever way it goes" (seed: u32) {

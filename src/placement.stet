@@ -44,7 +44,7 @@ pub fn Placement.bridge_load(self, meeting: Meeting, from: RelayId) -> Int {
 
   var total = 0
   for speaker in 0..meeting.people.size {
-    if @crosses(meeting, speaker, from) { total += meeting.people[speaker].kbps }
+    if @crosses(meeting, speaker, from) { total += meeting.people[speaker].reserved_kbps() }
   }
 
   total
@@ -100,8 +100,7 @@ pub spec fn Placement.load(self, meeting: Meeting, from: RelayId) -> Int {
 }
 
 spec fn Placement.share(self, meeting: Meeting, speaker: Int, from: RelayId) -> Int {
-  person = meeting.people.get(speaker) else return 0
-  if @is_bridged(meeting, speaker, from) { person.kbps } else { 0 }
+  if @is_bridged(meeting, speaker, from) { meeting.counted_kbps(speaker) } else { 0 }
 }
 
 pub spec fn Placement.is_bridged(self, meeting: Meeting, speaker: Int, from: RelayId) -> Bool {

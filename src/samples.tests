@@ -2,6 +2,7 @@
 import random { Rng }
 import ./bulletin { Bulletin }
 import ./directory { Directory, Group, MeetingId }
+import ./incidents { Incident }
 import ./meeting { Kbps, Meeting, Person, PersonId, Site, source }
 import ./needs { Needs }
 import ./placement { Placement }
@@ -61,6 +62,13 @@ pub fn random_meeting(edit rng: Rng, count: Size, bridge_kbps: Kbps) -> Meeting 
   }
 
   meeting
+}
+
+// Puts about half of the people in the audience, and returns the host's mutes of them.
+pub fn draw_audience(edit rng: Rng, edit meeting: Meeting) -> List<Incident> {
+  audience = meeting.everyone().filter(_ => rng.chance(0.5))
+  for person in audience { meeting.people[person].is_audience = true }
+  audience.map(person => Incident { condition: :muted(person, :host), start: 0s })
 }
 
 // Paths take about as long as the playout delay, in steps of 10 ms so that there are many ties.

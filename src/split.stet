@@ -69,10 +69,10 @@ pub fn Split.obstacle(self, person: PersonId) -> Obstacle? {
 pub fn Split.load_during(self, person: PersonId) -> BridgeLoad {
   people = @meeting.people
   var load = @load
-  if @watchers_left(person) > 0 { load.inbound += people[person].kbps }
+  if @watchers_left(person) > 0 { load.inbound += people[person].reserved_kbps() }
   for speaker in people[person].watches {
     if not @is_moved[speaker] and @moved_watchers[speaker] == 0 {
-      load.outbound += people[speaker].kbps
+      load.outbound += people[speaker].reserved_kbps()
     }
   }
 
@@ -83,9 +83,11 @@ pub fn Split.load_during(self, person: PersonId) -> BridgeLoad {
 pub fn Split.load_after(self, person: PersonId) -> BridgeLoad {
   people = @meeting.people
   var load = @load_during(person)
-  if @moved_watchers[person] > 0 { load.outbound -= people[person].kbps }
+  if @moved_watchers[person] > 0 { load.outbound -= people[person].reserved_kbps() }
   for speaker in people[person].watches {
-    if @is_moved[speaker] and @watchers_left(speaker) == 1 { load.inbound -= people[speaker].kbps }
+    if @is_moved[speaker] and @watchers_left(speaker) == 1 {
+      load.inbound -= people[speaker].reserved_kbps()
+    }
   }
 
   load
