@@ -1,5 +1,6 @@
 // Reads a scenario file, checks it, and turns its names into ids.
 import json { Json }
+import ./audience { find_audience }
 import ./directory { Directory, Group }
 import ./incidents { Condition, Incident, MutedBy }
 import ./meeting { Delay, Kbps, Meeting, Person, PersonId, RelayId, Site, source }
@@ -88,7 +89,7 @@ pub fn parse(contents: [u8]) -> Scenario {
   if file.destinations.is_empty() { fail Invalid { message: "there's no destination" } }
 
   relays = Names("relay", [file.source] + file.destinations.map(entry => entry.name))
-  meeting = Meeting {
+  var meeting = Meeting {
     people: read_people(lists, relays),
     sites: [Site { name: file.source }] + file.destinations.map(read_site),
     playout_delay: Duration.from_ms(file.playout_ms),
@@ -96,11 +97,15 @@ pub fn parse(contents: [u8]) -> Scenario {
     jitter: Duration.from_ms(file.network.jitter_ms),
   }
 
+  incidents = read_incidents(file, meeting)
+  duration = Duration.from_ms(file.duration_ms)
+  for person in find_audience(incidents, duration) { meeting.people[person].is_audience = true }
+
   Scenario {
-    incidents: read_incidents(file, meeting),
+    incidents,
     groups: file.meetings.map(entries => read_groups(entries, meeting)),
     meeting: Frozen.of(meeting),
-    duration: Duration.from_ms(file.duration_ms),
+    duration,
     faults: Faults {
       signal_loss: file.network.signal_loss_percent / 100.0,
       signal_repeat: file.network.signal_repeat_percent / 100.0,

@@ -42,7 +42,18 @@ test "names become ids, and someone who lists nobody watches everyone else" {
   expect meeting.people.map(person => "{person.watches}") == ["[1, 2]", "[2]", "[]"]
   expect meeting.people.map(person => "{person.watchers}") == ["[]", "[0]", "[0, 1]"]
   expect meeting.link_delay(0, 1) == 20ms
-  expect meeting.demand_kbps(0) == 600
+  expect meeting.people.map(person => person.kbps) == [100, 200, 400]
+}
+
+test "nothing is set aside for someone whom the host keeps muted for the file's duration" {
+  expect parse(valid).meeting.demand_kbps(0) == 200
+  for (times, kbps) in [
+    (`"at_ms": 1`, 600),
+    (`"at_ms": 0, "for_ms": 29999`, 600),
+    (`"at_ms": 0, "for_ms": 30000`, 200),
+  ] {
+    expect parse(valid.replace(`"at_ms": 0`, times)).meeting.demand_kbps(0) == kbps
+  }
 }
 
 test "a meeting that makes no sense is refused" {
