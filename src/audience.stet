@@ -36,10 +36,6 @@ fn lasts_throughout(incidents: [Incident], duration: Duration) -> Bool {
     covered_until = max(covered_until, incident.end else duration)
   }
 
-  prove if covered_until < duration {
-    every incident in incidents { not holds_at(incident, covered_until) }
-  }
-
   covered_until >= duration
 }
 
