@@ -43,6 +43,24 @@ meetings() {
   }'
 }
 
+# Prints an all-hands of $1 people, with these fields ($2) for the destination. All but two are muted.
+all_hands() {
+  awk -v people="$1" -v destination="$2" 'BEGIN {
+    print "{\"source\": \"old\", \"duration_ms\": 60000,"
+    print "\"destinations\": [{\"name\": \"new\", \"bridge_ms\": 10, " destination "}],"
+    print "\"network\": {\"jitter_ms\": 5, \"signal_loss_percent\": 10},"
+    print "\"participants\": ["
+    for (i = 0; i < people; i++) {
+      printf "%s{\"name\": \"p%d\", \"kbps\": 800,", (i ? "," : ""), i
+      print "\"delay_ms\": {\"old\": 15, \"new\": 15}}"
+    }
+    print "], \"mutes\": ["
+    for (i = 2; i < people; i++)
+      printf "%s{\"who\": \"p%d\", \"muted_by\": \"host\", \"at_ms\": 0}\n", (i > 2 ? "," : ""), i
+    print "]}"
+  }'
+}
+
 expect_text() {
   grep -qF -- "$1" out || { echo "expected '$1', but got: $(cat out)"; exit 1; }
 }
@@ -75,6 +93,12 @@ for command in plan run; do
   expect_text '375 of 500 '
   expect_text 'Not every order was tried'
 done
+
+# A hundred people move with just enough bridge and room for their two speakers, and miss nothing.
+all_hands 100 '"bridge_kbps": 1600, "capacity_kbps": 158400' > all_hands.json
+"$PROGRAM" run all_hands.json > out
+expect_text '100 of 100 moved from old to new.'
+expect_text ' packets played, 0 missed)'
 
 # A report that can't be written isn't a success.
 code=0
