@@ -8,6 +8,7 @@ Simulates emptying a media relay without ending its meetings. A controller picks
     tmp/main run examples/rough.json --seed 7     # lost signals, crashes, a mute and a cut link
     tmp/main run examples/fallback.json           # the destination dies halfway
     tmp/main run examples/shared.json             # three meetings share two destinations
+    tmp/main plan examples/allhands.json          # a muted audience needs no bandwidth
 
 `run` prints a timeline, the gaps, the bridge's traffic and who couldn't move, as in [this report](test/golden/rough.txt). The same seed gives the same run. A file named `-` is standard input.
 
@@ -39,6 +40,14 @@ Simulates emptying a media relay without ending its meetings. A controller picks
 - Without `watches`, a participant watches everyone else in their meeting. They can only reach the relays in their `delay_ms`.
 - Delays are one way, and `control_ms` is the controller's to every node. A packet is played `playout_ms` after it was captured, or not at all.
 - `muted_by` is `host` or `participant`. A node is a participant, a relay or `controller`. Without `for_ms`, a mute, crash or cut lasts to the end.
+
+## The audience
+
+Someone is in the *audience* if the host mutes them from the start (`at_ms` 0) and they stay muted to the end. That's a mute without `for_ms`, or one that lasts for all of `duration_ms`, in `plan` as in `run`. Host's mutes that overlap or touch count as one.
+
+No bandwidth is set aside for the audience's streams. They count as 0 kbps on the bridge, against a capacity, and in a meeting's share and room. What the audience watches still counts, they need a link to the destination, and the rule on delay covers their streams.
+
+Everyone else counts at their full rate throughout: someone whom the host mutes later, even at 1 ms, someone who mutes themselves, and someone whom the host unmutes before the end, since there has to be room for them when they speak.
 
 ## How a move works
 
@@ -85,20 +94,22 @@ A meeting's *share* of a bridge is the highest load of the plan that it would ha
 
 What's said there of the controller is proved for each meeting. Passing signals and mutes to the right meeting, publishing its roster, and finding a person in a bulletin are only tested.
 
-**Checked as each step begins,** by checks that are proved to be exact and never to be skipped:
+It's also proved that the search for the audience finds exactly those whom the host mutes at 0 ms and at every moment of the run. Marking them in the scenario is only tested.
+
+**Checked as each step begins,** by checks that are proved to be exact and never to be skipped, with the audience's streams as 0 kbps:
 - No roster asks more of the bridge than its limit, which for one of several meetings is its share, or more of the destination than its capacity.
 - In every bulletin, the shares that are held fit each bridge, and the rooms each capacity. It's proved from this that all the meetings' streams together fit too, given that people watch only their own meeting.
 - Every step keeps the rule on delay, unless it's a step back from a destination that seems dead. A step that keeps it leaves no stream to or from the mover always too late, if that stream could be played on the source.
 
 That the planner and the turn-taking only propose steps that pass is tested. If one didn't, the run would stop with a panic.
 
-**Checked on every run:** the proofs stop at each node's edge, so `src/audit.stet` watches the nodes together, from what they send and play. It checks that:
+**Checked on every run:** the proofs stop at each node's edge, so `src/audit.stet` watches the nodes together, from what they send and play. It counts every packet at its real rate, even the audience's, and checks that:
 - nobody plays a number twice or receives their own stream or another meeting's, and no old path closes before the new relay's welcome;
 - no mute is dropped, and a watcher who has had a blank in a packet's place doesn't hear that speaker again, through any relay, while the host's mute lasts;
 - all the meetings' streams on a bridge fit its limit under each bulletin, and across changes of bulletin they never run ahead of it by more than the short bursts that NOTES.md allows;
 - what a destination sends to its clients under each packet number fits its capacity. That count starts again when someone leaves it.
 
-**Only tested:** that packets and blanks are delivered and moves finish at all; that a stream comes back when its mute is lifted; that lost signals, controller crashes and a cut between the controller and the source cause no gaps; recovery from other crashes and cuts; which destinations seem dead, and that moving resumes once some people have moved, against random outages and repeated signals; that no step back leaves the others without a way back; how far behind a packet has to be for a relay to drop it; the planner, against a search of every order; the assignment, against a search of every one; the size of each share; whose turn it is, against a model of the queue; that a split meeting finishes or goes back once faults stop; the audit, and that it's shown everything; reading scenarios, though it's proved that the lists of who watches whom agree in both directions; the report's numbers; and its verdict, its reasons and the exit code, against random crashes and cuts.
+**Only tested:** that packets and blanks are delivered and moves finish at all; that a stream comes back when its mute is lifted; that the audience misses no packet, and that none of its own is put on a bridge or sent by a destination; that lost signals, controller crashes and a cut between the controller and the source cause no gaps; recovery from other crashes and cuts; which destinations seem dead, and that moving resumes once some people have moved, against random outages and repeated signals; that no step back leaves the others without a way back; how far behind a packet has to be for a relay to drop it; the planner, against a search of every order; the assignment, against a search of every one; the size of each share; whose turn it is, against a model of the queue; that a split meeting finishes or goes back once faults stop; the audit, and that it's shown everything; reading scenarios, though it's proved that the lists of who watches whom agree in both directions; the report's numbers; and its verdict, its reasons and the exit code, against random crashes and cuts.
 
 ## Size
 
