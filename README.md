@@ -87,12 +87,18 @@ A meeting's *share* of a bridge is the highest load of the plan that it would ha
 - No move, timeout or crash changes a mute. A client or a relay takes up a newer bulletin from any signal that carries one, and no node goes back to an older one.
 - A client sends nothing while it has muted itself or its roster says that the host has, and a relay forwards only blanks for a stream that its roster says is muted. Once a blank has stopped a stream for a client, it plays none of it that only older bulletins let through, even after a crash.
 - A relay bridges exactly the streams that its roster counted, if their speaker has a session there.
-- The controller begins no move to a destination while it has given up on that destination or its bridge. If a lone meeting is all on the source, nobody is moving and any destination seems to work, its next heartbeat chooses one that does, and begins a move if the plan for it has a step. One of several does the same with its assigned destination, once it's given its turn. When it gives up on a destination is only tested.
-- The source seems to work for the controller's full wait after each sign of life, from the source itself or over any bridge. Nothing else but a restart changes how long it seems to work, so a late repeat doesn't. The length of the wait, and that the signs are sent, are only tested.
-- The controller takes someone off their relay only on a confirmation of that very attempt, which a client gives exactly when the new relay welcomes it. The bridge has to be confirmed for that attempt too, unless the relay that they're leaving seems dead, or is a destination whose bridge does. With the bridge confirmed and the wait over, the client's next confirmation does finish the move. How long it waits is only tested.
+- The controller begins no move to a destination while it has given up on that destination or its bridge. When it gives up is only tested.
+- If a meeting is all on the source, nobody is moving and a destination seems to work, the next heartbeat chooses a working one, and starts the first move of its plan, if there is one. With several meetings, that goes for a meeting's assigned destination, once it has its turn.
+- After each sign of life from the source, directly or over any bridge, the controller waits its full time before giving up on it. Only such a sign or a restart renews that wait, and a late repeat doesn't. The length of the wait, and that the signs are sent, are only tested.
+- The controller takes someone off their relay only on a confirmation of that very attempt, which a client gives exactly when the new relay welcomes it. The bridge has to be confirmed for that attempt too, unless they're leaving a relay that seems dead, or a destination whose bridge seems dead.
+- Once the bridge is confirmed and the wait is over, any confirmation of that attempt finishes the move. How long the wait lasts is only tested.
 - Short of a crash, a relay ends a session only when its roster says so, and a client closes a path only when the relay that it's staying on has welcomed it.
 
-What's said there of the controller is proved for each meeting. Passing signals and mutes to the right meeting, publishing its roster, and finding a person in a bulletin are only tested.
+Those rules leave two gaps, which the checks below don't catch either:
+- A welcome or a confirmation shows that the new path worked at some time in the attempt, and not that it still does. A late repeat of one can close the old path seconds after the new one has failed.
+- A node follows the host's mute, or its lifting, only once it has heard of it. While the controller is down or cut off from the speaker's relay, a muted speaker may still be heard, and an unmuted one may stay silent.
+
+The controller's rules are proved for one meeting at a time. Dividing people into meetings, passing signals and mutes to the right one, publishing its roster, and finding a person in a bulletin are only tested.
 
 It's also proved that the search for the audience finds exactly those whom the host mutes at 0 ms and at every moment of the run. Marking them in the scenario is only tested.
 
@@ -109,7 +115,16 @@ That the planner and the turn-taking only propose steps that pass is tested. If 
 - all the meetings' streams on a bridge fit its limit under each bulletin, and across changes of bulletin they never run ahead of it by more than the short bursts that NOTES.md allows;
 - what a destination sends to its clients under each packet number fits its capacity. That count starts again when someone leaves it.
 
-**Only tested:** that packets and blanks are delivered and moves finish at all; that a stream comes back when its mute is lifted; that the audience misses no packet, and that none of its own is put on a bridge or sent by a destination; that lost signals, controller crashes and a cut between the controller and the source cause no gaps; recovery from other crashes and cuts; which destinations seem dead, and that moving resumes once some people have moved, against random outages and repeated signals; that no step back leaves the others without a way back; how far behind a packet has to be for a relay to drop it; the planner, against a search of every order; the assignment, against a search of every one; the size of each share; whose turn it is, against a model of the queue; that a split meeting finishes or goes back once faults stop; the audit, and that it's shown everything; reading scenarios, though it's proved that the lists of who watches whom agree in both directions; the report's numbers; and its verdict, its reasons and the exit code, against random crashes and cuts.
+**Only tested:**
+- Delivery: that packets and blanks arrive, that a stream comes back when its mute is lifted, and how far behind a packet has to be for a relay to drop it.
+- No gaps: that lost signals, controller crashes and a cut between the controller and the source cost nobody a packet.
+- The audience: that it misses no packet, and that none of its own is put on a bridge or sent by a destination.
+- Progress: that moves finish at all, that the nodes recover from other crashes and cuts, which destinations seem dead, that moving resumes once some people have moved, and that no step back leaves the others without a way back.
+- Planning: the order of moves and the assignment, each against a search of every one, and the size of each share.
+- Several meetings: whose turn it is, and that a split meeting finishes or goes back once faults stop.
+- Reading scenarios, though it's proved that the lists of who watches whom agree in both directions.
+- The report: its numbers, its verdict, its reasons and the exit code.
+- The audit itself, and that it's shown everything.
 
 ## Size
 
