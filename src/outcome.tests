@@ -607,3 +607,52 @@ test "repeated signals never change whether a destination seems to work" (seed: 
       == scenario.seems_to_work(controller.roster.placement.destination, duration)
   }
 }
+
+// Each breaks a part of some new path, often as someone is moving. None makes the source seem dead.
+fn random_path_failures(edit rng: Rng, meeting: Meeting) -> List<Incident> {
+  List.filled_by(4, _ => {
+    (client, relay) = (Node.client(rng.below(meeting.people.size)), Node.relay(rng.between(1, 2)))
+    conditions: List<Condition> = [
+      :down(client),
+      :down(relay),
+      :cut(client, relay),
+      :cut(:relay(source), relay),
+    ]
+    start = Duration.from_ms(rng.below(1500))
+    end = start + Duration.from_ms(rng.below(4000))
+    Incident { condition: conditions[rng.below(4)], start, end }
+  })
+}
+
+// Whether one of these has held for all of the `span` before `now`.
+fn Scenario.has_held(self, conditions: [Condition], span: Duration, now: Duration) -> Bool {
+  @incidents.any(incident => {
+    is_over = incident.end is some(end) and end <= now
+    conditions.has(incident.condition) and incident.start < now - span and not is_over
+  })
+}
+
+test "nobody leaves the source for a path or a bridge that broke too long ago to vouch for" (
+  seed: u32,
+) {
+  set_time_limit(120s)
+  var rng = random.new(seed)
+  for _ in 0..10 {
+    meeting = Frozen.of(random_meeting(edit rng, 3, 2000))
+    incidents = random_path_failures(edit rng, meeting.value)
+    faults = Faults { signal_loss: 0.3 * rng.float(), signal_repeat: rng.float() }
+    scenario = Scenario { meeting, duration: 6s, faults, incidents }
+    for (now, milestone) in simulate_move(scenario, seed).timeline {
+      :move_finished(move) = milestone else continue
+      if move.to == source { continue }
+
+      (client, relay) = (Node.client(move.person), Node.relay(move.to))
+      link = meeting.link_delay(move.person, move.to) + meeting.jitter
+      bridge = meeting.sites[move.to].bridge_delay + meeting.jitter
+      last_hop = meeting.control_delay + meeting.jitter
+      path_failures: List<Condition> = [:down(client), :down(relay), :cut(client, relay)]
+      expect not scenario.has_held(path_failures, link * 2 + last_hop, now)
+      expect not scenario.has_held([:cut(:relay(source), relay)], bridge + last_hop + 500ms, now)
+    }
+  }
+}
