@@ -23,6 +23,7 @@
 17. Once a meeting is split, no other takes the bridge or the room that it needs to finish or go back.
 18. Nobody receives a stream from another meeting.
 19. The audience is moved like anyone else, and misses no packet for it.
+20. The old path never closes on a late repeat, or on stale word of the bridge.
 
 ## Other rules
 - If not everyone can move, as many as possible do, and the bridge stays up for the rest. Nobody is dropped to empty the relay, even a client that has crashed for good. Someone also stays if moving them first would leave no room on the bridge for a person whose move keeps failing.
@@ -43,6 +44,7 @@
 - No bridge counts as failed while the source seems dead, so people can still leave it. When the source is heard from again, directly or over a bridge, every bridge gets its full time to answer.
 - If the destination or its bridge fails, people go back to the source one at a time, and then on to another destination. They do the same if theirs can't take everyone and one that can comes back. The destination only changes while nobody is on it.
 - The last to arrive goes back first. If their move fails, another goes ahead of them, but only if everyone who is left could still follow in some order.
+- A confirmation counts only if, since the heartbeat that it stems from, it has taken no longer than its links' delays plus `jitter_ms` for each. The mover's has crossed their new link twice, the bridge's has crossed the bridge, and both have then crossed the controller's link. The mover's also needs one of the bridge, for that attempt, to have arrived less than 500 ms before. Any other is ignored, as if lost.
 - Someone who is leaving a relay or a bridge that seems dead doesn't wait for the bridge to be confirmed. So rule 6 may not hold if so many signals are lost that a working relay seems dead.
 - "At the end" means as the timeline leaves things, so what's due at exactly `duration_ms` hasn't happened. The destination isn't answering at the end exactly when it's crashed, or its link to the source is cut and someone hasn't moved, or the controller is running and has given up on it or its bridge.
 - The report names the destination that the controller chose last, or the one that `plan` gives if it never chose.

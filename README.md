@@ -57,6 +57,8 @@ The controller keeps a *roster* of who is where and who is muted in each meeting
 2. The client says hello to the new relay, and once it's welcomed, sends and receives on both. It confirms that to the controller, and the destination confirms that the bridge works.
 3. The controller waits for the packets that only took the old path. The client's next confirmation closes that path. A move that isn't confirmed in time is called off, and tried again later.
 
+A confirmation that has taken longer than its links and their jitter allow is ignored. So is the client's, unless the bridge was confirmed less than 500 ms before, or the relay or the bridge that it's leaving seems dead.
+
 The controller gives up on a destination if it or its bridge is silent for 3 seconds plus four times the slowest link. People there go back to the source, and everyone waits on it until a destination works. It gives up on the source only when neither the source nor any of its bridges has been heard from for that long.
 
 Each node's rules are in `src/controller.stet`, `src/relay.stet` and `src/client.stet`, and `src/simulation.stet` runs them together.
@@ -90,12 +92,13 @@ A meeting's *share* of a bridge is the highest load of the plan that it would ha
 - The controller begins no move to a destination while it has given up on that destination or its bridge. When it gives up is only tested.
 - If a meeting is all on the source, nobody is moving and a destination seems to work, the next heartbeat chooses a working one, and starts the first move of its plan, if there is one. With several meetings, that goes for a meeting's assigned destination, once it has its turn.
 - After each sign of life from the source, directly or over any bridge, the controller waits its full time before giving up on it. Only such a sign or a restart renews that wait, and a late repeat doesn't. The length of the wait, and that the signs are sent, are only tested.
-- The controller takes someone off their relay only on a confirmation of that very attempt, which a client gives exactly when the new relay welcomes it. The bridge has to be confirmed for that attempt too, unless they're leaving a relay that seems dead, or a destination whose bridge seems dead.
-- Once the bridge is confirmed and the wait is over, any confirmation of that attempt finishes the move. How long the wait lasts is only tested.
+- The controller takes someone off their relay only on a confirmation of that very attempt, which a client gives exactly when the new relay welcomes it. The bridge has to have been confirmed for that attempt less than 500 ms before, unless they're leaving a relay that seems dead, or a destination whose bridge seems dead.
+- A signal that reaches the controller later than its links allow changes nothing. Welcomes and confirmations carry the time of the heartbeat that they stem from.
+- Once the wait is over, any confirmation that meets those rules finishes the move. How long the wait lasts is only tested.
 - Short of a crash, a relay ends a session only when its roster says so, and a client closes a path only when the relay that it's staying on has welcomed it.
 
 Those rules leave two gaps, which the checks below don't catch either:
-- A welcome or a confirmation shows that the new path worked at some time in the attempt, and not that it still does. A late repeat of one can close the old path seconds after the new one has failed.
+- A confirmation shows that the new path worked a moment ago, and not that it still does. The old path can close if the new one fails while the last confirmation is on its way, or the bridge up to 500 ms before that.
 - A node follows the host's mute, or its lifting, only once it has heard of it. While the controller is down or cut off from the speaker's relay, a muted speaker may still be heard, and an unmuted one may stay silent.
 
 The controller's rules are proved for one meeting at a time. Dividing people into meetings, passing signals and mutes to the right one, publishing its roster, and finding a person in a bulletin are only tested.

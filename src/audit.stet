@@ -109,12 +109,12 @@ fn Record.check_played(edit self, number: Int, speakers: Set<PersonId>) {
 
 fn Audit.note_signal(edit self, person: PersonId, signal: ToClient) {
   version = match signal {
-    :update(bulletin) | :welcome(_, bulletin) => bulletin.version
+    :update(bulletin) | :welcome(_, bulletin, _) => bulletin.version
   }
 
   @people[person].latest_version = max(@people[person].latest_version, version)
 
-  :welcome(relay, theirs) = signal else return
+  :welcome(relay, theirs, _) = signal else return
   move = @bulletin.move_of(person) else return
   if move.to == relay and theirs.move_of(person) == move { @people[person].welcomed = move }
 }

@@ -50,10 +50,10 @@ test "it catches a voice that comes back to a watcher while the host's mute last
 test "it catches a move that finishes without the new relay's welcome" {
   during = moving(bulletin_of_three(), 0)
   finished = Observation.published(changed(during, next => next.finish_move()))
-  _ = audited([:published(during), :signaled(:to_client(0, :welcome(1, during))), finished])
+  _ = audited([:published(during), :signaled(:to_client(0, :welcome(1, during, 0s))), finished])
   expect audited([
     :published(during),
-    :signaled(:to_client(0, :welcome(0, during))),
+    :signaled(:to_client(0, :welcome(0, during, 0s))),
     finished,
   ]) fails :closed_early
 }
@@ -61,7 +61,7 @@ test "it catches a move that finishes without the new relay's welcome" {
 test "a welcome only counts for its own attempt, and its own mover" {
   first = moving(bulletin_of_three(), 1)
   second = moving(changed(first, next => next.cancel_move()), each(1, 2))
-  welcome = Observation.signaled(:to_client(1, :welcome(1, first)))
+  welcome = Observation.signaled(:to_client(1, :welcome(1, first, 0s)))
   finished = Observation.published(changed(second, next => next.finish_move()))
   expect audited([
     :published(first),

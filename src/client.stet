@@ -64,14 +64,16 @@ pub fn Client.set_self_muted(edit self, is_muted: Bool) {
 }
 
 // Hellos go on for as long as a path is wanted, since its relay may have crashed and forgotten it.
-pub fn Client.heartbeat(self) -> List<Signal> {
+pub fn Client.heartbeat(self, now: Duration) -> List<Signal> {
+  claim every signal in result { signal is :to_relay(_, :hello(_, _, beat)) and beat == now }
+
   wanted = [source, @bulletin.peer(@id, source)].filter(relay => @bulletin.is_on(@id, relay))
-  wanted.map(relay => Signal.to_relay(relay, :hello(@id, @bulletin)))
+  wanted.map(relay => Signal.to_relay(relay, :hello(@id, @bulletin, now)))
 }
 
 pub fn Client.receive(edit self, signal: ToClient) -> Signal? {
   // A newer bulletin is never passed over, and so nor is a mute.
-  claim if signal is :update(bulletin) | :welcome(_, bulletin) {
+  claim if signal is :update(bulletin) | :welcome(_, bulletin, _) {
     identical(
       @bulletin,
       if bulletin.version > (old @bulletin).version { bulletin } else { old @bulletin },
@@ -80,22 +82,24 @@ pub fn Client.receive(edit self, signal: ToClient) -> Signal? {
 
   // Only a relay's welcome opens a path to it.
   claim every relay in @paths {
-    (old @paths).has(relay) or (signal is :welcome(sender, _) and sender == relay)
+    (old @paths).has(relay) or (signal is :welcome(sender, _, _) and sender == relay)
   }
 
   // A client confirms only its own move, when the new relay has welcomed it for that very attempt.
-  claim if result is some(:to_controller(:confirmed(move))) {
+  // The confirmation is as old as that welcome.
+  claim if result is some(:to_controller(:confirmed(move, beat))) {
     move.person == @id
       and @paths.has(move.to)
-      and signal is :welcome(sender, bulletin)
+      and signal is :welcome(sender, bulletin, welcome_beat)
+      and welcome_beat == beat
       and sender == move.to
       and bulletin.move_of(@id) == move
   }
 
   // And it answers every such welcome.
-  claim if signal is :welcome(sender, bulletin) and @bulletin.move_of(@id) is some(move) {
+  claim if signal is :welcome(sender, bulletin, _) and @bulletin.move_of(@id) is some(move) {
     if move.person == @id and move.to == sender and bulletin.move_of(@id) == move {
-      result is some(:to_controller(:confirmed(confirmed))) and confirmed == move
+      result is some(:to_controller(:confirmed(confirmed, _))) and confirmed == move
     }
   }
 
@@ -105,14 +109,14 @@ pub fn Client.receive(edit self, signal: ToClient) -> Signal? {
       @close_unwanted_paths()
       none
     }
-    :welcome(relay, bulletin) => {
+    :welcome(relay, bulletin, beat) => {
       @adopt(bulletin)
       if @bulletin.is_on(@id, relay) { @paths.add(relay) }
       @close_unwanted_paths()
 
       move = try @bulletin.move_of(@id)
       if move.to != relay or bulletin.move_of(@id) != move { return none }
-      :to_controller(:confirmed(move))
+      :to_controller(:confirmed(move, beat))
     }
   }
 }

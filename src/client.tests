@@ -8,10 +8,10 @@ test "a client uses both paths from its welcome until the move is finished" {
   during = moving(bulletin_of_three(), 0)
   var client = Client(0, bulletin_of_three())
   expect client.receive(:update(during)) is none
-  expect client.heartbeat() is [:to_relay(0, :hello(0, _)), :to_relay(1, :hello(0, _))]
+  expect client.heartbeat(0s) is [:to_relay(0, :hello(0, _, _)), :to_relay(1, :hello(0, _, _))]
   expect client.uplinks() == [source]
 
-  expect client.receive(:welcome(1, during)) is some(:to_controller(:confirmed(_)))
+  expect client.receive(:welcome(1, during, 0s)) is some(:to_controller(:confirmed(_, _)))
   expect client.uplinks() == [source, 1]
 
   expect client.receive(:update(changed(during, next => next.finish_move()))) is none
@@ -22,7 +22,7 @@ test "a welcome from an earlier attempt confirms nothing" {
   first = moving(bulletin_of_three(), 0)
   second = moving(changed(first, next => next.cancel_move()), 0)
   var client = Client(0, second)
-  expect client.receive(:welcome(1, first)) is none
+  expect client.receive(:welcome(1, first, 0s)) is none
 }
 
 test "a client that crashed during its move keeps the old path until it's welcomed again" {
@@ -30,10 +30,10 @@ test "a client that crashed during its move keeps the old path until it's welcom
   finished = changed(during, next => next.finish_move())
   var client = Client(0, during)
   client.crash()
-  _ = client.receive(:welcome(source, during))
+  _ = client.receive(:welcome(source, during, 0s))
   _ = client.receive(:update(finished))
   expect client.uplinks() == [source]
-  _ = client.receive(:welcome(1, finished))
+  _ = client.receive(:welcome(1, finished, 0s))
   expect client.uplinks() == [1]
 }
 
@@ -43,8 +43,8 @@ test "either mute outlasts a crash and a move, and lifting the other doesn't lif
   var client = Client(0, during)
   client.set_self_muted(not is_by_host)
   client.crash()
-  _ = client.receive(:welcome(source, bulletin_of_three()))
-  _ = client.receive(:welcome(1, changed(during, next => next.finish_move())))
+  _ = client.receive(:welcome(source, bulletin_of_three(), 0s))
+  _ = client.receive(:welcome(1, changed(during, next => next.finish_move()), 0s))
   expect client.uplinks() == []
 }
 
@@ -69,7 +69,7 @@ test "once a blank has stopped a stream, only a newer roster starts it again, ev
   expect client.play(2) == Playback { withheld: [2] }
 
   client.crash()
-  _ = client.receive(:welcome(source, bulletin_of_three()))
+  _ = client.receive(:welcome(source, bulletin_of_three(), 0s))
   for frame in [frame_of(3, 4), frame_of(4, 6), frame_of(4, 4)] { client.buffer(frame, source) }
   expect client.play(3) == Playback { withheld: [2] }
   expect client.play(4).speakers.keys() == [2]

@@ -3,12 +3,16 @@
 // 2. The mover confirms the new path, and the destination confirms the bridge.
 // 3. Both paths stay open until the packets that only took the old one have arrived. The mover's
 //    next confirmation then closes it.
+// A confirmation only counts if it's on time, and the mover's only soon after one of the bridge.
 import ./health { Health }
 import ./meeting { Meeting, PersonId, RelayId, source }
 import ./placement { Placement }
 import ./planner { Failures, Plan }
 import ./roster { Move, Roster }
 import ./way_back { lets_the_rest_follow }
+
+// How long a confirmation of the bridge vouches for it.
+const bridge_trust = 500ms
 
 // Times are measured from the start of the simulation.
 pub type Controller {
@@ -44,10 +48,14 @@ pub type Controller {
 pub type News =
   | alive(RelayId, beat: Duration)
   | bridged(RelayId, Move?, beat: Duration)  // A probe got there, and both ends know of this move.
-  | confirmed(Move)
+  | confirmed(Move, beat: Duration)
 
 // How far the latest move has got.
-data Attempt { deadline: Duration, is_bridged: Bool = false, overlap_ends: Duration? = none }
+data Attempt {
+  deadline: Duration,
+  bridged_at: Duration? = none,  // When the latest confirmation of the bridge arrived.
+  overlap_ends: Duration? = none,
+}
 
 // This is time for the four hops of a confirmation, and for many of them to be lost.
 pub fn patience_for(everyone: Meeting) -> Duration { 3s + everyone.slowest_hop() * 4 }
@@ -114,7 +122,7 @@ pub fn Controller.receive(edit self, signal: News, now: Duration) {
   // Someone leaves their old relay only on a confirmation of the very attempt that's under way.
   claim every person: PersonId {
     @roster.placement.home(person) == (old @roster).placement.home(person)
-      or (signal is :confirmed(move) and (old @roster).move() == move and move.person == person)
+      or (signal is :confirmed(move, _) and (old @roster).move() == move and move.person == person)
   }
 
   // And only once the overlap that an earlier confirmation began is over.
@@ -122,24 +130,30 @@ pub fn Controller.receive(edit self, signal: News, now: Duration) {
     (old @attempt).overlap_ends is some(ends) and ends <= now
   }
 
-  // And only if the bridge was confirmed too, unless what they're leaving seems dead.
-  claim if (old @roster).move() is some(move) and @roster.move() != move {
-    (old @attempt).is_bridged
-      or not (old @health).is_alive(move.from, now)
-      or (move.from != source and not (old @health).is_usable(move.from, now))
+  // A signal that's later than its links allow is as good as lost.
+  claim if not (old self).is_on_time(signal, now) { identical(self, old self) }
+
+  // So is the mover's confirmation without recent word of the bridge, unless what they're leaving
+  // seems dead.
+  claim if signal is :confirmed(move, _) and not identical(self, old self) {
+    (old self).has_word_of_bridge(now) or (old self).seems_dead(move.from, now)
   }
 
   // Only the destination confirms the bridge, and only for the attempt that's under way.
-  claim if @attempt.is_bridged and not (old @attempt).is_bridged {
-    signal is :bridged(relay, move, _)
-      and relay == @roster.placement.destination
-      and move == @roster.move()
+  claim if signal is :bridged(relay, move, _)
+      and relay == (old @roster).placement.destination
+      and move == (old @roster).move()
+      and (old self).is_on_time(signal, now) {
+    @attempt.bridged_at == now
+  } else {
+    @attempt.bridged_at == (old @attempt).bridged_at
   }
 
   // Once all of that holds, a confirmation does finish the move.
-  claim if signal is :confirmed(move)
+  claim if signal is :confirmed(move, _)
       and (old @roster).move() == move
-      and (old @attempt).is_bridged
+      and (old self).is_on_time(signal, now)
+      and ((old self).has_word_of_bridge(now) or (old self).seems_dead(move.from, now))
       and (old @attempt).overlap_ends is some(ends)
       and ends <= now {
     @roster.placement.mover is none and @roster.placement.home(move.person) == move.to
@@ -160,12 +174,15 @@ pub fn Controller.receive(edit self, signal: News, now: Duration) {
     :alive(relay, beat) => if @is_fresh(beat, now) { @health.note_alive(relay, now) }
     :bridged(relay, move, beat) => {
       crossing = @roster.meeting.sites[relay].bridge_delay + @roster.meeting.jitter
-      if @is_fresh(beat + crossing, now) { @health.note_bridged(relay, beat, now) }
+      if not @is_fresh(beat + crossing, now) { return }
+      @health.note_bridged(relay, beat, now)
       if relay == @roster.placement.destination and move == @roster.move() {
-        @attempt.is_bridged = true
+        @attempt.bridged_at = now
       }
     }
-    :confirmed(move) => if @roster.move() == move and not @awaits_bridge(move, now) {
+    :confirmed(move, beat) => if @roster.move() == move {
+      round_trip = (@roster.meeting.link_delay(move.person, move.to) + @roster.meeting.jitter) * 2
+      if not @is_fresh(beat + round_trip, now) or @awaits_bridge(move, now) { return }
       overlap_ends = @attempt.overlap_ends else return @begin_overlap(move, now)
       if now < overlap_ends { return }
       @roster.finish_move()
@@ -174,7 +191,7 @@ pub fn Controller.receive(edit self, signal: News, now: Duration) {
   }
 }
 
-// A signal that's later than its link could make it is a repeat, and no sign of life.
+// A signal that's later than its link could make it is a repeat, and says nothing of the present.
 fn Controller.is_fresh(self, sent_by: Duration, now: Duration) -> Bool {
   now <= sent_by + @roster.meeting.control_delay + @roster.meeting.jitter
 }
@@ -190,7 +207,7 @@ fn Controller.begin_overlap(edit self, move: Move, now: Duration) {
 
 // Someone who is leaving a dead relay or a broken bridge can't wait for that bridge to work.
 fn Controller.awaits_bridge(self, move: Move, now: Duration) -> Bool {
-  if @attempt.is_bridged { return false }
+  if @attempt.bridged_at is some(time) and now < time + bridge_trust { return false }
   if move.from == source {
     @health.is_alive(source, now)
   } else {
@@ -334,17 +351,36 @@ fn Controller.may_go_back(self, person: PersonId, now: Duration) -> Bool {
 
 // For claims: nothing has been confirmed of any move that's under way.
 spec fn Controller.is_unconfirmed(self) -> Bool {
-  @roster.placement.mover is none or (not @attempt.is_bridged and @attempt.overlap_ends is none)
+  @roster.placement.mover is none or (@attempt.bridged_at is none and @attempt.overlap_ends is none)
 }
 
-// For claims: the signal stems from the source's heartbeat, and is no later than its links allow.
-spec fn Controller.shows_source_works(self, signal: News, now: Duration) -> Bool {
+// For claims: the bridge was confirmed for this attempt less than 500 ms ago.
+spec fn Controller.has_word_of_bridge(self, now: Duration) -> Bool {
+  @attempt.bridged_at is some(time) and now < time + 500ms
+}
+
+// For claims: this relay seems dead, or it's a destination whose bridge does.
+spec fn Controller.seems_dead(self, relay: RelayId, now: Duration) -> Bool {
+  relay < @roster.meeting.sites.size
+    and (not @health.is_alive(relay, now)
+      or (relay != source and not @health.is_usable(relay, now)))
+}
+
+// For claims: since its heartbeat, the signal has taken no longer than its links allow.
+spec fn Controller.is_on_time(self, signal: News, now: Duration) -> Bool {
   meeting = @roster.meeting
   last_hop = meeting.control_delay + meeting.jitter
   match signal {
-    :alive(relay, beat) => relay == source and now <= beat + last_hop
+    :alive(_, beat) => now <= beat + last_hop
     :bridged(relay, _, beat) => meeting.sites.get(relay) is some(site)
       and now <= beat + site.bridge_delay + meeting.jitter + last_hop
-    :confirmed(_) => false
+    :confirmed(move, beat) => meeting.people.get(move.person)?.delays.get(move.to) is some(link)
+      and now <= beat + (link + meeting.jitter) * 2 + last_hop
   }
+}
+
+// For claims: the signal stems from the source's heartbeat, and is on time.
+spec fn Controller.shows_source_works(self, signal: News, now: Duration) -> Bool {
+  (signal is :bridged(_, _, _) or (signal is :alive(relay, _) and relay == source))
+    and @is_on_time(signal, now)
 }

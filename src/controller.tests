@@ -18,7 +18,7 @@ fn Controller.moved(self) -> List<PersonId> { @roster.placement.moved.keys() }
 
 fn Controller.confirm(edit self, move: Move, now: Duration) {
   @receive(:bridged(1, move, now), now)
-  @receive(:confirmed(move), now)
+  @receive(:confirmed(move, now), now)
 }
 
 // A heartbeat, just after good news of these relays and their bridges.
@@ -46,7 +46,7 @@ test "a move isn't finished until its own bridge is confirmed" {
   move = controller.move()
   controller.receive(:bridged(1, none, 0s), 0s)
   controller.receive(:bridged(2, move, 0s), 0s)
-  for now in [1s, 2s] { controller.receive(:confirmed(move), now) }
+  for now in [1s, 2s] { controller.receive(:confirmed(move, now), now) }
   expect controller.moved() == []
 }
 
@@ -54,7 +54,7 @@ test "going back from a working destination waits for the bridge too" {
   going_back = moving(changed(moving(bulletin_of_three(), 0), next => next.finish_move()), 0)
   var controller = controller_of(going_back.rosters[0].value)
   move = controller.move()
-  for now in [1s, 2s] { controller.receive(:confirmed(move), now) }
+  for now in [1s, 2s] { controller.receive(:confirmed(move, now), now) }
   expect controller.moved() == [0]
 }
 
@@ -103,7 +103,7 @@ test "when the destination falls silent, people go back and then on to another" 
   back = controller.move()
   expect back is Move { person: 0, to: 0, .. }
 
-  for now in [4.2s, 4.3s] { controller.receive(:confirmed(back), now) }
+  for now in [4.2s, 4.3s] { controller.receive(:confirmed(back, now), now) }
   controller.beat_hearing([0, 2], 4.4s)
   expect controller.move() is Move { person: 0, to: 2, .. }
 }
@@ -209,4 +209,39 @@ test "a sign of life counts for as long as its links and their jitter could take
   controller.receive(:alive(1, 6s), 6s + relay_delay)
   controller.receive(:bridged(1, none, 6s), 6s + bridge_delay)
   expect controller.is_destination_usable(7s) == (relay_delay == 60ms and bridge_delay == 130ms)
+}
+
+// Each link takes 10 ms and the bridge 20 ms, and any of them may take 50 ms more.
+fn in_overlap_with_jitter() -> Controller {
+  var controller = controller_of(Roster(Frozen.of(Meeting { ..all_watch_all(3), jitter: 50ms })))
+  controller.heartbeat(0s)
+  controller.confirm(controller.move(), 100ms)
+  controller
+}
+
+test "a confirmation counts for as long as its links and their jitter could take, and no longer" {
+  var controller = in_overlap_with_jitter()
+  move = controller.move()
+  (bridge_delay, mover_delay) = (each(130ms, 131ms), each(180ms, 181ms))
+  controller.receive(:bridged(1, move, 1s), 1s + bridge_delay)
+  controller.receive(:confirmed(move, 1s), 1s + mover_delay)
+  expect controller.moved().has(0) == (bridge_delay == 130ms and mover_delay == 180ms)
+}
+
+test "word of the bridge lasts for less than 500 ms from when it arrives" {
+  var controller = in_overlap_with_jitter()
+  move = controller.move()
+  controller.receive(:bridged(1, move, 900ms), 1s)
+  now = each(1499ms, 1500ms)
+  controller.receive(:confirmed(move, now), now)
+  expect controller.moved().has(0) == (now == 1499ms)
+}
+
+test "someone who is leaving a source that seems dead needs no word of the bridge" {
+  var controller = started()
+  move = controller.move()
+  controller.confirm(move, 100ms)
+  now = each(3s, 3.2s)
+  controller.receive(:confirmed(move, now), now)
+  expect controller.moved().has(0) == (now == 3.2s)
 }

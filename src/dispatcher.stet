@@ -135,9 +135,10 @@ pub fn Dispatcher.receive(edit self, signal: ToController, now: Duration) {
     :bridged(relay, probe, beat) => for meeting, edit controller in @controllers {
       controller.receive(:bridged(relay, probe.rosters[meeting].move(), beat), now)
     }
-    :confirmed(move) => {
+    :confirmed(move, beat) => {
       seat = @bulletin.directory.seats[move.person]
-      @controllers[seat.meeting].receive(:confirmed(Move { ..move, person: seat.person }), now)
+      within_meeting = Move { ..move, person: seat.person }
+      @controllers[seat.meeting].receive(:confirmed(within_meeting, beat), now)
       @publish(seat.meeting)
     }
   }

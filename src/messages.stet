@@ -1,6 +1,7 @@
 // What the nodes send each other. Any signal may be lost, repeated or overtaken, so each one states
 // a fact that's safe to hear again, and its sender repeats it on every heartbeat. A sign of life
-// has the time of the heartbeat that it stems from, since it says nothing of any later one.
+// or a confirmation has the time of the heartbeat that it stems from, since it says nothing of any
+// later one.
 import ./bulletin { Bulletin }
 import ./meeting { Node, PersonId, RelayId }
 import ./roster { Move }
@@ -21,18 +22,18 @@ pub data Frame {
 }
 
 pub type ToClient =
-  | update(Frozen<Bulletin>)            // From the controller.
-  | welcome(RelayId, Frozen<Bulletin>)  // This relay has a session for the client.
+  | update(Frozen<Bulletin>)                            // From the controller.
+  | welcome(RelayId, Frozen<Bulletin>, beat: Duration)  // This relay has a session for the client.
 
 pub type ToRelay =
-  | update(Frozen<Bulletin>)                 // From the controller.
-  | hello(PersonId, Frozen<Bulletin>)        // This client wants a session.
-  | probe(Frozen<Bulletin>, beat: Duration)  // From the source, over the bridge.
+  | update(Frozen<Bulletin>)                           // From the controller.
+  | hello(PersonId, Frozen<Bulletin>, beat: Duration)  // This client wants a session.
+  | probe(Frozen<Bulletin>, beat: Duration)            // From the source, over the bridge.
 
 pub type ToController =
   | alive(RelayId, beat: Duration)
   | bridged(RelayId, Frozen<Bulletin>, beat: Duration)  // A probe got here, with this bulletin.
-  | confirmed(Move)  // The mover has been welcomed by their new relay.
+  | confirmed(Move, beat: Duration)  // The mover has been welcomed by their new relay.
 
 pub type Signal =
   | to_client(PersonId, ToClient)

@@ -63,16 +63,18 @@ pub fn Relay.receive(edit self, signal: ToRelay) -> Signal? {
   claim if result is some(:to_client(person, _)) { @sessions.has(person) }
 
   // Whichever signal brings a newer bulletin, the relay takes it up whole, mutes included.
-  claim if signal is :update(bulletin) | :probe(bulletin, _) | :hello(_, bulletin) {
+  claim if signal is :update(bulletin) | :probe(bulletin, _) | :hello(_, bulletin, _) {
     identical(
       @bulletin,
       if bulletin.version > (old @bulletin).version { bulletin } else { old @bulletin },
     )
   }
 
-  // Everyone who belongs here is welcomed, and the welcome passes the relay's bulletin on.
-  claim if signal is :hello(person, _) and @bulletin.is_placed_on(person, @id) {
-    result is some(:to_client(welcomed, :welcome(sender, bulletin)))
+  // Everyone who belongs here is welcomed, and the welcome passes the relay's bulletin on. It's as
+  // old as the hello.
+  claim if signal is :hello(person, _, hello_beat) and @bulletin.is_placed_on(person, @id) {
+    result is some(:to_client(welcomed, :welcome(sender, bulletin, beat)))
+      and beat == hello_beat
       and welcomed == person
       and sender == @id
       and identical(bulletin, @bulletin)
@@ -92,11 +94,11 @@ pub fn Relay.receive(edit self, signal: ToRelay) -> Signal? {
       @adopt(bulletin)
       :to_controller(:bridged(@id, bulletin, beat))
     }
-    :hello(person, bulletin) => {
+    :hello(person, bulletin, beat) => {
       @adopt(bulletin)
       if not @bulletin.is_on(person, @id) { return none }
       @sessions.add(person)
-      :to_client(person, :welcome(@id, @bulletin))
+      :to_client(person, :welcome(@id, @bulletin, beat))
     }
   }
 }

@@ -24,8 +24,8 @@ test "the source bridges a stream once it's watched on the other side, and never
 test "the destination admits only the mover, and learns of a mute from their hello" {
   bulletin = moving(changed(bulletin_of_three(), next => next.set_muted(0, true)), 0)
   var relay = Relay(1, bulletin_of_three())
-  expect relay.receive(:hello(0, bulletin)) is some(:to_client(0, :welcome(1, _)))
-  expect relay.receive(:hello(1, bulletin)) is none
+  expect relay.receive(:hello(0, bulletin, 0s)) is some(:to_client(0, :welcome(1, _, _)))
+  expect relay.receive(:hello(1, bulletin, 0s)) is none
   expect relay.route(0, :speaker) == Route {}
   expect relay.route(1, :speaker) == Route {}
   expect relay.route(1, :bridge) == Route { watchers: [0] }
@@ -35,9 +35,11 @@ test "a relay learns of a mute from any signal, and no late signal lifts it" {
   (before, muted) =
     (bulletin_of_three(), changed(bulletin_of_three(), next => next.set_muted(0, true)))
   var relay = Relay(source, before)
-  _ = relay.receive(each(ToRelay.update(muted), ToRelay.probe(muted, 1s), ToRelay.hello(1, muted)))
   _ = relay.receive(
-    each(ToRelay.update(before), ToRelay.probe(before, 1s), ToRelay.hello(1, before))
+    each(ToRelay.update(muted), ToRelay.probe(muted, 1s), ToRelay.hello(1, muted, 0s))
+  )
+  _ = relay.receive(
+    each(ToRelay.update(before), ToRelay.probe(before, 1s), ToRelay.hello(1, before, 0s))
   )
   expect relay.bulletin.is_muted(0)
 }
@@ -48,8 +50,8 @@ test "a late hello can't reopen a closed path, even after a crash" {
   _ = relay.receive(:update(changed(during, next => next.finish_move())))
   expect relay.route(1, :speaker).watchers == [2]
   relay.crash()
-  expect relay.receive(:hello(0, during)) is none
-  expect relay.receive(:hello(1, during)) is not none
+  expect relay.receive(:hello(0, during, 0s)) is none
+  expect relay.receive(:hello(1, during, 0s)) is not none
 }
 
 test "a probe vouches only for the move that the source knew of" {

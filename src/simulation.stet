@@ -146,7 +146,7 @@ fn World.heartbeat(edit self) {
     signals = match node {
       :controller => @dispatcher.heartbeat(@now)
       :relay(relay) => @relays[relay].heartbeat(@now)
-      :client(person) => @clients[person].heartbeat()
+      :client(person) => @clients[person].heartbeat(@now)
     }
 
     for signal in signals { @send_signal(node, signal) }
