@@ -2071,3 +2071,52 @@ test "nobody is moved over a bridge that was last confirmed seconds ago" with sc
     }
   })
 }
+
+test "the host's mute and unmute reach a source that the controller can't" with scenarios {
+  with_examples(() => {
+    input = `
+      {
+        "source": "old",
+        "destinations": [{"name": "new", "bridge_kbps": 2000, "bridge_ms": 10}],
+        "participants": [
+          {"name": "ann", "kbps": 500, "delay_ms": {"old": 15}},
+          {"name": "bo", "kbps": 500, "delay_ms": {"old": 15, "new": 15}},
+          {"name": "cy", "kbps": 500, "delay_ms": {"old": 15}}
+        ],
+        "duration_ms": 4000,
+        "cuts": [{"between": ["controller", "old"], "at_ms": 1500}],
+        "mutes": [
+          {"who": "cy", "muted_by": "host", "at_ms": 1000, "for_ms": 2000},
+          {"who": "ann", "muted_by": "host", "at_ms": 2000}
+        ]
+      }
+      `
+    expect run_command("run -", input: input) == CommandResult {
+      exit_code: 1,
+      stdout: """
+        1 of 3 moved from old to new.
+
+        Timeline
+          0.000s  bo starts moving to new
+          0.250s  bo is confirmed, and leaves old
+          1.000s  the host mutes cy
+          1.500s  the link between controller and old is cut
+          2.000s  the host mutes ann
+          3.000s  the host unmutes cy
+
+        Gaps (703 packets played, 0 missed)
+          none
+
+        Bridge traffic
+          direction   packets   total       peak      limit
+          old to new      193  242 kB  1000 kbps  2000 kbps
+          new to old      193  242 kB   500 kbps  2000 kbps
+
+        Couldn't move
+          ann  has no link to new
+          cy   has no link to new
+
+        """,
+    }
+  })
+}
