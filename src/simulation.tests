@@ -1,6 +1,6 @@
 import random
 import ./incidents { Incident, MutedBy }
-import ./meeting { Meeting }
+import ./meeting { Meeting, source }
 import ./samples { all_watch_all, random_meeting }
 import ./scenario { Faults }
 
@@ -190,6 +190,43 @@ test "no packet reaches a watcher with the version of a roster that mutes its sp
     if observation is :published(next) { muted_in[next.version] = next.rosters[0].muted }
     if observation is :received(_, frame) and not frame.is_blank {
       expect muted_in.get(frame.version) is some(muted) and not muted.has(frame.packet.speaker)
+    }
+  })
+}
+
+test "mutes and unmutes arrive wherever people are, if the controller can't reach one relay" (
+  seed: u32,
+) {
+  set_time_limit(120s)
+  var rng = random.new(seed)
+  var meeting = random_meeting(edit rng, 4, 2000)
+
+  // Some can't move, so the source is often still in use when the moves are over.
+  for edit person in meeting.people {
+    if rng.chance(0.6) { person.delays.retain((relay, _) => relay == source) }
+  }
+
+  cut = Incident {
+    condition: :cut(:controller, :relay(each(0..3))),
+    start: Duration.from_ms(rng.below(3000)),
+  }
+
+  mutes = meeting.everyone().map(person => {
+    start = Duration.from_ms(rng.below(3000))
+    end = start + Duration.from_ms(rng.between(1500, 3000))
+    Incident { condition: :muted(person, :host), start, end }
+  })
+
+  scenario = Scenario { meeting: Frozen.of(meeting), duration: 8s, incidents: mutes + [cut] }
+  _ = run(scenario, seed, (_, observation) => {
+    if observation is :played(watcher, number, speakers) {
+      captured = packet_interval * number
+      for speaker in meeting.people[watcher].watches {
+        // The margins allow for news that goes the long way round, on links of up to 130 ms.
+        mute = Condition.muted(speaker, :host)
+        if is_muted(scenario, mute, captured, -750ms) { expect not speakers.has(speaker) }
+        if not is_muted(scenario, mute, captured, 1s) { expect speakers.has(speaker) }
+      }
     }
   })
 }
