@@ -24,10 +24,12 @@
 18. Nobody receives a stream from another meeting.
 19. The audience is moved like anyone else, and misses no packet for it.
 20. The old path never closes on a late repeat, or on stale word of the bridge.
+21. The host's mute and unmute still arrive when all that's broken is the controller's link to the source.
 
 ## Other rules
 - If not everyone can move, as many as possible do, and the bridge stays up for the rest. Nobody is dropped to empty the relay, even a client that has crashed for good. Someone also stays if moving them first would leave no room on the bridge for a person whose move keeps failing.
 - A participant's own mute and the host's both count. They're separate, and neither lifts the other. One's own takes effect at once. The host's goes through the controller, so it takes a heartbeat or more, and waits while the controller is down.
+- When the source's heartbeat crosses a bridge to a destination that has a newer bulletin, that destination at once sends its own back over that bridge, and the source takes it up. That signal can be lost or repeated like any other.
 - A relay that knows of the host's mute sends a blank in each packet's place, by the same links. A watcher who gets a blank and no packet plays nothing more of that speaker that only older rosters let through. Blanks take no bandwidth, and can be lost like packets. A lost one stops nothing, so until the mute reaches them, a watcher may still hear a speaker again after a gap.
 - The bandwidth limits are the bridge's, which applies to each direction separately, and what a destination can send to its clients. A client's own link is taken to carry two paths while it moves.
 - A destination's capacity counts each stream once for each of its watchers there, including a mover. A mover's packets reach it by two paths, so a destination with a capacity sends on only the first copy, and none that it can tell is too late to be played. One without a capacity sends both.

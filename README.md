@@ -51,7 +51,7 @@ Everyone else counts at their full rate throughout: someone whom the host mutes 
 
 ## How a move works
 
-The controller keeps a *roster* of who is where and who is muted in each meeting, and publishes them together as a versioned *bulletin*. Nodes repeat their signals every 100 ms and pass their newest bulletin on. A relay that knows of a mute sends a *blank* in each packet's place, so that watchers can refuse what a relay that hasn't heard is still sending.
+The controller keeps a *roster* of who is where and who is muted in each meeting, and publishes them together as a versioned *bulletin*. Nodes repeat their signals every 100 ms and pass their newest bulletin on. A destination that sees from the source's heartbeat that the source is behind sends its own back over the bridge. A relay that knows of a mute sends a *blank* in each packet's place, so that watchers can refuse what a relay that hasn't heard is still sending.
 
 1. The roster puts one person on both relays, if the bridge can carry all that either path needs, the destination has room, and no stream would be too slow.
 2. The client says hello to the new relay, and once it's welcomed, sends and receives on both. It confirms that to the controller, and the destination confirms that the bridge works.
@@ -87,6 +87,7 @@ A meeting's *share* of a bridge is the highest load of the plan that it would ha
 - A client never plays a packet number twice, even after a crash. It plays exactly the packets that came in time under that number on an open path, but for those that a mute has stopped.
 - A relay forwards a packet from the bridge, or from a speaker who has a session there, to exactly its own clients who watch the speaker, and never to the speaker. One with a capacity leaves out repeats, and packets that are far behind the newest.
 - No move, timeout or crash changes a mute. A client or a relay takes up a newer bulletin from any signal that carries one, and no node goes back to an older one.
+- A destination answers the source's heartbeat with its own bulletin exactly when that's newer.
 - A client sends nothing while it has muted itself or its roster says that the host has, and a relay forwards only blanks for a stream that its roster says is muted. Once a blank has stopped a stream for a client, it plays none of it that only older bulletins let through, even after a crash.
 - A relay bridges exactly the streams that its roster counted, if their speaker has a session there.
 - The controller begins no move to a destination while it has given up on that destination or its bridge. When it gives up is only tested.
@@ -99,7 +100,7 @@ A meeting's *share* of a bridge is the highest load of the plan that it would ha
 
 Those rules leave two gaps, which the checks below don't catch either:
 - A confirmation shows that the new path worked a moment ago, and not that it still does. The old path can close if the new one fails while the last confirmation is on its way, or the bridge up to 500 ms before that.
-- A node follows the host's mute, or its lifting, only once it has heard of it. While the controller is down or cut off from the speaker's relay, a muted speaker may still be heard, and an unmuted one may stay silent.
+- A node follows the host's mute, or its lifting, only once it has heard of it. While the controller is down, or can't reach the speaker's relay even by way of a bridge, a muted speaker may still be heard, and an unmuted one may stay silent.
 
 The controller's rules are proved for one meeting at a time. Dividing people into meetings, passing signals and mutes to the right one, publishing its roster, and finding a person in a bulletin are only tested.
 
@@ -119,7 +120,7 @@ That the planner and the turn-taking only propose steps that pass is tested. If 
 - what a destination sends to its clients under each packet number fits its capacity. That count starts again when someone leaves it.
 
 **Only tested:**
-- Delivery: that packets and blanks arrive, that a stream comes back when its mute is lifted, and how far behind a packet has to be for a relay to drop it.
+- Delivery: that packets and blanks arrive, that a stream comes back when its mute is lifted, that mutes and unmutes get to a relay that's cut from the controller, and how far behind a packet has to be for a relay to drop it.
 - No gaps: that lost signals, controller crashes and a cut between the controller and the source cost nobody a packet.
 - The audience: that it misses no packet, and that none of its own is put on a bridge or sent by a destination.
 - Progress: that moves finish at all, that the nodes recover from other crashes and cuts, which destinations seem dead, that moving resumes once some people have moved, and that no step back leaves the others without a way back.

@@ -71,16 +71,20 @@ test "meetings take turns to leave a dead destination, and each goes on as soon 
   ]
 }
 
-// The source only learns that the first meeting's move is off from the second meeting's mover,
-// whose step takes a heartbeat longer for it.
+// While the bridges are cut too, the source only learns that the first meeting's move is off from
+// the second meeting's mover, whose step takes a heartbeat longer for it.
 test "a source that can't hear the controller stops one meeting's streams as it starts another's" {
-  incidents = [
-    Incident { condition: :cut(:client(0), :relay(1)), start: 0s },
-    Incident { condition: :cut(:controller, :relay(source)), start: 0s },
-  ]
+  (cut_bridges, last_start) = each((List<RelayId>(), 3500), ([1, 2], 3600))
+  incidents = cut_bridges.map(relay => {
+    Incident { condition: :cut(:relay(source), :relay(relay)), start: 3.1s, end: 3.3s }
+  })
+    + [
+      Incident { condition: :cut(:client(0), :relay(1)), start: 0s },
+      Incident { condition: :cut(:controller, :relay(source)), start: 0s },
+    ]
 
   outcome = run_of([2, 2], side_by_side([2, 2], 100), 3.8s, incidents)
-  expect starts(outcome) == [(0, 0, 1), (3200, 2, 1), (3600, 3, 1)]
+  expect starts(outcome) == [(0, 0, 1), (3200, 2, 1), (last_start, 3, 1)]
   expect outcome.traffic.meters.all((_, meter) => meter.peak_kbps == 100)
 }
 

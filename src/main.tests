@@ -716,8 +716,8 @@ test "a move waits for the bridge, even if the controller can't reach the source
           0.000s  ann starts moving to new
           4.000s  ann isn't confirmed, and stays on old
           4.100s  bo starts moving to new
-          4.860s  bo is confirmed, and leaves old
-          4.900s  ann starts moving to new
+          4.660s  bo is confirmed, and leaves old
+          4.700s  ann starts moving to new
           6.000s  the link between ann and new is back
           6.160s  ann is confirmed, and leaves old
 
@@ -726,7 +726,7 @@ test "a move waits for the bridge, even if the controller can't reach the source
 
         Bridge traffic
           direction   packets   total      peak       limit
-          old to new      300  600 kB  800 kbps  10000 kbps
+          old to new      295  590 kB  800 kbps  10000 kbps
           new to old       98  196 kB  800 kbps  10000 kbps
 
         Couldn't move
@@ -776,7 +776,7 @@ test "a cut bridge is passed over, even if the controller can't reach the source
 
         Bridge traffic
           direction     packets   total      peak       limit
-          old to new        160  320 kB  800 kbps  10000 kbps
+          old to new        156  312 kB  800 kbps  10000 kbps
           new to old        148  296 kB  800 kbps  10000 kbps
           old to spare       37   74 kB  800 kbps  10000 kbps
           spare to old       33   66 kB  800 kbps  10000 kbps

@@ -26,7 +26,7 @@ pub type ToClient =
   | welcome(RelayId, Frozen<Bulletin>, beat: Duration)  // This relay has a session for the client.
 
 pub type ToRelay =
-  | update(Frozen<Bulletin>)                           // From the controller.
+  | update(Frozen<Bulletin>)                           // From the controller, or a destination.
   | hello(PersonId, Frozen<Bulletin>, beat: Duration)  // This client wants a session.
   | probe(Frozen<Bulletin>, beat: Duration)            // From the source, over the bridge.
 

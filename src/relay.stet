@@ -103,6 +103,20 @@ pub fn Relay.receive(edit self, signal: ToRelay) -> Signal? {
   }
 }
 
+// A source that can't hear the controller gets its news back over a bridge.
+pub fn Relay.news_for_source(self, signal: ToRelay) -> Signal? {
+  claim if signal is :probe(theirs, _) and theirs.version < @bulletin.version {
+    result is some(:to_relay(relay, :update(ours)))
+      and relay == source
+      and identical(ours, @bulletin)
+  } else {
+    result is none
+  }
+
+  :probe(bulletin, _) = signal else return none
+  if bulletin.version < @bulletin.version { :to_relay(source, :update(@bulletin)) } else { none }
+}
+
 fn Relay.adopt(edit self, bulletin: Frozen<Bulletin>) {
   if bulletin.version <= @bulletin.version { return }
   @sessions = @sessions.filter(person => bulletin.is_on(person, @id))

@@ -37,8 +37,10 @@ type World {
   relays: List<Relay>,
   clients: List<Client>,
   network: Network,
-  // The same links with other dice, so blanks don't change the rest of a run.
+  // The same links with other dice, so that blanks and news for the source don't change the luck of
+  // the rest of a run.
   blank_network: Network,
+  news_network: Network,
   conditions: Conditions,
   agenda: Agenda<Event>,
   now: Duration = 0s,
@@ -83,6 +85,7 @@ fn World.new(scenario: Scenario, seed: Int) -> World {
     clients: List.filled_by(meeting.people.size, id => Client(id, bulletin)),
     network: Network(meeting, scenario.faults, seed),
     blank_network: Network(meeting, scenario.faults, ~seed),
+    news_network: Network(meeting, scenario.faults, seed ^ Int.max_value()),
     conditions: Conditions(),
     agenda,
     observations: [:published(bulletin)],
@@ -157,7 +160,10 @@ fn World.deliver(edit self, signal: Signal) {
   @observations.push(:signaled(signal))
   reply = match signal {
     :to_client(person, content) => @clients[person].receive(content)
-    :to_relay(relay, content) => @relays[relay].receive(content)
+    :to_relay(relay, content) => {
+      if @relays[relay].news_for_source(content) is some(news) { @send_signal(:relay(relay), news) }
+      @relays[relay].receive(content)
+    }
     :to_controller(content) => return @dispatcher.receive(content, @now)
   }
 
@@ -210,7 +216,9 @@ fn World.play(edit self, number: Int) {
 
 fn World.send_signal(edit self, from: Node, signal: Signal) {
   if @conditions.is_cut(from, signal.recipient()) { return }
-  for delay in @network.signal_delays(from, signal.recipient()) {
+  is_news = from is :relay(_) and signal is :to_relay(_, :update(_))
+  edit network = if is_news { @news_network } else { @network }
+  for delay in network.signal_delays(from, signal.recipient()) {
     @agenda.add(@now + delay, :signal(signal))
   }
 }
