@@ -2120,3 +2120,81 @@ test "the host's mute and unmute reach a source that the controller can't" with 
     }
   })
 }
+
+test "a lifted mute doesn't hide that its speaker has crashed" with scenarios {
+  with_examples(() => {
+    input = near_pair(`
+      "mutes": [{"who": "ann", "muted_by": "host", "at_ms": 1000, "for_ms": 1000}],
+      "crashes": [{"node": "ann", "at_ms": 1500}]
+      `)
+    expect run_command("run -", input: input) == CommandResult {
+      exit_code: 0,
+      stdout: """
+        2 of 2 moved from old to new.
+
+        Timeline
+          0.000s  ann starts moving to new
+          0.250s  ann is confirmed, and leaves old
+          0.300s  bo starts moving to new
+          0.550s  bo is confirmed, and leaves old
+          1.000s  the host mutes ann
+          1.500s  ann crashes
+          2.000s  the host unmutes ann
+
+        Gaps (106 packets played, 2,805 missed)
+          watcher  gaps  missed  longest
+          ann         1   1,425  28.5s of bo, from 1.100s
+          bo          1   1,380  27.6s of ann, from 2.000s
+
+        Bridge traffic
+          direction   packets  total      peak      limit
+          old to new       30  38 kB  500 kbps  2000 kbps
+          new to old       24  30 kB  500 kbps  2000 kbps
+
+        Couldn't move
+          none
+
+        """,
+    }
+  })
+}
+
+test "a lifted mute doesn't hide a cut link, and the wait for the unmute is no gap" with scenarios {
+  with_examples(() => {
+    input = near_pair(`
+      "mutes": [{"who": "ann", "muted_by": "host", "at_ms": 1000, "for_ms": 1000}],
+      "cuts": [{"between": ["ann", "new"], "at_ms": 1500, "for_ms": 1500}],
+      "duration_ms": 5000
+      `)
+    expect run_command("run -", input: input) == CommandResult {
+      exit_code: 0,
+      stdout: """
+        2 of 2 moved from old to new.
+
+        Timeline
+          0.000s  ann starts moving to new
+          0.250s  ann is confirmed, and leaves old
+          0.300s  bo starts moving to new
+          0.550s  bo is confirmed, and leaves old
+          1.000s  the host mutes ann
+          1.500s  the link between ann and new is cut
+          2.000s  the host unmutes ann
+          3.000s  the link between ann and new is back
+
+        Gaps (284 packets played, 125 missed)
+          watcher  gaps  missed  longest
+          ann         1      75  1.5s of bo, from 1.500s
+          bo          1      50  1s of ann, from 2.000s
+
+        Bridge traffic
+          direction   packets  total      peak      limit
+          old to new       30  38 kB  500 kbps  2000 kbps
+          new to old       24  30 kB  500 kbps  2000 kbps
+
+        Couldn't move
+          none
+
+        """,
+    }
+  })
+}
