@@ -25,6 +25,7 @@
 19. The audience is moved like anyone else, and misses no packet for it.
 20. The old path never closes on a late repeat, or on stale word of the bridge.
 21. The host's mute and unmute still arrive when all that's broken is the controller's link to the source.
+22. A lifted mute hides no gap that the speaker's crash or lost link causes.
 
 ## Other rules
 - If not everyone can move, as many as possible do, and the bridge stays up for the rest. Nobody is dropped to empty the relay, even a client that has crashed for good. Someone also stays if moving them first would leave no room on the bridge for a person whose move keeps failing.
@@ -56,6 +57,7 @@
 - The source keeps running once it's empty, unless the scenario crashes it.
 - In a crash every node keeps its roster, a client also keeps its own mute, how far it has played and which streams a mute has stopped, and a relay with a capacity keeps which packets it has sent. Sessions, buffered packets and the plan are lost.
 - Each stream has a packet every 20 ms. A gap is a run of watched packets that weren't played, for any reason but a mute, including a crash of the speaker or the watcher. Its time is when its first packet was captured. The host's mute counts as a reason from when the controller takes it.
+- Once the controller has taken an unmute, the lifted mute excuses no packet captured while the speaker is crashed, or while every relay that they're on is crashed or cut from them. Otherwise, the wait for an unmute to arrive isn't a gap. The controller's roster says which relays they're on, but the new one of a move doesn't count while they haven't heard of the move and the controller is down or cut from them.
 - A cut link loses what's sent in either direction while it's cut. A repeated signal arrives up to 5 seconds late.
 - Relays and participants all need different names, and none may be called `controller`. A scenario in which someone watches themselves is refused.
 

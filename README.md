@@ -127,7 +127,7 @@ That the planner and the turn-taking only propose steps that pass is tested. If 
 - Planning: the order of moves and the assignment, each against a search of every one, and the size of each share.
 - Several meetings: whose turn it is, and that a split meeting finishes or goes back once faults stop.
 - Reading scenarios, though it's proved that the lists of who watches whom agree in both directions.
-- The report: its numbers, its verdict, its reasons and the exit code.
+- The report: its numbers, which packets a mute excuses, its verdict, its reasons and the exit code.
 - The audit itself, and that it's shown everything.
 
 ## Size

@@ -1,5 +1,6 @@
 // Whole runs. The audit fails any of them that breaks a rule.
 import random { Rng }
+import ./gaps { Gap }
 import ./incidents { Incident, MutedBy }
 import ./meeting { Meeting, Node, RelayId, source }
 import ./messages { heartbeat_interval }
@@ -206,6 +207,38 @@ test "a host's mute that's waiting for a crashed controller hides no gap" {
   ])
 
   expect outcome.receptions.map(reception => reception.gaps) == [2, 2, 2]
+}
+
+// Person 0 is muted from 1 s to 2 s, and loses their link to relay 1 in between.
+fn unmuted_too_late(others: [Incident]) -> Outcome {
+  three_people(
+    others + [
+      Incident { condition: :muted(0, :host), start: 1s, end: 2s },
+      Incident { condition: :cut(:client(0), :relay(1)), start: 1.5s },
+    ]
+  )
+}
+
+test "a lifted mute is no excuse from when the controller takes the unmute" {
+  crash = Incident { condition: :down(:controller), start: 1.5s, end: 3s }
+  expect unmuted_too_late([crash]).receptions[1].longest
+    == Gap { speaker: 0, first_number: 150, packets: 330 }
+}
+
+test "a mute that holds still excuses someone whose earlier one was lifted" {
+  mute = Incident { condition: :muted(0, each(MutedBy.all)), start: 3s }
+  expect unmuted_too_late([mute]).receptions[1].missed == 50
+}
+
+test "attempts to move someone who can't hear of them don't bring back a lifted mute's excuse" {
+  outcome = three_people([
+    Incident { condition: :muted(2, :host), start: 0s, end: 2s },
+    Incident { condition: :cut(:client(2), :controller), start: 0s },
+    Incident { condition: :cut(:client(2), :relay(source)), start: 400ms },
+  ])
+
+  expect outcome.failed_departures(2) == 2
+  expect outcome.receptions[1].longest == Gap { speaker: 2, first_number: 100, packets: 380 }
 }
 
 test "a run fails if its nodes break a rule" {
