@@ -2198,3 +2198,41 @@ test "a lifted mute doesn't hide a cut link, and the wait for the unmute is no g
     }
   })
 }
+
+// Twenty people watch their teacher, and the last of them is far from b and c.
+fn class_entry(id: Int) -> Text {
+  people = List.filled_by(20, at => {
+    watches = if at == 0 { "" } else { "\"m{id}p0\"" }
+    far = if at == 19 { 450 } else { 15 }
+    """
+      \{"name": "m{id}p{at}", "kbps": 500, "watches": [{watches}],
+        "delay_ms": \{"old": 15, "a": 15, "b": {far}, "c": {far}}}
+      """
+  })
+
+  "\{\"name\": \"m{id}\", \"participants\": [{people.join(", ")}]}"
+}
+
+// Forty searches would take far longer than a test may.
+test "plan doesn't search the orders for spares that one student is too far from" with scenarios {
+  with_examples(() => {
+    input = """
+      \{
+        "source": "old",
+        "destinations": [
+          \{"name": "a", "bridge_kbps": 100000, "bridge_ms": 10},
+          \{"name": "b", "bridge_kbps": 100000, "bridge_ms": 10},
+          \{"name": "c", "bridge_kbps": 100000, "bridge_ms": 10}
+        ],
+        "meetings": [{List.filled_by(20, class_entry).join(", ")}]
+      }
+      """
+    var stdout = "400 of 400 can move from old.\n\nMeetings\n  meeting  to     share  order\n"
+    for id in 0..20 {
+      order = List.filled_by(20, at => "m{id}p{at}").join(", ")
+      stdout += "  {"m{id}".pad_end(7)}  a   500 kbps  {order}\n"
+    }
+
+    expect run_command("plan -", input: input) == CommandResult { stdout }
+  })
+}

@@ -61,6 +61,28 @@ all_hands() {
   }'
 }
 
+# Prints 100 classes of 20, who watch their teacher. One student in each is $1 ms from the spares,
+# which have these fields ($2).
+classes() {
+  awk -v far="$1" -v spare="$2" 'BEGIN {
+    print "{\"source\": \"old\", \"destinations\": ["
+    print "{\"name\": \"a\", \"bridge_ms\": 10, \"bridge_kbps\": 100000},"
+    print "{\"name\": \"b\", \"bridge_ms\": 10, " spare "},"
+    print "{\"name\": \"c\", \"bridge_ms\": 10, " spare "}], \"meetings\": ["
+    for (m = 0; m < 100; m++) {
+      printf "%s{\"name\": \"m%d\", \"participants\": [", (m ? "," : ""), m
+      for (i = 0; i < 20; i++) {
+        delay = i == 19 ? far : 15
+        printf "%s{\"name\": \"m%dp%d\", \"kbps\": 500,", (i ? "," : ""), m, i
+        printf "\"watches\": [%s],", (i ? "\"m" m "p0\"" : "")
+        printf "\"delay_ms\": {\"old\": 15, \"a\": 15, \"b\": %d, \"c\": %d}}\n", delay, delay
+      }
+      print "]}"
+    }
+    print "]}"
+  }'
+}
+
 expect_text() {
   grep -qF -- "$1" out || { echo "expected '$1', but got: $(cat out)"; exit 1; }
 }
@@ -99,6 +121,18 @@ all_hands 100 '"bridge_kbps": 1600, "capacity_kbps": 158400' > all_hands.json
 "$PROGRAM" run all_hands.json > out
 expect_text '100 of 100 moved from old to new.'
 expect_text ' packets played, 0 missed)'
+
+# Spares that are too far or too small hold up neither report, and don't change it.
+classes 15 '"bridge_kbps": 100000' > near.json
+classes 450 '"bridge_kbps": 100000' > far.json
+classes 15 '"bridge_kbps": 100000, "capacity_kbps": 8000' > small.json
+for command in plan run; do
+  "$PROGRAM" "$command" near.json > out
+  expect_text '2000 of 2000 '
+  for file in far.json small.json; do
+    timeout 30 "$PROGRAM" "$command" "$file" | cmp - out
+  done
+done
 
 # A report that can't be written isn't a success.
 code=0
