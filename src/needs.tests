@@ -1,6 +1,8 @@
 import random
+import ./controller { Controller }
 import ./placement { Placement }
-import ./samples { all_watch_all, draw_audience, random_meeting }
+import ./roster { Roster }
+import ./samples { all_watch_all, draw_audience, meeting_of, random_meeting }
 
 test "the share is the lone plan's highest load, and the plan is the same within it" (seed: u32) {
   var rng = random.new(seed)
@@ -66,5 +68,45 @@ test "an audience is planned for as if its rates had been edited to 0" (seed: u3
     expect actual.share_kbps(relay) == expected.share_kbps(relay)
     expect planner.plan_for(Frozen.of(meeting), relay, [])
       == planner.plan_for(Frozen.of(edited), relay, [])
+  }
+}
+
+type Flaw = too_far | too_small | too_narrow | out_of_reach
+
+// A class that watches its teacher, who watches one student. Relay 1 could take everyone, and relay
+// 2 nearly everyone, in more orders than any search could try.
+fn class_with_a_flawed_spare(edit rng: random.Rng, flaw: Flaw) -> Frozen<Meeting> {
+  count = rng.between(24, 40)
+  student = rng.between(1, count - 1)
+  var class = meeting_of(count, 10_000, (watcher, speaker) => {
+    speaker == 0 or (watcher == 0 and speaker == student)
+  })
+
+  class.people[student].kbps = 900
+  match flaw {
+    :too_far => class.people[student].delays[2] = Duration.from_ms(rng.between(391, 900))
+    :too_small => class.sites[2].capacity_kbps = u32(class.room_kbps() - rng.between(1, 1200))
+    :too_narrow => class.sites[2].bridge_kbps = u32(rng.between(200, 899))
+    :out_of_reach => {
+      class.people[student].delays.swap_remove(2)
+      class.sites[2].capacity_kbps = 1500
+    }
+  }
+
+  Frozen.of(class)
+}
+
+// This runs out of time if any of these goes through the orders for relay 2.
+test "a spare that can't take everyone costs no search while another destination can" (seed: u32) {
+  var rng = random.new(seed)
+  flaw = each(Flaw.all)
+  for _ in 0..20 {
+    class = class_with_a_flawed_spare(edit rng, flaw)
+    expect Needs(class).choices == [1]
+    expect planner.first_plan(class) == planner.plan_for(class, 1, [])
+
+    var controller = Controller(Roster(class), 3s, 0s)
+    controller.heartbeat(0s)
+    expect controller.roster.move()?.to == 1
   }
 }
