@@ -124,7 +124,7 @@ That the planner and the turn-taking only propose steps that pass is tested. If 
 - No gaps: that lost signals, controller crashes and a cut between the controller and the source cost nobody a packet.
 - The audience: that it misses no packet, and that none of its own is put on a bridge or sent by a destination.
 - Progress: that moves finish at all, that the nodes recover from other crashes and cuts, which destinations seem dead, that moving resumes once some people have moved, and that no step back leaves the others without a way back.
-- Planning: the order of moves and the assignment, each against a search of every one, and the size of each share.
+- Planning: the order of moves and the assignment, each against a search of every one, that no destination that could take everyone is ruled out, and the size of each share.
 - Several meetings: whose turn it is, and that a split meeting finishes or goes back once faults stop.
 - Reading scenarios, though it's proved that the lists of who watches whom agree in both directions.
 - The report: its numbers, which packets a mute excuses, its verdict, its reasons and the exit code.
@@ -132,4 +132,4 @@ That the planner and the turn-taking only propose steps that pass is tested. If 
 
 ## Size
 
-The planner's search is complete for up to 16 people. Beyond that it may stop early, and either report then says so if someone is left behind. The assignment is exact for up to ten meetings. Beyond that it may be the best of a few quick tries, and the reports say the same if a meeting is left without room. A run of a hundred meetings of five takes about 2 seconds, and of a thousand about 30. Simulating takes about half a second for each million packets played, so 40 seconds of 100 people who all watch each other take about 10. Planning a webinar with three speakers takes under a second for 1,000 people, and for 10,000 about 6 seconds and 1.4 GB.
+The planner's search is complete for up to 16 people. Beyond that it may stop early, and either report then says so if someone is left behind. A destination isn't searched while another takes everyone, if its links, delays or capacity rule that out, or one person needs more than its bridge has. So 100 classes of 20 with such spares are planned in well under a second. One whose bridge is too narrow in a subtler way can still cost each meeting about a second. The assignment is exact for up to ten meetings. Beyond that it may be the best of a few quick tries, and the reports say the same if a meeting is left without room. A run of a hundred meetings of five takes about 2 seconds, and of a thousand about 30. Simulating takes about half a second for each million packets played, so 40 seconds of 100 people who all watch each other take about 10. Planning a webinar with three speakers takes under a second for 1,000 people, and for 10,000 about 6 seconds and 1.4 GB.

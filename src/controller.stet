@@ -63,7 +63,8 @@ pub fn patience_for(everyone: Meeting) -> Duration { 3s + everyone.slowest_hop()
 pub fn Controller.new(take roster: Roster, patience: Duration, now: Duration) -> Controller {
   health = Health(roster.meeting.sites.size, patience, now)
   sufficient = roster.meeting.destinations().filter(relay => {
-    planner.plan_for(roster.meeting, relay, []).left_behind.is_empty()
+    planner.might_take_everyone(roster.meeting, relay)
+      and planner.plan_for(roster.meeting, relay, []).left_behind.is_empty()
   })
 
   Controller { roster, patience, health, sufficient, attempt: Attempt { deadline: now + patience } }

@@ -8,12 +8,17 @@ pub type Needs {
   // couldn't take all of it. It can then be moved by the rules for a lone meeting.
   pub readonly meeting: Frozen<Meeting>,
   pub readonly choices: List<RelayId>,  // The destinations that could, best first.
-  pub readonly is_cut_short: Bool,      // A search gave up, so there may be others.
+  alone: Frozen<Meeting>,
+  ruled_out: List<RelayId>,  // The destinations that plainly couldn't, and so weren't searched.
+  was_cut_short: Bool,       // A search for one of the others gave up.
   room_kbps: Int,
 }
 
 pub fn Needs.new(alone: Frozen<Meeting>) -> Needs {
-  plans = alone.destinations().map(relay => planner.plan_for(alone, relay, []))
+  ruled_out = alone.destinations().filter(relay => not planner.might_take_everyone(alone, relay))
+  plans = alone.destinations()
+    .filter(relay => not ruled_out.has(relay))
+    .map(relay => planner.plan_for(alone, relay, []))
   whole = plans.filter(plan => plan.left_behind.is_empty())
   choices = planner.rank(alone.value, whole)
 
@@ -31,9 +36,17 @@ pub fn Needs.new(alone: Frozen<Meeting>) -> Needs {
   Needs {
     meeting: Frozen.of(Meeting { ..alone.value, people, sites }),
     choices,
-    is_cut_short: plans.any(plan => plan.is_cut_short),
+    alone,
+    ruled_out,
+    was_cut_short: plans.any(plan => plan.is_cut_short),
     room_kbps: alone.room_kbps(),
   }
+}
+
+// Whether the search for any lone plan gives up. This is slow, so ask only if someone is left
+// behind.
+pub fn Needs.is_cut_short(self) -> Bool {
+  @was_cut_short or @ruled_out.any(relay => planner.plan_for(@alone, relay, []).is_cut_short)
 }
 
 pub fn Needs.share_kbps(self, relay: RelayId) -> Int { @meeting.sites[relay].bridge_kbps }

@@ -1,6 +1,6 @@
 // Chooses a destination and an order of moves. A plan is only a proposal: the roster checks each
 // step against the limits again as it begins.
-import ./meeting { Meeting, PersonId, RelayId }
+import ./meeting { Meeting, PersonId, RelayId, source }
 import ./split { BridgeLoad, Obstacle, Split }
 
 // How much the search may spend on dead ends, in people and subscriptions looked at. This is enough
@@ -39,9 +39,50 @@ pub fn choose(
     destinations.is_empty()
   }
 
-  plans = destinations.map(destination => plan_for(meeting, destination, [], failures, budget))
+  // The other destinations only matter if none of these takes everyone.
+  promising = destinations
+    .filter(relay => might_take_everyone(meeting, relay))
+    .map(relay => plan_for(meeting, relay, [], failures, budget))
+  plans = if promising.any(plan => plan.left_behind.is_empty()) {
+    promising
+  } else {
+    destinations.map(relay => {
+      promising.first_where(plan => plan.destination == relay)
+        else plan_for(meeting, relay, [], failures, budget)
+    })
+  }
+
   best = try plans.min_by(plan => drawbacks(meeting.value, plan, failures))
   Plan { ..best, is_cut_short: might_be_beaten(best, plans) }
+}
+
+// False only if no order moves everyone. This takes one pass, where a search would first try every
+// order of those who can move.
+pub fn might_take_everyone(meeting: Frozen<Meeting>, destination: RelayId) -> Bool {
+  bridge_kbps = Int(meeting.sites[destination].bridge_kbps)
+  for id, person in meeting.people {
+    // During their step, their own stream and all that they watch cross one way or the other.
+    own_kbps = if person.watchers.is_empty() { 0 } else { Int(person.reserved_kbps()) }
+    if own_kbps > bridge_kbps or own_kbps + meeting.demand_kbps(id) > 2 * bridge_kbps {
+      return false
+    }
+
+    if not person.delays.has(destination) { return false }
+  }
+
+  // A stream is fastest if the end that the move delays less goes first, so no order has less delay
+  // than this one. The capacity that's needed is the same in any order.
+  least_delayed_first = meeting.everyone().sorted_by(person => {
+    meeting.link_delay(person, destination) - meeting.link_delay(person, source)
+  })
+
+  var split = Split(meeting, destination, [])
+  for person in least_delayed_first {
+    if split.obstacle(person) is some(:too_slow(_) | :relay_full(_)) { return false }
+    split.move(person)
+  }
+
+  true
 }
 
 // The destinations of these plans, in the order that `choose` prefers them.

@@ -28,6 +28,11 @@ fn expect_longest_allowed_order(meeting: Meeting) {
   expect order.size == most_that_can_move(meeting, [])
   expect (order + plan.left_behind.keys()).sorted() == meeting.everyone()
   expect not plan.is_cut_short
+
+  // The quick test may let a bridge pass that's too narrow, and is exact about all else.
+  is_promising = might_take_everyone(Frozen.of(meeting), 1)
+  expect is_promising or not plan.left_behind.is_empty()
+  if meeting.sites[1].bridge_kbps == 10_000 { expect is_promising == plan.left_behind.is_empty() }
 }
 
 test "a plan fits the bridge, and no order moves more people" (seed: u32) {
@@ -139,6 +144,22 @@ test "the destination that takes the most people wins, then the nearest, then th
   meeting.people[0].delays.swap_remove(2)
   expect choose(Frozen.of(meeting), [1, 2])?.destination == 1
   expect choose(Frozen.of(meeting), []) is none
+}
+
+test "the choice is the best of every destination's plan, though not all are searched" (seed: u32) {
+  var rng = random.new(seed)
+  for _ in 0..10 {
+    var meeting = borderline_meeting(edit rng, 4)
+    meeting.playout_delay += 10ms * rng.below(15)
+    for edit site in meeting.sites[1..] {
+      site.bridge_kbps = u32(100 * rng.between(3, 12))
+      site.capacity_kbps = u32(100 * rng.below(40))
+    }
+
+    frozen = Frozen.of(meeting)
+    plans = [1, 2].map(relay => plan_for(frozen, relay, []))
+    expect first_plan(frozen) == plans[rank(meeting, plans)[0] - 1]
+  }
 }
 
 test "an empty meeting needs no steps" {

@@ -34,10 +34,6 @@ pub fn find_all(
   dispatcher = ending.dispatcher
   assignment =
     dispatcher.assign_afresh((meeting, relay) => is_answering(ending, meeting, relay, now))
-  is_cut_short = assignment.is_cut_short
-    or dispatcher.was_cut_short
-    or dispatcher.needs.any(needs => needs.is_cut_short)
-
   var standings = List<Standing>(), might_move_more = false
   for meeting, controller in dispatcher.controllers {
     roster = controller.roster
@@ -52,16 +48,21 @@ pub fn find_all(
       })
     } else {
       assigned = assignment.destinations[meeting]
-      hindrance = find_hindrance(ending, meeting, assigned, now)
-      if is_cut_short and hindrance is some(:not_whole(_) | :no_room) { might_move_more = true }
       destination = assigned else roster.placement.destination
       standings.push(Standing {
         roster,
         remaining_plan: planner.plan_for(roster.meeting, destination, [], controller.failures),
         is_destination_answering: is_answering(ending, meeting, destination, now),
-        hindrance,
+        hindrance: find_hindrance(ending, meeting, assigned, now),
       })
     }
+  }
+
+  if standings.any(standing => standing.hindrance is some(:not_whole(_) | :no_room)) {
+    might_move_more = might_move_more
+      or assignment.is_cut_short
+      or dispatcher.was_cut_short
+      or dispatcher.needs.any(needs => needs.is_cut_short())
   }
 
   (standings, might_move_more)

@@ -134,6 +134,16 @@ for command in plan run; do
   done
 done
 
+# If a class has only those spares, both reports still say that their searches stopped early.
+sed '/"m0p19"/s/"a": 15,//' far.json > stuck.json
+for command in plan run; do
+  code=0
+  timeout 60 "$PROGRAM" "$command" stuck.json > out || code=$?
+  [ "$code" = 1 ]
+  expect_text '1980 of 2000 '
+  expect_text 'Not every order was tried'
+done
+
 # A report that can't be written isn't a success.
 code=0
 meeting 2 2 '"bridge_kbps": 100' | "$PROGRAM" plan - > /dev/full 2> out || code=$?
