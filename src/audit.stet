@@ -99,7 +99,7 @@ fn Record.check_played(edit self, number: Int, speakers: Set<PersonId>) {
   if number <= @last_played { fail Violation.played_twice }
   @last_played = number
 
-  if @stopped.any(speaker => speakers.has(speaker)) { fail Violation.mute_lost }
+  if @stopped.has_any(speakers) { fail Violation.mute_lost }
   for blank in @blanks {
     if blank.number == number and not speakers.has(blank.speaker) { @stopped.add(blank.speaker) }
   }

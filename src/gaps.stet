@@ -11,46 +11,77 @@ pub type Reception {
   pub readonly missed: Int = 0,
   pub readonly gaps: Int = 0,
   pub readonly longest: Gap? = none,
-  missed_in_a_row: List<Int>,  // For each stream that they watch.
+  latest: List<Gap>,  // For each stream that they watch. It has no packets until one is missed.
 }
+
+// `stream` is a position in the list of those whom this person watches.
+data Subscription { watcher: PersonId, stream: Size }
 
 pub type GapFinder {
   meeting: Frozen<Meeting>,
   pub readonly receptions: List<Reception>,
+  subscriptions: List<List<Subscription>>,  // For each speaker.
   withheld: Map<Int, Set<PersonId>> = Map(),  // For each number, whose packets a mute covers.
+  number: Int? = none,  // The one that's being played.
+  due: List<List<Size>>,  // For each watcher, the streams that no mute covered as its turn began.
 }
 
 pub fn GapFinder.new(meeting: Frozen<Meeting>) -> GapFinder {
-  receptions =
-    meeting.people.map(person => Reception { missed_in_a_row: List.filled(person.watches.size, 0) })
-  GapFinder { meeting, receptions }
+  var subscriptions = List.filled(meeting.people.size, List<Subscription>())
+  for watcher, person in meeting.people {
+    for stream, speaker in person.watches {
+      subscriptions[speaker].push(Subscription { watcher, stream })
+    }
+  }
+
+  receptions = meeting.people.map(person => Reception {
+    latest: person.watches.map(speaker => Gap { speaker, first_number: 0, packets: 0 }),
+  })
+
+  due = List.filled(meeting.people.size, List<Size>())
+  GapFinder { meeting, receptions, subscriptions, due }
 }
 
 pub fn GapFinder.note_withheld(edit self, packet: Packet) {
   @withheld.get_or_insert(packet.number, Set()).add(packet.speaker)
 }
 
-// Everyone plays a number before anyone plays the next.
+// Everyone plays a number before anyone plays the next, and only of streams that they watch.
 pub fn GapFinder.note_played(edit self, watcher: PersonId, number: Int, speakers: Set<PersonId>) {
+  if @number != number { @begin_turn(number) }
+
+  watches = @meeting.people[watcher].watches
+  missed = @due[watcher].filter(stream => {
+    not speakers.has(watches[stream]) and not @is_withheld(watches[stream], number)
+  })
+
+  @receptions[watcher].played += speakers.size
+  for stream in missed.sorted() { @receptions[watcher].miss(stream, number) }
+}
+
+// Going by speakers, a muted stream costs the same however many watch it.
+fn GapFinder.begin_turn(edit self, number: Int) {
+  @number = number
   @withheld.swap_remove(number - 1)
-  edit reception = @receptions[watcher]
-  for at, speaker in @meeting.people[watcher].watches {
-    is_withheld = @withheld.get(number) is some(muted) and muted.has(speaker)
-    if speakers.has(speaker) { reception.played += 1 }
-    if speakers.has(speaker) or is_withheld {
-      reception.missed_in_a_row[at] = 0
-    } else {
-      reception.miss(at, Packet { speaker, number })
-    }
+  for edit streams in @due { streams.clear() }
+  for speaker, subscriptions in @subscriptions {
+    if @is_withheld(speaker, number) { continue }
+    for subscription in subscriptions { @due[subscription.watcher].push(subscription.stream) }
   }
 }
 
-fn Reception.miss(edit self, stream: Size, packet: Packet) {
-  @missed += 1
-  @missed_in_a_row[stream] += 1
-  packets = @missed_in_a_row[stream]
-  if packets == 1 { @gaps += 1 }
-  if packets > (@longest?.packets else 0) {
-    @longest = Gap { speaker: packet.speaker, first_number: packet.number - packets + 1, packets }
+fn GapFinder.is_withheld(self, speaker: PersonId, number: Int) -> Bool {
+  @withheld.get(number) is some(muted) and muted.has(speaker)
+}
+
+fn Reception.miss(edit self, stream: Size, number: Int) {
+  edit gap = @latest[stream]
+  if gap.first_number + gap.packets != number {
+    gap = Gap { ..gap, first_number: number, packets: 0 }
   }
+
+  gap.packets += 1
+  @missed += 1
+  if gap.packets == 1 { @gaps += 1 }
+  if gap.packets > (@longest?.packets else 0) { @longest = gap }
 }

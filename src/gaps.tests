@@ -22,3 +22,13 @@ test "the gaps are the runs of missed packets" (fates: List<Fate>) {
     .min_by(run => -run.size)
     .map(run => Gap { speaker: 1, first_number: run[0], packets: run.size })
 }
+
+test "of gaps that are as long and as early, the longest is of whoever is watched first" {
+  var meeting = all_watch_all(4)
+  meeting.people[0].watches = [3, 2, 1]
+  var finder = GapFinder(Frozen.of(meeting))
+  finder.note_withheld(Packet { speaker: 3, number: 0 })
+  finder.note_played(0, 0, Set())
+  expect finder.receptions[0].missed == 2
+  expect finder.receptions[0].longest == Gap { speaker: 2, first_number: 0, packets: 1 }
+}
