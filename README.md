@@ -132,4 +132,4 @@ That the planner and the turn-taking only propose steps that pass is tested. If 
 
 ## Size
 
-The planner's search is complete for up to 16 people. Beyond that it may stop early, and either report then says so if someone is left behind. A destination isn't searched while another takes everyone, if its links, delays or capacity rule that out, or one person needs more than its bridge has. So 100 classes of 20 with such spares are planned in well under a second. One whose bridge is too narrow in a subtler way can still cost each meeting about a second. The assignment is exact for up to ten meetings. Beyond that it may be the best of a few quick tries, and the reports say the same if a meeting is left without room. A run of a hundred meetings of five takes about 2 seconds, and of a thousand about 30. Simulating takes about half a second for each million packets played, so 40 seconds of 100 people who all watch each other take about 10. Planning a webinar with three speakers takes under a second for 1,000 people, and for 10,000 about 6 seconds and 1.4 GB.
+The planner's search is complete for up to 16 people. Beyond that it may stop early, and either report then says so if someone is left behind. A destination isn't searched while another takes everyone, if its links, delays or capacity rule that out, or one person needs more than its bridge has. So 100 classes of 20 with such spares are planned in well under a second. One whose bridge is too narrow in a subtler way can still cost each meeting about a second. The assignment is exact for up to ten meetings. Beyond that it may be the best of a few quick tries, and the reports say the same if a meeting is left without room. A run of a hundred meetings of five takes about 2 seconds, and of a thousand about 30. Simulating takes about half a second for each million packets played, so 40 seconds of 100 people who all watch each other take about 10. Watching someone who's muted costs next to nothing: an all-hands of 1,000 with two speakers plays 32 million packets in 310 seconds, and takes about 23 seconds and 0.9 GB. Planning it takes about a second. Planning a webinar with three speakers takes under a second for 1,000 people, and for 10,000 about 2 seconds and 1.4 GB.

@@ -198,7 +198,8 @@ fn Search.extend(edit self, split: Split) {
   if not @visited.add(split.is_moved) { return }
   if @order.size > @best.size { @best = @order }
 
-  for person in @candidates(split) {
+  for person in @lightest_first(split) {
+    if split.obstacle(person) is not none { continue }
     var next = split
     next.move(person)
     @order.push(person)
@@ -210,8 +211,8 @@ fn Search.extend(edit self, split: Split) {
   @budget -= @dead_end_cost
 }
 
-fn Search.candidates(self, split: Split) -> List<PersonId> {
-  ranked = split.remaining().filter(person => split.obstacle(person) is none).map(person => {
+fn Search.lightest_first(self, split: Split) -> List<PersonId> {
+  ranked = split.remaining().map(person => {
     load = split.load_after(person)
     (@failures.get((person, split.destination)) else 0, load.outbound + load.inbound, person)
   })
