@@ -39,6 +39,11 @@ pub type Controller {
   // Only a signal or a restart changes what the controller has heard.
   claim every method except [receive, restart] { identical(@health, old @health) }
 
+  // Only a signal gives or renews word of the bridge.
+  claim every method except [receive] {
+    @attempt.bridged_at is none or @attempt.bridged_at == (old @attempt).bridged_at
+  }
+
   // Steps only begin on a heartbeat.
   claim every method except [heartbeat, advance, retreat, begin_move] {
     @roster.move() is none or @roster.move() == (old @roster).move()

@@ -48,6 +48,10 @@ pub fn Relay.new(id: RelayId, bulletin: Frozen<Bulletin>) -> Relay {
 pub fn Relay.crash(edit self) { @sessions.clear() }
 
 pub fn Relay.heartbeat(self, now: Duration) -> List<Signal> {
+  claim every signal in result {
+    signal is :to_controller(:alive(_, beat)) | :to_relay(_, :probe(_, beat)) and beat == now
+  }
+
   var signals: List<Signal> = [:to_controller(:alive(@id, now))]
   if @id == source {
     for relay in @bulletin.meeting().destinations() {
