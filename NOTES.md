@@ -1,7 +1,7 @@
 # Notes
 
 ## Open questions
-- Is someone in the audience if the host mutes them at 0 ms, and lifts that mute before the end? For now they aren't, and keep their full rate throughout. Counted as 0 kbps, they could overload a bridge or a destination once they speak, against rules 4, 10 and 16. That goes even if the move would have been over by then, since a fault can hold it up. The other way would be to keep them muted until there's room, which may be never.
+- Is a mover "on" their new relay if they can't be told of the move? For the gaps that a lifted mute hides, they aren't. Otherwise each attempt to move someone who is cut from both their relay and the controller would hide three seconds of their silence, against rule 22.
 
 ## Rules that must always hold
 1. Nobody plays the same numbered packet twice.

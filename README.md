@@ -75,11 +75,18 @@ A meeting's *share* of a bridge is the highest load of the plan that it would ha
 
 - A meeting is on two relays at most, so the others wait for someone who's stuck on a destination, and the report names that person.
 - A meeting that's stuck halfway keeps its share, so others may wait for as long as it's stuck, even to leave a dead destination.
+- Meetings wait for the bridge of the destination that they're assigned, even while a spare is idle. So one crashed client can hold them all up.
+- A meeting whose moves keep failing goes on taking its room, so another may get "no destination has room" though nobody has arrived there. Two such meetings that never free their shares together can keep a larger one from ever starting.
 - With `meetings`, a share is the meeting's limit even while the rest of the bridge is idle, and a meeting that has arrived isn't moved again to make room for another.
 - The bridge's limit holds even for people on a relay that seems dead, so they stay there if it has no room for their step.
 - With `participants`, if no destination takes everyone, people don't leave a working one for a better one, so `run` can move fewer than `plan` says.
+- Someone whose link to the destination is cut is retried to the end. Once others are there, a spare isn't tried, even if it could take everyone.
+- People only reach a spare by way of the source. So once the emptied source is shut down, a crash of the destination leaves everyone silent.
+- A destination that's cut only from the controller counts as dead, so people are taken back to the source from a relay that's serving them well.
 - Someone who loses their link after their move isn't taken back, which shows in the gaps and not in the exit code.
 - After a lost or late blank, a muted speaker may be heard briefly.
+- The audience's mute has to arrive like any other, so they're heard on the source for about `control_ms` at the start, and for as long as the controller is down from 0 ms.
+- An audience that the host unmutes before the end, say for questions, frees no bandwidth, even if the move would be over by then.
 
 ## What's proved, checked and tested
 
@@ -99,7 +106,7 @@ A meeting's *share* of a bridge is the highest load of the plan that it would ha
 - Short of a crash, a relay ends a session only when its roster says so, and a client closes a path only when the relay that it's staying on has welcomed it.
 
 Those rules leave two gaps, which the checks below don't catch either:
-- A confirmation shows that the new path worked a moment ago, and not that it still does. The old path can close if the new one fails while the last confirmation is on its way, or the bridge up to 500 ms before that.
+- A confirmation shows that the new path worked a moment ago, and not that it still does. The old path can close if the new one fails while the last confirmation is on its way, or if the bridge has failed since its own last one, which may have arrived up to 500 ms before.
 - A node follows the host's mute, or its lifting, only once it has heard of it. While the controller is down, or can't reach the speaker's relay even by way of a bridge, a muted speaker may still be heard, and an unmuted one may stay silent.
 
 The controller's rules are proved for one meeting at a time. Dividing people into meetings, passing signals and mutes to the right one, publishing its roster, and finding a person in a bulletin are only tested.
@@ -121,6 +128,7 @@ That the planner and the turn-taking only propose steps that pass is tested. If 
 
 **Only tested:**
 - Delivery: that packets and blanks arrive, that a stream comes back when its mute is lifted, that mutes and unmutes get to a relay that's cut from the controller, and how far behind a packet has to be for a relay to drop it.
+- Stale news, in whole runs: that nobody leaves the source for a link, a relay or a bridge that has been broken for longer than a confirmation can vouch for it.
 - No gaps: that lost signals, controller crashes and a cut between the controller and the source cost nobody a packet.
 - The audience: that it misses no packet, and that none of its own is put on a bridge or sent by a destination.
 - Progress: that moves finish at all, that the nodes recover from other crashes and cuts, which destinations seem dead, that moving resumes once some people have moved, and that no step back leaves the others without a way back.
