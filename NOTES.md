@@ -1,31 +1,19 @@
 # Notes
 
-## Open questions
-- Is a mover "on" their new relay if they can't be told of the move? For the gaps that a lifted mute hides, they aren't. Otherwise each attempt to move someone who is cut from both their relay and the controller would hide three seconds of their silence, against rule 22.
-
 ## Rules that must always hold
 1. Nobody plays the same numbered packet twice.
-2. Nobody receives their own stream.
+2. Nobody receives their own stream, or a stream from another meeting.
 3. A mute survives every move. Once it has stopped a stream for a watcher, they don't hear that stream again until it's lifted.
-4. A step that would overload the bridge is never started.
-5. The old path closes only after the new one is confirmed.
-6. The people of a meeting move one at a time, and a move costs nobody a packet, even if signals are lost or the controller crashes.
-7. The report never blames a destination just because the controller crashed.
-8. A run never exits with 0 when its destination is crashed at the end.
-9. Nobody is moved to a destination where a stream that could be played on the source is always too late.
-10. A destination never sends its clients more than its capacity.
-11. Nobody starts moving to a destination while the controller has given up on it or its bridge.
-12. When a destination works again, moving resumes by itself.
-13. The controller never takes the source for dead while one of its bridges answers.
-14. A move costs nobody a packet when all that's broken is the controller's link to the source.
-15. While the controller runs, the report names whoever keeps others from a working destination.
-16. All the meetings together never overload a bridge or a destination, even when signals are lost or the controller restarts.
-17. Once a meeting is split, no other takes the bridge or the room that it needs to finish or go back.
-18. Nobody receives a stream from another meeting.
-19. The audience is moved like anyone else, and misses no packet for it.
-20. The old path never closes on a late repeat, or on stale word of the bridge.
-21. The host's mute and unmute still arrive when all that's broken is the controller's link to the source.
-22. A lifted mute hides no gap that the speaker's crash or lost link causes.
+4. A step that would overload the bridge is never started, and a destination never sends its clients more than its capacity. That goes for all the meetings together, even when signals are lost or the controller restarts.
+5. The old path closes only after the new one is confirmed, and never on a late repeat or on stale word of the bridge.
+6. The people of a meeting move one at a time, the audience included. A move costs nobody a packet, even if signals are lost, the controller crashes, or all that's broken is its link to the source.
+7. Nobody is moved to a destination where a stream that could be played on the source is always too late.
+8. Nobody starts moving to a destination while the controller has given up on it or its bridge. When it works again, moving resumes by itself.
+9. The controller never takes the source for dead while one of its bridges answers. The host's mute and unmute still arrive when all that's broken is the controller's link to the source.
+10. Once a meeting is split, no other takes the bridge or the room that it needs to finish or go back.
+11. The report never blames a destination just because the controller crashed, and a run never exits with 0 when its destination is crashed at the end.
+12. While the controller runs, the report names whoever keeps others from a working destination.
+13. A lifted mute hides no gap that the speaker's crash or lost link causes.
 
 ## Other rules
 - If not everyone can move, as many as possible do, and the bridge stays up for the rest. Nobody is dropped to empty the relay, even a client that has crashed for good. Someone also stays if moving them first would leave no room on the bridge for a person whose move keeps failing.
@@ -57,7 +45,7 @@
 - The source keeps running once it's empty, unless the scenario crashes it.
 - In a crash every node keeps its roster, a client also keeps its own mute, how far it has played and which streams a mute has stopped, and a relay with a capacity keeps which packets it has sent. Sessions, buffered packets and the plan are lost.
 - Each stream has a packet every 20 ms. A gap is a run of watched packets that weren't played, for any reason but a mute, including a crash of the speaker or the watcher. Its time is when its first packet was captured. The host's mute counts as a reason from when the controller takes it.
-- Once the controller has taken an unmute, the lifted mute excuses no packet captured while the speaker is crashed, or while every relay that they're on is crashed or cut from them. Otherwise, the wait for an unmute to arrive isn't a gap. The controller's roster says which relays they're on, but the new one of a move doesn't count while they haven't heard of the move and the controller is down or cut from them.
+- Once the controller has taken an unmute, the lifted mute excuses no packet captured while the speaker is crashed, or while every relay that they're on is crashed or cut from them. Otherwise, the wait for an unmute to arrive isn't a gap. The controller's roster says which relays they're on, but a mover who can't be told of the move isn't on the new relay. They can't be told while they haven't heard of it and the controller is down or cut from them.
 - A cut link loses what's sent in either direction while it's cut. A repeated signal arrives up to 5 seconds late.
 - Relays and participants all need different names, and none may be called `controller`. A scenario in which someone watches themselves is refused.
 
