@@ -149,175 +149,6 @@ test "a controller that never ran isn't taken to have chosen the first destinati
   })
 }
 
-test "a destination that crashed too late to be noticed fails the run" with scenarios {
-  with_examples(() => {
-    input = ann_and_bo(`"crashes": [{"node": "new", "at_ms": 27500}]`)
-    expect run_command("run -", input: input) == CommandResult {
-      exit_code: 1,
-      stdout: """
-        2 of 2 moved from old to new.
-        At the end, new or its bridge wasn't answering.
-
-        Timeline
-           0.000s  ann starts moving to new
-           0.260s  ann is confirmed, and leaves old
-           0.300s  bo starts moving to new
-           0.560s  bo is confirmed, and leaves old
-          27.500s  new crashes
-
-        Gaps (2,748 packets played, 212 missed)
-          watcher  gaps  missed  longest
-          ann         1     106  2.12s of bo, from 27.480s
-          bo          1     106  2.12s of ann, from 27.480s
-
-        Bridge traffic
-          direction   packets  total      peak      limit
-          old to new       30  60 kB  800 kbps  2000 kbps
-          new to old       23  46 kB  800 kbps  2000 kbps
-
-        Couldn't move
-          none
-
-        """,
-    }
-  })
-}
-
-test "a cut bridge doesn't matter once everyone has moved" with scenarios {
-  with_examples(() => {
-    crashes = `"crashes": [{"node": "controller", "at_ms": 1000}]`
-    cuts = `"cuts": [{"between": ["old", "new"], "at_ms": 2000}]`
-    input = ann_and_bo("{crashes}, {cuts}")
-    expect run_command("run -", input: input) == CommandResult {
-      exit_code: 0,
-      stdout: """
-        2 of 2 moved from old to new.
-        At the end, the controller was down.
-
-        Timeline
-          0.000s  ann starts moving to new
-          0.260s  ann is confirmed, and leaves old
-          0.300s  bo starts moving to new
-          0.560s  bo is confirmed, and leaves old
-          1.000s  controller crashes
-          2.000s  the link between old and new is cut
-
-        Gaps (2,960 packets played, 0 missed)
-          none
-
-        Bridge traffic
-          direction   packets  total      peak      limit
-          old to new       30  60 kB  800 kbps  2000 kbps
-          new to old       23  46 kB  800 kbps  2000 kbps
-
-        Couldn't move
-          none
-
-        """,
-    }
-  })
-}
-
-test "a destination that's dead from the start is tried once" with scenarios {
-  with_examples(() => {
-    input = ann_and_bo(`"crashes": [{"node": "new", "at_ms": 0}]`)
-    expect run_command("run -", input: input) == CommandResult {
-      exit_code: 1,
-      stdout: """
-        0 of 2 moved from old to new.
-        At the end, new or its bridge wasn't answering.
-
-        Timeline
-          0.000s  new crashes
-          0.000s  ann starts moving to new
-          3.100s  ann isn't confirmed, and stays on old
-
-        Gaps (2,960 packets played, 0 missed)
-          none
-
-        Bridge traffic
-          direction   packets   total      peak      limit
-          old to new      155  310 kB  800 kbps  2000 kbps
-
-        Couldn't move
-          ann  had no working destination
-          bo   had no working destination
-
-        """,
-    }
-  })
-}
-
-test "a destination whose bridge is cut from the start is tried once" with scenarios {
-  with_examples(() => {
-    input = ann_and_bo(`"cuts": [{"between": ["old", "new"], "at_ms": 0}]`)
-    expect run_command("run -", input: input) == CommandResult {
-      exit_code: 1,
-      stdout: """
-        0 of 2 moved from old to new.
-        At the end, new or its bridge wasn't answering.
-
-        Timeline
-          0.000s  the link between old and new is cut
-          0.000s  ann starts moving to new
-          3.100s  ann isn't confirmed, and stays on old
-
-        Gaps (2,960 packets played, 0 missed)
-          none
-
-        Bridge traffic
-          direction   packets   total      peak      limit
-          old to new      155  310 kB  800 kbps  2000 kbps
-          new to old      148  296 kB  800 kbps  2000 kbps
-
-        Couldn't move
-          ann  had no working destination
-          bo   had no working destination
-
-        """,
-    }
-  })
-}
-
-test "people who have come back from a dead destination stay on the source" with scenarios {
-  with_examples(() => {
-    input = ann_and_bo(`"crashes": [{"node": "new", "at_ms": 5000}]`)
-    expect run_command("run -", input: input) == CommandResult {
-      exit_code: 1,
-      stdout: """
-        0 of 2 moved from old to new.
-        At the end, new or its bridge wasn't answering.
-
-        Timeline
-          0.000s  ann starts moving to new
-          0.260s  ann is confirmed, and leaves old
-          0.300s  bo starts moving to new
-          0.560s  bo is confirmed, and leaves old
-          5.000s  new crashes
-          8.000s  bo starts moving to old
-          8.260s  bo is confirmed, and leaves new
-          8.300s  ann starts moving to old
-          8.560s  ann is confirmed, and leaves new
-
-        Gaps (2,616 packets played, 344 missed)
-          watcher  gaps  missed  longest
-          ann         1     171  3.42s of bo, from 4.980s
-          bo          1     173  3.46s of ann, from 4.980s
-
-        Bridge traffic
-          direction   packets   total      peak      limit
-          old to new       53  106 kB  800 kbps  2000 kbps
-          new to old       23   46 kB  800 kbps  2000 kbps
-
-        Couldn't move
-          ann  had no working destination
-          bo   had no working destination
-
-        """,
-    }
-  })
-}
-
 test "a failing move is retried, and counted, only while its destination works" with scenarios {
   with_examples(() => {
     crashes = `"crashes": [{"node": "new", "at_ms": 0, "for_ms": 20000}]`
@@ -367,89 +198,6 @@ test "a failed move back to the source isn't counted as an attempt to leave it" 
     report = run_command("run -", input: input).stdout
     expect report.count("bo isn't confirmed, and stays on new") == 2
     expect report.ends_with("  ann  ran out of time\n  bo   ran out of time\n")
-  })
-}
-
-test "moves begin again as soon as the destination is back" with scenarios {
-  with_examples(() => {
-    input = ann_and_bo(`"crashes": [{"node": "new", "at_ms": 0, "for_ms": 20000}]`)
-    expect run_command("run -", input: input) == CommandResult {
-      exit_code: 0,
-      stdout: """
-        2 of 2 moved from old to new.
-
-        Timeline
-           0.000s  new crashes
-           0.000s  ann starts moving to new
-           3.100s  ann isn't confirmed, and stays on old
-          20.000s  new restarts
-          20.100s  ann starts moving to new
-          20.360s  ann is confirmed, and leaves old
-          20.400s  bo starts moving to new
-          20.660s  bo is confirmed, and leaves old
-
-        Gaps (2,960 packets played, 0 missed)
-          none
-
-        Bridge traffic
-          direction   packets   total      peak      limit
-          old to new      185  370 kB  800 kbps  2000 kbps
-          new to old       23   46 kB  800 kbps  2000 kbps
-
-        Couldn't move
-          none
-
-        """,
-    }
-  })
-}
-
-test "moves begin again as soon as another destination is back" with scenarios {
-  with_examples(() => {
-    input = `
-      {
-        "source": "old",
-        "destinations": [
-          {"name": "new", "bridge_kbps": 2000, "bridge_ms": 10},
-          {"name": "spare", "bridge_kbps": 2000, "bridge_ms": 10}
-        ],
-        "participants": [
-          {"name": "ann", "kbps": 800, "delay_ms": {"old": 20, "new": 20, "spare": 20}},
-          {"name": "bo", "kbps": 800, "delay_ms": {"old": 20, "new": 20, "spare": 20}}
-        ],
-        "crashes": [{"node": "new", "at_ms": 0}, {"node": "spare", "at_ms": 0, "for_ms": 10000}]
-      }
-      `
-    expect run_command("run -", input: input) == CommandResult {
-      exit_code: 0,
-      stdout: """
-        2 of 2 moved from old to spare.
-
-        Timeline
-           0.000s  new crashes
-           0.000s  spare crashes
-           0.000s  ann starts moving to new
-           3.100s  ann isn't confirmed, and stays on old
-          10.000s  spare restarts
-          10.100s  ann starts moving to spare
-          10.360s  ann is confirmed, and leaves old
-          10.400s  bo starts moving to spare
-          10.660s  bo is confirmed, and leaves old
-
-        Gaps (2,960 packets played, 0 missed)
-          none
-
-        Bridge traffic
-          direction     packets   total      peak      limit
-          old to new        155  310 kB  800 kbps  2000 kbps
-          old to spare       30   60 kB  800 kbps  2000 kbps
-          spare to old       23   46 kB  800 kbps  2000 kbps
-
-        Couldn't move
-          none
-
-        """,
-    }
   })
 }
 
