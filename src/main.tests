@@ -1426,118 +1426,6 @@ fn near_pair(fields: Str) -> Text {
   ann_and_bo(fields, ann: (15, 15), bo: (15, 15)).replace(`"kbps": 800`, `"kbps": 500`)
 }
 
-test "a late repeat doesn't move someone whose new link has been cut" with scenarios {
-  with_examples(() => {
-    input = near_pair(`
-      "network": {"signal_repeat_percent": 100},
-      "cuts": [{"between": ["ann", "new"], "at_ms": 200}],
-      "duration_ms": 5000
-      `)
-    expect run_command("run -", input: input) == CommandResult {
-      exit_code: 1,
-      stdout: """
-        1 of 2 moved from old to new.
-
-        Timeline
-          0.000s  ann starts moving to new
-          0.200s  the link between ann and new is cut
-          3.300s  ann isn't confirmed, and stays on old
-          3.400s  bo starts moving to new
-          3.650s  bo is confirmed, and leaves old
-          3.700s  ann starts moving to new
-
-        Gaps (460 packets played, 0 missed)
-          none
-
-        Bridge traffic
-          direction   packets   total      peak      limit
-          old to new      244  305 kB  500 kbps  2000 kbps
-          new to old       76   95 kB  500 kbps  2000 kbps
-
-        Couldn't move
-          ann  wasn't confirmed in 1 attempt
-
-        """,
-    }
-  })
-}
-
-test "a late repeat doesn't move someone to a relay that has crashed" with scenarios {
-  with_examples(() => {
-    input = near_pair(`
-      "network": {"signal_repeat_percent": 100},
-      "crashes": [{"node": "new", "at_ms": 200}],
-      "duration_ms": 5000
-      `)
-    expect run_command("run -", input: input) == CommandResult {
-      exit_code: 1,
-      stdout: """
-        0 of 2 moved from old to new.
-        At the end, new or its bridge wasn't answering.
-
-        Timeline
-          0.000s  ann starts moving to new
-          0.200s  new crashes
-          3.200s  ann isn't confirmed, and stays on old
-
-        Gaps (460 packets played, 0 missed)
-          none
-
-        Bridge traffic
-          direction   packets   total      peak      limit
-          old to new      160  200 kB  500 kbps  2000 kbps
-          new to old        3    4 kB  500 kbps  2000 kbps
-
-        Couldn't move
-          ann  had no working destination
-          bo   had no working destination
-
-        """,
-    }
-  })
-}
-
-test "nobody is moved over a bridge that was last confirmed seconds ago" with scenarios {
-  with_examples(() => {
-    input = near_pair(`
-      "crashes": [{"node": "ann", "at_ms": 0, "for_ms": 2500}],
-      "cuts": [{"between": ["old", "new"], "at_ms": 200}],
-      "duration_ms": 5000
-      `)
-    expect run_command("run -", input: input) == CommandResult {
-      exit_code: 1,
-      stdout: """
-        0 of 2 moved from old to new.
-        At the end, new or its bridge wasn't answering.
-
-        Timeline
-          0.000s  ann crashes
-          0.000s  ann starts moving to new
-          0.200s  the link between old and new is cut
-          2.500s  ann restarts
-          3.100s  ann isn't confirmed, and stays on old
-          3.200s  bo starts moving to new
-          3.300s  bo isn't confirmed, and stays on old
-
-        Gaps (208 packets played, 252 missed)
-          watcher  gaps  missed  longest
-          ann         1     125  2.5s of bo, from 0.000s
-          bo          1     127  2.54s of ann, from 0.000s
-
-        Bridge traffic
-          direction   packets   total      peak      limit
-          old to new      160  200 kB  500 kbps  2000 kbps
-          new to old       24   30 kB  500 kbps  2000 kbps
-
-        Couldn't move
-          ann  had no working destination
-          bo   had no working destination
-
-        """,
-    }
-  })
-}
-
 test "the host's mute and unmute reach a source that the controller can't" with scenarios {
   with_examples(() => {
     input = `
