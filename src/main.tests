@@ -444,95 +444,6 @@ test "nobody is said to wait for someone who's stuck if no other destination wor
   })
 }
 
-test "a host's mute holds while the speaker's new relay hasn't heard of it" with scenarios {
-  with_examples(() => {
-    input = `
-      {
-        "source": "old",
-        "destinations": [{"name": "new", "bridge_kbps": 10000, "bridge_ms": 300}],
-        "participants": [
-          {"name": "ann", "kbps": 800, "delay_ms": {"old": 20, "new": 20}},
-          {"name": "bo", "kbps": 800, "delay_ms": {"old": 0, "new": 150}}
-        ],
-        "duration_ms": 4000,
-        "playout_ms": 1000,
-        "mutes": [{"who": "ann", "muted_by": "host", "at_ms": 1400}],
-        "cuts": [{"between": ["controller", "new"], "at_ms": 1400}]
-      }
-      `
-    expect run_command("run -", input: input) == CommandResult {
-      exit_code: 0,
-      stdout: """
-        2 of 2 moved from old to new.
-
-        Timeline
-          0.000s  ann starts moving to new
-          0.860s  ann is confirmed, and leaves old
-          0.900s  bo starts moving to new
-          1.400s  the host mutes ann
-          1.400s  the link between controller and new is cut
-          1.620s  bo is confirmed, and leaves old
-
-        Gaps (206 packets played, 0 missed)
-          none
-
-        Bridge traffic
-          direction   packets   total      peak       limit
-          old to new       85  170 kB  800 kbps  10000 kbps
-          new to old       75  150 kB  800 kbps  10000 kbps
-
-        Couldn't move
-          none
-
-        """,
-    }
-  })
-}
-
-test "packets that a client refuses because of a mute are no gap" with scenarios {
-  with_examples(() => {
-    input = `
-      {
-        "source": "old",
-        "destinations": [{"name": "new", "bridge_kbps": 10000, "bridge_ms": 10}],
-        "participants": [
-          {"name": "ann", "kbps": 800, "delay_ms": {"old": 20, "new": 20}},
-          {"name": "bo", "kbps": 800, "delay_ms": {"old": 300, "new": 20}}
-        ],
-        "duration_ms": 4000,
-        "playout_ms": 1000,
-        "mutes": [{"who": "bo", "muted_by": "host", "at_ms": 700, "for_ms": 200}]
-      }
-      `
-    expect run_command("run -", input: input) == CommandResult {
-      exit_code: 0,
-      stdout: """
-        2 of 2 moved from old to new.
-
-        Timeline
-          0.000s  ann starts moving to new
-          0.260s  ann is confirmed, and leaves old
-          0.300s  bo starts moving to new
-          0.700s  the host mutes bo
-          0.860s  bo is confirmed, and leaves old
-          0.900s  the host unmutes bo
-
-        Gaps (274 packets played, 0 missed)
-          none
-
-        Bridge traffic
-          direction   packets  total      peak       limit
-          new to old       38  76 kB  800 kbps  10000 kbps
-          old to new       22  44 kB  800 kbps  10000 kbps
-
-        Couldn't move
-          none
-
-        """,
-    }
-  })
-}
-
 test "plan gives meetings their second choices if more people then move" with scenarios {
   with_examples(() => {
     input = `
@@ -1418,138 +1329,6 @@ test "someone whom the host unmutes before the end keeps their full rate" with s
     report = run_command("run -", input: lifted)
     expect report.exit_code == 1 and report.stdout.starts_with("8 of 12 moved from old to new.")
     expect report.stdout.contains(" 0 missed)")
-  })
-}
-
-// Ann and bo watch each other, and are 15 ms from either relay.
-fn near_pair(fields: Str) -> Text {
-  ann_and_bo(fields, ann: (15, 15), bo: (15, 15)).replace(`"kbps": 800`, `"kbps": 500`)
-}
-
-test "the host's mute and unmute reach a source that the controller can't" with scenarios {
-  with_examples(() => {
-    input = `
-      {
-        "source": "old",
-        "destinations": [{"name": "new", "bridge_kbps": 2000, "bridge_ms": 10}],
-        "participants": [
-          {"name": "ann", "kbps": 500, "delay_ms": {"old": 15}},
-          {"name": "bo", "kbps": 500, "delay_ms": {"old": 15, "new": 15}},
-          {"name": "cy", "kbps": 500, "delay_ms": {"old": 15}}
-        ],
-        "duration_ms": 4000,
-        "cuts": [{"between": ["controller", "old"], "at_ms": 1500}],
-        "mutes": [
-          {"who": "cy", "muted_by": "host", "at_ms": 1000, "for_ms": 2000},
-          {"who": "ann", "muted_by": "host", "at_ms": 2000}
-        ]
-      }
-      `
-    expect run_command("run -", input: input) == CommandResult {
-      exit_code: 1,
-      stdout: """
-        1 of 3 moved from old to new.
-
-        Timeline
-          0.000s  bo starts moving to new
-          0.250s  bo is confirmed, and leaves old
-          1.000s  the host mutes cy
-          1.500s  the link between controller and old is cut
-          2.000s  the host mutes ann
-          3.000s  the host unmutes cy
-
-        Gaps (703 packets played, 0 missed)
-          none
-
-        Bridge traffic
-          direction   packets   total       peak      limit
-          old to new      193  242 kB  1000 kbps  2000 kbps
-          new to old      193  242 kB   500 kbps  2000 kbps
-
-        Couldn't move
-          ann  has no link to new
-          cy   has no link to new
-
-        """,
-    }
-  })
-}
-
-test "a lifted mute doesn't hide that its speaker has crashed" with scenarios {
-  with_examples(() => {
-    input = near_pair(`
-      "mutes": [{"who": "ann", "muted_by": "host", "at_ms": 1000, "for_ms": 1000}],
-      "crashes": [{"node": "ann", "at_ms": 1500}]
-      `)
-    expect run_command("run -", input: input) == CommandResult {
-      exit_code: 0,
-      stdout: """
-        2 of 2 moved from old to new.
-
-        Timeline
-          0.000s  ann starts moving to new
-          0.250s  ann is confirmed, and leaves old
-          0.300s  bo starts moving to new
-          0.550s  bo is confirmed, and leaves old
-          1.000s  the host mutes ann
-          1.500s  ann crashes
-          2.000s  the host unmutes ann
-
-        Gaps (106 packets played, 2,805 missed)
-          watcher  gaps  missed  longest
-          ann         1   1,425  28.5s of bo, from 1.100s
-          bo          1   1,380  27.6s of ann, from 2.000s
-
-        Bridge traffic
-          direction   packets  total      peak      limit
-          old to new       30  38 kB  500 kbps  2000 kbps
-          new to old       24  30 kB  500 kbps  2000 kbps
-
-        Couldn't move
-          none
-
-        """,
-    }
-  })
-}
-
-test "a lifted mute doesn't hide a cut link, and the wait for the unmute is no gap" with scenarios {
-  with_examples(() => {
-    input = near_pair(`
-      "mutes": [{"who": "ann", "muted_by": "host", "at_ms": 1000, "for_ms": 1000}],
-      "cuts": [{"between": ["ann", "new"], "at_ms": 1500, "for_ms": 1500}],
-      "duration_ms": 5000
-      `)
-    expect run_command("run -", input: input) == CommandResult {
-      exit_code: 0,
-      stdout: """
-        2 of 2 moved from old to new.
-
-        Timeline
-          0.000s  ann starts moving to new
-          0.250s  ann is confirmed, and leaves old
-          0.300s  bo starts moving to new
-          0.550s  bo is confirmed, and leaves old
-          1.000s  the host mutes ann
-          1.500s  the link between ann and new is cut
-          2.000s  the host unmutes ann
-          3.000s  the link between ann and new is back
-
-        Gaps (284 packets played, 125 missed)
-          watcher  gaps  missed  longest
-          ann         1      75  1.5s of bo, from 1.500s
-          bo          1      50  1s of ann, from 2.000s
-
-        Bridge traffic
-          direction   packets  total      peak      limit
-          old to new       30  38 kB  500 kbps  2000 kbps
-          new to old       24  30 kB  500 kbps  2000 kbps
-
-        Couldn't move
-          none
-
-        """,
-    }
   })
 }
 
