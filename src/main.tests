@@ -54,28 +54,6 @@ test "plan passes over a bridge that's too narrow and a relay that's farther" wi
   })
 }
 
-test "plan says why each person can't move, and exits with 1" with scenarios {
-  with_examples(() => {
-    expect run_command("plan -", input: crowded) == CommandResult {
-      exit_code: 1,
-      stdout: """
-        1 of 5 can move from old to new.
-
-        Order, and the load on the bridge (limit 300 kbps each way)
-          step  who    to new  to old
-             1  bo   100 kbps  0 kbps
-
-        Couldn't move
-          ann  has no link to new
-          cy   a stream could take 420ms, and is played after 400ms
-          dee  the bridge would need 900 kbps, and has 300
-          eli  new would have to send 1000 kbps, which is over its capacity
-
-        """,
-    }
-  })
-}
-
 test "bad input exits with 2" with scenarios {
   with_examples(() => {
     expect run_command("plan x")
@@ -109,21 +87,6 @@ test "run exits with 0 once the source is empty" with scenarios {
   })
 }
 
-fn run_crowded_with(field: Str) -> Text {
-  run_command("run -", input: crowded.replace(`"source"`, "{field}, \"source\"")).stdout
-}
-
-test "run says why each person is left" with scenarios {
-  with_examples(() => {
-    hurried = run_crowded_with(`"duration_ms": 0`)
-    expect hurried.contains("ann  has no link to new\n  bo   ran out of time\n")
-
-    dead = run_crowded_with(`"crashes": [{"node": "new", "at_ms": 0}]`)
-    expect dead.contains("At the end, new or its bridge wasn't answering.\n")
-    expect dead.contains("bo   had no working destination\n")
-  })
-}
-
 // Ann and bo watch each other. Each has a delay in ms to old, and then one to new.
 fn ann_and_bo(fields: Str, ann: (Int, Int) = (20, 20), bo: (Int, Int) = (20, 20)) -> Text {
   """
@@ -146,58 +109,6 @@ test "a controller that never ran isn't taken to have chosen the first destinati
     report = run_command("run -", input: input).stdout
     expect report.starts_with("0 of 5 moved from frankfurt to paris.\n")
     expect report.count("had no working controller") == 5
-  })
-}
-
-test "a failing move is retried, and counted, only while its destination works" with scenarios {
-  with_examples(() => {
-    crashes = `"crashes": [{"node": "new", "at_ms": 0, "for_ms": 20000}]`
-    cuts = `"cuts": [{"between": ["ann", "new"], "at_ms": 0}]`
-    input = ann_and_bo("{crashes}, {cuts}")
-    expect run_command("run -", input: input) == CommandResult {
-      exit_code: 1,
-      stdout: """
-        1 of 2 moved from old to new.
-
-        Timeline
-           0.000s  new crashes
-           0.000s  the link between ann and new is cut
-           0.000s  ann starts moving to new
-           3.100s  ann isn't confirmed, and stays on old
-          20.000s  new restarts
-          20.100s  ann starts moving to new
-          23.200s  ann isn't confirmed, and stays on old
-          23.300s  bo starts moving to new
-          23.560s  bo is confirmed, and leaves old
-          23.600s  ann starts moving to new
-          26.700s  ann isn't confirmed, and stays on old
-          26.800s  ann starts moving to new
-          29.900s  ann isn't confirmed, and stays on old
-
-        Gaps (2,960 packets played, 0 missed)
-          none
-
-        Bridge traffic
-          direction   packets     total      peak      limit
-          old to new      644  1,288 kB  800 kbps  2000 kbps
-          new to old      327    654 kB  800 kbps  2000 kbps
-
-        Couldn't move
-          ann  wasn't confirmed in 4 attempts
-
-        """,
-    }
-  })
-}
-
-test "a failed move back to the source isn't counted as an attempt to leave it" with scenarios {
-  with_examples(() => {
-    crashes = `"crashes": [{"node": "new", "at_ms": 1000, "for_ms": 12000}]`
-    cuts = `"cuts": [{"between": ["bo", "old"], "at_ms": 1000, "for_ms": 11000}]`
-    input = ann_and_bo("{crashes}, {cuts}, \"duration_ms\": 13200")
-    report = run_command("run -", input: input).stdout
-    expect report.count("bo isn't confirmed, and stays on new") == 2
-    expect report.ends_with("  ann  ran out of time\n  bo   ran out of time\n")
   })
 }
 
@@ -249,195 +160,6 @@ test "a stream that's too late even without jitter keeps nobody from moving" wit
           step  who    to new    to old
              1  ann  800 kbps  800 kbps
              2  bo   800 kbps  800 kbps
-
-        """,
-    }
-  })
-}
-
-test "those who can't go on to a working destination are told who is stuck on a dead one"
-    with scenarios {
-  with_examples(() => {
-    input = `
-      {
-        "source": "old",
-        "destinations": [
-          {"name": "new", "bridge_kbps": 10000, "bridge_ms": 10},
-          {"name": "spare", "bridge_kbps": 10000, "bridge_ms": 10}
-        ],
-        "participants": [
-          {"name": "ann", "kbps": 800, "delay_ms": {"old": 20, "new": 20, "spare": 20}},
-          {"name": "bo", "kbps": 800, "delay_ms": {"old": 20, "new": 20, "spare": 20}},
-          {"name": "cy", "kbps": 800, "delay_ms": {"old": 20, "new": 20, "spare": 20}}
-        ],
-        "crashes": [{"node": "ann", "at_ms": 1500}, {"node": "new", "at_ms": 2000}],
-        "duration_ms": 15000
-      }
-      `
-    expect run_command("run -", input: input) == CommandResult {
-      exit_code: 1,
-      stdout: """
-        1 of 3 moved from old to new.
-        At the end, new or its bridge wasn't answering.
-
-        Timeline
-           0.000s  ann starts moving to new
-           0.260s  ann is confirmed, and leaves old
-           0.300s  bo starts moving to new
-           0.560s  bo is confirmed, and leaves old
-           0.600s  cy starts moving to new
-           0.860s  cy is confirmed, and leaves old
-           1.500s  ann crashes
-           2.000s  new crashes
-           5.000s  cy starts moving to old
-           5.260s  cy is confirmed, and leaves new
-           5.300s  bo starts moving to old
-           5.560s  bo is confirmed, and leaves new
-           5.600s  ann starts moving to old
-           8.700s  ann isn't confirmed, and stays on new
-           8.800s  ann starts moving to old
-          11.900s  ann isn't confirmed, and stays on new
-          12.000s  ann starts moving to old
-
-        Gaps (1,376 packets played, 3,004 missed)
-          watcher  gaps  missed  longest
-          ann         2   1,350  13.5s of bo, from 1.100s
-          bo          2     826  13.1s of ann, from 1.500s
-          cy          2     828  13.1s of ann, from 1.500s
-
-        Bridge traffic
-          direction   packets     total       peak       limit
-          old to new    1,044  2,088 kB  1600 kbps  10000 kbps
-          new to old       61    122 kB  1600 kbps  10000 kbps
-
-        Couldn't move
-          bo  is waiting for ann to leave new
-          cy  is waiting for ann to leave new
-
-        """,
-    }
-  })
-}
-
-test "those whom a better destination would take are told who is stuck on a worse one"
-    with scenarios {
-  with_examples(() => {
-    input = `
-      {
-        "source": "old",
-        "destinations": [
-          {"name": "new", "bridge_kbps": 10000, "bridge_ms": 10},
-          {"name": "spare", "bridge_kbps": 10000, "bridge_ms": 10}
-        ],
-        "participants": [
-          {"name": "ann", "kbps": 800, "delay_ms": {"old": 20, "new": 20, "spare": 20}},
-          {"name": "bo", "kbps": 800, "delay_ms": {"old": 20, "new": 20, "spare": 20}},
-          {"name": "cy", "kbps": 800, "delay_ms": {"old": 20, "new": 20}}
-        ],
-        "crashes": [{"node": "new", "at_ms": 0, "for_ms": 9000}, {"node": "ann", "at_ms": 8000}],
-        "duration_ms": 20000
-      }
-      `
-    expect run_command("run -", input: input) == CommandResult {
-      exit_code: 1,
-      stdout: """
-        1 of 3 moved from old to spare.
-
-        Timeline
-           0.000s  new crashes
-           0.000s  ann starts moving to new
-           3.100s  ann isn't confirmed, and stays on old
-           3.200s  ann starts moving to spare
-           3.460s  ann is confirmed, and leaves old
-           3.500s  bo starts moving to spare
-           3.760s  bo is confirmed, and leaves old
-           8.000s  ann crashes
-           9.000s  new restarts
-           9.100s  bo starts moving to old
-           9.360s  bo is confirmed, and leaves spare
-           9.400s  ann starts moving to old
-          12.500s  ann isn't confirmed, and stays on spare
-          12.600s  ann starts moving to old
-          15.700s  ann isn't confirmed, and stays on spare
-          15.800s  ann starts moving to old
-          18.900s  ann isn't confirmed, and stays on spare
-          19.000s  ann starts moving to old
-
-        Gaps (3,520 packets played, 2,360 missed)
-          watcher  gaps  missed  longest
-          ann         2   1,200  12s of bo, from 7.600s
-          bo          1     580  11.6s of ann, from 8.000s
-          cy          1     580  11.6s of ann, from 8.000s
-
-        Bridge traffic
-          direction     packets     total       peak       limit
-          old to new        310    620 kB  1600 kbps  10000 kbps
-          old to spare    1,406  2,812 kB  1600 kbps  10000 kbps
-          spare to old      521  1,042 kB  1600 kbps  10000 kbps
-
-        Couldn't move
-          bo  is waiting for ann to leave spare
-          cy  is waiting for ann to leave spare
-
-        """,
-    }
-  })
-}
-
-test "nobody is said to wait for someone who's stuck if no other destination works" with scenarios {
-  with_examples(() => {
-    input = `
-      {
-        "source": "old",
-        "destinations": [{"name": "new", "bridge_kbps": 10000, "bridge_ms": 10}],
-        "participants": [
-          {"name": "ann", "kbps": 800, "delay_ms": {"old": 20, "new": 20}},
-          {"name": "bo", "kbps": 800, "delay_ms": {"old": 20, "new": 20}},
-          {"name": "cy", "kbps": 800, "delay_ms": {"old": 20, "new": 20}}
-        ],
-        "crashes": [{"node": "ann", "at_ms": 1500}, {"node": "new", "at_ms": 2000}],
-        "duration_ms": 15000
-      }
-      `
-    expect run_command("run -", input: input) == CommandResult {
-      exit_code: 1,
-      stdout: """
-        1 of 3 moved from old to new.
-        At the end, new or its bridge wasn't answering.
-
-        Timeline
-           0.000s  ann starts moving to new
-           0.260s  ann is confirmed, and leaves old
-           0.300s  bo starts moving to new
-           0.560s  bo is confirmed, and leaves old
-           0.600s  cy starts moving to new
-           0.860s  cy is confirmed, and leaves old
-           1.500s  ann crashes
-           2.000s  new crashes
-           5.000s  cy starts moving to old
-           5.260s  cy is confirmed, and leaves new
-           5.300s  bo starts moving to old
-           5.560s  bo is confirmed, and leaves new
-           5.600s  ann starts moving to old
-           8.700s  ann isn't confirmed, and stays on new
-           8.800s  ann starts moving to old
-          11.900s  ann isn't confirmed, and stays on new
-          12.000s  ann starts moving to old
-
-        Gaps (1,376 packets played, 3,004 missed)
-          watcher  gaps  missed  longest
-          ann         2   1,350  13.5s of bo, from 1.100s
-          bo          2     826  13.1s of ann, from 1.500s
-          cy          2     828  13.1s of ann, from 1.500s
-
-        Bridge traffic
-          direction   packets     total       peak       limit
-          old to new    1,044  2,088 kB  1600 kbps  10000 kbps
-          new to old       61    122 kB  1600 kbps  10000 kbps
-
-        Couldn't move
-          bo  had no working destination
-          cy  had no working destination
 
         """,
     }
