@@ -1,7 +1,7 @@
 // These tests run the real main on a simulated machine.
 import server/scenarios { CommandResult, run_command, write_file }
 
-const examples = embed "../examples/"
+pub const examples = embed "../examples/"
 const rough_report: [u8] = embed "../test/golden/rough.txt"
 
 // Runs one command on a machine that has nothing but these files.
@@ -189,314 +189,6 @@ test "an all-hands crosses a bridge that couldn't carry its muted audience" with
 
         """,
     }
-  })
-}
-
-test "an audience moves without a gap, to a destination with just enough for the speakers"
-    with scenarios {
-  with_examples(() => {
-    input = `
-      {
-        "source": "old",
-        "destinations": [
-          {"name": "new", "bridge_kbps": 1500, "bridge_ms": 10, "capacity_kbps": 6000}
-        ],
-        "participants": [
-          {"name": "ann", "kbps": 900, "delay_ms": {"old": 15, "new": 15}},
-          {"name": "bo", "kbps": 600, "delay_ms": {"old": 15, "new": 15}},
-          {"name": "cy", "kbps": 800, "delay_ms": {"old": 15, "new": 15}},
-          {"name": "dee", "kbps": 800, "delay_ms": {"old": 15, "new": 15}},
-          {"name": "eli", "kbps": 800, "delay_ms": {"old": 15, "new": 15}}
-        ],
-        "mutes": [
-          {"who": "cy", "muted_by": "host", "at_ms": 0},
-          {"who": "dee", "muted_by": "host", "at_ms": 0},
-          {"who": "eli", "muted_by": "host", "at_ms": 0}
-        ],
-        "duration_ms": 3000
-      }
-      `
-    expect run_command("run -", input: input) == CommandResult {
-      stdout: """
-        5 of 5 moved from old to new.
-
-        Timeline
-          0.000s  the host mutes cy
-          0.000s  the host mutes dee
-          0.000s  the host mutes eli
-          0.000s  ann starts moving to new
-          0.250s  ann is confirmed, and leaves old
-          0.300s  bo starts moving to new
-          0.550s  bo is confirmed, and leaves old
-          0.600s  cy starts moving to new
-          0.850s  cy is confirmed, and leaves old
-          0.900s  dee starts moving to new
-          1.150s  dee is confirmed, and leaves old
-          1.200s  eli starts moving to new
-          1.450s  eli is confirmed, and leaves old
-
-        Gaps (1,052 packets played, 0 missed)
-          none
-
-        Bridge traffic
-          direction   packets   total       peak      limit
-          old to new       30   45 kB   600 kbps  1500 kbps
-          new to old      123  237 kB  1500 kbps  1500 kbps
-
-        Couldn't move
-          none
-
-        """,
-    }
-  })
-}
-
-test "what the audience watches counts against a capacity" with scenarios {
-  with_examples(() => {
-    input = `
-      {
-        "source": "old",
-        "destinations": [
-          {"name": "new", "bridge_kbps": 1500, "bridge_ms": 10, "capacity_kbps": 5999}
-        ],
-        "participants": [
-          {"name": "ann", "kbps": 900, "delay_ms": {"old": 15, "new": 15}},
-          {"name": "bo", "kbps": 600, "delay_ms": {"old": 15, "new": 15}},
-          {"name": "cy", "kbps": 800, "delay_ms": {"old": 15, "new": 15}},
-          {"name": "dee", "kbps": 800, "delay_ms": {"old": 15, "new": 15}},
-          {"name": "eli", "kbps": 800, "delay_ms": {"old": 15, "new": 15}}
-        ],
-        "mutes": [
-          {"who": "cy", "muted_by": "host", "at_ms": 0},
-          {"who": "dee", "muted_by": "host", "at_ms": 0},
-          {"who": "eli", "muted_by": "host", "at_ms": 0}
-        ]
-      }
-      `
-    expect run_command("plan -", input: input) == CommandResult {
-      exit_code: 1,
-      stdout: """
-        4 of 5 can move from old to new.
-
-        Order, and the load on the bridge (limit 1500 kbps each way)
-          step  who    to new     to old
-             1  ann  600 kbps   900 kbps
-             2  bo   600 kbps  1500 kbps
-             3  cy     0 kbps  1500 kbps
-             4  dee    0 kbps  1500 kbps
-
-        Couldn't move
-          eli  new would have to send 6000 kbps, which is over its capacity
-
-        """,
-    }
-  })
-}
-
-test "a later mute frees nothing, and nor does a person's own" with scenarios {
-  with_examples(() => {
-    input = `
-      {
-        "source": "old",
-        "destinations": [{"name": "new", "bridge_kbps": 3200, "bridge_ms": 10}],
-        "participants": [
-          {"name": "ann", "kbps": 900, "delay_ms": {"old": 15, "new": 15}},
-          {"name": "bo", "kbps": 600, "delay_ms": {"old": 15, "new": 15}},
-          {"name": "cy", "kbps": 800, "delay_ms": {"old": 15, "new": 15}},
-          {"name": "dee", "kbps": 800, "delay_ms": {"old": 15, "new": 15}},
-          {"name": "eli", "kbps": 800, "delay_ms": {"old": 15, "new": 15}}
-        ],
-        "mutes": [
-          {"who": "cy", "muted_by": "host", "at_ms": 0},
-          {"who": "dee", "muted_by": "host", "at_ms": 1},
-          {"who": "eli", "muted_by": "participant", "at_ms": 0}
-        ]
-      }
-      `
-    expect run_command("plan -", input: input) == CommandResult {
-      stdout: """
-        5 of 5 can move from old to new.
-
-        Order, and the load on the bridge (limit 3200 kbps each way)
-          step  who     to new     to old
-             1  ann  2200 kbps   900 kbps
-             2  bo   2200 kbps  1500 kbps
-             3  cy   1600 kbps  1500 kbps
-             4  dee  1600 kbps  2300 kbps
-             5  eli   800 kbps  2300 kbps
-
-        """,
-    }
-  })
-}
-
-test "the audience needs a link, and the rule on delay covers its streams" with scenarios {
-  with_examples(() => {
-    input = `
-      {
-        "source": "old",
-        "destinations": [{"name": "new", "bridge_kbps": 1500, "bridge_ms": 10}],
-        "participants": [
-          {"name": "ann", "kbps": 900, "delay_ms": {"old": 15, "new": 15}},
-          {"name": "bo", "kbps": 600, "delay_ms": {"old": 15, "new": 15}},
-          {"name": "cy", "kbps": 800, "delay_ms": {"old": 15, "new": 390}},
-          {"name": "dee", "kbps": 800, "delay_ms": {"old": 15}}
-        ],
-        "mutes": [
-          {"who": "cy", "muted_by": "host", "at_ms": 0},
-          {"who": "dee", "muted_by": "host", "at_ms": 0}
-        ]
-      }
-      `
-    expect run_command("plan -", input: input) == CommandResult {
-      exit_code: 1,
-      stdout: """
-        2 of 4 can move from old to new.
-
-        Order, and the load on the bridge (limit 1500 kbps each way)
-          step  who    to new     to old
-             1  ann  600 kbps   900 kbps
-             2  bo   600 kbps  1500 kbps
-
-        Couldn't move
-          cy   a stream could take 405ms, and is played after 400ms
-          dee  has no link to new
-
-        """,
-    }
-  })
-}
-
-test "a meeting's share and room leave out its audience" with scenarios {
-  with_examples(() => {
-    input = `
-      {
-        "source": "old",
-        "destinations": [
-          {"name": "new", "bridge_kbps": 1400, "bridge_ms": 10, "capacity_kbps": 3000}
-        ],
-        "meetings": [
-          {"name": "allhands", "participants": [
-            {"name": "ann", "kbps": 800, "delay_ms": {"old": 15, "new": 15}},
-            {"name": "bo", "kbps": 800, "delay_ms": {"old": 15, "new": 15}},
-            {"name": "cy", "kbps": 800, "delay_ms": {"old": 15, "new": 15}},
-            {"name": "dee", "kbps": 800, "delay_ms": {"old": 15, "new": 15}}
-          ]},
-          {"name": "sales", "participants": [
-            {"name": "eli", "kbps": 600, "delay_ms": {"old": 15, "new": 15}},
-            {"name": "fay", "kbps": 600, "delay_ms": {"old": 15, "new": 15}}
-          ]}
-        ],
-        "mutes": [
-          {"who": "bo", "muted_by": "host", "at_ms": 0},
-          {"who": "cy", "muted_by": "host", "at_ms": 0},
-          {"who": "dee", "muted_by": "host", "at_ms": 0},
-          {"who": "fay", "muted_by": "host", "at_ms": 0}
-        ]
-      }
-      `
-    expect run_command("plan -", input: input) == CommandResult {
-      stdout: """
-        6 of 6 can move from old.
-
-        Meetings
-          meeting   to      share  order
-          allhands  new  800 kbps  ann, bo, cy, dee
-          sales     new  600 kbps  eli, fay
-
-        """,
-    }
-  })
-}
-
-test "meetings move side by side in the bandwidth that their audiences don't need" with scenarios {
-  with_examples(() => {
-    input = `
-      {
-        "source": "old",
-        "destinations": [
-          {"name": "new", "bridge_kbps": 1400, "bridge_ms": 10, "capacity_kbps": 3000}
-        ],
-        "meetings": [
-          {"name": "allhands", "participants": [
-            {"name": "ann", "kbps": 800, "delay_ms": {"old": 15, "new": 15}},
-            {"name": "bo", "kbps": 800, "delay_ms": {"old": 15, "new": 15}},
-            {"name": "cy", "kbps": 800, "delay_ms": {"old": 15, "new": 15}},
-            {"name": "dee", "kbps": 800, "delay_ms": {"old": 15, "new": 15}}
-          ]},
-          {"name": "sales", "participants": [
-            {"name": "eli", "kbps": 600, "delay_ms": {"old": 15, "new": 15}},
-            {"name": "fay", "kbps": 600, "delay_ms": {"old": 15, "new": 15}}
-          ]}
-        ],
-        "mutes": [
-          {"who": "bo", "muted_by": "host", "at_ms": 0},
-          {"who": "cy", "muted_by": "host", "at_ms": 0},
-          {"who": "dee", "muted_by": "host", "at_ms": 0},
-          {"who": "fay", "muted_by": "host", "at_ms": 0}
-        ],
-        "duration_ms": 3000
-      }
-      `
-    expect run_command("run -", input: input) == CommandResult {
-      stdout: """
-        6 of 6 moved from old.
-
-        Meetings
-          meeting   to    moved
-          allhands  new  4 of 4
-          sales     new  2 of 2
-
-        Timeline
-          0.000s  the host mutes bo
-          0.000s  the host mutes cy
-          0.000s  the host mutes dee
-          0.000s  the host mutes fay
-          0.000s  ann starts moving to new
-          0.000s  eli starts moving to new
-          0.250s  ann is confirmed, and leaves old
-          0.250s  eli is confirmed, and leaves old
-          0.300s  bo starts moving to new
-          0.300s  fay starts moving to new
-          0.550s  bo is confirmed, and leaves old
-          0.550s  fay is confirmed, and leaves old
-          0.600s  cy starts moving to new
-          0.850s  cy is confirmed, and leaves old
-          0.900s  dee starts moving to new
-          1.150s  dee is confirmed, and leaves old
-
-        Gaps (530 packets played, 0 missed)
-          none
-
-        Bridge traffic
-          direction   packets   total       peak      limit
-          new to old       78  144 kB  1400 kbps  1400 kbps
-
-        Couldn't move
-          none
-
-        """,
-    }
-  })
-}
-
-// At 0 kbps all twelve would have moved, and cy would then take new over its capacity.
-test "someone whom the host unmutes before the end keeps their full rate" with scenarios {
-  with_examples(() => {
-    (_, file) = examples.first_where(((name, _)) => name == "allhands.json") else panic("no file")
-    input = file.utf8_lossy()
-      .replace(`"bridge_ms": 10`, `"bridge_ms": 10, "capacity_kbps": 17600`)
-      .replace(`"mutes"`, `"duration_ms": 6000, "mutes"`)
-    expect run_command("run -", input: input).exit_code == 0
-
-    lifted = input.replace(`"who": "cy"`, `"who": "cy", "for_ms": 5000`)
-    later =
-      input.replace(`"cy", "muted_by": "host", "at_ms": 0`, `"cy", "muted_by": "host", "at_ms": 1`)
-    expect run_command("plan -", input: lifted) == run_command("plan -", input: later)
-
-    report = run_command("run -", input: lifted)
-    expect report.exit_code == 1 and report.stdout.starts_with("8 of 12 moved from old to new.")
-    expect report.stdout.contains(" 0 missed)")
   })
 }
 

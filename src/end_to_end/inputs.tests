@@ -2,7 +2,7 @@
 // the inputs at the end, and changes just the fields that it's about.
 import json { Json }
 import server/scenarios { CommandResult }
-import ../main { movecall }
+import ../main { examples, movecall }
 
 // These have the file's form. They're apart from the types that read it, so that a field which is
 // renamed there fails the tests. A none is left out of the file.
@@ -44,6 +44,12 @@ pub fn plan(input: Input) -> CommandResult { movecall("plan -", json.encode(inpu
 
 pub fn run(input: Input, seed: Int? = none) -> CommandResult {
   movecall(if seed is some(number) { "run - --seed {number}" } else { "run -" }, json.encode(input))
+}
+
+// One of the files in examples/.
+pub fn example(name: Str) -> Input {
+  (_, contents) = examples.first_where(((file, _)) => file == name) else panic("no such example")
+  json.decode_strict<Input>(contents) catch e { panic("{e}") }
 }
 
 // The relays that someone can reach, each with its delay in ms.
