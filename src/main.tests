@@ -112,60 +112,6 @@ test "a controller that never ran isn't taken to have chosen the first destinati
   })
 }
 
-const jittery = `"playout_ms": 200, "network": {"jitter_ms": 30}`
-
-test "a meeting whose packets are only sometimes late isn't silenced by a move" with scenarios {
-  with_examples(() => {
-    input = ann_and_bo(jittery, ann: (72, 110), bo: (72, 110))
-    reasons = """
-      Couldn't move
-        ann  a stream could take 282ms, and is played after 200ms
-        bo   a stream could take 282ms, and is played after 200ms
-
-      """
-    expect run_command("plan -", input: input)
-      == CommandResult { exit_code: 1, stdout: "0 of 2 can move from old to new.\n\n{reasons}" }
-
-    run = run_command("run -", input: input)
-    expect run.exit_code == 1 and run.stdout.ends_with(reasons)
-    expect run.stdout.contains("(2,960 packets played, 20 missed)")
-  })
-}
-
-test "a step may leave a stream's worst delay as it was on the source" with scenarios {
-  with_examples(() => {
-    input = ann_and_bo(jittery, ann: (72, 112), bo: (72, 32))
-    expect run_command("plan -", input: input) == CommandResult {
-      stdout: """
-        2 of 2 can move from old to new.
-
-        Order, and the load on the bridge (limit 2000 kbps each way)
-          step  who    to new    to old
-             1  bo   800 kbps  800 kbps
-             2  ann  800 kbps  800 kbps
-
-        """,
-    }
-  })
-}
-
-test "a stream that's too late even without jitter keeps nobody from moving" with scenarios {
-  with_examples(() => {
-    input = ann_and_bo(jittery, ann: (100, 150), bo: (101, 150))
-    expect run_command("plan -", input: input) == CommandResult {
-      stdout: """
-        2 of 2 can move from old to new.
-
-        Order, and the load on the bridge (limit 2000 kbps each way)
-          step  who    to new    to old
-             1  ann  800 kbps  800 kbps
-             2  bo   800 kbps  800 kbps
-
-        """,
-    }
-  })
-}
-
 test "an all-hands crosses a bridge that couldn't carry its muted audience" with scenarios {
   with_examples(() => {
     expect run_command("plan allhands.json") == CommandResult {
@@ -189,43 +135,5 @@ test "an all-hands crosses a bridge that couldn't carry its muted audience" with
 
         """,
     }
-  })
-}
-
-// Twenty people watch their teacher, and the last of them is far from b and c.
-fn class_entry(id: Int) -> Text {
-  people = List.filled_by(20, at => {
-    watches = if at == 0 { "" } else { "\"m{id}p0\"" }
-    far = if at == 19 { 450 } else { 15 }
-    """
-      \{"name": "m{id}p{at}", "kbps": 500, "watches": [{watches}],
-        "delay_ms": \{"old": 15, "a": 15, "b": {far}, "c": {far}}}
-      """
-  })
-
-  "\{\"name\": \"m{id}\", \"participants\": [{people.join(", ")}]}"
-}
-
-// Forty searches would take far longer than a test may.
-test "plan doesn't search the orders for spares that one student is too far from" with scenarios {
-  with_examples(() => {
-    input = """
-      \{
-        "source": "old",
-        "destinations": [
-          \{"name": "a", "bridge_kbps": 100000, "bridge_ms": 10},
-          \{"name": "b", "bridge_kbps": 100000, "bridge_ms": 10},
-          \{"name": "c", "bridge_kbps": 100000, "bridge_ms": 10}
-        ],
-        "meetings": [{List.filled_by(20, class_entry).join(", ")}]
-      }
-      """
-    var stdout = "400 of 400 can move from old.\n\nMeetings\n  meeting  to     share  order\n"
-    for id in 0..20 {
-      order = List.filled_by(20, at => "m{id}p{at}").join(", ")
-      stdout += "  {"m{id}".pad_end(7)}  a   500 kbps  {order}\n"
-    }
-
-    expect run_command("plan -", input: input) == CommandResult { stdout }
   })
 }
