@@ -1,6 +1,8 @@
 // Runs in which the controller crashes, or is cut from the source.
 import server/scenarios { CommandResult }
-import ./inputs { Input, ann_and_bo, crash, cut, pair_with_a_spare, person, run, usual, wide_new }
+import ./inputs {
+  Input, ann_and_bo, crash, cut, example, pair_with_a_spare, person, run, usual, wide_new,
+}
 
 with scenarios
 
@@ -61,6 +63,13 @@ test "a move that a crashed controller left unfinished is put down to it" {
 
       """,
   }
+}
+
+test "a controller that never ran isn't taken to have chosen the first destination" {
+  input = Input { ..example("fallback.json"), crashes: [crash("controller", at_ms: 0)] }
+  report = run(input).stdout
+  expect report.starts_with("0 of 5 moved from frankfurt to paris.\n")
+  expect report.count("had no working controller") == 5
 }
 
 test "a crashed controller and a cut bridge are both reported" {
