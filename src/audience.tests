@@ -49,7 +49,7 @@ test "the audience is just those whom a run shows muted by the host at 0, and ne
 
   duration = 1ms * rng.between(1, 6)
   var muted = Set<PersonId>()
-  scenario = Scenario { meeting: Frozen.of(all_watch_all(3)), duration, incidents }
+  scenario = Scenario { everyone: Frozen.of(all_watch_all(3)), duration, incidents }
   _ = simulation.run(scenario, seed, (time, observation) => {
     if observation is :began(:muted(person, :host)) and time == 0s { muted.add(person) }
     if observation is :ended(:muted(person, :host)) { muted.swap_remove(person) }

@@ -37,8 +37,8 @@ data Record {
 }
 
 pub fn Audit.new(bulletin: Frozen<Bulletin>) -> Audit {
-  people = List.filled(bulletin.meeting().people.size, Record {})
-  relays = List.filled_by(bulletin.meeting().sites.size, relay => CapacityMeter(relay, bulletin))
+  people = List.filled(bulletin.everyone().people.size, Record {})
+  relays = List.filled_by(bulletin.everyone().sites.size, relay => CapacityMeter(relay, bulletin))
   Audit { traffic: Traffic(), people, relays, bulletin }
 }
 

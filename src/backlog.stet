@@ -17,8 +17,8 @@ pub type Backlog {
 
 pub fn Backlog.new(bulletin: Frozen<Bulletin>, destination: RelayId) -> Backlog {
   Backlog {
-    limit_kbps: bulletin.meeting().sites[destination].bridge_kbps,
-    burst: packet_interval + bulletin.meeting().jitter,
+    limit_kbps: bulletin.everyone().sites[destination].bridge_kbps,
+    burst: packet_interval + bulletin.everyone().jitter,
     bulletin,
   }
 }
@@ -28,7 +28,7 @@ pub fn Backlog.add(edit self, speaker: PersonId, bulletin: Frozen<Bulletin>, now
 
   // A stream that a step starts may come right behind the last packet of one that it stops, so
   // it's allowed one burst of its own.
-  kbps = bulletin.meeting().people[speaker].kbps
+  kbps = bulletin.everyone().people[speaker].kbps
   is_starting = @streams.add(speaker) and not @earlier_streams.has(speaker)
   allowance = if is_starting and now < @settles_at { bits_in(@burst, kbps) } else { 0 }
 

@@ -59,11 +59,11 @@ pub fn held_room(rosters: [Frozen<Roster>], relay: RelayId) -> Int {
 
 // The kbps of this destination's bridge that no meeting holds.
 pub fn Bulletin.free_share(self, relay: RelayId) -> Int {
-  @meeting().sites[relay].bridge_kbps - held_share(@rosters, relay)
+  @everyone().sites[relay].bridge_kbps - held_share(@rosters, relay)
 }
 
 // Everyone, as though they were in one meeting.
-pub fn Bulletin.meeting(self) -> read Meeting { @directory.everyone.value }
+pub fn Bulletin.everyone(self) -> read Meeting { @directory.everyone.value }
 
 pub fn Bulletin.places_alike(self, other: Bulletin) -> Bool {
   @directory.ids().all(id => @rosters[id].placement == other.rosters[id].placement)

@@ -18,17 +18,17 @@ pub fn CapacityMeter.record(
   copies: Int,
   bulletin: Frozen<Bulletin>,
 ) -> Bool {
-  capacity = bulletin.meeting().sites[@relay].capacity_kbps else return true
+  capacity = bulletin.everyone().sites[@relay].capacity_kbps else return true
   if bulletin.version != @bulletin.version { @follow(bulletin) }
   edit kbps = @kbps_by_number.get_or_insert(packet.number, 0)
-  kbps += copies * bulletin.meeting().people[packet.speaker].kbps
+  kbps += copies * bulletin.everyone().people[packet.speaker].kbps
   kbps <= capacity
 }
 
 // A slow packet may go to someone who took the place of a watcher of a fast one with the same
 // number. So the count starts again when someone leaves, and goes on through any other change.
 fn CapacityMeter.follow(edit self, bulletin: Frozen<Bulletin>) {
-  has_anyone_left = bulletin.meeting().everyone().any(person => {
+  has_anyone_left = bulletin.everyone().person_ids().any(person => {
     @bulletin.is_on(person, @relay) and not bulletin.is_on(person, @relay)
   })
 

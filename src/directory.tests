@@ -8,12 +8,12 @@ test "each meeting numbers its own people from 0" {
   expect second.map(person => "{person.name} {person.watches} {person.watchers}")
     == ["p2 [1, 2] [1, 2]", "p3 [0, 2] [0, 2]", "p4 [0, 1] [0, 1]"]
   expect directory.seats[3] == Seat { meeting: 1, person: 1 }
-  expect directory.seats.map(seat => directory.person_at(seat)) == everyone.everyone()
+  expect directory.seats.map(seat => directory.person_at(seat)) == everyone.person_ids()
 }
 
 test "without groups, everyone is in one meeting" {
   everyone = Frozen.of(meeting_of(each(0, 3), 0, (_, _) => true))
   directory = Directory(everyone)
   expect directory.is_lone() and directory.meetings == [everyone]
-  expect directory.seats.map(seat => seat.person) == everyone.everyone()
+  expect directory.seats.map(seat => seat.person) == everyone.person_ids()
 }

@@ -66,7 +66,7 @@ pub fn Dispatcher.heartbeat(edit self, now: Duration) -> List<Signal> {
 
   bulletin = Frozen.of(@bulletin)
   var signals = List.filled_by(
-    bulletin.meeting().sites.size,
+    bulletin.everyone().sites.size,
     relay => Signal.to_relay(relay, :update(bulletin)),
   )
   for meeting in 0..@controllers.size {
@@ -82,7 +82,7 @@ pub fn Dispatcher.heartbeat(edit self, now: Duration) -> List<Signal> {
 fn Dispatcher.take_turns(edit self, now: Duration) {
   @assignment = @assign_afresh((meeting, relay) => @controllers[meeting].is_usable(relay, now))
   if @assignment.is_cut_short { @was_cut_short = true }
-  var free = List.filled_by(@bulletin.meeting().sites.size, relay => @bulletin.free_share(relay))
+  var free = List.filled_by(@bulletin.everyone().sites.size, relay => @bulletin.free_share(relay))
 
   for meeting in @bulletin.directory.ids().sorted_by(id => @called_off.get(id) else 0) {
     roster = @bulletin.rosters[meeting]
@@ -116,7 +116,7 @@ fn Dispatcher.take_turn(edit self, meeting: MeetingId, destination: RelayId, now
 // Assigns the meetings that hold nothing, among the destinations that are open to them and the room
 // that isn't held.
 pub fn Dispatcher.assign_afresh(self, is_open: fn(MeetingId, RelayId) -> Bool) -> Assignment {
-  var free = all_room(@bulletin.meeting())
+  var free = all_room(@bulletin.everyone())
   for relay, edit kbps in free { kbps -= held_room(@bulletin.rosters, relay) }
   requests = List.filled_by(@needs.size, meeting => {
     holds_nothing = not @bulletin.rosters[meeting].holds_room()

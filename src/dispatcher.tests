@@ -16,7 +16,7 @@ fn run_of(
   incidents: [Incident] = [],
 ) -> Outcome {
   groups = in_groups(sizes)
-  simulate_move(Scenario { meeting: Frozen.of(everyone), groups, duration, incidents }, 1)
+  simulate_move(Scenario { everyone: Frozen.of(everyone), groups, duration, incidents }, 1)
 }
 
 // When each move began in ms, whose it was, and where to.
@@ -116,7 +116,7 @@ fn crowded(edit rng: Rng, duration: Duration, has_audience: Bool) -> Scenario {
     if rng.chance(0.7) { everyone.sites[relay].capacity_kbps = u32(rooms) }
   }
 
-  Scenario { meeting: Frozen.of(everyone), groups: in_groups(sizes), duration, incidents }
+  Scenario { everyone: Frozen.of(everyone), groups: in_groups(sizes), duration, incidents }
 }
 
 // It's over within nine seconds.
@@ -145,7 +145,7 @@ fn expect_nothing_overbooked(scenario: Scenario, outcome: Outcome) -> List<Relay
 
     held[id] = if is_moving[id] or arrived[id] > 0 { destination } else { none }
 
-    site = scenario.meeting.sites[destination]
+    site = scenario.everyone.sites[destination]
     there = directory.ids().filter(other => held[other] == destination)
     split =
       there.filter(other => is_moving[other] or arrived[other] < needs[other].meeting.people.size)
@@ -166,7 +166,7 @@ test "lost signals and a crashing controller cost no packets, and the plan is ca
   var scenario = crowded(edit rng, 25s, has_audience: each(false, true))
   scenario.faults = Faults { signal_loss: 0.2 * rng.float(), signal_repeat: 0.2 }
   scenario.incidents += List.filled_by(2, _ => brief(edit rng, :down(:controller)))
-  for person in rng.sample(scenario.meeting.everyone(), 2) {
+  for person in rng.sample(scenario.everyone.person_ids(), 2) {
     scenario.incidents.push(brief(edit rng, :muted(person, :host)))
   }
 
@@ -183,7 +183,7 @@ test "whatever breaks, nothing is overloaded or overbooked, and no meeting stays
   set_time_limit(120s)
   var rng = random.new(seed)
   var scenario = crowded(edit rng, 15s, has_audience: each(false, true))
-  nodes = scenario.meeting.nodes()
+  nodes = scenario.everyone.nodes()
   scenario.incidents += List.filled_by(8, _ => {
     relay = Node.relay(rng.below(3))
     other = nodes[rng.below(nodes.size)]
@@ -221,7 +221,7 @@ test "each heartbeat starts just the meetings whose turn it is, and the rest are
   limit = rng.between(3, 5)  // In 100 kbps, as the shares are.
   var everyone = side_by_side(sizes, u32(100 * limit))
   everyone.sites[2].bridge_kbps = 0
-  cuts = everyone.everyone().filter(_ => rng.chance(0.3)).map(person => {
+  cuts = everyone.person_ids().filter(_ => rng.chance(0.3)).map(person => {
     Incident {
       condition: :cut(:client(person), :relay(1)),
       start: 0s,

@@ -18,7 +18,7 @@ pub type Reception {
 data Subscription { watcher: PersonId, stream: Size }
 
 pub type GapFinder {
-  meeting: Frozen<Meeting>,
+  everyone: Frozen<Meeting>,
   pub readonly receptions: List<Reception>,
   subscriptions: List<List<Subscription>>,  // For each speaker.
   withheld: Map<Int, Set<PersonId>> = Map(),  // For each number, whose packets a mute covers.
@@ -26,20 +26,20 @@ pub type GapFinder {
   due: List<List<Size>>,  // For each watcher, the streams that no mute covered as its turn began.
 }
 
-pub fn GapFinder.new(meeting: Frozen<Meeting>) -> GapFinder {
-  var subscriptions = List.filled(meeting.people.size, List<Subscription>())
-  for watcher, person in meeting.people {
+pub fn GapFinder.new(everyone: Frozen<Meeting>) -> GapFinder {
+  var subscriptions = List.filled(everyone.people.size, List<Subscription>())
+  for watcher, person in everyone.people {
     for stream, speaker in person.watches {
       subscriptions[speaker].push(Subscription { watcher, stream })
     }
   }
 
-  receptions = meeting.people.map(person => Reception {
+  receptions = everyone.people.map(person => Reception {
     latest: person.watches.map(speaker => Gap { speaker, first_number: 0, packets: 0 }),
   })
 
-  due = List.filled(meeting.people.size, List<Size>())
-  GapFinder { meeting, receptions, subscriptions, due }
+  due = List.filled(everyone.people.size, List<Size>())
+  GapFinder { everyone, receptions, subscriptions, due }
 }
 
 pub fn GapFinder.note_withheld(edit self, packet: Packet) {
@@ -50,7 +50,7 @@ pub fn GapFinder.note_withheld(edit self, packet: Packet) {
 pub fn GapFinder.note_played(edit self, watcher: PersonId, number: Int, speakers: Set<PersonId>) {
   if @number != number { @begin_turn(number) }
 
-  watches = @meeting.people[watcher].watches
+  watches = @everyone.people[watcher].watches
   missed = @due[watcher].filter(stream => {
     not speakers.has(watches[stream]) and not @is_withheld(watches[stream], number)
   })

@@ -39,7 +39,7 @@ pub data Meeting {
   jitter: Delay,         // Any link may take up to this much longer than its delay.
 }
 
-pub fn Meeting.everyone(self) -> List<PersonId> { List.filled_by(@people.size, id => id) }
+pub fn Meeting.person_ids(self) -> List<PersonId> { List.filled_by(@people.size, id => id) }
 
 pub fn Meeting.destinations(self) -> List<RelayId> {
   claim result == range_list(source + 1, @sites.size)
@@ -74,7 +74,7 @@ pub fn Meeting.name_of(self, node: Node) -> Str {
 
 pub fn Meeting.nodes(self) -> List<Node> {
   relays = List.filled_by(@sites.size, relay => Node.relay(relay))
-  [Node.controller] + relays + @everyone().map(person => Node.client(person))
+  [Node.controller] + relays + @person_ids().map(person => Node.client(person))
 }
 
 // What a relay has to send to this person.

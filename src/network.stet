@@ -3,10 +3,10 @@ import random { Rng }
 import ./meeting { Meeting, Node }
 import ./scenario { Faults }
 
-pub type Network { meeting: Frozen<Meeting>, faults: Faults, rng: Rng }
+pub type Network { everyone: Frozen<Meeting>, faults: Faults, rng: Rng }
 
-pub fn Network.new(meeting: Frozen<Meeting>, faults: Faults, seed: Int) -> Network {
-  Network { meeting, faults, rng: random.new(seed) }
+pub fn Network.new(everyone: Frozen<Meeting>, faults: Faults, seed: Int) -> Network {
+  Network { everyone, faults, rng: random.new(seed) }
 }
 
 // The delay of each copy of a signal that arrives. A repeat comes up to five seconds late, which is
@@ -24,8 +24,8 @@ pub fn Network.packet_delay(edit self, from: Node, to: Node) -> Duration? {
 }
 
 fn Network.delay(edit self, from: Node, to: Node) -> Duration {
-  base = @meeting.delay_between(from, to) else panic("nodes only use links that exist")
-  base + @up_to(@meeting.jitter)
+  base = @everyone.delay_between(from, to) else panic("nodes only use links that exist")
+  base + @up_to(@everyone.jitter)
 }
 
 fn Network.up_to(edit self, most: Duration) -> Duration {

@@ -42,7 +42,7 @@ pub fn Outcome.failed_departures(self, person: PersonId) -> Int {
 pub fn simulate_move(scenario: Scenario, seed: Int) -> Outcome {
   directory = Frozen.of(scenario.directory())
   var bulletin = Frozen.of(Bulletin(directory, directory.meetings.map(one => Roster(one))))
-  var audit = Audit(bulletin), gaps = GapFinder(scenario.meeting)
+  var audit = Audit(bulletin), gaps = GapFinder(scenario.everyone)
   var timeline = List<(Duration, Milestone)>()
   ending = simulation.run(scenario, seed, (time, observation) => {
     audit.observe(observation, time)

@@ -20,7 +20,7 @@ fn Outcome.homes(self) -> List<RelayId> {
 
 // Undisturbed, these three move to relay 1 in order, and each takes 300 ms.
 fn three_people(incidents: [Incident]) -> Outcome {
-  simulate_move(Scenario { meeting: Frozen.of(all_watch_all(3)), duration: 10s, incidents }, 1)
+  simulate_move(Scenario { everyone: Frozen.of(all_watch_all(3)), duration: 10s, incidents }, 1)
 }
 
 test "someone who can't reach the destination stays connected, and the rest move" {
@@ -40,7 +40,7 @@ test "a first move that times out doesn't lead a large meeting into a dead end" 
   for person, kbps in [400, 400, 400, 500, 400] { meeting.people[person].kbps = u32(kbps) }
   meeting.sites[2].bridge_kbps = 0
   incidents = [Incident { condition: :cut(:client(2), :relay(1)), start: 0s, end: 4s }]
-  outcome = simulate_move(Scenario { meeting: Frozen.of(meeting), duration: 20s, incidents }, 1)
+  outcome = simulate_move(Scenario { everyone: Frozen.of(meeting), duration: 20s, incidents }, 1)
   expect outcome.meetings[0].roster.placement.moved.size == 33
 }
 
@@ -53,7 +53,7 @@ test "a destination that can't work is passed over without a gap" {
 
   outcome = simulate_move(
     Scenario {
-      meeting: Frozen.of(all_watch_all(3)),
+      everyone: Frozen.of(all_watch_all(3)),
       duration: 12s,
       incidents: conditions.map(condition => Incident { condition, start: 0s }),
     },
@@ -76,7 +76,7 @@ test "a destination that's too small is left without a gap once a better one is 
   var meeting = all_watch_all(3)
   meeting.sites[2].capacity_kbps = 400
   incidents = [Incident { condition: :down(:relay(1)), start: 0s, end: 5s }]
-  scenario = Scenario { meeting: Frozen.of(meeting), duration: 5s, incidents }
+  scenario = Scenario { everyone: Frozen.of(meeting), duration: 5s, incidents }
   expect simulate_move(scenario, 1).homes() == [2, 2, source]
 
   outcome = simulate_move(Scenario { ..scenario, duration: 8s }, 1)
@@ -86,7 +86,7 @@ test "a destination that's too small is left without a gap once a better one is 
 test "a destination with no room to spare takes everyone, without a gap or a packet too many" {
   var meeting = all_watch_all(3)
   meeting.sites[1].capacity_kbps = 600
-  outcome = simulate_move(Scenario { meeting: Frozen.of(meeting), duration: 2s }, 1)
+  outcome = simulate_move(Scenario { everyone: Frozen.of(meeting), duration: 2s }, 1)
   expect outcome.homes() == [1, 1, 1] and outcome.missed() == 0
 }
 
@@ -102,7 +102,7 @@ fn stuck_on_the_spare(duration: Duration, others: [Incident] = []) -> Outcome {
     Incident { condition: :cut(:client(0), :relay(source)), start: 7s, end: 14s },
   ]
 
-  simulate_move(Scenario { meeting: Frozen.of(meeting), duration, incidents }, 1)
+  simulate_move(Scenario { everyone: Frozen.of(meeting), duration, incidents }, 1)
 }
 
 test "nobody goes back from a working destination if that would silence someone who's stuck there" {
@@ -132,7 +132,7 @@ test "a client that's down for a while leaves nobody on a dead destination for g
     Incident { condition: :down(:client(2)), start: 4s, end: 9s },
   ]
 
-  outcome = simulate_move(Scenario { meeting: Frozen.of(meeting), duration: 20s, incidents }, 1)
+  outcome = simulate_move(Scenario { everyone: Frozen.of(meeting), duration: 20s, incidents }, 1)
   expect outcome.homes() == [2, 2, 2, 2]
 }
 
@@ -159,7 +159,7 @@ test "a mute outlasts a crash of any node at any stage of the move" {
   ]
 
   outcome =
-    simulate_move(Scenario { meeting: Frozen.of(all_watch_all(2)), duration: 2s, incidents }, 1)
+    simulate_move(Scenario { everyone: Frozen.of(all_watch_all(2)), duration: 2s, incidents }, 1)
   expect outcome.homes() == [1, 1]
   expect outcome.receptions[1].played == 0 and outcome.receptions[1].missed == 0
 }
@@ -173,7 +173,7 @@ test "a host's mute makes no gap, whenever it comes and whichever relay hears of
     Incident { condition: :cut(:controller, :relay(each(source, 1))), start: 1ms },
   ]
 
-  outcome = simulate_move(Scenario { meeting: Frozen.of(meeting), duration: 2s, incidents }, 1)
+  outcome = simulate_move(Scenario { everyone: Frozen.of(meeting), duration: 2s, incidents }, 1)
   expect outcome.missed() == 0
 }
 
@@ -194,7 +194,7 @@ test "brief mutes make no gap while people move between near and far relays" (se
       Incident { condition: :muted(rng.below(3), :host), start, end }
     })
 
-    scenario = Scenario { meeting: Frozen.of(meeting), duration: 5s, incidents }
+    scenario = Scenario { everyone: Frozen.of(meeting), duration: 5s, incidents }
     expect simulate_move(scenario, seed).missed() == 0
   }
 }
@@ -246,7 +246,7 @@ test "a run fails if its nodes break a rule" {
   var meeting = all_watch_all(2)
   meeting.people[0].watches.clear()
   meeting.sites[1].capacity_kbps = 100
-  scenario = Scenario { meeting: Frozen.of(meeting), duration: 2s }
+  scenario = Scenario { everyone: Frozen.of(meeting), duration: 2s }
   expect simulate_move(scenario, 1) fails :relay_overloaded
 }
 
@@ -282,7 +282,7 @@ test "lost signals and a crashing controller cost no packets, and the plan is ca
   incidents = random_mutes(edit rng, meeting.value) + [brief(edit rng, :down(:controller))]
   faults = Faults { signal_loss: 0.3 * rng.float(), signal_repeat: 0.2 }
 
-  outcome = simulate_move(Scenario { meeting, duration: 20s, faults, incidents }, seed)
+  outcome = simulate_move(Scenario { everyone: meeting, duration: 20s, faults, incidents }, seed)
   expect outcome.missed() == 0
   expect outcome.meetings[0].roster.placement.moved.size
     == planner.choose(meeting, [1, 2])?.steps.size
@@ -315,7 +315,7 @@ test "a source that the controller can't reach is emptied without a gap" (seed: 
   meeting = Frozen.of(slow)
   incidents = [source_out_of_reach(edit rng)]
   faults = Faults { signal_repeat: 0.2 }
-  outcome = simulate_move(Scenario { meeting, duration: 25s, faults, incidents }, seed)
+  outcome = simulate_move(Scenario { everyone: meeting, duration: 25s, faults, incidents }, seed)
   expect outcome.missed() == 0 and outcome.is_emptied()
 }
 
@@ -337,7 +337,7 @@ test "a source that the controller can't reach still takes people to a working d
 
   incidents = [source_out_of_reach(edit rng), failure]
   faults = Faults { signal_repeat: 0.2 }
-  outcome = simulate_move(Scenario { meeting, duration: 15s, faults, incidents }, seed)
+  outcome = simulate_move(Scenario { everyone: meeting, duration: 15s, faults, incidents }, seed)
   expect outcome.homes() == [spare, spare, spare]
 }
 
@@ -347,7 +347,7 @@ test "whatever breaks for a while, everyone moves in the end and the gaps stop" 
   meeting = Frozen.of(random_meeting(edit rng, 4, 2000))
   incidents = random_mutes(edit rng, meeting.value) + random_breakages(edit rng, meeting.value)
   scenario = Scenario {
-    meeting,
+    everyone: meeting,
     duration: 20s,
     faults: Faults { signal_loss: 0.2, signal_repeat: 0.2 },
     incidents,
@@ -364,10 +364,16 @@ test "mutes that never reach the controller leave the gaps as they are without t
   meeting = Frozen.of(random_meeting(edit rng, 4, 2000))
   crash = Incident { condition: :down(:controller), start: Duration.from_ms(rng.below(1500)) }
   incidents = random_breakages(edit rng, meeting.value) + [crash]
-  mutes = meeting.everyone().map(person => brief(edit rng, :muted(person, :host)))
+  mutes = meeting.person_ids().map(person => brief(edit rng, :muted(person, :host)))
   unheard = mutes.filter(mute => mute.start > crash.start)
 
-  scenario = Scenario { meeting, duration: 5s, faults: Faults { packet_loss: 0.1 }, incidents }
+  scenario = Scenario {
+    everyone: meeting,
+    duration: 5s,
+    faults: Faults { packet_loss: 0.1 },
+    incidents,
+  }
+
   expect simulate_move(Scenario { ..scenario, incidents: incidents + unheard }, seed).receptions
     == simulate_move(scenario, seed).receptions
 }
@@ -380,7 +386,7 @@ test "no rule is broken on a terrible network with a narrow bridge" (seed: u32) 
   incidents = random_mutes(edit rng, meeting.value) + random_breakages(edit rng, meeting.value)
   faults = Faults { signal_loss: 0.8 * rng.float(), signal_repeat: rng.float(), packet_loss: 0.2 }
 
-  outcome = simulate_move(Scenario { meeting, duration: 12s, faults, incidents }, seed)
+  outcome = simulate_move(Scenario { everyone: meeting, duration: 12s, faults, incidents }, seed)
   expect outcome.traffic.meters.all((_, meter) => meter.peak_kbps <= bridge_kbps)
 }
 
@@ -396,7 +402,7 @@ test "a bridge that's always full isn't overloaded as one room takes over from a
   }
 
   faults = Faults { signal_loss: 0.1 * rng.float() }
-  outcome = simulate_move(Scenario { meeting: Frozen.of(meeting), duration: 8s, faults }, seed)
+  outcome = simulate_move(Scenario { everyone: Frozen.of(meeting), duration: 8s, faults }, seed)
   expect outcome.meetings[0].roster.is_source_empty() and outcome.missed() == 0
   expect outcome.traffic.meters.all((_, meter) => meter.peak_kbps == 100)
 }
@@ -404,7 +410,7 @@ test "a bridge that's always full isn't overloaded as one room takes over from a
 // Each destination has room for just what some of the people watch, and often for everyone.
 fn with_tight_capacities(edit rng: Rng, take meeting: Meeting) -> Frozen<Meeting> {
   for relay in meeting.destinations() {
-    people = meeting.everyone().filter(_ => rng.chance(0.8))
+    people = meeting.person_ids().filter(_ => rng.chance(0.8))
     meeting.sites[relay].capacity_kbps = u32(people.sum(person => meeting.demand_kbps(person)))
   }
 
@@ -418,7 +424,7 @@ test "keeping to a tight capacity costs no packets, and the plan is carried out"
   meeting = with_tight_capacities(edit rng, roomy)
   faults = Faults { signal_loss: 0.2, signal_repeat: 0.2 }
 
-  outcome = simulate_move(Scenario { meeting, duration: 12s, faults }, seed)
+  outcome = simulate_move(Scenario { everyone: meeting, duration: 12s, faults }, seed)
   expect outcome.missed() == 0
   expect outcome.meetings[0].roster.placement.moved.size
     == planner.choose(meeting, [1, 2])?.steps.size
@@ -431,7 +437,10 @@ test "no destination goes over its capacity, whatever breaks" (seed: u32) {
   meeting = with_tight_capacities(edit rng, roomy)
   incidents = random_mutes(edit rng, meeting.value) + random_breakages(edit rng, meeting.value)
   faults = Faults { signal_loss: 0.6 * rng.float(), signal_repeat: rng.float() }
-  expect simulate_move(Scenario { meeting, duration: 12s, faults, incidents }, seed) succeeds
+  expect simulate_move(
+    Scenario { everyone: meeting, duration: 12s, faults, incidents },
+    seed,
+  ) succeeds
 }
 
 // There's little to spare on the bridges and destinations, so the audience's streams seldom fit.
@@ -439,7 +448,7 @@ fn all_hands(edit rng: Rng) -> Scenario {
   bridge_kbps = u32(100 * rng.between(3, 8))
   var meeting = random_meeting(edit rng, 5, bridge_kbps)
   incidents = draw_audience(edit rng, edit meeting) + random_mutes(edit rng, meeting)
-  Scenario { meeting: with_tight_capacities(edit rng, meeting), duration: 20s, incidents }
+  Scenario { everyone: with_tight_capacities(edit rng, meeting), duration: 20s, incidents }
 }
 
 test "an audience moves as planned and misses nothing, even if the controller starts late" (
@@ -455,7 +464,7 @@ test "an audience moves as planned and misses nothing, even if the controller st
   outcome = simulate_move(scenario, seed)
   expect outcome.missed() == 0
   expect outcome.meetings[0].roster.placement.moved.size
-    == planner.first_plan(scenario.meeting).steps.size
+    == planner.first_plan(scenario.everyone).steps.size
 }
 
 test "no packet of the audience is put on a bridge or sent by a destination, whatever breaks" (
@@ -464,7 +473,7 @@ test "no packet of the audience is put on a bridge or sent by a destination, wha
   set_time_limit(120s)
   var rng = random.new(seed)
   var scenario = all_hands(edit rng)
-  meeting = scenario.meeting
+  meeting = scenario.everyone
   scenario.duration = 10s
   scenario.faults = Faults { signal_loss: 0.8 * rng.float(), signal_repeat: rng.float() }
   scenario.incidents += random_breakages(edit rng, meeting.value)
@@ -490,7 +499,7 @@ test "an audience that isn't muted is caught by the audit, which goes by real ra
   // No scenario file gives this.
   var meeting = all_watch_all(2, bridge_kbps: 99)
   for edit person in meeting.people { person.is_audience = true }
-  scenario = Scenario { meeting: Frozen.of(meeting), duration: 2s }
+  scenario = Scenario { everyone: Frozen.of(meeting), duration: 2s }
   expect simulate_move(scenario, 1) fails :bridge_overloaded
 }
 
@@ -508,7 +517,7 @@ test "no step between working relays makes a stream too slow, whichever way it g
     Incident { condition: :cut(:client(rng.below(4)), :relay(source)), start: 6s },
   ]
 
-  outcome = simulate_move(Scenario { meeting: Frozen.of(meeting), duration: 12s, incidents }, seed)
+  outcome = simulate_move(Scenario { everyone: Frozen.of(meeting), duration: 12s, incidents }, seed)
   var moved = Set<PersonId>()
   for (_, milestone) in outcome.timeline {
     :move_finished(move) = milestone else continue
@@ -522,7 +531,7 @@ test "a late repeat from a crashed destination sends nobody to it again" {
   var meeting = all_watch_all(2)
   meeting.sites[2].bridge_kbps = 0
   scenario = Scenario {
-    meeting: Frozen.of(meeting),
+    everyone: Frozen.of(meeting),
     duration: 12s,
     faults: Faults { signal_repeat: 0.05 },
     incidents: [Incident { condition: :down(:relay(1)), start: 5s }],
@@ -584,7 +593,7 @@ test "a move to a destination begins at just those heartbeats at which one seems
   set_time_limit(120s)
   var rng = random.new(seed)
   meeting = Frozen.of(all_watch_all(2))
-  scenario = Scenario { meeting, duration: 15s, incidents: random_outages(edit rng) }
+  scenario = Scenario { everyone: meeting, duration: 15s, incidents: random_outages(edit rng) }
   timeline = simulate_move(scenario, seed).timeline
 
   var moved = Map<PersonId, RelayId>(), is_moving = false
@@ -632,7 +641,7 @@ test "repeated signals never change whether a destination seems to work" (seed: 
   incidents = random_outages(edit rng)
   for _ in 0..5 {
     duration = heartbeat_interval * rng.between(30, 120)
-    scenario = Scenario { meeting, duration, faults, incidents }
+    scenario = Scenario { everyone: meeting, duration, faults, incidents }
     Ending { dispatcher, conditions } = simulation.run(scenario, seed, (_, _) => {})
     controller = dispatcher.controllers[0]
     if conditions.has(:down(:controller)) { continue }
@@ -674,7 +683,7 @@ test "nobody leaves the source for a path or a bridge that broke too long ago to
     meeting = Frozen.of(random_meeting(edit rng, 3, 2000))
     incidents = random_path_failures(edit rng, meeting.value)
     faults = Faults { signal_loss: 0.3 * rng.float(), signal_repeat: rng.float() }
-    scenario = Scenario { meeting, duration: 6s, faults, incidents }
+    scenario = Scenario { everyone: meeting, duration: 6s, faults, incidents }
     for (now, milestone) in simulate_move(scenario, seed).timeline {
       :move_finished(move) = milestone else continue
       if move.to == source { continue }

@@ -48,7 +48,7 @@ pub fn render_joint(joint: JointPlan) -> Text {
       reasons = if needs.choices.is_empty() {
         alone = directory.meetings[id]
         lone_plan = planner.first_plan(alone)
-        alone.everyone().map(person => why_not_whole(alone.value, lone_plan, person))
+        alone.person_ids().map(person => why_not_whole(alone.value, lone_plan, person))
       } else {
         List.filled(people.size, no_room(directory, id))
       }

@@ -72,7 +72,7 @@ pub fn might_take_everyone(meeting: Frozen<Meeting>, destination: RelayId) -> Bo
 
   // A stream is fastest if the end that the move delays less goes first, so no order has less delay
   // than this one. The capacity that's needed is the same in any order.
-  least_delayed_first = meeting.everyone().sorted_by(person => {
+  least_delayed_first = meeting.person_ids().sorted_by(person => {
     meeting.link_delay(person, destination) - meeting.link_delay(person, source)
   })
 

@@ -17,7 +17,7 @@ fn is_allowed(meeting: Meeting, moved: [PersonId], person: PersonId) -> Bool {
 
 // Tries every order.
 fn most_that_can_move(meeting: Meeting, moved: [PersonId]) -> Int {
-  next = meeting.everyone().filter(person => is_allowed(meeting, moved, person))
+  next = meeting.person_ids().filter(person => is_allowed(meeting, moved, person))
   next.map(person => most_that_can_move(meeting, moved + [person])).max() else moved.size
 }
 
@@ -26,7 +26,7 @@ fn expect_longest_allowed_order(meeting: Meeting) {
   order = plan.order()
   for at, person in order { expect is_allowed(meeting, order[..at], person) }
   expect order.size == most_that_can_move(meeting, [])
-  expect (order + plan.left_behind.keys()).sorted() == meeting.everyone()
+  expect (order + plan.left_behind.keys()).sorted() == meeting.person_ids()
   expect not plan.is_cut_short
 
   // The quick test may let a bridge pass that's too narrow, and is exact about all else.
@@ -83,7 +83,7 @@ test "failed attempts never make a plan move fewer people, however small the bud
   if rng.chance(0.5) { uneven.sites[1].capacity_kbps = u32(100 * rng.below(50)) }
   meeting = Frozen.of(uneven)
   budget = rng.below(100)
-  failures = Map.of(rng.sample(meeting.everyone(), 2), id => ((id, RelayId(1)), 1 + rng.below(2)))
+  failures = Map.of(rng.sample(meeting.person_ids(), 2), id => ((id, RelayId(1)), 1 + rng.below(2)))
 
   order = plan_for(meeting, 1, [], failures, budget).order()
   for at, person in order { expect is_allowed(meeting.value, order[..at], person) }
@@ -126,7 +126,7 @@ test "after any moves, a plan is only beyond doubt if no order leaves fewer behi
   var rng = random.new(seed)
   meeting = with_two_tight_destinations(edit rng)
   var moved = List<PersonId>()
-  for person in rng.sample(meeting.everyone(), 6) {
+  for person in rng.sample(meeting.person_ids(), 6) {
     if is_allowed(meeting.value, moved, person) { moved.push(person) }
   }
 

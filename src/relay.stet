@@ -36,12 +36,12 @@ pub data Forwarding { frame: Frame, watchers: List<PersonId> = [], bridge_to: Re
 
 // A relay in meetings that are already under way.
 pub fn Relay.new(id: RelayId, bulletin: Frozen<Bulletin>) -> Relay {
-  present = bulletin.meeting().everyone().filter(person => bulletin.is_on(person, id))
+  present = bulletin.everyone().person_ids().filter(person => bulletin.is_on(person, id))
   Relay {
     id,
     bulletin,
     sessions: Set.of(present),
-    repeats: RepeatFilter(bulletin.meeting().playout_delay),
+    repeats: RepeatFilter(bulletin.everyone().playout_delay),
   }
 }
 
@@ -54,7 +54,7 @@ pub fn Relay.heartbeat(self, now: Duration) -> List<Signal> {
 
   var signals: List<Signal> = [:to_controller(:alive(@id, now))]
   if @id == source {
-    for relay in @bulletin.meeting().destinations() {
+    for relay in @bulletin.everyone().destinations() {
       signals.push(:to_relay(relay, :probe(@bulletin, now)))
     }
   }
@@ -177,7 +177,7 @@ pub fn Relay.forward(edit self, frame: Frame, origin: Origin) -> Forwarding {
   screened = @screen(frame)
   if origin == :speaker and not @sessions.has(speaker) { return Forwarding { frame: screened } }
 
-  var watchers = @bulletin.meeting().people[speaker].watchers
+  var watchers = @bulletin.everyone().people[speaker].watchers
     .filter(watcher => watcher != speaker and @sessions.has(watcher))
 
   if @serves_once(screened) and not watchers.is_empty() and not @repeats.pass(frame.packet) {
@@ -200,7 +200,7 @@ fn Relay.screen(self, frame: Frame) -> Frame {
 
 // A mover's packets arrive both directly and over the bridge, and a capacity counts them once.
 fn Relay.serves_once(self, frame: Frame) -> Bool {
-  not frame.is_blank and @bulletin.meeting().sites.get(@id)?.capacity_kbps is not none
+  not frame.is_blank and @bulletin.everyone().sites.get(@id)?.capacity_kbps is not none
 }
 
 // For claims: a packet comes over the bridge, or from a speaker who has a session here.
@@ -209,11 +209,11 @@ spec fn Relay.admits(self, frame: Frame, origin: Origin) -> Bool {
 }
 
 spec fn Relay.serves(self, person: PersonId, speaker: PersonId) -> Bool {
-  stream = @bulletin.meeting().people.get(speaker) else return false
+  stream = @bulletin.everyone().people.get(speaker) else return false
   person != speaker and stream.watchers.has(person) and @sessions.has(person)
 }
 
 spec fn Relay.uses_capacity(self, frame: Frame) -> Bool {
-  site = @bulletin.meeting().sites.get(@id) else return false
+  site = @bulletin.everyone().sites.get(@id) else return false
   site.capacity_kbps is not none and not frame.is_blank
 }

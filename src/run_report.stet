@@ -68,12 +68,12 @@ fn timeline(outcome: Outcome) -> Text {
 
 fn timestamp(time: Duration) -> Text { "{time.seconds()}.{(time.ms() % 1000).zero_pad(3)}s" }
 
-fn describe_milestone(meeting: Meeting, milestone: Milestone) -> Text {
-  people = meeting.people
-  sites = meeting.sites
+fn describe_milestone(everyone: Meeting, milestone: Milestone) -> Text {
+  people = everyone.people
+  sites = everyone.sites
   match milestone {
-    :began(condition) => describe_condition(meeting, condition).0
-    :ended(condition) => describe_condition(meeting, condition).1
+    :began(condition) => describe_condition(everyone, condition).0
+    :ended(condition) => describe_condition(everyone, condition).1
     :move_began(move) => "{people[move.person].name} starts moving to {sites[move.to].name}"
     :move_finished(move) =>
       "{people[move.person].name} is confirmed, and leaves {sites[move.from].name}"
@@ -83,15 +83,15 @@ fn describe_milestone(meeting: Meeting, milestone: Milestone) -> Text {
 }
 
 // What to say when it begins, and when it ends.
-fn describe_condition(meeting: Meeting, condition: Condition) -> (Text, Text) {
+fn describe_condition(everyone: Meeting, condition: Condition) -> (Text, Text) {
   match condition {
-    :down(node) => ("{meeting.name_of(node)} crashes", "{meeting.name_of(node)} restarts")
+    :down(node) => ("{everyone.name_of(node)} crashes", "{everyone.name_of(node)} restarts")
     :cut(a, b) => {
-      link = "the link between {meeting.name_of(a)} and {meeting.name_of(b)}"
+      link = "the link between {everyone.name_of(a)} and {everyone.name_of(b)}"
       ("{link} is cut", "{link} is back")
     }
     :muted(person, muted_by) => {
-      name = meeting.people[person].name
+      name = everyone.people[person].name
       match muted_by {
         :participant => ("{name} mutes", "{name} unmutes")
         :host => ("the host mutes {name}", "the host unmutes {name}")

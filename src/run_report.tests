@@ -40,7 +40,7 @@ fn expect_true_verdict(scenario: Scenario) {
   controller = simulation.run(scenario, 1, (_, _) => {}).dispatcher.controllers[0]
   placement = controller.roster.placement
   to = Node.relay(placement.destination)
-  left = scenario.meeting.everyone().filter(person => not placement.moved.has(person))
+  left = scenario.everyone.person_ids().filter(person => not placement.moved.has(person))
   is_controller_down = holds_at_end(scenario, :down(:controller))
   is_bridge_cut = holds_at_end(scenario, :cut(:relay(source), to))
     or holds_at_end(scenario, :cut(to, :relay(source)))
@@ -51,7 +51,7 @@ fn expect_true_verdict(scenario: Scenario) {
   var warnings = List<Text>()
   if is_controller_down { warnings.push("At the end, the controller was down.") }
   if is_silent {
-    warnings.push("At the end, {scenario.meeting.name_of(to)} or its bridge wasn't answering.")
+    warnings.push("At the end, {scenario.everyone.name_of(to)} or its bridge wasn't answering.")
   }
 
   outcome = simulate_move(scenario, 1)
@@ -78,7 +78,7 @@ test "the verdict and the reasons go by how the timeline leaves things" (seed: u
     }
 
     incidents = random_outages(edit rng, duration)
-    expect_true_verdict(Scenario { meeting: Frozen.of(meeting), duration, incidents })
+    expect_true_verdict(Scenario { everyone: Frozen.of(meeting), duration, incidents })
   }
 }
 
@@ -94,12 +94,12 @@ test "the reasons count just those attempts that the timeline shows to leave the
   var incidents: List<Incident> = [
     Incident { condition: :down(:relay(1)), start: 100ms * rng.below(8), end: 9s },
   ]
-  for person in meeting.everyone() {
+  for person in meeting.person_ids() {
     cut = Condition.cut(:client(person), :relay(rng.below(2)))
     incidents.push(Incident { condition: cut, start: 200ms, end: 1s * rng.between(1, 8) })
   }
 
-  outcome = simulate_move(Scenario { meeting: Frozen.of(meeting), duration: 9.2s, incidents }, 1)
+  outcome = simulate_move(Scenario { everyone: Frozen.of(meeting), duration: 9.2s, incidents }, 1)
   counts = meeting.people.map(person => {
     timeline(outcome).count("{person.name} isn't confirmed, and stays on old")
   })
@@ -127,7 +127,7 @@ test "a crash of the controller alone never changes the destination, or who has 
   for start in [0s, 1ms, Duration.from_ms(rng.below(1000))] {
     end = if rng.chance(0.5) { 999ms } else { none }
     incidents = [Incident { condition: :down(:controller), start, end }]
-    outcome = simulate_move(Scenario { meeting, duration: 1s, incidents }, seed)
+    outcome = simulate_move(Scenario { everyone: meeting, duration: 1s, incidents }, seed)
     expect summary(outcome).contains("to {meeting.sites[plan.destination].name}.")
     expect outcome.meetings[0].is_destination_answering
     expect outcome.meetings[0].remaining_plan.left_behind == plan.left_behind
@@ -139,7 +139,7 @@ test "a run that followed a plan to its end still says that the search was cut s
   var meeting = all_watch_all(24)
   meeting.sites[1].capacity_kbps = 23_000
   meeting.sites[2].bridge_kbps = 0
-  outcome = simulate_move(Scenario { meeting: Frozen.of(meeting), duration: 3s }, 1)
+  outcome = simulate_move(Scenario { everyone: Frozen.of(meeting), duration: 3s }, 1)
   expect outcome.meetings[0].remaining_plan.steps.is_empty()
   expect left_behind(outcome).ends_with("Not every order was tried, so another might move more.\n")
 }
@@ -151,7 +151,7 @@ fn stuck_on_the_spare(edit rng: Rng) -> Scenario {
   meeting.sites.push(Site { ..meeting.sites[1], name: "third" })
 
   // Whoever can reach the smaller of relays 1 and 3 can reach the larger too.
-  var reach = meeting.everyone()
+  var reach = meeting.person_ids()
   rng.shuffle(edit reach)
   var incidents = List<Incident>()
   for relay in [1, 3] {
@@ -161,7 +161,7 @@ fn stuck_on_the_spare(edit rng: Rng) -> Scenario {
     incidents.push(Incident { condition: :down(:relay(relay)), start: 0s, end })
   }
 
-  for person in meeting.everyone() {
+  for person in meeting.person_ids() {
     if rng.chance(0.2) { meeting.people[person].delays.swap_remove(2) }
     if rng.chance(0.4) {
       incidents.push(Incident { condition: :down(:client(person)), start: 6s })
@@ -177,14 +177,14 @@ fn stuck_on_the_spare(edit rng: Rng) -> Scenario {
     incidents.push(Incident { condition: :down(:controller), start: 13s, end })
   }
 
-  Scenario { meeting: Frozen.of(meeting), duration: 100ms * rng.between(180, 260), incidents }
+  Scenario { everyone: Frozen.of(meeting), duration: 100ms * rng.between(180, 260), incidents }
 }
 
 // Those who could go on to a working destination, if everyone would only leave relay 2.
 fn held_up_by_the_spare(scenario: Scenario) -> List<PersonId> {
-  meeting = scenario.meeting
+  meeting = scenario.everyone
   linked = List.filled_by(4, relay => {
-    meeting.everyone().filter(person => meeting.people[person].delays.has(relay))
+    meeting.person_ids().filter(person => meeting.people[person].delays.has(relay))
   })
 
   working = [1, 3].filter(relay => not holds_at_end(scenario, :down(:relay(relay))))
@@ -201,7 +201,7 @@ test "just those who are kept from a working destination are told who keeps them
     scenario = stuck_on_the_spare(edit rng)
     outcome = simulate_move(scenario, 1)
     placement = outcome.meetings[0].roster.placement
-    everyone = scenario.meeting.everyone()
+    everyone = scenario.everyone.person_ids()
     ranked = everyone.filter(person => placement.home(person) == 2).sorted_by(person => {
       -timeline(outcome).count("p{person} isn't confirmed, and stays on spare")
     })
@@ -223,7 +223,7 @@ fn reason_once_a_better_one_is_back(crashed: [Node]) -> Text {
   meeting.people[2].delays.swap_remove(2)
   incidents = [Incident { condition: :down(:relay(1)), start: 0s, end: 9s }]
     + crashed.map(node => Incident { condition: :down(node), start: 5s })
-  why_left(simulate_move(Scenario { meeting: Frozen.of(meeting), duration: 10s, incidents }, 1), 2)
+  why_left(simulate_move(Scenario { everyone: Frozen.of(meeting), duration: 10s, incidents }, 1), 2)
 }
 
 test "while the source seems dead, people are only waited for on a destination that has failed" {
@@ -241,7 +241,7 @@ fn run_meetings(
   incidents: [Incident] = [],
 ) -> Outcome {
   groups = in_groups(sizes)
-  simulate_move(Scenario { meeting: Frozen.of(everyone), groups, duration, incidents }, 1)
+  simulate_move(Scenario { everyone: Frozen.of(everyone), groups, duration, incidents }, 1)
 }
 
 fn down_from(node: Node, start: Duration) -> Incident { Incident { condition: :down(node), start } }

@@ -66,7 +66,7 @@ pub fn random_meeting(edit rng: Rng, count: Size, bridge_kbps: Kbps) -> Meeting 
 
 // Puts about half of the people in the audience, and returns the host's mutes of them.
 pub fn draw_audience(edit rng: Rng, edit meeting: Meeting) -> List<Incident> {
-  audience = meeting.everyone().filter(_ => rng.chance(0.5))
+  audience = meeting.person_ids().filter(_ => rng.chance(0.5))
   for person in audience { meeting.people[person].is_audience = true }
   audience.map(person => Incident { condition: :muted(person, :host), start: 0s })
 }

@@ -6,14 +6,14 @@ import ./incidents { Condition, Incident, MutedBy }
 import ./meeting { Delay, Kbps, Meeting, Person, PersonId, RelayId, Site, source }
 
 pub data Scenario {
-  meeting: Frozen<Meeting>,     // Everyone on the source, whichever meeting they're in.
+  everyone: Frozen<Meeting>,    // The people of all the meetings, as though they were in one.
   groups: List<Group>? = none,  // How they're divided, if the file gave `meetings`.
   duration: Duration,
   faults: Faults = Faults {},
   incidents: List<Incident> = [],
 }
 
-pub fn Scenario.directory(self) -> Directory { Directory(@meeting, @groups) }
+pub fn Scenario.directory(self) -> Directory { Directory(@everyone, @groups) }
 
 // The chance of each, from 0 to 1, on every link that a message crosses.
 pub data Faults { signal_loss: F64 = 0.0, signal_repeat: F64 = 0.0, packet_loss: F64 = 0.0 }
@@ -82,14 +82,14 @@ fn Names.id(self, name: Str) -> Size {
 }
 
 pub fn parse(contents: [u8]) -> Scenario {
-  claim if succeeds { is_watching_mirrored(result.meeting.people) }
+  claim if succeeds { is_watching_mirrored(result.everyone.people) }
 
   file = json.decode_strict<ScenarioFile>(contents) catch e { fail Invalid { message: "{e}" } }
   lists = participant_lists(file)
   if file.destinations.is_empty() { fail Invalid { message: "there's no destination" } }
 
   relays = Names("relay", [file.source] + file.destinations.map(entry => entry.name))
-  var meeting = Meeting {
+  var everyone = Meeting {
     people: read_people(lists, relays),
     sites: [Site { name: file.source }] + file.destinations.map(read_site),
     playout_delay: Duration.from_ms(file.playout_ms),
@@ -97,14 +97,14 @@ pub fn parse(contents: [u8]) -> Scenario {
     jitter: Duration.from_ms(file.network.jitter_ms),
   }
 
-  incidents = read_incidents(file, meeting)
+  incidents = read_incidents(file, everyone)
   duration = Duration.from_ms(file.duration_ms)
-  for person in find_audience(incidents, duration) { meeting.people[person].is_audience = true }
+  for person in find_audience(incidents, duration) { everyone.people[person].is_audience = true }
 
   Scenario {
     incidents,
-    groups: file.meetings.map(entries => read_groups(entries, meeting)),
-    meeting: Frozen.of(meeting),
+    groups: file.meetings.map(entries => read_groups(entries, everyone)),
+    everyone: Frozen.of(everyone),
     duration,
     faults: Faults {
       signal_loss: file.network.signal_loss_percent / 100.0,
@@ -140,9 +140,9 @@ fn read_groups(entries: [MeetingEntry], everyone: Meeting) -> List<Group> {
   entries.map(entry => Group { name: entry.name, size: entry.participants.size })
 }
 
-fn read_incidents(file: ScenarioFile, meeting: Meeting) -> List<Incident> {
-  nodes = meeting.nodes()
-  names = Names("node", nodes.map(node => copy meeting.name_of(node)))
+fn read_incidents(file: ScenarioFile, everyone: Meeting) -> List<Incident> {
+  nodes = everyone.nodes()
+  names = Names("node", nodes.map(node => copy everyone.name_of(node)))
   var incidents = List<Incident>()
   for mute in file.mutes {
     :client(person) = nodes[names.id(mute.who)]
@@ -156,7 +156,7 @@ fn read_incidents(file: ScenarioFile, meeting: Meeting) -> List<Incident> {
 
   for cut in file.cuts {
     (a, b) = (nodes[names.id(cut.between.0)], nodes[names.id(cut.between.1)])
-    if meeting.delay_between(a, b) is none {
+    if everyone.delay_between(a, b) is none {
       fail Invalid { message: "there's no link to cut between {cut.between.0} and {cut.between.1}" }
     }
 

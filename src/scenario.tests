@@ -37,7 +37,7 @@ fn refusal(piece: Str, replacement: Str, file: Str = valid) -> Text {
 }
 
 test "names become ids, and someone who lists nobody watches everyone else" {
-  meeting = parse(valid).meeting
+  meeting = parse(valid).everyone
   expect meeting.sites.map(site => site.name) == ["old", "new"]
   expect meeting.people.map(person => "{person.watches}") == ["[1, 2]", "[2]", "[]"]
   expect meeting.people.map(person => "{person.watchers}") == ["[]", "[0]", "[0, 1]"]
@@ -46,13 +46,13 @@ test "names become ids, and someone who lists nobody watches everyone else" {
 }
 
 test "nothing is set aside for someone whom the host keeps muted for the file's duration" {
-  expect parse(valid).meeting.demand_kbps(0) == 200
+  expect parse(valid).everyone.demand_kbps(0) == 200
   for (times, kbps) in [
     (`"at_ms": 1`, 600),
     (`"at_ms": 0, "for_ms": 29999`, 600),
     (`"at_ms": 0, "for_ms": 30000`, 200),
   ] {
-    expect parse(valid.replace(`"at_ms": 0`, times)).meeting.demand_kbps(0) == kbps
+    expect parse(valid.replace(`"at_ms": 0`, times)).everyone.demand_kbps(0) == kbps
   }
 }
 
@@ -71,7 +71,7 @@ test "a meeting that makes no sense is refused" {
 test "someone who lists nobody watches the rest of their own meeting" {
   scenario = parse(two_meetings)
   expect scenario.groups == [Group { name: "solo", size: 1 }, Group { name: "sales", size: 3 }]
-  expect scenario.meeting.people.map(person => "{person.watches}")
+  expect scenario.everyone.people.map(person => "{person.watches}")
     == ["[]", "[2]", "[1, 3]", "[1, 2]"]
   expect scenario.incidents == [Incident { condition: :muted(2, :host), start: 0s }]
 }

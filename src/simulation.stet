@@ -64,7 +64,7 @@ pub fn run<E>(scenario: Scenario, seed: Int, observe: fn(Duration, Observation) 
 }
 
 fn World.new(scenario: Scenario, seed: Int) -> World {
-  meeting = scenario.meeting
+  everyone = scenario.everyone
   var agenda = Agenda<Event>()
 
   // Beginnings are added first, so that there's no break between two incidents that touch.
@@ -77,17 +77,17 @@ fn World.new(scenario: Scenario, seed: Int) -> World {
   agenda.add(0s, :capture(0))
 
   // Every other time is a whole millisecond, so a packet that arrives just as it's due is played.
-  agenda.add(meeting.playout_delay + 1us, :play(0))
+  agenda.add(everyone.playout_delay + 1us, :play(0))
 
   dispatcher = Dispatcher(Frozen.of(scenario.directory()))
   bulletin = Frozen.of(dispatcher.bulletin)
   World {
     dispatcher,
-    relays: List.filled_by(meeting.sites.size, id => Relay(id, bulletin)),
-    clients: List.filled_by(meeting.people.size, id => Client(id, bulletin)),
-    network: Network(meeting, scenario.faults, seed),
-    blank_network: Network(meeting, scenario.faults, ~seed),
-    news_network: Network(meeting, scenario.faults, seed ^ Int.max_value()),
+    relays: List.filled_by(everyone.sites.size, id => Relay(id, bulletin)),
+    clients: List.filled_by(everyone.people.size, id => Client(id, bulletin)),
+    network: Network(everyone, scenario.faults, seed),
+    blank_network: Network(everyone, scenario.faults, ~seed),
+    news_network: Network(everyone, scenario.faults, seed ^ Int.max_value()),
     conditions: Conditions(),
     agenda,
     observations: [:published(bulletin)],
@@ -148,7 +148,7 @@ fn World.pass_on_host_mute(edit self, person: PersonId) {
 
 fn World.heartbeat(edit self) {
   @agenda.add(@now + heartbeat_interval, :heartbeat)
-  for node in @dispatcher.bulletin.meeting().nodes() {
+  for node in @dispatcher.bulletin.everyone().nodes() {
     if not @is_up(node) { continue }
     signals = match node {
       :controller => @dispatcher.heartbeat(@now)

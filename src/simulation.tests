@@ -5,7 +5,7 @@ import ./samples { all_watch_all, random_meeting }
 import ./scenario { Faults }
 
 fn three_people(incidents: [Incident] = []) -> Scenario {
-  Scenario { meeting: Frozen.of(all_watch_all(3)), duration: 3.4s, incidents }
+  Scenario { everyone: Frozen.of(all_watch_all(3)), duration: 3.4s, incidents }
 }
 
 // The numbers of person 0's packets that person 2 plays while everyone moves.
@@ -27,7 +27,7 @@ test "everyone moves, and every packet is played once and in order" {
 
 test "a packet that arrives over the bridge just as it's due is played" {
   meeting = Frozen.of(Meeting { ..all_watch_all(3), playout_delay: 40ms })
-  expect numbers_heard(Scenario { meeting, duration: 3.04s }) == numbers(0, 150)
+  expect numbers_heard(Scenario { everyone: meeting, duration: 3.04s }) == numbers(0, 150)
 }
 
 test "someone who muted themselves is silent through their move, and heard when they unmute" {
@@ -83,7 +83,7 @@ test "the observer sees every packet that's sent, served and received, and every
 // In these runs no packet is lost or late, and no mute is lifted. So only a mute can stop a stream,
 // and it has to stay stopped.
 fn expect_no_stream_resumes(scenario: Scenario, seed: Int) {
-  people = scenario.meeting.people
+  people = scenario.everyone.people
   var stopped = Set<(PersonId, PersonId)>()
   _ = run(scenario, seed, (_, observation) => {
     if observation is :played(watcher, _, speakers) {
@@ -106,12 +106,12 @@ test "a voice that the host has stopped doesn't come back, however late the rela
   set_time_limit(120s)
   var rng = random.new(seed)
   meeting = Frozen.of(random_meeting(edit rng, 4, 2000))
-  incidents = meeting.everyone().map(person => {
+  incidents = meeting.person_ids().map(person => {
     Incident { condition: :muted(person, :host), start: Duration.from_ms(rng.below(1500)) }
   })
 
   faults = Faults { signal_loss: 0.5 * rng.float(), signal_repeat: 0.2 }
-  expect_no_stream_resumes(Scenario { meeting, duration: 4s, faults, incidents }, seed)
+  expect_no_stream_resumes(Scenario { everyone: meeting, duration: 4s, faults, incidents }, seed)
 }
 
 test "a muted voice doesn't come back over a new path whose relay hasn't heard of the mute" {
@@ -123,7 +123,7 @@ test "a muted voice doesn't come back over a new path whose relay hasn't heard o
     Incident { condition: :cut(:controller, :relay(each(0, 1))), start: 1ms },
   ]
 
-  expect_no_stream_resumes(Scenario { meeting: Frozen.of(meeting), duration: 2s, incidents }, 1)
+  expect_no_stream_resumes(Scenario { everyone: Frozen.of(meeting), duration: 2s, incidents }, 1)
 }
 
 // The gaps in a report leave out whatever the nodes say that a mute covers. This goes by the
@@ -140,10 +140,16 @@ test "a watcher plays just the streams that they watch, and misses only what's n
     Incident { condition, start, end: start + Duration.from_ms(rng.below(1000)) }
   })
 
-  scenario = Scenario { meeting, duration: 4s, faults: Faults { signal_repeat: 0.5 }, incidents }
+  scenario = Scenario {
+    everyone: meeting,
+    duration: 4s,
+    faults: Faults { signal_repeat: 0.5 },
+    incidents,
+  }
+
   _ = run(scenario, seed, (_, observation) => {
     if observation is :played(watcher, number, speakers) {
-      for speaker in meeting.everyone() {
+      for speaker in meeting.person_ids() {
         if expects_to_hear(scenario, watcher, speaker, packet_interval * number) is some(is_heard) {
           expect speakers.has(speaker) == is_heard
         }
@@ -159,7 +165,7 @@ fn expects_to_hear(
   speaker: PersonId,
   captured: Duration,
 ) -> Bool? {
-  if not scenario.meeting.people[watcher].watches.has(speaker) { return false }
+  if not scenario.everyone.people[watcher].watches.has(speaker) { return false }
   if is_muted(scenario, :muted(speaker, :participant), captured, 0s) { return false }
   if is_muted(scenario, :muted(speaker, :host), captured, -200ms) { return false }
   if is_muted(scenario, :muted(speaker, :host), captured, 500ms) { none } else { true }
@@ -178,7 +184,7 @@ test "no packet reaches a watcher with the version of a roster that mutes its sp
   set_time_limit(120s)
   var rng = random.new(seed)
   meeting = Frozen.of(random_meeting(edit rng, 4, 2000))
-  incidents = meeting.everyone().map(person => {
+  incidents = meeting.person_ids().map(person => {
     start = Duration.from_ms(rng.below(1500))
     end = start + Duration.from_ms(rng.below(1000))
     Incident { condition: :muted(person, :host), start, end }
@@ -186,12 +192,16 @@ test "no packet reaches a watcher with the version of a roster that mutes its sp
 
   faults = Faults { signal_loss: 0.5 * rng.float(), signal_repeat: 0.2 }
   var muted_in = Map<Int, Set<PersonId>>()
-  _ = run(Scenario { meeting, duration: 3s, faults, incidents }, seed, (_, observation) => {
-    if observation is :published(next) { muted_in[next.version] = next.rosters[0].muted }
-    if observation is :received(_, frame) and not frame.is_blank {
-      expect muted_in.get(frame.version) is some(muted) and not muted.has(frame.packet.speaker)
-    }
-  })
+  _ = run(
+    Scenario { everyone: meeting, duration: 3s, faults, incidents },
+    seed,
+    (_, observation) => {
+      if observation is :published(next) { muted_in[next.version] = next.rosters[0].muted }
+      if observation is :received(_, frame) and not frame.is_blank {
+        expect muted_in.get(frame.version) is some(muted) and not muted.has(frame.packet.speaker)
+      }
+    },
+  )
 }
 
 test "mutes and unmutes arrive wherever people are, if the controller can't reach one relay" (
@@ -211,13 +221,13 @@ test "mutes and unmutes arrive wherever people are, if the controller can't reac
     start: Duration.from_ms(rng.below(3000)),
   }
 
-  mutes = meeting.everyone().map(person => {
+  mutes = meeting.person_ids().map(person => {
     start = Duration.from_ms(rng.below(3000))
     end = start + Duration.from_ms(rng.between(1500, 3000))
     Incident { condition: :muted(person, :host), start, end }
   })
 
-  scenario = Scenario { meeting: Frozen.of(meeting), duration: 8s, incidents: mutes + [cut] }
+  scenario = Scenario { everyone: Frozen.of(meeting), duration: 8s, incidents: mutes + [cut] }
   _ = run(scenario, seed, (_, observation) => {
     if observation is :played(watcher, number, speakers) {
       captured = packet_interval * number
@@ -251,7 +261,7 @@ test "no node's outdated mute excuses a packet of a speaker who is crashed or cu
   var rng = random.new(seed)
   for _ in 0..10 {
     meeting = Frozen.of(random_meeting(edit rng, 3, 2000))
-    mutes = meeting.everyone().map(person => {
+    mutes = meeting.person_ids().map(person => {
       start = Duration.from_ms(rng.below(1500))
       end = start + Duration.from_ms(rng.below(1000))
       Incident { condition: :muted(person, :host), start, end }
@@ -271,7 +281,7 @@ test "no node's outdated mute excuses a packet of a speaker who is crashed or cu
     })
 
     faults = Faults { signal_loss: 0.8 * rng.float() }
-    scenario = Scenario { meeting, duration: 7s, faults, incidents: mutes + breakages }
+    scenario = Scenario { everyone: meeting, duration: 7s, faults, incidents: mutes + breakages }
     var published = List<(Duration, Frozen<Bulletin>)>(), excused = Set<Packet>()
     _ = run(scenario, seed, (now, observation) => {
       if observation is :published(bulletin) { published.push((now, bulletin)) }

@@ -38,7 +38,7 @@ pub fn Split.new(meeting: Frozen<Meeting>, destination: RelayId, moved: [PersonI
 }
 
 pub fn Split.remaining(self) -> List<PersonId> {
-  @meeting.everyone().filter(person => not @is_moved[person])
+  @meeting.person_ids().filter(person => not @is_moved[person])
 }
 
 pub fn Split.move(edit self, person: PersonId) {

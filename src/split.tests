@@ -14,7 +14,7 @@ test "the running totals match a count from scratch" (seed: u32) {
   var rng = random.new(seed)
   meeting = random_meeting(edit rng, 7, 1000)
   var split = Split(Frozen.of(meeting), 1, []), placement = Placement { destination: 1 }
-  for person in rng.sample(meeting.everyone(), 7) {
+  for person in rng.sample(meeting.person_ids(), 7) {
     expect split.load_during(person)
       == counted_afresh(meeting, Placement { ..placement, mover: person })
     placement.moved.add(person)

@@ -31,9 +31,9 @@ pub fn Traffic.record(
   bulletin: Frozen<Bulletin>,
   now: Duration,
 ) {
-  people = bulletin.meeting().people
+  people = bulletin.everyone().people
   destination = bulletin.peer(packet.speaker, source)
-  limit_kbps = bulletin.meeting().sites[destination].bridge_kbps
+  limit_kbps = bulletin.everyone().sites[destination].bridge_kbps
   direction = Direction { from, to: bulletin.peer(packet.speaker, from) }
   edit meter = @meters.get_or_insert_by(direction, () => {
     Meter { limit_kbps, version: bulletin.version, backlog: Backlog(bulletin, destination) }

@@ -20,7 +20,8 @@ pub fn lets_the_rest_follow(
   var search = Search { meeting, limits, dead_ends_left: budget / dead_end_cost(meeting.value) }
 
   // The bridge has one limit for both directions, so this is a move with the sides swapped.
-  on_source = meeting.everyone().filter(other => other == person or not placement.moved.has(other))
+  on_source =
+    meeting.person_ids().filter(other => other == person or not placement.moved.has(other))
   search.can_finish(Split(meeting, placement.destination, on_source), placement.moved.keys())
 }
 

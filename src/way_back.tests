@@ -22,7 +22,7 @@ fn partway(edit rng: Rng) -> (Frozen<Meeting>, Placement) {
   var meeting = borderline_meeting(edit rng, 6)
   meeting.playout_delay += 50ms
   meeting.sites[1].bridge_kbps = u32(100 * rng.between(5, 12))
-  moved = Set.of(rng.sample(meeting.everyone(), 5))
+  moved = Set.of(rng.sample(meeting.person_ids(), 5))
   (Frozen.of(meeting), Placement { destination: 1, moved })
 }
 
