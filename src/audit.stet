@@ -47,7 +47,7 @@ pub fn Audit.observe(edit self, observation: Observation, now: Duration) {
     :began(:down(:client(person))) => @people[person].blanks.clear()
     :began(condition) => @note_mute(condition, true)
     :ended(condition) => @note_mute(condition, false)
-    :published(bulletin) => @check_roster(bulletin)
+    :published(bulletin) => @check_bulletin(bulletin)
     :signaled(:to_client(person, signal)) => @note_signal(person, signal)
     :sent(packet) => @check_unmuted(packet)
     :bridged(packet, from, bulletin) => {
@@ -125,7 +125,7 @@ fn Audit.check_unmuted(self, packet: Packet) {
   if record.is_self_muted or knows_of_host_mute { fail Violation.mute_lost }
 }
 
-fn Audit.check_roster(edit self, bulletin: Frozen<Bulletin>) {
+fn Audit.check_bulletin(edit self, bulletin: Frozen<Bulletin>) {
   for person, record in @people {
     if record.host_muted_from is not none and not bulletin.is_muted(person) {
       fail Violation.mute_lost

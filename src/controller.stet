@@ -41,7 +41,8 @@ pub type Controller {
 
   // Only a signal gives or renews word of the bridge.
   claim every method except [receive] {
-    @attempt.bridged_at is none or @attempt.bridged_at == (old @attempt).bridged_at
+    @attempt.bridge_confirmed_at is none
+      or @attempt.bridge_confirmed_at == (old @attempt).bridge_confirmed_at
   }
 
   // Steps only begin on a heartbeat.
@@ -58,7 +59,7 @@ pub type News =
 // How far the latest move has got.
 data Attempt {
   deadline: Duration,
-  bridged_at: Duration? = none,  // When the latest confirmation of the bridge arrived.
+  bridge_confirmed_at: Duration? = none,  // When the latest confirmation of the bridge arrived.
   overlap_ends: Duration? = none,
 }
 
@@ -150,9 +151,9 @@ pub fn Controller.receive(edit self, signal: News, now: Duration) {
       and relay == (old @roster).placement.destination
       and move == (old @roster).move()
       and (old self).is_on_time(signal, now) {
-    @attempt.bridged_at == now
+    @attempt.bridge_confirmed_at == now
   } else {
-    @attempt.bridged_at == (old @attempt).bridged_at
+    @attempt.bridge_confirmed_at == (old @attempt).bridge_confirmed_at
   }
 
   // Once all of that holds, a confirmation does finish the move.
@@ -183,7 +184,7 @@ pub fn Controller.receive(edit self, signal: News, now: Duration) {
       if not @is_fresh(beat + crossing, now) { return }
       @health.note_bridged(relay, beat, now)
       if relay == @roster.placement.destination and move == @roster.move() {
-        @attempt.bridged_at = now
+        @attempt.bridge_confirmed_at = now
       }
     }
     :confirmed(move, beat) => if @roster.move() == move {
@@ -213,7 +214,7 @@ fn Controller.begin_overlap(edit self, move: Move, now: Duration) {
 
 // Someone who is leaving a dead relay or a broken bridge can't wait for that bridge to work.
 fn Controller.awaits_bridge(self, move: Move, now: Duration) -> Bool {
-  if @attempt.bridged_at is some(time) and now < time + bridge_trust { return false }
+  if @attempt.bridge_confirmed_at is some(time) and now < time + bridge_trust { return false }
   if move.from == source {
     @health.is_alive(source, now)
   } else {
@@ -357,12 +358,13 @@ fn Controller.may_go_back(self, person: PersonId, now: Duration) -> Bool {
 
 // For claims: nothing has been confirmed of any move that's under way.
 spec fn Controller.is_unconfirmed(self) -> Bool {
-  @roster.placement.mover is none or (@attempt.bridged_at is none and @attempt.overlap_ends is none)
+  @roster.placement.mover is none
+    or (@attempt.bridge_confirmed_at is none and @attempt.overlap_ends is none)
 }
 
 // For claims: the bridge was confirmed for this attempt less than 500 ms ago.
 spec fn Controller.has_word_of_bridge(self, now: Duration) -> Bool {
-  @attempt.bridged_at is some(time) and now < time + 500ms
+  @attempt.bridge_confirmed_at is some(time) and now < time + 500ms
 }
 
 // For claims: this relay seems dead, or it's a destination whose bridge does.

@@ -28,7 +28,7 @@ pub fn Dispatcher.new(directory: Frozen<Directory>) -> Dispatcher {
   rosters = if directory.is_lone() {
     [lone_roster(directory.everyone)]
   } else {
-    needs.map(one => Roster(one.meeting))
+    needs.map(one => Roster(one.within_shares))
   }
 
   patience = patience_for(directory.everyone.value)

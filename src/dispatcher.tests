@@ -111,7 +111,7 @@ fn crowded(edit rng: Rng, duration: Duration, has_audience: Bool) -> Scenario {
   needs = JointPlan(Directory(Frozen.of(everyone), in_groups(sizes))).needs
   for relay in [1, 2] {
     shares = needs.map(one => one.share_kbps(relay)).sorted()
-    rooms = needs.filter(_ => rng.chance(0.6)).sum(one => one.meeting.room_kbps())
+    rooms = needs.filter(_ => rng.chance(0.6)).sum(one => one.within_shares.room_kbps())
     everyone.sites[relay].bridge_kbps = u32(shares[3] + shares[..rng.below(3)].sum())
     if rng.chance(0.7) { everyone.sites[relay].capacity_kbps = u32(rooms) }
   }
@@ -147,11 +147,12 @@ fn expect_nothing_overbooked(scenario: Scenario, outcome: Outcome) -> List<Relay
 
     site = scenario.everyone.sites[destination]
     there = directory.ids().filter(other => held[other] == destination)
-    split =
-      there.filter(other => is_moving[other] or arrived[other] < needs[other].meeting.people.size)
+    split = there.filter(
+      other => is_moving[other] or arrived[other] < needs[other].within_shares.people.size
+    )
     expect split.sum(other => needs[other].share_kbps(destination)) <= site.bridge_kbps
     if site.capacity_kbps is some(capacity) {
-      expect there.sum(other => needs[other].meeting.room_kbps()) <= capacity
+      expect there.sum(other => needs[other].within_shares.room_kbps()) <= capacity
     }
   }
 

@@ -23,10 +23,10 @@ pub fn Person.reserved_kbps(self) -> Kbps {
   if @is_audience { 0 } else { @kbps }
 }
 
-// A relay server. The bridge joins it to the source, and has its limit in each direction.
+// A relay server, which a bridge joins to the source.
 pub data Site {
   name: Text,
-  bridge_kbps: Kbps = 0,
+  bridge_kbps: Kbps = 0,  // The most that this meeting may put on the bridge, in each direction.
   bridge_delay: Delay = 0s,
   capacity_kbps: Kbps? = none,  // The most that it can send to this meeting's clients.
 }

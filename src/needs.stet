@@ -6,7 +6,7 @@ import ./planner { Failures }
 pub type Needs {
   // The meeting with its shares as the bridges' limits, and with no links to the destinations that
   // couldn't take all of it. It can then be moved by the rules for a lone meeting.
-  pub readonly meeting: Frozen<Meeting>,
+  pub readonly within_shares: Frozen<Meeting>,
   pub readonly choices: List<RelayId>,  // The destinations that could, best first.
   alone: Frozen<Meeting>,
   ruled_out: List<RelayId>,  // The destinations that plainly couldn't, and so weren't searched.
@@ -34,7 +34,7 @@ pub fn Needs.new(alone: Frozen<Meeting>) -> Needs {
   })
 
   Needs {
-    meeting: Frozen.of(Meeting { ..alone.value, people, sites }),
+    within_shares: Frozen.of(Meeting { ..alone.value, people, sites }),
     choices,
     alone,
     ruled_out,
@@ -49,16 +49,20 @@ pub fn Needs.is_cut_short(self) -> Bool {
   @was_cut_short or @ruled_out.any(relay => planner.plan_for(@alone, relay, []).is_cut_short)
 }
 
-pub fn Needs.share_kbps(self, relay: RelayId) -> Int { @meeting.sites[relay].bridge_kbps }
+pub fn Needs.share_kbps(self, relay: RelayId) -> Int { @within_shares.sites[relay].bridge_kbps }
 
 // Puts the choices in order again, as moves that time out change which is best.
 pub fn Needs.rank(edit self, failures: Failures) {
-  plans = @choices.sorted().map(relay => planner.plan_for(@meeting, relay, [], failures))
-  @choices = planner.rank(@meeting.value, plans, failures)
+  plans = @choices.sorted().map(relay => planner.plan_for(@within_shares, relay, [], failures))
+  @choices = planner.rank(@within_shares.value, plans, failures)
 }
 
 pub fn Needs.request(self, is_open: fn(RelayId) -> Bool) -> Request {
-  Request { people: @meeting.people.size, room_kbps: @room_kbps, choices: @choices.filter(is_open) }
+  Request {
+    people: @within_shares.people.size,
+    room_kbps: @room_kbps,
+    choices: @choices.filter(is_open),
+  }
 }
 
 // The room that's free while every meeting is on the source.

@@ -10,7 +10,7 @@ test "the share is the lone plan's highest load, and the plan is the same within
   alone = Frozen.of(random_meeting(edit rng, 6, bridge_kbps))
   needs = Needs(alone)
   plan = planner.plan_for(alone, 1, [])
-  within = planner.plan_for(needs.meeting, 1, [])
+  within = planner.plan_for(needs.within_shares, 1, [])
   expect needs.choices.has(1) == (plan.steps.size == 6)
   if not needs.choices.has(1) {
     expect within.steps.is_empty()

@@ -96,10 +96,10 @@ pub spec fn Placement.silences_nobody(self, meeting: Meeting, person: PersonId) 
 
 // For claims: the total rate of the streams that are sent to this relay and watched on the other.
 pub spec fn Placement.load(self, meeting: Meeting, from: RelayId) -> Int {
-  range_list(0, meeting.people.size).sum(speaker => @share(meeting, speaker, from))
+  range_list(0, meeting.people.size).sum(speaker => @load_of_stream(meeting, speaker, from))
 }
 
-spec fn Placement.share(self, meeting: Meeting, speaker: Int, from: RelayId) -> Int {
+spec fn Placement.load_of_stream(self, meeting: Meeting, speaker: Int, from: RelayId) -> Int {
   if @is_bridged(meeting, speaker, from) { meeting.counted_kbps(speaker) } else { 0 }
 }
 

@@ -39,9 +39,10 @@ pub fn render_joint(joint: JointPlan) -> Text {
   everyone = directory.everyone
   var moving = List<List<Text>>(), staying = List<List<Text>>()
   for id, needs in joint.needs {
-    people = needs.meeting.people
+    people = needs.within_shares.people
     if joint.assignment.destinations[id] is some(relay) {
-      order = planner.plan_for(needs.meeting, relay, []).order().map(person => people[person].name)
+      order =
+        planner.plan_for(needs.within_shares, relay, []).order().map(person => people[person].name)
       share = "{needs.share_kbps(relay)} kbps"
       moving.push([directory.name(id), everyone.sites[relay].name, share, order.join(", ")])
     } else {

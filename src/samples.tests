@@ -126,7 +126,7 @@ pub fn bulletin_of_three() -> Frozen<Bulletin> { bulletin_of(all_watch_all(3)) }
 // Everyone is on the source, and bound for relay 1.
 pub fn first_bulletin(directory: Directory) -> Frozen<Bulletin> {
   rosters = directory.meetings.map(meeting => {
-    Roster(if directory.is_lone() { meeting } else { Needs(meeting).meeting })
+    Roster(if directory.is_lone() { meeting } else { Needs(meeting).within_shares })
   })
 
   Frozen.of(Bulletin(Frozen.of(directory), rosters))
