@@ -177,19 +177,21 @@ pub fn Controller.receive(edit self, signal: News, now: Duration) {
       }
   }
 
+  if signal is :confirmed(move, _) and @roster.move() != move { return }
+
+  // A signal that comes any later is a repeat, and says nothing of the present.
+  if now > @latest_arrival(signal) { return }
+
   match signal {
-    :alive(relay, beat) => if @is_fresh(beat, now) { @health.note_alive(relay, now) }
+    :alive(relay, _) => @health.note_alive(relay, now)
     :bridged(relay, move, beat) => {
-      crossing = @roster.meeting.sites[relay].bridge_delay + @roster.meeting.jitter
-      if not @is_fresh(beat + crossing, now) { return }
       @health.note_bridged(relay, beat, now)
       if relay == @roster.placement.destination and move == @roster.move() {
         @attempt.bridge_confirmed_at = now
       }
     }
-    :confirmed(move, beat) => if @roster.move() == move {
-      round_trip = (@roster.meeting.link_delay(move.person, move.to) + @roster.meeting.jitter) * 2
-      if not @is_fresh(beat + round_trip, now) or @awaits_bridge(move, now) { return }
+    :confirmed(move, _) => {
+      if @awaits_bridge(move, now) { return }
       overlap_ends = @attempt.overlap_ends else return @begin_overlap(move, now)
       if now < overlap_ends { return }
       @roster.finish_move()
@@ -198,9 +200,16 @@ pub fn Controller.receive(edit self, signal: News, now: Duration) {
   }
 }
 
-// A signal that's later than its link could make it is a repeat, and says nothing of the present.
-fn Controller.is_fresh(self, sent_by: Duration, now: Duration) -> Bool {
-  now <= sent_by + @roster.meeting.control_delay + @roster.meeting.jitter
+// When the signal gets here if every link since its heartbeat is at its slowest.
+fn Controller.latest_arrival(self, signal: News) -> Duration {
+  meeting = @roster.meeting
+  sent_by = match signal {
+    :alive(_, beat) => beat
+    :bridged(relay, _, beat) => beat + meeting.sites[relay].bridge_delay + meeting.jitter
+    :confirmed(move, beat) => beat + (meeting.link_delay(move.person, move.to) + meeting.jitter) * 2
+  }
+
+  sent_by + meeting.control_delay + meeting.jitter
 }
 
 // The last packet that only takes the old path has the bridge and the mover's old link to cross.
