@@ -4,7 +4,7 @@ import ./samples { all_watch_all }
 import ./scenario { Scenario }
 import ./simulation
 
-fn host_mute(start: Duration, end: Duration? = none) -> Incident {
+fn by_host(start: Duration, end: Duration? = none) -> Incident {
   Incident { condition: :muted(0, :host), start, end }
 }
 
@@ -13,28 +13,28 @@ fn is_audience(incidents: [Incident], duration: Duration = 10s) -> Bool {
 }
 
 test "only a host's mute from the very start counts" {
-  expect is_audience([host_mute(0s)])
-  expect not is_audience([host_mute(1ms)])
+  expect is_audience([by_host(0s)])
+  expect not is_audience([by_host(1ms)])
   condition = each(Condition.muted(0, :participant), Condition.muted(1, :host), :down(:client(0)))
-  expect not is_audience([Incident { condition, start: 0s }, host_mute(1ms)])
+  expect not is_audience([Incident { condition, start: 0s }, by_host(1ms)])
 }
 
 test "it has to last to the end" {
-  expect is_audience([host_mute(0s, each(10s, 1h))])
-  expect not is_audience([host_mute(0s, each(0s, 1ms, 9999ms))])
+  expect is_audience([by_host(0s, each(10s, 1h))])
+  expect not is_audience([by_host(0s, each(0s, 1ms, 9999ms))])
 }
 
 test "mutes that overlap or touch count as one, in any order" {
-  expect is_audience([host_mute(each(0s, 1s, 2s)), host_mute(0s, 2s), host_mute(1ms, 2ms)])
-  expect not is_audience([host_mute(2001ms), host_mute(0s, 2s)])
+  expect is_audience([by_host(each(0s, 1s, 2s)), by_host(0s, 2s), by_host(1ms, 2ms)])
+  expect not is_audience([by_host(2001ms), by_host(0s, 2s)])
 
   own = Incident { condition: :muted(0, :participant), start: 0s }
-  expect not is_audience([host_mute(0s, 2s), own])
+  expect not is_audience([by_host(0s, 2s), own])
 }
 
 test "a run of no length still needs a mute from the start" {
-  expect is_audience([host_mute(0s)], 0s)
-  expect not is_audience([host_mute(1ms)], 0s)
+  expect is_audience([by_host(0s)], 0s)
+  expect not is_audience([by_host(1ms)], 0s)
 }
 
 test "the audience is just those whom a run shows muted by the host at 0, and never unmuted" (

@@ -1,9 +1,5 @@
-import ./directory { Directory }
 import ./messages { Frame }
-import ./samples {
-  all_watch_all, bulletin_of, bulletin_of_three, changed, first_bulletin, in_groups, moving,
-  side_by_side,
-}
+import ./samples { all_watch_all, bulletin_of, bulletin_of_three, changed, moving, two_pairs }
 import ./traffic { Direction }
 
 const packet = Packet { speaker: 0, number: 7 }
@@ -105,20 +101,16 @@ test "it catches a destination that sends too much, unless someone has made room
   _ = audited([full, :served(Packet { ..packet, speaker: 2 }, 1, 1, replaced)], first)
 }
 
-// Persons 0 and 1 are one meeting, and 2 and 3 another. There's bridge and room for either alone.
-fn two_pairs() -> Frozen<Bulletin> {
-  var everyone = side_by_side([2, 2], 100)
-  everyone.sites[1].capacity_kbps = 200
-  first_bulletin(Directory(Frozen.of(everyone), in_groups([2, 2])))
-}
+// There's bridge and room for either pair alone.
+fn tight_pairs() -> Frozen<Bulletin> { two_pairs(bridge_kbps: 100, capacity_kbps: 200) }
 
 test "it catches a stream from another meeting" {
-  _ = audited([:received(1, frame)], two_pairs())
-  expect audited([:received(2, frame)], two_pairs()) fails :foreign_stream
+  _ = audited([:received(1, frame)], tight_pairs())
+  expect audited([:received(2, frame)], tight_pairs()) fails :foreign_stream
 }
 
 test "it adds up the meetings on a bridge and on a destination" {
-  (first, other) = (two_pairs(), Packet { ..packet, speaker: 2 })
+  (first, other) = (tight_pairs(), Packet { ..packet, speaker: 2 })
   expect audited(
     [:bridged(packet, 0, first), :bridged(other, 0, first)],
     first,

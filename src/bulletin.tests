@@ -1,12 +1,5 @@
 import ./meeting { source }
-import ./samples { first_bulletin, in_groups, side_by_side }
-
-// Two pairs, each with a share of 100 kbps and a room of 200.
-fn two_pairs(bridge_kbps: u32, capacity_kbps: u32? = none) -> Bulletin {
-  var everyone = side_by_side([2, 2], bridge_kbps)
-  everyone.sites[1].capacity_kbps = capacity_kbps
-  first_bulletin(Directory(Frozen.of(everyone), in_groups([2, 2]))).value
-}
+import ./samples { two_pairs }
 
 fn Bulletin.change(edit self, meeting: MeetingId, change: fn(edit Roster)) -> Bool {
   var roster = @rosters[meeting].value
@@ -24,7 +17,7 @@ fn Bulletin.finish(edit self, meeting: MeetingId) {
 
 test "meetings move side by side only if their shares fit, and a refusal changes nothing" {
   limit: u32 = each(199, 200)
-  var bulletin = two_pairs(limit)
+  var bulletin = copy two_pairs(limit).value
   expect bulletin.begin(0, 0)
   expect bulletin.begin(1, 0) == (limit == 200)
   expect bulletin.version == if limit == 200 { 2 } else { 1 }
@@ -32,7 +25,7 @@ test "meetings move side by side only if their shares fit, and a refusal changes
 }
 
 test "a share is held until the meeting is on one relay, and going back needs it again" {
-  var bulletin = two_pairs(100)
+  var bulletin = copy two_pairs(100).value
   expect bulletin.begin(0, 0)
   bulletin.finish(0)
   expect not bulletin.begin(1, 0) and bulletin.begin(0, 1)
@@ -44,7 +37,7 @@ test "a share is held until the meeting is on one relay, and going back needs it
 
 test "the whole room is held from the first step until everyone is back on the source" {
   capacity: u32 = each(399, 400)
-  var bulletin = two_pairs(200, capacity)
+  var bulletin = copy two_pairs(200, capacity).value
   for person in [0, 1, 1, 0] {
     expect bulletin.begin(0, person)
     var rival = copy bulletin
@@ -56,7 +49,7 @@ test "the whole room is held from the first step until everyone is back on the s
 }
 
 test "people are found in their own meeting's roster" {
-  var bulletin = two_pairs(200)
+  var bulletin = copy two_pairs(200).value
   expect bulletin.begin(1, 1) and bulletin.change(1, roster => roster.set_muted(0, true))
   move = Move { id: 1, person: 3, from: source, to: 1 }
   expect bulletin.move_in(1) == move and bulletin.move_in(0) is none

@@ -1,23 +1,14 @@
-// Whole runs of several meetings. The audit fails any of them that breaks a rule.
+// Whole runs of several meetings. The audit fails any of them that breaks a rule. In
+// `side_by_side`, each step takes 300 ms, and a meeting's share is 100 kbps for all but one person.
 import random { Rng }
 import ./incidents { Condition, Incident }
 import ./joint_plan { JointPlan }
 import ./meeting { Node, source }
 import ./outcome { Outcome, simulate_move }
 import ./run_report
+import ./runs { brief, run_meetings }
 import ./samples { draw_audience, in_groups, random_meeting, side_by_side }
 import ./scenario { Faults, Scenario }
-
-// Each step takes 300 ms. A meeting's share is 100 kbps for each of its people but one.
-fn run_of(
-  sizes: [Size],
-  everyone: Meeting,
-  duration: Duration,
-  incidents: [Incident] = [],
-) -> Outcome {
-  groups = in_groups(sizes)
-  simulate_move(Scenario { everyone: Frozen.of(everyone), groups, duration, incidents }, 1)
-}
 
 // When each move began in ms, whose it was, and where to.
 fn starts(outcome: Outcome) -> List<(Int, Int, Int)> {
@@ -28,14 +19,14 @@ fn starts(outcome: Outcome) -> List<(Int, Int, Int)> {
 }
 
 test "a meeting whose share doesn't fit is passed over, and goes when enough is free" {
-  outcome = run_of([2, 3, 2], side_by_side([2, 3, 2], 200), 1s)
+  outcome = run_meetings([2, 3, 2], side_by_side([2, 3, 2], 200), 1s)
   expect starts(outcome)
     == [(0, 0, 1), (0, 5, 1), (300, 1, 1), (300, 6, 1), (600, 2, 1), (900, 3, 1)]
 }
 
 test "what a called-off move frees goes at the next heartbeat to a meeting with fewer" {
   cut = Incident { condition: :cut(:client(0), :relay(1)), start: 0s }
-  outcome = run_of([2, 2], side_by_side([2, 2], 100), 3.9s, [cut])
+  outcome = run_meetings([2, 2], side_by_side([2, 2], 100), 3.9s, [cut])
   expect starts(outcome) == [(0, 0, 1), (3200, 2, 1), (3500, 3, 1), (3800, 1, 1)]
 }
 
@@ -46,19 +37,19 @@ test "a restart forgets which moves were called off, but not what's held" {
     Incident { condition: :down(:controller), start: 3.3s, end: 3.4s },
   ]
 
-  expect starts(run_of([2, 2], side_by_side([2, 2], 100), 5s, incidents))
+  expect starts(run_meetings([2, 2], side_by_side([2, 2], 100), 5s, incidents))
     == [(0, 0, 1), (3200, 0, 1)]
 }
 
 test "a meeting tries another destination once every first step to its best has failed" {
   cuts = [0, 1].map(person => Incident { condition: :cut(:client(person), :relay(1)), start: 0s })
-  outcome = run_of([2], side_by_side([2], 100), 7s, cuts)
+  outcome = run_meetings([2], side_by_side([2], 100), 7s, cuts)
   expect starts(outcome) == [(0, 0, 1), (3200, 1, 1), (6400, 0, 2), (6700, 1, 2)]
 }
 
 test "meetings take turns to leave a dead destination, and each goes on as soon as it's back" {
   crash = Incident { condition: :down(:relay(1)), start: 2s }
-  outcome = run_of([2, 2], side_by_side([2, 2], 100), 7s, [crash])
+  outcome = run_meetings([2, 2], side_by_side([2, 2], 100), 7s, [crash])
   expect starts(outcome)[4..] == [
     (5000, 1, source),
     (5300, 0, source),
@@ -83,7 +74,7 @@ test "a source that can't hear the controller stops one meeting's streams as it 
       Incident { condition: :cut(:controller, :relay(source)), start: 0s },
     ]
 
-  outcome = run_of([2, 2], side_by_side([2, 2], 100), 3.8s, incidents)
+  outcome = run_meetings([2, 2], side_by_side([2, 2], 100), 3.8s, incidents)
   expect starts(outcome) == [(0, 0, 1), (3200, 2, 1), (last_start, 3, 1)]
   expect outcome.traffic.meters.all((_, meter) => meter.peak_kbps == 100)
 }
@@ -91,7 +82,8 @@ test "a source that can't hear the controller stops one meeting's streams as it 
 test "the controller waits as long for every meeting, going by the slowest link of all" {
   var everyone = side_by_side([2, 2], 200)
   everyone.people[3].delays[2] = 250ms
-  outcome = run_of([2, 2], everyone, 4.2s, [Incident { condition: :down(:relay(1)), start: 0s }])
+  outcome =
+    run_meetings([2, 2], everyone, 4.2s, [Incident { condition: :down(:relay(1)), start: 0s }])
   expect starts(outcome) == [(0, 0, 1), (0, 2, 1), (4100, 0, 2), (4100, 2, 2)]
 }
 
@@ -117,13 +109,6 @@ fn crowded(edit rng: Rng, duration: Duration, has_audience: Bool) -> Scenario {
   }
 
   Scenario { everyone: Frozen.of(everyone), groups: in_groups(sizes), duration, incidents }
-}
-
-// It's over within nine seconds.
-fn brief(edit rng: Rng, condition: Condition) -> Incident {
-  start = Duration.from_ms(rng.below(4000))
-  longest = if rng.chance(0.5) { 300 } else { 5000 }
-  Incident { condition, start, end: start + Duration.from_ms(rng.below(longest)) }
 }
 
 // Goes by the timeline alone, and returns where each meeting holds its room at the end.
@@ -166,9 +151,12 @@ test "lost signals and a crashing controller cost no packets, and the plan is ca
   var rng = random.new(seed)
   var scenario = crowded(edit rng, 25s, has_audience: each(false, true))
   scenario.faults = Faults { signal_loss: 0.2 * rng.float(), signal_repeat: 0.2 }
-  scenario.incidents += List.filled_by(2, _ => brief(edit rng, :down(:controller)))
+  scenario.incidents += List.filled_by(
+    2,
+    _ => brief(edit rng, :down(:controller), begins_before: 4s),
+  )
   for person in rng.sample(scenario.everyone.person_ids(), 2) {
-    scenario.incidents.push(brief(edit rng, :muted(person, :host)))
+    scenario.incidents.push(brief(edit rng, :muted(person, :host), begins_before: 4s))
   }
 
   outcome = simulate_move(scenario, seed)
@@ -195,7 +183,7 @@ test "whatever breaks, nothing is overloaded or overbooked, and no meeting stays
       else => :cut(other, relay)
     }
 
-    brief(edit rng, condition)
+    brief(edit rng, condition, begins_before: 4s)
   })
 
   lossy = Faults { signal_loss: 0.8 * rng.float(), signal_repeat: rng.float(), packet_loss: 0.1 }
@@ -231,7 +219,7 @@ test "each heartbeat starts just the meetings whose turn it is, and the rest are
   })
 
   beats = rng.between(1, 120)
-  outcome = run_of(sizes, everyone, 100ms * beats, cuts)
+  outcome = run_meetings(sizes, everyone, 100ms * beats, cuts)
   (ids, seats) = (outcome.directory.ids(), outcome.directory.seats)
   var arrived = List.filled(5, 0), called_off = List.filled(5, 0), holders = Set<MeetingId>()
   for beat in 0..beats {

@@ -6,6 +6,7 @@ import ./meeting { Meeting, Node, RelayId, source }
 import ./messages { heartbeat_interval }
 import ./placement { Placement }
 import ./planner
+import ./runs { brief, holds }
 import ./samples {
   all_watch_all, borderline_meeting, draw_audience, is_too_slow, meeting_of, random_meeting,
 }
@@ -19,12 +20,12 @@ fn Outcome.homes(self) -> List<RelayId> {
 }
 
 // Undisturbed, these three move to relay 1 in order, and each takes 300 ms.
-fn three_people(incidents: [Incident]) -> Outcome {
+fn run_three_people(incidents: [Incident]) -> Outcome {
   simulate_move(Scenario { everyone: Frozen.of(all_watch_all(3)), duration: 10s, incidents }, 1)
 }
 
 test "someone who can't reach the destination stays connected, and the rest move" {
-  outcome = three_people([Incident { condition: :cut(:client(0), :relay(1)), start: 0s }])
+  outcome = run_three_people([Incident { condition: :cut(:client(0), :relay(1)), start: 0s }])
   expect outcome.homes() == [source, 1, 1] and outcome.missed() == 0
 }
 
@@ -65,7 +66,7 @@ test "a destination that can't work is passed over without a gap" {
 
 test "if the destination or its bridge fails midway, everyone ends up on the spare" {
   condition = each(Condition.down(:relay(1)), Condition.cut(:relay(source), :relay(1)))
-  outcome = three_people([Incident { condition, start: 250ms }])
+  outcome = run_three_people([Incident { condition, start: 250ms }])
   expect outcome.homes() == [2, 2, 2]
   for reception in outcome.receptions {
     expect reception.longest is some(gap) and gap.packets < 200
@@ -92,7 +93,7 @@ test "a destination with no room to spare takes everyone, without a gap or a pac
 
 // Persons 1 and 0 move to relay 2 while relay 1 is down, and then 0 can't get back for a while.
 // Their streams are on time if both are on one relay, and too late if only 0 is on relay 2.
-fn stuck_on_the_spare(duration: Duration, others: [Incident] = []) -> Outcome {
+fn run_with_a_slow_way_back(duration: Duration, others: [Incident] = []) -> Outcome {
   var meeting = all_watch_all(3)
   meeting.people[0].delays[2] = 300ms
   meeting.people[1].delays[source] = 100ms
@@ -106,20 +107,21 @@ fn stuck_on_the_spare(duration: Duration, others: [Incident] = []) -> Outcome {
 }
 
 test "nobody goes back from a working destination if that would silence someone who's stuck there" {
-  expect stuck_on_the_spare(14s).homes() == [2, 2, source]
-  outcome = stuck_on_the_spare(18s)
+  expect run_with_a_slow_way_back(14s).homes() == [2, 2, source]
+  outcome = run_with_a_slow_way_back(18s)
   expect outcome.homes() == [1, 1, 1] and outcome.missed() == 0
 }
 
 test "a slow stream keeps nobody on a destination that has failed" {
   condition = each(Condition.down(:relay(2)), Condition.cut(:relay(source), :relay(2)))
-  expect stuck_on_the_spare(14s, [Incident { condition, start: 7s }]).homes() == [2, source, source]
+  expect run_with_a_slow_way_back(14s, [Incident { condition, start: 7s }]).homes()
+    == [2, source, source]
 }
 
 test "a crashed client doesn't strand the others on a dead destination" {
   crashes =
     [Node.relay(1), Node.client(2)].map(node => Incident { condition: :down(node), start: 1s })
-  expect three_people(crashes).homes() == [source, source, 1]
+  expect run_three_people(crashes).homes() == [source, source, 1]
 }
 
 // They arrive in the order 0, 3, 1, 2. If 1 went back ahead of 2, no other step would ever fit.
@@ -137,7 +139,7 @@ test "a client that's down for a while leaves nobody on a dead destination for g
 }
 
 test "if the source dies midway, everyone still reaches the destination" {
-  outcome = three_people([Incident { condition: :down(:relay(source)), start: 250ms }])
+  outcome = run_three_people([Incident { condition: :down(:relay(source)), start: 250ms }])
   expect outcome.homes() == [1, 1, 1]
   for reception in outcome.receptions {
     expect reception.longest is some(gap) and gap.packets < 200
@@ -146,7 +148,7 @@ test "if the source dies midway, everyone still reaches the destination" {
 
 test "once the source is empty, it or the bridge can go without anyone noticing" {
   condition = each(Condition.down(:relay(source)), Condition.cut(:relay(source), :relay(1)))
-  outcome = three_people([Incident { condition, start: 1s }])
+  outcome = run_three_people([Incident { condition, start: 1s }])
   expect outcome.homes() == [1, 1, 1] and outcome.missed() == 0
 }
 
@@ -200,7 +202,7 @@ test "brief mutes make no gap while people move between near and far relays" (se
 }
 
 test "a host's mute that's waiting for a crashed controller hides no gap" {
-  outcome = three_people([
+  outcome = run_three_people([
     Incident { condition: :down(:controller), start: 1s },
     Incident { condition: :muted(0, :host), start: 2s },
     Incident { condition: :down(:relay(1)), start: 5s, end: 7s },
@@ -211,7 +213,7 @@ test "a host's mute that's waiting for a crashed controller hides no gap" {
 
 // Person 0 is muted from 1 s to 2 s, and loses their link to relay 1 in between.
 fn unmuted_too_late(others: [Incident]) -> Outcome {
-  three_people(
+  run_three_people(
     others + [
       Incident { condition: :muted(0, :host), start: 1s, end: 2s },
       Incident { condition: :cut(:client(0), :relay(1)), start: 1.5s },
@@ -231,7 +233,7 @@ test "a mute that holds still excuses someone whose earlier one was lifted" {
 }
 
 test "attempts to move someone who can't hear of them don't bring back a lifted mute's excuse" {
-  outcome = three_people([
+  outcome = run_three_people([
     Incident { condition: :muted(2, :host), start: 0s, end: 2s },
     Incident { condition: :cut(:client(2), :controller), start: 0s },
     Incident { condition: :cut(:client(2), :relay(source)), start: 400ms },
@@ -248,13 +250,6 @@ test "a run fails if its nodes break a rule" {
   meeting.sites[1].capacity_kbps = 100
   scenario = Scenario { everyone: Frozen.of(meeting), duration: 2s }
   expect simulate_move(scenario, 1) fails :relay_overloaded
-}
-
-// Within the first eight seconds.
-fn brief(edit rng: Rng, condition: Condition) -> Incident {
-  start = Duration.from_ms(rng.below(3000))
-  longest = if rng.chance(0.5) { 300 } else { 5000 }
-  Incident { condition, start, end: start + Duration.from_ms(rng.below(longest)) }
 }
 
 fn random_mutes(edit rng: Rng, meeting: Meeting) -> List<Incident> {
@@ -444,7 +439,7 @@ test "no destination goes over its capacity, whatever breaks" (seed: u32) {
 }
 
 // There's little to spare on the bridges and destinations, so the audience's streams seldom fit.
-fn all_hands(edit rng: Rng) -> Scenario {
+fn tight_with_an_audience(edit rng: Rng) -> Scenario {
   bridge_kbps = u32(100 * rng.between(3, 8))
   var meeting = random_meeting(edit rng, 5, bridge_kbps)
   incidents = draw_audience(edit rng, edit meeting) + random_mutes(edit rng, meeting)
@@ -456,7 +451,7 @@ test "an audience moves as planned and misses nothing, even if the controller st
 ) {
   set_time_limit(120s)
   var rng = random.new(seed)
-  var scenario = all_hands(edit rng)
+  var scenario = tight_with_an_audience(edit rng)
   scenario.faults = Faults { signal_loss: 0.2, signal_repeat: 0.2 }
   crash = brief(edit rng, :down(:controller))
   scenario.incidents.push(if rng.chance(0.5) { Incident { ..crash, start: 0s } } else { crash })
@@ -472,7 +467,7 @@ test "no packet of the audience is put on a bridge or sent by a destination, wha
 ) {
   set_time_limit(120s)
   var rng = random.new(seed)
-  var scenario = all_hands(edit rng)
+  var scenario = tight_with_an_audience(edit rng)
   meeting = scenario.everyone
   scenario.duration = 10s
   scenario.faults = Faults { signal_loss: 0.8 * rng.float(), signal_repeat: rng.float() }
@@ -542,7 +537,7 @@ test "a late repeat from a crashed destination sends nobody to it again" {
 }
 
 // These begin and end on heartbeats, and often leave no destination working for a while.
-fn random_outages(edit rng: Rng) -> List<Incident> {
+fn outages_on_heartbeats(edit rng: Rng) -> List<Incident> {
   List.filled_by(5, _ => {
     relay = Node.relay(rng.between(1, 2))
     condition: Condition = match rng.below(7) {
@@ -558,20 +553,13 @@ fn random_outages(edit rng: Rng) -> List<Incident> {
   })
 }
 
-fn Scenario.holds(self, condition: Condition, time: Duration) -> Bool {
-  @incidents.any(incident => {
-    is_over = incident.end is some(end) and end <= time
-    incident.condition == condition and incident.start <= time and not is_over
-  })
-}
-
 // How long it is since the controller started, or since the last heartbeat whose news reached it
 // because none of the obstacles held.
 fn Scenario.silence(self, obstacles: [Condition], now: Duration) -> Duration {
   var time = now
-  while time > 0s and not @holds(:down(:controller), time - heartbeat_interval) {
+  while time > 0s and not holds(self, :down(:controller), time - heartbeat_interval) {
     time -= heartbeat_interval
-    if not obstacles.any(condition => @holds(condition, time)) { break }
+    if not obstacles.any(condition => holds(self, condition, time)) { break }
   }
 
   now - time
@@ -593,7 +581,12 @@ test "a move to a destination begins at just those heartbeats at which one seems
   set_time_limit(120s)
   var rng = random.new(seed)
   meeting = Frozen.of(all_watch_all(2))
-  scenario = Scenario { everyone: meeting, duration: 15s, incidents: random_outages(edit rng) }
+  scenario = Scenario {
+    everyone: meeting,
+    duration: 15s,
+    incidents: outages_on_heartbeats(edit rng),
+  }
+
   timeline = simulate_move(scenario, seed).timeline
 
   var moved = Map<PersonId, RelayId>(), is_moving = false
@@ -603,7 +596,7 @@ test "a move to a destination begins at just those heartbeats at which one seems
     // The destination only changes while nobody is on it.
     choices = if moved.is_empty() { meeting.destinations() } else { moved.values() }
     working = choices.filter(relay => scenario.seems_to_work(relay, now))
-    is_ready = not is_moving and moved.size < 2 and not scenario.holds(:down(:controller), now)
+    is_ready = not is_moving and moved.size < 2 and not holds(scenario, :down(:controller), now)
 
     var has_begun = false
     for (time, milestone) in timeline {
@@ -638,7 +631,7 @@ test "repeated signals never change whether a destination seems to work" (seed: 
   // Nobody can move, so the bridge matters to the end.
   meeting = Frozen.of(all_watch_all(2, bridge_kbps: 0))
   faults = Faults { signal_repeat: rng.float() }
-  incidents = random_outages(edit rng)
+  incidents = outages_on_heartbeats(edit rng)
   for _ in 0..5 {
     duration = heartbeat_interval * rng.between(30, 120)
     scenario = Scenario { everyone: meeting, duration, faults, incidents }
@@ -666,12 +659,9 @@ fn random_path_failures(edit rng: Rng, meeting: Meeting) -> List<Incident> {
   })
 }
 
-// Whether one of these has held for all of the `span` before `now`.
+// Whether one of these holds now, and began more than `span` ago.
 fn Scenario.has_held(self, conditions: [Condition], span: Duration, now: Duration) -> Bool {
-  @incidents.any(incident => {
-    is_over = incident.end is some(end) and end <= now
-    conditions.has(incident.condition) and incident.start < now - span and not is_over
-  })
+  conditions.any(condition => holds(self, condition, now, early: -(span + 1us)))
 }
 
 test "nobody leaves the source for a path or a bridge that broke too long ago to vouch for" (

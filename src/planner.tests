@@ -2,7 +2,7 @@ import random
 import ./placement { Placement }
 import ./samples { all_watch_all, borderline_meeting, is_too_slow, meeting_of, random_meeting }
 
-fn is_allowed(meeting: Meeting, moved: [PersonId], person: PersonId) -> Bool {
+fn may_move(meeting: Meeting, moved: [PersonId], person: PersonId) -> Bool {
   during = Placement { destination: 1, moved: Set.of(moved), mover: person }
   not moved.has(person)
     and meeting.people[person].delays.has(1)
@@ -17,14 +17,14 @@ fn is_allowed(meeting: Meeting, moved: [PersonId], person: PersonId) -> Bool {
 
 // Tries every order.
 fn most_that_can_move(meeting: Meeting, moved: [PersonId]) -> Int {
-  next = meeting.person_ids().filter(person => is_allowed(meeting, moved, person))
+  next = meeting.person_ids().filter(person => may_move(meeting, moved, person))
   next.map(person => most_that_can_move(meeting, moved + [person])).max() else moved.size
 }
 
 fn expect_longest_allowed_order(meeting: Meeting) {
   plan = plan_for(Frozen.of(meeting), 1, [])
   order = plan.order()
-  for at, person in order { expect is_allowed(meeting, order[..at], person) }
+  for at, person in order { expect may_move(meeting, order[..at], person) }
   expect order.size == most_that_can_move(meeting, [])
   expect (order + plan.left_behind.keys()).sorted() == meeting.person_ids()
   expect not plan.is_cut_short
@@ -86,7 +86,7 @@ test "failed attempts never make a plan move fewer people, however small the bud
   failures = Map.of(rng.sample(meeting.person_ids(), 2), id => ((id, RelayId(1)), 1 + rng.below(2)))
 
   order = plan_for(meeting, 1, [], failures, budget).order()
-  for at, person in order { expect is_allowed(meeting.value, order[..at], person) }
+  for at, person in order { expect may_move(meeting.value, order[..at], person) }
   expect order.size >= plan_for(meeting, 1, [], budget: budget).steps.size
 }
 
@@ -127,7 +127,7 @@ test "after any moves, a plan is only beyond doubt if no order leaves fewer behi
   meeting = with_two_tight_destinations(edit rng)
   var moved = List<PersonId>()
   for person in rng.sample(meeting.person_ids(), 6) {
-    if is_allowed(meeting.value, moved, person) { moved.push(person) }
+    if may_move(meeting.value, moved, person) { moved.push(person) }
   }
 
   plan = plan_for(meeting, 1, moved)

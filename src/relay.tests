@@ -1,6 +1,6 @@
 import ./samples { all_watch_all, bulletin_of, bulletin_of_three, changed, moving }
 
-fn frame_of(speaker: PersonId) -> Frame {
+fn frame_from(speaker: PersonId) -> Frame {
   Frame { packet: Packet { speaker, number: 7 }, version: 0 }
 }
 
@@ -8,7 +8,7 @@ data Route { watchers: List<PersonId> = [], bridge_to: RelayId? = none }
 
 // Where this speaker's packet goes, leaving out blanks.
 fn Relay.route(edit self, speaker: PersonId, origin: Origin) -> Route {
-  Forwarding { frame, watchers, bridge_to } = @forward(frame_of(speaker), origin)
+  Forwarding { frame, watchers, bridge_to } = @forward(frame_from(speaker), origin)
   if frame.is_blank { Route {} } else { Route { watchers, bridge_to } }
 }
 
@@ -76,9 +76,9 @@ test "a relay with a capacity serves one copy of a mover's packet, and still bri
 test "a muted packet goes on as a blank, which a relay that hasn't heard leaves as it is" {
   during = moving(bulletin_of_three(), 0)
   muted = changed(during, next => next.set_muted(1, true))
-  blank = Frame { ..frame_of(1), version: muted.version, is_blank: true }
+  blank = Frame { ..frame_from(1), version: muted.version, is_blank: true }
   var near = Relay(source, muted), far = Relay(1, during)
-  expect near.forward(frame_of(1), :speaker)
+  expect near.forward(frame_from(1), :speaker)
     == Forwarding { frame: blank, watchers: [0, 2], bridge_to: 1 }
   expect far.forward(blank, :bridge) == Forwarding { frame: blank, watchers: [0] }
 }

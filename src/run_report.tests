@@ -3,12 +3,13 @@ import ./incidents { Incident }
 import ./meeting { Node, Site }
 import ./outcome { simulate_move }
 import ./planner
-import ./samples { all_watch_all, in_groups, random_meeting, side_by_side }
+import ./runs { holds, run_meetings }
+import ./samples { all_watch_all, random_meeting, side_by_side }
 import ./scenario { Scenario }
 import ./simulation
 
 // Many of these last for good, overlap, or begin or end just as the run does.
-fn random_outages(edit rng: Rng, duration: Duration) -> List<Incident> {
+fn outages_near_the_end(edit rng: Rng, duration: Duration) -> List<Incident> {
   times = [0s, 100ms, 400ms, 1s, duration - 1ms, duration]
   count = rng.between(1, 4)
   List.filled_by(count, _ => {
@@ -30,10 +31,7 @@ fn random_outages(edit rng: Rng, duration: Duration) -> List<Incident> {
 
 // Nothing happens at the moment that the run ends.
 fn holds_at_end(scenario: Scenario, condition: Condition) -> Bool {
-  scenario.incidents.any(incident => {
-    is_over = incident.end is some(end) and end < scenario.duration
-    incident.condition == condition and incident.start < scenario.duration and not is_over
-  })
+  holds(scenario, condition, scenario.duration - 1us)
 }
 
 fn expect_true_verdict(scenario: Scenario) {
@@ -77,7 +75,7 @@ test "the verdict and the reasons go by how the timeline leaves things" (seed: u
       if rng.chance(0.3) { site.capacity_kbps = 100 }
     }
 
-    incidents = random_outages(edit rng, duration)
+    incidents = outages_near_the_end(edit rng, duration)
     expect_true_verdict(Scenario { everyone: Frozen.of(meeting), duration, incidents })
   }
 }
@@ -232,16 +230,6 @@ test "while the source seems dead, people are only waited for on a destination t
   // The source is last heard of over a bridge, a little after the spare, so one move back is begun.
   expect reason_once_a_better_one_is_back([:relay(source), :relay(2)])
     == "is waiting for p1 to leave spare"
-}
-
-fn run_meetings(
-  sizes: [Size],
-  everyone: Meeting,
-  duration: Duration,
-  incidents: [Incident] = [],
-) -> Outcome {
-  groups = in_groups(sizes)
-  simulate_move(Scenario { everyone: Frozen.of(everyone), groups, duration, incidents }, 1)
 }
 
 fn down_from(node: Node, start: Duration) -> Incident { Incident { condition: :down(node), start } }

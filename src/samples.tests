@@ -131,3 +131,11 @@ pub fn first_bulletin(directory: Directory) -> Frozen<Bulletin> {
 
   Frozen.of(Bulletin(Frozen.of(directory), rosters))
 }
+
+// Persons 0 and 1 are one meeting, and 2 and 3 another. Each has a share of 100 kbps and a room of
+// 200, and the limits are relay 1's.
+pub fn two_pairs(bridge_kbps: Kbps, capacity_kbps: Kbps? = none) -> Frozen<Bulletin> {
+  var everyone = side_by_side([2, 2], bridge_kbps)
+  everyone.sites[1].capacity_kbps = capacity_kbps
+  first_bulletin(Directory(Frozen.of(everyone), in_groups([2, 2])))
+}

@@ -1,10 +1,11 @@
 import random
 import ./incidents { Incident, MutedBy }
 import ./meeting { Meeting, source }
+import ./runs { holds }
 import ./samples { all_watch_all, random_meeting }
 import ./scenario { Faults }
 
-fn three_people(incidents: [Incident] = []) -> Scenario {
+fn scenario_of_three(incidents: [Incident] = []) -> Scenario {
   Scenario { everyone: Frozen.of(all_watch_all(3)), duration: 3.4s, incidents }
 }
 
@@ -22,7 +23,7 @@ fn numbers_heard(scenario: Scenario) -> List<Int> {
 fn numbers(from: Int, to: Int) -> List<Int> { List.filled_by(to - from, at => from + at) }
 
 test "everyone moves, and every packet is played once and in order" {
-  expect numbers_heard(three_people()) == numbers(0, 150)
+  expect numbers_heard(scenario_of_three()) == numbers(0, 150)
 }
 
 test "a packet that arrives over the bridge just as it's due is played" {
@@ -32,23 +33,23 @@ test "a packet that arrives over the bridge just as it's due is played" {
 
 test "someone who muted themselves is silent through their move, and heard when they unmute" {
   mute = Incident { condition: :muted(0, :participant), start: 20ms, end: 2s }
-  expect numbers_heard(three_people([mute])) == [0] + numbers(100, 150)
+  expect numbers_heard(scenario_of_three([mute])) == [0] + numbers(100, 150)
 }
 
 test "the host's mute holds through a move, and takes a heartbeat to lift" {
   mute = Incident { condition: :muted(0, :host), start: 0s, end: 2s }
-  expect numbers_heard(three_people([mute])) == numbers(102, 150)
+  expect numbers_heard(scenario_of_three([mute])) == numbers(102, 150)
 }
 
 test "the host's mute waits for a crashed controller" {
   crash = Incident { condition: :down(:controller), start: 50ms, end: 1s }
   mute = Incident { condition: :muted(0, :host), start: 500ms }
-  expect numbers_heard(three_people([crash, mute])) == numbers(0, 50)
+  expect numbers_heard(scenario_of_three([crash, mute])) == numbers(0, 50)
 }
 
 test "a crashed client loses what it had buffered, and hears nothing until it's welcomed again" {
   crash = Incident { condition: :down(:client(2)), start: 2s, end: 2.45s }
-  expect numbers_heard(three_people([crash])) == numbers(0, 80) + numbers(125, 150)
+  expect numbers_heard(scenario_of_three([crash])) == numbers(0, 80) + numbers(125, 150)
 }
 
 // The audit can only catch what it's shown.
@@ -60,7 +61,7 @@ test "the observer sees every packet that's sent, served and received, and every
   ]
 
   var sent = Set<Packet>(), received = Set<(PersonId, Packet)>(), in_flight = 0, blanks = 0
-  _ = run(three_people(mutes), 1, (_, observation) => {
+  _ = run(scenario_of_three(mutes), 1, (_, observation) => {
     if observation is :sent(packet) { sent.add(packet) }
     if observation is :served(packet, copies, _, _) {
       expect sent.has(packet)
@@ -166,17 +167,11 @@ fn expects_to_hear(
   captured: Duration,
 ) -> Bool? {
   if not scenario.everyone.people[watcher].watches.has(speaker) { return false }
-  if is_muted(scenario, :muted(speaker, :participant), captured, 0s) { return false }
-  if is_muted(scenario, :muted(speaker, :host), captured, -200ms) { return false }
-  if is_muted(scenario, :muted(speaker, :host), captured, 500ms) { none } else { true }
-}
+  if holds(scenario, :muted(speaker, :participant), captured) { return false }
 
-// Whether such a mute holds at this time, if it's stretched by the margin at both ends.
-fn is_muted(scenario: Scenario, mute: Condition, time: Duration, margin: Duration) -> Bool {
-  scenario.incidents.any(incident => {
-    is_over = incident.end is some(end) and time >= end + margin
-    incident.condition == mute and time >= incident.start - margin and not is_over
-  })
+  mute = Condition.muted(speaker, :host)
+  if holds(scenario, mute, captured, early: -200ms, late: -200ms) { return false }
+  if holds(scenario, mute, captured, early: 500ms, late: 500ms) { none } else { true }
 }
 
 // Watchers take a packet's version as proof that any earlier mute has been lifted.
@@ -234,16 +229,13 @@ test "mutes and unmutes arrive wherever people are, if the controller can't reac
       for speaker in meeting.people[watcher].watches {
         // The margins allow for news that goes the long way round, on links of up to 130 ms.
         mute = Condition.muted(speaker, :host)
-        if is_muted(scenario, mute, captured, -750ms) { expect not speakers.has(speaker) }
-        if not is_muted(scenario, mute, captured, 1s) { expect speakers.has(speaker) }
+        if holds(scenario, mute, captured, early: -750ms, late: -750ms) {
+          expect not speakers.has(speaker)
+        }
+
+        if not holds(scenario, mute, captured, early: 1s, late: 1s) { expect speakers.has(speaker) }
       }
     }
-  })
-}
-
-fn Scenario.holds(self, condition: Condition, time: Duration) -> Bool {
-  @incidents.any(incident => {
-    incident.condition == condition and incident.start <= time < (incident.end else @duration)
   })
 }
 
@@ -251,8 +243,9 @@ fn Scenario.holds(self, condition: Condition, time: Duration) -> Bool {
 fn is_stranded(scenario: Scenario, bulletin: Bulletin, speaker: PersonId, time: Duration) -> Bool {
   client = Node.client(speaker)
   relays = [0, 1, 2].filter(relay => bulletin.is_on(speaker, relay))
-  scenario.holds(:down(client), time) or relays.all(relay => {
-    scenario.holds(:down(:relay(relay)), time) or scenario.holds(:cut(client, :relay(relay)), time)
+  holds(scenario, :down(client), time) or relays.all(relay => {
+    holds(scenario, :down(:relay(relay)), time)
+      or holds(scenario, :cut(client, :relay(relay)), time)
   })
 }
 

@@ -5,7 +5,7 @@ fn without(placement: Placement, person: PersonId) -> Placement {
   Placement { ..placement, moved: placement.moved.filter(other => other != person) }
 }
 
-fn is_allowed(meeting: Meeting, placement: Placement, person: PersonId, limits: Limits) -> Bool {
+fn may_go_back(meeting: Meeting, placement: Placement, person: PersonId, limits: Limits) -> Bool {
   Placement { ..placement, mover: person }.fits_bridge(meeting)
     and (limits == :bridge or not is_too_slow(meeting, without(placement, person), person))
 }
@@ -13,7 +13,7 @@ fn is_allowed(meeting: Meeting, placement: Placement, person: PersonId, limits: 
 // Tries every order.
 fn can_all_go_back(meeting: Meeting, placement: Placement, limits: Limits) -> Bool {
   placement.moved.is_empty() or placement.moved.any(person => {
-    is_allowed(meeting, placement, person, limits)
+    may_go_back(meeting, placement, person, limits)
       and can_all_go_back(meeting, without(placement, person), limits)
   })
 }
@@ -45,7 +45,7 @@ test "however small the budget, a step that passes is followed by another that d
     if not lets_the_rest_follow(meeting, placement, person, :bridge, budget) { continue }
     rest = without(placement, person)
     expect rest.moved.any(next => {
-      is_allowed(meeting.value, rest, next, :bridge)
+      may_go_back(meeting.value, rest, next, :bridge)
         and lets_the_rest_follow(meeting, rest, next, :bridge, budget)
     })
   }
