@@ -1,6 +1,7 @@
 #!/bin/sh
 # Runs the built program, $PROGRAM, on meetings that are too large for the other tests.
 set -eu
+. "$(dirname "$0")/all_hands.inc"
 
 # Prints a meeting of $1 people in breakout rooms of $2, with these fields ($3) for the destination.
 meeting() {
@@ -39,24 +40,6 @@ meetings() {
       }
       print "]}"
     }
-    print "]}"
-  }'
-}
-
-# Prints an all-hands of $1 people, with these fields ($2) for the destination. All but two are muted.
-all_hands() {
-  awk -v people="$1" -v destination="$2" 'BEGIN {
-    print "{\"source\": \"old\", \"duration_ms\": 60000,"
-    print "\"destinations\": [{\"name\": \"new\", \"bridge_ms\": 10, " destination "}],"
-    print "\"network\": {\"jitter_ms\": 5, \"signal_loss_percent\": 10},"
-    print "\"participants\": ["
-    for (i = 0; i < people; i++) {
-      printf "%s{\"name\": \"p%d\", \"kbps\": 800,", (i ? "," : ""), i
-      print "\"delay_ms\": {\"old\": 15, \"new\": 15}}"
-    }
-    print "], \"mutes\": ["
-    for (i = 2; i < people; i++)
-      printf "%s{\"who\": \"p%d\", \"muted_by\": \"host\", \"at_ms\": 0}\n", (i > 2 ? "," : ""), i
     print "]}"
   }'
 }
@@ -117,7 +100,8 @@ for command in plan run; do
 done
 
 # A hundred people move with just enough bridge and room for their two speakers, and miss nothing.
-all_hands 100 '"bridge_kbps": 1600, "capacity_kbps": 158400' > all_hands.json
+all_hands 100 '"duration_ms": 60000, "network": {"jitter_ms": 5, "signal_loss_percent": 10}' \
+  '"bridge_kbps": 1600, "capacity_kbps": 158400' > all_hands.json
 "$PROGRAM" run all_hands.json > out
 expect_text '100 of 100 moved from old to new.'
 expect_text ' packets played, 0 missed)'
