@@ -1,5 +1,5 @@
 // Finds the gaps in what each participant plays. A gap is a run of one watched stream's packets
-// that weren't played, for any reason but a mute.
+// that weren't played, and that no mute excuses. excuses.stet decides which those are.
 import ./meeting { Meeting, PersonId }
 import ./messages { Packet }
 
@@ -21,9 +21,8 @@ pub type GapFinder {
   everyone: Frozen<Meeting>,
   pub readonly receptions: List<Reception>,
   subscriptions: List<List<Subscription>>,  // For each speaker.
-  withheld: Map<Int, Set<PersonId>> = Map(),  // For each number, whose packets a mute covers.
   number: Int? = none,  // The one that's being played.
-  due: List<List<Size>>,  // For each watcher, the streams that no mute covered as its turn began.
+  due: List<List<Size>>,  // For each watcher, the streams that had no excuse as its turn began.
 }
 
 pub fn GapFinder.new(everyone: Frozen<Meeting>) -> GapFinder {
@@ -42,17 +41,20 @@ pub fn GapFinder.new(everyone: Frozen<Meeting>) -> GapFinder {
   GapFinder { everyone, receptions, subscriptions, due }
 }
 
-pub fn GapFinder.note_withheld(edit self, packet: Packet) {
-  @withheld.get_or_insert(packet.number, Set()).add(packet.speaker)
-}
-
 // Everyone plays a number before anyone plays the next, and only of streams that they watch.
-pub fn GapFinder.note_played(edit self, watcher: PersonId, number: Int, speakers: Set<PersonId>) {
-  if @number != number { @begin_turn(number) }
+pub fn GapFinder.note_played(
+  edit self,
+  watcher: PersonId,
+  number: Int,
+  speakers: Set<PersonId>,
+  is_excused: fn(Packet) -> Bool,
+) {
+  if @number != number { @begin_turn(number, is_excused) }
 
   watches = @everyone.people[watcher].watches
   missed = @due[watcher].filter(stream => {
-    not speakers.has(watches[stream]) and not @is_withheld(watches[stream], number)
+    not speakers.has(watches[stream])
+      and not is_excused(Packet { speaker: watches[stream], number })
   })
 
   @receptions[watcher].played += speakers.size
@@ -60,18 +62,13 @@ pub fn GapFinder.note_played(edit self, watcher: PersonId, number: Int, speakers
 }
 
 // Going by speakers, a muted stream costs the same however many watch it.
-fn GapFinder.begin_turn(edit self, number: Int) {
+fn GapFinder.begin_turn(edit self, number: Int, is_excused: fn(Packet) -> Bool) {
   @number = number
-  @withheld.swap_remove(number - 1)
   for edit streams in @due { streams.clear() }
   for speaker, subscriptions in @subscriptions {
-    if @is_withheld(speaker, number) { continue }
+    if is_excused(Packet { speaker, number }) { continue }
     for subscription in subscriptions { @due[subscription.watcher].push(subscription.stream) }
   }
-}
-
-fn GapFinder.is_withheld(self, speaker: PersonId, number: Int) -> Bool {
-  @withheld.get(number) is some(muted) and muted.has(speaker)
 }
 
 fn Reception.miss(edit self, stream: Size, number: Int) {

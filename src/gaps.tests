@@ -1,15 +1,12 @@
 import ./samples { all_watch_all }
 
-type Fate = played | missed | withheld
+type Fate = played | missed | excused
 
 test "the gaps are the runs of missed packets" (fates: List<Fate>) {
   var finder = GapFinder(Frozen.of(all_watch_all(2)))
   for number, fate in fates {
-    if fate == :withheld { finder.note_withheld(Packet { speaker: 1, number }) }
-  }
-
-  for number, fate in fates {
-    finder.note_played(0, number, if fate == :played { Set.of([1]) } else { Set() })
+    speakers = if fate == :played { Set<PersonId>.of([1]) } else { Set() }
+    finder.note_played(0, number, speakers, packet => fates[packet.number] == :excused)
   }
 
   numbers = List.filled_by(fates.size, number => number)
@@ -27,8 +24,7 @@ test "of gaps that are as long and as early, the longest is of whoever is watche
   var meeting = all_watch_all(4)
   meeting.people[0].watches = [3, 2, 1]
   var finder = GapFinder(Frozen.of(meeting))
-  finder.note_withheld(Packet { speaker: 3, number: 0 })
-  finder.note_played(0, 0, Set())
+  finder.note_played(0, 0, Set(), packet => packet.speaker == 3)
   expect finder.receptions[0].missed == 2
   expect finder.receptions[0].longest == Gap { speaker: 2, first_number: 0, packets: 1 }
 }

@@ -2,6 +2,7 @@
 import ./audit { Audit }
 import ./bulletin { Bulletin }
 import ./directory { Directory, MeetingId, Seat }
+import ./excuses { Excuses }
 import ./gaps { GapFinder, Reception }
 import ./incidents { Condition }
 import ./meeting { PersonId, source }
@@ -42,10 +43,11 @@ pub fn Outcome.failed_departures(self, person: PersonId) -> Int {
 pub fn simulate_move(scenario: Scenario, seed: Int) -> Outcome {
   directory = Frozen.of(scenario.directory())
   var bulletin = Frozen.of(Bulletin(directory, directory.meetings.map(one => Roster(one))))
-  var audit = Audit(bulletin), gaps = GapFinder(scenario.everyone)
+  var audit = Audit(bulletin), excuses = Excuses(bulletin), gaps = GapFinder(scenario.everyone)
   var timeline = List<(Duration, Milestone)>()
   ending = simulation.run(scenario, seed, (time, observation) => {
     audit.observe(observation, time)
+    excuses.observe(observation)
     match observation {
       :began(condition) => timeline.push((time, :began(condition)))
       :ended(condition) => timeline.push((time, :ended(condition)))
@@ -56,9 +58,9 @@ pub fn simulate_move(scenario: Scenario, seed: Int) -> Outcome {
 
         bulletin = next
       }
-      :withheld(packet) => gaps.note_withheld(packet)
-      :played(person, number, speakers) => gaps.note_played(person, number, speakers)
-      :signaled(_) | :sent(_) | :bridged(_, _, _) | :served(_, _, _, _) | :received(_, _) => {}
+      :played(person, number, speakers) =>
+        gaps.note_played(person, number, speakers, packet => excuses.covers(packet))
+      else => {}
     }
   })
 

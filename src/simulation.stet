@@ -4,7 +4,7 @@ import ./bulletin { Bulletin }
 import ./client { Client, Playback }
 import ./dispatcher { Dispatcher }
 import ./incidents { Condition, Conditions }
-import ./meeting { Meeting, Node, PersonId, RelayId, source }
+import ./meeting { Node, PersonId, RelayId }
 import ./messages { Frame, Packet, Signal, heartbeat_interval, packet_interval }
 import ./network { Network }
 import ./relay { Forwarding, Origin, Relay }
@@ -14,9 +14,10 @@ pub type Observation =
   | began(Condition)
   | ended(Condition)
   | published(Frozen<Bulletin>)  // The first bulletin, or one that the controller has changed.
-  | signaled(Signal)             // A signal has reached a running node.
+  | signaled(Signal)  // A signal has reached a running node.
+  | captured(Packet, is_muted: Bool, Frozen<Bulletin>)  // With what its speaker's client knows.
   | sent(Packet)
-  | withheld(Packet)  // A mute covers this packet, so nobody misses it.
+  | withheld(Packet)  // A relay or a watcher has stopped this packet for a mute.
   | bridged(Packet, from: RelayId, Frozen<Bulletin>)  // With the bulletin that the relay followed.
   | served(Packet, copies: Int, from: RelayId, Frozen<Bulletin>)  // Sent on to that many clients.
   | received(PersonId, Frame)
@@ -42,8 +43,6 @@ type World {
   blank_network: Network,
   news_network: Network,
   conditions: Conditions,
-  unmuted: Set<PersonId> = Set(),  // Those whose mute the controller has lifted, and not put back.
-  stranded: Map<Int, Set<PersonId>> = Map(),  // For each number, whose packets no mute excuses.
   agenda: Agenda<Event>,
   now: Duration = 0s,
   observations: List<Observation> = [],
@@ -141,9 +140,7 @@ fn World.set_condition(edit self, condition: Condition, holds: Bool) {
 // The host asks the controller, and asks again after a restart.
 fn World.pass_on_host_mute(edit self, person: PersonId) {
   is_muted = @conditions.has(:muted(person, :host))
-  if @dispatcher.bulletin.is_muted(person) == is_muted { return }
-  @dispatcher.set_muted(person, is_muted)
-  if is_muted { @unmuted.swap_remove(person) } else { @unmuted.add(person) }
+  if @dispatcher.bulletin.is_muted(person) != is_muted { @dispatcher.set_muted(person, is_muted) }
 }
 
 fn World.heartbeat(edit self) {
@@ -178,10 +175,7 @@ fn World.capture(edit self, number: Int) {
   @agenda.add(@now + packet_interval, :capture(number + 1))
   for speaker in 0..@clients.size {
     packet = Packet { speaker, number }
-    if @is_stranded(speaker) { @stranded.get_or_insert(number, Set()).add(speaker) }
-    is_host_muted =
-      @conditions.has(:muted(speaker, :host)) and @dispatcher.bulletin.is_muted(speaker)
-    if @clients[speaker].is_muted() or is_host_muted { @excuse(packet) }
+    @observations.push(:captured(packet, @clients[speaker].is_muted(), @clients[speaker].bulletin))
 
     frame = Frame { packet, version: @clients[speaker].bulletin.version }
     for relay in @clients[speaker].uplinks() {
@@ -191,36 +185,11 @@ fn World.capture(edit self, number: Int) {
   }
 }
 
-// Whether this person's mute is over, and a crash or a lost link is what keeps them from being
-// heard.
-fn World.is_stranded(self, person: PersonId) -> Bool {
-  if not @unmuted.has(person) or @conditions.has(:muted(person, :participant)) { return false }
-  not @is_up(:client(person))
-    or not [source, @dispatcher.bulletin.peer(person, source)].any(relay => @can_use(person, relay))
-}
-
-// A move that nobody can tell the mover of gives them no new relay.
-fn World.can_use(self, person: PersonId, relay: RelayId) -> Bool {
-  @dispatcher.bulletin.is_on(person, relay)
-    and @can_reach(person, :relay(relay))
-    and (@clients[person].bulletin.is_on(person, relay) or @can_reach(person, :controller))
-}
-
-fn World.can_reach(self, person: PersonId, node: Node) -> Bool {
-  @is_up(node) and not @conditions.is_cut(:client(person), node)
-}
-
-// Some node has stopped this packet for a mute, though it may be one that has since been lifted.
-fn World.excuse(edit self, packet: Packet) {
-  if @stranded.get(packet.number) is some(speakers) and speakers.has(packet.speaker) { return }
-  @observations.push(:withheld(packet))
-}
-
 fn World.forward(edit self, relay: RelayId, arrived: Frame, origin: Origin) {
   bulletin = @relays[relay].bulletin
   Forwarding { frame, watchers, bridge_to } = @relays[relay].forward(arrived, origin)
   if frame.is_blank {
-    @excuse(frame.packet)
+    @observations.push(:withheld(frame.packet))
   } else {
     @observations.push(:served(frame.packet, watchers.size, relay, bulletin))
     if bridge_to is not none { @observations.push(:bridged(frame.packet, relay, bulletin)) }
@@ -239,11 +208,9 @@ fn World.play(edit self, number: Int) {
   @agenda.add(@now + packet_interval, :play(number + 1))
   for person in 0..@clients.size {
     Playback { speakers, withheld } = take @clients[person].play(number)
-    for speaker in withheld { @excuse(Packet { speaker, number }) }
+    for speaker in withheld { @observations.push(:withheld(Packet { speaker, number })) }
     @observations.push(:played(person, number, speakers))
   }
-
-  @stranded.swap_remove(number)
 }
 
 fn World.send_signal(edit self, from: Node, signal: Signal) {
