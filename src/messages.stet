@@ -26,9 +26,10 @@ pub type ToClient =
   | welcome(RelayId, Frozen<Bulletin>, beat: Duration)  // This relay has a session for the client.
 
 pub type ToRelay =
-  | update(Frozen<Bulletin>)                           // From the controller, or a destination.
+  | update(Frozen<Bulletin>)                           // From the controller.
   | hello(PersonId, Frozen<Bulletin>, beat: Duration)  // This client wants a session.
   | probe(Frozen<Bulletin>, beat: Duration)            // From the source, over the bridge.
+  | catch_up(Frozen<Bulletin>)                         // Back to a source whose probe was behind.
 
 pub type ToController =
   | alive(RelayId, beat: Duration)

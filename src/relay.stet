@@ -62,12 +62,18 @@ pub fn Relay.heartbeat(self, now: Duration) -> List<Signal> {
   signals
 }
 
-pub fn Relay.receive(edit self, signal: ToRelay) -> Signal? {
+// Returns the replies, in the order that they're sent.
+pub fn Relay.receive(edit self, signal: ToRelay) -> List<Signal> {
   // A client is only welcomed on a path that's open at this end.
-  claim if result is some(:to_client(person, _)) { @sessions.has(person) }
+  claim every reply in result {
+    if reply is :to_client(person, _) { @sessions.has(person) }
+  }
 
   // Whichever signal brings a newer bulletin, the relay takes it up whole, mutes included.
-  claim if signal is :update(bulletin) | :probe(bulletin, _) | :hello(_, bulletin, _) {
+  claim if signal is :update(bulletin)
+      | :catch_up(bulletin)
+      | :probe(bulletin, _)
+      | :hello(_, bulletin, _) {
     identical(
       @bulletin,
       if bulletin.version > (old @bulletin).version { bulletin } else { old @bulletin },
@@ -77,7 +83,7 @@ pub fn Relay.receive(edit self, signal: ToRelay) -> Signal? {
   // Everyone who belongs here is welcomed, and the welcome passes the relay's bulletin on. It's as
   // old as the hello.
   claim if signal is :hello(person, _, hello_beat) and @bulletin.is_placed_on(person, @id) {
-    result is some(:to_client(welcomed, :welcome(sender, bulletin, beat)))
+    result is [:to_client(welcomed, :welcome(sender, bulletin, beat))]
       and beat == hello_beat
       and welcomed == person
       and sender == @id
@@ -85,40 +91,41 @@ pub fn Relay.receive(edit self, signal: ToRelay) -> Signal? {
   }
 
   // Only a probe shows that the bridge works, and only for the moves that the source knew of.
-  claim if result is some(:to_controller(report)) {
-    signal is :probe(bulletin, beat) and identical(report, :bridged(@id, bulletin, beat))
+  claim every reply in result {
+    if reply is :to_controller(report) {
+      signal is :probe(bulletin, beat) and identical(report, :bridged(@id, bulletin, beat))
+    }
+  }
+
+  // A source that's behind gets this relay's bulletin back, and nothing else goes to a relay.
+  claim if signal is :probe(theirs, _) and theirs.version < (old @bulletin).version {
+    result is [:to_relay(relay, :catch_up(ours)), :to_controller(_)]
+      and relay == source
+      and identical(ours, old @bulletin)
+  } else {
+    every reply in result { reply is not :to_relay(_, _) }
   }
 
   match signal {
-    :update(bulletin) => {
+    :update(bulletin) | :catch_up(bulletin) => {
       @adopt(bulletin)
-      none
+      []
     }
     :probe(bulletin, beat) => {
       @adopt(bulletin)
-      :to_controller(:bridged(@id, bulletin, beat))
+      report = Signal.to_controller(:bridged(@id, bulletin, beat))
+
+      // This is how a source that can't hear the controller gets its news.
+      is_behind = bulletin.version < @bulletin.version
+      if is_behind { [:to_relay(source, :catch_up(@bulletin)), report] } else { [report] }
     }
     :hello(person, bulletin, beat) => {
       @adopt(bulletin)
-      if not @bulletin.is_on(person, @id) { return none }
+      if not @bulletin.is_on(person, @id) { return [] }
       @sessions.add(person)
-      :to_client(person, :welcome(@id, @bulletin, beat))
+      [:to_client(person, :welcome(@id, @bulletin, beat))]
     }
   }
-}
-
-// A source that can't hear the controller gets its news back over a bridge.
-pub fn Relay.news_for_source(self, signal: ToRelay) -> Signal? {
-  claim if signal is :probe(theirs, _) and theirs.version < @bulletin.version {
-    result is some(:to_relay(relay, :update(ours)))
-      and relay == source
-      and identical(ours, @bulletin)
-  } else {
-    result is none
-  }
-
-  :probe(bulletin, _) = signal else return none
-  if bulletin.version < @bulletin.version { :to_relay(source, :update(@bulletin)) } else { none }
 }
 
 fn Relay.adopt(edit self, bulletin: Frozen<Bulletin>) {

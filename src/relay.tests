@@ -15,7 +15,7 @@ fn Relay.route(edit self, speaker: PersonId, origin: Origin) -> Route {
 test "the source bridges a stream once it's watched on the other side, and never back" {
   var relay = Relay(source, bulletin_of_three())
   expect relay.route(1, :speaker) == Route { watchers: [0, 2] }
-  expect relay.receive(:update(moving(bulletin_of_three(), 0))) is none
+  expect relay.receive(:update(moving(bulletin_of_three(), 0))) is []
   expect relay.route(1, :speaker) == Route { watchers: [0, 2], bridge_to: 1 }
   expect relay.route(0, :speaker) == Route { watchers: [1, 2] }
   expect relay.route(1, :bridge) == Route { watchers: [0, 2] }
@@ -24,8 +24,8 @@ test "the source bridges a stream once it's watched on the other side, and never
 test "the destination admits only the mover, and learns of a mute from their hello" {
   bulletin = moving(changed(bulletin_of_three(), next => next.set_muted(0, true)), 0)
   var relay = Relay(1, bulletin_of_three())
-  expect relay.receive(:hello(0, bulletin, 0s)) is some(:to_client(0, :welcome(1, _, _)))
-  expect relay.receive(:hello(1, bulletin, 0s)) is none
+  expect relay.receive(:hello(0, bulletin, 0s)) is [:to_client(0, :welcome(1, _, _))]
+  expect relay.receive(:hello(1, bulletin, 0s)) is []
   expect relay.route(0, :speaker) == Route {}
   expect relay.route(1, :speaker) == Route {}
   expect relay.route(1, :bridge) == Route { watchers: [0] }
@@ -36,10 +36,20 @@ test "a relay learns of a mute from any signal, and no late signal lifts it" {
     (bulletin_of_three(), changed(bulletin_of_three(), next => next.set_muted(0, true)))
   var relay = Relay(source, before)
   _ = relay.receive(
-    each(ToRelay.update(muted), ToRelay.probe(muted, 1s), ToRelay.hello(1, muted, 0s))
+    each(
+      ToRelay.update(muted),
+      ToRelay.catch_up(muted),
+      ToRelay.probe(muted, 1s),
+      ToRelay.hello(1, muted, 0s),
+    )
   )
   _ = relay.receive(
-    each(ToRelay.update(before), ToRelay.probe(before, 1s), ToRelay.hello(1, before, 0s))
+    each(
+      ToRelay.update(before),
+      ToRelay.catch_up(before),
+      ToRelay.probe(before, 1s),
+      ToRelay.hello(1, before, 0s),
+    )
   )
   expect relay.bulletin.is_muted(0)
 }
@@ -50,16 +60,16 @@ test "a late hello can't reopen a closed path, even after a crash" {
   _ = relay.receive(:update(changed(during, next => next.finish_move())))
   expect relay.route(1, :speaker).watchers == [2]
   relay.crash()
-  expect relay.receive(:hello(0, during, 0s)) is none
-  expect relay.receive(:hello(1, during, 0s)) is not none
+  expect relay.receive(:hello(0, during, 0s)) is []
+  expect relay.receive(:hello(1, during, 0s)) is [_]
 }
 
-test "a probe vouches only for the move that the source knew of" {
-  during = moving(bulletin_of_three(), 0)
+test "a probe vouches only for the move that the source knew of, and one that's behind is told" {
+  (before, during) = (bulletin_of_three(), moving(bulletin_of_three(), 0))
   var relay = Relay(1, during)
-  for known in [bulletin_of_three(), during] {
-    expect relay.receive(:probe(known, 1s)) == :to_controller(:bridged(1, known, 1s))
-  }
+  expect relay.receive(:probe(during, 1s)) == [:to_controller(:bridged(1, during, 1s))]
+  expect relay.receive(:probe(before, 1s))
+    == [:to_relay(source, :catch_up(during)), :to_controller(:bridged(1, before, 1s))]
 }
 
 test "a relay with a capacity serves one copy of a mover's packet, and still bridges the other" {

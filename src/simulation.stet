@@ -38,10 +38,6 @@ type World {
   relays: List<Relay>,
   clients: List<Client>,
   network: Network,
-  // The same links with other dice, so that blanks and news for the source don't change the luck of
-  // the rest of a run.
-  blank_network: Network,
-  news_network: Network,
   conditions: Conditions,
   agenda: Agenda<Event>,
   now: Duration = 0s,
@@ -85,8 +81,6 @@ fn World.new(scenario: Scenario, seed: Int) -> World {
     relays: List.filled_by(everyone.sites.size, id => Relay(id, bulletin)),
     clients: List.filled_by(everyone.people.size, id => Client(id, bulletin)),
     network: Network(everyone, scenario.faults, seed),
-    blank_network: Network(everyone, scenario.faults, ~seed),
-    news_network: Network(everyone, scenario.faults, seed ^ Int.max_value()),
     conditions: Conditions(),
     agenda,
     observations: [:published(bulletin)],
@@ -159,16 +153,15 @@ fn World.heartbeat(edit self) {
 
 fn World.deliver(edit self, signal: Signal) {
   @observations.push(:signaled(signal))
-  reply = match signal {
-    :to_client(person, content) => @clients[person].receive(content)
-    :to_relay(relay, content) => {
-      if @relays[relay].news_for_source(content) is some(news) { @send_signal(:relay(relay), news) }
-      @relays[relay].receive(content)
+  match signal {
+    :to_client(person, content) => if @clients[person].receive(content) is some(reply) {
+      @send_signal(:client(person), reply)
     }
-    :to_controller(content) => return @dispatcher.receive(content, @now)
+    :to_relay(relay, content) => for reply in @relays[relay].receive(content) {
+      @send_signal(:relay(relay), reply)
+    }
+    :to_controller(content) => @dispatcher.receive(content, @now)
   }
-
-  @send_signal(signal.recipient(), reply else return)
 }
 
 fn World.capture(edit self, number: Int) {
@@ -215,15 +208,10 @@ fn World.play(edit self, number: Int) {
 
 fn World.send_signal(edit self, from: Node, signal: Signal) {
   if @conditions.is_cut(from, signal.recipient()) { return }
-  is_news = from is :relay(_) and signal is :to_relay(_, :update(_))
-  edit network = if is_news { @news_network } else { @network }
-  for delay in network.signal_delays(from, signal.recipient()) {
-    @agenda.add(@now + delay, :signal(signal))
-  }
+  for delay in @network.signal_delays(signal, from) { @agenda.add(@now + delay, :signal(signal)) }
 }
 
 fn World.send_frame(edit self, frame: Frame, from: Node, to: Node, take arrival: Event) {
   if @conditions.is_cut(from, to) { return }
-  edit network = if frame.is_blank { @blank_network } else { @network }
-  if network.packet_delay(from, to) is some(delay) { @agenda.add(@now + delay, arrival) }
+  if @network.frame_delay(frame, from, to) is some(delay) { @agenda.add(@now + delay, arrival) }
 }
