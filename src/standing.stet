@@ -1,6 +1,7 @@
 // How a run leaves each meeting, and what keeps it from going further.
 import ./directory { MeetingId, Seat }
 import ./meeting { PersonId, RelayId, source }
+import ./needs { Needs }
 import ./planner { Plan }
 import ./roster { Roster }
 import ./simulation { Ending }
@@ -32,20 +33,23 @@ pub fn find_all(
   now: Duration,
 ) -> (List<Standing>, Bool) {
   dispatcher = ending.dispatcher
-  assignment =
-    dispatcher.assign_afresh((meeting, relay) => is_answering(ending, meeting, relay, now))
+  :shared(turns) = dispatcher.mode else {
+    standing = under_way(ending, 0, failed_returns, now)
+    return ([standing], planner.might_move_more(standing.roster.meeting, standing.remaining_plan))
+  }
+
+  assignment = turns.assign_afresh(dispatcher.bulletin, (meeting, relay) => {
+    is_answering(ending, meeting, relay, now)
+  })
+
   var standings = List<Standing>(), might_move_more = false
   for meeting, controller in dispatcher.controllers {
     roster = controller.roster
-    if dispatcher.bulletin.directory.is_lone() or roster.holds_room() {
-      remaining_plan = controller.remaining_plan()
-      might_move_more = might_move_more or planner.might_move_more(roster.meeting, remaining_plan)
-      standings.push(Standing {
-        roster,
-        remaining_plan,
-        holdup: find_holdup(ending, meeting, failed_returns, now),
-        is_destination_answering: is_answering(ending, meeting, roster.placement.destination, now),
-      })
+    if roster.holds_room() {
+      standing = under_way(ending, meeting, failed_returns, now)
+      might_move_more =
+        might_move_more or planner.might_move_more(roster.meeting, standing.remaining_plan)
+      standings.push(standing)
     } else {
       assigned = assignment.destinations[meeting]
       destination = assigned else roster.placement.destination
@@ -53,7 +57,7 @@ pub fn find_all(
         roster,
         remaining_plan: planner.plan_for(roster.meeting, destination, [], controller.failures),
         is_destination_answering: is_answering(ending, meeting, destination, now),
-        hindrance: find_hindrance(ending, meeting, assigned, now),
+        hindrance: find_hindrance(ending, meeting, turns.needs[meeting], assigned, now),
       })
     }
   }
@@ -61,20 +65,37 @@ pub fn find_all(
   if standings.any(standing => standing.hindrance is some(:not_whole(_) | :no_room)) {
     might_move_more = might_move_more
       or assignment.is_cut_short
-      or dispatcher.was_cut_short
-      or dispatcher.needs.any(needs => needs.is_cut_short())
+      or turns.assignments_cut_short > 0
+      or turns.needs.any(needs => needs.is_cut_short())
   }
 
   (standings, might_move_more)
 }
 
+fn under_way(
+  ending: Ending,
+  meeting: MeetingId,
+  failed_returns: Map<Seat, Int>,
+  now: Duration,
+) -> Standing {
+  controller = ending.dispatcher.controllers[meeting]
+  roster = controller.roster
+  Standing {
+    roster,
+    remaining_plan: controller.remaining_plan(),
+    holdup: find_holdup(ending, meeting, failed_returns, now),
+    is_destination_answering: is_answering(ending, meeting, roster.placement.destination, now),
+  }
+}
+
 fn find_hindrance(
   ending: Ending,
   meeting: MeetingId,
+  needs: Needs,
   assigned: RelayId?,
   now: Duration,
 ) -> Hindrance? {
-  (bulletin, needs) = (ending.dispatcher.bulletin, ending.dispatcher.needs[meeting])
+  bulletin = ending.dispatcher.bulletin
   if needs.choices.is_empty() {
     return :not_whole(planner.first_plan(bulletin.directory.meetings[meeting]))
   }

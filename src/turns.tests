@@ -3,7 +3,7 @@
 import random { Rng }
 import ./incidents { Condition, Incident }
 import ./joint_plan { JointPlan }
-import ./meeting { Node, source }
+import ./meeting { Meeting, Node, source }
 import ./outcome { Outcome, simulate_move }
 import ./run_report
 import ./runs { brief, run_meetings }
