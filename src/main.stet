@@ -55,7 +55,7 @@ fn execute(command: Command) -> u8 {
 fn print_plan(loaded: Scenario) -> u8 {
   if loaded.groups is none {
     plan = planner.first_plan(loaded.everyone)
-    print(plan_report.render(loaded.everyone.value, plan), is_emptied: plan.left_behind.is_empty())
+    print(plan_report.render(loaded.directory(), plan), is_emptied: plan.left_behind.is_empty())
   } else {
     joint = JointPlan(loaded.directory())
     print(plan_report.render_joint(joint), is_emptied: joint.moves_everyone())

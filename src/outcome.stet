@@ -1,11 +1,11 @@
 // Runs a scenario under audit, and gathers what the report needs.
 import ./audit { Audit }
 import ./bulletin { Bulletin }
-import ./directory { Directory, MeetingId, Seat }
+import ./directory { Directory, MeetingId }
 import ./excuses { Excuses }
 import ./gaps { GapFinder, Reception }
 import ./incidents { Condition }
-import ./meeting { PersonId, source }
+import ./reasons { Reasons }
 import ./roster { Move, Roster }
 import ./scenario { Scenario }
 import ./simulation
@@ -25,18 +25,13 @@ pub data Outcome {
   receptions: List<Reception>,  // One for each participant.
   traffic: Traffic,
   meetings: List<Standing>,  // This and the rest are as they stood at the end.
+  reasons: Reasons,
   might_move_more: Bool,
   is_controller_down: Bool,
 }
 
 pub fn Outcome.is_emptied(self) -> Bool {
   @meetings.all(meeting => meeting.roster.is_source_empty() and meeting.is_destination_answering)
-}
-
-pub fn Outcome.failed_departures(self, person: PersonId) -> Int {
-  @timeline.count(((_, milestone)) => {
-    milestone is :move_canceled(move) and move.person == person and move.from == source
-  })
 }
 
 // Fails with a Violation if the nodes break a rule.
@@ -65,22 +60,20 @@ pub fn simulate_move(scenario: Scenario, seed: Int) -> Outcome {
   })
 
   timeline.sort_by(((time, milestone)) => (time, place_in_instant(directory.value, milestone)))
-  var failed_returns = Map<Seat, Int>()
-  for (_, milestone) in timeline {
-    if milestone is :move_canceled(move) and move.to == source {
-      failed_returns.increment(directory.seats[move.person])
-    }
-  }
+  called_off = timeline.filter_map(((_, milestone)) => {
+    if milestone is :move_canceled(move) { move } else { none }
+  })
 
-  (meetings, might_move_more) = standing.find_all(ending, failed_returns, scenario.duration)
+  (meetings, might_move_more) = standing.find_all(ending, scenario.duration)
   Outcome {
     directory,
     timeline,
     receptions: gaps.receptions,
     traffic: audit.traffic,
+    reasons: reasons.after_run(ending, meetings, called_off),
     meetings,
     might_move_more,
-    is_controller_down: ending.conditions.has(:down(:controller)),
+    is_controller_down: ending.is_controller_down(),
   }
 }
 

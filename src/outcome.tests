@@ -2,7 +2,7 @@
 import random { Rng }
 import ./gaps { Gap }
 import ./incidents { Incident, MutedBy }
-import ./meeting { Meeting, Node, RelayId, source }
+import ./meeting { Meeting, Node, PersonId, RelayId, source }
 import ./messages { heartbeat_interval }
 import ./placement { Placement }
 import ./planner
@@ -239,7 +239,7 @@ test "attempts to move someone who can't hear of them don't bring back a lifted 
     Incident { condition: :cut(:client(2), :relay(source)), start: 400ms },
   ])
 
-  expect outcome.failed_departures(2) == 2
+  expect outcome.reasons.get(2) == :unconfirmed(2)
   expect outcome.receptions[1].longest == Gap { speaker: 2, first_number: 100, packets: 380 }
 }
 

@@ -1,10 +1,9 @@
 // Puts the outcome of a run into words.
-import ./directory { Seat }
 import ./incidents { Condition }
-import ./meeting { Meeting, PersonId, source }
+import ./meeting { Meeting, source }
 import ./messages { packet_interval }
 import ./outcome { Milestone, Outcome }
-import ./plan_report { describe_obstacle, no_room, search_caveat, section, why_not_whole }
+import ./report_parts { left_behind, section }
 
 pub fn render(outcome: Outcome) -> Text {
   summary(outcome)
@@ -12,7 +11,7 @@ pub fn render(outcome: Outcome) -> Text {
     + timeline(outcome)
     + gaps(outcome)
     + bridge_traffic(outcome)
-    + left_behind(outcome)
+    + left_behind(outcome.directory.value, outcome.reasons, outcome.might_move_more)
 }
 
 fn summary(outcome: Outcome) -> Text {
@@ -139,52 +138,4 @@ fn bridge_traffic(outcome: Outcome) -> Text {
   }
 
   section("Bridge traffic", rows, [:left, :right, :right, :right, :right])
-}
-
-fn left_behind(outcome: Outcome) -> Text {
-  var rows = List<List<Text>>()
-  for id, seat in outcome.directory.seats {
-    if not outcome.meetings[seat.meeting].roster.placement.moved.has(seat.person) {
-      rows.push([outcome.directory.everyone.people[id].name, why_left(outcome, id)])
-    }
-  }
-
-  section("Couldn't move", rows) + search_caveat(outcome.might_move_more)
-}
-
-fn why_left(outcome: Outcome, person: PersonId) -> Text {
-  directory = outcome.directory
-  seat = directory.seats[person]
-  standing = outcome.meetings[seat.meeting]
-  match standing.hindrance {
-    some(:not_whole(plan)) =>
-      return why_not_whole(directory.meetings[seat.meeting].value, plan, seat.person)
-    some(:no_destination) => return "had no working destination"
-    some(:no_room) => return no_room(directory.value, seat.meeting)
-    some(:bridge_held(holder)) if not outcome.is_controller_down =>
-      return "is waiting for {directory.name(holder)} to free the bridge"
-    some(:bridge_held(_)) | none => {}
-  }
-
-  meeting = standing.roster.meeting
-  if standing.holdup is some(holdup) and holdup.waiting.has(seat.person) {
-    destination = meeting.sites[standing.roster.placement.destination]
-    return "is waiting for {meeting.people[holdup.stuck].name} to leave {destination.name}"
-  }
-
-  plan = standing.remaining_plan
-  if plan.left_behind.get(seat.person) is some(obstacle) {
-    return describe_obstacle(meeting.value, plan, obstacle)
-  }
-
-  if not standing.is_destination_answering { return "had no working destination" }
-  if outcome.is_controller_down { return "had no working controller" }
-  attempts = outcome.failed_departures(person)
-  if attempts > 0 {
-    return "wasn't confirmed in {attempts.with_noun("attempt", "attempts")}"
-  }
-
-  next = directory.person_at(Seat { ..seat, person: plan.steps[0].person })
-  if outcome.failed_departures(next) == 0 { return "ran out of time" }
-  "is waiting for {directory.everyone.people[next].name} to move first"
 }

@@ -1,12 +1,17 @@
 import random { Rng }
 import ./incidents { Incident }
-import ./meeting { Node, Site }
+import ./meeting { Node, PersonId, Site }
 import ./outcome { simulate_move }
 import ./planner
 import ./runs { holds, run_meetings }
 import ./samples { all_watch_all, random_meeting, side_by_side }
 import ./scenario { Scenario }
 import ./simulation
+
+fn why_left(outcome: Outcome, person: PersonId) -> Text {
+  reason = outcome.reasons.get(person) else panic("they have moved")
+  report_parts.describe_reason(outcome.directory.value, reason)
+}
 
 // Many of these last for good, overlap, or begin or end just as the run does.
 fn outages_near_the_end(edit rng: Rng, duration: Duration) -> List<Incident> {
@@ -139,7 +144,7 @@ test "a run that followed a plan to its end still says that the search was cut s
   meeting.sites[2].bridge_kbps = 0
   outcome = simulate_move(Scenario { everyone: Frozen.of(meeting), duration: 3s }, 1)
   expect outcome.meetings[0].remaining_plan.steps.is_empty()
-  expect left_behind(outcome).ends_with("Not every order was tried, so another might move more.\n")
+  expect render(outcome).ends_with("Not every order was tried, so another might move more.\n")
 }
 
 // People go to relay 2 while relays 1 and 3 are down, and then some can't get back. Any of the
@@ -327,5 +332,5 @@ test "a run says that a search was cut short, even if the last assignment was ex
   everyone.sites[2].bridge_kbps = 0
   outcome = run_meetings(sizes, everyone, 1s)
   expect summary(outcome).starts_with("18 of ")
-  expect left_behind(outcome).contains("Not every order was tried") == (count == 11)
+  expect render(outcome).contains("Not every order was tried") == (count == 11)
 }

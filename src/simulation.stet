@@ -47,6 +47,8 @@ type World {
 // How a run leaves things. A controller that's down is as it was when it crashed.
 pub data Ending { dispatcher: Dispatcher, conditions: Conditions }
 
+pub fn Ending.is_controller_down(self) -> Bool { @conditions.has(:down(:controller)) }
+
 // The same seed gives the same run.
 pub fn run<E>(scenario: Scenario, seed: Int, observe: fn(Duration, Observation) fails E) -> Ending {
   var world = World(scenario, seed)

@@ -194,9 +194,11 @@ test "whatever breaks, nothing is overloaded or overbooked, and no meeting stays
 
   outcome = simulate_move(Scenario { ..scenario, duration: 30s }, seed)
   _ = expect_nothing_overbooked(scenario, outcome)
-  for meeting in outcome.meetings {
-    expect meeting.roster.is_source_empty()
-      or (not meeting.roster.holds_room() and meeting.hindrance is some(:no_room | :not_whole(_)))
+  for person, seat in outcome.directory.seats {
+    roster = outcome.meetings[seat.meeting].roster
+    is_left_out =
+      outcome.reasons.get(person) is some(:no_room(_) | :keeps_meeting_back(_, _) | :stays_with(_))
+    expect roster.is_source_empty() or (not roster.holds_room() and is_left_out)
   }
 }
 
