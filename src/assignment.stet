@@ -15,7 +15,7 @@ pub type FreeRoom = Map<RelayId, Int>
 
 pub data Assignment {
   destinations: List<RelayId?> = [],  // One for each request.
-  is_cut_short: Bool = false,         // Another assignment might move more people.
+  is_cut_short: Bool = false,         // This search was inexact, and left a request out.
 }
 
 // The assignment that moves most people. In a tie, the first request gets its best choice, then the

@@ -12,8 +12,3 @@ pub fn JointPlan.new(directory: Directory) -> JointPlan {
 }
 
 pub fn JointPlan.moves_everyone(self) -> Bool { not @assignment.destinations.has(none) }
-
-// Whether a search gave up, and someone is left who might otherwise have moved.
-pub fn JointPlan.is_cut_short(self) -> Bool {
-  not @moves_everyone() and (@assignment.is_cut_short or @needs.any(one => one.is_cut_short()))
-}

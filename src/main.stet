@@ -4,6 +4,7 @@ import cli
 import io
 import system
 import ./audit
+import ./caveat
 import ./joint_plan { JointPlan }
 import ./outcome { simulate_move }
 import ./plan_report
@@ -54,11 +55,16 @@ fn execute(command: Command) -> u8 {
 
 fn print_plan(loaded: Scenario) -> u8 {
   if loaded.groups is none {
-    plan = planner.first_plan(loaded.everyone)
-    print(plan_report.render(loaded.directory(), plan), is_emptied: plan.left_behind.is_empty())
+    plans = planner.contenders(loaded.everyone, loaded.everyone.destinations())
+    plan = planner.best_of(loaded.everyone.value, plans) else panic("a scenario has a destination")
+    text = plan_report.render(loaded.directory(), plan, caveat.for_lone_plan(plan, plans))
+    print(text, is_emptied: plan.left_behind.is_empty())
   } else {
     joint = JointPlan(loaded.directory())
-    print(plan_report.render_joint(joint), is_emptied: joint.moves_everyone())
+    print(
+      plan_report.render_joint(joint, caveat.for_joint_plan(joint)),
+      is_emptied: joint.moves_everyone(),
+    )
   }
 }
 

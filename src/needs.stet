@@ -1,25 +1,25 @@
 // What a meeting needs of the bridges and destinations that it shares with others.
 import ./assignment { FreeRoom, Request }
 import ./meeting { Kbps, Meeting, Person, RelayId, Site, source }
-import ./planner { Failures }
+import ./planner { Failures, Plan }
 
 pub type Needs {
   // The meeting with its shares as the bridges' limits, and with no links to the destinations that
   // couldn't take all of it. It can then be moved by the rules for a lone meeting.
   pub readonly within_shares: Frozen<Meeting>,
   pub readonly choices: List<RelayId>,  // The destinations that could, best first.
-  alone: Frozen<Meeting>,
-  ruled_out: List<RelayId>,  // The destinations that plainly couldn't, and so weren't searched.
-  was_cut_short: Bool,       // A search for one of the others gave up.
+  pub readonly alone: Frozen<Meeting>,
+  pub readonly ruled_out: List<RelayId>,  // The destinations that plainly couldn't.
+  pub readonly lone_plans: List<Plan>,    // For each of the others.
   room_kbps: Int,
 }
 
 pub fn Needs.new(alone: Frozen<Meeting>) -> Needs {
   ruled_out = alone.destinations().filter(relay => not planner.might_take_everyone(alone, relay))
-  plans = alone.destinations()
+  lone_plans = alone.destinations()
     .filter(relay => not ruled_out.has(relay))
     .map(relay => planner.plan_for(alone, relay, []))
-  whole = plans.filter(plan => plan.left_behind.is_empty())
+  whole = lone_plans.filter(plan => plan.left_behind.is_empty())
   choices = planner.rank(alone.value, whole)
 
   var sites = alone.sites.map(site => Site { ..site, bridge_kbps: 0 })
@@ -38,15 +38,9 @@ pub fn Needs.new(alone: Frozen<Meeting>) -> Needs {
     choices,
     alone,
     ruled_out,
-    was_cut_short: plans.any(plan => plan.is_cut_short),
+    lone_plans,
     room_kbps: alone.room_kbps(),
   }
-}
-
-// Whether the search for any lone plan gives up. This is slow, so ask only if someone is left
-// behind.
-pub fn Needs.is_cut_short(self) -> Bool {
-  @was_cut_short or @ruled_out.any(relay => planner.plan_for(@alone, relay, []).is_cut_short)
 }
 
 pub fn Needs.share_kbps(self, relay: RelayId) -> Int { @within_shares.sites[relay].bridge_kbps }

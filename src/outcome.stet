@@ -1,6 +1,7 @@
 // Runs a scenario under audit, and gathers what the report needs.
 import ./audit { Audit }
 import ./bulletin { Bulletin }
+import ./caveat
 import ./directory { Directory, MeetingId }
 import ./excuses { Excuses }
 import ./gaps { GapFinder, Reception }
@@ -26,7 +27,7 @@ pub data Outcome {
   traffic: Traffic,
   meetings: List<Standing>,  // This and the rest are as they stood at the end.
   reasons: Reasons,
-  might_move_more: Bool,
+  has_caveat: Bool,
   is_controller_down: Bool,
 }
 
@@ -64,15 +65,31 @@ pub fn simulate_move(scenario: Scenario, seed: Int) -> Outcome {
     if milestone is :move_canceled(move) { move } else { none }
   })
 
-  (meetings, might_move_more) = standing.find_all(ending, scenario.duration)
+  (meetings, why_left, has_caveat) = match ending.dispatcher.mode {
+    :lone => {
+      standings: List<Standing> = [standing.under_way(ending, 0, scenario.duration)]
+      (
+        standings,
+        reasons.after_run(ending, standings, called_off),
+        caveat.for_lone_run(standings[0]),
+      )
+    }
+    :shared(turns) => {
+      last = standing.last_assignment(ending, turns, scenario.duration)
+      standings = standing.in_turns(ending, turns, last, scenario.duration)
+      found = reasons.after_run(ending, standings, called_off)
+      (standings, found, caveat.for_joint_run(standings, found, turns, last))
+    }
+  }
+
   Outcome {
     directory,
     timeline,
     receptions: gaps.receptions,
     traffic: audit.traffic,
-    reasons: reasons.after_run(ending, meetings, called_off),
+    reasons: why_left,
     meetings,
-    might_move_more,
+    has_caveat,
     is_controller_down: ending.is_controller_down(),
   }
 }

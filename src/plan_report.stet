@@ -6,7 +6,7 @@ import ./planner { Plan }
 import ./reasons
 import ./report_parts { left_behind, section }
 
-pub fn render(directory: Directory, plan: Plan) -> Text {
+pub fn render(directory: Directory, plan: Plan, has_caveat: Bool) -> Text {
   meeting = directory.everyone
   from = meeting.sites[source].name
   to = meeting.sites[plan.destination]
@@ -24,13 +24,13 @@ pub fn render(directory: Directory, plan: Plan) -> Text {
   }
 
   if not plan.left_behind.is_empty() {
-    text += left_behind(directory, reasons.in_lone_plan(meeting.value, plan), plan.is_cut_short)
+    text += left_behind(directory, reasons.in_lone_plan(meeting.value, plan), has_caveat)
   }
 
   text
 }
 
-pub fn render_joint(joint: JointPlan) -> Text {
+pub fn render_joint(joint: JointPlan, has_caveat: Bool) -> Text {
   directory = joint.directory
   everyone = directory.everyone
   var moving = List<List<Text>>()
@@ -50,9 +50,7 @@ pub fn render_joint(joint: JointPlan) -> Text {
     text += section("Meetings", moving, [:left, :left, :right])
   }
 
-  if not staying.is_empty() {
-    text += left_behind(directory, staying, joint.is_cut_short())
-  }
+  if not staying.is_empty() { text += left_behind(directory, staying, has_caveat) }
 
   text
 }

@@ -17,7 +17,7 @@ pub data Plan {
   destination: RelayId,
   steps: List<Step>,
   left_behind: Map<PersonId, Obstacle>,  // In the order listed.
-  is_cut_short: Bool,  // The search ran out of budget, so a longer order may exist.
+  is_cut_short: Bool,  // This search ran out of budget, so a longer order may exist.
 }
 
 pub fn Plan.order(self) -> List<PersonId> { @steps.map(step => step.person) }
@@ -25,13 +25,11 @@ pub fn Plan.order(self) -> List<PersonId> { @steps.map(step => step.person) }
 // How many attempts to move a person to a relay have timed out. Those with more are put later.
 pub type Failures = Map<(PersonId, RelayId), Int>
 
-// The plan that moves the most people. In a tie, it's the one whose first step has failed least,
-// and then the one whose farthest mover is nearest.
+// The best plan for any of these destinations.
 pub fn choose(
   meeting: Frozen<Meeting>,
   destinations: [RelayId],
   failures: Failures = Map(),
-  budget: Int = search_budget,
 ) -> Plan? {
   claim if result is some(plan) {
     destinations.has(plan.destination)
@@ -39,21 +37,34 @@ pub fn choose(
     destinations.is_empty()
   }
 
-  // The other destinations only matter if none of these takes everyone.
+  best_of(meeting.value, contenders(meeting, destinations, failures), failures)
+}
+
+// The plans that might be the best. That's every destination's, unless one takes everyone.
+pub fn contenders(
+  meeting: Frozen<Meeting>,
+  destinations: [RelayId],
+  failures: Failures = Map(),
+  budget: Int = search_budget,
+) -> List<Plan> {
+  claim result.is_empty() == destinations.is_empty()
+  claim every plan in result { destinations.has(plan.destination) }
+
   promising = destinations
     .filter(relay => might_take_everyone(meeting, relay))
     .map(relay => plan_for(meeting, relay, [], failures, budget))
-  plans = if promising.any(plan => plan.left_behind.is_empty()) {
-    promising
-  } else {
-    destinations.map(relay => {
-      promising.first_where(plan => plan.destination == relay)
-        else plan_for(meeting, relay, [], failures, budget)
-    })
-  }
+  if promising.any(plan => plan.left_behind.is_empty()) { return promising }
 
-  best = try plans.min_by(plan => drawbacks(meeting.value, plan, failures))
-  Plan { ..best, is_cut_short: might_be_beaten(best, plans) }
+  destinations.map(relay => {
+    promising.first_where(plan => plan.destination == relay)
+      else plan_for(meeting, relay, [], failures, budget)
+  })
+}
+
+// The plan that moves the most people. In a tie, it's the one whose first step has failed least,
+// and then the one whose farthest mover is nearest.
+pub fn best_of(meeting: Meeting, plans: [Plan], failures: Failures = Map()) -> Plan? {
+  plans.min_by(plan => drawbacks(meeting, plan, failures))
 }
 
 // False only if no order moves everyone. This takes one pass, where a search would first try every
@@ -85,7 +96,7 @@ pub fn might_take_everyone(meeting: Frozen<Meeting>, destination: RelayId) -> Bo
   true
 }
 
-// The destinations of these plans, in the order that `choose` prefers them.
+// The destinations of these plans, in the order that `best_of` prefers them.
 pub fn rank(meeting: Meeting, plans: [Plan], failures: Failures = Map()) -> List<RelayId> {
   plans.sorted_by(plan => drawbacks(meeting, plan, failures)).map(plan => plan.destination)
 }
@@ -99,21 +110,6 @@ fn drawbacks(meeting: Meeting, plan: Plan, failures: Failures) -> (Int, Int, Dur
   }
 
   (-plan.steps.size, failed else 0, delays.max() else 0s)
-}
-
-// Whether some order from the start might leave fewer people behind than this plan does. A search
-// that goes on from the moves of a run can't tell, since it takes those as given.
-pub fn might_move_more(meeting: Frozen<Meeting>, plan: Plan, budget: Int = search_budget) -> Bool {
-  if plan.left_behind.is_empty() { return false }
-  plans = meeting.destinations().map(relay => plan_for(meeting, relay, [], budget: budget))
-  might_be_beaten(plan, plans)
-}
-
-fn might_be_beaten(plan: Plan, from_the_start: [Plan]) -> Bool {
-  left = plan.left_behind.size
-  left > 0 and from_the_start.any(other => {
-    other.is_cut_short or (other.destination == plan.destination and other.left_behind.size < left)
-  })
 }
 
 // The plan while nothing has failed.

@@ -2,7 +2,8 @@ import random
 import ./placement { Placement }
 import ./samples { all_watch_all, borderline_meeting, is_too_slow, meeting_of, random_meeting }
 
-fn may_move(meeting: Meeting, moved: [PersonId], person: PersonId) -> Bool {
+// Whether the rules let this person go to relay 1 next.
+pub fn may_move(meeting: Meeting, moved: [PersonId], person: PersonId) -> Bool {
   during = Placement { destination: 1, moved: Set.of(moved), mover: person }
   not moved.has(person)
     and meeting.people[person].delays.has(1)
@@ -97,43 +98,6 @@ test "nobody waits behind a failing move on a wide bridge, however small the bud
   failures = Failures.of_pairs([((0, 1), 1)])
   order = plan_for(Frozen.of(meeting), 1, [], failures, rng.below(100)).order()
   expect not order.has(0) or order.last() == 0
-}
-
-// Relay 1 takes a search, and relay 2 simply takes those who have a link to it.
-fn with_two_tight_destinations(edit rng: random.Rng) -> Frozen<Meeting> {
-  bridge_kbps = u32(100 * rng.between(6, 16))
-  var meeting = random_meeting(edit rng, 7, bridge_kbps)
-  meeting.sites[1].capacity_kbps = u32(100 * rng.below(50))
-  meeting.sites[2].bridge_kbps = 10_000
-  for edit person in meeting.people {
-    if rng.chance(0.4) { person.delays.swap_remove(2) }
-  }
-
-  Frozen.of(meeting)
-}
-
-test "a choice that moves too few people says that a search was cut short" (seed: u32) {
-  var rng = random.new(seed)
-  for budget in 0..100 by 10 {
-    meeting = with_two_tight_destinations(edit rng)
-    plan = choose(meeting, [1, 2], budget: budget) else panic("there are destinations")
-    expect plan.is_cut_short or plan.steps.size == first_plan(meeting).steps.size
-    expect not (plan.is_cut_short and plan.left_behind.is_empty())
-  }
-}
-
-test "after any moves, a plan is only beyond doubt if no order leaves fewer behind" (seed: u32) {
-  var rng = random.new(seed)
-  meeting = with_two_tight_destinations(edit rng)
-  var moved = List<PersonId>()
-  for person in rng.sample(meeting.person_ids(), 6) {
-    if may_move(meeting.value, moved, person) { moved.push(person) }
-  }
-
-  plan = plan_for(meeting, 1, moved)
-  is_best = plan.left_behind.size == plan_for(meeting, 1, []).left_behind.size
-  expect might_move_more(meeting, plan) != is_best
-  expect might_move_more(meeting, plan, rng.below(100)) or is_best
 }
 
 test "the destination that takes the most people wins, then the nearest, then the first" {

@@ -11,7 +11,7 @@ pub fn render(outcome: Outcome) -> Text {
     + timeline(outcome)
     + gaps(outcome)
     + bridge_traffic(outcome)
-    + left_behind(outcome.directory.value, outcome.reasons, outcome.might_move_more)
+    + left_behind(outcome.directory.value, outcome.reasons, outcome.has_caveat)
 }
 
 fn summary(outcome: Outcome) -> Text {

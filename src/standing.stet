@@ -23,31 +23,6 @@ pub data Standing {
   next_plan: Plan? = none,  // What a running controller would do if everyone left this destination.
 }
 
-// Also returns whether another order or assignment might leave fewer people behind.
-pub fn find_all(ending: Ending, now: Duration) -> (List<Standing>, Bool) {
-  :shared(turns) = ending.dispatcher.mode else {
-    standing = under_way(ending, 0, now)
-    return ([standing], planner.might_move_more(standing.roster.meeting, standing.remaining_plan))
-  }
-
-  assignment = last_assignment(ending, turns, now)
-  standings = in_turns(ending, turns, assignment, now)
-  is_any_left_out = standings.any(standing => {
-    standing.stage is :unassigned(needs, is_open) and (is_open or needs.choices.is_empty())
-  })
-
-  might_move_more = standings.any(standing => {
-    standing.stage is :under_way
-      and planner.might_move_more(standing.roster.meeting, standing.remaining_plan)
-  })
-    or (is_any_left_out
-      and (assignment.is_cut_short
-        or turns.assignments_cut_short > 0
-        or turns.needs.any(needs => needs.is_cut_short())))
-
-  (standings, might_move_more)
-}
-
 pub fn under_way(ending: Ending, meeting: MeetingId, now: Duration) -> Standing {
   controller = ending.dispatcher.controllers[meeting]
   roster = controller.roster
