@@ -11,6 +11,7 @@ import ./turns { Turns }
 
 // A scenario's `participants` are a lone meeting, which has the relays to itself. It chooses its
 // own destination, and may move in part. Its `meetings` take turns, and each moves whole or stays.
+// Only this file and verdict.stet, for the reports, ask which a scenario has.
 pub type Mode = lone | shared(Turns)
 
 pub type Dispatcher {

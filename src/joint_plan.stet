@@ -10,5 +10,3 @@ pub fn JointPlan.new(directory: Directory) -> JointPlan {
   requests = needs.map(one => one.request(_ => true))
   JointPlan { directory, needs, assignment: assign(requests, all_room(directory.everyone.value)) }
 }
-
-pub fn JointPlan.moves_everyone(self) -> Bool { not @assignment.destinations.has(none) }

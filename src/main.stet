@@ -4,13 +4,11 @@ import cli
 import io
 import system
 import ./audit
-import ./caveat
-import ./joint_plan { JointPlan }
 import ./outcome { simulate_move }
 import ./plan_report
-import ./planner
 import ./run_report
 import ./scenario { Scenario }
+import ./verdict
 
 // Moves simulated meetings off their relay, one participant at a time.
 type Command =
@@ -45,26 +43,15 @@ fn main() -> u8 {
 
 fn execute(command: Command) -> u8 {
   match command {
-    :plan(file) => print_plan(load(file))
-    :run(file, options) => {
-      report = simulate_move(load(file), options.seed)
-      print(run_report.render(report), is_emptied: report.is_emptied())
+    :plan(file) => {
+      directory = load(file).directory()
+      forecast = verdict.before_moving(directory)
+      print(plan_report.render(directory, forecast), is_emptied: forecast.is_emptied())
     }
-  }
-}
-
-fn print_plan(loaded: Scenario) -> u8 {
-  if loaded.groups is none {
-    plans = planner.contenders(loaded.everyone, loaded.everyone.destinations())
-    plan = planner.best_of(loaded.everyone.value, plans) else panic("a scenario has a destination")
-    text = plan_report.render(loaded.directory(), plan, caveat.for_lone_plan(plan, plans))
-    print(text, is_emptied: plan.left_behind.is_empty())
-  } else {
-    joint = JointPlan(loaded.directory())
-    print(
-      plan_report.render_joint(joint, caveat.for_joint_plan(joint)),
-      is_emptied: joint.moves_everyone(),
-    )
+    :run(file, options) => {
+      outcome = simulate_move(load(file), options.seed)
+      print(run_report.render(outcome), is_emptied: outcome.verdict.is_emptied())
+    }
   }
 }
 

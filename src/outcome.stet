@@ -1,17 +1,15 @@
 // Runs a scenario under audit, and gathers what the report needs.
 import ./audit { Audit }
 import ./bulletin { Bulletin }
-import ./caveat
 import ./directory { Directory, MeetingId }
 import ./excuses { Excuses }
 import ./gaps { GapFinder, Reception }
 import ./incidents { Condition }
-import ./reasons { Reasons }
 import ./roster { Move, Roster }
 import ./scenario { Scenario }
 import ./simulation
-import ./standing { Standing }
 import ./traffic { Traffic }
+import ./verdict { Verdict }
 
 pub type Milestone =
   | began(Condition)
@@ -25,14 +23,7 @@ pub data Outcome {
   timeline: List<(Duration, Milestone)>,
   receptions: List<Reception>,  // One for each participant.
   traffic: Traffic,
-  meetings: List<Standing>,  // This and the rest are as they stood at the end.
-  reasons: Reasons,
-  has_caveat: Bool,
-  is_controller_down: Bool,
-}
-
-pub fn Outcome.is_emptied(self) -> Bool {
-  @meetings.all(meeting => meeting.roster.is_source_empty() and meeting.is_destination_answering)
+  verdict: Verdict,
 }
 
 // Fails with a Violation if the nodes break a rule.
@@ -65,32 +56,12 @@ pub fn simulate_move(scenario: Scenario, seed: Int) -> Outcome {
     if milestone is :move_canceled(move) { move } else { none }
   })
 
-  (meetings, why_left, has_caveat) = match ending.dispatcher.mode {
-    :lone => {
-      standings: List<Standing> = [standing.under_way(ending, 0, scenario.duration)]
-      (
-        standings,
-        reasons.after_run(ending, standings, called_off),
-        caveat.for_lone_run(standings[0]),
-      )
-    }
-    :shared(turns) => {
-      last = standing.last_assignment(ending, turns, scenario.duration)
-      standings = standing.in_turns(ending, turns, last, scenario.duration)
-      found = reasons.after_run(ending, standings, called_off)
-      (standings, found, caveat.for_joint_run(standings, found, turns, last))
-    }
-  }
-
   Outcome {
     directory,
     timeline,
     receptions: gaps.receptions,
     traffic: audit.traffic,
-    reasons: why_left,
-    meetings,
-    has_caveat,
-    is_controller_down: ending.is_controller_down(),
+    verdict: verdict.after_run(ending, called_off, scenario.duration),
   }
 }
 

@@ -16,7 +16,7 @@ import ./simulation { Ending }
 fn Outcome.missed(self) -> Int { @receptions.sum(reception => reception.missed) }
 
 fn Outcome.homes(self) -> List<RelayId> {
-  @directory.seats.map(seat => @meetings[seat.meeting].roster.placement.home(seat.person))
+  @directory.seats.map(seat => @verdict.standings[seat.meeting].roster.placement.home(seat.person))
 }
 
 // Undisturbed, these three move to relay 1 in order, and each takes 300 ms.
@@ -42,7 +42,7 @@ test "a first move that times out doesn't lead a large meeting into a dead end" 
   meeting.sites[2].bridge_kbps = 0
   incidents = [Incident { condition: :cut(:client(2), :relay(1)), start: 0s, end: 4s }]
   outcome = simulate_move(Scenario { everyone: Frozen.of(meeting), duration: 20s, incidents }, 1)
-  expect outcome.meetings[0].roster.placement.moved.size == 33
+  expect outcome.verdict.standings[0].roster.placement.moved.size == 33
 }
 
 test "a destination that can't work is passed over without a gap" {
@@ -239,7 +239,7 @@ test "attempts to move someone who can't hear of them don't bring back a lifted 
     Incident { condition: :cut(:client(2), :relay(source)), start: 400ms },
   ])
 
-  expect outcome.reasons.get(2) == :unconfirmed(2)
+  expect outcome.verdict.reasons.get(2) == :unconfirmed(2)
   expect outcome.receptions[1].longest == Gap { speaker: 2, first_number: 100, packets: 380 }
 }
 
@@ -279,7 +279,7 @@ test "lost signals and a crashing controller cost no packets, and the plan is ca
 
   outcome = simulate_move(Scenario { everyone: meeting, duration: 20s, faults, incidents }, seed)
   expect outcome.missed() == 0
-  expect outcome.meetings[0].roster.placement.moved.size
+  expect outcome.verdict.standings[0].roster.placement.moved.size
     == planner.choose(meeting, [1, 2])?.steps.size
 }
 
@@ -311,7 +311,7 @@ test "a source that the controller can't reach is emptied without a gap" (seed: 
   incidents = [source_out_of_reach(edit rng)]
   faults = Faults { signal_repeat: 0.2 }
   outcome = simulate_move(Scenario { everyone: meeting, duration: 25s, faults, incidents }, seed)
-  expect outcome.missed() == 0 and outcome.is_emptied()
+  expect outcome.missed() == 0 and outcome.verdict.is_emptied()
 }
 
 test "a source that the controller can't reach still takes people to a working destination" (
@@ -349,7 +349,7 @@ test "whatever breaks for a while, everyone moves in the end and the gaps stop" 
   }
 
   outcome = simulate_move(scenario, seed)
-  expect outcome.meetings[0].roster.is_source_empty()
+  expect outcome.verdict.standings[0].roster.is_source_empty()
   expect outcome.missed() == simulate_move(Scenario { ..scenario, duration: 10s }, seed).missed()
 }
 
@@ -398,7 +398,7 @@ test "a bridge that's always full isn't overloaded as one room takes over from a
 
   faults = Faults { signal_loss: 0.1 * rng.float() }
   outcome = simulate_move(Scenario { everyone: Frozen.of(meeting), duration: 8s, faults }, seed)
-  expect outcome.meetings[0].roster.is_source_empty() and outcome.missed() == 0
+  expect outcome.verdict.standings[0].roster.is_source_empty() and outcome.missed() == 0
   expect outcome.traffic.meters.all((_, meter) => meter.peak_kbps == 100)
 }
 
@@ -421,7 +421,7 @@ test "keeping to a tight capacity costs no packets, and the plan is carried out"
 
   outcome = simulate_move(Scenario { everyone: meeting, duration: 12s, faults }, seed)
   expect outcome.missed() == 0
-  expect outcome.meetings[0].roster.placement.moved.size
+  expect outcome.verdict.standings[0].roster.placement.moved.size
     == planner.choose(meeting, [1, 2])?.steps.size
 }
 
@@ -458,7 +458,7 @@ test "an audience moves as planned and misses nothing, even if the controller st
 
   outcome = simulate_move(scenario, seed)
   expect outcome.missed() == 0
-  expect outcome.meetings[0].roster.placement.moved.size
+  expect outcome.verdict.standings[0].roster.placement.moved.size
     == planner.first_plan(scenario.everyone).steps.size
 }
 

@@ -11,27 +11,19 @@ pub fn render(outcome: Outcome) -> Text {
     + timeline(outcome)
     + gaps(outcome)
     + bridge_traffic(outcome)
-    + left_behind(outcome.directory.value, outcome.reasons, outcome.has_caveat)
+    + left_behind(outcome.directory.value, outcome.verdict.reasons, outcome.verdict.has_caveat)
 }
 
 fn summary(outcome: Outcome) -> Text {
-  everyone = outcome.directory.everyone
-  moved = outcome.meetings.sum(meeting => meeting.roster.placement.moved.size)
+  (everyone, verdict) = (outcome.directory.everyone, outcome.verdict)
+  moved = verdict.standings.sum(standing => standing.roster.placement.moved.size)
   var text = "{moved} of {everyone.people.size} moved from {everyone.sites[source].name}"
-  if outcome.directory.is_lone() {
-    text += " to {everyone.sites[outcome.meetings[0].roster.placement.destination].name}"
-  }
-
+  if verdict.destination is some(relay) { text += " to {everyone.sites[relay].name}" }
   text += ".\n"
-  if outcome.is_controller_down { text += "At the end, the controller was down.\n" }
-  for relay, site in everyone.sites {
-    is_silent = outcome.meetings.any(meeting => {
-      (outcome.directory.is_lone() or not meeting.roster.placement.moved.is_empty())
-        and meeting.roster.placement.destination == relay
-        and not meeting.is_destination_answering
-    })
 
-    if is_silent {
+  if verdict.is_controller_down { text += "At the end, the controller was down.\n" }
+  for relay, site in everyone.sites {
+    if verdict.silent.has(relay) {
       text += "At the end, {site.name} or its bridge wasn't answering.\n"
     }
   }
@@ -40,11 +32,11 @@ fn summary(outcome: Outcome) -> Text {
 }
 
 fn meetings(outcome: Outcome) -> Text {
-  if outcome.directory.is_lone() { return "" }
+  listed = outcome.verdict.meetings else return ""
   var rows = List<List<Text>>()
-  for id, standing in outcome.meetings {
-    (meeting, placement) = (standing.roster.meeting, standing.roster.placement)
-    if placement.moved.is_empty() { continue }
+  for id in listed {
+    roster = outcome.verdict.standings[id].roster
+    (meeting, placement) = (roster.meeting, roster.placement)
     rows.push([
       outcome.directory.name(id),
       meeting.sites[placement.destination].name,

@@ -9,7 +9,7 @@ import ./scenario { Scenario }
 import ./simulation
 
 fn why_left(outcome: Outcome, person: PersonId) -> Text {
-  reason = outcome.reasons.get(person) else panic("they have moved")
+  reason = outcome.verdict.reasons.get(person) else panic("they have moved")
   report_parts.describe_reason(outcome.directory.value, reason)
 }
 
@@ -59,10 +59,10 @@ fn expect_true_verdict(scenario: Scenario) {
 
   outcome = simulate_move(scenario, 1)
   expect summary(outcome).lines()[1..].join("\n") == warnings.join("\n")
-  expect outcome.is_emptied() == (left.is_empty() and not is_silent)
+  expect outcome.verdict.is_emptied() == (left.is_empty() and not is_silent)
   for person in left {
     reason = why_left(outcome, person)
-    if outcome.meetings[0].remaining_plan.left_behind.has(person) {
+    if outcome.verdict.standings[0].remaining_plan.left_behind.has(person) {
       expect reason.ends_with("which is over its capacity")
     } else {
       expect (reason == "had no working destination") == is_silent
@@ -107,7 +107,7 @@ test "the reasons count just those attempts that the timeline shows to leave the
     timeline(outcome).count("{person.name} isn't confirmed, and stays on old")
   })
 
-  order = outcome.meetings[0].remaining_plan.order()
+  order = outcome.verdict.standings[0].remaining_plan.order()
   for person in order {
     expect why_left(outcome, person).starts_with(match (counts[person], counts[order[0]]) {
       (0, 0) => "ran out of time"
@@ -132,8 +132,8 @@ test "a crash of the controller alone never changes the destination, or who has 
     incidents = [Incident { condition: :down(:controller), start, end }]
     outcome = simulate_move(Scenario { everyone: meeting, duration: 1s, incidents }, seed)
     expect summary(outcome).contains("to {meeting.sites[plan.destination].name}.")
-    expect outcome.meetings[0].is_destination_answering
-    expect outcome.meetings[0].remaining_plan.left_behind == plan.left_behind
+    expect outcome.verdict.standings[0].is_destination_answering
+    expect outcome.verdict.standings[0].remaining_plan.left_behind == plan.left_behind
   }
 }
 
@@ -143,7 +143,7 @@ test "a run that followed a plan to its end still says that the search was cut s
   meeting.sites[1].capacity_kbps = 23_000
   meeting.sites[2].bridge_kbps = 0
   outcome = simulate_move(Scenario { everyone: Frozen.of(meeting), duration: 3s }, 1)
-  expect outcome.meetings[0].remaining_plan.steps.is_empty()
+  expect outcome.verdict.standings[0].remaining_plan.steps.is_empty()
   expect render(outcome).ends_with("Not every order was tried, so another might move more.\n")
 }
 
@@ -203,7 +203,7 @@ test "just those who are kept from a working destination are told who keeps them
   for _ in 0..5 {
     scenario = stuck_on_the_spare(edit rng)
     outcome = simulate_move(scenario, 1)
-    placement = outcome.meetings[0].roster.placement
+    placement = outcome.verdict.standings[0].roster.placement
     everyone = scenario.everyone.person_ids()
     ranked = everyone.filter(person => placement.home(person) == 2).sorted_by(person => {
       -timeline(outcome).count("p{person} isn't confirmed, and stays on spare")
@@ -284,7 +284,7 @@ test "each silent destination is named once, as listed, if a meeting has someone
   for person in 0..2 { everyone.people[person].delays.swap_remove(1) }
   crashes = [2, 1].map(relay => down_from(:relay(relay), 1s))
   outcome = run_meetings([2, 2, 2], everyone, 2s, crashes)
-  expect not outcome.is_emptied() and summary(outcome) == """
+  expect not outcome.verdict.is_emptied() and summary(outcome) == """
     6 of 6 moved from old.
     At the end, new or its bridge wasn't answering.
     At the end, spare or its bridge wasn't answering.
@@ -293,7 +293,7 @@ test "each silent destination is named once, as listed, if a meeting has someone
 
   // A cut bridge only matters to a meeting that isn't all across.
   cut = Incident { condition: :cut(:relay(source), :relay(1)), start: 1s }
-  expect run_meetings([2, 2, 2], everyone, 2s, [cut]).is_emptied()
+  expect run_meetings([2, 2, 2], everyone, 2s, [cut]).verdict.is_emptied()
 
   unreached =
     run_meetings([2, 2, 2], everyone, 2s, [1, 2].map(relay => down_from(:relay(relay), 0s)))

@@ -163,7 +163,7 @@ test "lost signals and a crashing controller cost no packets, and the plan is ca
   expect outcome.receptions.all(reception => reception.missed == 0)
   expect expect_nothing_overbooked(scenario, outcome)
     == JointPlan(scenario.directory()).assignment.destinations
-  expect outcome.meetings.all(meeting => not meeting.roster.holds_share())
+  expect outcome.verdict.standings.all(meeting => not meeting.roster.holds_share())
 }
 
 test "whatever breaks, nothing is overloaded or overbooked, and no meeting stays split" (
@@ -195,9 +195,9 @@ test "whatever breaks, nothing is overloaded or overbooked, and no meeting stays
   outcome = simulate_move(Scenario { ..scenario, duration: 30s }, seed)
   _ = expect_nothing_overbooked(scenario, outcome)
   for person, seat in outcome.directory.seats {
-    roster = outcome.meetings[seat.meeting].roster
-    is_left_out =
-      outcome.reasons.get(person) is some(:no_room(_) | :keeps_meeting_back(_, _) | :stays_with(_))
+    roster = outcome.verdict.standings[seat.meeting].roster
+    is_left_out = outcome.verdict.reasons.get(person)
+      is some(:no_room(_) | :keeps_meeting_back(_, _) | :stays_with(_))
     expect roster.is_source_empty() or (not roster.holds_room() and is_left_out)
   }
 }
