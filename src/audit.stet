@@ -67,7 +67,7 @@ pub fn Audit.observe(edit self, observation: Observation, now: Duration) {
       if frame.is_blank { @note_blank(person, frame) }
     }
     :played(person, number, speakers) => @people[person].check_played(number, speakers)
-    :signaled(_) | :captured(_, _, _) | :withheld(_) => {}
+    :signaled(_) | :captured(_) | :withheld(_) => {}
   }
 }
 

@@ -10,16 +10,19 @@ import ./simulation { Observation }
 type Speakers = Map<Int, Set<PersonId>>
 
 pub type Excuses {
-  bulletin: Frozen<Bulletin>,  // The controller's.
+  bulletin: Frozen<Bulletin>,     // The controller's.
+  heard: List<Frozen<Bulletin>>,  // The newest that has reached each client.
   conditions: Conditions,
-  unmuted: Set<PersonId> = Set(),  // Those whose mute the controller has lifted, and not put back.
+  muted: Set<PersonId> = Set(),    // Those whom the controller's bulletin mutes.
+  unmuted: Set<PersonId> = Set(),  // Those whose mute it has lifted, and not put back.
   stranded: Speakers = Map(),      // No mute excuses their packets.
   excused: Speakers = Map(),
   playing: Int = 0,  // Earlier numbers have had their turn, and are forgotten.
 }
 
-pub fn Excuses.new(bulletin: Frozen<Bulletin>) -> Excuses {
-  Excuses { bulletin, conditions: Conditions() }
+pub fn Excuses.new(first: Frozen<Bulletin>) -> Excuses {
+  heard = List.filled(first.everyone().people.size, first)
+  Excuses { bulletin: first, heard, conditions: Conditions() }
 }
 
 pub fn Excuses.covers(self, packet: Packet) -> Bool { has(@excused, packet) }
@@ -29,16 +32,19 @@ pub fn Excuses.observe(edit self, observation: Observation) {
     :began(condition) => _ = @conditions.begin(condition)
     :ended(condition) => _ = @conditions.end(condition)
     :published(bulletin) => @follow(bulletin)
-    :captured(packet, is_muted, theirs) => {
-      if @is_stranded(packet.speaker, theirs.value) {
-        add(edit @stranded, packet)
-      } else if is_muted or @is_muted_by_host(packet.speaker) {
-        add(edit @excused, packet)
-      }
+    :signaled(:to_client(person, :update(bulletin) | :welcome(_, bulletin, _))) => {
+      if bulletin.version > @heard[person].version { @heard[person] = bulletin }
+    }
+    :captured(number) => {
+      // The host's mute counts from when the controller takes it, until the host lifts it.
+      @excused[number] = @muted.filter(person => @conditions.has(:muted(person, :host)))
+      @stranded[number] = @unmuted.filter(person => @is_stranded(person))
     }
 
     // The node that stopped it may be going by a mute that has since been lifted.
-    :withheld(packet) => if not has(@stranded, packet) { add(edit @excused, packet) }
+    :withheld(packet) => if not has(@stranded, packet) {
+      if edit @excused.get(packet.number) is some(speakers) { speakers.add(packet.speaker) }
+    }
     :played(_, number, _) => if number != @playing {
       @stranded.swap_remove(@playing)
       @excused.swap_remove(@playing)
@@ -49,10 +55,10 @@ pub fn Excuses.observe(edit self, observation: Observation) {
 }
 
 fn Excuses.follow(edit self, bulletin: Frozen<Bulletin>) {
-  for person in 0..bulletin.everyone().people.size {
+  for person in 0..@heard.size {
     if bulletin.is_muted(person) {
-      @unmuted.swap_remove(person)
-    } else if @bulletin.is_muted(person) {
+      if @muted.add(person) { @unmuted.swap_remove(person) }
+    } else if @muted.swap_remove(person) {
       @unmuted.add(person)
     }
   }
@@ -60,24 +66,19 @@ fn Excuses.follow(edit self, bulletin: Frozen<Bulletin>) {
   @bulletin = bulletin
 }
 
-// The host's mute counts from when the controller takes it.
-fn Excuses.is_muted_by_host(self, person: PersonId) -> Bool {
-  @bulletin.is_muted(person) and @conditions.has(:muted(person, :host))
-}
-
-// Whether this person's mute is over, and a crash or a lost link is what keeps them from being
-// heard. `theirs` is the bulletin that their client has.
-fn Excuses.is_stranded(self, person: PersonId, theirs: Bulletin) -> Bool {
-  if not @unmuted.has(person) or @conditions.has(:muted(person, :participant)) { return false }
+// Of someone who has been unmuted: whether a crash or a lost link is what keeps them from being
+// heard.
+fn Excuses.is_stranded(self, person: PersonId) -> Bool {
+  if @conditions.has(:muted(person, :participant)) { return false }
   @conditions.has(:down(:client(person)))
-    or not [source, @bulletin.peer(person, source)].any(relay => @can_use(person, relay, theirs))
+    or not [source, @bulletin.peer(person, source)].any(relay => @can_use(person, relay))
 }
 
 // A mover who can't be told of the move isn't on the new relay.
-fn Excuses.can_use(self, person: PersonId, relay: RelayId, theirs: Bulletin) -> Bool {
+fn Excuses.can_use(self, person: PersonId, relay: RelayId) -> Bool {
   @bulletin.is_on(person, relay)
     and @can_reach(person, :relay(relay))
-    and (theirs.is_on(person, relay) or @can_reach(person, :controller))
+    and (@heard[person].is_on(person, relay) or @can_reach(person, :controller))
 }
 
 fn Excuses.can_reach(self, person: PersonId, node: Node) -> Bool {
@@ -86,8 +87,4 @@ fn Excuses.can_reach(self, person: PersonId, node: Node) -> Bool {
 
 fn has(speakers: Speakers, packet: Packet) -> Bool {
   speakers.get(packet.number) is some(listed) and listed.has(packet.speaker)
-}
-
-fn add(edit speakers: Speakers, packet: Packet) {
-  speakers.get_or_insert(packet.number, Set()).add(packet.speaker)
 }

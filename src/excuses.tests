@@ -51,9 +51,13 @@ test "no node's outdated mute excuses a packet of a speaker who is crashed or cu
     _ = simulation.run(scenario, seed, (now, observation) => {
       if observation is :published(bulletin) { published.push((now, bulletin)) }
       excuses.observe(observation)
-      if observation is :captured(packet, _, _) | :withheld(packet) and excuses.covers(packet) {
-        excused.add(packet)
+      packets: List<Packet> = match observation {
+        :captured(number) => meeting.person_ids().map(speaker => Packet { speaker, number })
+        :withheld(packet) => [packet]
+        else => []
       }
+
+      excused.extend(packets.filter(packet => excuses.covers(packet)))
     })
 
     for packet in excused {

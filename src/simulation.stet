@@ -14,10 +14,10 @@ pub type Observation =
   | began(Condition)
   | ended(Condition)
   | published(Frozen<Bulletin>)  // The first bulletin, or one that the controller has changed.
-  | signaled(Signal)  // A signal has reached a running node.
-  | captured(Packet, is_muted: Bool, Frozen<Bulletin>)  // With what its speaker's client knows.
+  | signaled(Signal)             // A signal has reached a running node.
+  | captured(number: Int)        // Every speaker's packet with this number is due.
   | sent(Packet)
-  | withheld(Packet)  // A relay or a watcher has stopped this packet for a mute.
+  | withheld(Packet)  // Its speaker's client, a relay or a watcher has stopped it for a mute.
   | bridged(Packet, from: RelayId, Frozen<Bulletin>)  // With the bulletin that the relay followed.
   | served(Packet, copies: Int, from: RelayId, Frozen<Bulletin>)  // Sent on to that many clients.
   | received(PersonId, Frame)
@@ -168,9 +168,10 @@ fn World.deliver(edit self, signal: Signal) {
 
 fn World.capture(edit self, number: Int) {
   @agenda.add(@now + packet_interval, :capture(number + 1))
+  @observations.push(:captured(number))
   for speaker in 0..@clients.size {
     packet = Packet { speaker, number }
-    @observations.push(:captured(packet, @clients[speaker].is_muted(), @clients[speaker].bulletin))
+    if @clients[speaker].is_muted() { @observations.push(:withheld(packet)) }
 
     frame = Frame { packet, version: @clients[speaker].bulletin.version }
     for relay in @clients[speaker].uplinks() {
