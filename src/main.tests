@@ -5,6 +5,7 @@ import server/scenarios { CommandResult, run_command }
 with scenarios
 
 pub const examples = embed "../examples/"
+const readme: [u8] = embed "../README.md"
 const rough_report: [u8] = embed "../test/golden/rough.txt"
 
 // Runs one command on a machine that has nothing but these files.
@@ -18,6 +19,14 @@ pub fn movecall(arguments: Str, input: Str = "", files: [(Str, [u8])] = []) -> C
 }
 
 fn on_examples(arguments: Str) -> CommandResult { movecall(arguments, files: examples) }
+
+test "README.md shows its example as it is, and all that running it prints" {
+  (_, scenario) = examples.first_where(((name, _)) => name == "small.json") else panic("it's gone")
+  result = on_examples("run small.json")
+  expect result.exit_code == 0
+  expect readme.contains("```json\n{scenario.utf8_lossy()}```")
+  expect readme.contains("```text\n{result.stdout}```")
+}
 
 test "plan passes over a bridge that's too narrow and a relay that's farther" {
   expect on_examples("plan standup.json") == CommandResult {
