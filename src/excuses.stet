@@ -41,7 +41,8 @@ pub fn Excuses.observe(edit self, observation: Observation) {
       @stranded[number] = @unmuted.filter(person => @is_stranded(person))
     }
 
-    // The node that stopped it may be going by a mute that has since been lifted.
+    // The node that stopped it may be going by a mute that has since been lifted. A packet whose
+    // number has been forgotten is too late to matter.
     :withheld(packet) => if not has(@stranded, packet) {
       if edit @excused.get(packet.number) is some(speakers) { speakers.add(packet.speaker) }
     }
