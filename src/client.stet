@@ -67,8 +67,13 @@ pub fn Client.set_self_muted(edit self, is_muted: Bool) {
 pub fn Client.heartbeat(self, now: Duration) -> List<Signal> {
   claim every signal in result { signal is :to_relay(_, :hello(_, _, beat)) and beat == now }
 
-  wanted = [source, @bulletin.peer(@id, source)].filter(relay => @bulletin.is_on(@id, relay))
-  wanted.map(relay => Signal.to_relay(relay, :hello(@id, @bulletin, now)))
+  [source, @bulletin.peer(@id, source)].filter_map(relay => {
+    if @bulletin.is_on(@id, relay) {
+      Signal.to_relay(relay, :hello(@id, @bulletin, now))
+    } else {
+      none
+    }
+  })
 }
 
 pub fn Client.receive(edit self, signal: ToClient) -> Signal? {

@@ -1,6 +1,7 @@
 // Decides which packets a mute excuses, so that nobody is said to miss them. It watches a run from
 // outside, as the audit does.
 import ./bulletin { Bulletin }
+import ./directory { Seat }
 import ./incidents { Conditions }
 import ./meeting { Node, PersonId, RelayId, source }
 import ./messages { Packet }
@@ -56,14 +57,15 @@ pub fn Excuses.observe(edit self, observation: Observation) {
 }
 
 fn Excuses.follow(edit self, bulletin: Frozen<Bulletin>) {
-  for person in 0..@heard.size {
-    if bulletin.is_muted(person) {
-      if @muted.add(person) { @unmuted.swap_remove(person) }
-    } else if @muted.swap_remove(person) {
-      @unmuted.add(person)
+  var muted = Set<PersonId>()
+  for meeting, roster in bulletin.rosters {
+    for person in roster.muted {
+      muted.add(bulletin.directory.person_at(Seat { meeting, person }))
     }
   }
 
+  @unmuted = @unmuted.union(@muted).difference(muted)
+  @muted = muted
   @bulletin = bulletin
 }
 

@@ -5,25 +5,32 @@ pub type MutedBy = participant | host
 pub type Condition = down(Node) | cut(Node, Node) | muted(PersonId, MutedBy)
 pub data Incident { condition: Condition, start: Duration, end: Duration? = none }
 
-// The conditions that hold now. Incidents may overlap, so each is counted.
-pub type Conditions { counts: Map<Condition, Int> }
+// The conditions that hold now. Incidents may overlap, so each is counted. Every message asks about
+// crashes and cuts, which is quickest if a large audience's mutes are kept apart from them.
+pub type Conditions { failures: Map<Condition, Int>, mutes: Map<Condition, Int> }
 
-pub fn Conditions.new() -> Conditions { Conditions { counts: Map() } }
+pub fn Conditions.new() -> Conditions { Conditions { failures: Map(), mutes: Map() } }
 
-pub fn Conditions.has(self, condition: Condition) -> Bool { @counts.has(condition) }
+fn Conditions.counts(self, condition: Condition) -> edit Map<Condition, Int> {
+  if condition is :muted(_, _) { @mutes } else { @failures }
+}
+
+pub fn Conditions.has(self, condition: Condition) -> Bool { @counts(condition).has(condition) }
 
 pub fn Conditions.is_cut(self, a: Node, b: Node) -> Bool { @has(:cut(a, b)) or @has(:cut(b, a)) }
 
 // Returns whether the condition is new.
 pub fn Conditions.begin(edit self, condition: Condition) -> Bool {
-  @counts.increment(condition)
-  @counts.get(condition) == 1
+  edit counts = @counts(condition)
+  counts.increment(condition)
+  counts.get(condition) == 1
 }
 
 // Returns whether the condition is over.
 pub fn Conditions.end(edit self, condition: Condition) -> Bool {
-  count = @counts.swap_remove(condition) else panic("an incident ends after it begins")
-  if count > 1 { @counts[condition] = count - 1 }
+  edit counts = @counts(condition)
+  count = counts.swap_remove(condition) else panic("an incident ends after it begins")
+  if count > 1 { counts[condition] = count - 1 }
   count == 1
 }
 
